@@ -1,0 +1,25 @@
+# Notes
+
+## Open questions
+- **Does "peel again" need the first repair to have been for peeling?** We assume not. Peeling after any repair flags the square, since a needless check costs less than paint on a wet wall.
+- **Where does a ladder end and a lift begin?** The brief gives no heights. We use 2 m and 4.5 m, and the painter should confirm them.
+- **May a resident know that a repair is planned?** We assume not, since the painter works privately. A square is "waiting" until it's repaired or declined.
+- **Who adds a real mural?** The brief has the builder invent them, so there's no editor. A new one is added in the code, and then loaded.
+
+## Rules that always hold
+Who may see and do what:
+- A visitor who hasn't signed in sees nothing but the forms to sign in, join and reset a password.
+- A resident sees the walls, sends reports in their own name, and sees their own reports and outcomes. They learn nothing of anyone else's reports, or of the painter's plans, notes and recipes.
+- A painter sees every report. Only a painter plans, records or declines a repair, or records a moisture check.
+- An admin is a painter who also loads the murals and gives out roles.
+
+What happens to a report:
+- A square counts once toward paint, however many people report it. It's in at most one planned repair.
+- A report closes only when each of its squares is repaired, or declined with a reason.
+- Nobody is told that a square was repaired unless a recorded repair covered it, and was finished after they reported it.
+- What a resident reported is never changed or removed, and nor is an answer that they've been given.
+- Later damage never rewrites an earlier repair. A recorded repair, a moisture check and a mural's design and recipes are never changed or removed.
+- A square that peels after a repair is flagged for a moisture check.
+
+## Other rules
+- A report gives one kind of damage for each square. It can't be withdrawn, so the painter declines one that was sent by mistake.
