@@ -1,0 +1,45 @@
+// The first part of the form, where a resident picks a wall.
+import ../../share/drawing { Wall }
+import ../../src/account
+import ../../src/walls
+import ./layout { Shell }
+import ./picture { WallCard }
+
+view Home() at "/" in Shell {
+  live choices = await Server.walls.list()
+
+  <WallPicker choices={@choices}/>
+}
+
+view WallsScreen() at "/walls" in Shell {
+  live choices = await Server.walls.list()
+
+  <WallPicker choices={@choices}/>
+}
+
+view WallPicker(choices: [Wall]) {
+  <title>"Report damage to a mural"</title>
+  <main class="flow">
+    <hgroup>
+      <h1>"Report damage to a mural"</h1>
+      <p>
+        "Pick the wall, and then mark the damaged squares, so that the painter comes with the right colors."
+      </p>
+    </hgroup>
+    if choices.is_empty() { <NoWalls/> }
+    <ul class="wall-cards">
+      for wall in choices { <WallCard wall={wall} href="/walls/{wall.id}"/> }
+    </ul>
+  </main>
+}
+
+pub view NoWalls() {
+  live is_admin = Server.account.is_admin()
+
+  <div class="empty">
+    <p>"No murals are listed yet. The town's admin adds them."</p>
+    if @is_admin == true {
+      <button class="primary" on.click={await Server.walls.load()}>"Load the town's murals"</button>
+    }
+  </div>
+}

@@ -1,0 +1,19 @@
+// The walls that people choose from.
+import server/backend { Staff, User }
+import ../share/drawing { Wall }
+import ./access
+import ./murals/town
+import ./roles
+import ./state { State }
+
+export query list(user: User, db: State) -> List<Wall> { access.walls(db, user) }
+
+export query one(user: User, db: State, id: Text) -> Wall { access.wall(db, user, id) }
+
+// Adds those of the town's murals that aren't there yet.
+export mutation load(staff: Staff, edit db: State) {
+  roles.check_at_least(staff.role, :admin)
+  for (id, mural) in town.murals() {
+    if not db.murals.has(id) { db.murals.insert(id, mural) }
+  }
+}

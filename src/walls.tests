@@ -1,0 +1,33 @@
+import test_tabs { css }
+import server/scenarios { anonymous, wait }
+import ./account { joined, signed_in }
+import ./main { play }
+import ./people { invited }
+
+with scenarios
+
+test "an admin loads the murals, and a resident then sees them" with test_tabs {
+  play(() => {
+    resident = joined("ann").open_tab("/")
+    expect resident.has_text(css(".empty"), "No murals are listed yet")
+    expect not resident.is_visible("Load the town's murals")
+
+    signed_in("admin").open_tab("/").click("Load the town's murals")
+    wait(2s)
+    expect resident.texts(css(".wall-card h2")) == ["Heron at Dawn"]
+  })
+}
+
+test "only an admin loads the murals, and a second load adds nothing" {
+  play(() => {
+    (admin, (painter, _)) = (signed_in("admin"), invited("pia", :painter))
+    for other in [painter, joined("ann")] {
+      expect other.send(Server.walls.load()) fails e and e.kind is :forbidden
+    }
+
+    admin.send(Server.walls.load())
+    admin.send(Server.walls.load())
+    expect admin.send(Server.walls.list()).size == town.murals().size
+    expect anonymous().send(Server.walls.list()) fails e and e.kind is :signed_out
+  })
+}
