@@ -14,7 +14,8 @@ test "an admin loads the murals, and a resident then sees them" with test_tabs {
 
     signed_in("admin").open_tab("/").click("Load the town's murals")
     wait(2s)
-    expect resident.texts(css(".wall-card h2")) == ["Heron at Dawn"]
+    expect resident.texts(css(".wall-card h2"))
+      == ["Fox in the Orchard", "Heron at Dawn", "The Harbor Light", "The 7:15 to Town"]
   })
 }
 
