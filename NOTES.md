@@ -23,3 +23,4 @@ What happens to a report:
 
 ## Other rules
 - A report gives one kind of damage for each square. It can't be withdrawn, so the painter declines one that was sent by mistake.
+- One person can have at most 30 open reports. Each person's reports are numbered from 1.

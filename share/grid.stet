@@ -18,6 +18,20 @@ pub fn Square.label(self) -> Text { "{column_label(@column)}{@row + 1}" }
 
 pub fn labels(squares: [Square]) -> Text { squares.map(square => square.label()).join(", ") }
 
+// The squares in reading order, with no repeats.
+pub fn each_once(squares: [Square]) -> List<Square> {
+  claim every square: Square { result.has(square) == squares.has(square) }
+  claim every square: Square { result.count(it => it == square) <= 1 }
+
+  var found = List<Square>()
+  for square in squares {
+    if not found.has(square) { found.push(square) }
+  }
+
+  found.sort()
+  found
+}
+
 pub data Grid { columns: LineCount, rows: LineCount }
 
 pub fn Grid.has(self, square: Square) -> Bool { square.column < @columns and square.row < @rows }

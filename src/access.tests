@@ -2,8 +2,10 @@ import server/access_test { Customer }
 import server/scenarios { anonymous }
 import server/two_worlds
 import ./account { joined, signed_in }
+import ./helpers { send_report, sightings, town_painter }
 import ./main { play }
 import ./people { invited }
+import ./reports
 import ./walls
 
 // This fails if a user can see or change what's another's, or use what's only for staff. It finds
@@ -19,8 +21,7 @@ test "each route keeps users apart" with scenarios {
 }
 
 // The test above lets a `:shared` route send anything. This one plays a scene twice, changing only
-// a secret, and fails if any route then sends an outsider something different. Copy it for each
-// thing that your app hides, such as a private title or a bid.
+// a secret, and fails if any route then sends an outsider something different.
 test "only staff can tell what a member's email address is" with scenarios {
   set_time_limit(5m)
   two_worlds.run(play, worlds => {
@@ -31,6 +32,18 @@ test "only staff can tell what a member's email address is" with scenarios {
       () => admin.post_call(Server.people.invite("Ann", "ann@example.com", :resident)),
       () => admin.post_call(Server.people.invite("Ann", "amy@example.com", :resident)),
     )
+  })
+}
+
+test "a resident can't tell that someone else has reported the same square" with scenarios {
+  set_time_limit(5m)
+  two_worlds.run(play, worlds => {
+    (_, ann, bo) = (town_painter(), joined("ann"), joined("bo"))
+    _ = worlds.secretly(owner: ann, outsiders: [bo, anonymous()], () => {
+      ann.post_call(Server.reports.send("train", sightings("A1", :peeling), "flakes"))
+    })
+
+    send_report(bo, "train", "A1", :fading)
   })
 }
 
@@ -48,6 +61,10 @@ fn set_up_users(name: Str) -> Customer {
   ((painter, _), (leaver, leaver_id)) =
     (invited("painter-{name}", :painter), invited("left-{name}", :painter))
   admin.send(Server.walls.load())
+  for sender in [copy user, copy leaver] {
+    send_report(sender, "train", "A1", :peeling, note: "from {name}")
+  }
+
   Customer {
     people: [user],
     staff: [copy admin, copy painter],  // They may see every user's data.

@@ -1,19 +1,36 @@
 // What the server saves, and the rules that it follows. Rows are held in memory, and each change is
 // synced to a log on disk before the reply is sent.
 import server/members
+import server/private_rows { Private }
 import server/saved_state
 import server/store
 import ./mural { Mural }
+import ./report { Report }
 import ./roles { Role }
 
 // A form shows the message that follows each `where`.
 pub type UserName = Text
   where not it.is_blank() and it.char_count() <= 100, "Enter a name of up to 100 characters."
 
+// Its sender's id, and its number among their reports.
+pub type ReportKey = (Text, Int)
+
+pub data ReportIndexes { wall: store.Index<Text>, open_by_sender: store.Index<Text> }
+
+pub ReportIndexes is store.Indexes<ReportKey, Private<Report>> {
+  fn add_keys(edit self, _key: ReportKey, stored: Private<Report>) {
+    report = stored.read_for_index(@wall)
+    @wall.add(report.wall_id)
+    if not report.is_closed() { @open_by_sender.add(stored.owner) }
+  }
+}
+
 pub type State {
   // By user id. Show these to others, and not email addresses.
   pub names: store.Table<Text, UserName> = store.Table(),
   pub murals: store.Table<Text, Mural> = store.Table(),  // by id
+  pub reports: store.Table<ReportKey, Private<Report>, store.InMemory, ReportIndexes> =
+    store.Table(),
 }
 
 pub State is store.Tables
@@ -40,7 +57,7 @@ pub State is saved_state.Stored {
   // nothing is saved. Each `proved require` is also proved of every mutation.
   fn rules(before: State, after: State, edit tx: saved_state.Tx) {
     // A new table won't compile until it's listed here. Give it a rule, or write `name: _`.
-    State { names, murals } = after
+    State { names, murals, reports } = after
 
     only_own_name = names.all_changes(before.names, (member_id, _, _) => member_id == tx.user_id)
     tx.guard_rule(
@@ -49,6 +66,29 @@ pub State is saved_state.Stored {
     )
 
     murals_are_fixed = murals.all_old_rows(before.murals, _ => false)
-    tx.guard_rule("a mural's design and recipes never change", murals_are_fixed)
+    kept_murals_are_fixed =
+      tx.keeps_rule("a mural's design and recipes never change", murals_are_fixed)
+    proved require kept_murals_are_fixed
+
+    own_name = reports.all_changes(before.reports, (key, earlier, later) => {
+      added = later else return true
+      earlier is not none or (added.owner == tx.user_id and key.0 == tx.user_id)
+    })
+
+    kept_own_name = tx.keeps_rule("nobody sends a report in someone else's name", own_name)
+    proved require kept_own_name
+
+    only_answered = reports.all_changes(before.reports, (_, earlier, later) => {
+      was = earlier else return true
+      later is some(now) and now.owner == was.owner and opened(now).follows(opened(was))
+    })
+
+    kept_only_answered =
+      tx.keeps_rule("a report and its answers are never changed or removed", only_answered)
+    proved require kept_only_answered
   }
+}
+
+fn opened(stored: Private<Report>) -> Report {
+  stored.read(private_rows.read_as(stored.owner)) else never
 }

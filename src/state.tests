@@ -1,11 +1,28 @@
 // These tests break each rule in `State.rules` on purpose. The mutations never do, so nothing else
 // would notice if a rule were weakened or removed.
+import ./helpers { square }
 import ./murals/heron
+import ./report { Mark, Outcome }
 
-// Returns whether the rules let `user_id` make this edit, starting from a State that has one mural.
+const painter = Role.painter.rank()
+
+fn day(number: Int) -> Moment { Moment.epoch() + 24h * number }
+
+// Ann's report, whose first square has been declined, and whose second has this outcome.
+fn anns_report(outcome: Outcome = :waiting) -> Report {
+  marks: List<Mark> = [
+    Mark { square: square("A1"), damage: :damp, outcome: :declined(day(3), "It was rain.") },
+    Mark { square: square("B1"), damage: :peeling, outcome },
+  ]
+  Report { wall_id: "heron", marks, note: "", sent_at: day(2) }
+}
+
+// Returns whether the rules let `user_id` make this edit, starting from a State that has a mural
+// and Ann's report.
 fn is_allowed(user_id: Str, role: Int = 0, make_edit: fn(edit State)) -> Bool {
   var before = State {}
   before.murals.insert("heron", heron.mural())
+  before.reports.insert(("ann", 1), Private("ann", anns_report()))
   var after = copy before, tx = saved_state.fake_tx(user_id, Moment.epoch(), role)
   make_edit(edit after)
   saved_state.run_rules(before, after, edit tx)
@@ -15,7 +32,7 @@ fn is_allowed(user_id: Str, role: Int = 0, make_edit: fn(edit State)) -> Bool {
 test "only a painter can set someone else's name" {
   expect is_allowed("ann", current => current.names.put("ann", "Ann"))
   expect not is_allowed("bo", current => current.names.put("ann", "Ann"))
-  expect is_allowed("bo", Role.painter.rank(), current => current.names.put("ann", "Ann"))
+  expect is_allowed("bo", painter, current => current.names.put("ann", "Ann"))
 }
 
 test "a mural's design and recipes never change" {
@@ -23,4 +40,33 @@ test "a mural's design and recipes never change" {
   expect is_allowed("al", admin, current => current.murals.put("another", resized))
   expect not is_allowed("al", admin, current => current.murals.put("heron", resized))
   expect not is_allowed("al", admin, current => current.murals.remove("heron"))
+}
+
+fn may_replace_report(report: Report, role: Int = painter) -> Bool {
+  is_allowed("ann", role, current => current.reports.put(("ann", 1), Private("ann", report)))
+}
+
+test "nobody sends a report in someone else's name" {
+  report = Report { ..anns_report(), marks: [Mark { square: square("A1"), damage: :damp }] }
+  expect is_allowed("bo", current => current.reports.put(("bo", 1), Private("bo", report)))
+  expect not is_allowed("bo", current => current.reports.put(("bo", 1), Private("ann", report)))
+  expect not is_allowed("bo", current => current.reports.put(("ann", 2), Private("bo", report)))
+}
+
+test "a report and its answers are never changed or removed" {
+  expect may_replace_report(anns_report(:declined(day(4), "It's a shadow.")))
+  expect not is_allowed("pia", painter, current => current.reports.remove(("ann", 1)))
+
+  var changed = anns_report()
+  match each(0..7) {
+    0 => changed.marks[0].outcome = :waiting
+    1 => changed.marks[0].outcome = :declined(day(3), "Another reason.")
+    2 => changed.marks[1].damage = :fading
+    3 => changed.marks[1].square = square("C1")
+    4 => changed.marks.truncate(1)
+    5 => changed.sent_at = day(1)
+    else => changed.note = "Another note."
+  }
+
+  expect not may_replace_report(changed)
 }

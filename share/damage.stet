@@ -1,0 +1,16 @@
+// What people report, and the words that go with it.
+import unicode
+
+pub table Damage | label: Str | hint: Str {
+  peeling        | "Peeling"  | "Paint is flaking or lifting"
+  fading         | "Fading"   | "Color is washed out"
+  damp           | "Damp"     | "Wet patches, mold or salt"
+  graffiti       | "Graffiti" | "Tags, marker or stickers"
+}
+
+// A form shows the message that follows each `where`.
+pub type Note = Text where it.char_count() <= 500, "Keep the note to 500 characters."
+
+pub type Reason = Text
+  where not unicode.trim(it).is_empty() and it.char_count() <= 500,
+    "Give a reason, in up to 500 characters."

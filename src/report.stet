@@ -1,0 +1,35 @@
+// A report as it's saved. It has no status of its own: it's closed once no square is waiting.
+import ../share/damage { Damage, Note, Reason }
+import ../share/grid { Square }
+
+pub type Outcome =
+  | waiting
+  | repaired(at: Moment, repair_id: Text)
+  | declined(at: Moment, reason: Reason)
+
+pub data Mark { square: Square, damage: Damage, outcome: Outcome = :waiting }
+
+pub data Report { wall_id: Text, marks: List<Mark>, note: Note, sent_at: Moment }
+  where not marks.is_empty()
+
+pub fn Report.is_closed(self) -> Bool {
+  claim result == every mark in @marks { mark.outcome is :repaired(_, _) | :declined(_, _) }
+
+  not @marks.any(mark => mark.outcome is :waiting)
+}
+
+// Whether this says all that `earlier` did, and differs only in answering squares that were
+// waiting.
+pub fn Report.follows(self, earlier: Report) -> Bool {
+  @wall_id == earlier.wall_id
+    and @note == earlier.note
+    and @sent_at == earlier.sent_at
+    and @marks.size == earlier.marks.size
+    and every i in 0..@marks.size { @marks[i].follows(earlier.marks[i]) }
+}
+
+fn Mark.follows(self, earlier: Mark) -> Bool {
+  @square == earlier.square
+    and @damage == earlier.damage
+    and (earlier.outcome is :waiting or @outcome == earlier.outcome)
+}

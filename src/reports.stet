@@ -1,0 +1,93 @@
+// A resident's own reports. Nothing here depends on anyone else's, or on what the painter plans.
+import calls
+import server/backend { Tx, User }
+import server/private_rows { Private }
+import ../share/damage { Damage, Note }
+import ../share/grid { Square }
+import ./access
+import ./choice
+import ./report { Mark, Outcome, Report }
+import ./state { State }
+
+// Anyone can join, so this keeps one account from burying the painter's screen.
+const most_open_reports = 30
+
+pub data Sighting { square: Square, damage: Damage }
+
+// An outcome as people are shown it.
+pub type Answer = waiting | repaired(at: Moment) | declined(at: Moment, reason: Text)
+
+pub data AnsweredMark { key square: Square, damage: Damage, answer: Answer }
+
+pub data OwnReport {
+  key number: Int,
+  wall_id: Text,
+  marks: List<AnsweredMark>,
+  note: Text,
+  sent_at: Moment,
+  is_closed: Bool,
+}
+
+// Returns the report's number. Each person's are numbered from 1, since a number that the whole
+// town shared would tell them how many reports others had sent.
+export mutation send(
+  user: User,
+  edit db: State,
+  edit tx: Tx,
+  wall_id: Text,
+  sightings: List<Sighting>,
+  note: Note,
+) -> Int {
+  squares = sightings.map(sighting => sighting.square)
+  on_wall = choice.squares_on(access.wall(db, user, wall_id).drawing.grid, squares)
+  if on_wall.size != squares.size { fail calls.invalid("Mark each square only once.") }
+  if db.reports.count_by(it => it.open_by_sender, tx.user_id) >= most_open_reports {
+    fail calls.invalid(
+      "You have {most_open_reports} open reports. Wait for the painter to answer one."
+    )
+  }
+
+  marks =
+    sightings.sorted_by(it => it.square).map(it => Mark { square: it.square, damage: it.damage })
+  report = Report { wall_id, marks, note, sent_at: tx.now }
+  number = db.reports.count_under(tx.user_id) + 1
+  db.reports.insert((tx.user_id, number), Private(tx.user_id, report))
+  number
+}
+
+// The newest comes first.
+export query mine(user: User, db: State) -> List<OwnReport> {
+  keys = db.reports.all().under(user.id).reversed().keys()
+  keys.map(((_, number)) => shown(number, access.own_report(db, user, number)))
+}
+
+export query one(user: User, db: State, number: Int) -> OwnReport {
+  shown(number, access.own_report(db, user, number))
+}
+
+fn shown(number: Int, report: Report) -> OwnReport {
+  OwnReport {
+    number,
+    wall_id: report.wall_id,
+    marks: answered_marks(report),
+    note: report.note,
+    sent_at: report.sent_at,
+    is_closed: report.is_closed(),
+  }
+}
+
+pub fn answered_marks(report: Report) -> List<AnsweredMark> {
+  report.marks.map(it => AnsweredMark {
+    square: it.square,
+    damage: it.damage,
+    answer: answer(it.outcome),
+  })
+}
+
+fn answer(outcome: Outcome) -> Answer {
+  match outcome {
+    :waiting => :waiting
+    :repaired(at, _) => :repaired(at)
+    :declined(at, reason) => :declined(at, reason)
+  }
+}
