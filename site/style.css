@@ -23,4 +23,38 @@ fieldset[name=code] { display: contents }
 .wall-card:hover { border-color: var(--primary); box-shadow: 0 0 0 1px var(--primary) }
 .wall-card > .picture { height: 13rem; padding: 1rem; background: var(--muted) }
 .wall-card > div { display: grid; gap: .25rem; padding: 1rem }
+.wall-card :is(h2, p) { margin: 0 }
 .wall-card .row { --gap: .375rem; margin-top: .375rem }
+
+/* A mural under its grid. Its width is limited so that a tall one still fits in the window. */
+.board { display: grid; grid-template: auto auto / 1.125rem minmax(0, 1fr); width: 100%; max-width: calc(var(--board-height, 72vh) * var(--columns) / var(--rows)); min-width: min(100%, 20rem); margin-inline: auto; user-select: none; print-color-adjust: exact }
+.board-letters, .board-numbers { display: grid; place-items: center; color: var(--muted-foreground); font-size: .75rem; font-weight: 600 }
+.board-letters { grid-area: 1 / 2; grid-auto-flow: column; grid-auto-columns: minmax(0, 1fr) }
+.board-numbers { grid-area: 2 / 1; grid-auto-rows: minmax(0, 1fr); justify-items: start }
+.board > .picture, .board-squares { grid-area: 2 / 2 }
+.board-squares { display: grid; grid-template: repeat(var(--rows), minmax(0, 1fr)) / repeat(var(--columns), minmax(0, 1fr)); outline: 1px solid #0006; isolation: isolate }
+.square { container-type: size; position: relative; display: grid; place-items: center; width: auto; min-width: 0; height: auto; min-height: 0; padding: 0; border: 0; border-radius: 0; background: none; box-shadow: inset 1px 1px #fff6, inset -1px -1px #0004 }
+@media (hover: hover) { button.square:hover { background: #fff5 } }
+.square[aria-pressed=true], .square.outlined { box-shadow: inset 0 0 0 2px #14171f, inset 0 0 0 4px #fff }
+.square:focus-visible { z-index: 2; outline: 3px solid #ffd21e; outline-offset: 0 }
+
+.symbol { display: inline-grid; flex: none; place-items: center; width: 1.375rem; height: 1.375rem; border-radius: 50%; background: var(--ink); color: #fff; print-color-adjust: exact }
+.symbol > svg { width: 62%; height: 62%; color: inherit; stroke-width: 2.5 }
+.square > .symbol { width: max(50cqw, 18px); height: max(50cqw, 18px); box-shadow: 0 0 0 2px #fff }
+.damage-peeling { --ink: #c2321f }
+.damage-fading { --ink: #94640a }
+.damage-damp { --ink: #1566b8 }
+.damage-graffiti { --ink: #8a2fb0 }
+
+.legend { display: flex; flex-wrap: wrap; gap: .5rem 1.25rem; padding: 0; list-style: none }
+.legend > li { display: flex; align-items: center; gap: .375rem; margin: 0 }
+
+/* The resident's form. */
+.paper { max-width: 52rem; counter-reset: step }
+.paper > :is(fieldset, form) { margin-top: 2rem }
+.step { font-size: 1.0625rem; font-weight: 600; counter-increment: step }
+.step::before { content: counter(step) ". " }
+.brushes { display: grid; grid-template-columns: 1fr 1fr; gap: .5rem }
+.brushes > label { display: flex; align-items: center; gap: .625rem; width: auto; padding: .625rem .75rem; border: 1px solid var(--border); border-radius: var(--radius); background: var(--card); cursor: pointer }
+.brushes > label:has(:checked) { border-color: var(--primary); box-shadow: 0 0 0 1px var(--primary) }
+.brushes small { display: block; color: var(--muted-foreground) }

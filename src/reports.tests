@@ -1,4 +1,5 @@
-import server/scenarios { anonymous, kill, start }
+import test_tabs { css, role }
+import server/scenarios { anonymous, kill, start, wait }
 import ./account { joined }
 import ./helpers { send_report, sightings, town_painter }
 import ./main { play }
@@ -56,5 +57,78 @@ test "a report is saved once, even if the server crashes or its disk fails" {
     kill()
     start([])
     expect ann.send(Server.reports.mine()).size == 1
+  })
+}
+
+// ## Through the page
+
+fn saved_marks(report: OwnReport) -> List<Text> {
+  report.marks.map(mark => "{mark.square.label()} {mark.damage.name}")
+}
+
+test "a resident marks two kinds of damage, and corrects their slips" with test_tabs {
+  play(() => {
+    (_, ann) = (town_painter(), joined("ann"))
+    tab = ann.open_tab("/")
+    tab.click("Heron at Dawn")
+    for label in ["F3", "F2", "A1", "A1, peeling", "B8", "Graffiti", "C8", "B8, peeling"] {
+      tab.click(label)
+    }
+
+    expect tab.texts(css(".legend li")) == ["Peeling: F2, F3", "Graffiti: B8, C8"]
+    tab.type("Anything else?", "Near the bird")
+    tab.click("Send report")
+
+    saved = ann.send(Server.reports.one(1))
+    expect saved_marks(saved) == ["F2 peeling", "F3 peeling", "B8 graffiti", "C8 graffiti"]
+    expect saved.note == "Near the bird" and saved.wall_id == "heron"
+  })
+}
+
+test "a report with no squares is refused, and its note stays" with test_tabs {
+  play(() => {
+    (_, tab) = (town_painter(), joined("ann").open_tab("/walls/fox"))
+    tab.type("Anything else?", "Near the fox")
+    tab.click("Send report")
+    expect tab.is_visible("Mark at least one square.")
+      and tab.value("Anything else?") == "Near the fox"
+  })
+}
+
+test "squares can be marked by the keys, or by a sweep of the mouse" with test_tabs {
+  play(() => {
+    (_, tab) = (town_painter(), joined("ann").open_tab("/walls/train"))
+    tab.focus("A1")
+    for key in ["up", "right", "down", "space"] { tab.press(key) }
+    tab.hover("D3")
+    tab.pointer_down()
+    for label in ["E3", "E4", "D4", "D3, peeling"] { tab.hover(label) }
+    tab.pointer_up()
+    tab.hover("G1")
+    expect tab.texts(css(".legend li")) == ["Peeling: B2, D3, E3, D4, E4"]
+  })
+}
+
+test "each square lies over its own part of the picture, on a phone too" with test_tabs {
+  play(() => {
+    (_, tab) = (town_painter(), joined("ann").open_tab("/walls/heron"))
+    tab.resize(each(1280, 360), 800)
+    (picture, tile) = (tab.bounding_box(css(".picture")), tab.bounding_box("K7"))
+    expect tile.x.is_near(picture.x + picture.width * 10.0 / 12.0, 1.0)
+    expect tile.y.is_near(picture.y + picture.height * 6.0 / 8.0, 1.0)
+    expect tile.width.is_near(tile.height, 1.0) and tile.width >= 24.0
+    expect not tab.overflows_horizontally(css("html"))
+  })
+}
+
+test "a report is sent once, whatever the network does" with test_tabs {
+  play(() => {
+    (_, ann) = (town_painter(), joined("ann"))
+    tab = ann.open_tab("/walls/fox")
+    tab.click("C2")
+    tab.set_network(each(:lost_request(1), :lost_reply(1), :repeat(5s)))
+    tab.click("Send report")
+    wait(45s)
+    expect ann.send(Server.reports.mine()).size == 1 and tab.address() == "/reports/1"
   })
 }

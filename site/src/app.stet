@@ -5,6 +5,7 @@ import site
 import ./layout { Doorway }
 import ./account_screen
 import ./people_screen
+import ./report_form
 import ./reset_screens
 import ./sign_in { SignInForm }
 import ./walls_screen
