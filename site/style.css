@@ -35,7 +35,7 @@ fieldset[name=code] { display: contents }
 .board-squares { display: grid; grid-template: repeat(var(--rows), minmax(0, 1fr)) / repeat(var(--columns), minmax(0, 1fr)); outline: 1px solid #0006; isolation: isolate }
 .square { container-type: size; position: relative; display: grid; place-items: center; width: auto; min-width: 0; height: auto; min-height: 0; padding: 0; border: 0; border-radius: 0; background: none; box-shadow: inset 1px 1px #fff6, inset -1px -1px #0004 }
 @media (hover: hover) { button.square:hover { background: #fff5 } }
-.square[aria-pressed=true], .square.outlined { box-shadow: inset 0 0 0 2px #14171f, inset 0 0 0 4px #fff }
+.square[aria-pressed=true], .square:has(> .symbol), .square.outlined { box-shadow: inset 0 0 0 2px #14171f, inset 0 0 0 4px #fff }
 .square:focus-visible { z-index: 2; outline: 3px solid #ffd21e; outline-offset: 0 }
 
 .symbol { display: inline-grid; flex: none; place-items: center; width: 1.375rem; height: 1.375rem; border-radius: 50%; background: var(--ink); color: #fff; print-color-adjust: exact }
@@ -45,16 +45,32 @@ fieldset[name=code] { display: contents }
 .damage-fading { --ink: #94640a }
 .damage-damp { --ink: #1566b8 }
 .damage-graffiti { --ink: #8a2fb0 }
+.symbol.repaired { --ink: #1c7a45 }
+.symbol.declined { --ink: #57534e }
 
 .legend { display: flex; flex-wrap: wrap; gap: .5rem 1.25rem; padding: 0; list-style: none }
 .legend > li { display: flex; align-items: center; gap: .375rem; margin: 0 }
 
 /* The resident's form. */
 .paper { max-width: 52rem; counter-reset: step }
-.paper > :is(fieldset, form) { margin-top: 2rem }
+.paper > :is(fieldset, form) { max-width: none; margin-top: 2rem }
 .step { font-size: 1.0625rem; font-weight: 600; counter-increment: step }
 .step::before { content: counter(step) ". " }
 .brushes { display: grid; grid-template-columns: 1fr 1fr; gap: .5rem }
 .brushes > label { display: flex; align-items: center; gap: .625rem; width: auto; padding: .625rem .75rem; border: 1px solid var(--border); border-radius: var(--radius); background: var(--card); cursor: pointer }
 .brushes > label:has(:checked) { border-color: var(--primary); box-shadow: 0 0 0 1px var(--primary) }
 .brushes small { display: block; color: var(--muted-foreground) }
+
+/* Reports and their answers. */
+.link-rows { display: grid; gap: .625rem; padding: 0; list-style: none }
+.link-rows > li, .link-rows :is(h2, p) { margin: 0 }
+.link-rows > li > a { display: flex; flex-wrap: wrap; align-items: center; gap: .5rem 1rem; padding: .75rem 1rem; border: 1px solid var(--border); border-radius: var(--radius); background: var(--card); color: inherit; text-decoration: none }
+.link-rows > li > a:hover { border-color: var(--primary) }
+.link-rows a > div { flex: 1 1 11rem; min-width: 0; overflow-wrap: anywhere }
+.link-rows .picture { width: 6rem; height: 4rem }
+
+.answers { display: grid; gap: .5rem; padding: 0; list-style: none }
+.answers > li { display: grid; grid-template-columns: auto minmax(0, 1fr) auto; align-items: center; gap: .125rem .5rem; margin: 0 }
+.answers p { margin: 0 }
+.reason { grid-column: 2 / -1; padding-inline-start: .5rem; border-inline-start: 2px solid var(--border) }
+.reason, .note { white-space: pre-line; overflow-wrap: anywhere }

@@ -132,3 +132,31 @@ test "a report is sent once, whatever the network does" with test_tabs {
     expect ann.send(Server.reports.mine()).size == 1 and tab.address() == "/reports/1"
   })
 }
+
+test "a resident's screens show their own reports, and nobody else's" with test_tabs {
+  play(() => {
+    (_, ann) = (town_painter(), joined("ann"))
+    send_report(joined("bo"), "train", "A1 C2", :damp)
+    tab = ann.open_tab("/reports")
+    expect tab.is_visible("You haven't reported anything yet.")
+
+    send_report(ann, "train", "D2 C2", :fading, note: "By the window")
+    wait(24h)
+    send_report(ann, "fox", "A6", :graffiti)
+    tab.reload()
+    expect tab.texts(css(".link-rows li")) == [
+      "Fox in the Orchard Report 2, sent Mar 2, 2027 Open: 1 of 1 waiting",
+      "The 7:15 to Town Report 1, sent Mar 1, 2027 Open: 2 of 2 waiting",
+    ]
+
+    tab.visit("/reports/1")
+    expect tab.texts(css(".answers li")) == ["Fading: C2, D2 Waiting"]
+    expect tab.is_visible("You wrote: “By the window”")
+
+    // C2 is the fifteenth square of a wall that's twelve wide.
+    expect tab.count(css(".square .symbol")) == 2
+      and tab.count(css(".square:nth-child(15) .damage-fading")) == 1
+    tab.visit("/reports/3")
+    expect tab.is_visible("You have no report with that number.")
+  })
+}

@@ -4,6 +4,7 @@ import calls { CallError }
 import site
 import ./layout { Doorway }
 import ./account_screen
+import ./my_reports
 import ./people_screen
 import ./report_form
 import ./reset_screens

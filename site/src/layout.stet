@@ -38,6 +38,7 @@ pub view Shell(children: view()) in Layout {
       <Brand/>
       <nav>
         <NavLink section="walls"><Icon name={icons.grid_3x3}/>"Report"</NavLink>
+        <NavLink section="reports"><Icon name={icons.file_text}/>"My reports"</NavLink>
       </nav>
       <div class="row">
         <a class="account" href="/account" aria-label="Your account">
