@@ -18,22 +18,48 @@ pub fn Square.label(self) -> Text { "{column_label(@column)}{@row + 1}" }
 
 pub fn labels(squares: [Square]) -> Text { squares.map(square => square.label()).join(", ") }
 
-// The squares in reading order, with no repeats.
-pub fn each_once(squares: [Square]) -> List<Square> {
-  claim every square: Square { result.has(square) == squares.has(square) }
-  claim every square: Square { result.count(it => it == square) <= 1 }
-
-  var found = List<Square>()
-  for square in squares {
-    if not found.has(square) { found.push(square) }
-  }
-
-  found.sort()
-  found
-}
-
 pub data Grid { columns: LineCount, rows: LineCount }
 
 pub fn Grid.has(self, square: Square) -> Bool { square.column < @columns and square.row < @rows }
+
+// All of its squares, in reading order.
+pub fn Grid.squares(self) -> List<Square> {
+  claim every square: Square {
+    result.count(it => it == square) == if @has(square) { 1 } else { 0 }
+  }
+
+  var all = List<Square>()
+  for row in 0..@rows {
+    invariant every square: Square {
+      all.count(it => it == square)
+        == if square.row < row and square.column < @columns { 1 } else { 0 }
+    }
+
+    for column in 0..@columns {
+      invariant every square: Square {
+        all.count(it => it == square)
+          == if (square.row < row and square.column < @columns)
+              or (square.row == row and square.column < column) {
+                1
+              } else {
+                0
+              }
+      }
+
+      all.push(Square { row, column })
+    }
+  }
+
+  all
+}
+
+// Those of its squares that are among `chosen`, in reading order, however often each is there.
+pub fn Grid.each_once(self, chosen: [Square]) -> List<Square> {
+  claim every square: Square {
+    result.count(it => it == square) == if @has(square) and chosen.has(square) { 1 } else { 0 }
+  }
+
+  @squares().filter(square => chosen.has(square))
+}
 
 expect labels([Square { row: 0, column: 0 }, Square { row: 9, column: 2 }]) == "A1, C10"

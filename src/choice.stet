@@ -1,6 +1,6 @@
 // Checking the squares that a caller has chosen.
 import calls
-import ../share/grid { Grid, Square, each_once }
+import ../share/grid { Grid, Square }
 
 // Returns each of the squares once, in reading order, and refuses any that aren't on the grid.
 pub fn squares_on(grid: Grid, chosen: [Square]) -> List<Square> {
@@ -9,5 +9,5 @@ pub fn squares_on(grid: Grid, chosen: [Square]) -> List<Square> {
     fail calls.invalid("This wall has no square {stray.label()}.")
   }
 
-  each_once(chosen)
+  grid.each_once(chosen)
 }
