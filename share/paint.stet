@@ -27,3 +27,5 @@ pub data Paint {
   coverage: Coverage,
   coats: Coats,
 } where 1 <= recipe.size <= 8
+
+pub fn Paint.parts(self) -> Int { @recipe.sum(ingredient => Int(ingredient.parts)) }
