@@ -1,20 +1,24 @@
 // Who may see what. Queries and mutations get their rows from these functions, and don't test the
 // user themselves. An export that takes `Staff` is only for painters and admins.
 import calls
-import server/backend { User }
+import server/backend { Staff, User }
 import server/private_rows { Private }
 import ../share/drawing { Wall }
+import ./mural { Mural }
 import ./report { Report }
-import ./state { State }
+import ./state { ReportKey, State }
 
 // Anyone who is signed in may see the walls, but not their recipes.
 pub fn walls(db: State, _: User) -> List<Wall> {
   db.murals.all().map(row => row.value().as_wall(row.key()))
 }
 
-pub fn wall(db: State, _: User, id: Str) -> Wall {
-  mural = db.murals.get(id) else fail calls.not_found("There's no such wall.")
-  mural.as_wall(id)
+pub fn wall(db: State, _: User, id: Str) -> Wall { saved_mural(db, id).as_wall(id) }
+
+pub fn mural(db: State, _: Staff, id: Str) -> Mural { saved_mural(db, id) }
+
+fn saved_mural(db: State, id: Str) -> Mural {
+  db.murals.get(id) else fail calls.not_found("There's no such wall.")
 }
 
 // Returns none if the report is someone else's.
@@ -30,4 +34,25 @@ pub fn own_report(db: State, user: User, number: Int) -> Report {
   }
 
   fail calls.not_found("You have no report with that number.")
+}
+
+// A painter may read anyone's report.
+pub fn read_any(_: Staff, stored: Private<Report>) -> Report {
+  stored.read(private_rows.read_as(stored.owner)) else never
+}
+
+pub data Filed { key: ReportKey, report: Report }
+
+// All that has happened to one wall. The reports are in the order that they were sent.
+pub data Logbook { reports: List<Filed> }
+
+pub fn logbook(db: State, staff: Staff, wall_id: Str) -> Logbook {
+  if not db.murals.has(wall_id) { fail calls.not_found("There's no such wall.") }
+  Logbook { reports: reports_on(db, staff, wall_id) }
+}
+
+pub fn reports_on(db: State, staff: Staff, wall_id: Str) -> List<Filed> {
+  rows = db.reports.all_with_key(it => it.wall, wall_id)
+  filed = rows.map(row => Filed { key: row.key(), report: read_any(staff, row.value()) })
+  filed.sorted_by(it => it.report.sent_at)
 }

@@ -18,6 +18,10 @@ pub fn Report.is_closed(self) -> Bool {
   not @marks.any(mark => mark.outcome is :waiting)
 }
 
+pub fn Report.is_waiting_on(self, squares: [Square]) -> Bool {
+  @marks.any(mark => mark.outcome is :waiting and squares.has(mark.square))
+}
+
 // Whether this says all that `earlier` did, and differs only in answering squares that were
 // waiting.
 pub fn Report.follows(self, earlier: Report) -> Bool {

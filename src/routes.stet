@@ -6,6 +6,7 @@ import ./account_mail
 import ./people
 import ./reports
 import ./reset
+import ./review
 import ./state { database }
 import ./walls
 
@@ -22,6 +23,7 @@ pub fn add(edit router: backend.Router) {
   people.add_routes(edit router)
   reports.add_routes(edit router)
   reset.add_routes(edit router)
+  review.add_routes(edit router)
   walls.add_routes(edit router)
   backend.add_sign_out(edit router, database)
   router.background(() => account_mail.send_codes(database))

@@ -1,0 +1,82 @@
+// The painter's private view of what people have reported.
+import server/backend { Staff }
+import ../share/damage { Damage }
+import ../share/grid { Square }
+import ../share/supplies { Estimate }
+import ./access
+import ./access { Logbook }
+import ./account
+import ./estimate
+import ./reports { AnsweredMark }
+import ./stacks
+import ./state { State }
+
+pub type Stack = stacks.Stack
+
+pub data ReportId { sender_id: Text, number: Int }
+
+pub data OpenReport {
+  key id: ReportId,
+  sender: Text,
+  marks: List<AnsweredMark>,
+  note: Text,
+  sent_at: Moment,
+}
+
+// Reported squares that touch, and that she hasn't yet decided about.
+pub data Patch { squares: List<Square>, damages: List<Damage>, report_count: Int }
+
+pub data Review { reports: List<OpenReport>, stacks: List<Stack>, patches: List<Patch> }
+
+pub data Summary { key wall_id: Text, open_reports: Int, to_review: Int, oldest: Moment? }
+
+// The wall that has kept someone waiting longest comes first.
+export query overview(staff: Staff, db: State) -> List<Summary> {
+  summaries =
+    db.murals.all().keys().map(id => summary(id, review_of(db, access.logbook(db, staff, id))))
+  summaries.sorted_by(it => (it.oldest is none, it.oldest else Moment.epoch()))
+}
+
+export query wall(staff: Staff, db: State, id: Text) -> Review {
+  review_of(db, access.logbook(db, staff, id))
+}
+
+// What it would take to repair these squares.
+export query supplies(staff: Staff, db: State, id: Text, squares: List<Square>) -> Estimate {
+  estimate.for_squares(access.mural(db, staff, id), squares)
+}
+
+fn summary(wall_id: Str, review: Review) -> Summary {
+  Summary {
+    wall_id,
+    open_reports: review.reports.size,
+    to_review: review.patches.sum(patch => patch.squares.size),
+    oldest: review.reports.first()?.sent_at,
+  }
+}
+
+fn review_of(db: State, book: Logbook) -> Review {
+  open = book.reports.filter(filed => not filed.report.is_closed())
+  stacked = stacks.of_reports(open.map(filed => filed.report))
+  undecided = stacked.map(stack => stack.square)
+  Review {
+    reports: open.map(filed => shown(db, filed)),
+    patches: stacks.patches(undecided).map(squares => Patch {
+      squares,
+      damages: stacks.damages_on(stacked, squares),
+      report_count: open.count(filed => filed.report.is_waiting_on(squares)),
+    }),
+    stacks: stacked,
+  }
+}
+
+fn shown(db: State, filed: access.Filed) -> OpenReport {
+  (sender_id, number) = filed.key
+  OpenReport {
+    id: ReportId { sender_id, number },
+    sender: account.name_of(db, sender_id),
+    marks: reports.answered_marks(filed.report),
+    note: filed.report.note,
+    sent_at: filed.report.sent_at,
+  }
+}
