@@ -74,3 +74,33 @@ fieldset[name=code] { display: contents }
 .answers p { margin: 0 }
 .reason { grid-column: 2 / -1; padding-inline-start: .5rem; border-inline-start: 2px solid var(--border) }
 .reason, .note { white-space: pre-line; overflow-wrap: anywhere }
+
+/* The painter's review. */
+.review { display: grid; grid-template-columns: minmax(0, 1fr); gap: 1.5rem; align-items: start }
+.review :is(h2, h3, p) { margin-block: 0 }
+.review > aside { --gap: .75rem }
+@media (min-width: 60rem) {
+  .review { grid-template: auto 1fr / minmax(0, 1fr) 21rem }
+  .review > aside { grid-area: 1 / 2 / 3; position: sticky; top: 4.5rem; max-height: calc(100dvh - 5.5rem); overflow-y: auto }
+}
+#drawing { scroll-margin-top: 4.5rem }
+.review .legend { justify-content: center; gap: .5rem 1rem; font-size: .8125rem }
+
+/* Each report is a card, and the cards on a square are fanned out along its diagonal. */
+.layers { position: absolute; inset: 0; display: grid; place-items: center }
+.layers > .symbol { --shift: calc((var(--layer) - (var(--layers) - 1) / 2) * 9cqw); grid-area: 1 / 1; width: 52cqw; height: 52cqw; border-radius: 10cqw; box-shadow: 0 0 0 max(1px, 2.5cqw) #fff; translate: var(--shift) var(--shift) }
+.count { display: inline-grid; place-items: center; min-width: 1.5em; height: 1.5em; border-radius: 1em; background: #14171f; color: #fff; font-size: .75rem; font-weight: 700; line-height: 1; box-shadow: 0 0 0 1px #fff }
+.square > .count { position: absolute; top: 2cqw; right: 2cqw; font-size: clamp(9px, 20cqw, 13px) }
+
+.patch { display: flex; align-items: center; gap: .25rem; width: 100%; padding: .5rem .5rem .5rem .75rem; border: 1px solid var(--border); border-radius: var(--radius); text-align: start }
+.patch:hover { border-color: var(--primary) }
+.patch > :first-child { flex: 1 }
+.patch small { display: block; color: var(--muted-foreground) }
+
+.open-reports { display: grid; gap: .625rem; padding: 0; list-style: none }
+.open-reports > li { --gap: .5rem; margin: 0; padding: .75rem 1rem; overflow-wrap: anywhere }
+
+.swatch { flex: none; width: 1.25rem; height: 1.25rem; border-radius: 4px; outline: 1px solid #8886; outline-offset: -1px; print-color-adjust: exact }
+.pots { display: grid; gap: .375rem 2rem; padding: 0; list-style: none }
+.pots > li { display: flex; align-items: center; gap: .5rem; margin: 0 }
+.pots strong { margin-inline-start: auto; font-variant-numeric: tabular-nums; white-space: nowrap }

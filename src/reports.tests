@@ -70,7 +70,7 @@ test "a resident marks two kinds of damage, and corrects their slips" with test_
   play(() => {
     (_, ann) = (town_painter(), joined("ann"))
     tab = ann.open_tab("/")
-    tab.click("Heron at Dawn")
+    tab.click(css(".wall-card", showing: "Heron at Dawn"))
     for label in ["F3", "F2", "A1", "A1, peeling", "B8", "Graffiti", "C8", "B8, peeling"] {
       tab.click(label)
     }

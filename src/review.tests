@@ -1,4 +1,5 @@
-import server/scenarios { TestClient, wait }
+import test_tabs { css }
+import server/scenarios { TestClient, becomes_true, wait }
 import ../share/grid { labels }
 import ./account { joined }
 import ./helpers { send_report, squares, town_painter }
@@ -28,5 +29,61 @@ test "overlapping reports are stacked, on their own wall only" {
     expect review.patches.map(it => "{labels(it.squares)}: {it.report_count}")
       == ["A1: 1", "D3, E3: 3"]
     expect review.reports.map(it => it.sender) == ["ann", "bo", "cy"]
+  })
+}
+
+test "the painter starts at the walls, with the longest wait first" with test_tabs {
+  play(() => {
+    painter = with_train_reports()
+    wait(48h)
+    send_report(joined("di"), "heron", "A1", :graffiti)
+    wait(3h)
+    tab = painter.open_tab("/")
+    expect tab.address() == "/review" and tab.has_text(css("hgroup"), "4 open reports across town")
+    expect tab.texts(css(".wall-card h2"))[..2] == ["The 7:15 to Town", "Heron at Dawn"]
+    expect tab.texts(css(".wall-card .row")) == [
+      "3 squares to review 3 open reports, oldest 2 days ago",
+      "1 square to review 1 open report, oldest 3 hours ago",
+      "No open reports",
+      "No open reports",
+    ]
+  })
+}
+
+test "the drawing has a layer for each report, and a new one shows by itself" with test_tabs {
+  play(() => {
+    tab = with_train_reports().open_tab("/review/train")
+    expect tab.texts(css(".square .count")) == ["3"] and tab.count(css(".layers .symbol")) == 5
+    expect tab.name_of(css(".square:has(.count)")) == "D3, 2 peeling, 1 fading"
+    expect tab.texts(css(".patch")) == ["A1 1 report", "D3, E3 3 reports"]
+
+    send_report(joined("di"), "train", "A1", :damp)
+    expect becomes_true(5s, () => tab.texts(css(".square .count")) == ["2", "3"])
+  })
+}
+
+test "a selection shows its reports, and the paint for each square just once" with test_tabs {
+  play(() => {
+    tab = with_train_reports().open_tab("/review/train")
+    tab.click("Select the squares of cy's report 1")
+    expect tab.texts(css(".selected")) == ["D3"]
+    expect tab.texts(css(".open-reports h3")) == ["ann", "bo", "cy"]
+    expect tab.texts(css(".pots li")) == ["Carriage mustard 140 ml", "Steam white 30 ml"]
+    expect tab.texts(css(".reach")) == ["No ladder The top edge is 1.5 m up."]
+
+    tab.click("Clear")
+    tab.click("A1, 1 fading")
+    expect tab.texts(css(".open-reports h3")) == ["bo"]
+    expect tab.texts(css(".reach")) == ["Ladder The top edge is 2.5 m up."]
+  })
+}
+
+test "a resident isn't offered the review, and is refused at its address" with test_tabs {
+  play(() => {
+    _ = with_train_reports()
+    tab = joined("di").open_tab("/")
+    expect tab.texts(css("nav a")) == ["Report", "My reports"]
+    tab.visit(each("/review", "/review/train"))
+    expect tab.texts(css("h1")) == ["You don't have permission to do that."]
   })
 }

@@ -8,6 +8,8 @@ import ./my_reports
 import ./people_screen
 import ./report_form
 import ./reset_screens
+import ./review/overview
+import ./review/wall_screen
 import ./sign_in { SignInForm }
 import ./walls_screen
 

@@ -30,6 +30,7 @@ pub view Doorway(children: view()) in Layout {
 // Goes around the screens that need an account.
 pub view Shell(children: view()) in Layout {
   live name = await Server.account.my_name()
+  live is_painter = await Server.account.is_painter()
 
   task live { await Server.follow_changes() }
 
@@ -37,6 +38,9 @@ pub view Shell(children: view()) in Layout {
     <header>
       <Brand/>
       <nav>
+        if @is_painter {
+          <NavLink section="review"><Icon name={icons.layers}/>"Review"</NavLink>
+        }
         <NavLink section="walls"><Icon name={icons.grid_3x3}/>"Report"</NavLink>
         <NavLink section="reports"><Icon name={icons.file_text}/>"My reports"</NavLink>
       </nav>

@@ -32,7 +32,7 @@ fn points(outline: [Point]) -> Text { outline.map(point => "{point.x},{point.y}"
 // A wall to choose. `children` goes under its name.
 pub view WallCard(wall: Wall, children: view(), ...a) {
   <li>
-    <a class="wall-card" aria-label={wall.name} ...>
+    <a class="wall-card" ...>
       <Picture wall={wall}/>
       <div>
         <h2>{wall.name}</h2>

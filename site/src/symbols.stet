@@ -1,9 +1,11 @@
-// Each kind of damage has one symbol and one color, on every screen.
+// The small signs that mean the same on every screen.
 import icons { Icon }
 import ../../share/damage { Damage }
+import ../../share/drawing { Color }
+import ../../share/supplies { Equipment, Estimate, height, ladder_reach_cm }
 
-pub view DamageSymbol(damage: Damage) {
-  <span class="symbol damage-{damage.name}">
+pub view DamageSymbol(damage: Damage, ...span) {
+  <span class="symbol damage-{damage.name}" ...>
     match damage {
       :peeling => <Icon name={icons.sticky_note}/>
       :fading => <Icon name={icons.sun}/>
@@ -11,4 +13,27 @@ pub view DamageSymbol(damage: Damage) {
       :graffiti => <Icon name={icons.spray_can}/>
     }
   </span>
+}
+
+pub view Swatch(color: Color) {
+  <svg class="swatch" viewBox="0 0 1 1" aria-hidden="true">
+    <rect width="1" height="1" fill="rgb({color.red} {color.green} {color.blue})"/>
+  </svg>
+}
+
+pub view EquipmentBadge(equipment: Equipment) {
+  <span class="badge" class.primary={equipment is :ladder} class.warning={equipment is :lift}>
+    {equipment.label}
+  </span>
+}
+
+// What she needs to stand on, and why.
+pub view Reach(estimate: Estimate) {
+  <p class="reach">
+    <EquipmentBadge equipment={estimate.equipment}/>
+    " The top edge is {height(estimate.top_cm)} up."
+    if estimate.equipment is :lift and estimate.top_cm <= ladder_reach_cm {
+      " The ground slopes too much for a ladder."
+    }
+  </p>
 }

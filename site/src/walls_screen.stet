@@ -1,14 +1,23 @@
 // The first part of the form, where a resident picks a wall.
+import router
 import ../../share/drawing { Wall }
 import ../../src/account
 import ../../src/walls
 import ./layout { Shell }
 import ./picture { WallCard }
 
+// A resident starts at the form, and a painter at her review.
 view Home() at "/" in Shell {
   live choices = await Server.walls.list()
+  live is_painter = await Server.account.is_painter()
 
-  <WallPicker choices={@choices}/>
+  task go_to_review {
+    run while @is_painter
+
+    router.replace("/review")
+  }
+
+  if not @is_painter { <WallPicker choices={@choices}/> }
 }
 
 view WallsScreen() at "/walls" in Shell {

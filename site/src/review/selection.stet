@@ -1,0 +1,59 @@
+// The panel beside the drawing, where the painter decides what to do with some squares.
+import icons { Icon }
+import ../../../share/drawing { Wall }
+import ../../../share/grid { Square, labels }
+import ../../../share/supplies { volume }
+import ../../../src/review { Patch, Review }
+import ../symbols { DamageSymbol, Reach, Swatch }
+
+pub view Patches(patches: [Patch], on.choose: List<Square>) {
+  <h2>"To review"</h2>
+  if patches.is_empty() {
+    <p class="muted">
+      "Nothing is waiting for a decision. You can still select any square, to see its paints and its history."
+    </p>
+  } else {
+    <p class="muted">
+      "These reported squares touch. Choose a patch, or select squares on the drawing."
+    </p>
+  }
+  for i, patch in patches key i {
+    <button class="patch plain" on.click={on.choose(patch.squares)}>
+      <span>
+        <strong>{labels(patch.squares)}</strong>
+        <small>" {patch.report_count.with_noun("report", "reports")}"</small>
+      </span>
+      for damage in patch.damages {
+        <DamageSymbol damage={damage} role="img" aria-label={damage.label}/>
+      }
+      <Icon name={icons.chevron_right}/>
+    </button>
+  }
+}
+
+pub view Selection(wall: Wall, edit selected: List<Square>) {
+  <div class="row">
+    <h2>"{@selected.size.with_noun("square", "squares")} selected"</h2>
+    <button class="ghost small end" on.click={@selected = []}>"Clear"</button>
+  </div>
+  <p class="selected">{labels(@selected)}</p>
+  <Preview wall_id={wall.id} squares={@selected}/>
+}
+
+view Preview(wall_id: Str, squares: List<Square>) {
+  live estimate = Server.review.supplies(wall_id, squares)
+
+  if @estimate is some(estimate) {
+    <h3>"To repaint them"</h3>
+    <Reach estimate={estimate}/>
+    <ul class="pots">
+      for batch in estimate.batches key batch.paint.name {
+        <li>
+          <Swatch color={batch.paint.color}/>
+          "{batch.paint.name} "
+          <strong>{volume(batch.ml())}</strong>
+        </li>
+      }
+    </ul>
+  }
+}

@@ -1,0 +1,54 @@
+// The drawing with every open report stacked on it.
+import ../../../share/damage { Damage }
+import ../../../share/drawing { Wall }
+import ../../../share/grid { Square }
+import ../../../src/review { Review, Stack }
+import ../board { PickBoard }
+import ../symbols { DamageSymbol }
+
+// A taller stack wouldn't fit in its square. The number on top still counts every report.
+const most_layers = 4
+
+pub view StackBoard(wall: Wall, review: Review, edit selected: List<Square>) {
+  <PickBoard
+    wall={wall}
+    picked={@selected}
+    label={square => describe(review, square)}
+    on.pick={
+      @selected.retain(square => square != value.square)
+      if value.is_picked { @selected.push(value.square) }
+      @selected.sort()
+    }
+  >
+    view contents(square) {
+      if review.stacks.first_where(it => it.square == square) is some(stack) {
+        <Layers stack={stack}/>
+      }
+    }
+  </PickBoard>
+  <ul class="legend" aria-label="Key">
+    for damage in Damage.all { <li><DamageSymbol damage={damage}/>{damage.label}</li> }
+    <li><span class="count">"3"</span>"Reports on a square"</li>
+  </ul>
+}
+
+view Layers(stack: Stack) {
+  live newest = stack.damages[max(stack.damages.size - most_layers, 0)..].map(it => it)
+
+  <span class="layers" style.--layers={@newest.size}>
+    for i, damage in @newest key i { <DamageSymbol damage={damage} style.--layer={i}/> }
+  </span>
+  if stack.damages.size > 1 { <span class="count">"{stack.damages.size}"</span> }
+}
+
+fn describe(review: Review, square: Square) -> Text {
+  var parts: List<Text> = [square.label()]
+  if review.stacks.first_where(it => it.square == square) is some(stack) {
+    for damage in Damage.all {
+      count = stack.damages.count(it => it == damage)
+      if count > 0 { parts.push("{count} {damage.name}") }
+    }
+  }
+
+  parts.join(", ")
+}
