@@ -14,3 +14,7 @@ pub type Note = Text where it.char_count() <= 500, "Keep the note to 500 charact
 pub type Reason = Text
   where not unicode.trim(it).is_empty() and it.char_count() <= 500,
     "Give a reason, in up to 500 characters."
+
+pub type Title = Text
+  where not unicode.trim(it).is_empty() and it.char_count() <= 80,
+    "Name the repair, in up to 80 characters."

@@ -7,6 +7,7 @@ import ../share/drawing { Wall }
 import ./mural { Mural }
 import ./report { Report }
 import ./state { ReportKey, State }
+import ./work { Plan }
 
 // Anyone who is signed in may see the walls, but not their recipes.
 pub fn walls(db: State, _: User) -> List<Wall> {
@@ -44,15 +45,24 @@ pub fn read_any(_: Staff, stored: Private<Report>) -> Report {
 pub data Filed { key: ReportKey, report: Report }
 
 // All that has happened to one wall. The reports are in the order that they were sent.
-pub data Logbook { reports: List<Filed> }
+pub data Logbook { reports: List<Filed>, plans: List<(Text, Plan)> }
 
 pub fn logbook(db: State, staff: Staff, wall_id: Str) -> Logbook {
   if not db.murals.has(wall_id) { fail calls.not_found("There's no such wall.") }
-  Logbook { reports: reports_on(db, staff, wall_id) }
+  Logbook { reports: reports_on(db, staff, wall_id), plans: plans_on(db, staff, wall_id) }
 }
 
 pub fn reports_on(db: State, staff: Staff, wall_id: Str) -> List<Filed> {
   rows = db.reports.all_with_key(it => it.wall, wall_id)
   filed = rows.map(row => Filed { key: row.key(), report: read_any(staff, row.value()) })
   filed.sorted_by(it => it.report.sent_at)
+}
+
+// The soonest comes first, and each has its id.
+pub fn plans_on(db: State, _: Staff, wall_id: Str) -> List<(Text, Plan)> {
+  db.plans.all_with_key(it => it.wall, wall_id).to_list().sorted_by(it => it.1.day)
+}
+
+pub fn plan(db: State, _: Staff, id: Str) -> Plan {
+  db.plans.get(id) else fail calls.not_found("That repair has already been recorded or canceled.")
 }

@@ -1,6 +1,9 @@
 // Checking the squares that a caller has chosen.
 import calls
+import server/backend { Staff }
 import ../share/grid { Grid, Square }
+import ./access
+import ./state { State }
 
 // Returns each of the squares once, in reading order, and refuses any that aren't on the grid.
 pub fn squares_on(grid: Grid, chosen: [Square]) -> List<Square> {
@@ -10,4 +13,16 @@ pub fn squares_on(grid: Grid, chosen: [Square]) -> List<Square> {
   }
 
   grid.each_once(chosen)
+}
+
+// The same, but it also refuses a square that's already in a planned repair.
+pub fn unplanned_squares(db: State, staff: Staff, wall_id: Str, chosen: [Square]) -> List<Square> {
+  squares = squares_on(access.mural(db, staff, wall_id).grid, chosen)
+  for (_, plan) in access.plans_on(db, staff, wall_id) {
+    if squares.first_where(square => plan.squares.has(square)) is some(taken) {
+      fail calls.invalid("{taken.label()} is already in the planned repair “{plan.title}”.")
+    }
+  }
+
+  squares
 }

@@ -1,10 +1,13 @@
 // What the scenes share.
+import time
 import server/scenarios { TestClient }
 import ../share/damage { Damage }
 import ../share/grid { Square }
 import ./account { signed_in }
 import ./people { invited }
+import ./plans { Details, PlannedRepair }
 import ./reports { Sighting }
+import ./review
 import ./walls
 
 // Reads a label such as "C4".
@@ -32,4 +35,22 @@ pub fn send_report(
   note: Str = "",
 ) {
   _ = resident.send(Server.reports.send(wall_id, sightings(labels, damage), note))
+}
+
+// A scene starts at 09:00 on March 1.
+pub fn march(day: Int) -> time.Date { time.Date { year: 2027, month: 3, day } }
+
+pub fn planned(painter: TestClient, wall_id: Str) -> List<PlannedRepair> {
+  painter.send(Server.review.wall(wall_id)).planned
+}
+
+pub fn plan_repair(
+  painter: TestClient,
+  wall_id: Str,
+  labels: Str,
+  title: Str = "Touch-up",
+  day: Int = 20,
+) -> PlannedRepair {
+  painter.send(Server.plans.add(wall_id, squares(labels), Details { title, day: march(day) }))
+  planned(painter, wall_id).max_by(plan => plan.id[..]) else panic("it was just added")
 }

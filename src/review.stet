@@ -7,6 +7,7 @@ import ./access
 import ./access { Logbook }
 import ./account
 import ./estimate
+import ./plans { PlannedRepair }
 import ./reports { AnsweredMark }
 import ./stacks
 import ./state { State }
@@ -26,9 +27,20 @@ pub data OpenReport {
 // Reported squares that touch, and that she hasn't yet decided about.
 pub data Patch { squares: List<Square>, damages: List<Damage>, report_count: Int }
 
-pub data Review { reports: List<OpenReport>, stacks: List<Stack>, patches: List<Patch> }
+pub data Review {
+  reports: List<OpenReport>,
+  stacks: List<Stack>,
+  patches: List<Patch>,
+  planned: List<PlannedRepair>,
+}
 
-pub data Summary { key wall_id: Text, open_reports: Int, to_review: Int, oldest: Moment? }
+pub data Summary {
+  key wall_id: Text,
+  open_reports: Int,
+  to_review: Int,
+  planned: Int,
+  oldest: Moment?,
+}
 
 // The wall that has kept someone waiting longest comes first.
 export query overview(staff: Staff, db: State) -> List<Summary> {
@@ -51,6 +63,7 @@ fn summary(wall_id: Str, review: Review) -> Summary {
     wall_id,
     open_reports: review.reports.size,
     to_review: review.patches.sum(patch => patch.squares.size),
+    planned: review.planned.size,
     oldest: review.reports.first()?.sent_at,
   }
 }
@@ -58,7 +71,10 @@ fn summary(wall_id: Str, review: Review) -> Summary {
 fn review_of(db: State, book: Logbook) -> Review {
   open = book.reports.filter(filed => not filed.report.is_closed())
   stacked = stacks.of_reports(open.map(filed => filed.report))
-  undecided = stacked.map(stack => stack.square)
+  planned = book.plans.map(((id, plan)) => plans.shown(id, plan))
+  undecided = stacked
+    .map(stack => stack.square)
+    .filter(square => not planned.any(plan => plan.squares.has(square)))
   Review {
     reports: open.map(filed => shown(db, filed)),
     patches: stacks.patches(undecided).map(squares => Patch {
@@ -67,6 +83,7 @@ fn review_of(db: State, book: Logbook) -> Review {
       report_count: open.count(filed => filed.report.is_waiting_on(squares)),
     }),
     stacks: stacked,
+    planned,
   }
 }
 

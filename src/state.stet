@@ -4,9 +4,11 @@ import server/members
 import server/private_rows { Private }
 import server/saved_state
 import server/store
+import ../share/grid { Square }
 import ./mural { Mural }
 import ./report { Report }
 import ./roles { Role }
+import ./work { Plan }
 
 // A form shows the message that follows each `where`.
 pub type UserName = Text
@@ -25,12 +27,24 @@ pub ReportIndexes is store.Indexes<ReportKey, Private<Report>> {
   }
 }
 
+pub data PlanIndexes { wall: store.Index<Text>, square: store.Index<(Text, Square)> }
+
+pub PlanIndexes is store.Indexes<Text, Plan> {
+  fn add_keys(edit self, _id: Text, plan: Plan) {
+    @wall.add(plan.wall_id)
+
+    // The store itself refuses a change that would put a square in two planned repairs.
+    for square in plan.squares { @square.add_unique((plan.wall_id, square)) }
+  }
+}
+
 pub type State {
   // By user id. Show these to others, and not email addresses.
   pub names: store.Table<Text, UserName> = store.Table(),
   pub murals: store.Table<Text, Mural> = store.Table(),  // by id
   pub reports: store.Table<ReportKey, Private<Report>, store.InMemory, ReportIndexes> =
     store.Table(),
+  pub plans: store.Table<Text, Plan, store.InMemory, PlanIndexes> = store.Table(),
 }
 
 pub State is store.Tables
@@ -57,7 +71,7 @@ pub State is saved_state.Stored {
   // nothing is saved. Each `proved require` is also proved of every mutation.
   fn rules(before: State, after: State, edit tx: saved_state.Tx) {
     // A new table won't compile until it's listed here. Give it a rule, or write `name: _`.
-    State { names, murals, reports } = after
+    State { names, murals, reports, plans } = after
 
     only_own_name = names.all_changes(before.names, (member_id, _, _) => member_id == tx.user_id)
     tx.guard_rule(
@@ -86,6 +100,15 @@ pub State is saved_state.Stored {
     kept_only_answered =
       tx.keeps_rule("a report and its answers are never changed or removed", only_answered)
     proved require kept_only_answered
+
+    only_sends_reports = reports.all_old_rows(before.reports, _ => false)
+      and murals.all_changes(before.murals, (_, _, _) => false)
+      and plans.all_changes(before.plans, (_, _, _) => false)
+    kept_roles = tx.keeps_rule(
+      "only a painter does more than send a report",
+      only_sends_reports or tx.role >= Role.painter.rank(),
+    )
+    proved require kept_roles
   }
 }
 

@@ -1,5 +1,6 @@
 // These tests break each rule in `State.rules` on purpose. The mutations never do, so nothing else
 // would notice if a rule were weakened or removed.
+import time
 import ./helpers { square }
 import ./murals/heron
 import ./report { Mark, Outcome }
@@ -69,4 +70,14 @@ test "a report and its answers are never changed or removed" {
   }
 
   expect not may_replace_report(changed)
+}
+
+test "only a painter does more than send a report" {
+  role = each(Role.resident.rank(), painter)
+  plan = Plan { wall_id: "heron", title: "Sky", day: time.date(day(5)), squares: [square("B1")] }
+  expect is_allowed("ann", role, current => current.plans.put("1", plan)) == (role == painter)
+  expect is_allowed("ann", role, current => current.murals.put("2", heron.mural()))
+    == (role == painter)
+  expect may_replace_report(anns_report(:declined(day(4), "Never mind.")), role)
+    == (role == painter)
 }

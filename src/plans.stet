@@ -1,0 +1,73 @@
+// Grouping squares into repairs that are still to do.
+import calls { Edit, Seen }
+import time
+import server/backend { ServerZone, Staff, Tx }
+import ../share/damage { Title }
+import ../share/grid { Square }
+import ./access
+import ./choice
+import ./state { State }
+import ./work { Plan }
+
+pub data Details { title: Title, day: time.Date }
+
+pub data PlannedRepair { key id: Text, details: Details, squares: List<Square> }
+
+pub fn shown(id: Str, plan: Plan) -> PlannedRepair {
+  PlannedRepair { id, details: Details { title: plan.title, day: plan.day }, squares: plan.squares }
+}
+
+// The squares needn't have been reported, since she may know that the damage runs further.
+export mutation add(
+  staff: Staff,
+  zone: ServerZone,
+  edit db: State,
+  edit tx: Tx,
+  wall_id: Text,
+  chosen: List<Square>,
+  details: Details,
+) {
+  squares = choice.unplanned_squares(db, staff, wall_id, chosen)
+  check_not_past(details.day, today: zone.to_local(tx.now).date)
+  db.plans.insert(tx.new_id(), Plan { wall_id, title: details.title, day: details.day, squares })
+}
+
+export mutation extend(staff: Staff, edit db: State, id: Text, chosen: List<Square>) {
+  var plan = access.plan(db, staff, id)
+  plan.squares.extend(choice.unplanned_squares(db, staff, plan.wall_id, chosen))
+  plan.squares.sort()
+  db.plans.put(id, plan)
+}
+
+export mutation change(
+  staff: Staff,
+  zone: ServerZone,
+  edit db: State,
+  edit tx: Tx,
+  id: Text,
+  edited: Edit<Details>,
+) -> Details {
+  plan = access.plan(db, staff, id)
+  details = edited.over(shown(id, plan).details)
+
+  // An overdue repair can be renamed without being moved.
+  if details.day != plan.day {
+    check_not_past(details.day, today: zone.to_local(tx.now).date)
+  }
+
+  db.plans.put(id, Plan { ..plan, title: details.title, day: details.day })
+  details
+}
+
+// Its reported squares go back to being undecided.
+export mutation cancel(staff: Staff, edit db: State, seen: Seen<PlannedRepair>) {
+  id = seen.value.id
+  seen.check_unchanged(shown(id, access.plan(db, staff, id)))
+  db.plans.remove(id)
+}
+
+fn check_not_past(day: time.Date, today: time.Date) {
+  if day < today {
+    fail calls.invalid("That day has already passed.", field: "day")
+  }
+}

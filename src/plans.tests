@@ -1,0 +1,75 @@
+import tasks
+import server/scenarios { wait }
+import ../share/grid { labels }
+import ./account { signed_in }
+import ./helpers { march, plan_repair, planned, squares, town_painter }
+import ./main { play }
+import ./review { with_train_reports }
+
+with scenarios
+
+test "planned squares leave the review, and come back if the repair is canceled" {
+  play(() => {
+    painter = with_train_reports()
+    first = plan_repair(painter, "train", "E3 D3 E3")
+    expect labels(first.squares) == "D3, E3"
+    expect painter.send(Server.review.wall("train")).patches.map(it => labels(it.squares)) == ["A1"]
+
+    painter.send(Server.plans.extend(first.id, squares("A1 B1")))
+    extended = planned(painter, "train")[0]
+    expect labels(extended.squares) == "A1, B1, D3, E3"
+    expect painter.send(Server.plans.cancel(Seen.of(first))) fails e
+      and e.code == "changed_elsewhere"
+
+    painter.send(Server.plans.cancel(Seen.of(extended)))
+    expect painter.send(Server.review.wall("train")).patches.size == 2
+    expect painter.send(Server.plans.extend(first.id, squares("C1"))) fails e
+      and e.message == "That repair has already been recorded or canceled."
+  })
+}
+
+test "a square is in only one planned repair, and has to be on its wall" {
+  play(() => {
+    painter = town_painter()
+    _ = plan_repair(painter, "train", "D3", title: "Carriage")
+    _ = plan_repair(painter, "fox", "D3")
+    other = plan_repair(painter, "train", "A1")
+    for (chosen, message) in [
+      ("C3 D3", "D3 is already in the planned repair “Carriage”."),
+      ("A5", "This wall has no square A5."),
+      ("", "Mark at least one square."),
+    ] {
+      expect plan_repair(painter, "train", chosen) fails e and e.message == message
+      expect painter.send(Server.plans.extend(other.id, squares(chosen))) fails e
+        and e.message == message
+    }
+  })
+}
+
+test "of two painters who plan the same square at once, just one succeeds" {
+  play(() => {
+    painters = [town_painter(), signed_in("admin")]
+    planning = Server.plans.add("train", squares("D3"), Details { title: "Mine", day: march(2) })
+    replies = simulate(only: [], () => tasks.map_index(2, i => painters[i].post_call(planning)))
+    expect replies.count(reply => reply.status() == 200) == 1
+    expect planned(painters[0], "train").size == 1
+  })
+}
+
+test "a repair can't be planned for a day that has passed, or moved to one" {
+  play(() => {
+    painter = town_painter()
+    repair = plan_repair(painter, "train", "A1", day: 1)
+    wait(48h)
+    expect plan_repair(painter, "train", "B1", day: 2) fails e
+      and e.message == "That day has already passed."
+
+    moved = Edit.of(repair.details, Details { ..repair.details, day: march(2) })
+    expect painter.send(Server.plans.change(repair.id, moved)) fails e
+      and e.message == "That day has already passed."
+
+    renamed = Details { title: "Sky", day: march(1) }
+    _ = painter.send(Server.plans.change(repair.id, Edit.of(repair.details, renamed)))
+    expect planned(painter, "train")[0].details == renamed
+  })
+}
