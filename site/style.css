@@ -95,7 +95,13 @@ fieldset[name=code] { display: contents }
 .patch { display: flex; align-items: center; gap: .25rem; width: 100%; padding: .5rem .5rem .5rem .75rem; border: 1px solid var(--border); border-radius: var(--radius); text-align: start }
 .patch:hover { border-color: var(--primary) }
 .patch > :first-child { flex: 1 }
-.patch small { display: block; color: var(--muted-foreground) }
+.patch small, .plan-link small { display: block; color: var(--muted-foreground) }
+
+.plan-link { padding-inline-start: .625rem; border-inline-start: 3px solid var(--primary); color: inherit; text-decoration: none; overflow-wrap: anywhere }
+.plan-link:hover strong { text-decoration: underline }
+.decisions { --gap: .5rem }
+.planned { width: 1.375rem; height: 1.375rem; border: 2px solid #1d4477; background: repeating-linear-gradient(135deg, #1d447799 0 3px, #fffb 3px 7px) }
+.square > .planned { position: absolute; inset: 4px; width: auto; height: auto }
 
 .open-reports { display: grid; gap: .625rem; padding: 0; list-style: none }
 .open-reports > li { --gap: .5rem; margin: 0; padding: .75rem 1rem; overflow-wrap: anywhere }

@@ -1,4 +1,5 @@
 import tasks
+import test_tabs { css }
 import server/scenarios { wait }
 import ../share/grid { labels }
 import ./account { signed_in }
@@ -71,5 +72,50 @@ test "a repair can't be planned for a day that has passed, or moved to one" {
     renamed = Details { title: "Sky", day: march(1) }
     _ = painter.send(Server.plans.change(repair.id, Edit.of(repair.details, renamed)))
     expect planned(painter, "train")[0].details == renamed
+  })
+}
+
+// ## Through the page
+
+test "the painter plans a patch, and then adds another square to it" with test_tabs {
+  play(() => {
+    tab = with_train_reports().open_tab("/review/train")
+    tab.click(css(".patch", showing: "D3, E3"))
+    tab.click("Plan a repair")
+    expect tab.value("Day of the visit") == "2027-03-01"
+    tab.type("Day of the visit", "2027-02-28")
+    tab.click("Add to the visit sheet")
+    expect tab.is_visible("Name the repair, in up to 80 characters.")
+    tab.type("Name of the repair", "Carriage")
+    tab.click("Add to the visit sheet")
+    expect tab.is_visible("That day has already passed.")
+    tab.type("Day of the visit", "2027-03-05")
+    tab.click("Add to the visit sheet")
+    expect tab.texts(css(".plan-link")) == ["Carriage Mar 5, 2027 · D3, E3"]
+    expect tab.texts(css(".patch")) == ["A1 1 report"]
+
+    tab.click("A1, 1 fading")
+    tab.click("E3, 1 peeling, planned")
+    expect tab.is_visible("Already in a planned repair: E3")
+    tab.click("Add to…")
+    tab.click("Carriage, Mar 5")
+    expect tab.texts(css(".plan-link")) == ["Carriage Mar 5, 2027 · A1, D3, E3"]
+    expect tab.count(css(".square .planned")) == 3
+
+    tab.click("Review")
+    expect tab.texts(css(".wall-card .row"))[0].starts_with("1 repair planned 3 open reports")
+  })
+}
+
+test "the painter is told if a square was planned while her dialog was open" with test_tabs {
+  play(() => {
+    tab = with_train_reports().open_tab("/review/train")
+    tab.click(css(".patch", showing: "D3, E3"))
+    tab.click("Plan a repair")
+    tab.type("Name of the repair", "Mine")
+    _ = plan_repair(signed_in("admin"), "train", "E3", title: "Theirs")
+    wait(2s)
+    tab.click("Add to the visit sheet")
+    expect tab.is_visible("E3 is already in the planned repair “Theirs”.")
   })
 }

@@ -75,3 +75,11 @@ view NavLink(section: Str, children: view()) {
 // An input and its label. If what's typed is refused, Stet puts the reason after the label, inside
 // the div.
 pub view Field(label: Str, ...input) {<div><label>{label} <input .../></label></div>}
+
+// A click outside doesn't close it, since that would lose what's been entered.
+pub view FormDialog(title: Str, on.close, children: view()) {
+  <dialog.AlertDialog aria-label={title} on.close={on.close()}>
+    <h2>{title}</h2>
+    children()
+  </dialog.AlertDialog>
+}

@@ -34,6 +34,9 @@ view Needs(summary: Summary) {
     if summary.to_review > 0 {
       <p class="badge danger">"{summary.to_review.with_noun("square", "squares")} to review"</p>
     }
+    if summary.planned > 0 {
+      <p class="badge primary">"{summary.planned.with_noun("repair", "repairs")} planned"</p>
+    }
     if summary.oldest is some(oldest) {
       <p class="muted">
         "{summary.open_reports.with_noun("open report", "open reports")}, oldest "

@@ -5,6 +5,7 @@ import ../../../share/grid { Square, labels }
 import ../../../share/supplies { volume }
 import ../../../src/review { Patch, Review }
 import ../symbols { DamageSymbol, Reach, Swatch }
+import ./planning { AddToPlan, PlanDialog }
 
 pub view Patches(patches: [Patch], on.choose: List<Square>) {
   <h2>"To review"</h2>
@@ -31,13 +32,44 @@ pub view Patches(patches: [Patch], on.choose: List<Square>) {
   }
 }
 
-pub view Selection(wall: Wall, edit selected: List<Square>) {
+pub view Selection(wall: Wall, review: Review, edit selected: List<Square>) {
   <div class="row">
     <h2>"{@selected.size.with_noun("square", "squares")} selected"</h2>
     <button class="ghost small end" on.click={@selected = []}>"Clear"</button>
   </div>
   <p class="selected">{labels(@selected)}</p>
+  <Decisions wall_id={wall.id} review={review} selected={@selected} on.saved={@selected = []}/>
   <Preview wall_id={wall.id} squares={@selected}/>
+}
+
+// A dialog keeps the squares that it was opened with, whatever changes behind it.
+type Deciding = | plan(List<Square>)
+
+view Decisions(wall_id: Str, review: Review, selected: [Square], on.saved) {
+  live taken = selected.filter(square => review.planned.any(plan => plan.squares.has(square)))
+  live free = selected.filter(square => not @taken.has(square))
+  var deciding: Deciding? = none
+
+  if not @taken.is_empty() {
+    <p class="muted">"Already in a planned repair: {labels(@taken)}"</p>
+  }
+  <div class="row decisions">
+    if not @free.is_empty() {
+      <button class="primary" on.click={@deciding = :plan(@free)}>"Plan a repair"</button>
+      if not review.planned.is_empty() {
+        <AddToPlan planned={review.planned} squares={@free} on.saved={on.saved()}/>
+      }
+    }
+  </div>
+  match @deciding {
+    some(:plan(squares)) => <PlanDialog
+      wall_id={wall_id}
+      squares={squares}
+      on.saved={on.saved()}
+      on.close={@deciding = none}
+    />
+    none => {}
+  }
 }
 
 view Preview(wall_id: Str, squares: List<Square>) {

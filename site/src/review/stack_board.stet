@@ -21,6 +21,7 @@ pub view StackBoard(wall: Wall, review: Review, edit selected: List<Square>) {
     }
   >
     view contents(square) {
+      if is_planned(review, square) { <span class="planned"></span> }
       if review.stacks.first_where(it => it.square == square) is some(stack) {
         <Layers stack={stack}/>
       }
@@ -29,6 +30,7 @@ pub view StackBoard(wall: Wall, review: Review, edit selected: List<Square>) {
   <ul class="legend" aria-label="Key">
     for damage in Damage.all { <li><DamageSymbol damage={damage}/>{damage.label}</li> }
     <li><span class="count">"3"</span>"Reports on a square"</li>
+    <li><span class="planned"></span>"Planned"</li>
   </ul>
 }
 
@@ -41,6 +43,10 @@ view Layers(stack: Stack) {
   if stack.damages.size > 1 { <span class="count">"{stack.damages.size}"</span> }
 }
 
+fn is_planned(review: Review, square: Square) -> Bool {
+  review.planned.any(plan => plan.squares.has(square))
+}
+
 fn describe(review: Review, square: Square) -> Text {
   var parts: List<Text> = [square.label()]
   if review.stacks.first_where(it => it.square == square) is some(stack) {
@@ -50,5 +56,6 @@ fn describe(review: Review, square: Square) -> Text {
     }
   }
 
+  if is_planned(review, square) { parts.push("planned") }
   parts.join(", ")
 }

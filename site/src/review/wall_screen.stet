@@ -5,6 +5,7 @@ import ../../../src/review { OpenReport }
 import ../../../src/walls
 import ../answers { Answers }
 import ../layout { Shell }
+import ./planning { PlannedList }
 import ./selection { Patches, Selection }
 import ./stack_board { StackBoard }
 
@@ -26,8 +27,9 @@ view WallReview(id: Text) at "/review/{id}" in Shell {
       <aside class="card stack" tabindex="-1">
         if @selected.is_empty() {
           <Patches patches={@current.patches} on.choose={@selected = value}/>
+          <PlannedList planned={@current.planned}/>
         } else {
-          <Selection wall={@wall} selected={edit @selected}/>
+          <Selection wall={@wall} review={@current} selected={edit @selected}/>
         }
       </aside>
       <div class="stack">
