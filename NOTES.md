@@ -27,3 +27,4 @@ What happens to a report:
 - A square is repainted whole. Each paint gets its own coats and coverage rate, plus 10% spare, and is rounded up to a whole number of milliliters for each part of its recipe, and at least 2.
 - The top edge of the highest square decides the equipment: none up to 2 m, a ladder up to 4.5 m, and a lift above that. On sloping ground, a lift takes the ladder's place.
 - A planned repair is on one wall, and may include squares that nobody reported. It can't be planned for a day that has passed, in the server's time zone. Canceling it puts its reported squares back in the review.
+- A decline answers only the reports that the painter ticks. A square that's in a planned repair can't be declined.

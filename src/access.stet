@@ -42,6 +42,10 @@ pub fn read_any(_: Staff, stored: Private<Report>) -> Report {
   stored.read(private_rows.read_as(stored.owner)) else never
 }
 
+pub fn report(db: State, staff: Staff, key: ReportKey) -> Report {
+  read_any(staff, db.reports.get(key) else fail calls.not_found("There's no such report."))
+}
+
 pub data Filed { key: ReportKey, report: Report }
 
 // All that has happened to one wall. The reports are in the order that they were sent.

@@ -68,7 +68,10 @@ fn set_up_users(name: Str) -> Customer {
   Customer {
     people: [user],
     staff: [copy admin, copy painter],  // They may see every user's data.
-    staff_only: ["/_calls/people/*", "/_calls/plans/*", "/_calls/review/*", "/_calls/walls/load"],
+    staff_only: [
+      "/_calls/declines/*", "/_calls/people/*", "/_calls/plans/*", "/_calls/review/*",
+      "/_calls/walls/load",
+    ],
     refused: [
       (signed_out, "/_calls/account/my_name"),
       (painter, only_for_admins),

@@ -4,6 +4,7 @@ import server/scenarios { TestClient }
 import ../share/damage { Damage }
 import ../share/grid { Square }
 import ./account { signed_in }
+import ./declines
 import ./people { invited }
 import ./plans { Details, PlannedRepair }
 import ./reports { Sighting }
@@ -53,4 +54,12 @@ pub fn plan_repair(
 ) -> PlannedRepair {
   painter.send(Server.plans.add(wall_id, squares(labels), Details { title, day: march(day) }))
   planned(painter, wall_id).max_by(plan => plan.id[..]) else panic("it was just added")
+}
+
+// Declines these squares for everyone who is waiting on them.
+pub fn decline_all(painter: TestClient, wall_id: Str, labels: Str, reason: Str) {
+  chosen = squares(labels)
+  var open = painter.send(Server.review.wall(wall_id)).reports
+  open.retain(report => report.marks.any(it => it.answer is :waiting and chosen.has(it.square)))
+  painter.send(Server.declines.decline(wall_id, chosen, open.map(it => it.id), reason))
 }

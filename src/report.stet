@@ -22,6 +22,38 @@ pub fn Report.is_waiting_on(self, squares: [Square]) -> Bool {
   @marks.any(mark => mark.outcome is :waiting and squares.has(mark.square))
 }
 
+// Gives this outcome to those of `squares` that are still waiting.
+pub fn Report.answered(self, squares: [Square], outcome: Outcome) -> Report {
+  claim result.is_answer_to(self, squares, outcome)
+
+  // It stays open while any square that the answer left out is waiting.
+  claim every mark in @marks {
+    if mark.outcome is :waiting and not squares.has(mark.square) { not result.is_closed() }
+  }
+
+  marks = @marks.map(mark => {
+    if mark.outcome is :waiting and squares.has(mark.square) {
+      Mark { ..mark, outcome }
+    } else {
+      mark
+    }
+  })
+
+  Report { ..self, marks }
+}
+
+pub spec fn Report.is_answer_to(
+  self,
+  earlier: Report,
+  squares: [Square],
+  outcome: Outcome,
+) -> Bool {
+  @follows(earlier) and every i, mark in earlier.marks {
+    is_due = mark.outcome is :waiting and squares.has(mark.square)
+    @marks[i].outcome == if is_due { outcome } else { mark.outcome }
+  }
+}
+
 // Whether this says all that `earlier` did, and differs only in answering squares that were
 // waiting.
 pub fn Report.follows(self, earlier: Report) -> Bool {

@@ -3,8 +3,10 @@ import icons { Icon }
 import ../../../share/drawing { Wall }
 import ../../../share/grid { Square, labels }
 import ../../../share/supplies { volume }
-import ../../../src/review { Patch, Review }
+import ../../../src/review { OpenReport, Patch, Review }
 import ../symbols { DamageSymbol, Reach, Swatch }
+import ./declining { DeclineDialog }
+import ./open_reports { waiting_on }
 import ./planning { AddToPlan, PlanDialog }
 
 pub view Patches(patches: [Patch], on.choose: List<Square>) {
@@ -42,12 +44,13 @@ pub view Selection(wall: Wall, review: Review, edit selected: List<Square>) {
   <Preview wall_id={wall.id} squares={@selected}/>
 }
 
-// A dialog keeps the squares that it was opened with, whatever changes behind it.
-type Deciding = | plan(List<Square>)
+// A dialog keeps what it was opened with, whatever changes behind it.
+type Deciding = plan(List<Square>) | decline(squares: List<Square>, reports: List<OpenReport>)
 
 view Decisions(wall_id: Str, review: Review, selected: [Square], on.saved) {
   live taken = selected.filter(square => review.planned.any(plan => plan.squares.has(square)))
   live free = selected.filter(square => not @taken.has(square))
+  live waiting = waiting_on(review.reports, @free)
   var deciding: Deciding? = none
 
   if not @taken.is_empty() {
@@ -60,11 +63,21 @@ view Decisions(wall_id: Str, review: Review, selected: [Square], on.saved) {
         <AddToPlan planned={review.planned} squares={@free} on.saved={on.saved()}/>
       }
     }
+    if not @waiting.is_empty() {
+      <button on.click={@deciding = :decline(@free, @waiting)}>"Decline"</button>
+    }
   </div>
   match @deciding {
     some(:plan(squares)) => <PlanDialog
       wall_id={wall_id}
       squares={squares}
+      on.saved={on.saved()}
+      on.close={@deciding = none}
+    />
+    some(:decline(squares, reports)) => <DeclineDialog
+      wall_id={wall_id}
+      squares={squares}
+      reports={reports}
       on.saved={on.saved()}
       on.close={@deciding = none}
     />

@@ -1,0 +1,47 @@
+// Declining the selected squares, for some or all of the people who reported them.
+import widgets/toasts
+import ../../../share/damage { Reason }
+import ../../../share/grid { Square, labels }
+import ../../../src/declines
+import ../../../src/review { OpenReport }
+import ../layout { FormDialog }
+import ./open_reports { waiting_squares }
+
+pub view DeclineDialog(
+  wall_id: Str,
+  squares: List<Square>,
+  reports: [OpenReport],
+  on.saved,
+  on.close,
+) {
+  action save(ticked: List<Size>, reason: Reason) {
+    skip if running
+
+    await Server.declines.decline(wall_id, squares, ticked.map(i => reports[i].id), reason)
+    toasts.show("Declined. Your reason is now on {ticked.size.with_noun("report", "reports")}.")
+    await on.saved()
+  }
+
+  <FormDialog title="Decline to repair" on.close={on.close()}>
+    <form on.submit={save(form)} data-never-store="">
+      <fieldset>
+        <legend>"Whose reports?"</legend>
+        for i, report in reports {
+          <label>
+            <input type="checkbox" name="ticked" value={i} checked/>
+            "{report.sender}: {labels(waiting_squares(report).filter(it => squares.has(it)))}"
+          </label>
+        }
+      </fieldset>
+      <label>
+        "Reason"
+        <textarea name="reason" rows="3" aria-label="Reason" autofocus></textarea>
+        <small>"Each of them will read this, and it can't be changed afterward."</small>
+      </label>
+      <footer>
+        <button type="button" on.click={on.close()}>"Cancel"</button>
+        <button class="danger">"Decline these squares"</button>
+      </footer>
+    </form>
+  </FormDialog>
+}

@@ -1,0 +1,34 @@
+// Telling residents that a square won't be repaired, and why.
+import calls
+import server/backend { Staff, Tx }
+import ../share/damage { Reason }
+import ../share/grid { Square }
+import ./access
+import ./answering { answer_reports }
+import ./choice
+import ./review { ReportId }
+import ./state { State }
+
+// The painter names the reports, so that one which arrives meanwhile isn't declined unread, and a
+// mistaken one can be declined without the true ones that it overlaps.
+export mutation decline(
+  staff: Staff,
+  edit db: State,
+  edit tx: Tx,
+  wall_id: Text,
+  chosen: List<Square>,
+  report_ids: List<ReportId>,
+  reason: Reason,
+) {
+  if report_ids.is_empty() { fail calls.invalid("Choose at least one report to decline.") }
+  squares = choice.unplanned_squares(db, staff, wall_id, chosen)
+  keys = report_ids.map(id => (id.sender_id, id.number))
+  for key in keys {
+    report = access.report(db, staff, key)
+    if report.wall_id != wall_id or not report.is_waiting_on(squares) {
+      fail calls.invalid("One of those reports is no longer waiting on these squares.")
+    }
+  }
+
+  answer_reports(edit db, staff, keys, squares, :declined(tx.now, reason))
+}

@@ -1,0 +1,72 @@
+import test_tabs { css }
+import server/scenarios { wait }
+import ./account { joined, signed_in }
+import ./helpers { decline_all, plan_repair, send_report, squares }
+import ./main { play }
+import ./reports
+import ./review { with_train_reports }
+
+with scenarios
+
+test "a report closes once its last square is declined, and shows each reason" with test_tabs {
+  play(() => {
+    painter = with_train_reports()
+    decline_all(painter, "train", "D3", "It's a shadow.")
+    tab = signed_in("ann").open_tab("/reports/1")
+    expect tab.is_visible("Open: 1 of 2 waiting")
+
+    wait(24h)
+    decline_all(painter, "train", "D3 E3", "It washed off.")
+    tab.reload()
+    expect tab.is_visible("Closed") and tab.count(css(".square .declined")) == 2
+    expect tab.texts(css(".answers li")) == [
+      "Peeling: D3 Declined Mar 1, 2027 It's a shadow.",
+      "Peeling: E3 Declined Mar 2, 2027 It washed off.",
+    ]
+    review = painter.send(Server.review.wall("train"))
+    expect review.reports.map(it => it.sender) == ["bo"] and review.stacks.size == 1
+  })
+}
+
+test "a decline needs a reason, and spares a report that's unticked or has just come"
+    with test_tabs {
+  play(() => {
+    tab = with_train_reports().open_tab("/review/train")
+    tab.click("D3, 2 peeling, 1 fading")
+    tab.click("Decline")
+    tab.click("Decline these squares")
+    expect tab.is_visible("Give a reason, in up to 500 characters.")
+
+    send_report(joined("di"), "train", "D3", :graffiti)
+    wait(2s)
+    tab.click("bo: D3")
+    tab.type("Reason", "It isn't peeling.")
+    tab.click("Decline these squares")
+    expect tab.is_visible("D3, 1 fading, 1 graffiti")
+    expect signed_in("cy").send(Server.reports.one(1)).is_closed
+  })
+}
+
+test "a decline from a screen that's behind changes nothing" {
+  play(() => {
+    painter = with_train_reports()
+    everyone = painter.send(Server.review.wall("train")).reports.map(it => it.id)
+    painter.send(Server.declines.decline("train", squares("D3"), [everyone[2]], "No."))
+    _ = plan_repair(painter, "train", "A1", title: "Sky")
+    before = painter.send(Server.review.wall("train"))
+
+    for (wall_id, labels, ids, words) in [
+      ("train", "D3", everyone[..], "no longer waiting"),
+      ("fox", "D3", everyone[..1], "no longer waiting"),
+      ("train", "A1", everyone[1..2], "already in the planned repair “Sky”"),
+      ("train", "D3", everyone[..0], "at least one report"),
+    ] {
+      declining = Server.declines.decline(wall_id, squares(labels), ids, "Again.")
+      expect painter.send(declining) fails e and e.message.contains(words)
+    }
+
+    expect painter.send(Server.review.wall("train")) == before
+  })
+}
+
+expect Reason.of(" \u{a0}\n") is none
