@@ -28,3 +28,4 @@ What happens to a report:
 - The top edge of the highest square decides the equipment: none up to 2 m, a ladder up to 4.5 m, and a lift above that. On sloping ground, a lift takes the ladder's place.
 - A planned repair is on one wall, and may include squares that nobody reported. It can't be planned for a day that has passed, in the server's time zone. Canceling it puts its reported squares back in the review.
 - A decline answers only the reports that the painter ticks. A square that's in a planned repair can't be declined.
+- A visit is all the repairs that are still planned for one day. Repairs on the same wall share their pots of paint.

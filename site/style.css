@@ -110,3 +110,24 @@ fieldset[name=code] { display: contents }
 .pots { display: grid; gap: .375rem 2rem; padding: 0; list-style: none }
 .pots > li { display: flex; align-items: center; gap: .5rem; margin: 0 }
 .pots strong { margin-inline-start: auto; font-variant-numeric: tabular-nums; white-space: nowrap }
+
+/* Visit sheets. */
+.visit :is(h2, h3, p, dl, ul) { margin-block: 0 }
+.packing { display: grid; gap: .75rem }
+.packing h2 { padding-top: 1rem; border-top: 1px solid var(--border) }
+.packing .pots { grid-template-columns: repeat(auto-fill, minmax(13rem, 1fr)); column-gap: 3rem }
+.stop > hgroup > h2 { font-family: var(--font-heading); font-size: 1.5rem }
+.beside { display: grid; grid-template-columns: repeat(auto-fit, minmax(min(20rem, 100%), 1fr)); gap: 1.5rem; align-items: start }
+.work-board { --board-height: 26rem }
+.square.washed { background: #fff7 }
+.job { --gap: .5rem; overflow-wrap: anywhere; break-inside: avoid }
+.preparation, .paint-name { display: flex; align-items: center; gap: .5rem }
+.paint-name { font-weight: 600 }
+.recipe { display: flex; flex-wrap: wrap; gap: 0 1rem; padding: 0; list-style: none }
+.recipe > li { margin: 0; white-space: nowrap }
+.recipe small { color: var(--muted-foreground) }
+
+@media print {
+  .screen-only, .work-board button { display: none }
+  .stop { break-inside: avoid }
+}

@@ -67,6 +67,8 @@ pub fn plans_on(db: State, _: Staff, wall_id: Str) -> List<(Text, Plan)> {
   db.plans.all_with_key(it => it.wall, wall_id).to_list().sorted_by(it => it.1.day)
 }
 
+pub fn plans(db: State, _: Staff) -> List<Plan> { db.plans.all().values() }
+
 pub fn plan(db: State, _: Staff, id: Str) -> Plan {
   db.plans.get(id) else fail calls.not_found("That repair has already been recorded or canceled.")
 }

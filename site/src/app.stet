@@ -11,6 +11,8 @@ import ./reset_screens
 import ./review/overview
 import ./review/wall_screen
 import ./sign_in { SignInForm }
+import ./visits/list_screen
+import ./visits/sheet_screen
 import ./walls_screen
 
 // The page's settings, which an ordinary app leaves as they are.

@@ -40,6 +40,7 @@ pub view Shell(children: view()) in Layout {
       <nav>
         if @is_painter {
           <NavLink section="review"><Icon name={icons.layers}/>"Review"</NavLink>
+          <NavLink section="visits"><Icon name={icons.clipboard_list}/>"Visits"</NavLink>
         }
         <NavLink section="walls"><Icon name={icons.grid_3x3}/>"Report"</NavLink>
         <NavLink section="reports"><Icon name={icons.file_text}/>"My reports"</NavLink>
