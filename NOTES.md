@@ -29,3 +29,4 @@ What happens to a report:
 - A planned repair is on one wall, and may include squares that nobody reported. It can't be planned for a day that has passed, in the server's time zone. Canceling it puts its reported squares back in the review.
 - A decline answers only the reports that the painter ticks. A square that's in a planned repair can't be declined.
 - A visit is all the repairs that are still planned for one day. Repairs on the same wall share their pots of paint.
+- The painter records which squares she painted and when she finished, which is at most 60 days ago. Squares that she didn't paint go back to the review, and reports sent after she finished stay open.

@@ -4,30 +4,42 @@ import server/private_rows { Private }
 import ../share/grid { Square }
 import ./access { read_any }
 import ./report { Outcome }
-import ./state { ReportKey, State }
+import ./state { ReportKey, Reports }
 
 // Gives `outcome` to whichever of the squares are waiting in each of these reports.
 pub fn answer_reports(
-  edit db: State,
+  edit reports: Reports,
   staff: Staff,
   keys: [ReportKey],
   squares: [Square],
   outcome: Outcome,
 ) {
-  original = copy db.reports
+  claim are_answered(old reports, reports, staff, keys, squares, outcome)
+
+  original = copy reports
   for key in keys {
-    // Each report is either untouched, or is one of these and has been answered once.
-    invariant every other: ReportKey {
-      identical(db.reports.row(other), original.row(other))
-        or (keys.has(other)
-          and original.row(other) is some(was)
-          and db.reports.row(other) is some(now)
-          and now.owner == was.owner
-          and read_any(staff, now).is_answer_to(read_any(staff, was), squares, outcome))
-    }
+    invariant are_answered(original, reports, staff, keys, squares, outcome)
 
     stored = original.get(key) else panic("the caller has just found it")
-    answered = read_any(staff, stored).answered(squares, outcome)
-    db.reports.put(key, Private(stored.owner, answered))
+    reports.put(key, Private(stored.owner, read_any(staff, stored).answered(squares, outcome)))
+  }
+}
+
+// Each report is either untouched, or is one of these and has been given this answer.
+spec fn are_answered(
+  earlier: Reports,
+  later: Reports,
+  staff: Staff,
+  keys: [ReportKey],
+  squares: [Square],
+  outcome: Outcome,
+) -> Bool {
+  every key: ReportKey {
+    identical(later.row(key), earlier.row(key))
+      or (keys.has(key)
+        and earlier.row(key) is some(was)
+        and later.row(key) is some(now)
+        and now.owner == was.owner
+        and read_any(staff, now).is_answer_to(read_any(staff, was), squares, outcome))
   }
 }

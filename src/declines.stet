@@ -30,5 +30,5 @@ export mutation decline(
     }
   }
 
-  answer_reports(edit db, staff, keys, squares, :declined(tx.now, reason))
+  answer_reports(edit db.reports, staff, keys, squares, :declined(tx.now, reason))
 }

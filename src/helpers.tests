@@ -1,12 +1,14 @@
 // What the scenes share.
+import calls { ExportCall, Seen }
 import time
-import server/scenarios { TestClient }
+import server/scenarios { TestClient, wait }
 import ../share/damage { Damage }
 import ../share/grid { Square }
 import ./account { signed_in }
 import ./declines
 import ./people { invited }
 import ./plans { Details, PlannedRepair }
+import ./repairs
 import ./reports { Sighting }
 import ./review
 import ./walls
@@ -62,4 +64,14 @@ pub fn decline_all(painter: TestClient, wall_id: Str, labels: Str, reason: Str) 
   var open = painter.send(Server.review.wall(wall_id)).reports
   open.retain(report => report.marks.any(it => it.answer is :waiting and chosen.has(it.square)))
   painter.send(Server.declines.decline(wall_id, chosen, open.map(it => it.id), reason))
+}
+
+pub fn recording(plan: PlannedRepair, painted: Str, earlier: Moment? = none) -> ExportCall<()> {
+  Server.repairs.record(Seen.of(plan), squares(painted), earlier, "")
+}
+
+// Plans a repair, records it, and lets a minute pass.
+pub fn repair_now(painter: TestClient, wall_id: Str, labels: Str) {
+  painter.send(recording(plan_repair(painter, wall_id, labels), labels))
+  wait(1m)
 }

@@ -6,6 +6,7 @@ import ./account_mail
 import ./declines
 import ./people
 import ./plans
+import ./repairs
 import ./reports
 import ./reset
 import ./review
@@ -26,6 +27,7 @@ pub fn add(edit router: backend.Router) {
   declines.add_routes(edit router)
   people.add_routes(edit router)
   plans.add_routes(edit router)
+  repairs.add_routes(edit router)
   reports.add_routes(edit router)
   reset.add_routes(edit router)
   review.add_routes(edit router)

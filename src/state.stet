@@ -6,9 +6,9 @@ import server/saved_state
 import server/store
 import ../share/grid { Square }
 import ./mural { Mural }
-import ./report { Report }
+import ./report { Mark, Report }
 import ./roles { Role }
-import ./work { Plan }
+import ./work { Plan, Repair }
 
 // A form shows the message that follows each `where`.
 pub type UserName = Text
@@ -27,6 +27,8 @@ pub ReportIndexes is store.Indexes<ReportKey, Private<Report>> {
   }
 }
 
+pub type Reports = store.Table<ReportKey, Private<Report>, store.InMemory, ReportIndexes>
+
 pub data PlanIndexes { wall: store.Index<Text>, square: store.Index<(Text, Square)> }
 
 pub PlanIndexes is store.Indexes<Text, Plan> {
@@ -42,9 +44,9 @@ pub type State {
   // By user id. Show these to others, and not email addresses.
   pub names: store.Table<Text, UserName> = store.Table(),
   pub murals: store.Table<Text, Mural> = store.Table(),  // by id
-  pub reports: store.Table<ReportKey, Private<Report>, store.InMemory, ReportIndexes> =
-    store.Table(),
+  pub reports: Reports = store.Table(),
   pub plans: store.Table<Text, Plan, store.InMemory, PlanIndexes> = store.Table(),
+  pub repairs: store.Table<Text, Repair> = store.Table(),  // by the id that their plans had
 }
 
 pub State is store.Tables
@@ -71,7 +73,7 @@ pub State is saved_state.Stored {
   // nothing is saved. Each `proved require` is also proved of every mutation.
   fn rules(before: State, after: State, edit tx: saved_state.Tx) {
     // A new table won't compile until it's listed here. Give it a rule, or write `name: _`.
-    State { names, murals, reports, plans } = after
+    State { names, murals, reports, plans, repairs } = after
 
     only_own_name = names.all_changes(before.names, (member_id, _, _) => member_id == tx.user_id)
     tx.guard_rule(
@@ -101,8 +103,26 @@ pub State is saved_state.Stored {
       tx.keeps_rule("a report and its answers are never changed or removed", only_answered)
     proved require kept_only_answered
 
+    repairs_are_fixed = repairs.all_old_rows(before.repairs, _ => false)
+    kept_repairs_are_fixed =
+      tx.keeps_rule("a recorded repair is never changed or removed", repairs_are_fixed)
+    proved require kept_repairs_are_fixed
+
+    answers_are_true = reports.all_changes(before.reports, (_, earlier, later) => {
+      report = opened(later else return true)
+      was = earlier else return report.marks.all(mark => mark.outcome is :waiting)
+      after.bears_out_changes(opened(was), report)
+    })
+
+    kept_answers_are_true = tx.keeps_rule(
+      "a square is only repaired by a repair that came after its report",
+      answers_are_true,
+    )
+    proved require kept_answers_are_true
+
     only_sends_reports = reports.all_old_rows(before.reports, _ => false)
       and murals.all_changes(before.murals, (_, _, _) => false)
+      and repairs.all_changes(before.repairs, (_, _, _) => false)
       and plans.all_changes(before.plans, (_, _, _) => false)
     kept_roles = tx.keeps_rule(
       "only a painter does more than send a report",
@@ -110,6 +130,22 @@ pub State is saved_state.Stored {
     )
     proved require kept_roles
   }
+}
+
+fn State.bears_out_changes(self, earlier: Report, later: Report) -> Bool {
+  every i, mark in later.marks {
+    earlier.marks.get(i)?.outcome == mark.outcome or @bears_out(later, mark)
+  }
+}
+
+// If the mark says that it was repaired, whether there's a record of that.
+fn State.bears_out(self, report: Report, mark: Mark) -> Bool {
+  :repaired(at, repair_id) = mark.outcome else return true
+  @repairs.get(repair_id) is some(repair)
+    and repair.wall_id == report.wall_id
+    and repair.squares.has(mark.square)
+    and repair.finished_at == at
+    and report.sent_at <= at
 }
 
 fn opened(stored: Private<Report>) -> Report {

@@ -18,12 +18,24 @@ fn anns_report(outcome: Outcome = :waiting) -> Report {
   Report { wall_id: "heron", marks, note: "", sent_at: day(2) }
 }
 
-// Returns whether the rules let `user_id` make this edit, starting from a State that has a mural
-// and Ann's report.
+fn repair_of(label: Str, finished_on: Int, wall_id: Str = "heron") -> Repair {
+  Repair {
+    wall_id,
+    title: "Sky",
+    squares: [square(label)],
+    finished_at: day(finished_on),
+    painter_id: "pia",
+    note: "",
+  }
+}
+
+// Returns whether the rules let `user_id` make this edit, starting from a State that has a mural,
+// an old repair and Ann's report.
 fn is_allowed(user_id: Str, role: Int = 0, make_edit: fn(edit State)) -> Bool {
   var before = State {}
   before.murals.insert("heron", heron.mural())
   before.reports.insert(("ann", 1), Private("ann", anns_report()))
+  before.repairs.insert("old", repair_of("B1", finished_on: 1))
   var after = copy before, tx = saved_state.fake_tx(user_id, Moment.epoch(), role)
   make_edit(edit after)
   saved_state.run_rules(before, after, edit tx)
@@ -75,9 +87,37 @@ test "a report and its answers are never changed or removed" {
 test "only a painter does more than send a report" {
   role = each(Role.resident.rank(), painter)
   plan = Plan { wall_id: "heron", title: "Sky", day: time.date(day(5)), squares: [square("B1")] }
+  expect is_allowed("ann", role, current => current.repairs.put("1", repair_of("A1", 4)))
+    == (role == painter)
   expect is_allowed("ann", role, current => current.plans.put("1", plan)) == (role == painter)
   expect is_allowed("ann", role, current => current.murals.put("2", heron.mural()))
     == (role == painter)
   expect may_replace_report(anns_report(:declined(day(4), "Never mind.")), role)
     == (role == painter)
+}
+
+test "a recorded repair is never changed or removed" {
+  expect not is_allowed("pia", painter, current => current.repairs.put("old", repair_of("B1", 4)))
+  expect not is_allowed("pia", painter, current => current.repairs.remove("old"))
+}
+
+// Whether Ann may be told that B1 was repaired on that day, by this repair.
+fn may_credit(repair: Repair?, on_day: Int) -> Bool {
+  is_allowed("pia", painter, current => {
+    if repair is some(done) { current.repairs.put("new", done) }
+    current.reports.put(("ann", 1), Private("ann", anns_report(:repaired(day(on_day), "new"))))
+  })
+}
+
+test "a square is only repaired by a repair that came after its report" {
+  expect may_credit(repair_of("B1", 4), on_day: 4)
+  expect not may_credit(none, on_day: 4)
+  expect not may_credit(repair_of("C1", 4), on_day: 4)
+  expect not may_credit(repair_of("B1", 4, wall_id: "fox"), on_day: 4)
+  expect not may_credit(repair_of("B1", 1), on_day: each(1, 4))
+}
+
+test "a report can't arrive already answered" {
+  answered = Private("ann", anns_report())
+  expect not is_allowed("ann", current => current.reports.put(("ann", 2), answered))
 }

@@ -1,7 +1,23 @@
 // What the painter plans and does, as it's saved.
 import time
-import ../share/damage { Title }
+import ../share/damage { Note, Title }
 import ../share/grid { Square }
+import ./report { Report }
 
 // A repair that's still to do. It can be changed or canceled, and residents know nothing of it.
 pub data Plan { wall_id: Text, title: Title, day: time.Date, squares: List<Square> }
+
+// A repair that has been done. It's never changed.
+pub data Repair {
+  wall_id: Text,
+  title: Title,
+  squares: List<Square>,
+  finished_at: Moment,
+  painter_id: Text,
+  note: Note,
+}
+
+// A report that was sent after she finished is about new damage, so it stays open.
+pub fn Repair.answers(self, report: Report) -> Bool {
+  report.wall_id == @wall_id and report.sent_at <= @finished_at and report.is_waiting_on(@squares)
+}

@@ -1,0 +1,123 @@
+import tasks
+import server/scenarios { TestClient, kill, start, wait }
+import ../share/grid { labels }
+import ./account { joined, signed_in }
+import ./helpers {
+  decline_all, plan_repair, planned, recording, repair_now, send_report, sightings, squares,
+}
+import ./main { play }
+import ./reports
+import ./review { with_train_reports }
+
+with scenarios
+
+// As in "D3 repaired, E3 waiting: open".
+fn progress(resident: TestClient, number: Int = 1) -> Text {
+  report = resident.send(Server.reports.one(number))
+  marks = report.marks.map(mark => match mark.answer {
+    :waiting => "{mark.square.label()} waiting"
+    :repaired(_) => "{mark.square.label()} repaired"
+    :declined(_, _) => "{mark.square.label()} declined"
+  })
+
+  "{marks.join(", ")}: {if report.is_closed { "closed" } else { "open" }}"
+}
+
+test "a repair answers every report on its squares, and closes only those with nothing left" {
+  play(() => {
+    (painter, di) = (with_train_reports(), joined("di"))
+    send_report(di, "fox", "D3", :peeling)
+    repair_now(painter, "train", "D3")
+    expect progress(signed_in("ann")) == "D3 repaired, E3 waiting: open"
+    expect progress(signed_in("cy")) == "D3 repaired: closed"
+    expect progress(di) == "D3 waiting: open"
+
+    decline_all(painter, "train", "A1", "It's meant to be pale.")
+    repair_now(painter, "train", "A1")
+    expect progress(signed_in("bo")) == "A1 declined, D3 repaired: closed"
+  })
+}
+
+test "a square that she didn't paint goes back to the review" {
+  play(() => {
+    painter = with_train_reports()
+    painter.send(recording(plan_repair(painter, "train", "A1 D3 E3"), "D3 A1"))
+    review = painter.send(Server.review.wall("train"))
+    expect review.planned.is_empty() and review.patches.map(it => labels(it.squares)) == ["E3"]
+  })
+}
+
+test "later damage is a new report, and the earlier one keeps its answer" {
+  play(() => {
+    (painter, cy) = (with_train_reports(), signed_in("cy"))
+    repair_now(painter, "train", "D3")
+    first = cy.send(Server.reports.one(1))
+    wait(24h)
+    send_report(cy, "train", "D3", :graffiti)
+    expect progress(cy, 2) == "D3 waiting: open"
+    repair_now(painter, "train", "D3")
+    expect progress(cy, 2) == "D3 repaired: closed" and cy.send(Server.reports.one(1)) == first
+  })
+}
+
+test "a repair that's recorded late doesn't answer what was reported after it was done" {
+  play(() => {
+    (painter, di) = (with_train_reports(), joined("di"))
+    (plan, finished_at) = (plan_repair(painter, "train", "D3"), Clock.now())
+    wait(2h)
+    send_report(di, "train", "D3", :graffiti)
+    painter.send(recording(plan, "D3", earlier: finished_at))
+    expect progress(signed_in("cy")) == "D3 repaired: closed" and progress(di) == "D3 waiting: open"
+  })
+}
+
+test "a mistaken or out-of-date record is refused, with the reason" {
+  play(() => {
+    painter = with_train_reports()
+    (plan, now) = (plan_repair(painter, "train", "D3"), Clock.now())
+    for (painted, earlier, message) in [
+      ("", now, "Tick at least one square that you painted."),
+      ("D3 E3", now, "E3 isn't part of this repair."),
+      ("D3", now + 1h, "That time hasn't come yet."),
+      ("D3", now - 24h * 61, "Give a time in the last 60 days."),
+    ] {
+      expect painter.send(recording(plan, painted, earlier)) fails e and e.message == message
+    }
+
+    painter.send(Server.plans.extend(plan.id, squares("E3")))
+    expect painter.send(recording(plan, "D3")) fails e and e.code == "changed_elsewhere"
+    extended = planned(painter, "train")[0]
+    painter.send(recording(extended, "D3"))
+    expect painter.send(recording(extended, "E3")) fails e
+      and e.message == "That repair has already been recorded or canceled."
+  })
+}
+
+test "a record, a cancel and a new report at the same moment leave one consistent story" {
+  play(() => {
+    (painter, admin, di) = (with_train_reports(), signed_in("admin"), joined("di"))
+    plan = plan_repair(painter, "train", "D3")
+    replies = simulate(only: [], () => tasks.map_index(3, i => match i {
+      0 => painter.post_call(recording(plan, "D3"))
+      1 => admin.post_call(Server.plans.cancel(Seen.of(plan)))
+      else => di.post_call(Server.reports.send("train", sightings("D3 L4", :damp), ""))
+    }))
+
+    saved = replies.map(reply => reply.status() == 200)
+    expect saved[0] != saved[1] and saved[2]
+    expect signed_in("cy").send(Server.reports.one(1)).is_closed == saved[0]
+    expect progress(di).ends_with("L4 waiting: open")
+  })
+}
+
+test "a repair and its answers are saved together, even if the server crashes" {
+  set_time_limit(2m)
+  play(() => {
+    (painter, cy) = (with_train_reports(), signed_in("cy"))
+    plan = plan_repair(painter, "train", "D3")
+    _ = simulate(() => painter.post_call(recording(plan, "D3")))
+    kill()
+    start([])
+    expect cy.send(Server.reports.one(1)).is_closed == planned(painter, "train").is_empty()
+  })
+}
