@@ -1,7 +1,9 @@
 import test_tabs { css }
 import server/scenarios { wait }
-import ./helpers { plan_repair, town_painter }
+import ./account { joined, signed_in }
+import ./helpers { plan_repair, planned, send_report, squares, town_painter }
 import ./main { play }
+import ./plans
 import ./review { with_train_reports }
 
 with scenarios
@@ -68,5 +70,78 @@ test "visits are listed soonest first, and one that was missed is overdue" with 
     ]
     tab.click(css(".link-rows a", showing: "Fox"))
     expect tab.has_text(css(".reach"), "The ground slopes too much for a ladder.")
+  })
+}
+
+test "the painter records part of a repair, and the resident sees just that part" with test_tabs {
+  play(() => {
+    painter = with_train_reports()
+    _ = plan_repair(painter, "train", "D3 E3", title: "Carriage", day: 1)
+    (tab, ann) = (painter.open_tab("/visits/2027-03-01"), signed_in("ann").open_tab("/reports/1"))
+    expect ann.texts(css(".answers li")) == ["Peeling: D3, E3 Waiting"]
+    tab.click("Record Carriage as done")
+    tab.click("E3")
+    tab.click("Record the repair")
+    expect tab.is_visible("There's nothing left to do on this day.")
+
+    wait(2s)
+    expect ann.texts(css(".answers li"))
+      == ["Peeling: D3 Repaired Mar 1, 2027", "Peeling: E3 Waiting"]
+    expect ann.is_visible("Open: 1 of 2 waiting")
+      and ann.count(css(".square:nth-child(28) .repaired")) == 1
+  })
+}
+
+test "recording an overdue repair asks when it was finished" with test_tabs {
+  play(() => {
+    painter = with_train_reports()
+    _ = plan_repair(painter, "train", "A1 D3 E3", title: "Carriage", day: 2)
+    wait(72h)
+    send_report(joined("di"), "train", "D3", :graffiti)
+    tab = painter.open_tab("/visits/2027-03-02")
+    tab.click("Record Carriage as done")
+    tab.click("Record the repair")
+    expect planned(painter, "train").size == 1
+
+    tab.type("Finished at", "2027-03-09T15:00")
+    tab.click("Record the repair")
+    expect tab.is_visible("That time hasn't come yet.")
+    tab.type("Finished at", "2027-03-02T15:00")
+    tab.click("Record the repair")
+    expect painter.send(Server.review.wall("train")).reports.map(it => it.sender) == ["di"]
+    expect signed_in("cy").open_tab("/reports/1").is_visible("Repaired Mar 2, 2027")
+  })
+}
+
+test "a square that's added behind the painter's back isn't recorded unseen" with test_tabs {
+  play(() => {
+    painter = with_train_reports()
+    plan = plan_repair(painter, "train", "D3", title: "Carriage", day: 1)
+    tab = painter.open_tab("/visits/2027-03-01")
+    tab.click("Record Carriage as done")
+    signed_in("admin").send(Server.plans.extend(plan.id, squares("A1")))
+    wait(2s)
+    tab.click("Record the repair")
+    expect tab.has_text(css("dialog"), "has changed since") and planned(painter, "train").size == 1
+  })
+}
+
+test "the painter moves a repair to another day, and then cancels it" with test_tabs {
+  play(() => {
+    painter = with_train_reports()
+    _ = plan_repair(painter, "train", "D3", title: "Carriage", day: 2)
+    tab = painter.open_tab("/visits/2027-03-02")
+    tab.click("Rename or move Carriage")
+    tab.type("Day of the visit", "2027-03-09")
+    tab.click("Save")
+    expect tab.is_visible("There's nothing left to do on this day.")
+
+    tab.visit("/visits/2027-03-09")
+    tab.click("Cancel Carriage")
+    tab.click("Keep it")
+    expect planned(painter, "train").size == 1
+    tab.click("Cancel Carriage")
+    tab.click("Cancel the repair")
+    expect planned(painter, "train").is_empty()
   })
 }

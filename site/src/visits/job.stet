@@ -1,10 +1,31 @@
 // One planned repair on a visit sheet.
+import calls
+import widgets/dialog
+import ../../../src/plans
 import ../../../share/grid { labels }
 import ../../../src/visits { Job }
 import ../symbols { DamageSymbol }
+import ./job_forms { ChangeDialog, RecordDialog }
 
 pub view JobCard(job: Job) {
   live title = job.repair.details.title
+  live decision = calls.deciding_on(job.repair)
+  var is_recording = false
+  var is_changing = false
+
+  action cancel() {
+    skip if running
+
+    if await dialog.confirm(
+      "Cancel “{@title}”?",
+      detail: "Its reported squares go back to the review.",
+      accept: "Cancel the repair",
+      decline: "Keep it",
+      is_destructive: true,
+    ) {
+      await Server.plans.cancel(@decision.seen)
+    }
+  }
 
   <article class="card stack job">
     <hgroup>
@@ -17,5 +38,33 @@ pub view JobCard(job: Job) {
       </p>
     }
     for i, note in job.notes key i { <p class="note muted">"“{note}”"</p> }
+    <div class="row screen-only">
+      <button
+        class="primary small"
+        aria-label="Record {@title} as done"
+        on.click={@is_recording = true}
+      >
+        "Record as done"
+      </button>
+      <button
+        class="ghost small"
+        aria-label="Rename or move {@title}"
+        on.click={@is_changing = true}
+      >
+        "Rename or move"
+      </button>
+      <button class="ghost small" aria-label="Cancel {@title}" on.click={cancel()}>"Cancel"</button>
+    </div>
   </article>
+  if @is_recording {
+    <RecordDialog
+      key={job.repair.id}
+      repair={job.repair}
+      seen={@decision.seen}
+      on.close={@is_recording = false}
+    />
+  }
+  if @is_changing {
+    <ChangeDialog repair={job.repair} on.close={@is_changing = false}/>
+  }
 }

@@ -1,0 +1,86 @@
+// Recording a repair as done, and renaming or moving one.
+import calls { Seen }
+import editing { Draft }
+import locale
+import widgets/toasts
+import ../../../share/damage { Note }
+import ../../../src/plans { PlannedRepair }
+import ../../../src/repairs
+import ../layout { Field, FormDialog }
+
+pub view RecordDialog(repair: PlannedRepair, seen: Seen<PlannedRepair>, on.close) {
+  // An overdue repair was probably done on its day, and "just now" would close newer reports.
+  var was_earlier = locale.local_date(Clock.now()) is some(today) and repair.details.day < today
+
+  action save(ticked: List<Text>, earlier: Moment?, note: Note) {
+    skip if running
+
+    painted = repair.squares.filter(square => ticked.has(square.label()))
+    await Server.repairs.record(seen, painted, earlier, note)
+    toasts.show("“{repair.details.title}” is recorded.", kind: :success)
+    await on.close()
+  }
+
+  <FormDialog title="Record “{repair.details.title}”" on.close={on.close()}>
+    <form on.submit={save(form)}>
+      <fieldset>
+        <legend>"Which squares did you paint?"</legend>
+        <div class="row">
+          for square in repair.squares key square {
+            <label>
+              <input type="checkbox" name="ticked" value={square.label()} checked/>{square.label()}
+            </label>
+          }
+        </div>
+        <small class="muted">"Any that you untick go back to the review."</small>
+      </fieldset>
+      <fieldset>
+        <legend>"When did you finish?"</legend>
+        <div class="row">
+          <label>
+            <input type="radio" checked={not @was_earlier} on.change={@was_earlier = false}/>
+            "Just now"
+          </label>
+          <label>
+            <input type="radio" checked={@was_earlier} on.change={@was_earlier = true}/>"Earlier"
+          </label>
+        </div>
+        if @was_earlier {
+          <Field label="Finished at" name="earlier" type="datetime-local" required/>
+        }
+        <small class="muted">"Reports that were sent after you finished stay open."</small>
+      </fieldset>
+      <label>"Private note (optional)" <textarea name="note" rows="2"></textarea></label>
+      <p class="muted">
+        "Residents will see these squares as repaired. The record can't be changed."
+      </p>
+      <footer>
+        <button type="button" on.click={on.close()}>"Not yet"</button>
+        <button class="primary">"Record the repair"</button>
+      </footer>
+    </form>
+  </FormDialog>
+}
+
+pub view ChangeDialog(repair: PlannedRepair, on.close) {
+  var draft = Draft.of(repair.details)
+
+  <FormDialog title="Rename or move this repair" on.close={on.close()}>
+    <form
+      edits={edit @draft}
+      key={repair.id}
+      on.submit={
+        await Server.plans.change(repair.id, form)
+        toasts.show("Your change is saved.", kind: :success)
+        await on.close()
+      }
+    >
+      <Field label="Name of the repair" value={edit @draft.title}/>
+      <Field label="Day of the visit" type="date" value={edit @draft.day} required/>
+      <footer>
+        <button type="button" on.click={on.close()}>"Cancel"</button>
+        <button class="primary">"Save"</button>
+      </footer>
+    </form>
+  </FormDialog>
+}
