@@ -18,3 +18,6 @@ pub type Reason = Text
 pub type Title = Text
   where not unicode.trim(it).is_empty() and it.char_count() <= 80,
     "Name the repair, in up to 80 characters."
+
+// What a moisture check found.
+pub type Finding = dry | damp

@@ -103,6 +103,12 @@ fieldset[name=code] { display: contents }
 .planned { width: 1.375rem; height: 1.375rem; border: 2px solid #1d4477; background: repeating-linear-gradient(135deg, #1d447799 0 3px, #fffb 3px 7px) }
 .square > .planned { position: absolute; inset: 4px; width: auto; height: auto }
 
+.flag { display: inline-grid; flex: none; place-items: center; width: 1.375rem; height: 1.375rem; border-radius: 50%; background: #ffd21e; color: #14171f; box-shadow: 0 0 0 1px #14171f; print-color-adjust: exact }
+.flag > svg { width: 62%; height: 62%; color: inherit; fill: currentColor }
+.square > .flag { position: absolute; bottom: 3cqw; left: 3cqw; width: max(34cqw, 12px); height: max(34cqw, 12px) }
+.moisture { display: grid; grid-template-columns: auto 1fr; gap: .5rem .625rem; padding: .75rem; border: 1px solid #d9a900; border-radius: var(--radius); background: #ffd21e22 }
+.moisture > button { grid-column: 2; justify-self: start }
+
 .open-reports { display: grid; gap: .625rem; padding: 0; list-style: none }
 .open-reports > li { --gap: .5rem; margin: 0; padding: .75rem 1rem; overflow-wrap: anywhere }
 

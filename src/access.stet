@@ -4,10 +4,11 @@ import calls
 import server/backend { Staff, User }
 import server/private_rows { Private }
 import ../share/drawing { Wall }
+import ../share/grid { Grid }
 import ./mural { Mural }
 import ./report { Report }
 import ./state { ReportKey, State }
-import ./work { Plan }
+import ./work { MoistureCheck, Plan, Repair }
 
 // Anyone who is signed in may see the walls, but not their recipes.
 pub fn walls(db: State, _: User) -> List<Wall> {
@@ -48,15 +49,27 @@ pub fn report(db: State, staff: Staff, key: ReportKey) -> Report {
 
 pub data Filed { key: ReportKey, report: Report }
 
-// All that has happened to one wall. The reports are in the order that they were sent.
-pub data Logbook { reports: List<Filed>, plans: List<(Text, Plan)> }
-
-pub fn logbook(db: State, staff: Staff, wall_id: Str) -> Logbook {
-  if not db.murals.has(wall_id) { fail calls.not_found("There's no such wall.") }
-  Logbook { reports: reports_on(db, staff, wall_id), plans: plans_on(db, staff, wall_id) }
+// All that has happened to one wall. The reports are in the order that they were sent, and plans
+// and repairs have their ids.
+pub data Logbook {
+  grid: Grid,
+  reports: List<Filed>,
+  plans: List<(Text, Plan)>,
+  repairs: List<(Text, Repair)>,
+  checks: List<MoistureCheck>,
 }
 
-pub fn reports_on(db: State, staff: Staff, wall_id: Str) -> List<Filed> {
+pub fn logbook(db: State, staff: Staff, wall_id: Str) -> Logbook {
+  Logbook {
+    grid: saved_mural(db, wall_id).grid,
+    reports: reports_on(db, staff, wall_id),
+    plans: plans_on(db, staff, wall_id),
+    repairs: db.repairs.all().to_list().filter(((_, it)) => it.wall_id == wall_id),
+    checks: db.checks.all().values().filter(it => it.wall_id == wall_id),
+  }
+}
+
+fn reports_on(db: State, staff: Staff, wall_id: Str) -> List<Filed> {
   rows = db.reports.all_with_key(it => it.wall, wall_id)
   filed = rows.map(row => Filed { key: row.key(), report: read_any(staff, row.value()) })
   filed.sorted_by(it => it.report.sent_at)

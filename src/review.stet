@@ -7,6 +7,7 @@ import ./access
 import ./access { Logbook }
 import ./account
 import ./estimate
+import ./moisture
 import ./plans { PlannedRepair }
 import ./reports { AnsweredMark }
 import ./stacks
@@ -32,6 +33,7 @@ pub data Review {
   stacks: List<Stack>,
   patches: List<Patch>,
   planned: List<PlannedRepair>,
+  flagged: List<Square>,  // for a moisture check
 }
 
 pub data Summary {
@@ -39,6 +41,7 @@ pub data Summary {
   open_reports: Int,
   to_review: Int,
   planned: Int,
+  flagged: Int,
   oldest: Moment?,
 }
 
@@ -64,6 +67,7 @@ fn summary(wall_id: Str, review: Review) -> Summary {
     open_reports: review.reports.size,
     to_review: review.patches.sum(patch => patch.squares.size),
     planned: review.planned.size,
+    flagged: review.flagged.size,
     oldest: review.reports.first()?.sent_at,
   }
 }
@@ -84,6 +88,7 @@ fn review_of(db: State, book: Logbook) -> Review {
     }),
     stacks: stacked,
     planned,
+    flagged: moisture.flagged(book),
   }
 }
 

@@ -4,6 +4,7 @@ import server/http
 import ./account
 import ./account_mail
 import ./declines
+import ./moisture
 import ./people
 import ./plans
 import ./repairs
@@ -25,6 +26,7 @@ pub fn config() -> http.Config {
 pub fn add(edit router: backend.Router) {
   account.add_routes(edit router)
   declines.add_routes(edit router)
+  moisture.add_routes(edit router)
   people.add_routes(edit router)
   plans.add_routes(edit router)
   repairs.add_routes(edit router)

@@ -8,7 +8,7 @@ import ../share/grid { Square }
 import ./mural { Mural }
 import ./report { Mark, Report }
 import ./roles { Role }
-import ./work { Plan, Repair }
+import ./work { MoistureCheck, Plan, Repair }
 
 // A form shows the message that follows each `where`.
 pub type UserName = Text
@@ -47,6 +47,7 @@ pub type State {
   pub reports: Reports = store.Table(),
   pub plans: store.Table<Text, Plan, store.InMemory, PlanIndexes> = store.Table(),
   pub repairs: store.Table<Text, Repair> = store.Table(),  // by the id that their plans had
+  pub checks: store.Table<Text, MoistureCheck> = store.Table(),
 }
 
 pub State is store.Tables
@@ -73,7 +74,7 @@ pub State is saved_state.Stored {
   // nothing is saved. Each `proved require` is also proved of every mutation.
   fn rules(before: State, after: State, edit tx: saved_state.Tx) {
     // A new table won't compile until it's listed here. Give it a rule, or write `name: _`.
-    State { names, murals, reports, plans, repairs } = after
+    State { names, murals, reports, plans, repairs, checks } = after
 
     only_own_name = names.all_changes(before.names, (member_id, _, _) => member_id == tx.user_id)
     tx.guard_rule(
@@ -103,10 +104,11 @@ pub State is saved_state.Stored {
       tx.keeps_rule("a report and its answers are never changed or removed", only_answered)
     proved require kept_only_answered
 
-    repairs_are_fixed = repairs.all_old_rows(before.repairs, _ => false)
-    kept_repairs_are_fixed =
-      tx.keeps_rule("a recorded repair is never changed or removed", repairs_are_fixed)
-    proved require kept_repairs_are_fixed
+    records_are_fixed = repairs.all_old_rows(before.repairs, _ => false)
+      and checks.all_old_rows(before.checks, _ => false)
+    kept_records_are_fixed =
+      tx.keeps_rule("a recorded repair or check is never changed or removed", records_are_fixed)
+    proved require kept_records_are_fixed
 
     answers_are_true = reports.all_changes(before.reports, (_, earlier, later) => {
       report = opened(later else return true)
@@ -123,6 +125,7 @@ pub State is saved_state.Stored {
     only_sends_reports = reports.all_old_rows(before.reports, _ => false)
       and murals.all_changes(before.murals, (_, _, _) => false)
       and repairs.all_changes(before.repairs, (_, _, _) => false)
+      and checks.all_changes(before.checks, (_, _, _) => false)
       and plans.all_changes(before.plans, (_, _, _) => false)
     kept_roles = tx.keeps_rule(
       "only a painter does more than send a report",

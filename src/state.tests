@@ -29,13 +29,25 @@ fn repair_of(label: Str, finished_on: Int, wall_id: Str = "heron") -> Repair {
   }
 }
 
+fn dry_check() -> MoistureCheck {
+  MoistureCheck {
+    wall_id: "heron",
+    squares: [square("B1")],
+    finding: :dry,
+    at: day(1),
+    painter_id: "pia",
+    note: "",
+  }
+}
+
 // Returns whether the rules let `user_id` make this edit, starting from a State that has a mural,
-// an old repair and Ann's report.
+// an old repair and check, and Ann's report.
 fn is_allowed(user_id: Str, role: Int = 0, make_edit: fn(edit State)) -> Bool {
   var before = State {}
   before.murals.insert("heron", heron.mural())
   before.reports.insert(("ann", 1), Private("ann", anns_report()))
   before.repairs.insert("old", repair_of("B1", finished_on: 1))
+  before.checks.insert("old", dry_check())
   var after = copy before, tx = saved_state.fake_tx(user_id, Moment.epoch(), role)
   make_edit(edit after)
   saved_state.run_rules(before, after, edit tx)
@@ -89,6 +101,8 @@ test "only a painter does more than send a report" {
   plan = Plan { wall_id: "heron", title: "Sky", day: time.date(day(5)), squares: [square("B1")] }
   expect is_allowed("ann", role, current => current.repairs.put("1", repair_of("A1", 4)))
     == (role == painter)
+  expect is_allowed("ann", role, current => current.checks.put("1", dry_check()))
+    == (role == painter)
   expect is_allowed("ann", role, current => current.plans.put("1", plan)) == (role == painter)
   expect is_allowed("ann", role, current => current.murals.put("2", heron.mural()))
     == (role == painter)
@@ -96,7 +110,8 @@ test "only a painter does more than send a report" {
     == (role == painter)
 }
 
-test "a recorded repair is never changed or removed" {
+test "a recorded repair or check is never changed or removed" {
+  expect not is_allowed("pia", painter, current => current.checks.remove("old"))
   expect not is_allowed("pia", painter, current => current.repairs.put("old", repair_of("B1", 4)))
   expect not is_allowed("pia", painter, current => current.repairs.remove("old"))
 }

@@ -2,11 +2,13 @@
 import time
 import server/backend { Staff }
 import ../share/damage { Damage }
+import ../share/grid { Square }
 import ../share/paint { Stock }
 import ../share/supplies { Batch, Equipment, Estimate }
 import ./access
 import ./access { Logbook }
 import ./estimate
+import ./moisture
 import ./plans { PlannedRepair }
 import ./stacks
 import ./state { State }
@@ -21,6 +23,7 @@ pub data Stop {
   square_cm: Int,
   jobs: List<Job>,
   estimate: Estimate,
+  flagged: List<Square>,  // those of its squares that need a moisture check
 }
 
 pub data Tin { key stock: Stock, ml: Int }
@@ -59,11 +62,13 @@ fn stop_at(db: State, staff: Staff, wall_id: Str, day: time.Date) -> Stop {
   (mural, book) = (access.mural(db, staff, wall_id), access.logbook(db, staff, wall_id))
   due = book.plans.filter(((_, plan)) => plan.day == day)
   jobs = due.map(((id, plan)) => job(book, plans.shown(id, plan)))
+  squares = jobs.flat_map(it => it.repair.squares)
   Stop {
     wall_id,
     wall_name: mural.name,
     square_cm: mural.square_cm,
-    estimate: estimate.for_squares(mural, jobs.flat_map(it => it.repair.squares)),
+    estimate: estimate.for_squares(mural, squares),
+    flagged: moisture.flagged(book).filter(square => squares.has(square)),
     jobs,
   }
 }

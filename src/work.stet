@@ -1,6 +1,6 @@
 // What the painter plans and does, as it's saved.
 import time
-import ../share/damage { Note, Title }
+import ../share/damage { Finding, Note, Title }
 import ../share/grid { Square }
 import ./report { Report }
 
@@ -20,4 +20,13 @@ pub data Repair {
 // A report that was sent after she finished is about new damage, so it stays open.
 pub fn Repair.answers(self, report: Report) -> Bool {
   report.wall_id == @wall_id and report.sent_at <= @finished_at and report.is_waiting_on(@squares)
+}
+
+pub data MoistureCheck {
+  wall_id: Text,
+  squares: List<Square>,
+  finding: Finding,
+  at: Moment,
+  painter_id: Text,
+  note: Note,
 }

@@ -89,3 +89,18 @@ pub view PickBoard(
     }
   </Board>
 }
+
+// A ticked box for each square, which a form reads as the list `ticked`.
+pub view SquareTicks(squares: [Square]) {
+  <div class="row">
+    for square in squares key square {
+      <label>
+        <input type="checkbox" name="ticked" value={square.label()} checked/>{square.label()}
+      </label>
+    }
+  </div>
+}
+
+pub fn ticked_among(squares: [Square], ticked: [Text]) -> List<Square> {
+  squares.filter(square => ticked.has(square.label()))
+}

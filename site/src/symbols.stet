@@ -37,3 +37,5 @@ pub view Reach(estimate: Estimate) {
     }
   </p>
 }
+
+pub view MoistureFlag() { <span class="flag"><Icon name={icons.flag}/></span> }

@@ -34,6 +34,9 @@ view Needs(summary: Summary) {
     if summary.to_review > 0 {
       <p class="badge danger">"{summary.to_review.with_noun("square", "squares")} to review"</p>
     }
+    if summary.flagged > 0 {
+      <p class="badge warning">"{summary.flagged} to check for moisture"</p>
+    }
     if summary.planned > 0 {
       <p class="badge primary">"{summary.planned.with_noun("repair", "repairs")} planned"</p>
     }

@@ -4,7 +4,7 @@ import ../../../share/drawing { Wall }
 import ../../../share/grid { Square }
 import ../../../src/review { Review, Stack }
 import ../board { PickBoard }
-import ../symbols { DamageSymbol }
+import ../symbols { DamageSymbol, MoistureFlag }
 
 // A taller stack wouldn't fit in its square. The number on top still counts every report.
 const most_layers = 4
@@ -25,12 +25,14 @@ pub view StackBoard(wall: Wall, review: Review, edit selected: List<Square>) {
       if review.stacks.first_where(it => it.square == square) is some(stack) {
         <Layers stack={stack}/>
       }
+      if review.flagged.has(square) { <MoistureFlag/> }
     }
   </PickBoard>
   <ul class="legend" aria-label="Key">
     for damage in Damage.all { <li><DamageSymbol damage={damage}/>{damage.label}</li> }
-    <li><span class="count">"3"</span>"Reports on a square"</li>
+    <li><span class="count">"3"</span>"Reports"</li>
     <li><span class="planned"></span>"Planned"</li>
+    <li><MoistureFlag/>"Moisture check"</li>
   </ul>
 }
 
@@ -57,5 +59,6 @@ fn describe(review: Review, square: Square) -> Text {
   }
 
   if is_planned(review, square) { parts.push("planned") }
+  if review.flagged.has(square) { parts.push("check for moisture") }
   parts.join(", ")
 }

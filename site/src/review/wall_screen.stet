@@ -3,6 +3,7 @@ import ../../../share/grid { Square }
 import ../../../src/review
 import ../../../src/walls
 import ../layout { Shell }
+import ../moisture_check { MoistureWarning }
 import ./open_reports { OpenReports }
 import ./planning { PlannedList }
 import ./selection { Patches, Selection }
@@ -12,6 +13,7 @@ view WallReview(id: Text) at "/review/{id}" in Shell {
   live wall = await Server.walls.one(id)
   live current = await Server.review.wall(id)
   var selected: List<Square> = []
+  live flagged = @current.flagged.filter(square => @selected.is_empty() or @selected.has(square))
 
   <title>"Review {@wall.name}"</title>
   <main class="flow">
@@ -24,6 +26,7 @@ view WallReview(id: Text) at "/review/{id}" in Shell {
         <StackBoard wall={@wall} review={@current} selected={edit @selected}/>
       </div>
       <aside class="card stack" tabindex="-1">
+        <MoistureWarning wall_id={id} flagged={@flagged}/>
         if @selected.is_empty() {
           <Patches patches={@current.patches} on.choose={@selected = value}/>
           <PlannedList planned={@current.planned}/>

@@ -6,6 +6,7 @@ import widgets/toasts
 import ../../../share/damage { Note }
 import ../../../src/plans { PlannedRepair }
 import ../../../src/repairs
+import ../board { SquareTicks, ticked_among }
 import ../layout { Field, FormDialog }
 
 pub view RecordDialog(repair: PlannedRepair, seen: Seen<PlannedRepair>, on.close) {
@@ -15,8 +16,7 @@ pub view RecordDialog(repair: PlannedRepair, seen: Seen<PlannedRepair>, on.close
   action save(ticked: List<Text>, earlier: Moment?, note: Note) {
     skip if running
 
-    painted = repair.squares.filter(square => ticked.has(square.label()))
-    await Server.repairs.record(seen, painted, earlier, note)
+    await Server.repairs.record(seen, ticked_among(repair.squares, ticked), earlier, note)
     toasts.show("“{repair.details.title}” is recorded.", kind: :success)
     await on.close()
   }
@@ -25,13 +25,7 @@ pub view RecordDialog(repair: PlannedRepair, seen: Seen<PlannedRepair>, on.close
     <form on.submit={save(form)}>
       <fieldset>
         <legend>"Which squares did you paint?"</legend>
-        <div class="row">
-          for square in repair.squares key square {
-            <label>
-              <input type="checkbox" name="ticked" value={square.label()} checked/>{square.label()}
-            </label>
-          }
-        </div>
+        <SquareTicks squares={repair.squares}/>
         <small class="muted">"Any that you untick go back to the review."</small>
       </fieldset>
       <fieldset>

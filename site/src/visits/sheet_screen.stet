@@ -8,6 +8,7 @@ import ../../../src/visits { Sheet, Stop }
 import ../../../src/walls
 import ../layout { Shell }
 import ../mixes { MixTable, WorkBoard }
+import ../moisture_check { MoistureWarning }
 import ../symbols { Reach }
 import ./job { JobCard }
 import ./list_screen { Overdue }
@@ -83,6 +84,7 @@ view StopSection(wall: Wall, stop: Stop) {
       <WorkBoard wall={wall} squares={stop.estimate.squares}/>
       <div class="stack" tabindex="-1">
         <Reach estimate={stop.estimate}/>
+        <MoistureWarning wall_id={wall.id} flagged={stop.flagged}/>
         for job in stop.jobs key job.repair.id { <JobCard job={job}/> }
       </div>
     </div>

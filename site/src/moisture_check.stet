@@ -1,0 +1,56 @@
+// The warning about squares that have peeled again, and the form for what a check found.
+import widgets/toasts
+import ../../share/damage { Finding, Note }
+import ../../share/grid { Square, labels }
+import ../../src/moisture
+import ./board { SquareTicks, ticked_among }
+import ./layout { FormDialog }
+import ./symbols { MoistureFlag }
+
+pub view MoistureWarning(wall_id: Str, flagged: [Square]) {
+  var checking: List<Square>? = none
+
+  if not flagged.is_empty() {
+    <div class="moisture">
+      <MoistureFlag/>
+      <p>
+        <strong>"Check for moisture: {labels(flagged)}."</strong>
+        " The paint has peeled after a repair."
+      </p>
+      <button class="small screen-only" on.click={@checking = flagged}>"Record a check"</button>
+    </div>
+  }
+  if @checking is some(squares) {
+    <CheckDialog wall_id={wall_id} squares={squares} on.close={@checking = none}/>
+  }
+}
+
+view CheckDialog(wall_id: Str, squares: [Square], on.close) {
+  action save(ticked: List<Text>, finding: Finding, note: Note) {
+    skip if running
+
+    await Server.moisture.record(wall_id, ticked_among(squares, ticked), finding, note)
+    toasts.show("The moisture check is recorded.", kind: :success)
+    await on.close()
+  }
+
+  <FormDialog title="Moisture check" on.close={on.close()}>
+    <form on.submit={save(form)}>
+      <fieldset>
+        <legend>"Which squares did you check?"</legend><SquareTicks squares={squares}/>
+      </fieldset>
+      <fieldset name="finding">
+        <legend>"What did you find?"</legend>
+        <label>
+          <input type="radio" name="finding" value="dry" required/>"Dry, so clear the flag"
+        </label>
+        <label><input type="radio" name="finding" value="damp"/>"Damp, so keep the flag"</label>
+      </fieldset>
+      <label>"Reading or cause (optional)" <textarea name="note" rows="2"></textarea></label>
+      <footer>
+        <button type="button" on.click={on.close()}>"Cancel"</button>
+        <button class="primary">"Save the check"</button>
+      </footer>
+    </form>
+  </FormDialog>
+}

@@ -1,0 +1,84 @@
+import test_tabs { css }
+import server/scenarios { TestClient, wait }
+import ../share/grid { labels }
+import ./account { joined }
+import ./helpers { decline_all, plan_repair, recording, repair_now, send_report, squares }
+import ./main { play }
+import ./review { with_train_reports }
+
+with scenarios
+
+fn flags(painter: TestClient, wall_id: Str = "train") -> Text {
+  labels(painter.send(Server.review.wall(wall_id)).flagged)
+}
+
+fn find(painter: TestClient, checked: Str, finding: Finding) {
+  painter.send(Server.moisture.record("train", squares(checked), finding, ""))
+  wait(1m)
+}
+
+test "only peeling, on a square that was repaired, is flagged" {
+  play(() => {
+    (painter, di) = (with_train_reports(), joined("di"))
+    repair_now(painter, "train", "A1 D3")
+    decline_all(painter, "train", "E3", "It's sound.")
+    expect flags(painter) == ""
+
+    send_report(di, "train", "A1", each(:fading, :damp, :graffiti))
+    send_report(di, "train", "C3 D3 E3", :peeling)
+    send_report(di, "fox", "A1", :peeling)
+    expect flags(painter) == "D3" and flags(painter, "fox") == ""
+  })
+}
+
+test "a flag stays until a check finds the square dry, and comes back if it peels again" {
+  play(() => {
+    (painter, di) = (with_train_reports(), joined("di"))
+    repair_now(painter, "train", "D3 E3")
+    send_report(di, "train", "D3 E3", :peeling)
+    decline_all(painter, "train", "D3", "The gutter has to be mended first.")
+    repair_now(painter, "train", "E3")
+    find(painter, "D3 E3", :damp)
+    expect flags(painter) == "D3, E3"
+
+    find(painter, "D3", :dry)
+    expect flags(painter) == "E3"
+    expect find(painter, "D3", :damp) fails e
+      and e.message == "D3 isn't flagged for a moisture check."
+    send_report(di, "train", "D3", :peeling)
+    expect flags(painter) == "D3, E3"
+  })
+}
+
+test "peeling between a repair and its late record is flagged" {
+  play(() => {
+    painter = with_train_reports()
+    (plan, finished_at) = (plan_repair(painter, "train", "D3 E3"), Clock.now())
+    wait(240h)
+    send_report(joined("di"), "train", "E3", :peeling)
+    painter.send(recording(plan, "D3 E3", earlier: finished_at))
+    expect flags(painter) == "E3"
+  })
+}
+
+test "a flag shows on the overview, the drawing and the visit sheet" with test_tabs {
+  play(() => {
+    painter = with_train_reports()
+    repair_now(painter, "train", "A1 D3 E3")
+    send_report(joined("di"), "train", "A1 D3 E3", :peeling)
+    _ = plan_repair(painter, "train", "C3 D3 E3")
+    tab = painter.open_tab("/review")
+    expect tab.is_visible("3 to check for moisture")
+
+    tab.visit("/review/train")
+    expect tab.count(css(".square .flag")) == 3
+      and tab.is_visible("A1, 1 peeling, check for moisture")
+    tab.click(css(".plan-link"))
+    expect tab.texts(css(".moisture strong")) == ["Check for moisture: D3, E3."]
+    for label in ["Record a check", "E3", "Dry, so clear the flag", "Save the check"] {
+      tab.click(label)
+    }
+
+    expect tab.texts(css(".moisture strong")) == ["Check for moisture: E3."]
+  })
+}
