@@ -69,8 +69,9 @@ fn set_up_users(name: Str) -> Customer {
     people: [user],
     staff: [copy admin, copy painter],  // They may see every user's data.
     staff_only: [
-      "/_calls/declines/*", "/_calls/moisture/*", "/_calls/people/*", "/_calls/plans/*",
-      "/_calls/repairs/*", "/_calls/review/*", "/_calls/visits/*", "/_calls/walls/load",
+      "/_calls/declines/*", "/_calls/history/*", "/_calls/moisture/*", "/_calls/people/*",
+      "/_calls/plans/*", "/_calls/repairs/*", "/_calls/review/*", "/_calls/visits/*",
+      "/_calls/walls/load",
     ],
     refused: [
       (signed_out, "/_calls/account/my_name"),

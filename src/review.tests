@@ -87,3 +87,14 @@ test "a resident isn't offered the review, and is refused at its address" with t
     expect tab.texts(css("h1")) == ["You don't have permission to do that."]
   })
 }
+
+test "the painter can look up the mixes of a whole wall, or of some squares" with test_tabs {
+  play(() => {
+    tab = town_painter().open_tab("/review/train")
+    tab.click("Paint mixes")
+    expect tab.count(css(".mixes tbody tr")) == 8
+    tab.click("A1")
+    expect tab.texts(css(".recipe li"))
+      == ["63 ml Titanium white (9 parts)", "7 ml Ultramarine blue (1 part)"]
+  })
+}

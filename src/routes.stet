@@ -4,6 +4,7 @@ import server/http
 import ./account
 import ./account_mail
 import ./declines
+import ./history
 import ./moisture
 import ./people
 import ./plans
@@ -26,6 +27,7 @@ pub fn config() -> http.Config {
 pub fn add(edit router: backend.Router) {
   account.add_routes(edit router)
   declines.add_routes(edit router)
+  history.add_routes(edit router)
   moisture.add_routes(edit router)
   people.add_routes(edit router)
   plans.add_routes(edit router)
