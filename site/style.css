@@ -8,12 +8,16 @@
 .account { display: flex; align-items: center; gap: .5rem; color: inherit; text-decoration: none }
 
 .sign-in { width: 100%; max-width: 24rem; margin-inline: auto }
+.welcome { display: block; margin-top: 6vh; border-radius: var(--radius) }
 .signed-out { visibility: hidden }
 .sign-in-again { width: 26rem; border: 0; background: none; box-shadow: none }
 .sign-in-again[open] { display: grid; gap: 1rem }
 .sign-in-again > .row { order: -1 }
 .sign-in-again::backdrop { background: var(--background) }
 fieldset[name=code] { display: contents }
+
+main dialog[aria-label] > h2 { margin-bottom: 1rem; overflow-wrap: anywhere }
+dialog .row > label { margin-inline-end: .5rem }
 
 .picture { display: block; width: 100% }
 
@@ -101,7 +105,7 @@ fieldset[name=code] { display: contents }
 .plan-link:hover strong { text-decoration: underline }
 .decisions { --gap: .5rem }
 .planned { width: 1.375rem; height: 1.375rem; border: 2px solid #1d4477; background: repeating-linear-gradient(135deg, #1d447799 0 3px, #fffb 3px 7px) }
-.square > .planned { position: absolute; inset: 4px; width: auto; height: auto }
+.square > .planned { position: absolute; inset: 6cqw; width: auto; height: auto }
 
 .flag { display: inline-grid; flex: none; place-items: center; width: 1.375rem; height: 1.375rem; border-radius: 50%; background: #ffd21e; color: #14171f; box-shadow: 0 0 0 1px #14171f; print-color-adjust: exact }
 .flag > svg { width: 62%; height: 62%; color: inherit; fill: currentColor }
@@ -120,20 +124,27 @@ fieldset[name=code] { display: contents }
 /* Visit sheets. */
 .visit :is(h2, h3, p, dl, ul) { margin-block: 0 }
 .packing { display: grid; gap: .75rem }
+.packing .stats > div { padding-top: 0; border: 0 }
 .packing h2 { padding-top: 1rem; border-top: 1px solid var(--border) }
 .packing .pots { grid-template-columns: repeat(auto-fill, minmax(13rem, 1fr)); column-gap: 3rem }
 .stop > hgroup > h2 { font-family: var(--font-heading); font-size: 1.5rem }
 .beside { display: grid; grid-template-columns: repeat(auto-fit, minmax(min(20rem, 100%), 1fr)); gap: 1.5rem; align-items: start }
-.work-board { --board-height: 26rem }
+
+/* The padding keeps the zoom buttons off the bottom row of squares. */
+.work-board { --board-height: 26rem; container-type: inline-size; padding-bottom: 3rem }
+.work-board .board { width: calc(100cqw - 2px) }
 .square.washed { background: #fff7 }
 .job { --gap: .5rem; overflow-wrap: anywhere; break-inside: avoid }
 .preparation, .paint-name { display: flex; align-items: center; gap: .5rem }
 .paint-name { font-weight: 600 }
 .recipe { display: flex; flex-wrap: wrap; gap: 0 1rem; padding: 0; list-style: none }
 .recipe > li { margin: 0; white-space: nowrap }
-.recipe small { color: var(--muted-foreground) }
+.recipe small { display: inline; color: var(--muted-foreground) }
 
 @media print {
-  .screen-only, .work-board button { display: none }
+  .screen-only, .work-board button, .shell > header > .row { display: none }
+  .packing .stats { grid-template-columns: repeat(4, auto) }
+  .mixes td { white-space: nowrap }
+  .work-board { --board-height: 18rem; padding-bottom: 0 }
   .stop { break-inside: avoid }
 }

@@ -42,8 +42,8 @@ test "the painter starts at the walls, with the longest wait first" with test_ta
     expect tab.address() == "/review" and tab.has_text(css("hgroup"), "4 open reports across town")
     expect tab.texts(css(".wall-card h2"))[..2] == ["The 7:15 to Town", "Heron at Dawn"]
     expect tab.texts(css(".wall-card .row")) == [
-      "3 squares to review 3 open reports, oldest 2 days ago",
-      "1 square to review 1 open report, oldest 3 hours ago",
+      "3 squares to review 3 open reports, the first sent 2 days ago",
+      "1 square to review 1 open report, the first sent 3 hours ago",
       "No open reports",
       "No open reports",
     ]

@@ -134,6 +134,7 @@ test "the painter moves a repair to another day, and then cancels it" with test_
     tab.click("Rename or move Carriage")
     tab.type("Day of the visit", "2027-03-09")
     tab.click("Save")
+    expect tab.is_visible("It's on the visit sheet for Mar 9, 2027.")
     expect tab.is_visible("There's nothing left to do on this day.")
 
     tab.visit("/visits/2027-03-09")

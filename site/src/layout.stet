@@ -20,12 +20,7 @@ pub view Layout(children: view()) {
 }
 
 // Goes around the screens that a visitor may see.
-pub view Doorway(children: view()) in Layout {
-  <div class="shell">
-    <header><Brand/></header>
-    <main class="flow narrow">children()</main>
-  </div>
-}
+pub view Doorway(children: view()) in Layout { <main class="flow narrow">children()</main> }
 
 // Goes around the screens that need an account.
 pub view Shell(children: view()) in Layout {

@@ -4,7 +4,25 @@ import ../../share/joining { anyone_may_join }
 import ../../src/account
 import ./layout { Field }
 
-pub view SignInForm() {
+// What a visitor sees first. Its picture shows the idea: a wall, its grid and a marked square.
+pub view Welcome() {
+  <svg class="sign-in welcome" viewBox="0 0 80 30" aria-hidden="true">
+    <rect width="80" height="30" fill="#f6c9a0"/>
+    <circle cx="54" cy="17" r="14" fill="#ee9b7f"/>
+    <circle cx="54" cy="17" r="9" fill="#f4b02e"/>
+    <path d="M0 16Q18 6 40 18T80 17V30H0Z" fill="#8fae8b"/>
+    <rect y="24" width="80" height="6" fill="#2f8189"/>
+    <path
+      d="M10 0V30M20 0V30M30 0V30M40 0V30M50 0V30M60 0V30M70 0V30M0 10H80M0 20H80"
+      stroke="#fff"
+      stroke-width=".25"
+    />
+    <rect x="40" y="10" width="10" height="10" fill="none" stroke="#14171f" stroke-width=".7"/>
+  </svg>
+  <SignInForm/>
+}
+
+view SignInForm() {
   var is_joining = false
 
   <div class="card stack sign-in">

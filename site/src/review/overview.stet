@@ -42,7 +42,7 @@ view Needs(summary: Summary) {
     }
     if summary.oldest is some(oldest) {
       <p class="muted">
-        "{summary.open_reports.with_noun("open report", "open reports")}, oldest "
+        "{summary.open_reports.with_noun("open report", "open reports")}, the first sent "
         <RelativeTime at={oldest} is_past={true}/>
       </p>
     } else {

@@ -16,9 +16,7 @@ pub view Patches(patches: [Patch], on.choose: List<Square>) {
       "Nothing is waiting for a decision. You can still select any square, to see its paints and its history."
     </p>
   } else {
-    <p class="muted">
-      "These reported squares touch. Choose a patch, or select squares on the drawing."
-    </p>
+    <p class="muted">"Choose a patch of reported squares, or select squares on the drawing."</p>
   }
   for i, patch in patches key i {
     <button class="patch plain" on.click={on.choose(patch.squares)}>

@@ -37,7 +37,7 @@ pub view StackBoard(wall: Wall, review: Review, edit selected: List<Square>) {
 }
 
 view Layers(stack: Stack) {
-  live newest = stack.damages[max(stack.damages.size - most_layers, 0)..].map(it => it)
+  live newest: List<Damage> = stack.damages[max(stack.damages.size - most_layers, 0)..]
 
   <span class="layers" style.--layers={@newest.size}>
     for i, damage in @newest key i { <DamageSymbol damage={damage} style.--layer={i}/> }

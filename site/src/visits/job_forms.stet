@@ -64,8 +64,9 @@ pub view ChangeDialog(repair: PlannedRepair, on.close) {
       edits={edit @draft}
       key={repair.id}
       on.submit={
+        day = @draft.day.value() else repair.details.day
         await Server.plans.change(repair.id, form)
-        toasts.show("Your change is saved.", kind: :success)
+        toasts.show("It's on the visit sheet for {locale.date(day)}.", kind: :success)
         await on.close()
       }
     >

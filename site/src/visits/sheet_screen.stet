@@ -31,6 +31,7 @@ view VisitSheet(day: time.Date) at "/visits/{day}" in Shell {
     if @sheet.stops.is_empty() {
       <div class="empty">
         <p>"There's nothing left to do on this day."</p>
+        <p>"Recorded repairs are under History, in each wall's review."</p>
         <a class="button" href="/visits">"All visits"</a>
       </div>
     } else {
