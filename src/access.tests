@@ -1,17 +1,25 @@
+import calls { Edit, Seen }
 import server/access_test { Customer }
 import server/scenarios { anonymous }
 import server/two_worlds
 import ./account { joined, signed_in }
-import ./helpers { send_report, sightings, town_painter }
+import ./declines
+import ./helpers { plan_repair, recording, march, send_report, sightings, squares, town_painter }
+import ./history
 import ./main { play }
+import ./moisture
 import ./people { invited }
+import ./plans
+import ./repairs
 import ./reports
+import ./review { with_train_reports }
+import ./visits
 import ./walls
 
 // This fails if a user can see or change what's another's, or use what's only for staff. It finds
 // each export by itself.
 test "each route keeps users apart" with scenarios {
-  set_time_limit(5m)
+  set_time_limit(15m)
   access_test.run(play, set_up_users, [
     :shared("/_calls/account/join"),
     :shared("/_calls/reset/*"),
@@ -23,7 +31,7 @@ test "each route keeps users apart" with scenarios {
 // The test above lets a `:shared` route send anything. This one plays a scene twice, changing only
 // a secret, and fails if any route then sends an outsider something different.
 test "only staff can tell what a member's email address is" with scenarios {
-  set_time_limit(5m)
+  set_time_limit(15m)
   two_worlds.run(play, worlds => {
     (admin, (bo, _)) = (signed_in("admin"), invited("bo"))
     _ = worlds.secretly_either(
@@ -36,7 +44,7 @@ test "only staff can tell what a member's email address is" with scenarios {
 }
 
 test "a resident can't tell that someone else has reported the same square" with scenarios {
-  set_time_limit(5m)
+  set_time_limit(15m)
   two_worlds.run(play, worlds => {
     (_, ann, bo) = (town_painter(), joined("ann"), joined("bo"))
     _ = worlds.secretly(owner: ann, outsiders: [bo, anonymous()], () => {
@@ -44,6 +52,61 @@ test "a resident can't tell that someone else has reported the same square" with
     })
 
     send_report(bo, "train", "A1", :fading)
+  })
+}
+
+test "a resident can't tell that their square is in a planned repair" with scenarios {
+  set_time_limit(15m)
+  two_worlds.run(play, worlds => {
+    (painter, ann) = (town_painter(), joined("ann"))
+    send_report(ann, "train", "A1", :peeling)
+    _ = worlds.secretly(owner: painter, outsiders: [ann], () => {
+      painter.post_call(Server.plans.add("train", squares("A1"), plans.Details {
+        title: "Sky",
+        day: march(5),
+      }))
+    })
+  })
+}
+
+test "a resident isn't sent the painter's note on the repair that closed their report"
+    with scenarios {
+  set_time_limit(15m)
+  two_worlds.run(play, worlds => {
+    (painter, ann) = (town_painter(), joined("ann"))
+    send_report(ann, "train", "A1", :peeling)
+    seen = Seen.of(plan_repair(painter, "train", "A1 B1"))
+    _ = worlds.secretly_either(
+      owner: painter,
+      outsiders: [ann],
+      () => painter.post_call(Server.repairs.record(seen, squares("A1"), none, "frost")),
+      () => painter.post_call(Server.repairs.record(seen, squares("A1 B1"), none, "leak")),
+    )
+  })
+}
+
+test "a resident is refused all that the painter does, even about their own report" with scenarios {
+  play(() => {
+    (painter, ann) = (with_train_reports(), signed_in("ann"))
+    plan = plan_repair(painter, "train", "D3")
+    before = painter.send(Server.review.wall("train"))
+    replies = [
+      ann.post_call(Server.review.overview()),
+      ann.post_call(Server.review.wall("train")),
+      ann.post_call(Server.review.supplies("train", plan.squares)),
+      ann.post_call(Server.history.of_wall("train")),
+      ann.post_call(Server.visits.list()),
+      ann.post_call(Server.visits.sheet(plan.details.day)),
+      ann.post_call(Server.plans.add("train", squares("E3"), plan.details)),
+      ann.post_call(Server.plans.extend(plan.id, squares("E3"))),
+      ann.post_call(Server.plans.change(plan.id, Edit.of(plan.details, plan.details))),
+      ann.post_call(Server.plans.cancel(Seen.of(plan))),
+      ann.post_call(recording(plan, "D3")),
+      ann.post_call(Server.declines.decline("train", squares("E3"), [before.reports[0].id], "No.")),
+      ann.post_call(Server.moisture.record("train", plan.squares, :dry, "")),
+    ]
+    expect replies.all(reply => reply.status() == 403)
+    expect painter.send(Server.review.wall("train")) == before
   })
 }
 

@@ -75,6 +75,17 @@ test "a repair can't be planned for a day that has passed, or moved to one" {
   })
 }
 
+test "a day passes by the town's clock, which is still on March 1 when UTC isn't" {
+  play(zone: "PST8", () => {
+    painter = town_painter()
+    wait(20h)
+    _ = plan_repair(painter, "train", "A1", day: 1)
+    wait(4h)
+    expect plan_repair(painter, "train", "B1", day: 1) fails e
+      and e.message == "That day has already passed."
+  })
+}
+
 // ## Through the page
 
 test "the painter plans a patch, and then adds another square to it" with test_tabs {

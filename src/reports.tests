@@ -1,7 +1,7 @@
 import test_tabs { css, role }
 import server/scenarios { anonymous, kill, start, wait }
 import ./account { joined }
-import ./helpers { send_report, sightings, town_painter }
+import ./helpers { repair_now, send_report, sightings, town_painter }
 import ./main { play }
 
 with scenarios
@@ -37,12 +37,14 @@ test "a report needs a real wall, and squares that are on it" {
   })
 }
 
-test "one resident's limit on open reports doesn't stop another" {
+test "one resident's limit on open reports doesn't stop another, and closed ones don't count" {
   play(() => {
-    (_, ann) = (town_painter(), joined("ann"))
+    (painter, ann) = (town_painter(), joined("ann"))
     for _ in 0..30 { send_report(ann, "train", "A1", :damp) }
     expect send_report(ann, "fox", "A1", :damp) fails e and e.message.contains("30 open reports")
     send_report(joined("bo"), "train", "A1", :damp)
+    repair_now(painter, "train", "A1")
+    send_report(ann, "fox", "A1", :damp)
   })
 }
 

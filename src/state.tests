@@ -136,3 +136,11 @@ test "a report can't arrive already answered" {
   answered = Private("ann", anns_report())
   expect not is_allowed("ann", current => current.reports.put(("ann", 2), answered))
 }
+
+test "the store sees a clash if a wall's square is in two planned repairs" {
+  var current = State {}
+  plan = Plan { wall_id: "heron", title: "Sky", day: time.date(day(5)), squares: [square("B1")] }
+  current.plans.insert("1", plan)
+  expect current.plans.has_conflict("2", Plan { ..plan, squares: [square("A1"), square("B1")] })
+  expect not current.plans.has_conflict("2", Plan { ..plan, wall_id: "fox" })
+}

@@ -32,3 +32,15 @@ test "only an admin loads the murals, and a second load adds nothing" {
     expect anonymous().send(Server.walls.list()) fails e and e.kind is :signed_out
   })
 }
+
+test "a wall is drawn with its own shapes and colors" with test_tabs {
+  play(() => {
+    signed_in("admin").send(Server.walls.load())
+    tab = joined("ann").open_tab("/walls/train")
+    expect tab.count(css(".square")) == 48 and tab.texts(css(".board-letters span")).last() == "L"
+    expect tab.attribute(css(".picture rect"), "fill") == "rgb(181 217 232)"
+
+    middle_carriage = css(`polygon[points="300,190 520,190 520,300 300,300"]`)
+    expect tab.attribute(middle_carriage, "fill") == "rgb(229 171 47)"
+  })
+}
