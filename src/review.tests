@@ -98,3 +98,13 @@ test "the painter can look up the mixes of a whole wall, or of some squares" wit
       == ["63 ml Titanium white (9 parts)", "7 ml Ultramarine blue (1 part)"]
   })
 }
+
+test "a stack that's too tall to draw still counts every report" with test_tabs {
+  play(() => {
+    painter = with_train_reports()
+    for name in ["di", "ed", "flo"] { send_report(joined(name), "train", "D3", :damp) }
+    tab = painter.open_tab("/review/train")
+    expect tab.texts(css(".square .count")) == ["6"]
+    expect tab.count(css(".square:has(.count) .symbol")) == 4
+  })
+}

@@ -146,3 +146,14 @@ test "the painter moves a repair to another day, and then cancels it" with test_
     expect planned(painter, "train").is_empty()
   })
 }
+
+test "each repair on a sheet has only what was reported of its own squares" with test_tabs {
+  play(() => {
+    painter = with_train_reports()
+    for labels in ["A1", "B1"] { _ = plan_repair(painter, "train", labels, day: 5) }
+    tab = painter.open_tab("/visits/2027-03-05")
+    expect tab.texts(css(".job p"))
+      == ["A1 · 1 report", "Fading: wash, and sand lightly.", "B1 · 0 reports"]
+    expect tab.attribute(css(".paint-name rect"), "fill") == "rgb(181 217 232)"
+  })
+}
