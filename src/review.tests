@@ -56,6 +56,8 @@ test "the drawing has a layer for each report, and a new one shows by itself" wi
     expect tab.texts(css(".square .count")) == ["3"] and tab.count(css(".layers .symbol")) == 5
     expect tab.name_of(css(".square:has(.count)")) == "D3, 2 peeling, 1 fading"
     expect tab.texts(css(".patch")) == ["A1 1 report", "D3, E3 3 reports"]
+    expect tab.count(css(".patch .damage-fading")) == 2
+    expect tab.count(css(".patch .damage-peeling")) == 1
 
     send_report(joined("di"), "train", "A1", :damp)
     expect becomes_true(5s, () => tab.texts(css(".square .count")) == ["2", "3"])
