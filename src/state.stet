@@ -40,6 +40,7 @@ pub PlanIndexes is store.Indexes<Text, Plan> {
   }
 }
 
+// access.stet says who may see which of these rows.
 pub type State {
   // By user id. Show these to others, and not email addresses.
   pub names: store.Table<Text, UserName> = store.Table(),
@@ -135,6 +136,7 @@ pub State is saved_state.Stored {
   }
 }
 
+// Whether each answer that's new in `later` has the record that it needs.
 fn State.bears_out_changes(self, earlier: Report, later: Report) -> Bool {
   every i, mark in later.marks {
     earlier.marks.get(i)?.outcome == mark.outcome or @bears_out(later, mark)
