@@ -22,6 +22,12 @@ pub data Grid { columns: LineCount, rows: LineCount }
 
 pub fn Grid.has(self, square: Square) -> Bool { square.column < @columns and square.row < @rows }
 
+// Whether these are one or more of its squares, with none repeated.
+pub fn Grid.has_each_once(self, squares: [Square]) -> Bool {
+  not squares.is_empty()
+    and squares.all(square => @has(square) and squares.count(it => it == square) == 1)
+}
+
 // All of its squares, in reading order.
 pub fn Grid.squares(self) -> List<Square> {
   claim every square: Square {

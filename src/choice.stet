@@ -7,6 +7,12 @@ import ./state { State }
 
 // Returns each of the squares once, in reading order, and refuses any that aren't on the grid.
 pub fn squares_on(grid: Grid, chosen: [Square]) -> List<Square> {
+  claim succeeds == (not chosen.is_empty() and every square in chosen { grid.has(square) })
+  claim if succeeds { grid.has_each_once(result) }
+  claim if succeeds {
+    every square: Square { result.has(square) == chosen.has(square) }
+  }
+
   if chosen.is_empty() { fail calls.invalid("Mark at least one square.") }
   if chosen.first_where(square => not grid.has(square)) is some(stray) {
     fail calls.invalid("This wall has no square {stray.label()}.")

@@ -33,10 +33,10 @@ export mutation add(
 }
 
 export mutation extend(staff: Staff, edit db: State, id: Text, chosen: List<Square>) {
-  var plan = access.plan(db, staff, id)
-  plan.squares.extend(choice.unplanned_squares(db, staff, plan.wall_id, chosen))
-  plan.squares.sort()
-  db.plans.put(id, plan)
+  plan = access.plan(db, staff, id)
+  added = choice.unplanned_squares(db, staff, plan.wall_id, chosen)
+  squares = choice.squares_on(access.mural(db, staff, plan.wall_id).grid, plan.squares + added)
+  db.plans.put(id, Plan { ..plan, squares })
 }
 
 export mutation change(

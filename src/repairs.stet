@@ -5,6 +5,7 @@ import ../share/damage { Note }
 import ../share/grid { Square }
 import ./access
 import ./answering { answer_reports }
+import ./choice
 import ./plans { PlannedRepair }
 import ./state { ReportKey, State }
 import ./work { Repair }
@@ -26,7 +27,8 @@ export mutation record(
   id = seen.value.id
   plan = access.plan(db, staff, id)
   seen.check_unchanged(plans.shown(id, plan))
-  squares = painted_of(plan.squares, painted)
+  check_painted(plan.squares, painted)
+  squares = choice.squares_on(access.mural(db, staff, plan.wall_id).grid, painted)
   finished_at = earlier else tx.now
   check_finish_time(finished_at, tx.now)
 
@@ -45,7 +47,7 @@ export mutation record(
   answer_reports(edit db.reports, staff, answered, squares, :repaired(finished_at, id))
 }
 
-fn painted_of(planned: [Square], painted: [Square]) -> List<Square> {
+fn check_painted(planned: [Square], painted: [Square]) {
   if painted.is_empty() {
     fail calls.invalid("Tick at least one square that you painted.")
   }
@@ -53,8 +55,6 @@ fn painted_of(planned: [Square], painted: [Square]) -> List<Square> {
   if painted.first_where(square => not planned.has(square)) is some(stray) {
     fail calls.invalid("{stray.label()} isn't part of this repair.")
   }
-
-  planned.filter(square => painted.has(square))
 }
 
 fn check_finish_time(finished_at: Moment, now: Moment) {

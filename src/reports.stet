@@ -3,7 +3,7 @@ import calls
 import server/backend { Tx, User }
 import server/private_rows { Private }
 import ../share/damage { Damage, Note }
-import ../share/grid { Square }
+import ../share/grid { Grid, Square }
 import ./access
 import ./choice
 import ./report { Mark, Outcome, Report }
@@ -38,21 +38,36 @@ export mutation send(
   sightings: List<Sighting>,
   note: Note,
 ) -> Int {
-  squares = sightings.map(sighting => sighting.square)
-  on_wall = choice.squares_on(access.wall(db, user, wall_id).drawing.grid, squares)
-  if on_wall.size != squares.size { fail calls.invalid("Mark each square only once.") }
+  marks = marks_on(access.wall(db, user, wall_id).drawing.grid, sightings)
   if db.reports.count_by(it => it.open_by_sender, tx.user_id) >= most_open_reports {
     fail calls.invalid(
       "You have {most_open_reports} open reports. Wait for the painter to answer one."
     )
   }
 
-  marks =
-    sightings.sorted_by(it => it.square).map(it => Mark { square: it.square, damage: it.damage })
   report = Report { wall_id, marks, note, sent_at: tx.now }
   number = db.reports.count_under(tx.user_id) + 1
   db.reports.insert((tx.user_id, number), Private(tx.user_id, report))
   number
+}
+
+// Returns them in reading order.
+fn marks_on(grid: Grid, sightings: [Sighting]) -> List<Mark> {
+  claim succeeds == grid.has_each_once(sightings.map(it => it.square))
+  claim if succeeds { grid.has_each_once(result.map(it => it.square)) }
+  claim if succeeds {
+    is_permutation(result, sightings.map(it => Mark { square: it.square, damage: it.damage }))
+  }
+
+  squares = sightings.map(it => it.square)
+  _ = choice.squares_on(grid, squares)
+  if not grid.has_each_once(squares) { fail calls.invalid("Mark each square only once.") }
+
+  marks = sightings.map(it => Mark { square: it.square, damage: it.damage })
+  prove marks.map(it => it.square) == squares
+  in_order = marks.sorted_by(it => it.square)
+  prove is_permutation(in_order.map(it => it.square), squares)
+  in_order
 }
 
 // The newest comes first.

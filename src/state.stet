@@ -96,6 +96,15 @@ pub State is saved_state.Stored {
     kept_own_name = tx.keeps_rule("nobody sends a report in someone else's name", own_name)
     proved require kept_own_name
 
+    // This would be an invariant, but those may not look inside a report.
+    reports_fit = reports.all_changes(before.reports, (_, earlier, later) => {
+      report = opened(later else return true)
+      earlier is not none or after.has_each_once(report.wall_id, report.marks.map(it => it.square))
+    })
+
+    kept_reports_fit = tx.keeps_rule("a report's squares are on its wall, once", reports_fit)
+    proved require kept_reports_fit
+
     only_answered = reports.all_changes(before.reports, (_, earlier, later) => {
       was = earlier else return true
       later is some(now) and now.owner == was.owner and opened(now).follows(opened(was))
@@ -134,6 +143,50 @@ pub State is saved_state.Stored {
     )
     proved require kept_roles
   }
+
+  // These are proved in the same way. A new release also tests them on all the rows that it finds,
+  // and doesn't start if one is broken.
+  fn invariants(before: State, after: State, edit tests: saved_state.Checks) {
+    State { names: _, murals, reports: _, plans, repairs, checks } = after
+
+    // Otherwise a square could be left off its wall with no change to its own row.
+    grids_stay = murals.all_changes(before.murals, (_, earlier, later) => {
+      earlier is none or later?.grid == earlier?.grid
+    })
+
+    kept_grids_stay = tests.keeps_rule("a wall keeps its grid", grids_stay)
+    proved require kept_grids_stay
+
+    plans_fit = plans.all_new_values(
+      before.plans,
+      plan => (plan.wall_id, plan.squares),
+      ((wall_id, squares)) => after.has_each_once(wall_id, squares),
+    )
+
+    kept_plans_fit = tests.keeps_rule("a plan's squares are on its wall, once", plans_fit)
+    proved require kept_plans_fit
+
+    repairs_fit = repairs.all_changes(before.repairs, (_, _, later) => {
+      repair = later else return true
+      after.has_each_once(repair.wall_id, repair.squares)
+    })
+
+    kept_repairs_fit = tests.keeps_rule("a repair's squares are on its wall, once", repairs_fit)
+    proved require kept_repairs_fit
+
+    checks_fit = checks.all_changes(before.checks, (_, _, later) => {
+      made = later else return true
+      after.has_each_once(made.wall_id, made.squares)
+    })
+
+    kept_checks_fit = tests.keeps_rule("a check's squares are on its wall, once", checks_fit)
+    proved require kept_checks_fit
+  }
+}
+
+// Whether there's such a wall, and these are one or more of its squares, with none repeated.
+fn State.has_each_once(self, wall_id: Str, squares: [Square]) -> Bool {
+  @murals.get(wall_id) is some(mural) and mural.grid.has_each_once(squares)
 }
 
 // Whether each answer that's new in `later` has the record that it needs.

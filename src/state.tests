@@ -1,7 +1,8 @@
 // These tests break each rule in `State.rules` on purpose. The mutations never do, so nothing else
 // would notice if a rule were weakened or removed.
 import time
-import ./helpers { square }
+import ./helpers { square, squares }
+import ./murals/fox
 import ./murals/heron
 import ./report { Mark, Outcome }
 
@@ -29,6 +30,10 @@ fn repair_of(label: Str, finished_on: Int, wall_id: Str = "heron") -> Repair {
   }
 }
 
+fn plan_for(wall_id: Str, labels: Str) -> Plan {
+  Plan { wall_id, title: "Sky", day: time.date(day(5)), squares: squares(labels) }
+}
+
 fn dry_check() -> MoistureCheck {
   MoistureCheck {
     wall_id: "heron",
@@ -40,14 +45,16 @@ fn dry_check() -> MoistureCheck {
   }
 }
 
-// Returns whether the rules let `user_id` make this edit, starting from a State that has a mural,
-// an old repair and check, and Ann's report.
+// Returns whether the rules let `user_id` make this edit, starting from a State that has two
+// murals, an old plan, repair and check, and Ann's report.
 fn is_allowed(user_id: Str, role: Int = 0, make_edit: fn(edit State)) -> Bool {
   var before = State {}
+  before.murals.insert("fox", fox.mural())
   before.murals.insert("heron", heron.mural())
   before.reports.insert(("ann", 1), Private("ann", anns_report()))
   before.repairs.insert("old", repair_of("B1", finished_on: 1))
   before.checks.insert("old", dry_check())
+  before.plans.insert("old", plan_for("heron", "C1"))
   var after = copy before, tx = saved_state.fake_tx(user_id, Moment.epoch(), role)
   make_edit(edit after)
   saved_state.run_rules(before, after, edit tx)
@@ -98,7 +105,7 @@ test "a report and its answers are never changed or removed" {
 
 test "only a painter does more than send a report" {
   role = each(Role.resident.rank(), painter)
-  plan = Plan { wall_id: "heron", title: "Sky", day: time.date(day(5)), squares: [square("B1")] }
+  plan = plan_for("heron", "B1")
   expect is_allowed("ann", role, current => current.repairs.put("1", repair_of("A1", 4)))
     == (role == painter)
   expect is_allowed("ann", role, current => current.checks.put("1", dry_check()))
@@ -139,8 +146,38 @@ test "a report can't arrive already answered" {
 
 test "the store sees a clash if a wall's square is in two planned repairs" {
   var current = State {}
-  plan = Plan { wall_id: "heron", title: "Sky", day: time.date(day(5)), squares: [square("B1")] }
+  plan = plan_for("heron", "B1")
   current.plans.insert("1", plan)
   expect current.plans.has_conflict("2", Plan { ..plan, squares: [square("A1"), square("B1")] })
   expect not current.plans.has_conflict("2", Plan { ..plan, wall_id: "fox" })
+}
+
+// The heron's last square is L8.
+test "saved squares are on their wall, each once" {
+  (wall_id, labels, fits) = each(
+    ("heron", "A1 L8", true),
+    ("heron", "A1 M8", false),
+    ("heron", "A1 L9", false),
+    ("heron", "A1 L8 A1", false),
+    ("fox", "A1 L8", false),
+    ("moon", "A1", false),
+  )
+
+  marks = squares(labels).map(it => Mark { square: it, damage: :damp })
+  report = Private("bo", Report { wall_id, marks, note: "", sent_at: day(2) })
+  expect is_allowed("bo", current => current.reports.put(("bo", 1), report)) == fits
+
+  plan = plan_for(wall_id, labels)
+  expect is_allowed("pia", painter, current => current.plans.put("new", plan)) == fits
+  expect is_allowed("pia", painter, current => current.plans.put("old", plan)) == fits
+
+  repair = Repair { ..repair_of("A1", 4), wall_id, squares: plan.squares }
+  expect is_allowed("pia", painter, current => current.repairs.put("new", repair)) == fits
+
+  made = MoistureCheck { ..dry_check(), wall_id, squares: plan.squares }
+  expect is_allowed("pia", painter, current => current.checks.put("new", made)) == fits
+}
+
+test "a plan has at least one square" {
+  expect not is_allowed("pia", painter, current => current.plans.put("old", plan_for("heron", "")))
 }
