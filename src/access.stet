@@ -60,24 +60,92 @@ pub data Logbook {
 }
 
 pub fn logbook(db: State, staff: Staff, wall_id: Str) -> Logbook {
+  claim succeeds == (db.murals.row(wall_id) is not none)
+  claim if succeeds { result.is_of(db, staff, wall_id) }
+
   Logbook {
     grid: saved_mural(db, wall_id).grid,
     reports: reports_on(db, staff, wall_id),
     plans: plans_on(db, staff, wall_id),
     repairs: db.repairs.all().to_list().filter(((_, it)) => it.wall_id == wall_id),
-    checks: db.checks.all().values().filter(it => it.wall_id == wall_id),
+    checks: checks_on(db, wall_id),
   }
 }
 
+// Whether it has all of that wall's rows, each once, and none of another's.
+pub spec fn Logbook.is_of(self, db: State, staff: Staff, wall_id: Str) -> Bool {
+  db.murals.row(wall_id)?.grid == @grid
+    and are_reports_on(db, staff, wall_id, @reports)
+    and are_plans_on(db, wall_id, @plans)
+    and identical(@repairs, db.repairs.entries().filter(((_, it)) => it.wall_id == wall_id))
+    and identical(@checks, db.checks.entries().map(it => it.1).filter(it => it.wall_id == wall_id))
+}
+
+fn checks_on(db: State, wall_id: Str) -> List<MoistureCheck> {
+  claim identical(result, db.checks.entries().map(it => it.1).filter(it => it.wall_id == wall_id))
+
+  all = db.checks.all().values()
+  prove identical(all, db.checks.entries().map(it => it.1))
+  all.filter(it => it.wall_id == wall_id)
+}
+
 fn reports_on(db: State, staff: Staff, wall_id: Str) -> List<Filed> {
-  rows = db.reports.all_with_key(it => it.wall, wall_id)
-  filed = rows.map(row => Filed { key: row.key(), report: read_any(staff, row.value()) })
+  claim are_reports_on(db, staff, wall_id, result)
+
+  rows = db.reports.all_with_key(it => it.wall, wall_id).to_list()
+  filed = rows.map(((key, stored)) => Filed { key, report: read_any(staff, stored) })
+  prove every i, row in rows {
+    filed[i].key == row.0 and identical(filed[i].report, read_any(staff, row.1))
+  }
+
+  prove every (_, stored) in rows { read_any(staff, stored).wall_id == wall_id }
+  prove every key: ReportKey {
+    if db.reports.row(key) is some(stored) and read_any(staff, stored).wall_id == wall_id {
+      any row in rows { row.0 == key }
+    }
+  }
+
+  prove are_reports_on(db, staff, wall_id, filed)
   filed.sorted_by(it => it.report.sent_at)
+}
+
+// Whether `found` has each of the wall's saved reports once, and nothing else.
+pub spec fn are_reports_on(db: State, staff: Staff, wall_id: Str, found: [Filed]) -> Bool {
+  (every filed in found {
+    db.reports.row(filed.key) is some(stored)
+      and identical(filed.report, read_any(staff, stored))
+      and filed.report.wall_id == wall_id
+  })
+    and (every key: ReportKey {
+      if db.reports.row(key) is some(stored) and read_any(staff, stored).wall_id == wall_id {
+        any filed in found { filed.key == key }
+      }
+    })
+    and every i in 0..found.size {
+      every j in 0..i { found[i].key != found[j].key }
+    }
 }
 
 // The soonest comes first, and each has its id.
 pub fn plans_on(db: State, _: Staff, wall_id: Str) -> List<(Text, Plan)> {
+  claim are_plans_on(db, wall_id, result)
+
   db.plans.all_with_key(it => it.wall, wall_id).to_list().sorted_by(it => it.1.day)
+}
+
+// Whether `found` has each of the wall's saved plans once, and nothing else.
+pub spec fn are_plans_on(db: State, wall_id: Str, found: [(Text, Plan)]) -> Bool {
+  (every (id, plan) in found {
+    identical(db.plans.row(id), some(plan)) and plan.wall_id == wall_id
+  })
+    and (every id: Text {
+      if db.plans.row(id) is some(plan) and plan.wall_id == wall_id {
+        any it in found { it.0 == id }
+      }
+    })
+    and every i in 0..found.size {
+      every j in 0..i { found[i].0 != found[j].0 }
+    }
 }
 
 pub fn plans(db: State, _: Staff) -> List<Plan> { db.plans.all().values() }

@@ -7,8 +7,38 @@ import ../share/grid { Square }
 import ./access
 import ./access { Logbook }
 import ./choice
-import ./state { State }
+import ./report { Report }
+import ./state { ReportKey, State }
 import ./work { MoistureCheck }
+
+// The rule in terms of the saved rows, for the claims on the review and the visit sheet.
+pub spec fn needs_check(db: State, staff: Staff, wall_id: Str, square: Square) -> Bool {
+  db.murals.row(wall_id) is some(mural) and mural.grid.has(square) and any key: ReportKey {
+    db.reports.row(key) is some(stored)
+      and peeled_again(db, access.read_any(staff, stored), wall_id, square)
+  }
+}
+
+spec fn peeled_again(db: State, report: Report, wall_id: Str, square: Square) -> Bool {
+  report.wall_id == wall_id
+    and (any mark in report.marks { mark.square == square and mark.damage is :peeling })
+    and (any (_, it) in db.repairs.entries() {
+      it.wall_id == wall_id and it.squares.has(square) and it.finished_at < report.sent_at
+    })
+    and not (any (_, it) in db.checks.entries() {
+      it.wall_id == wall_id
+        and it.squares.has(square)
+        and it.finding is :dry
+        and it.at >= report.sent_at
+    })
+}
+
+pub proof fn flags_follow_the_rows(db: State, staff: Staff, wall_id: Str, book: Logbook) {
+  require book.is_of(db, staff, wall_id)
+  claim if flagged(book) returns found {
+    every square: Square { found.has(square) == needs_check(db, staff, wall_id, square) }
+  }
+}
 
 pub fn flagged(book: Logbook) -> List<Square> {
   // A square is flagged if someone saw it peel after a repair, and no check since has found it dry.
@@ -50,7 +80,11 @@ export mutation record(
   finding: Finding,
   note: Note,
 ) {
+  claim succeeds
+    == (not chosen.is_empty() and every it in chosen { needs_check(old db, staff, wall_id, it) })
+
   book = access.logbook(db, staff, wall_id)
+  proof flags_follow_the_rows(db, staff, wall_id, book)
   (squares, due) = (choice.squares_on(book.grid, chosen), flagged(book))
   if squares.first_where(square => not due.has(square)) is some(stray) {
     fail calls.invalid("{stray.label()} isn't flagged for a moisture check.")

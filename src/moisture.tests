@@ -50,6 +50,19 @@ test "a flag stays until a check finds the square dry, and comes back if it peel
   })
 }
 
+test "a dry check clears the flag on its own wall only" {
+  play(() => {
+    (painter, di) = (with_train_reports(), joined("di"))
+    for wall_id in ["fox", "train"] {
+      repair_now(painter, wall_id, "D3")
+      send_report(di, wall_id, "D3", :peeling)
+    }
+
+    find(painter, "D3", :dry)
+    expect flags(painter) == "" and flags(painter, "fox") == "D3"
+  })
+}
+
 test "peeling between a repair and its late record is flagged" {
   play(() => {
     painter = with_train_reports()

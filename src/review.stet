@@ -53,7 +53,16 @@ export query overview(staff: Staff, db: State) -> List<Summary> {
 }
 
 export query wall(staff: Staff, db: State, id: Text) -> Review {
-  review_of(db, access.logbook(db, staff, id))
+  claim succeeds == (db.murals.row(id) is not none)
+  claim if succeeds {
+    every square: Square {
+      result.flagged.has(square) == moisture.needs_check(db, staff, id, square)
+    }
+  }
+
+  book = access.logbook(db, staff, id)
+  proof moisture.flags_follow_the_rows(db, staff, id, book)
+  review_of(db, book)
 }
 
 // What it would take to repair these squares.

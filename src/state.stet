@@ -33,6 +33,8 @@ pub data PlanIndexes { wall: store.Index<Text>, square: store.Index<(Text, Squar
 
 pub PlanIndexes is store.Indexes<Text, Plan> {
   fn add_keys(edit self, _id: Text, plan: Plan) {
+    claim every id: Text { @wall.has(id) == ((old @wall).has(id) or id == plan.wall_id) }
+
     @wall.add(plan.wall_id)
 
     // The store itself refuses a change that would put a square in two planned repairs.
