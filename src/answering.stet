@@ -17,16 +17,16 @@ pub fn answer_reports(
   claim are_answered(old reports, reports, staff, keys, squares, outcome)
 
   original = copy reports
-  for key in keys {
-    invariant are_answered(original, reports, staff, keys, squares, outcome)
+  for done, key in keys {
+    invariant are_answered(original, reports, staff, keys[..done], squares, outcome)
 
     stored = original.get(key) else panic("the caller has just found it")
     reports.put(key, Private(stored.owner, read_any(staff, stored).answered(squares, outcome)))
   }
 }
 
-// Each report is either untouched, or is one of these and has been given this answer.
-spec fn are_answered(
+// Each of these reports has been given this answer, and every other is untouched.
+pub spec fn are_answered(
   earlier: Reports,
   later: Reports,
   staff: Staff,
@@ -35,11 +35,13 @@ spec fn are_answered(
   outcome: Outcome,
 ) -> Bool {
   every key: ReportKey {
-    identical(later.row(key), earlier.row(key))
-      or (keys.has(key)
-        and earlier.row(key) is some(was)
+    if keys.has(key) {
+      earlier.row(key) is some(was)
         and later.row(key) is some(now)
         and now.owner == was.owner
-        and read_any(staff, now).is_answer_to(read_any(staff, was), squares, outcome))
+        and read_any(staff, now).is_answer_to(read_any(staff, was), squares, outcome)
+    } else {
+      identical(later.row(key), earlier.row(key))
+    }
   }
 }

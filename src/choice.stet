@@ -23,6 +23,13 @@ pub fn squares_on(grid: Grid, chosen: [Square]) -> List<Square> {
 
 // The same, but it also refuses a square that's already in a planned repair.
 pub fn unplanned_squares(db: State, staff: Staff, wall_id: Str, chosen: [Square]) -> List<Square> {
+  claim succeeds == are_unplanned(db, wall_id, chosen)
+  claim if succeeds {
+    db.murals.row(wall_id) is some(mural)
+      and mural.grid.has_each_once(result)
+      and every square: Square { result.has(square) == chosen.has(square) }
+  }
+
   squares = squares_on(access.mural(db, staff, wall_id).grid, chosen)
   for (_, plan) in access.plans_on(db, staff, wall_id) {
     if squares.first_where(square => plan.squares.has(square)) is some(taken) {
@@ -31,4 +38,13 @@ pub fn unplanned_squares(db: State, staff: Staff, wall_id: Str, chosen: [Square]
   }
 
   squares
+}
+
+// Whether these are one or more squares of that wall, and none is in a planned repair.
+pub spec fn are_unplanned(db: State, wall_id: Str, chosen: [Square]) -> Bool {
+  db.murals.row(wall_id) is some(mural) and not chosen.is_empty() and every square in chosen {
+    mural.grid.has(square) and every id: Text {
+      if db.plans.row(id) is some(plan) and plan.wall_id == wall_id { not plan.squares.has(square) }
+    }
+  }
 }

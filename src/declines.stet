@@ -4,7 +4,7 @@ import server/backend { Staff, Tx }
 import ../share/damage { Reason }
 import ../share/grid { Square }
 import ./access
-import ./answering { answer_reports }
+import ./answering { answer_reports, are_answered }
 import ./choice
 import ./review { ReportId }
 import ./state { State }
@@ -20,6 +20,23 @@ export mutation decline(
   report_ids: List<ReportId>,
   reason: Reason,
 ) {
+  // The reports that she named get her reason on those of the chosen squares that were waiting.
+  claim if succeeds {
+    named = report_ids.map(id => (id.sender_id, id.number))
+    are_answered(old db.reports, db.reports, staff, named, chosen, :declined(tx.now, reason))
+  }
+
+  claim succeeds
+    == (choice.are_unplanned(old db, wall_id, chosen)
+      and not report_ids.is_empty()
+      and every id in report_ids {
+        (old db).reports.row((id.sender_id, id.number)) is some(stored)
+          and access.read_any(staff, stored).wall_id == wall_id
+          and any mark in access.read_any(staff, stored).marks {
+            mark.outcome is :waiting and chosen.has(mark.square)
+          }
+      })
+
   if report_ids.is_empty() { fail calls.invalid("Choose at least one report to decline.") }
   squares = choice.unplanned_squares(db, staff, wall_id, chosen)
   keys = report_ids.map(id => (id.sender_id, id.number))

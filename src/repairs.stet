@@ -4,9 +4,11 @@ import server/backend { Staff, Tx }
 import ../share/damage { Note }
 import ../share/grid { Square }
 import ./access
+import ./access { read_any }
 import ./answering { answer_reports }
 import ./choice
 import ./plans { PlannedRepair }
+import ./report { Report }
 import ./state { ReportKey, State }
 import ./work { Repair }
 
@@ -24,6 +26,26 @@ export mutation record(
   earlier: Moment?,
   note: Note,
 ) {
+  // The plan gives way to a record of just what she painted, and when.
+  claim if succeeds {
+    db.plans.row(seen.value.id) is none
+      and db.repairs.row(seen.value.id) is some(saved)
+      and (old db).plans.row(seen.value.id)?.wall_id == saved.wall_id
+      and saved.finished_at == (earlier else tx.now)
+      and saved.finished_at <= tx.now
+      and every square: Square { saved.squares.has(square) == painted.has(square) }
+  }
+
+  // Everyone who was waiting on one of those squares when she finished is told, and nobody else.
+  claim if succeeds and db.repairs.row(seen.value.id) is some(saved) {
+    every key: ReportKey {
+      if (old db).reports.row(key) is some(was) {
+        db.reports.row(key) is some(now)
+          and is_told(read_any(staff, was), read_any(staff, now), seen.value.id, saved)
+      }
+    }
+  }
+
   id = seen.value.id
   plan = access.plan(db, staff, id)
   seen.check_unchanged(plans.shown(id, plan))
@@ -47,6 +69,16 @@ export mutation record(
   answer_reports(edit db.reports, staff, answered, squares, :repaired(finished_at, id))
 }
 
+spec fn is_told(was: Report, now: Report, id: Str, repair: Repair) -> Bool {
+  now.follows(was) and every i, mark in was.marks {
+    is_due = mark.outcome is :waiting
+      and was.wall_id == repair.wall_id
+      and repair.squares.has(mark.square)
+      and was.sent_at <= repair.finished_at
+    now.marks[i].outcome == if is_due { :repaired(repair.finished_at, id) } else { mark.outcome }
+  }
+}
+
 fn check_painted(planned: [Square], painted: [Square]) {
   if painted.is_empty() {
     fail calls.invalid("Tick at least one square that you painted.")
@@ -68,12 +100,19 @@ fn check_finish_time(finished_at: Moment, now: Moment) {
 }
 
 fn answered_by(db: State, staff: Staff, repair: Repair) -> List<ReportKey> {
-  claim every key in result {
-    db.reports.row(key) is some(stored) and repair.answers(access.read_any(staff, stored))
+  claim every key: ReportKey {
+    result.has(key)
+      == (db.reports.row(key) is some(stored) and repair.answers(read_any(staff, stored)))
   }
 
   on_wall = db.reports.all_with_key(it => it.wall, repair.wall_id).keys()
+  prove every key: ReportKey {
+    if db.reports.row(key) is some(stored) and read_any(staff, stored).wall_id == repair.wall_id {
+      on_wall.has(key)
+    }
+  }
+
   on_wall.filter(
-    key => db.reports.get(key) is some(stored) and repair.answers(access.read_any(staff, stored))
+    key => db.reports.get(key) is some(stored) and repair.answers(read_any(staff, stored))
   )
 }

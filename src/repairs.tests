@@ -71,6 +71,19 @@ test "a repair that's recorded late doesn't answer what was reported after it wa
   })
 }
 
+test "a repair answers a report from the very moment that she finished, and no later" {
+  play(() => {
+    (painter, cy) = (with_train_reports(), signed_in("cy"))
+    (gap, expected) = each((0ms, "D3 repaired: closed"), (1ms, "D3 waiting: open"))
+    finished_at = cy.send(Server.reports.one(1)).sent_at - gap
+    painter.send(recording(plan_repair(painter, "train", "D3"), "D3", earlier: finished_at))
+    expect progress(cy) == expected
+
+    // Its peeling is either mended by that repair or flagged as coming after it, and never both.
+    expect painter.send(Server.review.wall("train")).flagged.is_empty() == (gap == 0ms)
+  })
+}
+
 test "a mistaken or out-of-date record is refused, with the reason" {
   play(() => {
     painter = with_train_reports()
