@@ -6,6 +6,17 @@ import ./cover { cells_in_square }
 import ./mural { Footing, Mural }
 
 pub fn for_squares(mural: Mural, reported: [Square]) -> Estimate {
+  claim every square: Square {
+    result.squares.count(it => it == square) == Int(mural.grid.has(square) and reported.has(square))
+  }
+
+  claim has_right_paint(result, mural) and has_right_equipment(result, mural)
+
+  // The pots are for the squares' whole area, and over it only by rounding each up to a cm².
+  claim result.area_cm2
+    <= result.batches.sum(it => it.area_cm2)
+    <= result.area_cm2 + result.batches.size
+
   // She's never sent to paint above 2 m with nothing to stand on, or above 4.5 m without a lift.
   claim every square in reported {
     if mural.grid.has(square) {
@@ -19,6 +30,60 @@ pub fn for_squares(mural: Mural, reported: [Square]) -> Estimate {
   for_distinct(mural, mural.grid.each_once(reported))
 }
 
+// There's one pot for each paint that shows in its squares, sized for the area that shows.
+pub spec fn has_right_paint(found: Estimate, mural: Mural) -> Bool {
+  found.area_cm2 == found.squares.size * mural.square_cm * mural.square_cm
+    and are_pots_for(found.batches, mural, found.squares, mural.design.paints.size)
+}
+
+// The same, for the design's first `count` paints.
+spec fn are_pots_for(pots: [Batch], mural: Mural, squares: [Square], count: Int) -> Bool {
+  pots.size == range_list(0, count).count(i => area_of(mural, i, squares) > 0)
+    and (every i in 0..count {
+      if area_of(mural, i, squares) > 0 {
+        any pot in pots { is_pot_for(pot, mural, i, squares) }
+      }
+    })
+    and every pot in pots {
+      any i in 0..count { is_pot_for(pot, mural, i, squares) }
+    }
+}
+
+spec fn is_pot_for(pot: Batch, mural: Mural, paint: Int, squares: [Square]) -> Bool {
+  0 <= paint < mural.design.paints.size
+    and identical(pot.paint, mural.design.paints[paint])
+    and pot.area_cm2 == area_of(mural, paint, squares)
+    and is_right_size(pot)
+}
+
+// In cm², rounded up.
+spec fn area_of(mural: Mural, paint: Int, squares: [Square]) -> Int {
+  cells = squares.sum(it => cover.cells_of(mural.design, paint, it))
+  (cells * mural.square_cm * mural.square_cm).ceil_div(10_000)
+}
+
+// A milliliter covers 10 cm² for each square meter that a liter does. The pot has enough for every
+// coat and a tenth more, and the next smaller pot wouldn't, or couldn't be measured.
+spec fn is_right_size(pot: Batch) -> Bool {
+  needed = pot.area_cm2 * pot.paint.coats * 11
+  parts = pot.paint.recipe.sum(it => Int(it.parts))
+  pot.ml_per_part >= 2
+    and pot.ml_per_part * parts * pot.paint.coverage * 100 >= needed
+    and (pot.ml_per_part == 2 or (pot.ml_per_part - 1) * parts * pot.paint.coverage * 100 < needed)
+}
+
+// The top edge of its highest square decides what she stands on.
+pub spec fn has_right_equipment(found: Estimate, mural: Mural) -> Bool {
+  (every square in found.squares { top_of(mural, square) <= found.top_cm })
+    and (if found.squares.is_empty() {
+      found.top_cm == 0
+    } else {
+      any square in found.squares { top_of(mural, square) == found.top_cm }
+    })
+    and (found.equipment is :ground) == (found.top_cm <= 200)
+    and (found.equipment is :ladder) == (200 < found.top_cm <= 450 and mural.footing is :level)
+}
+
 // Only which squares were reported matters, and not how often or in what order.
 pub proof fn a_square_counts_once(mural: Mural, few: [Square], many: [Square]) {
   require every square: Square { few.has(square) == many.has(square) }
@@ -28,6 +93,8 @@ pub proof fn a_square_counts_once(mural: Mural, few: [Square], many: [Square]) {
 }
 
 fn for_distinct(mural: Mural, squares: [Square]) -> Estimate {
+  claim has_right_equipment(result, mural)
+
   top_cm = squares.map(square => top_of(mural, square)).max() else 0
   Estimate {
     squares,
@@ -39,6 +106,9 @@ fn for_distinct(mural: Mural, squares: [Square]) -> Estimate {
 }
 
 fn top_of(mural: Mural, square: Square) -> Int {
+  // The top row ends at the mural's top edge, and each row is one square below the one before.
+  claim result + square.row * mural.square_cm == mural.base_cm + mural.grid.rows * mural.square_cm
+
   mural.base_cm + (mural.grid.rows - square.row) * mural.square_cm
 }
 
@@ -52,8 +122,19 @@ fn equipment(top_cm: Int, footing: Footing) -> Equipment {
 
 // One for each paint that shows in the squares, with the widest area first.
 fn batches(mural: Mural, squares: [Square]) -> List<Batch> {
+  spec whole_cm2 = squares.size * mural.square_cm * mural.square_cm
+  claim are_pots_for(result, mural, squares, mural.design.paints.size)
+  claim whole_cm2 <= result.sum(it => it.area_cm2) <= whole_cm2 + result.size
+
   var found = List<Batch>()
-  for i, cells in cover.cells_by_paint(mural.design, squares) {
+  counts = cover.cells_by_paint(mural.design, squares)
+  for i, cells in counts {
+    invariant are_pots_for(found, mural, squares, i)
+    invariant 0
+      <= found.sum(it => it.area_cm2) * 10_000
+        - counts[..i].sum() * mural.square_cm * mural.square_cm
+      <= found.size * 10_000
+
     area_cm2 = (cells * mural.square_cm * mural.square_cm).ceil_div(cells_in_square)
     if area_cm2 > 0 { found.push(batch(mural.design.paints[i], area_cm2)) }
   }
@@ -62,8 +143,9 @@ fn batches(mural: Mural, squares: [Square]) -> List<Batch> {
 }
 
 fn batch(paint: Paint, area_cm2: Size) -> Batch {
-  // A milliliter covers 10 cm² for each square meter that a liter does. The pot has enough for
-  // every coat and a tenth more, and the next smaller pot wouldn't.
+  claim identical(result.paint, paint) and result.area_cm2 == area_cm2 and is_right_size(result)
+
+  // The same goes for the total that the page prints.
   spec needed = area_cm2 * paint.coats * 11
   claim result.ml() * paint.coverage * 100 >= needed
   claim result.ml_per_part == 2 or (result.ml() - paint.parts()) * paint.coverage * 100 < needed
