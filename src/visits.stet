@@ -1,9 +1,11 @@
 // Visit sheets. A visit is all the repairs that are planned for one day.
+part proofs/visits
+
 import time
 import server/backend { Staff }
 import ../share/damage { Damage }
 import ../share/grid { Square }
-import ../share/paint { Stock }
+import ../share/paint { Ingredient, Stock }
 import ../share/supplies { Batch, Equipment, Estimate }
 import ./access
 import ./access { Logbook }
@@ -38,16 +40,98 @@ pub data Sheet {
 
 // The soonest comes first.
 export query list(staff: Staff, db: State) -> List<Sheet> {
+  claim succeeds and every it in result { it.is_right(db, staff) }
+  claim succeeds and every day: time.Date {
+    (any it in result { it.day == day }) == any (_, plan) in db.plans.entries() { plan.day == day }
+  }
+
   days = Set.of(access.plans(db, staff).map(plan => plan.day))
   days.map(day => sheet_for(db, staff, day)).sorted_by(it => it.day)
 }
 
-export query sheet(staff: Staff, db: State, day: time.Date) -> Sheet { sheet_for(db, staff, day) }
+export query sheet(staff: Staff, db: State, day: time.Date) -> Sheet {
+  claim succeeds and result.day == day and result.is_right(db, staff)
+
+  sheet_for(db, staff, day)
+}
+
+// ## What a sheet has to say
+
+spec fn Sheet.is_right(self, db: State, staff: Staff) -> Bool {
+  are_walls_for(@stops.map(stop => stop.wall_id), db, @day)
+    and (every stop in @stops { stop.is_right(db, staff, @day) })
+    and @square_count == @stops.sum(stop => stop.estimate.squares.size)
+    and are_tins_for(@tins, @stops.flat_map(stop => stop.estimate.batches))
+    and every it: Equipment {
+      @equipment.has(it)
+        == (it is not :ground and any stop in @stops { stop.estimate.equipment == it })
+    }
+}
+
+// Each wall that has a repair planned for that day is there once, and no other.
+spec fn are_walls_for(ids: [Text], db: State, day: time.Date) -> Bool {
+  (every id: Text {
+    ids.has(id)
+      == (db.murals.row(id) is not none
+        and any (_, plan) in db.plans.entries() { plan.wall_id == id and plan.day == day })
+  })
+    and every i in 0..ids.size {
+      every j in 0..i { ids[i] != ids[j] }
+    }
+}
+
+// `State.invariants` says that every planned square is on its wall, so this leaves none out.
+spec fn Stop.is_right(self, db: State, staff: Staff, day: time.Date) -> Bool {
+  opaque
+
+  db.murals.row(@wall_id) is some(mural)
+    and (every square: Square {
+      @estimate.squares.count(it => it == square)
+        == Int(mural.grid.has(square) and is_planned(db, @wall_id, day, square))
+    })
+    and (every id: Text {
+      (any it in @jobs { it.repair.id == id })
+        == (db.plans.row(id) is some(plan) and plan.wall_id == @wall_id and plan.day == day)
+    })
+    and estimate.has_right_paint(@estimate, mural)
+    and estimate.has_right_equipment(@estimate, mural)
+    and every square: Square {
+      @flagged.has(square)
+        == (is_planned(db, @wall_id, day, square)
+          and moisture.needs_check(db, staff, @wall_id, square))
+    }
+}
+
+spec fn is_planned(db: State, wall_id: Str, day: time.Date, square: Square) -> Bool {
+  any id: Text {
+    db.plans.row(id) is some(plan)
+      and plan.wall_id == wall_id
+      and plan.day == day
+      and plan.squares.has(square)
+  }
+}
+
+// Each stock color's tin has what the recipes take of it, and the tins hold as much as the pots.
+spec fn are_tins_for(tins: [Tin], pots: [Batch]) -> Bool {
+  (every stock: Stock {
+    tins.count(tin => tin.stock == stock) <= 1
+      and tins.filter(tin => tin.stock == stock).sum(tin => tin.ml)
+        == pots.sum(pot => share_of(pot, stock))
+  })
+    and tins.sum(tin => tin.ml)
+      == pots.sum(pot => pot.paint.recipe.sum(it => Int(it.parts)) * pot.ml_per_part)
+}
+
+spec fn share_of(pot: Batch, stock: Stock) -> Int {
+  pot.paint.recipe.filter(it => it.stock == stock).sum(it => it.parts * pot.ml_per_part)
+}
+
+// ## Making one
 
 fn sheet_for(db: State, staff: Staff, day: time.Date) -> Sheet {
-  due = access.plans(db, staff).filter(plan => plan.day == day)
-  wall_ids = db.murals.all().keys().filter(id => due.any(plan => plan.wall_id == id))
-  stops = wall_ids.map(id => stop_at(db, staff, id, day))
+  claim succeeds and result.day == day and result.is_right(db, staff)
+
+  stops = stops_for(db, staff, day)
   needed = stops.map(stop => stop.estimate.equipment)
   Sheet {
     day,
@@ -58,11 +142,56 @@ fn sheet_for(db: State, staff: Staff, day: time.Date) -> Sheet {
   }
 }
 
+fn stops_for(db: State, staff: Staff, day: time.Date) -> List<Stop> {
+  claim succeeds and are_walls_for(result.map(stop => stop.wall_id), db, day)
+  claim succeeds and every stop in result { stop.is_right(db, staff, day) }
+  claim succeeds and every stop in result {
+    every pot in stop.estimate.batches { pot.ml_per_part >= 0 }
+  }
+
+  wall_ids = walls_for(db, staff, day)
+  var stops = List<Stop>()
+  for done, id in wall_ids {
+    invariant stops.map(stop => stop.wall_id) == wall_ids[..done]
+    invariant every stop in stops { stop.is_right(db, staff, day) }
+    invariant every stop in stops {
+      every pot in stop.estimate.batches { pot.ml_per_part >= 0 }
+    }
+
+    stops.push(stop_at(db, staff, id, day))
+  }
+
+  stops
+}
+
+fn walls_for(db: State, staff: Staff, day: time.Date) -> List<Text> {
+  claim are_walls_for(result, db, day)
+
+  due = access.plans(db, staff).filter(plan => plan.day == day)
+  db.murals.all().keys().filter(id => due.any(plan => plan.wall_id == id))
+}
+
 fn stop_at(db: State, staff: Staff, wall_id: Str, day: time.Date) -> Stop {
+  claim succeeds == (db.murals.row(wall_id) is not none)
+  claim if succeeds {
+    result.wall_id == wall_id and result.is_right(db, staff, day)
+  }
+
   (mural, book) = (access.mural(db, staff, wall_id), access.logbook(db, staff, wall_id))
   due = book.plans.filter(((_, plan)) => plan.day == day)
   jobs = due.map(((id, plan)) => job(book, plans.shown(id, plan)))
+  prove every i, it in due { jobs[i].repair.id == it.0 }
+  prove every id: Text {
+    (any it in jobs { it.repair.id == id }) == any it in due { it.0 == id }
+  }
+
   squares = jobs.flat_map(it => it.repair.squares)
+  proof moisture.flags_follow_the_rows(db, staff, wall_id, book)
+  prove every square: Square {
+    squares.has(square) == any (_, plan) in due { plan.squares.has(square) }
+  }
+
+  prove every square: Square { squares.has(square) == is_planned(db, wall_id, day, square) }
   Stop {
     wall_id,
     wall_name: mural.name,
@@ -74,6 +203,8 @@ fn stop_at(db: State, staff: Staff, wall_id: Str, day: time.Date) -> Stop {
 }
 
 fn job(book: Logbook, repair: PlannedRepair) -> Job {
+  claim identical(result.repair, repair)
+
   waiting = book.reports.filter(it => it.report.is_waiting_on(repair.squares)).map(it => it.report)
   Job {
     repair,
@@ -85,10 +216,22 @@ fn job(book: Logbook, repair: PlannedRepair) -> Job {
 
 // How much of each stock color it takes to mix all of these.
 fn tins_for(batches: [Batch]) -> List<Tin> {
+  proved require every pot in batches { pot.ml_per_part >= 0 }
+  claim are_tins_for(result, batches)
+
   tins = Stock.all.map(stock => Tin { stock, ml: batches.sum(batch => ml_in(batch, stock)) })
+  prove every tin in tins {
+    tin.ml == batches.sum(pot => share_of(pot, tin.stock)) and tin.ml >= 0
+  }
+
+  prove every stock: Stock { tins.count(tin => tin.stock == stock) == 1 }
+  proof shares_add_up(batches)
+  prove are_tins_for(tins, batches)
   tins.filter(tin => tin.ml > 0)
 }
 
 fn ml_in(batch: Batch, stock: Stock) -> Int {
+  claim result == share_of(batch, stock)
+
   batch.paint.recipe.filter(it => it.stock == stock).sum(it => batch.ml_of(it))
 }
