@@ -12,7 +12,7 @@ import ./work { MoistureCheck, Plan, Repair }
 
 // Anyone who is signed in may see the walls, but not their recipes.
 pub fn walls(db: State, _: User) -> List<Wall> {
-  db.murals.all().map(row => row.value().as_wall(row.key()))
+  db.murals.all().to_list().map(((id, saved)) => saved.as_wall(id))
 }
 
 pub fn wall(db: State, _: User, id: Str) -> Wall { saved_mural(db, id).as_wall(id) }

@@ -38,6 +38,12 @@ export mutation send(
   sightings: List<Sighting>,
   note: Note,
 ) -> Int {
+  spec open_count = (old db).reports.rows_with(it => it.open_by_sender, (old tx).user_id).size()
+  claim succeeds
+    == ((old db).murals.row(wall_id) is some(mural)
+      and mural.grid.has_each_once(sightings.map(it => it.square))
+      and open_count < 30)
+
   marks = marks_on(access.wall(db, user, wall_id).drawing.grid, sightings)
   if db.reports.count_by(it => it.open_by_sender, tx.user_id) >= most_open_reports {
     fail calls.invalid(
@@ -72,15 +78,20 @@ fn marks_on(grid: Grid, sightings: [Sighting]) -> List<Mark> {
 
 // The newest comes first.
 export query mine(user: User, db: State) -> List<OwnReport> {
-  keys = db.reports.all().under(user.id).reversed().keys()
+  keys = db.reports.keys_in(:under(user.id)).reversed()
   keys.map(((_, number)) => shown(number, access.own_report(db, user, number)))
 }
 
 export query one(user: User, db: State, number: Int) -> OwnReport {
+  claim succeeds == (db.reports.row((user.id, number))?.owner == user.id)
+
   shown(number, access.own_report(db, user, number))
 }
 
 fn shown(number: Int, report: Report) -> OwnReport {
+  // Nobody is told that their report is closed while it shows a square that's waiting.
+  claim result.is_closed == every mark in result.marks { mark.answer is not :waiting }
+
   OwnReport {
     number,
     wall_id: report.wall_id,

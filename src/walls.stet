@@ -6,7 +6,13 @@ import ./murals/town
 import ./roles
 import ./state { State }
 
-export query list(user: User, db: State) -> List<Wall> { access.walls(db, user) }
+export query list(user: User, db: State) -> List<Wall> {
+  claim succeeds
+    and result.size == db.murals.entries().size
+    and every i, it in db.murals.entries() { identical(result[i], it.1.as_wall(it.0)) }
+
+  access.walls(db, user)
+}
 
 export query one(user: User, db: State, id: Text) -> Wall { access.wall(db, user, id) }
 
