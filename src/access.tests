@@ -1,18 +1,28 @@
 import calls { Edit, Seen }
 import server/access_test { Customer }
-import server/scenarios { anonymous }
+import server/http
+import server/saved_state
+import server/scenarios { TestClient, anonymous }
 import server/two_worlds
+import server/verbs { Verbs }
+import ../share/paint { Paint }
 import ./account { joined, signed_in }
 import ./declines
-import ./helpers { plan_repair, recording, march, send_report, sightings, squares, town_painter }
+import ./helpers {
+  plan_repair, recording, march, repair_now, send_report, sightings, squares, town_painter,
+}
 import ./history
-import ./main { play }
+import ./main { play, test_settings }
 import ./moisture
+import ./murals/sketch { mix }
+import ./murals/train
 import ./people { invited }
 import ./plans
 import ./repairs
 import ./reports
 import ./review { with_train_reports }
+import ./routes
+import ./state { database }
 import ./visits
 import ./walls
 
@@ -52,6 +62,7 @@ test "a resident can't tell that someone else has reported the same square" with
     })
 
     send_report(bo, "train", "A1", :fading)
+    pry([bo, anonymous()])
   })
 }
 
@@ -66,6 +77,8 @@ test "a resident can't tell that their square is in a planned repair" with scena
         day: march(5),
       }))
     })
+
+    pry([ann])
   })
 }
 
@@ -82,6 +95,101 @@ test "a resident isn't sent the painter's note on the repair that closed their r
       () => painter.post_call(Server.repairs.record(seen, squares("A1"), none, "frost")),
       () => painter.post_call(Server.repairs.record(seen, squares("A1 B1"), none, "leak")),
     )
+
+    pry([ann])
+  })
+}
+
+test "a resident can't tell that someone else's report of their square was declined"
+    with scenarios {
+  set_time_limit(15m)
+  two_worlds.run(play, worlds => {
+    (painter, ann, bo) = (town_painter(), joined("ann"), joined("bo"))
+    send_report(ann, "train", "A1", :peeling)
+    anns = painter.send(Server.review.wall("train")).reports[0].id
+    send_report(bo, "train", "A1", :peeling)
+    _ = worlds.secretly(owner: ann, outsiders: [bo], () => {
+      painter.post_call(Server.declines.decline("train", squares("A1"), [anns], "shadow"))
+    })
+
+    pry([bo])
+  })
+}
+
+test "a resident can't tell that their square was checked for moisture" with scenarios {
+  set_time_limit(15m)
+  two_worlds.run(play, worlds => {
+    (painter, ann) = (town_painter(), joined("ann"))
+    repair_now(painter, "train", "A1")
+    send_report(ann, "train", "A1", :peeling)
+    _ = worlds.secretly(owner: painter, outsiders: [ann], () => {
+      painter.post_call(Server.moisture.record("train", squares("A1"), :dry, "gutter"))
+    })
+
+    pry([ann])
+  })
+}
+
+test "a resident can't tell how a wall's paint is mixed" with scenarios {
+  set_time_limit(15m)
+  two_worlds.run(play_with_recipes, worlds => {
+    (admin, (ann, _)) = (signed_in("admin"), invited("ann"))
+    _ = worlds.secretly_either(
+      owner: admin,
+      outsiders: [ann],
+      () => admin.post("/train/original", ""),
+      () => admin.post("/train/remixed", ""),
+    )
+
+    send_report(ann, "train", "A1", :fading)
+    pry([ann])
+  })
+}
+
+// two_worlds can't work out telling arguments for these two routes, so each scene supplies them.
+fn pry(outsiders: [TestClient]) {
+  for outsider in outsiders {
+    _ = outsider.post_call(Server.review.supplies("train", squares("A1")))
+    _ = outsider.post_call(Server.moisture.record("train", squares("A1"), :dry, ""))
+  }
+}
+
+// No real route can vary a recipe, so this serves them all beside one that does.
+fn play_with_recipes(scene: fn()) {
+  scenarios.run(main, settings: test_settings().map(it => it[..]), scene)
+}
+
+// Under any other name, its runs would share one limit on how often an address is mailed.
+fn main() {
+  with saved_state.Store = database.open(state.store_options) {
+    people.add_first_admin()
+    http.serve(
+      "127.0.0.1",
+      scenarios.port,
+      routes.config(),
+      routes.identify,
+      backend.error_response,
+      store: database.upkeep(),
+      router => {
+        routes.add(edit router)
+        router.write("POST /train/:version", load_train)
+      },
+    )
+  }
+}
+
+fn load_train(staff: Staff, version: Str, request: http.Request) -> http.Response {
+  var loaded = train.mural()
+  if version == "remixed" {
+    loaded.design.paints[0] = Paint {
+      ..mix("Haze", 0, [(:green, 3)], 5, coats: 4),
+      color: loaded.design.paints[0].color,
+    }
+  }
+
+  database.write(request, staff, (db, _) => {
+    if not db.murals.has("train") { db.murals.insert("train", loaded) }
+    http.empty(204)
   })
 }
 

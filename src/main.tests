@@ -4,7 +4,11 @@ import ./account { joined }  // so that stet eval has it
 
 // Starts the server and runs a scene.
 pub fn play(zone: Str = "UTC0", scene: fn()) {
-  settings: [Str] = [
+  scenarios.run(main, settings: test_settings(zone).map(it => it[..]), scene)
+}
+
+pub fn test_settings(zone: Str = "UTC0") -> List<Text> {
+  [
     "TZ={zone}",
     "ADMIN_EMAIL=admin@example.com",
     "ADMIN_PASSWORD=a-password",
@@ -12,6 +16,4 @@ pub fn play(zone: Str = "UTC0", scene: fn()) {
     "MAIL_FROM=app@example.com",
     "SITE_URL=https://app.example",
   ]
-
-  scenarios.run(main, settings: settings, scene)
 }
