@@ -27,12 +27,32 @@ export mutation add(
   chosen: List<Square>,
   details: Details,
 ) {
+  // Just the chosen squares are saved for that day, and none of them was already planned.
+  claim if succeeds {
+    choice.are_unplanned(old db, wall_id, chosen) and any id: Text {
+      db.plans.row(id) is some(saved)
+        and saved.wall_id == wall_id
+        and saved.day == details.day
+        and every square: Square { saved.squares.has(square) == chosen.has(square) }
+    }
+  }
+
   squares = choice.unplanned_squares(db, staff, wall_id, chosen)
   check_not_past(details.day, today: zone.to_local(tx.now).date)
   db.plans.insert(tx.new_id(), Plan { wall_id, title: details.title, day: details.day, squares })
 }
 
 export mutation extend(staff: Staff, edit db: State, id: Text, chosen: List<Square>) {
+  claim if succeeds {
+    (old db).plans.row(id) is some(was)
+      and choice.are_unplanned(old db, was.wall_id, chosen)
+      and db.plans.row(id) is some(saved)
+      and identical(saved, Plan { ..was, squares: saved.squares })
+      and every it: Square {
+        saved.squares.has(it) == (was.squares.has(it) or chosen.has(it))
+      }
+  }
+
   plan = access.plan(db, staff, id)
   added = choice.unplanned_squares(db, staff, plan.wall_id, chosen)
   squares = choice.squares_on(access.mural(db, staff, plan.wall_id).grid, plan.squares + added)

@@ -90,6 +90,10 @@ pub State is saved_state.Stored {
       tx.keeps_rule("a mural's design and recipes never change", murals_are_fixed)
     proved require kept_murals_are_fixed
 
+    admin_loads = murals.all_changes(before.murals, (_, _, _) => tx.role >= Role.admin.rank())
+    kept_admin_loads = tx.keeps_rule("only an admin adds a mural", admin_loads)
+    proved require kept_admin_loads
+
     own_name = reports.all_changes(before.reports, (key, earlier, later) => {
       added = later else return true
       earlier is not none or (added.owner == tx.user_id and key.0 == tx.user_id)

@@ -74,6 +74,12 @@ test "a mural's design and recipes never change" {
   expect not is_allowed("al", admin, current => current.murals.remove("heron"))
 }
 
+test "only an admin adds a mural" {
+  role = each(Role.resident, :painter, :admin)
+  expect is_allowed("al", role.rank(), current => current.murals.put("another", heron.mural()))
+    == (role is :admin)
+}
+
 fn may_replace_report(report: Report, role: Int = painter) -> Bool {
   is_allowed("ann", role, current => current.reports.put(("ann", 1), Private("ann", report)))
 }
@@ -111,8 +117,6 @@ test "only a painter does more than send a report" {
   expect is_allowed("ann", role, current => current.checks.put("1", dry_check()))
     == (role == painter)
   expect is_allowed("ann", role, current => current.plans.put("1", plan)) == (role == painter)
-  expect is_allowed("ann", role, current => current.murals.put("2", heron.mural()))
-    == (role == painter)
   expect may_replace_report(anns_report(:declined(day(4), "Never mind.")), role)
     == (role == painter)
 }

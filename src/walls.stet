@@ -1,5 +1,5 @@
 // The walls that people choose from.
-import server/backend { Staff, User }
+import server/backend { Staff, Tx, User }
 import ../share/drawing { Wall }
 import ./access
 import ./murals/town
@@ -17,8 +17,8 @@ export query list(user: User, db: State) -> List<Wall> {
 export query one(user: User, db: State, id: Text) -> Wall { access.wall(db, user, id) }
 
 // Adds those of the town's murals that aren't there yet.
-export mutation load(staff: Staff, edit db: State) {
-  roles.check_at_least(staff.role, :admin)
+export mutation load(_: Staff, edit db: State, edit tx: Tx) {
+  roles.check_at_least(tx.role, :admin)
   for (id, mural) in town.murals() {
     if not db.murals.has(id) { db.murals.insert(id, mural) }
   }
