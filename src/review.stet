@@ -11,7 +11,7 @@ import ./moisture
 import ./plans { PlannedRepair }
 import ./reports { AnsweredMark }
 import ./stacks
-import ./state { State }
+import ./state { ReportKey, State }
 
 pub type Stack = stacks.Stack
 
@@ -60,6 +60,17 @@ export query wall(staff: Staff, db: State, id: Text) -> Review {
     }
   }
 
+  // No report is overlooked: a square has a stack exactly when someone is waiting on it.
+  claim if succeeds {
+    every square: Square {
+      (any stack in result.stacks { stack.square == square }) == any key: ReportKey {
+        db.reports.row(key) is some(stored)
+          and access.read_any(staff, stored).wall_id == id
+          and stacks.waits_on(access.read_any(staff, stored).marks, square)
+      }
+    }
+  }
+
   book = access.logbook(db, staff, id)
   proof moisture.flags_follow_the_rows(db, staff, id, book)
   review_of(db, book)
@@ -82,8 +93,18 @@ fn summary(wall_id: Str, review: Review) -> Summary {
 }
 
 fn review_of(db: State, book: Logbook) -> Review {
+  claim every square: Square {
+    (any stack in result.stacks { stack.square == square })
+      == any filed in book.reports { stacks.waits_on(filed.report.marks, square) }
+  }
+
   open = book.reports.filter(filed => not filed.report.is_closed())
   stacked = stacks.of_reports(open.map(filed => filed.report))
+  prove every square: Square {
+    (any stack in stacked { stack.square == square })
+      == any filed in open { stacks.waits_on(filed.report.marks, square) }
+  }
+
   planned = book.plans.map(((id, plan)) => plans.shown(id, plan))
   undecided = stacked
     .map(stack => stack.square)

@@ -1,21 +1,39 @@
 // Laying a wall's open reports over one another.
 import ../share/damage { Damage }
 import ../share/grid { Square }
-import ./report { Report }
+import ./report { Mark, Report }
 
 // `damages` has what each report that's waiting on the square says of it.
 pub data Stack { key square: Square, damages: List<Damage> }
 
 // One for each square that a report is waiting on, in reading order.
 pub fn of_reports(reports: [Report]) -> List<Stack> {
+  claim every square: Square {
+    (any stack in result { stack.square == square })
+      == any it in reports { waits_on(it.marks, square) }
+  }
+
   var by_square = Map<Square, List<Damage>>()
-  for report in reports {
-    for mark in report.marks {
+  for done, report in reports {
+    invariant every square: Square {
+      by_square.has(square) == any it in reports[..done] { waits_on(it.marks, square) }
+    }
+
+    spec earlier = by_square
+    for at, mark in report.marks {
+      invariant every square: Square {
+        by_square.has(square) == (earlier.has(square) or waits_on(report.marks[..at], square))
+      }
+
       if mark.outcome is :waiting { by_square.get_or_insert(mark.square, []).push(mark.damage) }
     }
   }
 
   by_square.map((square, damages) => Stack { square, damages }).sorted_by(stack => stack.square)
+}
+
+pub spec fn waits_on(marks: [Mark], square: Square) -> Bool {
+  any mark in marks { mark.square == square and mark.outcome is :waiting }
 }
 
 // The kinds of damage that are waiting on any of these squares.
