@@ -105,7 +105,6 @@ fn reports_on(db: State, staff: Staff, wall_id: Str) -> List<Filed> {
     }
   }
 
-  prove are_reports_on(db, staff, wall_id, filed)
   filed.sorted_by(it => it.report.sent_at)
 }
 

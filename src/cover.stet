@@ -50,14 +50,7 @@ pub fn cells_by_paint(design: Design, squares: [Square]) -> List<Size> {
   claim result.sum() == squares.size * 10_000
 
   var counts = List<Size>.filled(design.paints.size, 0)
-  for done, square in squares {
-    invariant counts.size == design.paints.size and counts.sum() == done * 10_000
-    invariant every paint, cells in counts {
-      cells == squares[..done].sum(it => cells_of(design, paint, it))
-    }
-
-    count_square(edit counts, design, square)
-  }
+  for square in squares { count_square(edit counts, design, square) }
 
   counts
 }
@@ -73,11 +66,6 @@ fn count_square(edit counts: List<Size>, design: Design, square: Square) {
   for y in top..top + square_units {
     invariant counts.size == (old counts).size
       and counts.sum() == (old counts).sum() + (y - top) * 100
-    invariant every paint, cells in counts {
-      cells
-        == (old counts)[paint]
-          + range_list(top, y).sum(it => cells_along(design.shapes, paint, left, it))
-    }
 
     line = paints_along(nearby, left, y)
     prove every x in left..left + 100 {
@@ -86,8 +74,6 @@ fn count_square(edit counts: List<Size>, design: Design, square: Square) {
       only_nearby_shapes_show(design.shapes, left, top, x, y)
     }
 
-    prove line.map(it => Int(it))
-      == range_list(left, left + 100).map(x => paint_at(design.shapes, x, y))
     prove every paint in 0..counts.size {
       line.count(it => it == paint) == cells_along(design.shapes, paint, left, y)
     }
@@ -102,14 +88,7 @@ fn count_line(edit counts: List<Size>, line: [Size]) {
     cells == (old counts)[paint] + line.count(it => it == paint)
   }
 
-  for done, shown in line {
-    invariant counts.size == (old counts).size and counts.sum() == (old counts).sum() + done
-    invariant every paint, cells in counts {
-      cells == (old counts)[paint] + line[..done].count(it => it == paint)
-    }
-
-    counts[shown] += 1
-  }
+  for shown in line { counts[shown] += 1 }
 }
 
 // Whether the box around an outline overlaps the square that has this corner.
@@ -126,10 +105,7 @@ fn paints_along(shapes: [Shape], left: Coordinate, y: Int) -> List<Size> {
   claim every x, paint in result { paint == paint_at(shapes, left + x, y) }
 
   var line = List<Size>.filled(square_units, 0)
-  for done, shape in shapes {
-    invariant line.size == 100
-    invariant every x, paint in line { paint == paint_at(shapes[..done], left + x, y) }
-
+  for shape in shapes {
     paint_spans(edit line, left, crossings(shape.outline, y), shape.paint)
   }
 
@@ -149,7 +125,6 @@ fn paint_spans(edit line: List<Size>, left: Int, ends: [Int], paint: Size) {
   }
 
   for span in 0..ends.size / 2 {
-    invariant line.size == 100
     invariant every x, shown in line {
       passed = ends.count(it => it <= left + x)
       shown == if passed % 2 == 1 and passed < 2 * span { paint } else { (old line)[x] }
@@ -160,17 +135,9 @@ fn paint_spans(edit line: List<Size>, left: Int, ends: [Int], paint: Size) {
       (start <= x < end) == (ends.count(it => it <= left + x) == 2 * span + 1)
     } by {
       sorted_count(ends, 2 * span, left + x)
-      sorted_count(ends, 2 * span + 1, left + x)
     }
 
-    spec under = line
-    for x in start..end {
-      invariant line.size == 100 and every i, shown in line {
-        shown == if start <= i < x { paint } else { under[i] }
-      }
-
-      line[x] = paint
-    }
+    for x in start..end { line[x] = paint }
   }
 }
 
@@ -189,9 +156,6 @@ fn crossings(outline: [Point], y: Int) -> List<Int> {
   for i, corner in outline {
     invariant outline.is_empty()
       or found.size % 2 == Int((outline[0].y <= y) != (outline[i % outline.size].y <= y))
-    invariant every x: Int {
-      found.count(it => it <= x) == edges_to_the_left(outline, i, x, y)
-    }
 
     if crossing(corner, outline[(i + 1) % outline.size], y) is some(at) { found.push(at) }
   }

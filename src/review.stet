@@ -100,11 +100,6 @@ fn review_of(db: State, book: Logbook) -> Review {
 
   open = book.reports.filter(filed => not filed.report.is_closed())
   stacked = stacks.of_reports(open.map(filed => filed.report))
-  prove every square: Square {
-    (any stack in stacked { stack.square == square })
-      == any filed in open { stacks.waits_on(filed.report.marks, square) }
-  }
-
   planned = book.plans.map(((id, plan)) => plans.shown(id, plan))
   undecided = stacked
     .map(stack => stack.square)

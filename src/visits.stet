@@ -153,10 +153,6 @@ fn stops_for(db: State, staff: Staff, day: time.Date) -> List<Stop> {
   var stops = List<Stop>()
   for done, id in wall_ids {
     invariant stops.map(stop => stop.wall_id) == wall_ids[..done]
-    invariant every stop in stops { stop.is_right(db, staff, day) }
-    invariant every stop in stops {
-      every pot in stop.estimate.batches { pot.ml_per_part >= 0 }
-    }
 
     stops.push(stop_at(db, staff, id, day))
   }

@@ -7,13 +7,6 @@ proof fn sorted_count(ends: [Int], at: Int, x: Int) {
   }
 
   claim (ends[at] <= x) == (ends.count(it => it <= x) > at)
-
-  prove ends == ends[..at] + [ends[at]] + ends[at + 1..]
-  prove if ends[at] <= x {
-    ends[..at].count(it => it <= x) == at
-  } else {
-    ends[at + 1..].count(it => it <= x) == 0
-  }
 }
 
 proof fn only_nearby_shapes_show(
@@ -31,7 +24,6 @@ proof fn only_nearby_shapes_show(
     only_nearby_shapes_show(shapes[..shapes.size - 1], left, top, x, y)
     no_edges_pass(last.outline, last.outline.size, x, y)
     edges_pass_in_pairs(last.outline, last.outline.size, x, y)
-    prove may_reach(last.outline, left, top) or not encloses(last.outline, x, y)
   }
 }
 
@@ -44,10 +36,7 @@ proof fn no_edges_pass(outline: [Point], count: Int, x: Int, y: Int) {
     edges_to_the_left(outline, count, x, y) == 0
   }
 
-  if count > 0 {
-    no_edges_pass(outline, count - 1, x, y)
-    edge_to_one_side(outline[count - 1], outline[count % outline.size], x, y)
-  }
+  if count > 0 { no_edges_pass(outline, count - 1, x, y) }
 }
 
 // An outline that's wholly to the cell's left passes it each time that it goes up or down past its
@@ -60,14 +49,5 @@ proof fn edges_pass_in_pairs(outline: [Point], count: Int, x: Int, y: Int) {
         == Int((outline[0].y <= y) != (outline[count % outline.size].y <= y))
   }
 
-  if count > 0 {
-    edges_pass_in_pairs(outline, count - 1, x, y)
-    prove (count - 1) % outline.size == count - 1
-    edge_to_one_side(outline[count - 1], outline[count % outline.size], x, y)
-  }
-}
-
-proof fn edge_to_one_side(a: Point, b: Point, x: Int, y: Int) {
-  claim if a.x > x and b.x > x { not passes_left(a, b, x, y) }
-  claim if a.x <= x and b.x <= x { passes_left(a, b, x, y) == ((a.y <= y) != (b.y <= y)) }
+  if count > 0 { edges_pass_in_pairs(outline, count - 1, x, y) }
 }

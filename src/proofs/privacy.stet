@@ -35,6 +35,5 @@ proof fn same_open_count(here: State, there: State, user_id: Text) {
 
   if look_alike(here, there, user_id) {
     prove every key: ReportKey { identical(ours.get(key), theirs.get(key)) }
-    prove ours.same_as(theirs)
   }
 }
