@@ -12,25 +12,47 @@ Open http://127.0.0.1:8081, sign in as that admin, and press "Load the town's mu
 
     stet prove --thorough && stet test --thorough --scripts
 
-These are proved of every change to the saved data, taking Stet's store on trust:
-- Nobody sends a report in someone else's name. Only a painter or an admin answers a report, or saves a mural, a plan, a repair or a moisture check.
+Every proof is about calls that return, and takes Stet's store and sign-in on trust. Each stops at the server's reply, so nothing about the page is proved.
+
+### Saved data
+These are proved of every change, including a mutation that's added later:
+- Nobody sends a report in someone else's name. Only a painter or an admin answers a report, or saves a plan, a repair or a moisture check. Only an admin adds a mural.
 - What a resident reported, and any answer that they've been given, is never changed or removed. Nor is a recorded repair, a moisture check or a mural.
-- A square of a report is only marked repaired if a recorded repair covered it, on that wall, and didn't finish before the report was sent. That a repair answers all the reports that it should is only tested.
+- A square of a report is only marked repaired if a recorded repair covered it, on that wall, and didn't finish before the report was sent.
+- The squares of a report, a plan, a repair or a check are on its wall, each once. A new release also checks that of the plans, repairs and checks that are already saved, and won't start if it's false. It doesn't recheck older reports.
 
-These are proved of the functions that decide them. That those get the right rows, and that the screens show their answers, is only tested.
-- A report is closed exactly when each of its squares is repaired or declined. A decline's type keeps its reason from being blank.
+These are checked at run time, on every change: a square is in at most one planned repair, only a painter or an admin sets someone else's name, and a decline's reason isn't blank.
+
+### Reports and their answers
+- A report is accepted exactly when it has one or more squares of a real wall, none twice, and its sender has fewer than 30 open. That its note and its kinds of damage are saved and shown as they were sent is only tested.
+- Recording a repair answers every report that was waiting on a painted square of that wall, and was sent by the time that she finished. It changes no other answer.
+- A decline gives its reason to the chosen squares that are waiting in each report that she ticked, and changes no other answer. It's accepted exactly when those squares are on the wall and unplanned, and she ticked one or more of its reports, each waiting on one of them.
+- A report is closed exactly when each of its squares is repaired or declined.
+- Planning or extending a repair saves just the squares that were chosen, and never one that's already planned.
+
+That a valid plan or record is accepted is only tested, and so are the limits on their dates, and moving or canceling a plan.
+
+### The review and the visit sheet
+These are proved from the saved rows to the reply:
+- A square has a stack in the review exactly when someone is waiting on it. What's in each stack, the patches, the overview and the history are only tested.
+- A square is flagged exactly when it was reported peeling after a repair, and no check since has found it dry, going by all of that wall's rows and none of another's. A check is accepted exactly when it's of one or more squares, all flagged. That it's saved as she entered it is only tested.
+- A day's sheet has every repair that's planned for that day and no other, each of their squares once, and the flags on those squares. Every day with a plan has a sheet. The counts, kinds of damage and notes beside each repair are only tested.
+- Each paint that shows in those squares gets a pot, with its original recipe. Its area is measured at 100 by 100 points in each square, so a sliver that falls between them is missed. The areas add up to the squares' own, with at most 1 cm² a pot for rounding.
+- A pot holds enough for its area, its coats and 10% spare, and is the smallest measurable one that does. Each tin has just what the pots take of its color, and the tins add up to the pots.
+- The sheet lists the equipment that each wall needs, and no other. Nobody is sent above 2 m with nothing to stand on, above 4.5 m without a lift, or up a ladder on a slope.
 - An estimate depends on which squares are in it, and not on how often each was reported.
-- A pot holds enough for its area, its coats and 10% spare, and is the smallest measurable one that does. Measuring each paint's area is only tested, by hand and against a slow model, and so is adding up the packing list.
-- Nobody is sent above 2 m with nothing to stand on, above 4.5 m without a lift, or up a ladder on a slope.
-- A square is flagged exactly when it was reported peeling after a repair, and no check since has found it dry.
 
-That residents see only their own reports is mostly tested. The compiler checks that a saved report can be opened only as its sender, as a painter, or by the rules. Tests compare a resident's replies with and without someone else's report, a plan or a private note.
+### What a resident can learn
+src/privacy.stet proves that six calls give a resident the same reply or refusal, whatever other people have reported or been told, and whatever the plans, repairs, moisture checks and recipes are. The resident's own answers are taken as given. The calls are their name, the list of walls, one wall, their list of reports, one report, and sending a report. A new export needs a proof of its own there. The compiler checks that a saved report can be opened only as its sender, as a painter, or by the rules.
 
-Nothing about the page is proved. Its tests cover stale screens, people acting at once, lost replies and crashes. test/large_town.py runs 600 whole-wall reports through the built server.
+That the painter's routes refuse a resident is only tested. So is the whole server, by scenes that are played with and without a secret: an email address, someone else's report or its decline, a plan, a private note, a moisture check and a recipe. Nothing checks what the time that a reply takes could give away.
+
+### Other tests
+The scenes cover each screen, stale screens, people acting at once, lost replies and crashes. test/large_town.py runs 600 whole-wall reports through the built server.
 
 ## Reading the code
 
-Start at src/state.stet, which has the saved data and its rules, and src/access.stet, which says who may see what. src/cover.stet and src/estimate.stet work out the paint, and src/murals/ has the four designs with their recipes. The page starts in site/src/app.stet, and share/ has what both sides use.
+Start at src/state.stet, which has the saved data and its rules, and src/access.stet, which says who may see what. src/cover.stet and src/estimate.stet work out the paint, and src/murals/ has the four designs with their recipes. Each claim stands beside its code, and the longer lemmas are in src/proofs/. The page starts in site/src/app.stet, and share/ has what both sides use.
 
 The page uses Stet's look, data tables, dialogs, tabs, menus, toasts and icons, and extra/zoomable on the visit sheet. It leaves out two parts that might fit:
 - extra/zoomable on the grids that people mark, since its drag and double click are the gestures that mark squares.
