@@ -2,8 +2,10 @@
 import server/scenarios
 import ./account { joined }  // so that stet eval has it
 
-// Starts the server and runs a scene.
-pub fn play(zone: Str = "UTC0", scene: fn()) {
+// Starts the server and runs a scene. `stet eval` only finds this if it has no other parameter.
+pub fn play(scene: fn()) { play_in("UTC0", scene) }
+
+pub fn play_in(zone: Str, scene: fn()) {
   scenarios.run(main, settings: test_settings(zone).map(it => it[..]), scene)
 }
 

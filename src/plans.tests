@@ -4,7 +4,7 @@ import server/scenarios { wait }
 import ../share/grid { labels }
 import ./account { signed_in }
 import ./helpers { march, plan_repair, planned, squares, town_painter }
-import ./main { play }
+import ./main { play, play_in }
 import ./review { with_train_reports }
 
 with scenarios
@@ -76,7 +76,7 @@ test "a repair can't be planned for a day that has passed, or moved to one" {
 }
 
 test "a day passes by the town's clock, which is still on March 1 when UTC isn't" {
-  play(zone: "PST8", () => {
+  play_in("PST8", () => {
     painter = town_painter()
     wait(20h)
     _ = plan_repair(painter, "train", "A1", day: 1)
