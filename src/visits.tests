@@ -4,6 +4,7 @@ import ./account { joined, signed_in }
 import ./helpers { plan_repair, planned, send_report, squares, town_painter }
 import ./main { play }
 import ./plans
+import ./reports
 import ./review { with_train_reports }
 
 with scenarios
@@ -110,6 +111,27 @@ test "recording an overdue repair asks when it was finished" with test_tabs {
     tab.click("Record the repair")
     expect painter.send(Server.review.wall("train")).reports.map(it => it.sender) == ["di"]
     expect signed_in("cy").open_tab("/reports/1").is_visible("Repaired Mar 2, 2027")
+  })
+}
+
+test "a report that comes while she's recording a repair isn't closed unread" with test_tabs {
+  play(() => {
+    (painter, di) = (with_train_reports(), joined("di"))
+    _ = plan_repair(painter, "train", "D3", title: "Carriage", day: 1)
+    tab = painter.open_tab("/visits/2027-03-01")
+    tab.click("Record Carriage as done")
+    wait(5m)
+    send_report(di, "train", "D3", :peeling)
+    wait(2s)
+    tab.click("Record the repair")
+    expect not di.send(Server.reports.one(1)).is_closed
+
+    tab.click("Earlier")
+    tab.type("Finished at", "2027-03-01T09:03")
+    tab.click("Record the repair")
+    review = painter.send(Server.review.wall("train"))
+    expect review.reports.map(it => it.sender) == ["ann", "bo", "di"]
+    expect review.flagged == squares("D3") and signed_in("cy").send(Server.reports.one(1)).is_closed
   })
 }
 
