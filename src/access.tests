@@ -9,7 +9,8 @@ import ../share/paint { Paint }
 import ./account { joined, signed_in }
 import ./declines
 import ./helpers {
-  plan_repair, recording, march, repair_now, send_report, sightings, squares, town_painter,
+  just_now, plan_repair, recording, march, repair_now, send_report, sightings, squares,
+  town_painter,
 }
 import ./history
 import ./main { play, test_settings }
@@ -88,12 +89,13 @@ test "a resident isn't sent the painter's note on the repair that closed their r
   two_worlds.run(play, worlds => {
     (painter, ann) = (town_painter(), joined("ann"))
     send_report(ann, "train", "A1", :peeling)
-    seen = Seen.of(plan_repair(painter, "train", "A1 B1"))
+    plan = plan_repair(painter, "train", "A1 B1")
+    (seen, finish) = (Seen.of(plan), just_now(painter, plan))
     _ = worlds.secretly_either(
       owner: painter,
       outsiders: [ann],
-      () => painter.post_call(Server.repairs.record(seen, squares("A1"), none, "frost")),
-      () => painter.post_call(Server.repairs.record(seen, squares("A1 B1"), none, "leak")),
+      () => painter.post_call(Server.repairs.record(seen, squares("A1"), finish, "frost")),
+      () => painter.post_call(Server.repairs.record(seen, squares("A1 B1"), finish, "leak")),
     )
 
     pry([ann])
@@ -209,7 +211,7 @@ test "a resident is refused all that the painter does, even about their own repo
       ann.post_call(Server.plans.extend(plan.id, squares("E3"))),
       ann.post_call(Server.plans.change(plan.id, Edit.of(plan.details, plan.details))),
       ann.post_call(Server.plans.cancel(Seen.of(plan))),
-      ann.post_call(recording(plan, "D3")),
+      ann.post_call(recording(plan, "D3", just_now(painter, plan))),
       ann.post_call(Server.declines.decline("train", squares("E3"), [before.reports[0].id], "No.")),
       ann.post_call(Server.moisture.record("train", plan.squares, :dry, "")),
     ]

@@ -8,9 +8,10 @@ import ./account { signed_in }
 import ./declines
 import ./people { invited }
 import ./plans { Details, PlannedRepair }
-import ./repairs
+import ./repairs { Finish }
 import ./reports { Sighting }
 import ./review
+import ./visits
 import ./walls
 
 // Reads a label such as "C4".
@@ -66,12 +67,22 @@ pub fn decline_all(painter: TestClient, wall_id: Str, labels: Str, reason: Str) 
   painter.send(Server.declines.decline(wall_id, chosen, open.map(it => it.id), reason))
 }
 
-pub fn recording(plan: PlannedRepair, painted: Str, earlier: Moment? = none) -> ExportCall<()> {
-  Server.repairs.record(Seen.of(plan), squares(painted), earlier, "")
+// She has been shown all of the repair's reports so far.
+pub fn just_now(painter: TestClient, plan: PlannedRepair) -> Finish {
+  jobs = painter.send(Server.visits.sheet(plan.details.day)).stops.flat_map(stop => stop.jobs)
+  :just_now(jobs.filter(job => job.repair.id == plan.id).flat_map(job => job.report_ids))
+}
+
+pub fn recording(plan: PlannedRepair, painted: Str, finish: Finish) -> ExportCall<()> {
+  Server.repairs.record(Seen.of(plan), squares(painted), finish, "")
+}
+
+pub fn record_now(painter: TestClient, plan: PlannedRepair, painted: Str) {
+  painter.send(recording(plan, painted, just_now(painter, plan)))
 }
 
 // Plans a repair, records it, and lets a minute pass.
 pub fn repair_now(painter: TestClient, wall_id: Str, labels: Str) {
-  painter.send(recording(plan_repair(painter, wall_id, labels), labels))
+  record_now(painter, plan_repair(painter, wall_id, labels), labels)
   wait(1m)
 }

@@ -69,7 +69,7 @@ test "peeling between a repair and its late record is flagged" {
     (plan, finished_at) = (plan_repair(painter, "train", "D3 E3"), Clock.now())
     wait(240h)
     send_report(joined("di"), "train", "E3", :peeling)
-    painter.send(recording(plan, "D3 E3", earlier: finished_at))
+    painter.send(recording(plan, "D3 E3", :earlier(finished_at)))
     expect flags(painter) == "E3"
   })
 }

@@ -9,21 +9,25 @@ import ./answering { answer_reports }
 import ./choice
 import ./plans { PlannedRepair }
 import ./report { Report }
+import ./review { ReportId }
 import ./state { ReportKey, State }
 import ./work { Repair }
 
 // A record is permanent, so this catches a mistyped month or year.
 const most_days_ago = 60
 
-// `earlier` is when she finished, unless that was just now. Any of the plan's squares that she
-// didn't paint go back to being undecided.
+// When she finished. Her form may be saved long after she opened it, so `just_now` comes with the
+// reports that she had been shown by then.
+pub type Finish = just_now(List<ReportId>) | earlier(Moment)
+
+// Any of the plan's squares that she didn't paint go back to being undecided.
 export mutation record(
   staff: Staff,
   edit db: State,
   edit tx: Tx,
   seen: Seen<PlannedRepair>,
   painted: List<Square>,
-  earlier: Moment?,
+  finish: Finish,
   note: Note,
 ) {
   // The plan gives way to a record of just what she painted, and when.
@@ -31,7 +35,7 @@ export mutation record(
     db.plans.row(seen.value.id) is none
       and db.repairs.row(seen.value.id) is some(saved)
       and (old db).plans.row(seen.value.id)?.wall_id == saved.wall_id
-      and saved.finished_at == (earlier else tx.now)
+      and saved.finished_at == (if finish is :earlier(at) { at } else { tx.now })
       and saved.finished_at <= tx.now
       and every square: Square { saved.squares.has(square) == painted.has(square) }
   }
@@ -46,12 +50,20 @@ export mutation record(
     }
   }
 
+  // Unless she gives the time herself, no report that she wasn't shown is answered.
+  claim if succeeds and finish is :just_now(shown) {
+    every key: ReportKey {
+      shown.has(ReportId { sender_id: key.0, number: key.1 })
+        or identical(db.reports.row(key), (old db).reports.row(key))
+    }
+  }
+
   id = seen.value.id
   plan = access.plan(db, staff, id)
   seen.check_unchanged(plans.shown(id, plan))
   check_painted(plan.squares, painted)
   squares = choice.squares_on(access.mural(db, staff, plan.wall_id).grid, painted)
-  finished_at = earlier else tx.now
+  finished_at = if finish is :earlier(at) { at } else { tx.now }
   check_finish_time(finished_at, tx.now)
 
   db.plans.remove(id)

@@ -3,7 +3,8 @@ import server/scenarios { TestClient, kill, start, wait }
 import ../share/grid { labels }
 import ./account { joined, signed_in }
 import ./helpers {
-  decline_all, plan_repair, planned, recording, repair_now, send_report, sightings, squares,
+  decline_all, just_now, plan_repair, planned, record_now, recording, repair_now, send_report,
+  sightings, squares,
 }
 import ./main { play }
 import ./reports
@@ -41,7 +42,7 @@ test "a repair answers every report on its squares, and closes only those with n
 test "a square that she didn't paint goes back to the review" {
   play(() => {
     painter = with_train_reports()
-    painter.send(recording(plan_repair(painter, "train", "A1 D3 E3"), "D3 A1"))
+    record_now(painter, plan_repair(painter, "train", "A1 D3 E3"), "D3 A1")
     review = painter.send(Server.review.wall("train"))
     expect review.planned.is_empty() and review.patches.map(it => labels(it.squares)) == ["E3"]
   })
@@ -66,7 +67,7 @@ test "a repair that's recorded late doesn't answer what was reported after it wa
     (plan, finished_at) = (plan_repair(painter, "train", "D3"), Clock.now())
     wait(2h)
     send_report(di, "train", "D3", :graffiti)
-    painter.send(recording(plan, "D3", earlier: finished_at))
+    painter.send(recording(plan, "D3", :earlier(finished_at)))
     expect progress(signed_in("cy")) == "D3 repaired: closed" and progress(di) == "D3 waiting: open"
   })
 }
@@ -76,7 +77,7 @@ test "a repair answers a report from the very moment that she finished, and no l
     (painter, cy) = (with_train_reports(), signed_in("cy"))
     (gap, expected) = each((0ms, "D3 repaired: closed"), (1ms, "D3 waiting: open"))
     finished_at = cy.send(Server.reports.one(1)).sent_at - gap
-    painter.send(recording(plan_repair(painter, "train", "D3"), "D3", earlier: finished_at))
+    painter.send(recording(plan_repair(painter, "train", "D3"), "D3", :earlier(finished_at)))
     expect progress(cy) == expected
 
     // Its peeling is either mended by that repair or flagged as coming after it, and never both.
@@ -94,14 +95,15 @@ test "a mistaken or out-of-date record is refused, with the reason" {
       ("D3", now + 1h, "That time hasn't come yet."),
       ("D3", now - 24h * 61, "Give a time in the last 60 days."),
     ] {
-      expect painter.send(recording(plan, painted, earlier)) fails e and e.message == message
+      expect painter.send(recording(plan, painted, :earlier(earlier))) fails e
+        and e.message == message
     }
 
     painter.send(Server.plans.extend(plan.id, squares("E3")))
-    expect painter.send(recording(plan, "D3")) fails e and e.code == "changed_elsewhere"
+    expect record_now(painter, plan, "D3") fails e and e.code == "changed_elsewhere"
     extended = planned(painter, "train")[0]
-    painter.send(recording(extended, "D3"))
-    expect painter.send(recording(extended, "E3")) fails e
+    record_now(painter, extended, "D3")
+    expect record_now(painter, extended, "E3") fails e
       and e.message == "That repair has already been recorded or canceled."
   })
 }
@@ -110,8 +112,9 @@ test "a record, a cancel and a new report at the same moment leave one consisten
   play(() => {
     (painter, admin, di) = (with_train_reports(), signed_in("admin"), joined("di"))
     plan = plan_repair(painter, "train", "D3")
+    finishing = recording(plan, "D3", just_now(painter, plan))
     replies = simulate(only: [], () => tasks.map_index(3, i => match i {
-      0 => painter.post_call(recording(plan, "D3"))
+      0 => painter.post_call(finishing)
       1 => admin.post_call(Server.plans.cancel(Seen.of(plan)))
       else => di.post_call(Server.reports.send("train", sightings("D3 L4", :damp), ""))
     }))
@@ -128,7 +131,8 @@ test "a repair and its answers are saved together, even if the server crashes" {
   play(() => {
     (painter, cy) = (with_train_reports(), signed_in("cy"))
     plan = plan_repair(painter, "train", "D3")
-    _ = simulate(() => painter.post_call(recording(plan, "D3")))
+    finishing = recording(plan, "D3", just_now(painter, plan))
+    _ = simulate(() => painter.post_call(finishing))
     kill()
     start([])
     expect cy.send(Server.reports.one(1)).is_closed == planned(painter, "train").is_empty()

@@ -17,6 +17,8 @@ pub type Stack = stacks.Stack
 
 pub data ReportId { sender_id: Text, number: Int }
 
+pub fn id_of(key: ReportKey) -> ReportId { ReportId { sender_id: key.0, number: key.1 } }
+
 pub data OpenReport {
   key id: ReportId,
   sender: Text,
@@ -118,10 +120,9 @@ fn review_of(db: State, book: Logbook) -> Review {
 }
 
 fn shown(db: State, filed: access.Filed) -> OpenReport {
-  (sender_id, number) = filed.key
   OpenReport {
-    id: ReportId { sender_id, number },
-    sender: account.name_of(db, sender_id),
+    id: id_of(filed.key),
+    sender: account.name_of(db, filed.key.0),
     marks: reports.answered_marks(filed.report),
     note: filed.report.note,
     sent_at: filed.report.sent_at,

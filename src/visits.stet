@@ -12,11 +12,17 @@ import ./access { Logbook }
 import ./estimate
 import ./moisture
 import ./plans { PlannedRepair }
+import ./review { ReportId }
 import ./stacks
 import ./state { State }
 
 // A planned repair, with what the reports that are waiting on it say.
-pub data Job { repair: PlannedRepair, report_count: Int, damages: List<Damage>, notes: List<Text> }
+pub data Job {
+  repair: PlannedRepair,
+  report_ids: List<ReportId>,
+  damages: List<Damage>,
+  notes: List<Text>,
+}
 
 // The day's work on one wall. Its repairs share a pot of each paint.
 pub data Stop {
@@ -201,10 +207,11 @@ fn stop_at(db: State, staff: Staff, wall_id: Str, day: time.Date) -> Stop {
 fn job(book: Logbook, repair: PlannedRepair) -> Job {
   claim identical(result.repair, repair)
 
-  waiting = book.reports.filter(it => it.report.is_waiting_on(repair.squares)).map(it => it.report)
+  filed = book.reports.filter(it => it.report.is_waiting_on(repair.squares))
+  waiting = filed.map(it => it.report)
   Job {
     repair,
-    report_count: waiting.size,
+    report_ids: filed.map(it => review.id_of(it.key)),
     damages: stacks.damages_on(stacks.of_reports(waiting), repair.squares),
     notes: waiting.filter(it => not it.note.is_blank()).map(it => Text(it.note)),
   }

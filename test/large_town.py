@@ -52,7 +52,9 @@ def report_and_repair_the_wall():
     (stop,) = call("visits/sheet", day=DAY)["stops"]
     assert stop["estimate"]["area_cm2"] == 720 * 480 and len(stop["estimate"]["batches"]) == 10
     assert len(call("review/wall", id="heron")["reports"]) == REPORTS_A_ROUND
-    call("repairs/record", seen=stop["jobs"][0]["repair"], painted=WHOLE_WALL, earlier=None, note="")
+    (job,) = stop["jobs"]
+    finish = {"just_now": job["report_ids"]}
+    call("repairs/record", seen=job["repair"], painted=WHOLE_WALL, finish=finish, note="")
 
 
 def main():

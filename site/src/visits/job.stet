@@ -30,7 +30,7 @@ pub view JobCard(job: Job) {
   <article class="card stack job">
     <hgroup>
       <h3>{@title}</h3>
-      <p>"{labels(job.repair.squares)} · {job.report_count.with_noun("report", "reports")}"</p>
+      <p>"{labels(job.repair.squares)} · {job.report_ids.size.with_noun("report", "reports")}"</p>
     </hgroup>
     for damage in job.damages {
       <p class="preparation">
@@ -59,7 +59,7 @@ pub view JobCard(job: Job) {
   if @is_recording {
     <RecordDialog
       key={job.repair.id}
-      repair={job.repair}
+      job={job}
       seen={@decision.seen}
       on.close={@is_recording = false}
     />

@@ -5,27 +5,32 @@ import locale
 import widgets/toasts
 import ../../../share/damage { Note }
 import ../../../src/plans { PlannedRepair }
-import ../../../src/repairs
+import ../../../src/repairs { Finish }
+import ../../../src/visits { Job }
 import ../board { SquareTicks, ticked_among }
 import ../layout { Field, FormDialog }
 
-pub view RecordDialog(repair: PlannedRepair, seen: Seen<PlannedRepair>, on.close) {
+pub view RecordDialog(job: Job, seen: Seen<PlannedRepair>, on.close) {
+  live title = job.repair.details.title
+  var shown_at_first = job.report_ids
+
   // An overdue repair was probably done on its day, and "just now" would close newer reports.
-  var was_earlier = locale.local_date(Clock.now()) is some(today) and repair.details.day < today
+  var was_earlier = locale.local_date(Clock.now()) is some(today) and job.repair.details.day < today
 
   action save(ticked: List<Text>, earlier: Moment?, note: Note) {
     skip if running
 
-    await Server.repairs.record(seen, ticked_among(repair.squares, ticked), earlier, note)
-    toasts.show("“{repair.details.title}” is recorded.", kind: :success)
+    finish: Finish = if earlier is some(at) { :earlier(at) } else { :just_now(@shown_at_first) }
+    await Server.repairs.record(seen, ticked_among(job.repair.squares, ticked), finish, note)
+    toasts.show("“{@title}” is recorded.", kind: :success)
     await on.close()
   }
 
-  <FormDialog title="Record “{repair.details.title}”" on.close={on.close()}>
+  <FormDialog title="Record “{@title}”" on.close={on.close()}>
     <form on.submit={save(form)}>
       <fieldset>
         <legend>"Which squares did you paint?"</legend>
-        <SquareTicks squares={repair.squares}/>
+        <SquareTicks squares={job.repair.squares}/>
         <small class="muted">"Any that you untick go back to the review."</small>
       </fieldset>
       <fieldset>
