@@ -32,4 +32,5 @@ What happens to a report:
 - A decline answers only the reports that the painter ticks. A square that's in a planned repair can't be declined.
 - A visit is all the repairs that are still planned for one day. Repairs on the same wall share their pots of paint.
 - The painter records which squares she painted and when she finished, which is at most 60 days ago. Squares that she didn't paint go back to the review, and reports sent after she finished stay open.
+- "Just now" is refused if it would answer a report that wasn't on her sheet when she opened the form. She then gives the time.
 - Only a check that finds the square dry clears a moisture flag, and only until the next report of peeling. A flag warns, and doesn't stop a repair.

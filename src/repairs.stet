@@ -65,8 +65,6 @@ export mutation record(
   squares = choice.squares_on(access.mural(db, staff, plan.wall_id).grid, painted)
   finished_at = if finish is :earlier(at) { at } else { tx.now }
   check_finish_time(finished_at, tx.now)
-
-  db.plans.remove(id)
   repair = Repair {
     wall_id: plan.wall_id,
     title: plan.title,
@@ -76,8 +74,15 @@ export mutation record(
     note,
   }
 
-  db.repairs.insert(id, repair)
   answered = answered_by(db, staff, repair)
+  if finish is :just_now(shown) and not answered.all(key => shown.has(review.id_of(key))) {
+    fail calls.invalid(
+      "There's a report of these squares that wasn't on your sheet. Choose “Earlier”, and say when you finished."
+    )
+  }
+
+  db.plans.remove(id)
+  db.repairs.insert(id, repair)
   answer_reports(edit db.reports, staff, answered, squares, :repaired(finished_at, id))
 }
 

@@ -72,6 +72,20 @@ test "a repair that's recorded late doesn't answer what was reported after it wa
   })
 }
 
+test "a report that she wasn't shown stops a record only if it's of a square that she painted" {
+  play(() => {
+    (painter, di) = (with_train_reports(), joined("di"))
+    plan = plan_repair(painter, "train", "D3 E3")
+    finish = just_now(painter, plan)
+    send_report(di, "train", "E3", :graffiti)
+    send_report(di, "fox", "D3", :graffiti)
+    expect painter.send(recording(plan, "D3 E3", finish)) fails e
+      and e.message.contains("wasn't on your sheet")
+    painter.send(recording(plan, "D3", finish))
+    expect progress(signed_in("cy")) == "D3 repaired: closed" and progress(di) == "E3 waiting: open"
+  })
+}
+
 test "a repair answers a report from the very moment that she finished, and no later" {
   play(() => {
     (painter, cy) = (with_train_reports(), signed_in("cy"))
@@ -122,7 +136,7 @@ test "a record, a cancel and a new report at the same moment leave one consisten
     saved = replies.map(reply => reply.status() == 200)
     expect saved[0] != saved[1] and saved[2]
     expect signed_in("cy").send(Server.reports.one(1)).is_closed == saved[0]
-    expect progress(di).ends_with("L4 waiting: open")
+    expect progress(di) == "D3 waiting, L4 waiting: open"
   })
 }
 

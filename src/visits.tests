@@ -125,6 +125,7 @@ test "a report that comes while she's recording a repair isn't closed unread" wi
     wait(2s)
     tab.click("Record the repair")
     expect not di.send(Server.reports.one(1)).is_closed
+    expect tab.has_text(css("dialog"), "wasn't on your sheet. Choose “Earlier”")
 
     tab.click("Earlier")
     tab.type("Finished at", "2027-03-01T09:03")
