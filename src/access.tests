@@ -1,11 +1,8 @@
 import calls { Edit, Seen }
 import server/access_test { Customer }
-import server/http
-import server/saved_state
 import server/scenarios { TestClient, anonymous }
 import server/two_worlds
 import server/verbs { Verbs }
-import ../share/paint { Paint }
 import ./account { joined, signed_in }
 import ./declines
 import ./helpers {
@@ -13,17 +10,14 @@ import ./helpers {
   town_painter,
 }
 import ./history
-import ./main { play, test_settings }
+import ./main { play }
 import ./moisture
-import ./murals/sketch { mix }
-import ./murals/train
 import ./people { invited }
 import ./plans
 import ./repairs
 import ./reports
 import ./review { with_train_reports }
-import ./routes
-import ./state { database }
+import ./test_routes { play_with_test_routes }
 import ./visits
 import ./walls
 
@@ -134,7 +128,7 @@ test "a resident can't tell that their square was checked for moisture" with sce
 
 test "a resident can't tell how a wall's paint is mixed" with scenarios {
   set_time_limit(15m)
-  two_worlds.run(play_with_recipes, worlds => {
+  two_worlds.run(play_with_test_routes, worlds => {
     (admin, (ann, _)) = (signed_in("admin"), invited("ann"))
     _ = worlds.secretly_either(
       owner: admin,
@@ -154,45 +148,6 @@ fn pry(outsiders: [TestClient]) {
     _ = outsider.post_call(Server.review.supplies("train", squares("A1")))
     _ = outsider.post_call(Server.moisture.record("train", squares("A1"), :dry, ""))
   }
-}
-
-// No real route can vary a recipe, so this serves them all beside one that does.
-fn play_with_recipes(scene: fn()) {
-  scenarios.run(main, settings: test_settings().map(it => it[..]), scene)
-}
-
-// Under any other name, its runs would share one limit on how often an address is mailed.
-fn main() {
-  with saved_state.Store = database.open(state.store_options) {
-    people.add_first_admin()
-    http.serve(
-      "127.0.0.1",
-      scenarios.port,
-      routes.config(),
-      routes.identify,
-      backend.error_response,
-      store: database.upkeep(),
-      router => {
-        routes.add(edit router)
-        router.write("POST /train/:version", load_train)
-      },
-    )
-  }
-}
-
-fn load_train(staff: Staff, version: Str, request: http.Request) -> http.Response {
-  var loaded = train.mural()
-  if version == "remixed" {
-    loaded.design.paints[0] = Paint {
-      ..mix("Haze", 0, [(:green, 3)], 5, coats: 4),
-      color: loaded.design.paints[0].color,
-    }
-  }
-
-  database.write(request, staff, (db, _) => {
-    if not db.murals.has("train") { db.murals.insert("train", loaded) }
-    http.empty(204)
-  })
 }
 
 test "a resident is refused all that the painter does, even about their own report" with scenarios {

@@ -3,6 +3,7 @@ import server/scenarios { anonymous, wait }
 import ./account { joined, signed_in }
 import ./main { play }
 import ./people { invited }
+import ./test_routes { play_with_test_routes }
 
 with scenarios
 
@@ -16,6 +17,16 @@ test "an admin loads the murals, and a resident then sees them" with test_tabs {
     wait(2s)
     expect resident.texts(css(".wall-card h2"))
       == ["Fox in the Orchard", "Heron at Dawn", "The Harbor Light", "The 7:15 to Town"]
+  })
+}
+
+test "an admin loads a mural that was added to the code after the others" with test_tabs {
+  play_with_test_routes(() => {
+    admin = signed_in("admin")
+    for id in ["fox", "heron", "train"] { expect admin.post("/mural/{id}", "").status() == 204 }
+    tab = admin.open_tab("/")
+    tab.click("Load the town's murals")
+    expect tab.texts(css(".wall-card h2")).has("The Harbor Light")
   })
 }
 
