@@ -30,6 +30,24 @@ test "an admin loads a mural that was added to the code after the others" with t
   })
 }
 
+test "an admin is offered the murals that are missing, however many, and a painter isn't"
+    with test_tabs {
+  play_with_test_routes(() => {
+    (admin, (painter, _)) = (signed_in("admin"), invited("pia", :painter))
+    all = town.murals()
+    loaded = each(0..=all.size)
+    for (id, _) in all[..loaded] { expect admin.post("/mural/{id}", "").status() == 204 }
+    missing = all[loaded..].map(it => it.1.name)
+
+    expect not painter.open_tab("/").is_visible("Load the town's murals")
+    tab = admin.open_tab("/")
+    expect tab.texts(css(".unloaded li")) == missing
+    if not missing.is_empty() { tab.click("Load the town's murals") }
+    expect tab.count(css(".wall-card")) == all.size
+    expect not tab.is_visible("Load the town's murals")
+  })
+}
+
 test "only an admin loads the murals, and a second load adds nothing" {
   play(() => {
     (admin, (painter, _)) = (signed_in("admin"), invited("pia", :painter))
