@@ -4,7 +4,7 @@
 - **Does "peel again" need the first repair to have been for peeling?** We assume not. Peeling after any repair flags the square, since a needless check costs less than paint on a wet wall.
 - **Where does a ladder end and a lift begin?** The brief gives no heights. We use 2 m and 4.5 m, and the painter should confirm them.
 - **May a resident know that a repair is planned?** We assume not, since the painter works privately. A square is "waiting" until it's repaired or declined.
-- **Who adds a real mural?** The brief has the builder invent them, so there's no editor. A new one is added in the code, and then loaded.
+- **Who adds a real mural?** The brief has the builder invent them, so there's no editor. A new one is added in the code, and an admin's review then offers to load it.
 
 ## Rules that always hold
 Who may see and do what:

@@ -199,12 +199,13 @@ fn set_up_users(name: Str) -> Customer {
     staff_only: [
       "/_calls/declines/*", "/_calls/history/*", "/_calls/moisture/*", "/_calls/people/*",
       "/_calls/plans/*", "/_calls/repairs/*", "/_calls/review/*", "/_calls/visits/*",
-      "/_calls/walls/load",
+      "/_calls/walls/load", "/_calls/walls/unloaded",
     ],
     refused: [
       (signed_out, "/_calls/account/my_name"),
       (painter, only_for_admins),
       (painter, "/_calls/walls/load"),
+      (painter, "/_calls/walls/unloaded"),
     ],
     leavers: [(leaver, admin.new_call(Server.people.set_disabled(leaver_id, true)))],
   }

@@ -16,6 +16,12 @@ export query list(user: User, db: State) -> List<Wall> {
 
 export query one(user: User, db: State, id: Text) -> Wall { access.wall(db, user, id) }
 
+// The names of the murals that `load` would add.
+export query unloaded(staff: Staff, db: State) -> List<Text> {
+  roles.check_at_least(staff.role, :admin)
+  town.murals().filter(((id, _)) => not db.murals.has(id)).map(((_, mural)) => mural.name)
+}
+
 // Adds those of the town's murals that aren't there yet.
 export mutation load(_: Staff, edit db: State, edit tx: Tx) {
   roles.check_at_least(tx.role, :admin)

@@ -36,19 +36,34 @@ view WallPicker(choices: [Wall]) {
       </p>
     </hgroup>
     if choices.is_empty() { <NoWalls/> }
+    <NewMurals/>
     <ul class="wall-cards">
       for wall in choices { <WallCard wall={wall} href="/walls/{wall.id}"/> }
     </ul>
   </main>
 }
 
-pub view NoWalls() {
+pub view NoWalls() { <p class="empty">"No murals are listed yet. The town's admin adds them."</p> }
+
+// Offers an admin the murals that are in the code but aren't listed yet.
+pub view NewMurals() {
   live is_admin = Server.account.is_admin()
 
-  <div class="empty">
-    <p>"No murals are listed yet. The town's admin adds them."</p>
-    if @is_admin == true {
-      <button class="primary" on.click={await Server.walls.load()}>"Load the town's murals"</button>
-    }
-  </div>
+  if @is_admin == true { <LoadOffer/> }
+}
+
+view LoadOffer() {
+  live unloaded = Server.walls.unloaded()
+
+  if @unloaded is some(names) and not names.is_empty() {
+    <div class="card stack unloaded">
+      <h2>"Ready to load"</h2>
+      <ul>
+        for name in names { <li>{name}</li> }
+      </ul>
+      <div class="row">
+        <button class="primary" on.click={await Server.walls.load()}>"Load the town's murals"</button>
+      </div>
+    </div>
+  }
 }

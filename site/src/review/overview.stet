@@ -4,7 +4,7 @@ import ../../../src/review { Summary }
 import ../../../src/walls
 import ../layout { Shell }
 import ../picture { WallCard }
-import ../walls_screen { NoWalls }
+import ../walls_screen { NewMurals, NoWalls }
 
 view Overview() at "/review" in Shell {
   live summaries = await Server.review.overview()
@@ -20,6 +20,7 @@ view Overview() at "/review" in Shell {
       </p>
     </hgroup>
     if @summaries.is_empty() { <NoWalls/> }
+    <NewMurals/>
     <ul class="wall-cards">
       for summary in @summaries {
         wall = @all_walls.first_where(it => it.id == summary.wall_id) else continue
