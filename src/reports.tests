@@ -97,6 +97,18 @@ test "a report with no squares is refused, and its note stays" with test_tabs {
   })
 }
 
+test "the marked squares outlast a reload, and are then sent" with test_tabs {
+  play(() => {
+    (_, ann) = (town_painter(), joined("ann"))
+    tab = ann.open_tab("/walls/fox")
+    for label in ["A1", "Graffiti", "B2"] { tab.click(label) }
+    tab.reload()
+    expect tab.texts(css(".legend li")) == ["Peeling: A1", "Graffiti: B2"]
+    tab.click("Send report")
+    expect saved_marks(ann.send(Server.reports.one(1))) == ["A1 peeling", "B2 graffiti"]
+  })
+}
+
 test "squares can be marked by the keys, or by a sweep of the mouse" with test_tabs {
   play(() => {
     (_, tab) = (town_painter(), joined("ann").open_tab("/walls/train"))
