@@ -1,0 +1,69 @@
+// What someone has entered but not yet sent has to outlast the page. Add each new form here.
+import test_tabs { BrowserTab, css }
+import server/scenarios { TestClient, wait }
+import ./account { joined }
+import ./helpers { plan_repair, repair_now, send_report, town_painter }
+import ./main { play }
+import ./reports
+
+with scenarios, test_tabs
+
+type Mishap = reload | back_and_forward | closed_tab
+
+// Opens this address, enters something, and returns the tab as it is once they've come back.
+fn interrupted(person: TestClient, address: Str, enter: fn(BrowserTab)) -> BrowserTab {
+  tab = person.open_tab("/account")
+  tab.visit(address)
+  enter(tab)
+  wait(2s)
+  match each(Mishap.reload, :back_and_forward, :closed_tab) {
+    :reload => tab.reload()
+    :back_and_forward => {
+      tab.back()
+      tab.forward()
+    }
+    :closed_tab => {
+      tab.close()
+      return person.open_tab(address)
+    }
+  }
+
+  tab
+}
+
+test "a report that's interrupted comes back whole" {
+  play(() => {
+    _ = town_painter()
+    tab = interrupted(joined("ann"), "/walls/fox", form => {
+      for label in ["A1", "Graffiti", "B2"] { form.click(label) }
+      form.type("Anything else?", "Near the fox")
+    })
+
+    expect tab.texts(css(".legend li")) == ["Peeling: A1", "Graffiti: B2"]
+    expect tab.value("Anything else?") == "Near the fox"
+  })
+}
+
+test "what the painter has typed in a dialog is shown to her again" {
+  set_time_limit(2m)
+  play(() => {
+    painter = town_painter()
+    repair_now(painter, "train", "A1")
+    send_report(joined("ann"), "train", "A1", :peeling)
+    _ = plan_repair(painter, "train", "D3", title: "Sky", day: 1)
+    (address, presses, field) = each(
+      ("/review/train", "A1, 1 peeling, check for moisture;Decline", "Reason"),
+      ("/review/train", "B1;Plan a repair", "Name of the repair"),
+      ("/review/train", "Record a check", "Reading or cause (optional)"),
+      ("/visits/2027-03-01", "Record Sky as done", "Private note (optional)"),
+      ("/visits/2027-03-01", "Rename or move Sky", "Name of the repair"),
+    )
+
+    tab = interrupted(painter, address, form => {
+      for label in presses.split(';') { form.click(label) }
+      form.type(field, "Under the gutter")
+    })
+
+    expect tab.screen().contains("Under the gutter")
+  })
+}
