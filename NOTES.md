@@ -25,6 +25,7 @@ What happens to a report:
 
 ## Other rules
 - A report gives one kind of damage for each square. It can't be withdrawn, so the painter declines one that was sent by mistake.
+- An unsent report stays on its device, for each wall, until it's sent or discarded, or its sender signs out.
 - One person can have at most 30 open reports. Each person's reports are numbered from 1.
 - A square is repainted whole. Each paint gets its own coats and coverage rate, plus 10% spare, and is rounded up to a whole number of milliliters for each part of its recipe, and at least 2.
 - The top edge of the highest square decides the equipment: none up to 2 m, a ladder up to 4.5 m, and a lift above that. On sloping ground, a lift takes the ladder's place.

@@ -2,7 +2,6 @@ import calls { Edit, Seen }
 import server/access_test { Customer }
 import server/scenarios { TestClient, anonymous }
 import server/two_worlds
-import server/verbs { Verbs }
 import ./account { joined, signed_in }
 import ./declines
 import ./helpers {

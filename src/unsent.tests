@@ -1,7 +1,7 @@
 // What someone has entered but not yet sent has to outlast the page. Add each new form here.
 import test_tabs { BrowserTab, css }
 import server/scenarios { TestClient, wait }
-import ./account { joined }
+import ./account { joined, sign_in_by_form }
 import ./helpers { plan_repair, repair_now, send_report, town_painter }
 import ./main { play }
 import ./reports
@@ -41,6 +41,34 @@ test "a report that's interrupted comes back whole" {
 
     expect tab.texts(css(".legend li")) == ["Peeling: A1", "Graffiti: B2"]
     expect tab.value("Anything else?") == "Near the fox"
+  })
+}
+
+test "a report that was sent doesn't come back, even if its reply was lost in a reload" {
+  play(() => {
+    (_, ann) = (town_painter(), joined("ann"))
+    tab = ann.open_tab("/walls/fox")
+    tab.click("A1")
+    tab.set_network(each(:ok, :lost_reply(1)))
+    tab.click("Send report")
+    tab.reload()
+    tab.set_network(:ok)
+    tab.visit("/walls/fox")
+    wait(15s)
+    expect tab.texts(css(".legend li")) == ["No squares are marked yet."]
+    expect ann.send(Server.reports.mine()).size == 1
+  })
+}
+
+test "an unsent report is gone from the device after a sign-out" {
+  play(() => {
+    (_, _, tab) = (town_painter(), joined("bo"), joined("ann").open_tab("/walls/fox"))
+    tab.click("A1")
+    wait(2s)
+    tab.click("Sign out")
+    sign_in_by_form(tab, each("ann", "bo"), "a-password")
+    tab.visit("/walls/fox")
+    expect tab.texts(css(".legend li")) == ["No squares are marked yet."]
   })
 }
 

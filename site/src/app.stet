@@ -15,8 +15,8 @@ import ./visits/list_screen
 import ./visits/sheet_screen
 import ./walls_screen
 
-// The page's settings, which an ordinary app leaves as they are.
-const config = site.Config {}
+// An unsent report is kept on the device, which may be a shared one.
+const config = site.Config { erase_unsent_at_sign_out: true }
 
 // This takes a screen's place if there's no such address, or if a query that the screen awaits is
 // refused.

@@ -1,4 +1,6 @@
 // The form on which a resident marks a wall's damaged squares.
+import drafts
+import editing { Draft }
 import router
 import widgets/toasts
 import ../../share/damage { Damage, Note }
@@ -9,25 +11,28 @@ import ./board { Pick, PickBoard }
 import ./layout { Shell }
 import ./symbols { DamageSymbol }
 
+data Entered { sightings: List<Sighting> = [], note: Note = "" }
+
 view ReportForm(id: Text) at "/walls/{id}" in Shell {
   live wall = await Server.walls.one(id)
   var brush = Damage.peeling
-  var sightings: List<Sighting> = []
+  var draft = Draft<Entered>.blank()
+  live sightings = @draft.sightings.value() else []
 
   fn mark(pick: Pick) {
+    var marked = copy @sightings
     if pick.is_picked {
-      @sightings.retain(it => it.square != pick.square)
-      @sightings.push(Sighting { square: pick.square, damage: @brush })
+      marked.retain(it => it.square != pick.square)
+      marked.push(Sighting { square: pick.square, damage: @brush })
     } else {
-      @sightings.retain(it => it.square != pick.square or it.damage != @brush)
+      marked.retain(it => it.square != pick.square or it.damage != @brush)
     }
+
+    @draft.sightings.set(marked)
   }
 
-  action send(note: Note) {
-    skip if running
-
-    number = await Server.reports.send(id, @sightings, note)
-    @sightings = []
+  fn send(entered: Entered) {
+    number = await Server.reports.send(id, entered.sightings, entered.note)
     toasts.show("Thank you. The painter has your report.", kind: :success)
     router.push("/reports/{number}")
   }
@@ -56,27 +61,35 @@ view ReportForm(id: Text) at "/walls/{id}" in Shell {
         }
       </div>
     </fieldset>
-    <fieldset class="stack">
-      <legend class="step">"Which squares?"</legend>
-      <p class="muted">
-        "Tap each square where you saw {@brush.name}, or tap it again to clear it. To add another kind of damage, choose it above."
-      </p>
-      <PickBoard
-        wall={@wall}
-        picked={squares_with(@sightings, @brush)}
-        label={square => square_label(@sightings, square)}
-        on.pick={mark(value)}
-      >
-        view contents(square) {
-          if damage_at(@sightings, square) is some(damage) { <DamageSymbol damage={damage}/> }
-        }
-      </PickBoard>
-      <Marked sightings={@sightings}/>
-    </fieldset>
-    <form on.submit={send(form)}>
+    <form
+      edits={edit @draft}
+      key={id}
+      on.submit={
+        await send(form)
+        form.reset()
+      }
+    >
+      <drafts.Autosave name="report"/>
+      <fieldset class="stack">
+        <legend class="step">"Which squares?"</legend>
+        <p class="muted">
+          "Tap each square where you saw {@brush.name}, or tap it again to clear it. To add another kind of damage, choose it above."
+        </p>
+        <PickBoard
+          wall={@wall}
+          picked={squares_with(@sightings, @brush)}
+          label={square => square_label(@sightings, square)}
+          on.pick={mark(value)}
+        >
+          view contents(square) {
+            if damage_at(@sightings, square) is some(damage) { <DamageSymbol damage={damage}/> }
+          }
+        </PickBoard>
+        <Marked sightings={@sightings}/>
+      </fieldset>
       <label>
         <span class="step">"Anything else? (optional)"</span>
-        <textarea name="note" rows="2" aria-label="Anything else?"></textarea>
+        <textarea value={edit @draft.note} rows="2" aria-label="Anything else?"></textarea>
         <small>"Other residents never see your name, your note or your squares."</small>
       </label>
       <footer><button class="primary">"Send report"</button></footer>

@@ -43,7 +43,9 @@ view WallPicker(choices: [Wall]) {
   </main>
 }
 
-pub view NoWalls() { <p class="empty">"No murals are listed yet. The town's admin adds them."</p> }
+pub view NoWalls() {
+  <p class="empty">"No murals are listed yet. The town's admin adds them."</p>
+}
 
 // Offers an admin the murals that are in the code but aren't listed yet.
 pub view NewMurals() {
@@ -62,7 +64,9 @@ view LoadOffer() {
         for name in names { <li>{name}</li> }
       </ul>
       <div class="row">
-        <button class="primary" on.click={await Server.walls.load()}>"Load the town's murals"</button>
+        <button class="primary" on.click={await Server.walls.load()}>
+          "Load the town's murals"
+        </button>
       </div>
     </div>
   }

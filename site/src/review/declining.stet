@@ -23,12 +23,13 @@ pub view DeclineDialog(
   }
 
   <FormDialog title="Decline to repair" on.close={on.close()}>
-    <form on.submit={save(form)} data-never-store="">
+    <form on.submit={save(form)}>
       <fieldset>
         <legend>"Whose reports?"</legend>
+        // A tick is a position in this list, so it mustn't be put back into a later dialog.
         for i, report in reports {
           <label>
-            <input type="checkbox" name="ticked" value={i} checked/>
+            <input type="checkbox" name="ticked" value={i} checked data-never-store=""/>
             "{report.sender}: {labels(waiting_squares(report).filter(it => squares.has(it)))}"
           </label>
         }
