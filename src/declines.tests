@@ -1,7 +1,7 @@
 import test_tabs { css }
 import server/scenarios { wait }
 import ./account { joined, signed_in }
-import ./helpers { decline_all, plan_repair, send_report, squares }
+import ./helpers { decline_all, plan_repair, send_report, squares, town_painter }
 import ./main { play }
 import ./reports
 import ./review { with_train_reports }
@@ -44,6 +44,23 @@ test "a decline needs a reason, and spares a report that's unticked or has just 
     tab.click("Decline these squares")
     expect tab.is_visible("D3, 1 fading, 1 graffiti")
     expect signed_in("cy").send(Server.reports.one(1)).is_closed
+  })
+}
+
+test "she can tell someone's mistaken report from its correction, and decline just that"
+    with test_tabs {
+  play(() => {
+    (painter, ann) = (town_painter(), joined("ann"))
+    send_report(ann, "train", "D3", :damp)
+    send_report(ann, "train", "D3", :graffiti, note: "Sorry, I meant graffiti")
+    tab = painter.open_tab("/review/train")
+    tab.click(css(".patch"))
+    tab.click("Decline")
+    tab.click(css("dialog label", showing: "graffiti"))
+    tab.type("Reason", "Sent by mistake.")
+    tab.click("Decline these squares")
+    expect ann.send(Server.reports.mine()).map(it => (it.number, it.is_closed))
+      == [(2, false), (1, true)]
   })
 }
 
