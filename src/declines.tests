@@ -1,5 +1,6 @@
 import test_tabs { css }
 import server/scenarios { wait }
+import ../share/damage { Damage }
 import ./account { joined, signed_in }
 import ./helpers { decline_all, plan_repair, send_report, squares, town_painter }
 import ./main { play }
@@ -61,6 +62,35 @@ test "she can tell someone's mistaken report from its correction, and decline ju
     tab.click("Decline these squares")
     expect ann.send(Server.reports.mine()).map(it => (it.number, it.is_closed))
       == [(2, false), (1, true)]
+  })
+}
+
+test "a report can be spared by whatever sets it apart, wherever it is in the list" with test_tabs {
+  play(() => {
+    (painter, ann, bo) = (town_painter(), joined("ann"), joined("bo"))
+    (sender, labels, damage, note, telltale) = each(
+      (copy bo, "D3", Damage.damp, "", "bo"),
+      (copy ann, "E3", Damage.damp, "", "E3"),
+      (copy ann, "D3", Damage.fading, "", "fading"),
+      (copy ann, "D3", Damage.damp, "By the door", "By the door"),
+      (copy ann, "D3", Damage.damp, "", "9:05"),
+    )
+
+    reports_before = each(0..=2)
+    for _ in 0..reports_before { send_report(ann, "train", "D3", :damp) }
+    wait(5m)
+    send_report(sender, "train", labels, damage, note)
+    spared = painter.send(Server.review.wall("train")).reports[reports_before]
+    wait(5m)
+    for _ in reports_before..2 { send_report(ann, "train", "D3", :damp) }
+
+    tab = painter.open_tab("/review/train")
+    tab.click(css(".patch"))
+    tab.click("Decline")
+    tab.click(css("dialog label", showing: telltale))
+    tab.type("Reason", "It's a shadow.")
+    tab.click("Decline these squares")
+    expect painter.send(Server.review.wall("train")).reports == [spared]
   })
 }
 
