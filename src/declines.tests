@@ -40,7 +40,7 @@ test "a decline needs a reason, and spares a report that's unticked or has just 
 
     send_report(joined("di"), "train", "D3", :graffiti)
     wait(2s)
-    tab.click("bo: D3")
+    tab.click(css("dialog label", showing: "bo: fading on D3"))
     tab.type("Reason", "It isn't peeling.")
     tab.click("Decline these squares")
     expect tab.is_visible("D3, 1 fading, 1 graffiti")

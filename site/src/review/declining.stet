@@ -1,11 +1,11 @@
 // Declining the selected squares, for some or all of the people who reported them.
+import locale
 import widgets/toasts
-import ../../../share/damage { Reason }
+import ../../../share/damage { Damage, Reason }
 import ../../../share/grid { Square, labels }
 import ../../../src/declines
 import ../../../src/review { OpenReport }
 import ../layout { FormDialog }
-import ./open_reports { waiting_squares }
 
 pub view DeclineDialog(
   wall_id: Str,
@@ -24,13 +24,19 @@ pub view DeclineDialog(
 
   <FormDialog title="Decline to repair" on.close={on.close()}>
     <form on.submit={save(form)}>
-      <fieldset>
+      <fieldset class="report-ticks">
         <legend>"Whose reports?"</legend>
         // A tick is a position in this list, so it mustn't be put back into a later dialog.
         for i, report in reports {
           <label>
             <input type="checkbox" name="ticked" value={i} checked data-never-store=""/>
-            "{report.sender}: {labels(waiting_squares(report).filter(it => squares.has(it)))}"
+            <span>
+              "{report.sender}: {what_is_waiting(report, squares)} "
+              <small>
+                {locale.date_time(report.sent_at)}
+                if not report.note.is_blank() { " “{report.note}”" }
+              </small>
+            </span>
           </label>
         }
       </fieldset>
@@ -45,4 +51,15 @@ pub view DeclineDialog(
       </footer>
     </form>
   </FormDialog>
+}
+
+// As in "peeling on D3, E3; damp on A1".
+fn what_is_waiting(report: OpenReport, squares: [Square]) -> Text {
+  waiting = report.marks.filter(it => it.answer is :waiting and squares.has(it.square))
+  kinds = Damage.all.filter(damage => waiting.any(it => it.damage == damage))
+  parts = kinds.map(damage => {
+    "{damage.name} on {labels(waiting.filter(it => it.damage == damage).map(it => it.square))}"
+  })
+
+  parts.join("; ")
 }
