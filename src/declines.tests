@@ -116,4 +116,13 @@ test "a decline from a screen that's behind changes nothing" {
   })
 }
 
+test "a reason that's only a zero-width space closes nothing" {
+  play(() => {
+    painter = with_train_reports()
+    expect decline_all(painter, "train", "D3", " \u{200b}") fails e
+      and e.message == "Give a reason."
+    expect not signed_in("cy").send(Server.reports.one(1)).is_closed
+  })
+}
+
 expect Reason.of(" \u{a0}\n") is none

@@ -75,6 +75,19 @@ test "a repair can't be planned for a day that has passed, or moved to one" {
   })
 }
 
+test "a repair's name can't be only a zero-width space" {
+  play(() => {
+    painter = town_painter()
+    expect plan_repair(painter, "train", "A1", title: "\u{200b}") fails e
+      and e.message == "Name the repair."
+
+    repair = plan_repair(painter, "train", "A1")
+    renamed = Edit.of(repair.details, Details { ..repair.details, title: "\u{200b}" })
+    expect painter.send(Server.plans.change(repair.id, renamed)) fails e
+      and e.message == "Name the repair."
+  })
+}
+
 test "a day passes by the town's clock, which is still on March 1 when UTC isn't" {
   play_in("PST8", () => {
     painter = town_painter()
