@@ -11,6 +11,8 @@ pub table Damage | label: Str | hint: Str                     | preparation: Str
 // A form shows the message that follows each `where`.
 pub type Note = Text where it.char_count() <= 500, "Keep the note to 500 characters."
 
+// These two allow zero-width spaces, since a saved row may have them. So a mutation that takes one
+// also tests `is_blank`.
 pub type Reason = Text
   where not unicode.trim(it).is_empty() and it.char_count() <= 500,
     "Give a reason, in up to 500 characters."

@@ -28,6 +28,7 @@ export mutation decline(
 
   claim succeeds
     == (choice.are_unplanned(old db, wall_id, chosen)
+      and not reason.is_blank()
       and not report_ids.is_empty()
       and every id in report_ids {
         (old db).reports.row((id.sender_id, id.number)) is some(stored)
@@ -37,6 +38,7 @@ export mutation decline(
           }
       })
 
+  if reason.is_blank() { fail calls.invalid("Give a reason.", field: "reason") }
   if report_ids.is_empty() { fail calls.invalid("Choose at least one report to decline.") }
   squares = choice.unplanned_squares(db, staff, wall_id, chosen)
   keys = report_ids.map(id => (id.sender_id, id.number))

@@ -38,6 +38,7 @@ export mutation add(
   }
 
   squares = choice.unplanned_squares(db, staff, wall_id, chosen)
+  check_named(details)
   check_not_past(details.day, today: zone.to_local(tx.now).date)
   db.plans.insert(tx.new_id(), Plan { wall_id, title: details.title, day: details.day, squares })
 }
@@ -69,6 +70,7 @@ export mutation change(
 ) -> Details {
   plan = access.plan(db, staff, id)
   details = edited.over(shown(id, plan).details)
+  check_named(details)
 
   // An overdue repair can be renamed without being moved.
   if details.day != plan.day {
@@ -84,6 +86,10 @@ export mutation cancel(staff: Staff, edit db: State, seen: Seen<PlannedRepair>) 
   id = seen.value.id
   seen.check_unchanged(shown(id, access.plan(db, staff, id)))
   db.plans.remove(id)
+}
+
+fn check_named(details: Details) {
+  if details.title.is_blank() { fail calls.invalid("Name the repair.", field: "title") }
 }
 
 fn check_not_past(day: time.Date, today: time.Date) {
