@@ -44,6 +44,20 @@ export mutation send(
       and mural.grid.has_each_once(sightings.map(it => it.square))
       and open_count < 30)
 
+  // It's saved just as it was sent, under the number that they're given.
+  claim if succeeds {
+    db.reports.row(((old tx).user_id, result)) is some(stored)
+      and stored.read(private_rows.read_as((old tx).user_id)) is some(saved)
+      and saved.wall_id == wall_id
+      and saved.note == note
+      and saved.sent_at == (old tx).now
+      and is_permutation(saved.marks, sightings.map(it => Mark {
+        square: it.square,
+        damage: it.damage,
+        outcome: :waiting,
+      }))
+  }
+
   marks = marks_on(access.wall(db, user, wall_id).drawing.grid, sightings)
   if db.reports.count_by(it => it.open_by_sender, tx.user_id) >= most_open_reports {
     fail calls.invalid(
@@ -78,14 +92,42 @@ fn marks_on(grid: Grid, sightings: [Sighting]) -> List<Mark> {
 
 // The newest comes first.
 export query mine(user: User, db: State) -> List<OwnReport> {
+  claim if succeeds {
+    (every it in result { it.is_as_saved(db, user) }) and every number: Int {
+      (any it in result { it.number == number }) == (db.reports.row((user.id, number)) is not none)
+    }
+  }
+
   keys = db.reports.keys_in(:under(user.id)).reversed()
   keys.map(((_, number)) => shown(number, access.own_report(db, user, number)))
 }
 
 export query one(user: User, db: State, number: Int) -> OwnReport {
   claim succeeds == (db.reports.row((user.id, number))?.owner == user.id)
+  claim if succeeds { result.number == number and result.is_as_saved(db, user) }
 
   shown(number, access.own_report(db, user, number))
+}
+
+// It says what they reported, and what came of each square.
+spec fn OwnReport.is_as_saved(self, db: State, user: User) -> Bool {
+  db.reports.row((user.id, @number)) is some(stored)
+    and access.read_own(user, stored) is some(saved)
+    and @wall_id == saved.wall_id
+    and @note == saved.note
+    and @sent_at == saved.sent_at
+    and @marks.size == saved.marks.size
+    and (every i, mark in saved.marks { @marks[i].tells(mark) })
+    and @is_closed == every mark in saved.marks { mark.outcome is not :waiting }
+}
+
+spec fn AnsweredMark.tells(self, mark: Mark) -> Bool {
+  @square == mark.square and @damage == mark.damage and match @answer {
+    :waiting => mark.outcome is :waiting
+    :repaired(at) => mark.outcome is :repaired(finished_at, _) and finished_at == at
+    :declined(at, reason) =>
+      mark.outcome is :declined(given_at, given) and given_at == at and given == reason
+  }
 }
 
 fn shown(number: Int, report: Report) -> OwnReport {
