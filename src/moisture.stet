@@ -83,6 +83,19 @@ export mutation record(
   claim succeeds
     == (not chosen.is_empty() and every it in chosen { needs_check(old db, staff, wall_id, it) })
 
+  // One check is saved, as she entered it, so a wall that she found damp is never saved as dry.
+  claim if succeeds {
+    any id: Text {
+      db.checks.differs_only_at(old db.checks, id)
+        and db.checks.row(id) is some(saved)
+        and saved.wall_id == wall_id
+        and saved.finding == finding
+        and saved.note == note
+        and saved.at == (old tx).now
+        and every square: Square { saved.squares.has(square) == chosen.has(square) }
+    }
+  }
+
   book = access.logbook(db, staff, wall_id)
   proof flags_follow_the_rows(db, staff, wall_id, book)
   (squares, due) = (choice.squares_on(book.grid, chosen), flagged(book))

@@ -27,11 +27,19 @@ export mutation add(
   chosen: List<Square>,
   details: Details,
 ) {
-  // Just the chosen squares are saved for that day, and none of them was already planned.
+  claim succeeds
+    == (choice.are_unplanned(old db, wall_id, chosen)
+      and not details.title.is_blank()
+      and details.day >= zone.to_local((old tx).now).date)
+
+  // Just the chosen squares are saved for that day, and no other plan changes.
   claim if succeeds {
-    choice.are_unplanned(old db, wall_id, chosen) and any id: Text {
-      db.plans.row(id) is some(saved)
+    any id: Text {
+      (old db).plans.row(id) is none
+        and db.plans.differs_only_at(old db.plans, id)
+        and db.plans.row(id) is some(saved)
         and saved.wall_id == wall_id
+        and saved.title == details.title
         and saved.day == details.day
         and every square: Square { saved.squares.has(square) == chosen.has(square) }
     }
@@ -47,6 +55,7 @@ export mutation extend(staff: Staff, edit db: State, id: Text, chosen: List<Squa
   claim if succeeds {
     (old db).plans.row(id) is some(was)
       and choice.are_unplanned(old db, was.wall_id, chosen)
+      and db.plans.differs_only_at(old db.plans, id)
       and db.plans.row(id) is some(saved)
       and identical(saved, Plan { ..was, squares: saved.squares })
       and every it: Square {
@@ -68,6 +77,14 @@ export mutation change(
   id: Text,
   edited: Edit<Details>,
 ) -> Details {
+  // Only that plan's name and day change, and never to a day that has passed.
+  claim if succeeds {
+    (old db).plans.row(id) is some(was)
+      and db.plans.differs_only_at(old db.plans, id)
+      and identical(db.plans.row(id), some(Plan { ..was, title: result.title, day: result.day }))
+      and (result.day == was.day or result.day >= zone.to_local((old tx).now).date)
+  }
+
   plan = access.plan(db, staff, id)
   details = edited.over(shown(id, plan).details)
   check_named(details)
@@ -83,6 +100,13 @@ export mutation change(
 
 // Its reported squares go back to being undecided.
 export mutation cancel(staff: Staff, edit db: State, seen: Seen<PlannedRepair>) {
+  // Only that plan goes, and no report is answered.
+  claim if succeeds {
+    db.plans.row(seen.value.id) is none
+      and db.plans.differs_only_at(old db.plans, seen.value.id)
+      and identical(db.reports, old db.reports)
+  }
+
   id = seen.value.id
   seen.check_unchanged(shown(id, access.plan(db, staff, id)))
   db.plans.remove(id)

@@ -33,10 +33,13 @@ export mutation record(
   // The plan gives way to a record of just what she painted, and when.
   claim if succeeds {
     db.plans.row(seen.value.id) is none
+      and db.plans.differs_only_at(old db.plans, seen.value.id)
       and db.repairs.row(seen.value.id) is some(saved)
-      and (old db).plans.row(seen.value.id)?.wall_id == saved.wall_id
+      and (old db).plans.row(seen.value.id) is some(planned)
+      and saved.wall_id == planned.wall_id
+      and (every square in painted { planned.squares.has(square) })
       and saved.finished_at == (if finish is :earlier(at) { at } else { tx.now })
-      and saved.finished_at <= tx.now
+      and tx.now - 24h * 60 <= saved.finished_at <= tx.now
       and every square: Square { saved.squares.has(square) == painted.has(square) }
   }
 
