@@ -16,6 +16,7 @@ Who may see and do what:
 What happens to a report:
 - A square counts once toward paint, however many people report it. It's in at most one planned repair.
 - The squares of a report, a plan, a repair or a moisture check are on its wall, each once.
+- No report, repair or moisture check is dated in the future.
 - A recorded repair answers every report that was waiting on a painted square when the painter finished.
 - A report closes only when each of its squares is repaired, or declined with a reason.
 - Nobody is told that a square was repaired unless a recorded repair covered it, and was finished after they reported it.

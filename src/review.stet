@@ -80,6 +80,16 @@ export query wall(staff: Staff, db: State, id: Text) -> Review {
 
 // What it would take to repair these squares.
 export query supplies(staff: Staff, db: State, id: Text, squares: List<Square>) -> Estimate {
+  claim if succeeds {
+    db.murals.row(id) is some(mural)
+      and estimate.has_right_paint(result, mural)
+      and estimate.has_right_equipment(result, mural)
+      and every square: Square {
+        result.squares.count(it => it == square)
+          == Int(mural.grid.has(square) and squares.has(square))
+      }
+  }
+
   estimate.for_squares(access.mural(db, staff, id), squares)
 }
 

@@ -138,6 +138,18 @@ pub State is saved_state.Stored {
     )
     proved require kept_answers_are_true
 
+    // Otherwise a repair could answer reports that are yet to come, and a check could hide them.
+    nothing_is_ahead = reports.all_changes(before.reports, (_, earlier, later) => {
+      earlier is not none or opened(later else return true).sent_at <= tx.now
+    })
+      and repairs.all_changes(before.repairs, (_, _, later) => {
+        (later else return true).finished_at <= tx.now
+      })
+      and checks.all_changes(before.checks, (_, _, later) => (later else return true).at <= tx.now)
+    kept_nothing_is_ahead =
+      tx.keeps_rule("no report, repair or check is dated in the future", nothing_is_ahead)
+    proved require kept_nothing_is_ahead
+
     only_sends_reports = reports.all_old_rows(before.reports, _ => false)
       and murals.all_changes(before.murals, (_, _, _) => false)
       and repairs.all_changes(before.repairs, (_, _, _) => false)

@@ -46,7 +46,7 @@ fn dry_check() -> MoistureCheck {
 }
 
 // Returns whether the rules let `user_id` make this edit, starting from a State that has two
-// murals, an old plan, repair and check, and Ann's report.
+// murals, an old plan, repair and check, and Ann's report. It's day 10.
 fn is_allowed(user_id: Str, role: Int = 0, make_edit: fn(edit State)) -> Bool {
   var before = State {}
   before.murals.insert("fox", fox.mural())
@@ -55,7 +55,7 @@ fn is_allowed(user_id: Str, role: Int = 0, make_edit: fn(edit State)) -> Bool {
   before.repairs.insert("old", repair_of("B1", finished_on: 1))
   before.checks.insert("old", dry_check())
   before.plans.insert("old", plan_for("heron", "C1"))
-  var after = copy before, tx = saved_state.fake_tx(user_id, Moment.epoch(), role)
+  var after = copy before, tx = saved_state.fake_tx(user_id, day(10), role)
   make_edit(edit after)
   saved_state.run_rules(before, after, edit tx)
   tx.broken_rule is none  // It's an Error, whose text() is the rule's message, or else its name.
@@ -141,6 +141,19 @@ test "a square is only repaired by a repair that came after its report" {
   expect not may_credit(repair_of("C1", 4), on_day: 4)
   expect not may_credit(repair_of("B1", 4, wall_id: "fox"), on_day: 4)
   expect not may_credit(repair_of("B1", 1), on_day: each(1, 4))
+}
+
+test "no report, repair or check is dated in the future" {
+  (at, is_past) = each((day(10), true), (day(10) + 1ms, false))
+  marks: List<Mark> = [Mark { square: square("A1"), damage: :damp }]
+  report = Private("bo", Report { ..anns_report(), marks, sent_at: at })
+  expect is_allowed("bo", current => current.reports.put(("bo", 1), report)) == is_past
+
+  repair = Repair { ..repair_of("A1", 4), finished_at: at }
+  expect is_allowed("pia", painter, current => current.repairs.put("new", repair)) == is_past
+
+  made = MoistureCheck { ..dry_check(), at }
+  expect is_allowed("pia", painter, current => current.checks.put("new", made)) == is_past
 }
 
 test "a report can't arrive already answered" {
