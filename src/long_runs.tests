@@ -1,0 +1,192 @@
+// Plays generated runs of calls against the server and a plain model of the brief, and compares
+// every screen's data after each one.
+import calls { Seen }
+import server/scenarios { TestClient, wait }
+import ../share/damage { Damage, Finding }
+import ../share/grid { Square }
+import ./account { joined }
+import ./helpers { just_now, march, planned, squares, town_painter }
+import ./history
+import ./main { play }
+import ./moisture
+import ./plans { Details }
+import ./repairs
+import ./reports { Sighting }
+import ./review
+import ./visits
+import ./declines
+
+type Wall = train | fox
+
+// Which of A1, B1 and D1. They're so few that reports often overlap.
+type Choice = Int where 1 <= it <= 7
+
+fn chosen(choice: Choice) -> List<Square> {
+  squares(["A1", "B1", "A1 B1", "D1", "A1 D1", "B1 D1", "A1 B1 D1"][choice - 1])
+}
+
+type Action =
+  | report(Damage)
+  | report_peeling
+  | plan
+  | cancel
+  | record(is_late: Bool)
+  | decline
+  | check(Finding)
+
+data Step { wall: Wall, choice: Choice, action: Action }
+
+type Steps = List<Step> where 15 <= it.size <= 40
+
+type Fate = waiting | repaired | declined
+
+// One square of one report. Reports and repairs are timed by the step that they happened in.
+data Sore { wall: Wall, square: Square, damage: Damage, step: Int, fate: Fate = :waiting }
+data Event { wall: Wall, square: Square, step: Int }
+data Plan { wall: Wall, squares: List<Square>, step: Int, made_at: Moment }
+
+type Model {
+  sores: List<Sore> = [],
+  plans: List<Plan> = [],
+  painted: List<Event> = [],
+  found_dry: List<Event> = [],
+  entries: List<Wall> = [],  // one for each line of a wall's history
+}
+
+fn Model.waiting(self, wall: Wall, among: [Square]) -> List<Sore> {
+  @sores.filter(it => it.wall == wall and it.fate is :waiting and among.has(it.square))
+}
+
+fn Model.is_planned(self, wall: Wall, square: Square) -> Bool {
+  @plans.any(it => it.wall == wall and it.squares.has(square))
+}
+
+fn Model.is_flagged(self, wall: Wall, square: Square) -> Bool {
+  @sores.any(sore => {
+    (sore.wall, sore.square, sore.damage) == (wall, square, Damage.peeling)
+      and @painted.any(it => (it.wall, it.square) == (wall, square) and it.step < sore.step)
+      and not @found_dry.any(it => (it.wall, it.square) == (wall, square) and it.step > sore.step)
+  })
+}
+
+fn Model.answer(edit self, wall: Wall, among: [Square], steps: [Int], fate: Fate) {
+  for edit it in @sores {
+    if it.wall == wall and it.fate is :waiting and among.has(it.square) and steps.has(it.step) {
+      it.fate = fate
+    }
+  }
+}
+
+fn steps_of(sores: [Sore]) -> List<Int> { Set.of(sores.map(it => it.step)).map(it => it) }
+
+fn Model.take_step(edit self, painter: TestClient, ann: TestClient, now: Int, step: Step) {
+  (wall, id, picked) = (step.wall, step.wall.name, chosen(step.choice))
+  is_free = not picked.any(it => @is_planned(wall, it))
+  match step.action {
+    :report(_) | :report_peeling => {
+      damage = if step.action is :report(kind) { kind } else { Damage.peeling }
+      sending = Server.reports.send(id, picked.map(square => Sighting { square, damage }), "{now}")
+      has_room = steps_of(@sores.filter(it => it.fate is :waiting)).size < 30
+      expect (ann.post_call(sending).status() == 200) == has_room
+      if not has_room { return }
+      @sores.extend(picked.map(square => Sore { wall, square, damage, step: now }))
+      @entries.push(wall)
+    }
+    :plan => {
+      planning = Server.plans.add(id, picked, Details { title: "{now}", day: march(20) })
+      expect (painter.post_call(planning).status() == 200) == is_free
+      if is_free {
+        @plans.push(Plan { wall, squares: picked, step: now, made_at: Clock.now() })
+      }
+    }
+    :cancel | :record(_) => {
+      plan = @plans.remove(@plans.find_where(it => it.wall == wall) else return)
+      shown = planned(painter, id).first_where(it => it.details.title == "{plan.step}")
+        else panic("the model's plan isn't in the review")
+      :record(is_late) = step.action else return painter.send(Server.plans.cancel(Seen.of(shown)))
+      done = plan.squares.filter(it => it == plan.squares[0] or picked.has(it))
+      finish = if is_late { repairs.Finish.earlier(plan.made_at) } else { just_now(painter, shown) }
+      painter.send(Server.repairs.record(Seen.of(shown), done, finish, ""))
+      finished = if is_late { plan.step } else { now }
+      @answer(wall, done, List.filled_by(finished, i => i), :repaired)
+      @painted.extend(done.map(square => Event { wall, square, step: finished }))
+      @entries.push(wall)
+    }
+    :decline => {
+      oldest = copy (@waiting(wall, picked).first() else return)
+      report = painter.send(Server.review.wall(id)).reports.filter(it => it.note == "{oldest.step}")
+      declining = Server.declines.decline(id, picked, report.map(it => it.id), "No.")
+      expect (painter.post_call(declining).status() == 200) == is_free
+      if not is_free { return }
+      @answer(wall, picked, [oldest.step], :declined)
+      @entries.push(wall)
+    }
+    :check(finding) => {
+      is_due = picked.all(it => @is_flagged(wall, it))
+      checking = Server.moisture.record(id, picked, finding, "")
+      expect (painter.post_call(checking).status() == 200) == is_due
+      if not is_due { return }
+      if finding is :dry {
+        @found_dry.extend(picked.map(square => Event { wall, square, step: now }))
+      }
+
+      @entries.push(wall)
+    }
+  }
+}
+
+fn Model.compare(self, painter: TestClient, ann: TestClient, wall: Wall) {
+  (all, id) = (chosen(7), wall.name)
+  reported = all.filter(it => not @waiting(wall, [it]).is_empty())
+  (undecided, flagged) =
+    (reported.filter(it => not @is_planned(wall, it)), all.filter(it => @is_flagged(wall, it)))
+  (open, due) = (steps_of(@waiting(wall, all)), @plans.filter(it => it.wall == wall))
+
+  shown = painter.send(Server.review.wall(id))
+  expect shown.reports.map(it => it.note) == open.map(it => "{it}") and shown.flagged == flagged
+  expect shown.stacks.map(it => (it.square, it.damages))
+    == reported.map(it => (it, @waiting(wall, [it]).map(sore => sore.damage)))
+  expect shown.patches.flat_map(it => it.squares) == undecided
+  for patch in shown.patches {
+    sores = @waiting(wall, patch.squares)
+    expect patch.report_count == steps_of(sores).size
+    expect patch.damages == Damage.all.filter(kind => sores.any(it => it.damage == kind))
+  }
+
+  summaries = painter.send(Server.review.overview()).filter(it => it.wall_id == id)
+  expect summaries.map(it => (it.open_reports, it.to_review, it.planned, it.flagged))
+    == [(open.size, undecided.size, due.size, flagged.size)]
+  expect painter.send(Server.history.of_wall(id)).size == @entries.count(it => it == wall)
+
+  stops = painter.send(Server.visits.sheet(march(20))).stops.filter(it => it.wall_id == id)
+  jobs = stops.flat_map(it => it.jobs)
+  expect jobs.map(it => it.repair.squares) == due.map(it => it.squares)
+  for job in jobs {
+    sores = @waiting(wall, job.repair.squares)
+    expect job.notes == steps_of(sores).map(it => "{it}") and job.report_ids.size == job.notes.size
+    expect job.damages == Damage.all.filter(kind => sores.any(it => it.damage == kind))
+  }
+
+  marks = ann.send(Server.reports.mine()).reversed().flat_map(it => it.marks)
+  expect marks.map(it => match it.answer {
+    :waiting => Fate.waiting
+    :repaired(_) => Fate.repaired
+    :declined(_, _) => Fate.declined
+  }) == @sores.map(it => it.fate)
+}
+
+test "after each of a run of calls, the screens agree with a plain model" (steps: Steps)
+    with scenarios {
+  set_time_limit(5m)
+  play(() => {
+    (painter, ann) = (town_painter(), joined("ann"))
+    var model = Model {}
+    for now, step in steps {
+      model.take_step(painter, ann, now, step)
+      model.compare(painter, ann, step.wall)
+      wait(1m)
+    }
+
+    for wall in Wall.all { model.compare(painter, ann, wall) }
+  })
+}
