@@ -95,6 +95,18 @@ test "a resident isn't sent the painter's note on the repair that closed their r
   })
 }
 
+test "a resident can't tell that a square which they didn't report was repaired" with scenarios {
+  set_time_limit(15m)
+  two_worlds.run(play, worlds => {
+    (painter, ann) = (town_painter(), joined("ann"))
+    send_report(ann, "train", "A1", :peeling)
+    plan = plan_repair(painter, "train", "B1")
+    finishing = recording(plan, "B1", just_now(painter, plan))
+    _ = worlds.secretly(owner: painter, outsiders: [ann], () => painter.post_call(finishing))
+    pry([ann])
+  })
+}
+
 test "a resident can't tell that someone else's report of their square was declined"
     with scenarios {
   set_time_limit(15m)
@@ -180,6 +192,15 @@ const only_for_admins = """
   /_calls/people/set_disabled
   """
 
+// A route that reads the store needs its proof in privacy.stet before it's listed here.
+const not_for_residents = """
+  /_calls/* except /_calls/account/my_name /_calls/walls/list /_calls/walls/one
+  /_calls/reports/mine /_calls/reports/one /_calls/reports/send
+  /_calls/account/is_admin /_calls/account/is_painter /_calls/account/change_password
+  /_calls/account/join /_calls/account/sign_in /_calls/reset/send_link /_calls/reset/set_password
+  /_calls/live /_calls/session /_calls/sign_out
+  """
+
 // This is called for each of two users, on one server. If the test can't make an export work, it
 // prints a line to add here, and a release waits for that.
 fn set_up_users(name: Str) -> Customer {
@@ -193,7 +214,7 @@ fn set_up_users(name: Str) -> Customer {
   }
 
   Customer {
-    people: [user],
+    people: [copy user],
     staff: [copy admin, copy painter],  // They may see every user's data.
     staff_only: [
       "/_calls/declines/*", "/_calls/history/*", "/_calls/moisture/*", "/_calls/people/*",
@@ -202,6 +223,7 @@ fn set_up_users(name: Str) -> Customer {
     ],
     refused: [
       (signed_out, "/_calls/account/my_name"),
+      (user, not_for_residents),
       (painter, only_for_admins),
       (painter, "/_calls/walls/load"),
       (painter, "/_calls/walls/unloaded"),
