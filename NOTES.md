@@ -4,6 +4,8 @@
 - **Does "peel again" need the first repair to have been for peeling?** We assume not. Peeling after any repair flags the square, since a needless check costs less than paint on a wet wall.
 - **Where does a ladder end and a lift begin?** The brief gives no heights. We use 2 m and 4.5 m, and the painter should confirm them.
 - **May a resident know that a repair is planned?** We assume not, since the painter works privately. A square is "waiting" until it's repaired or declined.
+- **May the painter flag a square herself, or take back a "dry"?** We assume not, since the brief flags only what peels again. So once a check has cleared a flag, even by a slip, a finding of damp there is refused until someone reports peeling. Otherwise a damp check would be accepted on any square, and would flag it.
+- **Should a moisture check say when it was made?** We date it when it's saved. So "dry" also clears peeling that was reported between her reading and her saving it, though that report stays open. Otherwise she'd give a time, as she does for a repair.
 - **Who adds a real mural?** The brief has the builder invent them, so there's no editor. A new one is added in the code, and an admin's review then offers to load it.
 
 ## Rules that always hold
@@ -30,8 +32,9 @@ What happens to a report:
 - One person can have at most 30 open reports. Each person's reports are numbered from 1.
 - A square is repainted whole. Each paint gets its own coats and coverage rate, plus 10% spare, and is rounded up to a whole number of milliliters for each part of its recipe, and at least 2.
 - The top edge of the highest square decides the equipment: none up to 2 m, a ladder up to 4.5 m, and a lift above that. On sloping ground, a lift takes the ladder's place.
-- A planned repair is on one wall, and may include squares that nobody reported. It can't be planned for a day that has passed, in the server's time zone. Canceling it puts its reported squares back in the review.
+- A planned repair is on one wall, and may include squares that nobody reported. It can't be planned for a day that has passed, in the server's time zone. Squares can still be added to one that's overdue, so that she can record all that she painted. Canceling it puts its reported squares back in the review.
 - A decline answers only the reports that the painter ticks. A square that's in a planned repair can't be declined.
+- A painter can invite residents, and disable their accounts. A disabled resident's reports stay open until she answers them.
 - A visit is all the repairs that are still planned for one day. Repairs on the same wall share their pots of paint.
 - The painter records which squares she painted and when she finished, which is at most 60 days ago. Squares that she didn't paint go back to the review, and reports sent after she finished stay open.
 - "Just now" is refused if it would answer a report that wasn't on her sheet when she opened the form. She then gives the time.
