@@ -153,10 +153,11 @@ test "a resident can't tell how a wall's paint is mixed" with scenarios {
   })
 }
 
-// two_worlds can't work out telling arguments for these two routes, so each scene supplies them.
+// two_worlds can't work out telling arguments for these routes, so each scene supplies them.
 fn pry(outsiders: [TestClient]) {
   for outsider in outsiders {
     _ = outsider.post_call(Server.review.supplies("train", squares("A1")))
+    _ = outsider.post_call(Server.declines.decline("train", squares("A1"), [], "No."))
     _ = outsider.post_call(Server.moisture.record("train", squares("A1"), :dry, ""))
   }
 }
