@@ -122,6 +122,11 @@ pub fn sending_tells_nothing(
 
   first = sending(user, edit here, edit tx, wall_id, sightings, note)
   second = sending(user, edit there, edit tx, wall_id, sightings, note)
+  prove if look_alike(old here, old there, tx.user_id) {
+    (first is :numbered(_)) == (second is :numbered(_))
+  }
+
+  prove if look_alike(old here, old there, tx.user_id) and first is :numbered(_) { first == second }
   prove if look_alike(old here, old there, tx.user_id) { identical(first, second) }
   proof_only(
     not look_alike(old here, old there, tx.user_id)
