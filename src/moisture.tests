@@ -2,7 +2,9 @@ import test_tabs { css }
 import server/scenarios { TestClient, wait }
 import ../share/grid { labels }
 import ./account { joined }
-import ./helpers { decline_all, plan_repair, recording, repair_now, send_report, squares }
+import ./helpers {
+  decline_all, plan_repair, recording, repair_now, send_report, squares, town_painter,
+}
 import ./main { play }
 import ./review { with_train_reports }
 
@@ -12,9 +14,17 @@ fn flags(painter: TestClient, wall_id: Str = "train") -> Text {
   labels(painter.send(Server.review.wall(wall_id)).flagged)
 }
 
-fn find(painter: TestClient, checked: Str, finding: Finding) {
-  painter.send(Server.moisture.record("train", squares(checked), finding, ""))
+fn find(painter: TestClient, checked: Str, finding: Finding, wall_id: Str = "train") {
+  painter.send(Server.moisture.record(wall_id, squares(checked), finding, ""))
   wait(1m)
+}
+
+// The heron's F2 has been repaired, and Ann has then reported it peeling. Returns the painter.
+fn with_f2_peeled() -> TestClient {
+  painter = town_painter()
+  repair_now(painter, "heron", "F2")
+  send_report(joined("ann"), "heron", "F2", :peeling)
+  painter
 }
 
 test "only peeling, on a square that was repaired, is flagged" {
@@ -47,6 +57,18 @@ test "a flag stays until a check finds the square dry, and comes back if it peel
       and e.message == "D3 isn't flagged for a moisture check."
     send_report(di, "train", "D3", :peeling)
     expect flags(painter) == "D3, E3"
+  })
+}
+
+test "damp is flagged after a mistaken dry, and where nothing has peeled" {
+  play(() => {
+    painter = with_f2_peeled()
+    find(painter, "F2", :dry, "heron")
+    expect flags(painter, "heron") == ""
+
+    label = each("F2", "C7")
+    find(painter, label, :damp, "heron")
+    expect flags(painter, "heron") == label
   })
 }
 
