@@ -50,6 +50,7 @@ type Model {
   plans: List<Plan> = [],
   painted: List<Event> = [],
   found_dry: List<Event> = [],
+  still_damp: List<Event> = [],
   entries: List<Wall> = [],  // one for each line of a wall's history
 }
 
@@ -62,6 +63,14 @@ fn Model.is_planned(self, wall: Wall, square: Square) -> Bool {
 }
 
 fn Model.is_flagged(self, wall: Wall, square: Square) -> Bool {
+  @is_damp(wall, square) or @has_peeled(wall, square)
+}
+
+fn Model.is_damp(self, wall: Wall, square: Square) -> Bool {
+  @still_damp.any(it => (it.wall, it.square) == (wall, square))
+}
+
+fn Model.has_peeled(self, wall: Wall, square: Square) -> Bool {
   @sores.any(sore => {
     (sore.wall, sore.square, sore.damage) == (wall, square, Damage.peeling)
       and @painted.any(it => (it.wall, it.square) == (wall, square) and it.step < sore.step)
@@ -122,12 +131,13 @@ fn Model.take_step(edit self, painter: TestClient, ann: TestClient, now: Int, st
       @entries.push(wall)
     }
     :check(finding) => {
-      is_due = picked.all(it => @is_flagged(wall, it))
-      checking = Server.moisture.record(id, picked, finding, "")
-      expect (painter.post_call(checking).status() == 200) == is_due
-      if not is_due { return }
+      painter.send(Server.moisture.record(id, picked, finding, ""))
+      found = picked.map(square => Event { wall, square, step: now })
       if finding is :dry {
-        @found_dry.extend(picked.map(square => Event { wall, square, step: now }))
+        @found_dry.extend(found)
+        @still_damp.retain(it => not (it.wall == wall and picked.has(it.square)))
+      } else {
+        @still_damp.extend(found)
       }
 
       @entries.push(wall)

@@ -13,6 +13,25 @@ import ./work { MoistureCheck }
 
 // The rule in terms of the saved rows, for the claims on the review and the visit sheet.
 pub spec fn needs_check(db: State, staff: Staff, wall_id: Str, square: Square) -> Bool {
+  is_damp(db, wall_id, square) or has_peeled(db, staff, wall_id, square)
+}
+
+// It was found damp, and no dry check was both saved after that and made no earlier. Checks' ids
+// are in the order that they were saved.
+pub spec fn is_damp(db: State, wall_id: Str, square: Square) -> Bool {
+  db.murals.row(wall_id) is some(mural)
+    and mural.grid.has(square)
+    and any (id, damp) in db.checks.entries() {
+      damp.wall_id == wall_id
+        and damp.found(:damp, square)
+        and not any (later_id, it) in db.checks.entries() {
+          it.wall_id == wall_id and it.found(:dry, square) and later_id > id and it.at >= damp.at
+        }
+    }
+}
+
+// It was reported peeling after a repair, and no check made since has found it dry.
+pub spec fn has_peeled(db: State, staff: Staff, wall_id: Str, square: Square) -> Bool {
   db.murals.row(wall_id) is some(mural) and mural.grid.has(square) and any key: ReportKey {
     db.reports.row(key) is some(stored)
       and peeled_again(db, access.read_any(staff, stored), wall_id, square)
@@ -26,10 +45,7 @@ spec fn peeled_again(db: State, report: Report, wall_id: Str, square: Square) ->
       it.wall_id == wall_id and it.squares.has(square) and it.finished_at < report.sent_at
     })
     and not (any (_, it) in db.checks.entries() {
-      it.wall_id == wall_id
-        and it.squares.has(square)
-        and it.finding is :dry
-        and it.at >= report.sent_at
+      it.wall_id == wall_id and it.found(:dry, square) and it.at >= report.sent_at
     })
 }
 
@@ -81,7 +97,14 @@ export mutation record(
   note: Note,
 ) {
   claim succeeds
-    == (not chosen.is_empty() and every it in chosen { needs_check(old db, staff, wall_id, it) })
+    == ((old db).murals.row(wall_id) is some(mural)
+      and not chosen.is_empty()
+      and every square in chosen { mural.grid.has(square) })
+
+  // She's warned of every square that she finds damp, whatever was saved before.
+  claim if succeeds and finding is :damp {
+    every square in chosen { is_damp(db, wall_id, square) }
+  }
 
   // One check is saved, as she entered it, so a wall that she found damp is never saved as dry.
   claim if succeeds {

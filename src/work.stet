@@ -30,3 +30,7 @@ pub data MoistureCheck {
   painter_id: Text,
   note: Note,
 }
+
+pub fn MoistureCheck.found(self, finding: Finding, square: Square) -> Bool {
+  @finding == finding and @squares.has(square)
+}
