@@ -4,14 +4,13 @@
 - **Does "peel again" need the first repair to have been for peeling?** We assume not. Peeling after any repair flags the square, since a needless check costs less than paint on a wet wall.
 - **Where does a ladder end and a lift begin?** The brief gives no heights. We use 2 m and 4.5 m, and the painter should confirm them.
 - **May a resident know that a repair is planned?** We assume not, since the painter works privately. A square is "waiting" until it's repaired or declined.
-- **May the painter flag a square herself, or take back a "dry"?** We assume not, since the brief flags only what peels again. So once a check has cleared a flag, even by a slip, a finding of damp there is refused until someone reports peeling. Otherwise a damp check would be accepted on any square, and would flag it.
 - **Should a moisture check say when it was made?** We date it when it's saved. So "dry" also clears peeling that was reported between her reading and her saving it, though that report stays open. Otherwise she'd give a time, as she does for a repair.
 - **Who adds a real mural?** The brief has the builder invent them, so there's no editor. A new one is added in the code, and an admin's review then offers to load it.
 
 ## Rules that always hold
 Who may see and do what:
 - A visitor who hasn't signed in sees nothing but the forms to sign in, join and reset a password.
-- A resident sees the walls, sends reports in their own name, and sees their own reports and outcomes. They learn nothing of anyone else's reports, or of the painter's plans, notes and recipes.
+- A resident sees the walls, sends reports in their own name, and sees their own reports and outcomes. They learn nothing of anyone else's reports, or of the painter's plans, notes, recipes, moisture checks and flags.
 - A painter sees every report. Only a painter plans, records or declines a repair, or records a moisture check.
 - An admin is a painter who also loads the murals and gives out roles.
 
@@ -24,7 +23,7 @@ What happens to a report:
 - Nobody is told that a square was repaired unless a recorded repair covered it, and was finished after they reported it.
 - What a resident reported is never changed or removed, and nor is an answer that they've been given.
 - Later damage never rewrites an earlier repair. A recorded repair, a moisture check and a mural's design and recipes are never changed or removed.
-- A square that peels after a repair is flagged for a moisture check.
+- A square that was found damp, or that peeled after a repair, stays flagged until a check made no earlier than that finds it dry.
 
 ## Other rules
 - A report gives one kind of damage for each square. It can't be withdrawn, so the painter declines one that was sent by mistake.
@@ -38,4 +37,5 @@ What happens to a report:
 - A visit is all the repairs that are still planned for one day. Repairs on the same wall share their pots of paint.
 - The painter records which squares she painted and when she finished, which is at most 60 days ago. Squares that she didn't paint go back to the review, and reports sent after she finished stay open.
 - "Just now" is refused if it would answer a report that wasn't on her sheet when she opened the form. She then gives the time.
-- Only a check that finds the square dry clears a moisture flag, and only until the next report of peeling. A flag warns, and doesn't stop a repair.
+- A painter can record a moisture check on any one or more squares of a wall. Saving "Damp" always flags them, and only a dry check that's saved after it, and whose time isn't before its time, clears that.
+- A resident's report of damp flags nothing by itself. A flag warns, and doesn't stop a repair. A repair doesn't clear one.

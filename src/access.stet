@@ -49,14 +49,14 @@ pub fn report(db: State, staff: Staff, key: ReportKey) -> Report {
 
 pub data Filed { key: ReportKey, report: Report }
 
-// All that has happened to one wall. The reports are in the order that they were sent, and plans
-// and repairs have their ids.
+// All that has happened to one wall. The reports are in the order that they were sent, and the
+// checks in the order that they were saved. Plans, repairs and checks have their ids.
 pub data Logbook {
   grid: Grid,
   reports: List<Filed>,
   plans: List<(Text, Plan)>,
   repairs: List<(Text, Repair)>,
-  checks: List<MoistureCheck>,
+  checks: List<(Text, MoistureCheck)>,
 }
 
 pub fn logbook(db: State, staff: Staff, wall_id: Str) -> Logbook {
@@ -68,7 +68,7 @@ pub fn logbook(db: State, staff: Staff, wall_id: Str) -> Logbook {
     reports: reports_on(db, staff, wall_id),
     plans: plans_on(db, staff, wall_id),
     repairs: db.repairs.all().to_list().filter(((_, it)) => it.wall_id == wall_id),
-    checks: checks_on(db, wall_id),
+    checks: db.checks.all().to_list().filter(((_, it)) => it.wall_id == wall_id),
   }
 }
 
@@ -78,15 +78,7 @@ pub spec fn Logbook.is_of(self, db: State, staff: Staff, wall_id: Str) -> Bool {
     and are_reports_on(db, staff, wall_id, @reports)
     and are_plans_on(db, wall_id, @plans)
     and identical(@repairs, db.repairs.entries().filter(((_, it)) => it.wall_id == wall_id))
-    and identical(@checks, db.checks.entries().map(it => it.1).filter(it => it.wall_id == wall_id))
-}
-
-fn checks_on(db: State, wall_id: Str) -> List<MoistureCheck> {
-  claim identical(result, db.checks.entries().map(it => it.1).filter(it => it.wall_id == wall_id))
-
-  all = db.checks.all().values()
-  prove identical(all, db.checks.entries().map(it => it.1))
-  all.filter(it => it.wall_id == wall_id)
+    and identical(@checks, db.checks.entries().filter(((_, it)) => it.wall_id == wall_id))
 }
 
 fn reports_on(db: State, staff: Staff, wall_id: Str) -> List<Filed> {

@@ -137,6 +137,20 @@ test "a resident can't tell that their square was checked for moisture" with sce
   })
 }
 
+test "a resident can't tell that their square is flagged as found damp" with scenarios {
+  set_time_limit(15m)
+  two_worlds.run(play, worlds => {
+    (painter, ann) = (town_painter(), joined("ann"))
+    send_report(ann, "train", "A1", :damp)
+    _ = worlds.secretly(owner: painter, outsiders: [ann], () => {
+      painter.post_call(Server.moisture.record("train", squares("A1"), :damp, "gutter"))
+    })
+
+    repair_now(painter, "train", "A1")
+    pry([ann])
+  })
+}
+
 test "a resident can't tell how a wall's paint is mixed" with scenarios {
   set_time_limit(15m)
   two_worlds.run(play_with_test_routes, worlds => {

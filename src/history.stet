@@ -23,7 +23,7 @@ export query of_wall(staff: Staff, db: State, id: Text) -> List<Entry> {
     note: if it.note.is_blank() { it.title } else { "{it.title}: {it.note}" },
   })
 
-  checks = book.checks.map(it => Entry {
+  checks = book.checks.map(((_, it)) => Entry {
     at: it.at,
     event: :checked(it.finding),
     squares: it.squares,

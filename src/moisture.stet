@@ -1,6 +1,5 @@
-// Flagging the squares that peel again, and recording the checks that clear them. A flag isn't
-// saved. It's worked out from the wall's history, so nothing can forget to set one.
-import calls
+// Recording moisture checks, and flagging the squares that were found damp or that peel again. A
+// flag isn't saved. It's worked out from the wall's history, so nothing can forget to set one.
 import server/backend { Staff, Tx }
 import ../share/damage { Finding, Note }
 import ../share/grid { Square }
@@ -54,10 +53,79 @@ pub proof fn flags_follow_the_rows(db: State, staff: Staff, wall_id: Str, book: 
   claim if flagged(book) returns found {
     every square: Square { found.has(square) == needs_check(db, staff, wall_id, square) }
   }
+
+  prove are_in_order(book.checks)
+  prove every square: Square {
+    (book.grid.has(square) and any (id, it) in book.checks { stands(book.checks, id, it, square) })
+      == is_damp(db, wall_id, square)
+  }
+
+  prove if peeled_squares(book) returns found {
+    every square: Square { found.has(square) == has_peeled(db, staff, wall_id, square) }
+  }
 }
 
 pub fn flagged(book: Logbook) -> List<Square> {
-  // A square is flagged if someone saw it peel after a repair, and no check since has found it dry.
+  book.grid.each_once(damp_squares(book) + peeled_squares(book))
+}
+
+fn damp_squares(book: Logbook) -> List<Square> {
+  claim if are_in_order(book.checks) {
+    every square: Square {
+      result.has(square)
+        == (book.grid.has(square)
+          and any (id, it) in book.checks { stands(book.checks, id, it, square) })
+    }
+  }
+
+  book.grid.squares().filter(square => last_damp(book.checks, square) is not none)
+}
+
+// When the square was last found damp, of the findings that still stand. A dry check that clears
+// that one clears the rest too.
+fn last_damp(checks: [(Text, MoistureCheck)], square: Square) -> Moment? {
+  claim if are_in_order(checks) { is_last_damp(result, checks, square) }
+
+  var latest: Moment? = none
+  for done, (_, it) in checks {
+    invariant if are_in_order(checks) { is_last_damp(latest, checks[..done], square) }
+
+    if not it.squares.has(square) or (latest is some(at) and it.at < at) { continue }
+    latest = if it.finding is :damp { it.at } else { none }
+  }
+
+  latest
+}
+
+spec fn are_in_order(checks: [(Text, MoistureCheck)]) -> Bool {
+  every i in 0..checks.size {
+    every j in 0..i { checks[j].0 < checks[i].0 }
+  }
+}
+
+spec fn is_last_damp(latest: Moment?, checks: [(Text, MoistureCheck)], square: Square) -> Bool {
+  (every (id, it) in checks {
+    if stands(checks, id, it, square) { latest is some(at) and it.at <= at }
+  })
+    and if latest is some(at) {
+      any (id, it) in checks { stands(checks, id, it, square) and it.at == at }
+    }
+}
+
+// Whether `damp` found the square damp, and none of these checks has cleared that.
+spec fn stands(
+  checks: [(Text, MoistureCheck)],
+  id: Str,
+  damp: MoistureCheck,
+  square: Square,
+) -> Bool {
+  damp.found(:damp, square) and not any (later_id, it) in checks {
+    it.found(:dry, square) and later_id > id and it.at >= damp.at
+  }
+}
+
+fn peeled_squares(book: Logbook) -> List<Square> {
+  // Someone saw it peel after a repair, and no check since has found it dry.
   claim every square: Square {
     result.has(square)
       == (book.grid.has(square) and any filed in book.reports {
@@ -66,9 +134,7 @@ pub fn flagged(book: Logbook) -> List<Square> {
           and (any repair in book.repairs {
             repair.1.squares.has(square) and repair.1.finished_at < seen_at
           })
-          and not (any it in book.checks {
-            it.squares.has(square) and it.finding is :dry and it.at >= seen_at
-          })
+          and not (any (_, it) in book.checks { it.found(:dry, square) and it.at >= seen_at })
       })
   }
 
@@ -84,7 +150,7 @@ fn was_repaired_before(book: Logbook, square: Square, moment: Moment) -> Bool {
 }
 
 fn was_dry_since(book: Logbook, square: Square, moment: Moment) -> Bool {
-  book.checks.any(it => it.finding is :dry and it.at >= moment and it.squares.has(square))
+  book.checks.any(((_, it)) => it.at >= moment and it.found(:dry, square))
 }
 
 export mutation record(
@@ -119,14 +185,10 @@ export mutation record(
     }
   }
 
-  book = access.logbook(db, staff, wall_id)
-  proof flags_follow_the_rows(db, staff, wall_id, book)
-  (squares, due) = (choice.squares_on(book.grid, chosen), flagged(book))
-  if squares.first_where(square => not due.has(square)) is some(stray) {
-    fail calls.invalid("{stray.label()} isn't flagged for a moisture check.")
-  }
-
-  db.checks.insert(tx.new_id(), MoistureCheck {
+  squares = choice.squares_on(access.mural(db, staff, wall_id).grid, chosen)
+  id = tx.new_id()
+  if db.checks.all().keys().any(it => it >= id) { panic("a new id sorts after earlier ones") }
+  db.checks.insert(id, MoistureCheck {
     wall_id,
     squares,
     finding,

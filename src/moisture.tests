@@ -53,8 +53,6 @@ test "a flag stays until a check finds the square dry, and comes back if it peel
 
     find(painter, "D3", :dry)
     expect flags(painter) == "E3"
-    expect find(painter, "D3", :damp) fails e
-      and e.message == "D3 isn't flagged for a moisture check."
     send_report(di, "train", "D3", :peeling)
     expect flags(painter) == "D3, E3"
   })
