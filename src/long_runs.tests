@@ -153,7 +153,9 @@ fn Model.compare(self, painter: TestClient, ann: TestClient, wall: Wall) {
   (open, due) = (steps_of(@waiting(wall, all)), @plans.filter(it => it.wall == wall))
 
   shown = painter.send(Server.review.wall(id))
-  expect shown.reports.map(it => it.note) == open.map(it => "{it}") and shown.flagged == flagged
+  expect shown.reports.map(it => it.note) == open.map(it => "{it}")
+  expect shown.flags.damp == all.filter(it => @is_damp(wall, it))
+  expect shown.flags.peeled == all.filter(it => @has_peeled(wall, it))
   expect shown.stacks.map(it => (it.square, it.damages))
     == reported.map(it => (it, @waiting(wall, [it]).map(sore => sore.damage)))
   expect shown.patches.flat_map(it => it.squares) == undecided

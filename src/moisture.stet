@@ -2,6 +2,7 @@
 // flag isn't saved. It's worked out from the wall's history, so nothing can forget to set one.
 import server/backend { Staff, Tx }
 import ../share/damage { Finding, Note }
+import ../share/flags { Flags }
 import ../share/grid { Square }
 import ./access
 import ./access { Logbook }
@@ -10,10 +11,7 @@ import ./report { Report }
 import ./state { ReportKey, State }
 import ./work { MoistureCheck }
 
-// The rule in terms of the saved rows, for the claims on the review and the visit sheet.
-pub spec fn needs_check(db: State, staff: Staff, wall_id: Str, square: Square) -> Bool {
-  is_damp(db, wall_id, square) or has_peeled(db, staff, wall_id, square)
-}
+// ## The rules in terms of the saved rows, for the claims on the review and the visit sheet
 
 // It was found damp, and no dry check was both saved after that and made no earlier. Checks' ids
 // are in the order that they were saved.
@@ -51,7 +49,10 @@ spec fn peeled_again(db: State, report: Report, wall_id: Str, square: Square) ->
 pub proof fn flags_follow_the_rows(db: State, staff: Staff, wall_id: Str, book: Logbook) {
   require book.is_of(db, staff, wall_id)
   claim if flagged(book) returns found {
-    every square: Square { found.has(square) == needs_check(db, staff, wall_id, square) }
+    every square: Square {
+      found.damp.has(square) == is_damp(db, wall_id, square)
+        and found.peeled.has(square) == has_peeled(db, staff, wall_id, square)
+    }
   }
 
   prove are_in_order(book.checks)
@@ -59,14 +60,12 @@ pub proof fn flags_follow_the_rows(db: State, staff: Staff, wall_id: Str, book: 
     (book.grid.has(square) and any (id, it) in book.checks { stands(book.checks, id, it, square) })
       == is_damp(db, wall_id, square)
   }
-
-  prove if peeled_squares(book) returns found {
-    every square: Square { found.has(square) == has_peeled(db, staff, wall_id, square) }
-  }
 }
 
-pub fn flagged(book: Logbook) -> List<Square> {
-  book.grid.each_once(damp_squares(book) + peeled_squares(book))
+// ## Working out the flags
+
+pub fn flagged(book: Logbook) -> Flags {
+  Flags { damp: damp_squares(book), peeled: peeled_squares(book) }
 }
 
 fn damp_squares(book: Logbook) -> List<Square> {
@@ -152,6 +151,8 @@ fn was_repaired_before(book: Logbook, square: Square, moment: Moment) -> Bool {
 fn was_dry_since(book: Logbook, square: Square, moment: Moment) -> Bool {
   book.checks.any(((_, it)) => it.at >= moment and it.found(:dry, square))
 }
+
+// ## Recording a check
 
 export mutation record(
   staff: Staff,

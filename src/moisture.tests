@@ -1,4 +1,4 @@
-import test_tabs { css }
+import test_tabs { BrowserTab, css }
 import server/scenarios { TestClient, wait }
 import ../share/grid { labels }
 import ./account { joined }
@@ -11,7 +11,7 @@ import ./review { with_train_reports }
 with scenarios
 
 fn flags(painter: TestClient, wall_id: Str = "train") -> Text {
-  labels(painter.send(Server.review.wall(wall_id)).flagged)
+  labels(painter.send(Server.review.wall(wall_id)).flags.squares())
 }
 
 fn find(painter: TestClient, checked: Str, finding: Finding, wall_id: Str = "train") {
@@ -113,5 +113,29 @@ test "a flag shows on the overview, the drawing and the visit sheet" with test_t
     }
 
     expect tab.texts(css(".moisture strong")) == ["Check for moisture: E3."]
+  })
+}
+
+fn warning(tab: BrowserTab) -> List<Text> { tab.texts(css(".moisture p")) }
+
+test "the warning says which squares were found damp, and which peeled" with test_tabs {
+  play(() => {
+    painter = with_train_reports()
+    repair_now(painter, "train", "A1 D3")
+    send_report(joined("di"), "train", "A1 D3", :peeling)
+    find(painter, "B1 D3", :damp)
+    _ = plan_repair(painter, "train", "C3 D3")
+    tab = painter.open_tab("/review/train")
+    expect warning(tab) == [
+      "Check for moisture: A1, B1, D3.",
+      "Found damp: B1, D3.",
+      "Peeled after a repair: A1, D3.",
+    ]
+
+    tab.click("B1, check for moisture")
+    expect warning(tab) == ["Check for moisture: B1.", "Found damp: B1."]
+    tab.visit("/visits/2027-03-20")
+    expect warning(tab)
+      == ["Check for moisture: D3.", "Found damp: D3.", "Peeled after a repair: D3."]
   })
 }

@@ -95,7 +95,7 @@ test "a repair answers a report from the very moment that she finished, and no l
     expect progress(cy) == expected
 
     // Its peeling is either mended by that repair or flagged as coming after it, and never both.
-    expect painter.send(Server.review.wall("train")).flagged.is_empty() == (gap == 0ms)
+    expect painter.send(Server.review.wall("train")).flags.squares().is_empty() == (gap == 0ms)
   })
 }
 

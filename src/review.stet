@@ -1,6 +1,7 @@
 // The painter's private view of what people have reported.
 import server/backend { Staff }
 import ../share/damage { Damage }
+import ../share/flags { Flags }
 import ../share/grid { Square }
 import ../share/supplies { Estimate }
 import ./access
@@ -35,7 +36,7 @@ pub data Review {
   stacks: List<Stack>,
   patches: List<Patch>,
   planned: List<PlannedRepair>,
-  flagged: List<Square>,  // for a moisture check
+  flags: Flags,
 }
 
 pub data Summary {
@@ -58,7 +59,8 @@ export query wall(staff: Staff, db: State, id: Text) -> Review {
   claim succeeds == (db.murals.row(id) is not none)
   claim if succeeds {
     every square: Square {
-      result.flagged.has(square) == moisture.needs_check(db, staff, id, square)
+      result.flags.damp.has(square) == moisture.is_damp(db, id, square)
+        and result.flags.peeled.has(square) == moisture.has_peeled(db, staff, id, square)
     }
   }
 
@@ -99,7 +101,7 @@ fn summary(wall_id: Str, review: Review) -> Summary {
     open_reports: review.reports.size,
     to_review: review.patches.sum(patch => patch.squares.size),
     planned: review.planned.size,
-    flagged: review.flagged.size,
+    flagged: review.flags.squares().size,
     oldest: review.reports.first()?.sent_at,
   }
 }
@@ -125,7 +127,7 @@ fn review_of(db: State, book: Logbook) -> Review {
     }),
     stacks: stacked,
     planned,
-    flagged: moisture.flagged(book),
+    flags: moisture.flagged(book),
   }
 }
 

@@ -4,6 +4,7 @@ part proofs/visits
 import time
 import server/backend { Staff }
 import ../share/damage { Damage }
+import ../share/flags { Flags }
 import ../share/grid { Square }
 import ../share/paint { Ingredient, Stock }
 import ../share/supplies { Batch, Equipment, Estimate }
@@ -31,7 +32,7 @@ pub data Stop {
   square_cm: Int,
   jobs: List<Job>,
   estimate: Estimate,
-  flagged: List<Square>,  // those of its squares that need a moisture check
+  flags: Flags,  // on its own squares only
 }
 
 pub data Tin { key stock: Stock, ml: Int }
@@ -102,9 +103,10 @@ spec fn Stop.is_right(self, db: State, staff: Staff, day: time.Date) -> Bool {
     and estimate.has_right_paint(@estimate, mural)
     and estimate.has_right_equipment(@estimate, mural)
     and every square: Square {
-      @flagged.has(square)
-        == (is_planned(db, @wall_id, day, square)
-          and moisture.needs_check(db, staff, @wall_id, square))
+      is_due = is_planned(db, @wall_id, day, square)
+      @flags.damp.has(square) == (is_due and moisture.is_damp(db, @wall_id, square))
+        and @flags.peeled.has(square)
+          == (is_due and moisture.has_peeled(db, staff, @wall_id, square))
     }
 }
 
@@ -199,7 +201,7 @@ fn stop_at(db: State, staff: Staff, wall_id: Str, day: time.Date) -> Stop {
     wall_name: mural.name,
     square_cm: mural.square_cm,
     estimate: estimate.for_squares(mural, squares),
-    flagged: moisture.flagged(book).filter(square => squares.has(square)),
+    flags: moisture.flagged(book).among(squares),
     jobs,
   }
 }

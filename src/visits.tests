@@ -132,7 +132,8 @@ test "a report that comes while she's recording a repair isn't closed unread" wi
     tab.click("Record the repair")
     review = painter.send(Server.review.wall("train"))
     expect review.reports.map(it => it.sender) == ["ann", "bo", "di"]
-    expect review.flagged == squares("D3") and signed_in("cy").send(Server.reports.one(1)).is_closed
+    expect review.flags.squares() == squares("D3")
+      and signed_in("cy").send(Server.reports.one(1)).is_closed
   })
 }
 

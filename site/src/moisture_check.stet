@@ -1,23 +1,26 @@
-// The warning about squares that have peeled again, and the form for what a check found.
+// The warning about flagged squares, and the form for what a moisture check found.
 import widgets/toasts
 import ../../share/damage { Finding, Note }
+import ../../share/flags { Flags }
 import ../../share/grid { Square, labels }
 import ../../src/moisture
 import ./board { SquareTicks, ticked_among }
 import ./layout { FormDialog }
 import ./symbols { MoistureFlag }
 
-pub view MoistureWarning(wall_id: Str, flagged: [Square]) {
+pub view MoistureWarning(wall_id: Str, flags: Flags) {
+  live flagged = flags.squares()
   var checking: List<Square>? = none
 
-  if not flagged.is_empty() {
+  if not @flagged.is_empty() {
     <div class="moisture">
       <MoistureFlag/>
-      <p>
-        <strong>"Check for moisture: {labels(flagged)}."</strong>
-        " The paint has peeled after a repair."
-      </p>
-      <button class="small screen-only" on.click={@checking = flagged}>"Record a check"</button>
+      <div>
+        <p><strong>"Check for moisture: {labels(@flagged)}."</strong></p>
+        if not flags.damp.is_empty() { <p>"Found damp: {labels(flags.damp)}."</p> }
+        if not flags.peeled.is_empty() { <p>"Peeled after a repair: {labels(flags.peeled)}."</p> }
+      </div>
+      <button class="small screen-only" on.click={@checking = @flagged}>"Record a check"</button>
     </div>
   }
   if @checking is some(squares) {

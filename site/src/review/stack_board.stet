@@ -25,7 +25,7 @@ pub view StackBoard(wall: Wall, review: Review, edit selected: List<Square>) {
       if review.stacks.first_where(it => it.square == square) is some(stack) {
         <Layers stack={stack}/>
       }
-      if review.flagged.has(square) { <MoistureFlag/> }
+      if review.flags.has(square) { <MoistureFlag/> }
     }
   </PickBoard>
   <ul class="legend" aria-label="Key">
@@ -59,6 +59,6 @@ fn describe(review: Review, square: Square) -> Text {
   }
 
   if is_planned(review, square) { parts.push("planned") }
-  if review.flagged.has(square) { parts.push("check for moisture") }
+  if review.flags.has(square) { parts.push("check for moisture") }
   parts.join(", ")
 }

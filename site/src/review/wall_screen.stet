@@ -24,7 +24,7 @@ view WallReview(id: Text) at "/review/{id}" in Shell {
   live current = await Server.review.wall(id)
   var selected: List<Square> = []
   var shown = Tab.reports
-  live flagged = @current.flagged.filter(square => @selected.is_empty() or @selected.has(square))
+  live flags = if @selected.is_empty() { @current.flags } else { @current.flags.among(@selected) }
 
   <title>"Review {@wall.name}"</title>
   <main class="flow">
@@ -37,7 +37,7 @@ view WallReview(id: Text) at "/review/{id}" in Shell {
         <StackBoard wall={@wall} review={@current} selected={edit @selected}/>
       </div>
       <aside class="card stack" tabindex="-1">
-        <MoistureWarning wall_id={id} flagged={@flagged}/>
+        <MoistureWarning wall_id={id} flags={@flags}/>
         if @selected.is_empty() {
           <Patches patches={@current.patches} on.choose={@selected = value}/>
           <PlannedList planned={@current.planned}/>
