@@ -3,7 +3,7 @@ import server/scenarios { TestClient, wait }
 import ../share/grid { labels }
 import ./account { joined }
 import ./helpers {
-  decline_all, plan_repair, recording, repair_now, send_report, squares, town_painter,
+  decline_all, plan_repair, record_now, recording, repair_now, send_report, squares, town_painter,
 }
 import ./main { play }
 import ./review { with_train_reports }
@@ -108,10 +108,7 @@ test "a flag shows on the overview, the drawing and the visit sheet" with test_t
       and tab.is_visible("A1, 1 peeling, check for moisture")
     tab.click(css(".plan-link"))
     expect tab.texts(css(".moisture strong")) == ["Check for moisture: D3, E3."]
-    for label in ["Record a check", "E3", "Dry, so clear the flag", "Save the check"] {
-      tab.click(label)
-    }
-
+    click_each(tab, "Record a check;E3;Dry;Save the check")
     expect tab.texts(css(".moisture strong")) == ["Check for moisture: E3."]
   })
 }
@@ -137,5 +134,48 @@ test "the warning says which squares were found damp, and which peeled" with tes
     tab.visit("/visits/2027-03-20")
     expect warning(tab)
       == ["Check for moisture: D3.", "Found damp: D3.", "Peeled after a repair: D3."]
+  })
+}
+
+fn click_each(tab: BrowserTab, labels: Str) {
+  for label in labels.split(';') { tab.click(label) }
+}
+
+test "damp that's found before anything peels is flagged, and outlasts a repair" with test_tabs {
+  play(() => {
+    (painter, ann) = (town_painter(), joined("ann"))
+    send_report(ann, "heron", "C7", :damp)
+    tab = painter.open_tab("/review/heron")
+    expect warning(tab).is_empty()
+
+    click_each(tab, "C7, 1 damp;D7;Record a moisture check;Damp;Save the check")
+    expect warning(tab) == ["Check for moisture: C7, D7.", "Found damp: C7, D7."]
+    tab.visit("/review")
+    expect tab.is_visible("2 to check for moisture")
+
+    plan = plan_repair(painter, "heron", "C7")
+    tab.visit("/visits/2027-03-20")
+    expect warning(tab) == ["Check for moisture: C7.", "Found damp: C7."]
+    record_now(painter, plan, "C7")
+    expect ann.open_tab("/reports/1").texts(css(".answers li")) == ["Damp: C7 Repaired Mar 1, 2027"]
+    expect flags(painter, "heron") == "C7, D7"
+
+    tab.visit("/review/heron")
+    click_each(tab, "Record a check;Dry")
+    tab.click(css("dialog label", text: "D7"))
+    tab.click("Save the check")
+    expect warning(tab) == ["Check for moisture: D7.", "Found damp: D7."]
+  })
+}
+
+test "the review offers a check of a square that's planned" with test_tabs {
+  play(() => {
+    painter = town_painter()
+    _ = plan_repair(painter, "heron", "A8")
+    click_each(
+      painter.open_tab("/review/heron"),
+      "A8, planned;Record a moisture check;Damp;Save the check",
+    )
+    expect flags(painter, "heron") == "A8"
   })
 }

@@ -83,6 +83,7 @@ test "what the painter has typed in a dialog is shown to her again" {
       ("/review/train", "A1, 1 peeling, check for moisture;Decline", "Reason"),
       ("/review/train", "B1;Plan a repair", "Name of the repair"),
       ("/review/train", "Record a check", "Reading or cause (optional)"),
+      ("/review/train", "B1;Record a moisture check", "Reading or cause (optional)"),
       ("/visits/2027-03-01", "Record Sky as done", "Private note (optional)"),
       ("/visits/2027-03-01", "Rename or move Sky", "Name of the repair"),
     )

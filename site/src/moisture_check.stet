@@ -28,7 +28,7 @@ pub view MoistureWarning(wall_id: Str, flags: Flags) {
   }
 }
 
-view CheckDialog(wall_id: Str, squares: [Square], on.close) {
+pub view CheckDialog(wall_id: Str, squares: [Square], on.close) {
   action save(ticked: List<Text>, finding: Finding, note: Note) {
     skip if running
 
@@ -44,10 +44,11 @@ view CheckDialog(wall_id: Str, squares: [Square], on.close) {
       </fieldset>
       <fieldset name="finding">
         <legend>"What did you find?"</legend>
-        <label>
-          <input type="radio" name="finding" value="dry" required/>"Dry, so clear the flag"
-        </label>
-        <label><input type="radio" name="finding" value="damp"/>"Damp, so keep the flag"</label>
+        <div class="row">
+          <label><input type="radio" name="finding" value="dry" required/>"Dry"</label>
+          <label><input type="radio" name="finding" value="damp"/>"Damp"</label>
+        </div>
+        <small class="muted">"A damp square stays flagged until a later check finds it dry."</small>
       </fieldset>
       <label>"Reading or cause (optional)" <textarea name="note" rows="2"></textarea></label>
       <footer>

@@ -4,6 +4,7 @@ import ../../../share/drawing { Wall }
 import ../../../share/grid { Square, labels }
 import ../../../share/supplies { volume }
 import ../../../src/review { OpenReport, Patch, Review }
+import ../moisture_check { CheckDialog }
 import ../symbols { DamageSymbol, Reach, Swatch }
 import ./declining { DeclineDialog }
 import ./open_reports { waiting_on }
@@ -43,7 +44,10 @@ pub view Selection(wall: Wall, review: Review, edit selected: List<Square>) {
 }
 
 // A dialog keeps what it was opened with, whatever changes behind it.
-type Deciding = plan(List<Square>) | decline(squares: List<Square>, reports: List<OpenReport>)
+type Deciding =
+  | plan(List<Square>)
+  | decline(squares: List<Square>, reports: List<OpenReport>)
+  | check(List<Square>)
 
 view Decisions(wall_id: Str, review: Review, selected: [Square], on.saved) {
   live taken = selected.filter(square => review.planned.any(plan => plan.squares.has(square)))
@@ -64,6 +68,7 @@ view Decisions(wall_id: Str, review: Review, selected: [Square], on.saved) {
     if not @waiting.is_empty() {
       <button on.click={@deciding = :decline(@free, @waiting)}>"Decline"</button>
     }
+    <button on.click={@deciding = :check(selected)}>"Record a moisture check"</button>
   </div>
   match @deciding {
     some(:plan(squares)) => <PlanDialog
@@ -77,6 +82,11 @@ view Decisions(wall_id: Str, review: Review, selected: [Square], on.saved) {
       squares={squares}
       reports={reports}
       on.saved={on.saved()}
+      on.close={@deciding = none}
+    />
+    some(:check(squares)) => <CheckDialog
+      wall_id={wall_id}
+      squares={squares}
       on.close={@deciding = none}
     />
     none => {}
