@@ -5,6 +5,7 @@ import ./account { joined }
 import ./helpers {
   decline_all, plan_repair, record_now, recording, repair_now, send_report, squares, town_painter,
 }
+import ./history
 import ./main { play }
 import ./review { with_train_reports }
 
@@ -177,5 +178,57 @@ test "the review offers a check of a square that's planned" with test_tabs {
       "A8, planned;Record a moisture check;Damp;Save the check",
     )
     expect flags(painter, "heron") == "A8"
+  })
+}
+
+// ## When a check was made
+
+// Returns the painter's tab, on the heron's review, with the warning's form open.
+fn open_form(painter: TestClient) -> BrowserTab {
+  tab = painter.open_tab("/review/heron")
+  tab.click("Record a check")
+  tab
+}
+
+fn save_for(tab: BrowserTab, finding: Str, checked_at: Str) {
+  click_each(tab, "{finding};Earlier")
+  tab.type("Checked at", checked_at)
+  tab.click("Save the check")
+}
+
+test "Monday's reading doesn't clear Tuesday's peeling" with test_tabs {
+  play(() => {
+    (painter, ann) = (town_painter(), joined("ann"))
+    wait(96h)
+    repair_now(painter, "heron", "F2")  // on Friday, March 5
+    wait(24h)
+    send_report(ann, "heron", "F2", :peeling)
+    wait(72h)
+    send_report(ann, "heron", "F2", :peeling)  // on Tuesday, just after 09:00
+    wait(24h)
+    tab = open_form(painter)
+    save_for(tab, "Dry", "2027-03-08T10:00")
+    expect warning(tab) == ["Check for moisture: F2.", "Peeled after a repair: F2."]
+
+    tab.click("Record a check")
+    save_for(tab, "Dry", "2027-03-09T11:00")
+    expect warning(tab).is_empty()
+  })
+}
+
+test "peeling that's reported while her form is open isn't cleared unread" with test_tabs {
+  play(() => {
+    painter = with_f2_peeled()
+    tab = open_form(painter)
+    send_report(joined("bo"), "heron", "F2", :peeling)
+    wait(2s)
+    click_each(tab, "Dry;Save the check")
+    expect flags(painter, "heron") == "F2"
+    expect not painter.send(Server.history.of_wall("heron")).any(it => it.event is :checked(_))
+    expect tab.has_text(css("dialog"), "Choose “Earlier”, and say when you checked.")
+
+    click_each(tab, "Damp;Save the check")
+    expect warning(tab)
+      == ["Check for moisture: F2.", "Found damp: F2.", "Peeled after a repair: F2."]
   })
 }
