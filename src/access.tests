@@ -5,12 +5,11 @@ import server/two_worlds
 import ./account { joined, signed_in }
 import ./declines
 import ./helpers {
-  just_now, plan_repair, recording, march, repair_now, send_report, sightings, squares,
-  town_painter,
+  checking, fresh_form, just_now, plan_repair, recording, march, repair_now, send_report, sightings,
+  squares, town_painter,
 }
 import ./history
 import ./main { play }
-import ./moisture
 import ./people { invited }
 import ./plans
 import ./repairs
@@ -129,8 +128,9 @@ test "a resident can't tell that their square was checked for moisture" with sce
     (painter, ann) = (town_painter(), joined("ann"))
     repair_now(painter, "train", "A1")
     send_report(ann, "train", "A1", :peeling)
+    made = fresh_form(painter, "train")
     _ = worlds.secretly(owner: painter, outsiders: [ann], () => {
-      painter.post_call(Server.moisture.record("train", squares("A1"), :dry, "gutter"))
+      painter.post_call(checking("train", "A1", :dry, made, "gutter"))
     })
 
     pry([ann])
@@ -143,7 +143,7 @@ test "a resident can't tell that their square is flagged as found damp" with sce
     (painter, ann) = (town_painter(), joined("ann"))
     send_report(ann, "train", "A1", :damp)
     _ = worlds.secretly(owner: painter, outsiders: [ann], () => {
-      painter.post_call(Server.moisture.record("train", squares("A1"), :damp, "gutter"))
+      painter.post_call(checking("train", "A1", :damp, :just_now([]), "gutter"))
     })
 
     repair_now(painter, "train", "A1")
@@ -172,7 +172,7 @@ fn pry(outsiders: [TestClient]) {
   for outsider in outsiders {
     _ = outsider.post_call(Server.review.supplies("train", squares("A1")))
     _ = outsider.post_call(Server.declines.decline("train", squares("A1"), [], "No."))
-    _ = outsider.post_call(Server.moisture.record("train", squares("A1"), :dry, ""))
+    _ = outsider.post_call(checking("train", "A1", :dry, :just_now([])))
   }
 }
 
@@ -194,7 +194,7 @@ test "a resident is refused all that the painter does, even about their own repo
       ann.post_call(Server.plans.cancel(Seen.of(plan))),
       ann.post_call(recording(plan, "D3", just_now(painter, plan))),
       ann.post_call(Server.declines.decline("train", squares("E3"), [before.reports[0].id], "No.")),
-      ann.post_call(Server.moisture.record("train", plan.squares, :dry, "")),
+      ann.post_call(checking("train", "D3", :dry, :just_now(before.signs))),
     ]
     expect replies.all(reply => reply.status() == 403)
     expect painter.send(Server.review.wall("train")) == before

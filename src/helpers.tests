@@ -2,10 +2,11 @@
 import calls { ExportCall, Seen }
 import time
 import server/scenarios { TestClient, wait }
-import ../share/damage { Damage }
+import ../share/damage { Damage, Finding }
 import ../share/grid { Square }
 import ./account { signed_in }
 import ./declines
+import ./moisture { Made }
 import ./people { invited }
 import ./plans { Details, PlannedRepair }
 import ./repairs { Finish }
@@ -85,4 +86,19 @@ pub fn record_now(painter: TestClient, plan: PlannedRepair, painted: Str) {
 pub fn repair_now(painter: TestClient, wall_id: Str, labels: Str) {
   record_now(painter, plan_repair(painter, wall_id, labels), labels)
   wait(1m)
+}
+
+// "Just now", in a moisture check's form that she opens at this moment.
+pub fn fresh_form(painter: TestClient, wall_id: Str) -> Made {
+  :just_now(painter.send(Server.review.wall(wall_id)).signs)
+}
+
+pub fn checking(
+  wall_id: Str,
+  labels: Str,
+  finding: Finding,
+  made: Made,
+  note: Str = "",
+) -> ExportCall<()> {
+  Server.moisture.record(wall_id, squares(labels), finding, made, note)
 }

@@ -1,9 +1,8 @@
 import test_tabs { css }
 import server/scenarios { kill, start, wait }
 import ./account { joined }
-import ./helpers { decline_all, repair_now, send_report, squares, town_painter }
+import ./helpers { checking, decline_all, fresh_form, repair_now, send_report, town_painter }
 import ./main { play }
-import ./moisture
 
 with scenarios
 
@@ -18,7 +17,7 @@ test "later damage adds to a wall's history, and leaves its earlier repair as it
     wait(48h)
     send_report(ann, "train", "D3", :peeling, note: "Again")
     wait(1m)
-    painter.send(Server.moisture.record("train", squares("D3"), :damp, "A leak"))
+    painter.send(checking("train", "D3", :damp, fresh_form(painter, "train"), "A leak"))
     wait(24h)
     repair_now(painter, "train", "D3")
     kill()

@@ -5,10 +5,10 @@ import server/scenarios { TestClient, wait }
 import ../share/damage { Damage, Finding }
 import ../share/grid { Square }
 import ./account { joined }
-import ./helpers { just_now, march, planned, squares, town_painter }
+import ./helpers { fresh_form, just_now, march, planned, squares, town_painter }
 import ./history
 import ./main { play }
-import ./moisture
+import ./moisture { Made }
 import ./plans { Details }
 import ./repairs
 import ./reports { Sighting }
@@ -25,6 +25,9 @@ fn chosen(choice: Choice) -> List<Square> {
   squares(["A1", "B1", "A1 B1", "D1", "A1 D1", "B1 D1", "A1 B1 D1"][choice - 1])
 }
 
+// When she opened a check's form, or else the time that she gives in it.
+type StepsAgo = Int where 0 <= it <= 6
+
 type Action =
   | report(Damage)
   | report_peeling
@@ -32,7 +35,8 @@ type Action =
   | cancel
   | record(is_late: Bool)
   | decline
-  | check(Finding)
+  | check(finding: Finding, steps_ago: StepsAgo)
+  | check_earlier(finding: Finding, steps_ago: StepsAgo)
 
 data Step { wall: Wall, choice: Choice, action: Action }
 
@@ -45,13 +49,19 @@ data Sore { wall: Wall, square: Square, damage: Damage, step: Int, fate: Fate = 
 data Event { wall: Wall, square: Square, step: Int }
 data Plan { wall: Wall, squares: List<Square>, step: Int, made_at: Moment }
 
+// How things stood just before a step: the time, and "Just now" in a form for each wall.
+data Pause { at: Moment, forms: List<Made> }
+
+// A check is timed by the first step that came after it.
 type Model {
+  pauses: List<Pause> = [],
   sores: List<Sore> = [],
   plans: List<Plan> = [],
   painted: List<Event> = [],
   found_dry: List<Event> = [],
   still_damp: List<Event> = [],
-  entries: List<Wall> = [],  // one for each line of a wall's history
+  saved_damp: List<Event> = [],  // timed by the step that saved it
+  entries: List<Wall> = [],      // one for each line of a wall's history
 }
 
 fn Model.waiting(self, wall: Wall, among: [Square]) -> List<Sore> {
@@ -84,6 +94,26 @@ fn Model.answer(edit self, wall: Wall, among: [Square], steps: [Int], fate: Fate
       it.fate = fate
     }
   }
+}
+
+// Whether peeling was reported or damp was recorded on one of these squares, in that step or later.
+fn Model.has_news(self, wall: Wall, among: [Square], step: Int) -> Bool {
+  @sores.any(
+    it => it.wall == wall and among.has(it.square) and it.damage is :peeling and it.step >= step
+  ) or @saved_damp.any(it => it.wall == wall and among.has(it.square) and it.step >= step)
+}
+
+fn Model.note_check(edit self, wall: Wall, among: [Square], finding: Finding, step: Int, now: Int) {
+  found = among.map(square => Event { wall, square, step })
+  if finding is :dry {
+    @found_dry.extend(found)
+    @still_damp.retain(it => not (it.wall == wall and among.has(it.square) and it.step <= step))
+  } else {
+    @still_damp.extend(found)
+    @saved_damp.extend(among.map(square => Event { wall, square, step: now }))
+  }
+
+  @entries.push(wall)
 }
 
 fn steps_of(sores: [Sore]) -> List<Int> { Set.of(sores.map(it => it.step)).map(it => it) }
@@ -130,17 +160,17 @@ fn Model.take_step(edit self, painter: TestClient, ann: TestClient, now: Int, st
       @answer(wall, picked, [oldest.step], :declined)
       @entries.push(wall)
     }
-    :check(finding) => {
-      painter.send(Server.moisture.record(id, picked, finding, ""))
-      found = picked.map(square => Event { wall, square, step: now })
-      if finding is :dry {
-        @found_dry.extend(found)
-        @still_damp.retain(it => not (it.wall == wall and picked.has(it.square)))
-      } else {
-        @still_damp.extend(found)
-      }
-
-      @entries.push(wall)
+    :check(finding, steps_ago) => {
+      opened = max(now - steps_ago, 0)
+      saving = Server.moisture.record(id, picked, finding, @pauses[opened].forms[Int(wall)], "")
+      is_accepted = finding is :damp or not @has_news(wall, picked, opened)
+      expect (painter.post_call(saving).status() == 200) == is_accepted
+      if is_accepted { @note_check(wall, picked, finding, now + 1, now) }
+    }
+    :check_earlier(finding, steps_ago) => {
+      made = max(now - steps_ago, 0)
+      painter.send(Server.moisture.record(id, picked, finding, :earlier(@pauses[made].at), ""))
+      @note_check(wall, picked, finding, made, now)
     }
   }
 }
@@ -194,6 +224,8 @@ test "after each of a run of calls, the screens agree with a plain model" (steps
     (painter, ann) = (town_painter(), joined("ann"))
     var model = Model {}
     for now, step in steps {
+      forms = Wall.all.map(wall => fresh_form(painter, wall.name))
+      model.pauses.push(Pause { at: Clock.now() - 30s, forms })
       model.take_step(painter, ann, now, step)
       model.compare(painter, ann, step.wall)
       wait(1m)

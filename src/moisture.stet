@@ -138,7 +138,7 @@ fn peeled_squares(book: Logbook) -> List<Square> {
   }
 
   book.grid.squares().filter(square => book.reports.any(filed => {
-    filed.report.marks.any(mark => mark.square == square and mark.damage is :peeling)
+    filed.report.saw_peeling(square)
       and was_repaired_before(book, square, filed.report.sent_at)
       and not was_dry_since(book, square, filed.report.sent_at)
   }))
@@ -154,6 +154,29 @@ fn was_dry_since(book: Logbook, square: Square, moment: Moment) -> Bool {
 
 // ## Recording a check
 
+// How often a square has been reported peeling or found damp. Nothing is ever removed, so if the
+// count has changed since she opened her form, there's been one more, whatever its date.
+pub data Signs { square: Square, count: Int }
+
+// For each square that has any.
+pub fn signs(book: Logbook) -> List<Signs> {
+  all = book.grid.squares().map(square => Signs { square, count: signs_on(book, square) })
+  all.filter(it => it.count > 0)
+}
+
+fn signs_on(book: Logbook, square: Square) -> Int {
+  book.reports.count(filed => filed.report.saw_peeling(square))
+    + book.checks.count(((_, it)) => it.found(:damp, square))
+}
+
+// When she checked. Her form may be saved long after she opened it, so `just_now` comes with the
+// signs that there had been by then.
+pub type Made = just_now(List<Signs>) | earlier(Moment)
+
+fn has_news(book: Logbook, shown: [Signs], square: Square) -> Bool {
+  signs_on(book, square) != (shown.first_where(it => it.square == square)?.count else 0)
+}
+
 export mutation record(
   staff: Staff,
   edit db: State,
@@ -161,12 +184,19 @@ export mutation record(
   wall_id: Text,
   chosen: List<Square>,
   finding: Finding,
+  made: Made,
   note: Note,
 ) {
   claim succeeds
     == ((old db).murals.row(wall_id) is some(mural)
       and not chosen.is_empty()
-      and every square in chosen { mural.grid.has(square) })
+      and (every square in chosen { mural.grid.has(square) })
+      and match made {
+        :earlier(at) => (old tx).now - 24h * 60 <= at <= (old tx).now
+        :just_now(shown) => finding is :damp
+          or (access.logbook(old db, staff, wall_id) returns opened
+            and not any square in chosen { has_news(opened, shown, square) })
+      })
 
   // She's warned of every square that she finds damp, whatever was saved before.
   claim if succeeds and finding is :damp {
@@ -181,11 +211,12 @@ export mutation record(
         and saved.wall_id == wall_id
         and saved.finding == finding
         and saved.note == note
-        and saved.at == (old tx).now
+        and saved.at == (if made is :earlier(at) { at } else { (old tx).now })
         and every square: Square { saved.squares.has(square) == chosen.has(square) }
     }
   }
 
+  _ = made
   squares = choice.squares_on(access.mural(db, staff, wall_id).grid, chosen)
   id = tx.new_id()
   if db.checks.all().keys().any(it => it >= id) { panic("a new id sorts after earlier ones") }

@@ -3,7 +3,8 @@ import server/scenarios { TestClient, wait }
 import ../share/grid { labels }
 import ./account { joined }
 import ./helpers {
-  decline_all, plan_repair, record_now, recording, repair_now, send_report, squares, town_painter,
+  checking, decline_all, fresh_form, plan_repair, record_now, recording, repair_now, send_report,
+  town_painter,
 }
 import ./history
 import ./main { play }
@@ -16,7 +17,7 @@ fn flags(painter: TestClient, wall_id: Str = "train") -> Text {
 }
 
 fn find(painter: TestClient, checked: Str, finding: Finding, wall_id: Str = "train") {
-  painter.send(Server.moisture.record(wall_id, squares(checked), finding, ""))
+  painter.send(checking(wall_id, checked, finding, fresh_form(painter, wall_id)))
   wait(1m)
 }
 

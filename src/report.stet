@@ -22,6 +22,10 @@ pub fn Report.is_waiting_on(self, squares: [Square]) -> Bool {
   @marks.any(mark => mark.outcome is :waiting and squares.has(mark.square))
 }
 
+pub fn Report.saw_peeling(self, square: Square) -> Bool {
+  @marks.any(mark => mark.square == square and mark.damage is :peeling)
+}
+
 // Gives this outcome to those of `squares` that are still waiting.
 pub fn Report.answered(self, squares: [Square], outcome: Outcome) -> Report {
   claim result.is_answer_to(self, squares, outcome)

@@ -8,7 +8,7 @@ import ./access
 import ./access { Logbook }
 import ./account
 import ./estimate
-import ./moisture
+import ./moisture { Signs }
 import ./plans { PlannedRepair }
 import ./reports { AnsweredMark }
 import ./stacks
@@ -37,6 +37,7 @@ pub data Review {
   patches: List<Patch>,
   planned: List<PlannedRepair>,
   flags: Flags,
+  signs: List<Signs>,
 }
 
 pub data Summary {
@@ -128,6 +129,7 @@ fn review_of(db: State, book: Logbook) -> Review {
     stacks: stacked,
     planned,
     flags: moisture.flagged(book),
+    signs: moisture.signs(book),
   }
 }
 

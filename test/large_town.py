@@ -64,7 +64,8 @@ def main():
     report_and_repair_the_wall()
     for _ in range(1, ROUNDS):
         report_and_repair_the_wall()
-        call("moisture/record", wall_id="heron", chosen=WHOLE_WALL, finding="dry", note="")
+        made = {"just_now": call("review/wall", id="heron")["signs"]}
+        call("moisture/record", wall_id="heron", chosen=WHOLE_WALL, finding="dry", made=made, note="")
 
     assert all(wall["open_reports"] == wall["flagged"] == 0 for wall in call("review/overview"))
     assert len(call("history/of_wall", id="heron")) == ROUNDS * (REPORTS_A_ROUND + 2) - 1

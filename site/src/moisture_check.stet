@@ -32,7 +32,13 @@ pub view CheckDialog(wall_id: Str, squares: [Square], on.close) {
   action save(ticked: List<Text>, finding: Finding, note: Note) {
     skip if running
 
-    await Server.moisture.record(wall_id, ticked_among(squares, ticked), finding, note)
+    await Server.moisture.record(
+      wall_id,
+      ticked_among(squares, ticked),
+      finding,
+      :just_now([]),
+      note,
+    )
     toasts.show("The moisture check is recorded.", kind: :success)
     await on.close()
   }
