@@ -1,9 +1,12 @@
-// Checking the squares that a caller has chosen.
+// Checking the squares and the times that a caller has chosen.
 import calls
 import server/backend { Staff }
 import ../share/grid { Grid, Square }
 import ./access
 import ./state { State }
+
+// A record is permanent, so this catches a mistyped month or year.
+const most_days_ago = 60
 
 // Returns each of the squares once, in reading order, and refuses any that aren't on the grid.
 pub fn squares_on(grid: Grid, chosen: [Square]) -> List<Square> {
@@ -46,5 +49,16 @@ pub spec fn are_unplanned(db: State, wall_id: Str, chosen: [Square]) -> Bool {
     mural.grid.has(square) and every id: Text {
       if db.plans.row(id) is some(plan) and plan.wall_id == wall_id { not plan.squares.has(square) }
     }
+  }
+}
+
+// For the time that she gives to a repair or a moisture check.
+pub fn check_recent(at: Moment, now: Moment) {
+  if at > now {
+    fail calls.invalid("That time hasn't come yet.", field: "earlier")
+  }
+
+  if at < now - 24h * most_days_ago {
+    fail calls.invalid("Give a time in the last {most_days_ago} days.", field: "earlier")
   }
 }

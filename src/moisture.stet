@@ -1,5 +1,6 @@
 // Recording moisture checks, and flagging the squares that were found damp or that peel again. A
 // flag isn't saved. It's worked out from the wall's history, so nothing can forget to set one.
+import calls
 import server/backend { Staff, Tx }
 import ../share/damage { Finding, Note }
 import ../share/flags { Flags }
@@ -216,15 +217,25 @@ export mutation record(
     }
   }
 
-  _ = made
   squares = choice.squares_on(access.mural(db, staff, wall_id).grid, chosen)
+  at = if made is :earlier(given) { given } else { tx.now }
+  choice.check_recent(at, tx.now)
+  if finding is :dry and made is :just_now(shown) {
+    book = access.logbook(db, staff, wall_id)
+    if squares.first_where(square => has_news(book, shown, square)) is some(doubtful) {
+      fail calls.invalid(
+        "{doubtful.label()} has been reported peeling or found damp since you opened this form. Choose “Earlier”, and say when you checked."
+      )
+    }
+  }
+
   id = tx.new_id()
   if db.checks.all().keys().any(it => it >= id) { panic("a new id sorts after earlier ones") }
   db.checks.insert(id, MoistureCheck {
     wall_id,
     squares,
     finding,
-    at: tx.now,
+    at,
     painter_id: tx.user_id,
     note,
   })

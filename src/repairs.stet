@@ -13,9 +13,6 @@ import ./review { ReportId }
 import ./state { ReportKey, State }
 import ./work { Repair }
 
-// A record is permanent, so this catches a mistyped month or year.
-const most_days_ago = 60
-
 // When she finished. Her form may be saved long after she opened it, so `just_now` comes with the
 // reports that she had been shown by then.
 pub type Finish = just_now(List<ReportId>) | earlier(Moment)
@@ -67,7 +64,7 @@ export mutation record(
   check_painted(plan.squares, painted)
   squares = choice.squares_on(access.mural(db, staff, plan.wall_id).grid, painted)
   finished_at = if finish is :earlier(at) { at } else { tx.now }
-  check_finish_time(finished_at, tx.now)
+  choice.check_recent(finished_at, tx.now)
   repair = Repair {
     wall_id: plan.wall_id,
     title: plan.title,
@@ -106,16 +103,6 @@ fn check_painted(planned: [Square], painted: [Square]) {
 
   if painted.first_where(square => not planned.has(square)) is some(stray) {
     fail calls.invalid("{stray.label()} isn't part of this repair.")
-  }
-}
-
-fn check_finish_time(finished_at: Moment, now: Moment) {
-  if finished_at > now {
-    fail calls.invalid("That time hasn't come yet.", field: "earlier")
-  }
-
-  if finished_at < now - 24h * most_days_ago {
-    fail calls.invalid("Give a time in the last {most_days_ago} days.", field: "earlier")
   }
 }
 

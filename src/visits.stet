@@ -11,7 +11,7 @@ import ../share/supplies { Batch, Equipment, Estimate }
 import ./access
 import ./access { Logbook }
 import ./estimate
-import ./moisture
+import ./moisture { Signs }
 import ./plans { PlannedRepair }
 import ./review { ReportId }
 import ./stacks
@@ -33,6 +33,7 @@ pub data Stop {
   jobs: List<Job>,
   estimate: Estimate,
   flags: Flags,  // on its own squares only
+  signs: List<Signs>,
 }
 
 pub data Tin { key stock: Stock, ml: Int }
@@ -202,6 +203,7 @@ fn stop_at(db: State, staff: Staff, wall_id: Str, day: time.Date) -> Stop {
     square_cm: mural.square_cm,
     estimate: estimate.for_squares(mural, squares),
     flags: moisture.flagged(book).among(squares),
+    signs: moisture.signs(book),
     jobs,
   }
 }

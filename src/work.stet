@@ -26,7 +26,7 @@ pub data MoistureCheck {
   wall_id: Text,
   squares: List<Square>,
   finding: Finding,
-  at: Moment,
+  at: Moment,  // when it was made, which may be well before it was saved
   painter_id: Text,
   note: Note,
 }

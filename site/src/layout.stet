@@ -72,6 +72,28 @@ view NavLink(section: Str, children: view()) {
 // the div.
 pub view Field(label: Str, ...input) {<div><label>{label} <input .../></label></div>}
 
+// "Just now", or "Earlier" with a time, which a form reads as the optional `earlier`.
+pub view WhenField(question: Str, label: Str, hint: Str, starts_earlier: Bool = false) {
+  var was_earlier = starts_earlier
+
+  <fieldset>
+    <legend>{question}</legend>
+    <div class="row">
+      <label>
+        <input type="radio" checked={not @was_earlier} on.change={@was_earlier = false}/>
+        "Just now"
+      </label>
+      <label>
+        <input type="radio" checked={@was_earlier} on.change={@was_earlier = true}/>"Earlier"
+      </label>
+    </div>
+    if @was_earlier {
+      <Field label={label} name="earlier" type="datetime-local" required/>
+    }
+    <small class="muted">{hint}</small>
+  </fieldset>
+}
+
 // A click outside doesn't close it, since that would lose what's been entered.
 pub view FormDialog(title: Str, on.close, children: view()) {
   <dialog.AlertDialog aria-label={title} on.close={on.close()}>

@@ -3,12 +3,12 @@ import widgets/toasts
 import ../../share/damage { Finding, Note }
 import ../../share/flags { Flags }
 import ../../share/grid { Square, labels }
-import ../../src/moisture
+import ../../src/moisture { Made, Signs }
 import ./board { SquareTicks, ticked_among }
-import ./layout { FormDialog }
+import ./layout { FormDialog, WhenField }
 import ./symbols { MoistureFlag }
 
-pub view MoistureWarning(wall_id: Str, flags: Flags) {
+pub view MoistureWarning(wall_id: Str, flags: Flags, signs: List<Signs>) {
   live flagged = flags.squares()
   var checking: List<Square>? = none
 
@@ -24,21 +24,18 @@ pub view MoistureWarning(wall_id: Str, flags: Flags) {
     </div>
   }
   if @checking is some(squares) {
-    <CheckDialog wall_id={wall_id} squares={squares} on.close={@checking = none}/>
+    <CheckDialog wall_id={wall_id} squares={squares} signs={signs} on.close={@checking = none}/>
   }
 }
 
-pub view CheckDialog(wall_id: Str, squares: [Square], on.close) {
-  action save(ticked: List<Text>, finding: Finding, note: Note) {
+pub view CheckDialog(wall_id: Str, squares: [Square], signs: List<Signs>, on.close) {
+  var shown_at_first = signs
+
+  action save(ticked: List<Text>, finding: Finding, earlier: Moment?, note: Note) {
     skip if running
 
-    await Server.moisture.record(
-      wall_id,
-      ticked_among(squares, ticked),
-      finding,
-      :just_now([]),
-      note,
-    )
+    made: Made = if earlier is some(at) { :earlier(at) } else { :just_now(@shown_at_first) }
+    await Server.moisture.record(wall_id, ticked_among(squares, ticked), finding, made, note)
     toasts.show("The moisture check is recorded.", kind: :success)
     await on.close()
   }
@@ -56,6 +53,11 @@ pub view CheckDialog(wall_id: Str, squares: [Square], on.close) {
         </div>
         <small class="muted">"A damp square stays flagged until a later check finds it dry."</small>
       </fieldset>
+      <WhenField
+        question="When did you check?"
+        label="Checked at"
+        hint="A dry check doesn't clear peeling that was reported after it."
+      />
       <label>"Reading or cause (optional)" <textarea name="note" rows="2"></textarea></label>
       <footer>
         <button type="button" on.click={on.close()}>"Cancel"</button>

@@ -87,6 +87,7 @@ view Decisions(wall_id: Str, review: Review, selected: [Square], on.saved) {
     some(:check(squares)) => <CheckDialog
       wall_id={wall_id}
       squares={squares}
+      signs={review.signs}
       on.close={@deciding = none}
     />
     none => {}

@@ -37,7 +37,7 @@ view WallReview(id: Text) at "/review/{id}" in Shell {
         <StackBoard wall={@wall} review={@current} selected={edit @selected}/>
       </div>
       <aside class="card stack" tabindex="-1">
-        <MoistureWarning wall_id={id} flags={@flags}/>
+        <MoistureWarning wall_id={id} flags={@flags} signs={@current.signs}/>
         if @selected.is_empty() {
           <Patches patches={@current.patches} on.choose={@selected = value}/>
           <PlannedList planned={@current.planned}/>

@@ -8,14 +8,14 @@ import ../../../src/plans { PlannedRepair }
 import ../../../src/repairs { Finish }
 import ../../../src/visits { Job }
 import ../board { SquareTicks, ticked_among }
-import ../layout { Field, FormDialog }
+import ../layout { Field, FormDialog, WhenField }
 
 pub view RecordDialog(job: Job, seen: Seen<PlannedRepair>, on.close) {
   live title = job.repair.details.title
   var shown_at_first = job.report_ids
 
   // An overdue repair was probably done on its day, and "just now" would close newer reports.
-  var was_earlier = locale.local_date(Clock.now()) is some(today) and job.repair.details.day < today
+  var is_overdue = locale.local_date(Clock.now()) is some(today) and job.repair.details.day < today
 
   action save(ticked: List<Text>, earlier: Moment?, note: Note) {
     skip if running
@@ -33,22 +33,12 @@ pub view RecordDialog(job: Job, seen: Seen<PlannedRepair>, on.close) {
         <SquareTicks squares={job.repair.squares}/>
         <small class="muted">"Any that you untick go back to the review."</small>
       </fieldset>
-      <fieldset>
-        <legend>"When did you finish?"</legend>
-        <div class="row">
-          <label>
-            <input type="radio" checked={not @was_earlier} on.change={@was_earlier = false}/>
-            "Just now"
-          </label>
-          <label>
-            <input type="radio" checked={@was_earlier} on.change={@was_earlier = true}/>"Earlier"
-          </label>
-        </div>
-        if @was_earlier {
-          <Field label="Finished at" name="earlier" type="datetime-local" required/>
-        }
-        <small class="muted">"Reports that were sent after you finished stay open."</small>
-      </fieldset>
+      <WhenField
+        question="When did you finish?"
+        label="Finished at"
+        hint="Reports that were sent after you finished stay open."
+        starts_earlier={@is_overdue}
+      />
       <label>"Private note (optional)" <textarea name="note" rows="2"></textarea></label>
       <p class="muted">
         "Residents will see these squares as repaired. The record can't be changed."

@@ -85,7 +85,7 @@ view StopSection(wall: Wall, stop: Stop) {
       <WorkBoard wall={wall} squares={stop.estimate.squares}/>
       <div class="stack" tabindex="-1">
         <Reach estimate={stop.estimate}/>
-        <MoistureWarning wall_id={wall.id} flags={stop.flags}/>
+        <MoistureWarning wall_id={wall.id} flags={stop.flags} signs={stop.signs}/>
         for job in stop.jobs key job.repair.id { <JobCard job={job}/> }
       </div>
     </div>
