@@ -37,7 +37,7 @@ What happens to a report:
 - The painter records which squares she painted and when she finished, which is at most 60 days ago. Squares that she didn't paint go back to the review, and reports sent after she finished stay open.
 - "Just now" is refused if it would answer a report that wasn't on her sheet when she opened the form. She then gives the time.
 - A painter can record a moisture check on any one or more squares of a wall. Saving "Damp" always flags them, and only a dry check that's saved after it, and whose time isn't before its time, clears that.
-- A check has the time when it was made, which is at most 60 days ago. A dry one clears only the peeling that was reported at or before that time. One that was saved before checks had a time counts as made when it was saved.
+- A check has the time when it was made, which is at most 60 days ago, and the history shows it at that time. A dry one clears only the peeling that was reported at or before that time. One that was saved before checks had a time counts as made when it was saved.
 - "Dry" with "Just now" is refused if peeling was reported or damp was recorded on one of its squares after she opened the form, or hadn't yet reached her screen when she did. She then gives the time. "Damp" is never refused for that.
 - The warning, in the review and on the sheet, says which squares were found damp and which peeled after a repair. A square can be both.
 - A resident's report of damp flags nothing by itself. A flag warns, and doesn't stop a repair. A repair doesn't clear one.

@@ -27,7 +27,7 @@ test "later damage adds to a wall's history, and leaves its earlier repair as it
     tab.click("History")
     expect tab.texts(css(".history tbody tr")) == [
       "Repaired by pia Mar 4, 2027 D3 Touch-up",
-      "Found damp by pia Mar 3, 2027 D3 A leak",
+      "Found damp by pia Mar 3, 2027, 9:03 AM D3 A leak",
       "ann reported peeling Mar 3, 2027 D3 Again",
       "Declined for ann Mar 1, 2027 A1, B1 It's a cloud.",
       "Repaired by pia Mar 1, 2027 C3, D3 Touch-up",

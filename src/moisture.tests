@@ -1,13 +1,16 @@
+import tasks
 import test_tabs { BrowserTab, css }
 import server/scenarios { TestClient, wait }
+import ../share/damage { Damage }
 import ../share/grid { labels }
-import ./account { joined }
+import ./account { joined, signed_in }
 import ./helpers {
   checking, decline_all, fresh_form, plan_repair, record_now, recording, repair_now, send_report,
-  town_painter,
+  sightings, town_painter,
 }
 import ./history
 import ./main { play }
+import ./reports
 import ./review { with_train_reports }
 
 with scenarios
@@ -191,6 +194,10 @@ fn open_form(painter: TestClient) -> BrowserTab {
   tab
 }
 
+fn saved_checks(painter: TestClient) -> Int {
+  painter.send(Server.history.of_wall("heron")).count(it => it.event is :checked(_))
+}
+
 fn save_for(tab: BrowserTab, finding: Str, checked_at: Str) {
   click_each(tab, "{finding};Earlier")
   tab.type("Checked at", checked_at)
@@ -225,11 +232,142 @@ test "peeling that's reported while her form is open isn't cleared unread" with 
     wait(2s)
     click_each(tab, "Dry;Save the check")
     expect flags(painter, "heron") == "F2"
-    expect not painter.send(Server.history.of_wall("heron")).any(it => it.event is :checked(_))
+    expect saved_checks(painter) == 0
     expect tab.has_text(css("dialog"), "Choose “Earlier”, and say when you checked.")
 
     click_each(tab, "Damp;Save the check")
     expect warning(tab)
       == ["Check for moisture: F2.", "Found damp: F2.", "Peeled after a repair: F2."]
+  })
+}
+
+test "damp from an hour ago takes back a mistaken dry, and the history has both" with test_tabs {
+  play(() => {
+    tab = open_form(with_f2_peeled())
+    click_each(tab, "Dry;Save the check")
+    expect warning(tab).is_empty()
+
+    click_each(tab, "F2, 1 peeling;Record a moisture check")
+    save_for(tab, "Damp", "2027-03-01T08:01")
+    expect warning(tab) == ["Check for moisture: F2.", "Found damp: F2."]
+    tab.click("History")
+    expect tab.texts(css(".history tbody tr")) == [
+      "Found dry by pia Mar 1, 2027, 9:01 AM F2",
+      "ann reported peeling Mar 1, 2027 F2",
+      "Repaired by pia Mar 1, 2027 F2 Touch-up",
+      "Found damp by pia Mar 1, 2027, 8:01 AM F2",
+    ]
+  })
+}
+
+test "damp is cleared only by a dry check that's saved after it, and made no earlier" {
+  play(() => {
+    painter = town_painter()
+    monday = Clock.now()  // at 09:00
+    wait(48h)
+    for (finding, at, flagged) in [
+      (Finding.damp, monday + 25h, "A8"),
+      (Finding.dry, monday + 1h, "A8"),
+      (Finding.dry, monday + 25h - 1ms, "A8"),
+      (Finding.dry, monday + 25h, ""),
+      (Finding.damp, monday, "A8"),
+    ] {
+      painter.send(checking("heron", "A8", finding, :earlier(at)))
+      expect flags(painter, "heron") == flagged
+    }
+  })
+}
+
+test "a dry check clears peeling from the very moment that it was made, and no later" {
+  play(() => {
+    painter = with_f2_peeled()
+    (gap, flagged) = each((0ms, ""), (1ms, "F2"))
+    sent_at = signed_in("ann").send(Server.reports.one(1)).sent_at
+    painter.send(checking("heron", "F2", :dry, :earlier(sent_at - gap)))
+    expect flags(painter, "heron") == flagged
+  })
+}
+
+test "news of other squares, or of other damage, doesn't stop a dry check" with test_tabs {
+  play(() => {
+    painter = with_f2_peeled()
+    tab = open_form(painter)
+    (wall_id, label, damage) = each(
+      ("heron", "G2", Damage.peeling),
+      ("heron", "F2", Damage.fading),
+      ("heron", "F2", Damage.damp),
+      ("fox", "F2", Damage.peeling),
+    )
+
+    send_report(joined("bo"), wall_id, label, damage)
+    wait(2s)
+    click_each(tab, "Dry;Save the check")
+    expect flags(painter, "heron") == ""
+  })
+}
+
+test "each form asks for the time if another painter has just recorded damp, even of last week"
+    with test_tabs {
+  play(() => {
+    painter = with_f2_peeled()
+    _ = plan_repair(painter, "heron", "F2")
+    (address, presses) = each(
+      ("/review/heron", "Record a check"),
+      ("/review/heron", "F2, 1 peeling, planned, check for moisture;Record a moisture check"),
+      ("/visits/2027-03-20", "Record a check"),
+    )
+
+    tab = painter.open_tab(address)
+    click_each(tab, presses)
+    signed_in("admin").send(checking("heron", "F2", :damp, :earlier(Clock.now() - 168h)))
+    wait(5m)
+    click_each(tab, "Dry;Save the check")
+    expect tab.has_text(css("dialog"), "Choose “Earlier”") and saved_checks(painter) == 1
+
+    save_for(tab, "Dry", "2027-03-01T09:05")
+    expect flags(painter, "heron") == ""
+  })
+}
+
+test "a check needs squares of its wall, a time in the last 60 days, and a painter" {
+  play(() => {
+    (painter, now, finding) = (town_painter(), Clock.now(), each(Finding.dry, :damp))
+    for (checked, at, message) in [
+      ("", now, "Mark at least one square."),
+      ("F2 M1", now, "This wall has no square M1."),
+      ("F2", now + 1h, "That time hasn't come yet."),
+      ("F2", now - 24h * 61, "Give a time in the last 60 days."),
+    ] {
+      expect painter.send(checking("heron", checked, finding, :earlier(at))) fails e
+        and e.message == message
+    }
+
+    valid = checking("heron", "F2", finding, :earlier(now - 24h * 59))
+    expect joined("ann").post_call(valid).status() == 403 and saved_checks(painter) == 0
+    painter.send(valid)
+    expect saved_checks(painter) == 1
+  })
+}
+
+test "a dry check doesn't clear the damp or the later peeling that it races with" {
+  play(() => {
+    (painter, admin, bo) = (with_f2_peeled(), signed_in("admin"), joined("bo"))
+    made = fresh_form(painter, "heron")
+    replies = simulate(only: [], () => tasks.map_index(3, i => match i {
+      0 => painter.post_call(checking("heron", "F2", :dry, made))
+      1 => admin.post_call(checking("heron", "F2", :damp, made))
+      else => bo.post_call(Server.reports.send("heron", sightings("F2", :peeling), ""))
+    }))
+
+    expect replies[0].status() is 200 | 400 and replies[1..].all(reply => reply.status() == 200)
+    expect saved_checks(painter) == if replies[0].status() == 200 { 2 } else { 1 }
+    found = painter.send(Server.review.wall("heron")).flags
+    expect labels(found.damp) == "F2"
+
+    // Peeling that's reported in the check's own millisecond counts as at its time.
+    sent_at = bo.send(Server.reports.one(1)).sent_at
+    is_tie = painter.send(Server.history.of_wall("heron"))
+      .any(it => it.event == :checked(:dry) and it.at == sent_at)
+    expect labels(found.peeled) == if is_tie { "" } else { "F2" }
   })
 }

@@ -5,7 +5,7 @@ import extra/data_table
 import ../../../share/grid { Square, labels }
 import ../../../src/history { Entry }
 
-data HistoryRow { number: Int, at: Moment, what: Text, squares: Text, note: Text }
+data HistoryRow { number: Int, at: Moment, when: Text, what: Text, squares: Text, note: Text }
 
 HistoryRow is fields.Fields
 
@@ -28,7 +28,7 @@ pub view HistoryTable(wall_id: Str, selected: [Square]) {
     class="history"
   >
     view cell(row, field) {
-      if field == "at" { {locale.moment_date(row.at)} } else { {@table.cell_text(row, field)} }
+      if field == "at" { {row.when} } else { {@table.cell_text(row, field)} }
     }
   </data_table.Table>
   <data_table.Footer table={@table}/>
@@ -41,6 +41,7 @@ fn rows_about(entries: [Entry], selected: [Square]) -> List<HistoryRow> {
       rows.push(HistoryRow {
         number,
         at: entry.at,
+        when: when(entry),
         what: describe(entry),
         squares: labels(entry.squares),
         note: entry.note,
@@ -49,6 +50,11 @@ fn rows_about(entries: [Entry], selected: [Square]) -> List<HistoryRow> {
   }
 
   rows
+}
+
+// A check's time of day decides which flags it clears.
+fn when(entry: Entry) -> Text {
+  if entry.event is :checked(_) { locale.date_time(entry.at) } else { locale.moment_date(entry.at) }
 }
 
 fn describe(entry: Entry) -> Text {
