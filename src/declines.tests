@@ -116,12 +116,19 @@ test "a decline from a screen that's behind changes nothing" {
   })
 }
 
-test "a reason that's only a zero-width space closes nothing" {
+test "a reason that can't be read closes nothing" {
   play(() => {
-    painter = with_train_reports()
-    expect decline_all(painter, "train", "D3", " \u{200b}") fails e
-      and e.message == "Give a reason."
-    expect not signed_in("cy").send(Server.reports.one(1)).is_closed
+    (painter, cy) = (with_train_reports(), signed_in("cy"))
+    for reason in helpers.unreadable {
+      expect decline_all(painter, "train", "D3", reason) fails e
+        and e.message == "Give a reason with at least one letter or digit."
+    }
+
+    expect not cy.send(Server.reports.one(1)).is_closed
+
+    reason = helpers.readable[each(0..3)]
+    decline_all(painter, "train", "D3", reason)
+    expect cy.send(Server.reports.one(1)).marks[0].answer is :declined(_, given) and given == reason
   })
 }
 

@@ -102,3 +102,8 @@ pub fn checking(
 ) -> ExportCall<()> {
   Server.moisture.record(wall_id, squares(labels), finding, made, note)
 }
+
+// Each passes for a Reason or a Title, and has no letter or digit that shows.
+pub const unreadable: List<Text> =
+  ["\u{0}", "\u{ad}", "\u{200e}", "\u{3164}", "\u{2800}", "...", "\u{200b}", " \u{200b}"]
+pub const readable: List<Text> = ["No.", "7", "雨"]

@@ -75,16 +75,24 @@ test "a repair can't be planned for a day that has passed, or moved to one" {
   })
 }
 
-test "a repair's name can't be only a zero-width space" {
+test "a repair's name has to be readable, whether it's new or changed" {
   play(() => {
     painter = town_painter()
-    expect plan_repair(painter, "train", "A1", title: "\u{200b}") fails e
-      and e.message == "Name the repair."
-
     repair = plan_repair(painter, "train", "A1")
-    renamed = Edit.of(repair.details, Details { ..repair.details, title: "\u{200b}" })
-    expect painter.send(Server.plans.change(repair.id, renamed)) fails e
-      and e.message == "Name the repair."
+    message = "Give the repair a name with at least one letter or digit."
+    for title in helpers.unreadable {
+      expect plan_repair(painter, "train", "B1", title) fails e and e.message == message
+      renamed = Edit.of(repair.details, Details { ..repair.details, title })
+      expect painter.send(Server.plans.change(repair.id, renamed)) fails e and e.message == message
+    }
+
+    expect planned(painter, "train") == [repair]
+
+    name = helpers.readable[each(0..3)]
+    _ = plan_repair(painter, "train", "B1", name)
+    named = Edit.of(repair.details, Details { ..repair.details, title: name })
+    _ = painter.send(Server.plans.change(repair.id, named))
+    expect planned(painter, "train").map(it => it.details.title) == [name, name]
   })
 }
 
