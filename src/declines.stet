@@ -1,7 +1,7 @@
 // Telling residents that a square won't be repaired, and why.
 import calls
 import server/backend { Staff, Tx }
-import ../share/damage { Reason }
+import ../share/damage { Reason, is_readable }
 import ../share/grid { Square }
 import ./access
 import ./answering { answer_reports, are_answered }
@@ -28,7 +28,7 @@ export mutation decline(
 
   claim succeeds
     == (choice.are_unplanned(old db, wall_id, chosen)
-      and not reason.is_blank()
+      and is_readable(reason)
       and not report_ids.is_empty()
       and every id in report_ids {
         (old db).reports.row((id.sender_id, id.number)) is some(stored)

@@ -2,7 +2,7 @@
 import calls { Edit, Seen }
 import time
 import server/backend { ServerZone, Staff, Tx }
-import ../share/damage { Title }
+import ../share/damage { Title, is_readable }
 import ../share/grid { Square }
 import ./access
 import ./choice
@@ -29,7 +29,7 @@ export mutation add(
 ) {
   claim succeeds
     == (choice.are_unplanned(old db, wall_id, chosen)
-      and not details.title.is_blank()
+      and is_readable(details.title)
       and details.day >= zone.to_local((old tx).now).date)
 
   // Just the chosen squares are saved for that day, and no other plan changes.

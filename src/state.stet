@@ -4,6 +4,7 @@ import server/members
 import server/private_rows { Private }
 import server/saved_state
 import server/store
+import ../share/damage { is_readable }
 import ../share/grid { Square }
 import ./mural { Mural }
 import ./report { Mark, Report }
@@ -138,6 +139,19 @@ pub State is saved_state.Stored {
     )
     proved require kept_answers_are_true
 
+    // These aren't invariants, since a reason or a name that's already saved may break them.
+    reasons_are_readable = reports.all_changes(before.reports, (_, earlier, later) => {
+      adds_readable_reasons(opened(earlier else return true), opened(later else return true))
+    })
+
+    kept_reasons_are_readable = tx.keeps_rule("a new reason can be read", reasons_are_readable)
+    proved require kept_reasons_are_readable
+
+    titles_are_readable =
+      plans.all_new_values(before.plans, plan => plan.title, it => is_readable(it))
+    kept_titles_are_readable = tx.keeps_rule("a plan's new name can be read", titles_are_readable)
+    proved require kept_titles_are_readable
+
     // Otherwise a repair could answer reports that are yet to come, and a check could hide them.
     nothing_is_ahead = reports.all_changes(before.reports, (_, earlier, later) => {
       earlier is not none or opened(later else return true).sent_at <= tx.now
@@ -222,6 +236,18 @@ fn State.bears_out(self, report: Report, mark: Mark) -> Bool {
     and repair.squares.has(mark.square)
     and repair.finished_at == at
     and report.sent_at <= at
+}
+
+// Whether each square that's newly declined in `later` has a reason that can be read.
+fn adds_readable_reasons(earlier: Report, later: Report) -> Bool {
+  every i, mark in later.marks {
+    earlier.marks.get(i)?.outcome == mark.outcome or has_readable_reason(mark)
+  }
+}
+
+fn has_readable_reason(mark: Mark) -> Bool {
+  :declined(_, reason) = mark.outcome else return true
+  is_readable(reason)
 }
 
 fn opened(stored: Private<Report>) -> Report {

@@ -156,6 +156,17 @@ test "no report, repair or check is dated in the future" {
   expect is_allowed("pia", painter, current => current.checks.put("new", made)) == is_past
 }
 
+test "a new reason or name can be read" {
+  for text in helpers.unreadable + helpers.readable {
+    is_fine = helpers.readable.has(text)
+    expect may_replace_report(anns_report(:declined(day(4), text))) == is_fine
+    for id in ["old", "new"] {
+      plan = Plan { ..plan_for("heron", "B1"), title: text }
+      expect is_allowed("pia", painter, current => current.plans.put(id, plan)) == is_fine
+    }
+  }
+}
+
 test "a report can't arrive already answered" {
   answered = Private("ann", anns_report())
   expect not is_allowed("ann", current => current.reports.put(("ann", 2), answered))
