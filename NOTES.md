@@ -19,6 +19,7 @@ What happens to a report:
 - No report, repair or moisture check is dated in the future.
 - A recorded repair answers every report that was waiting on a painted square when the painter finished.
 - A report closes only when each of its squares is repaired, or declined with a reason.
+- A resident whose square is declined has a reason that they can read, unless it was saved before README.md's rule for reasons.
 - Nobody is told that a square was repaired unless a recorded repair covered it, and was finished after they reported it.
 - What a resident reported is never changed or removed, and nor is an answer that they've been given.
 - Later damage never rewrites an earlier repair. A recorded repair, a moisture check and a mural's design and recipes are never changed or removed.

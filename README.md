@@ -8,6 +8,10 @@ Residents mark damaged squares on a mural's grid. The town's painter sees their 
 
 Open http://127.0.0.1:8081, sign in as that admin, and press "Load the town's murals". An admin can do all that a painter can, and invites painters under their account, at People. Admins can demote or disable each other. Anyone can join as a resident, with a code that's mailed to them, which `stet run` prints. Running and testing need Node 22.15 or later, and one test script needs Python 3.
 
+## Reasons and names
+
+A decline's reason, and a repair's new or changed name, need at least one letter or digit, in any script. Those are Unicode's categories L and Nd, apart from the characters that it calls default ignorable, such as U+3164. Anything else is refused. A reason or a name that was saved before this rule stays as it is, and such a plan can still be moved, recorded or canceled.
+
 ## What's proved, and what's tested
 
     stet prove --thorough && stet test --thorough --scripts

@@ -38,7 +38,10 @@ export mutation decline(
           }
       })
 
-  if reason.is_blank() { fail calls.invalid("Give a reason.", field: "reason") }
+  if not is_readable(reason) {
+    fail calls.invalid("Give a reason with at least one letter or digit.", field: "reason")
+  }
+
   if report_ids.is_empty() { fail calls.invalid("Choose at least one report to decline.") }
   squares = choice.unplanned_squares(db, staff, wall_id, chosen)
   keys = report_ids.map(id => (id.sender_id, id.number))

@@ -87,9 +87,9 @@ export mutation change(
 
   plan = access.plan(db, staff, id)
   details = edited.over(shown(id, plan).details)
-  check_named(details)
 
-  // An overdue repair can be renamed without being moved.
+  // An old name that can't be read doesn't stop a move, and an overdue day doesn't stop a rename.
+  if details.title != plan.title { check_named(details) }
   if details.day != plan.day {
     check_not_past(details.day, today: zone.to_local(tx.now).date)
   }
@@ -113,7 +113,9 @@ export mutation cancel(staff: Staff, edit db: State, seen: Seen<PlannedRepair>) 
 }
 
 fn check_named(details: Details) {
-  if details.title.is_blank() { fail calls.invalid("Name the repair.", field: "title") }
+  if not is_readable(details.title) {
+    fail calls.invalid("Give the repair a name with at least one letter or digit.", field: "title")
+  }
 }
 
 fn check_not_past(day: time.Date, today: time.Date) {
