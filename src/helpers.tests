@@ -104,6 +104,15 @@ pub fn checking(
 }
 
 // Each passes for a Reason or a Title, and has no letter or digit that shows.
-pub const unreadable: List<Text> =
-  ["\u{0}", "\u{ad}", "\u{200e}", "\u{3164}", "\u{2800}", "...", "\u{200b}", " \u{200b}"]
+pub const unreadable: List<Text> = [
+  "\u{0}",
+  "\u{ad}",
+  "\u{200e}",
+  "\u{3164}",
+  "\u{2800}",
+  "...",
+  "\u{200b}",
+  " \u{200b}",
+]
+
 pub const readable: List<Text> = ["No.", "7", "雨"]

@@ -1,6 +1,6 @@
 import tasks
 import test_tabs { BrowserTab, css }
-import server/scenarios { TestClient, wait }
+import server/scenarios { TestClient, kill, start, wait }
 import ../share/damage { Damage }
 import ../share/grid { labels }
 import ./account { joined, signed_in }
@@ -326,6 +326,21 @@ test "each form asks for the time if another painter has just recorded damp, eve
 
     save_for(tab, "Dry", "2027-03-01T09:05")
     expect flags(painter, "heron") == ""
+  })
+}
+
+// Before checks had times of their own, each was saved as one for "Just now" is.
+test "checks that were dated when they were saved give the same flags after a start" {
+  play(() => {
+    painter = town_painter()
+    repair_now(painter, "heron", "F2 G2")
+    send_report(joined("ann"), "heron", "F2 G2", :peeling)
+    find(painter, "F2 G2", :damp, "heron")
+    find(painter, "F2", :dry, "heron")
+    kill()
+    start([])
+    found = painter.send(Server.review.wall("heron")).flags
+    expect labels(found.damp) == "G2" and labels(found.peeled) == "G2"
   })
 }
 

@@ -85,6 +85,14 @@ export mutation change(
       and (result.day == was.day or result.day >= zone.to_local((old tx).now).date)
   }
 
+  // Any saved plan can be moved, whatever its name.
+  claim if (old db).plans.row(id) is some(was)
+      and edited.over(shown(id, was).details) returns typed
+      and typed.title == was.title
+      and typed.day >= zone.to_local((old tx).now).date {
+    succeeds
+  }
+
   plan = access.plan(db, staff, id)
   details = edited.over(shown(id, plan).details)
 
@@ -105,6 +113,12 @@ export mutation cancel(staff: Staff, edit db: State, seen: Seen<PlannedRepair>) 
     db.plans.row(seen.value.id) is none
       and db.plans.differs_only_at(old db.plans, seen.value.id)
       and identical(db.reports, old db.reports)
+  }
+
+  // Any saved plan can be canceled, whatever its name.
+  claim if (old db).plans.row(seen.value.id) is some(was)
+      and seen.value == shown(seen.value.id, was) {
+    succeeds
   }
 
   id = seen.value.id

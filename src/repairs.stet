@@ -58,6 +58,17 @@ export mutation record(
     }
   }
 
+  // Any saved plan can be recorded, whatever its name.
+  claim if (old db).plans.row(seen.value.id) is some(was)
+      and seen.value == plans.shown(seen.value.id, was)
+      and (old db).murals.row(was.wall_id) is some(mural)
+      and not painted.is_empty()
+      and (every square in painted { was.squares.has(square) and mural.grid.has(square) })
+      and finish is :earlier(at)
+      and tx.now - 24h * 60 <= at <= tx.now {
+    succeeds
+  }
+
   id = seen.value.id
   plan = access.plan(db, staff, id)
   seen.check_unchanged(plans.shown(id, plan))

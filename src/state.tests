@@ -167,6 +167,31 @@ test "a new reason or name can be read" {
   }
 }
 
+test "an older reason or name that can't be read doesn't stop a change to its row" {
+  var before = State {}, report = anns_report()
+  report.marks[0].outcome = :declined(day(3), "\u{0}")
+  plan = Plan { ..plan_for("heron", "C1"), title: "\u{ad}" }
+  before.murals.insert("heron", heron.mural())
+  before.reports.insert(("ann", 1), Private("ann", report))
+  before.plans.insert("old", plan)
+
+  var after = copy before, tx = saved_state.fake_tx("pia", day(10), painter)
+  match each(0..3) {
+    0 => after.reports.put(
+      ("ann", 1),
+      Private("ann", report.answered(squares("B1"), :declined(day(4), "No."))),
+    )
+    1 => after.plans.put("old", Plan { ..plan, squares: squares("C1 D1") })
+    else => {
+      after.plans.remove("old")
+      after.repairs.insert("old", Repair { ..repair_of("C1", 4), title: plan.title })
+    }
+  }
+
+  saved_state.run_rules(before, after, edit tx)
+  expect tx.broken_rule is none
+}
+
 test "a report can't arrive already answered" {
   answered = Private("ann", anns_report())
   expect not is_allowed("ann", current => current.reports.put(("ann", 2), answered))
