@@ -57,6 +57,12 @@ def report_and_repair_the_wall():
     call("repairs/record", seen=job["repair"], painted=WHOLE_WALL, finish=finish, note="")
 
 
+def check_the_wall(finding):
+    made = {"just_now": call("review/wall", id="heron")["signs"]}
+    call("moisture/record", wall_id="heron", chosen=WHOLE_WALL, finding=finding, made=made, note="é" * 500)
+    return call("review/wall", id="heron")["flags"]
+
+
 def main():
     wait_until_up()
     call("account/sign_in", email=EMAIL, password=PASSWORD)
@@ -64,11 +70,11 @@ def main():
     report_and_repair_the_wall()
     for _ in range(1, ROUNDS):
         report_and_repair_the_wall()
-        made = {"just_now": call("review/wall", id="heron")["signs"]}
-        call("moisture/record", wall_id="heron", chosen=WHOLE_WALL, finding="dry", made=made, note="")
+        assert check_the_wall("damp") == {"damp": WHOLE_WALL, "peeled": WHOLE_WALL}
+        assert check_the_wall("dry") == {"damp": [], "peeled": []}
 
     assert all(wall["open_reports"] == wall["flagged"] == 0 for wall in call("review/overview"))
-    assert len(call("history/of_wall", id="heron")) == ROUNDS * (REPORTS_A_ROUND + 2) - 1
+    assert len(call("history/of_wall", id="heron")) == ROUNDS * (REPORTS_A_ROUND + 3) - 2
     assert all(report["is_closed"] for report in call("reports/mine"))
     for name, seconds in slowest.items():
         print(f"{name}: at most {seconds * 1000:.0f} ms")
