@@ -1,5 +1,7 @@
 // Recording moisture checks, and flagging the squares that were found damp or that peel again. A
 // flag isn't saved. It's worked out from the wall's history, so nothing can forget to set one.
+part proofs/moisture
+
 import calls
 import server/backend { Staff, Tx }
 import ../share/damage { Finding, Note }
@@ -95,33 +97,6 @@ fn last_damp(checks: [(Text, MoistureCheck)], square: Square) -> Moment? {
   }
 
   latest
-}
-
-spec fn are_in_order(checks: [(Text, MoistureCheck)]) -> Bool {
-  every i in 0..checks.size {
-    every j in 0..i { checks[j].0 < checks[i].0 }
-  }
-}
-
-spec fn is_last_damp(latest: Moment?, checks: [(Text, MoistureCheck)], square: Square) -> Bool {
-  (every (id, it) in checks {
-    if stands(checks, id, it, square) { latest is some(at) and it.at <= at }
-  })
-    and if latest is some(at) {
-      any (id, it) in checks { stands(checks, id, it, square) and it.at == at }
-    }
-}
-
-// Whether `damp` found the square damp, and none of these checks has cleared that.
-spec fn stands(
-  checks: [(Text, MoistureCheck)],
-  id: Str,
-  damp: MoistureCheck,
-  square: Square,
-) -> Bool {
-  damp.found(:damp, square) and not any (later_id, it) in checks {
-    it.found(:dry, square) and later_id > id and it.at >= damp.at
-  }
 }
 
 fn peeled_squares(book: Logbook) -> List<Square> {
@@ -229,6 +204,7 @@ export mutation record(
     }
   }
 
+  // The flags rely on the order of ids, which the store promises but a proof doesn't know.
   id = tx.new_id()
   if db.checks.all().keys().any(it => it >= id) { panic("a new id sorts after earlier ones") }
   db.checks.insert(id, MoistureCheck {
