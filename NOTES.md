@@ -1,15 +1,13 @@
 # Notes
 
 ## Open questions
-- **Does "peel again" need the first repair to have been for peeling?** We assume not. Peeling after any repair flags the square, since a needless check costs less than paint on a wet wall.
-- **Where does a ladder end and a lift begin?** The brief gives no heights. We use 2 m and 4.5 m, and the painter should confirm them.
-- **May a resident know that a repair is planned?** We assume not, since the painter works privately. A square is "waiting" until it's repaired or declined.
-- **Who adds a real mural?** The brief has the builder invent them, so there's no editor. A new one is added in the code, and an admin's review then offers to load it.
+None.
 
 ## Rules that always hold
 Who may see and do what:
 - A visitor who hasn't signed in sees nothing but the forms to sign in, join and reset a password.
 - A resident sees the walls, sends reports in their own name, and sees their own reports and outcomes. They learn nothing of anyone else's reports, or of the painter's plans, notes, recipes, moisture checks and flags.
+- A saved report is opened only for its sender, for a painter, or by the rules that test a change. So a start doesn't recheck older reports.
 - A painter sees every report. Only a painter plans, records or declines a repair, or records a moisture check.
 - An admin is a painter who also loads the murals and gives out roles.
 
@@ -19,13 +17,16 @@ What happens to a report:
 - No report, repair or moisture check is dated in the future.
 - A recorded repair answers every report that was waiting on a painted square when the painter finished.
 - A report closes only when each of its squares is repaired, or declined with a reason.
-- A resident whose square is declined has a reason that they can read, unless it was saved before README.md's rule for reasons.
+- A resident whose square is declined has a reason that they can read, by README.md's rule. Only a decline from before that rule may lack one.
 - Nobody is told that a square was repaired unless a recorded repair covered it, and was finished after they reported it.
 - What a resident reported is never changed or removed, and nor is an answer that they've been given.
 - Later damage never rewrites an earlier repair. A recorded repair, a moisture check and a mural's design and recipes are never changed or removed.
 - A square that was found damp, or that peeled after a repair, stays flagged until a check made no earlier than that finds it dry.
 
 ## Other rules
+- Anyone can join as a resident, and there's no town-wide limit on accounts or reports.
+- There's no mural editor. A new mural is added in the code, and an admin's review then offers to load it.
+- Residents aren't told of plans. A square is "waiting" until it's repaired or declined.
 - A report gives one kind of damage for each square. It can't be withdrawn, so the painter declines one that was sent by mistake.
 - An unsent report stays on its device, for each wall, until it's sent or discarded, or its sender signs out.
 - One person can have at most 30 open reports. Each person's reports are numbered from 1.
@@ -37,6 +38,7 @@ What happens to a report:
 - A visit is all the repairs that are still planned for one day. Repairs on the same wall share their pots of paint.
 - The painter records which squares she painted and when she finished, which is at most 60 days ago. Squares that she didn't paint go back to the review, and reports sent after she finished stay open.
 - "Just now" is refused if it would answer a report that wasn't on her sheet when she opened the form. She then gives the time.
+- Peeling after any repair flags a square, whatever that repair was for.
 - A painter can record a moisture check on any one or more squares of a wall. Saving "Damp" always flags them, and only a dry check that's saved after it, and whose time isn't before its time, clears that.
 - A check has the time when it was made, which is at most 60 days ago, and the history shows it at that time. A dry one clears only the peeling that was reported at or before that time. One that was saved before checks had a time counts as made when it was saved.
 - "Dry" with "Just now" is refused if peeling was reported or damp was recorded on one of its squares after she opened the form, or hadn't yet reached her screen when she did. She then gives the time. "Damp" is never refused for that.

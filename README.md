@@ -1,6 +1,6 @@
 # Mural Damage Reports
 
-Residents mark damaged squares on a mural's grid. The town's painter sees their reports stacked on the drawing, groups squares into repairs, and gets a sheet for each day with the paint mixes, the quantities, and whether to bring a ladder or a lift. Residents then see what came of each square. NOTES.md has the rules and the open questions.
+Residents mark damaged squares on a mural's grid. The town's painter sees their reports stacked on the drawing, groups squares into repairs, and gets a sheet for each day with the paint mixes, the quantities, and whether to bring a ladder or a lift. Residents then see what came of each square. NOTES.md has the rules.
 
 ## Starting it
 
@@ -11,6 +11,8 @@ Open http://127.0.0.1:8081, sign in as that admin, and press "Load the town's mu
 ## Reasons and names
 
 A decline's reason, and a repair's new or changed name, need at least one letter or digit, in any script. Those are Unicode's categories L and Nd, apart from the characters that it calls default ignorable, such as U+3164. Anything else is refused. A reason or a name that was saved before this rule stays as it is, and such a plan can still be moved, recorded or canceled.
+
+A very large decline may have to be made in parts. The store refuses one change of over 64 MiB, as when thousands of whole-wall reports are given a long reason at once. Nothing is saved then, so tick fewer reports or select fewer squares.
 
 ## What's proved, and what's tested
 
@@ -24,26 +26,30 @@ These are proved of every change, including a mutation that's added later:
 - What a resident reported, and any answer that they've been given, is never changed or removed. Nor is a recorded repair, a moisture check or a mural.
 - A square of a report is only marked repaired if a recorded repair covered it, on that wall, and didn't finish before the report was sent.
 - No report, repair or check is saved with a time in the future.
+- A square that's newly declined has a readable reason, and a plan's new or changed name is readable. Which characters count as readable is only tested, against Unicode's lists.
 - The squares of a report, a plan, a repair or a check are on its wall, each once. A new release also checks that of the plans, repairs and checks that are already saved, and won't start if it's false. It doesn't recheck older reports.
 
-These are checked at run time, on every change: a square is in at most one planned repair, only a painter or an admin sets someone else's name, and a decline's reason isn't empty.
+These are checked at run time, on every change: a square is in at most one planned repair, and only a painter or an admin sets someone else's name.
 
 ### Reports and their answers
 - A report is accepted exactly when it has one or more squares of a real wall, none twice, and its sender has fewer than 30 open. It's saved just as it was sent. Its sender's list has all of their reports, each with its squares, damage, note and answers as they're saved.
 - Recording a repair answers every report that was waiting on a painted square of that wall, and was sent by the time that she finished. It changes no other answer. The record has only squares of its plan, and a time in the last 60 days.
 - If she says that she finished just now, only the reports that her page says she was shown are answered. That the page names the right ones is only tested.
-- A decline gives its reason to the chosen squares that are waiting in each report that she ticked, and changes no other answer. It's accepted exactly when the reason isn't blank, those squares are on the wall and unplanned, and she ticked one or more of its reports, each waiting on one of them.
+- A decline gives its reason to the chosen squares that are waiting in each report that she ticked, and changes no other answer. It's accepted exactly when the reason is readable, those squares are on the wall and unplanned, and she ticked one or more of its reports, each waiting on one of them.
 - A report is closed exactly when each of its squares is repaired or declined.
-- Planning or extending a repair saves just the squares that were chosen, and never one that's already planned. A new plan of such squares is accepted exactly when it has a name and its day hasn't passed.
+- Planning or extending a repair saves just the squares that were chosen, and never one that's already planned. A new plan of such squares is accepted exactly when it has a readable name and its day hasn't passed.
 - Renaming or moving a plan changes only its name and its day, and never moves it to a day that has passed. Canceling one answers no report. None of the calls on a plan changes another plan.
+- Whatever a saved plan's name is, a screen that's up to date can cancel it, move it to a day that hasn't passed, or record its squares with a time in the last 60 days.
 
-That a valid record, extension, move or cancel is accepted is only tested, and so is that a move saves what she typed.
+That a valid extension, rename or record for "Just now" is accepted is only tested, and so is that a move saves what she typed.
 
 ### The review and the visit sheet
 These are proved from the saved rows to the reply:
 - A square has a stack in the review exactly when someone is waiting on it. What's in each stack, the patches, the overview and the history are only tested.
-- A square is flagged exactly when it was reported peeling after a repair, and no check since has found it dry, going by all of that wall's rows and none of another's. A check is accepted exactly when it's of one or more squares, all flagged, and it's saved as she entered it.
-- A day's sheet has every repair that's planned for that day and no other, each of their squares once, and the flags on those squares. Every day with a plan has a sheet. The counts, kinds of damage and notes beside each repair are only tested.
+- A square is flagged as peeled exactly when it was reported peeling after a repair, and no check made at or after that report has found it dry. It's flagged as found damp exactly when a check found that, and no dry check was both saved after that one and made no earlier. Both go by all of that wall's rows and none of another's.
+- A check is saved as she entered it, with her time, and saving damp always flags its squares. The order of saving is that of the checks' ids, and that a new id comes last is checked on every call.
+- A check is accepted exactly when it's of one or more squares of a real wall, and is for a time in the last 60 days or for "Just now". The exception is "Dry" with "Just now", which is refused if a square's count of peeling reports and damp findings differs from the one that her page sends. The counting, and that the page sends the counts from when she opened the form, are only tested.
+- A day's sheet has every repair that's planned for that day and no other, each of their squares once, and the flags on those squares, by cause. Every day with a plan has a sheet. The counts, kinds of damage and notes beside each repair are only tested.
 - Each paint that shows in those squares gets a pot, with its original recipe. Its area is measured at 100 by 100 points in each square, so a sliver that falls between them is missed. Measuring the four murals 64 times as finely found just one, of about 0.25 cm², in the heron's B3. The areas add up to the squares' own, with at most 1 cm² a pot for rounding.
 - A pot holds enough for its area, its coats and 10% spare, and is the smallest measurable one that does. Each tin has just what the pots take of its color, and the tins add up to the pots.
 - The sheet lists the equipment that each wall needs, and no other. Nobody is sent above 2 m with nothing to stand on, above 4.5 m without a lift, or up a ladder on a slope.
@@ -52,7 +58,7 @@ These are proved from the saved rows to the reply:
 ### What a resident can learn
 src/privacy.stet proves that six calls give a resident the same reply or refusal, whatever other people have reported or been told, and whatever the plans, repairs, moisture checks and recipes are. The resident's own answers are taken as given. The calls are their name, the list of walls, one wall, their list of reports, one report, and sending a report. A new export needs a proof of its own there, and a test fails if a resident can call one that src/access.tests doesn't list. The compiler checks that a saved report can be opened only as its sender, as a painter, or by the rules.
 
-That the painter's routes refuse a resident is only tested. So is the whole server, by scenes that are played with and without a secret: an email address, someone else's report or its decline, a plan, a repair, a private note, a moisture check and a recipe. Nothing checks what the time that a reply takes could give away.
+That the painter's routes refuse a resident is only tested. So is the whole server, by scenes that are played with and without a secret: an email address, someone else's report or its decline, a plan, a repair, a private note, a dry check, a finding of damp and a recipe. Nothing checks what the time that a reply takes could give away.
 
 ### Other tests
 The scenes cover each screen, stale screens, interrupted forms, people acting at once, lost replies and crashes. src/long_runs.tests compares generated runs of calls with a plain model. test/large_town.py runs 600 whole-wall reports through the built server.
