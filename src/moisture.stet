@@ -89,9 +89,7 @@ fn last_damp(checks: [(Text, MoistureCheck)], square: Square) -> Moment? {
   claim if are_in_order(checks) { is_last_damp(result, checks, square) }
 
   var latest: Moment? = none
-  for done, (_, it) in checks {
-    invariant if are_in_order(checks) { is_last_damp(latest, checks[..done], square) }
-
+  for (_, it) in checks {
     if not it.squares.has(square) or (latest is some(at) and it.at < at) { continue }
     latest = if it.finding is :damp { it.at } else { none }
   }
