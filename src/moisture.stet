@@ -23,9 +23,14 @@ pub spec fn is_damp(db: State, wall_id: Str, square: Square) -> Bool {
     and mural.grid.has(square)
     and any (id, damp) in db.checks.entries() {
       damp.wall_id == wall_id
-        and damp.found(:damp, square)
+        and damp.squares.has(square)
+        and damp.finding is :damp
         and not any (later_id, it) in db.checks.entries() {
-          it.wall_id == wall_id and it.found(:dry, square) and later_id > id and it.at >= damp.at
+          it.wall_id == wall_id
+            and it.squares.has(square)
+            and it.finding is :dry
+            and later_id > id
+            and it.at >= damp.at
         }
     }
 }
@@ -45,7 +50,10 @@ spec fn peeled_again(db: State, report: Report, wall_id: Str, square: Square) ->
       it.wall_id == wall_id and it.squares.has(square) and it.finished_at < report.sent_at
     })
     and not (any (_, it) in db.checks.entries() {
-      it.wall_id == wall_id and it.found(:dry, square) and it.at >= report.sent_at
+      it.wall_id == wall_id
+        and it.squares.has(square)
+        and it.finding is :dry
+        and it.at >= report.sent_at
     })
 }
 
