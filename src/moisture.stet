@@ -71,6 +71,11 @@ pub proof fn flags_follow_the_rows(db: State, staff: Staff, wall_id: Str, book: 
     (book.grid.has(square) and any (id, it) in book.checks { stands(book.checks, id, it, square) })
       == is_damp(db, wall_id, square)
   }
+
+  // Taking the two causes apart keeps the search short.
+  prove if peeled_squares(book) returns found {
+    every square: Square { found.has(square) == has_peeled(db, staff, wall_id, square) }
+  }
 }
 
 // ## Working out the flags
