@@ -86,8 +86,8 @@ test "a resident isn't sent the painter's note on the repair that closed their r
     _ = worlds.secretly_either(
       owner: painter,
       outsiders: [ann],
-      () => painter.post_call(Server.repairs.record(seen, squares("A1"), finish, "frost")),
-      () => painter.post_call(Server.repairs.record(seen, squares("A1 B1"), finish, "leak")),
+      () => painter.post_call(Server.repairs.record(seen, squares("A1"), [], finish, "frost")),
+      () => painter.post_call(Server.repairs.record(seen, squares("A1 B1"), [], finish, "leak")),
     )
 
     pry([ann])

@@ -52,6 +52,12 @@ pub spec fn are_unplanned(db: State, wall_id: Str, chosen: [Square]) -> Bool {
   }
 }
 
+pub fn check_part_of(planned: [Square], chosen: [Square]) {
+  if chosen.first_where(square => not planned.has(square)) is some(stray) {
+    fail calls.invalid("{stray.label()} isn't part of this repair.")
+  }
+}
+
 // For the time that she gives to a repair or a moisture check.
 pub fn check_recent(at: Moment, now: Moment) {
   if at > now {

@@ -74,17 +74,23 @@ pub fn just_now(painter: TestClient, plan: PlannedRepair) -> Finish {
   :just_now(jobs.filter(job => job.repair.id == plan.id).flat_map(job => job.report_ids))
 }
 
-pub fn recording(plan: PlannedRepair, painted: Str, finish: Finish) -> ExportCall<()> {
-  Server.repairs.record(Seen.of(plan), squares(painted), finish, "")
+pub fn recording(plan: PlannedRepair, painted: Str, finish: Finish, cleaned: Str = "") -> ExportCall<()> {
+  Server.repairs.record(Seen.of(plan), squares(painted), squares(cleaned), finish, "")
 }
 
-pub fn record_now(painter: TestClient, plan: PlannedRepair, painted: Str) {
-  painter.send(recording(plan, painted, just_now(painter, plan)))
+pub fn record_now(painter: TestClient, plan: PlannedRepair, painted: Str, cleaned: Str = "") {
+  painter.send(recording(plan, painted, just_now(painter, plan), cleaned))
 }
 
 // Plans a repair, records it, and lets a minute pass.
 pub fn repair_now(painter: TestClient, wall_id: Str, labels: Str) {
   record_now(painter, plan_repair(painter, wall_id, labels), labels)
+  wait(1m)
+}
+
+// The same, for a cleaning.
+pub fn clean_now(painter: TestClient, wall_id: Str, labels: Str) {
+  record_now(painter, plan_repair(painter, wall_id, labels), "", cleaned: labels)
   wait(1m)
 }
 

@@ -42,7 +42,7 @@ data Step { wall: Wall, choice: Choice, action: Action }
 
 type Steps = List<Step> where 15 <= it.size <= 40
 
-type Fate = waiting | repaired | declined
+type Fate = waiting | repaired | cleaned | declined
 
 // One square of one report. Reports and repairs are timed by the step that they happened in.
 data Sore { wall: Wall, square: Square, damage: Damage, step: Int, fate: Fate = :waiting }
@@ -145,7 +145,7 @@ fn Model.take_step(edit self, painter: TestClient, ann: TestClient, now: Int, st
       :record(is_late) = step.action else return painter.send(Server.plans.cancel(Seen.of(shown)))
       done = plan.squares.filter(it => it == plan.squares[0] or picked.has(it))
       finish = if is_late { repairs.Finish.earlier(plan.made_at) } else { just_now(painter, shown) }
-      painter.send(Server.repairs.record(Seen.of(shown), done, finish, ""))
+      painter.send(Server.repairs.record(Seen.of(shown), done, [], finish, ""))
       finished = if is_late { plan.step } else { now }
       @answer(wall, done, List.filled_by(finished, i => i), :repaired)
       @painted.extend(done.map(square => Event { wall, square, step: finished }))
@@ -213,6 +213,7 @@ fn Model.compare(self, painter: TestClient, ann: TestClient, wall: Wall) {
   expect marks.map(it => match it.answer {
     :waiting => Fate.waiting
     :repaired(_) => Fate.repaired
+    :cleaned(_) => Fate.cleaned
     :declined(_, _) => Fate.declined
   }) == @sores.map(it => it.fate)
 }

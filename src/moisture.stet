@@ -35,7 +35,7 @@ pub spec fn is_damp(db: State, wall_id: Str, square: Square) -> Bool {
     }
 }
 
-// It was reported peeling after a repair, and no check made since has found it dry.
+// It was reported peeling after a repainting, and no check made since has found it dry.
 pub spec fn has_peeled(db: State, staff: Staff, wall_id: Str, square: Square) -> Bool {
   db.murals.row(wall_id) is some(mural) and mural.grid.has(square) and any key: ReportKey {
     db.reports.row(key) is some(stored)
@@ -47,7 +47,10 @@ spec fn peeled_again(db: State, report: Report, wall_id: Str, square: Square) ->
   report.wall_id == wall_id
     and (any mark in report.marks { mark.square == square and mark.damage is :peeling })
     and (any (_, it) in db.repairs.entries() {
-      it.wall_id == wall_id and it.squares.has(square) and it.finished_at < report.sent_at
+      it.wall_id == wall_id
+        and it.squares.has(square)
+        and not it.cleaned.has(square)
+        and it.finished_at < report.sent_at
     })
     and not (any (_, it) in db.checks.entries() {
       it.wall_id == wall_id
@@ -111,14 +114,16 @@ fn last_damp(checks: [(Text, MoistureCheck)], square: Square) -> Moment? {
 }
 
 fn peeled_squares(book: Logbook) -> List<Square> {
-  // Someone saw it peel after a repair, and no check since has found it dry.
+  // Someone saw it peel after a repainting, and no check since has found it dry.
   claim every square: Square {
     result.has(square)
       == (book.grid.has(square) and any filed in book.reports {
         seen_at = filed.report.sent_at
         (any mark in filed.report.marks { mark.square == square and mark.damage is :peeling })
           and (any repair in book.repairs {
-            repair.1.squares.has(square) and repair.1.finished_at < seen_at
+            repair.1.squares.has(square)
+              and not repair.1.cleaned.has(square)
+              and repair.1.finished_at < seen_at
           })
           and not (any (_, it) in book.checks { it.found(:dry, square) and it.at >= seen_at })
       })
@@ -126,13 +131,15 @@ fn peeled_squares(book: Logbook) -> List<Square> {
 
   book.grid.squares().filter(square => book.reports.any(filed => {
     filed.report.saw_peeling(square)
-      and was_repaired_before(book, square, filed.report.sent_at)
+      and was_repainted_before(book, square, filed.report.sent_at)
       and not was_dry_since(book, square, filed.report.sent_at)
   }))
 }
 
-fn was_repaired_before(book: Logbook, square: Square, moment: Moment) -> Bool {
-  book.repairs.any(((_, repair)) => repair.finished_at < moment and repair.squares.has(square))
+fn was_repainted_before(book: Logbook, square: Square, moment: Moment) -> Bool {
+  book.repairs.any(
+    ((_, it)) => it.finished_at < moment and it.treatment_of(square) is some(:repaint)
+  )
 }
 
 fn was_dry_since(book: Logbook, square: Square, moment: Moment) -> Bool {

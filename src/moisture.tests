@@ -5,8 +5,8 @@ import ../share/damage { Damage }
 import ../share/grid { labels }
 import ./account { joined, signed_in }
 import ./helpers {
-  checking, decline_all, fresh_form, plan_repair, record_now, recording, repair_now, send_report,
-  sightings, town_painter,
+  checking, clean_now, decline_all, fresh_form, plan_repair, record_now, recording, repair_now,
+  send_report, sightings, town_painter,
 }
 import ./history
 import ./main { play }
@@ -43,6 +43,21 @@ test "only peeling, on a square that was repaired, is flagged" {
     send_report(di, "train", "C3 D3 E3", :peeling)
     send_report(di, "fox", "A1", :peeling)
     expect flags(painter) == "D3" and flags(painter, "fox") == ""
+  })
+}
+
+test "cleaning neither sets nor clears a flag" {
+  play(() => {
+    (painter, bo) = (town_painter(), joined("bo"))
+    record_now(painter, plan_repair(painter, "heron", "C7 D7"), "C7", cleaned: "D7")
+    wait(1m)
+    send_report(bo, "heron", "C7 D7", :peeling)
+    expect flags(painter, "heron") == "C7"
+
+    find(painter, "E7", :damp, "heron")
+    clean_now(painter, "heron", "C7 E7")
+    expect flags(painter, "heron") == "C7, E7"
+    expect bo.send(Server.reports.one(1)).marks.all(it => it.answer is :waiting)
   })
 }
 

@@ -17,30 +17,36 @@ import ./work { Repair }
 // reports that she had been shown by then.
 pub type Finish = just_now(List<ReportId>) | earlier(Moment)
 
-// Any of the plan's squares that she didn't paint go back to being undecided.
+// Any of the plan's squares that she neither painted nor cleaned go back to being undecided.
 export mutation record(
   staff: Staff,
   edit db: State,
   edit tx: Tx,
   seen: Seen<PlannedRepair>,
   painted: List<Square>,
+  cleaned: List<Square>,
   finish: Finish,
   note: Note,
 ) {
-  // The plan gives way to a record of just what she painted, and when.
+  // The plan gives way to a record of just what she painted and cleaned, and when.
   claim if succeeds {
     db.plans.row(seen.value.id) is none
       and db.plans.differs_only_at(old db.plans, seen.value.id)
       and db.repairs.row(seen.value.id) is some(saved)
       and (old db).plans.row(seen.value.id) is some(planned)
       and saved.wall_id == planned.wall_id
-      and (every square in painted { planned.squares.has(square) })
+      and (every square in saved.squares { planned.squares.has(square) })
+      and not saved.squares.is_empty()
       and saved.finished_at == (if finish is :earlier(at) { at } else { tx.now })
       and tx.now - 24h * 60 <= saved.finished_at <= tx.now
-      and every square: Square { saved.squares.has(square) == painted.has(square) }
+      and every square: Square {
+        (saved.squares.has(square) and not saved.cleaned.has(square)) == painted.has(square)
+          and (saved.squares.has(square) and saved.cleaned.has(square)) == cleaned.has(square)
+      }
   }
 
-  // Everyone who was waiting on one of those squares when she finished is told, and nobody else.
+  // Everyone who was waiting on one of those squares when she finished is told which it was, and
+  // nobody else. Peeling and fading on a cleaned square stay waiting.
   claim if succeeds and db.repairs.row(seen.value.id) is some(saved) {
     every key: ReportKey {
       if (old db).reports.row(key) is some(was) {
@@ -48,6 +54,11 @@ export mutation record(
           and is_told(read_any(staff, was), read_any(staff, now), seen.value.id, saved)
       }
     }
+  }
+
+  // A screen that hasn't seen the plan as it now stands can't record it.
+  claim if succeeds {
+    (old db).plans.row(seen.value.id) is some(was) and seen.value == plans.shown(seen.value.id, was)
   }
 
   // Unless she gives the time herself, no report that she wasn't shown is answered.
@@ -58,28 +69,35 @@ export mutation record(
     }
   }
 
-  // Any saved plan can be recorded, whatever its name.
+  // Any saved plan can be recorded, whatever its name. A report that she wasn't shown doesn't stop
+  // that unless it would be answered.
   claim if (old db).plans.row(seen.value.id) is some(was)
       and seen.value == plans.shown(seen.value.id, was)
       and (old db).murals.row(was.wall_id) is some(mural)
-      and not painted.is_empty()
+      and painted.size + cleaned.size > 0
       and (every square in painted { was.squares.has(square) and mural.grid.has(square) })
-      and finish is :earlier(at)
-      and tx.now - 24h * 60 <= at <= tx.now {
+      and (every square in cleaned {
+        was.squares.has(square) and mural.grid.has(square) and not painted.has(square)
+      })
+      and match finish {
+        :earlier(at) => tx.now - 24h * 60 <= at <= tx.now
+        :just_now(shown) => has_seen_all(old db, staff, shown, was.wall_id, painted, cleaned)
+      } {
     succeeds
   }
 
   id = seen.value.id
   plan = access.plan(db, staff, id)
   seen.check_unchanged(plans.shown(id, plan))
-  check_painted(plan.squares, painted)
-  squares = choice.squares_on(access.mural(db, staff, plan.wall_id).grid, painted)
+  check_done(plan.squares, painted, cleaned)
+  squares = choice.squares_on(access.mural(db, staff, plan.wall_id).grid, painted + cleaned)
   finished_at = if finish is :earlier(at) { at } else { tx.now }
   choice.check_recent(finished_at, tx.now)
   repair = Repair {
     wall_id: plan.wall_id,
     title: plan.title,
     squares,
+    cleaned: squares.filter(square => cleaned.has(square)),
     finished_at,
     painter_id: tx.user_id,
     note,
@@ -94,7 +112,8 @@ export mutation record(
 
   db.plans.remove(id)
   db.repairs.insert(id, repair)
-  answer_reports(edit db.reports, staff, answered, squares, :repaired(finished_at, id))
+  answer_reports(edit db.reports, staff, answered, painted, :repaired(finished_at, id))
+  answer_reports(edit db.reports, staff, answered, cleaned, :cleaned(finished_at, id))
 }
 
 spec fn is_told(was: Report, now: Report, id: Str, repair: Repair) -> Bool {
@@ -103,17 +122,48 @@ spec fn is_told(was: Report, now: Report, id: Str, repair: Repair) -> Bool {
       and was.wall_id == repair.wall_id
       and repair.squares.has(mark.square)
       and was.sent_at <= repair.finished_at
-    now.marks[i].outcome == if is_due { :repaired(repair.finished_at, id) } else { mark.outcome }
+    now.marks[i].outcome
+      == if is_due and not repair.cleaned.has(mark.square) {
+        :repaired(repair.finished_at, id)
+      } else if is_due and mark.damage is :graffiti | :damp {
+        :cleaned(repair.finished_at, id)
+      } else {
+        mark.outcome
+      }
   }
 }
 
-fn check_painted(planned: [Square], painted: [Square]) {
-  if painted.is_empty() {
-    fail calls.invalid("Tick at least one square that you painted.")
+// Whether she was shown each report that this work would answer.
+spec fn has_seen_all(
+  db: State,
+  staff: Staff,
+  shown: [ReportId],
+  wall_id: Str,
+  painted: [Square],
+  cleaned: [Square],
+) -> Bool {
+  every key: ReportKey {
+    if db.reports.row(key) is some(stored)
+        and read_any(staff, stored).wall_id == wall_id
+        and not shown.has(ReportId { sender_id: key.0, number: key.1 }) {
+      not any mark in read_any(staff, stored).marks {
+        mark.outcome is :waiting
+          and (painted.has(mark.square)
+            or (cleaned.has(mark.square) and mark.damage is :graffiti | :damp))
+      }
+    }
+  }
+}
+
+fn check_done(planned: [Square], painted: [Square], cleaned: [Square]) {
+  if painted.is_empty() and cleaned.is_empty() {
+    fail calls.invalid("Record at least one square as repainted or cleaned.")
   }
 
-  if painted.first_where(square => not planned.has(square)) is some(stray) {
-    fail calls.invalid("{stray.label()} isn't part of this repair.")
+  choice.check_part_of(planned, painted)
+  choice.check_part_of(planned, cleaned)
+  if painted.first_where(square => cleaned.has(square)) is some(twice) {
+    fail calls.invalid("{twice.label()} can't be both repainted and cleaned.")
   }
 }
 

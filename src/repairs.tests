@@ -1,10 +1,11 @@
 import tasks
 import server/scenarios { TestClient, kill, start, wait }
+import ../share/damage { Damage }
 import ../share/grid { labels }
 import ./account { joined, signed_in }
 import ./helpers {
-  decline_all, just_now, plan_repair, planned, record_now, recording, repair_now, send_report,
-  sightings, squares,
+  clean_now, decline_all, just_now, plan_repair, planned, record_now, recording, repair_now,
+  send_report, sightings, squares, town_painter,
 }
 import ./main { play }
 import ./reports
@@ -18,6 +19,7 @@ fn progress(resident: TestClient, number: Int = 1) -> Text {
   marks = report.marks.map(mark => match mark.answer {
     :waiting => "{mark.square.label()} waiting"
     :repaired(_) => "{mark.square.label()} repaired"
+    :cleaned(_) => "{mark.square.label()} cleaned"
     :declined(_, _) => "{mark.square.label()} declined"
   })
 
@@ -99,19 +101,83 @@ test "a repair answers a report from the very moment that she finished, and no l
   })
 }
 
+test "cleaning answers graffiti and damp, and leaves peeling and fading for a repainting" {
+  play(() => {
+    (painter, ann, bo, cy) = (town_painter(), joined("ann"), joined("bo"), joined("cy"))
+    worn = each(Damage.fading, :peeling)
+    send_report(ann, "heron", "C7", :graffiti)
+    send_report(cy, "heron", "C7", :damp)
+    send_report(bo, "heron", "C7", worn)
+    bos = bo.send(Server.reports.mine())
+    clean_now(painter, "heron", "C7")
+    expect progress(ann) == "C7 cleaned: closed" and progress(cy) == "C7 cleaned: closed"
+    expect bo.send(Server.reports.mine()) == bos
+    review = painter.send(Server.review.wall("heron"))
+    expect review.planned.is_empty()
+      and review.patches.map(it => (labels(it.squares), it.damages)) == [("C7", [worn])]
+
+    answers = [ann.send(Server.reports.one(1)), cy.send(Server.reports.one(1))]
+    repair_now(painter, "heron", "C7")
+    expect progress(bo) == "C7 repaired: closed"
+    expect [ann.send(Server.reports.one(1)), cy.send(Server.reports.one(1))] == answers
+  })
+}
+
+test "one record can answer a report's squares in different ways" {
+  play(() => {
+    (painter, ann) = (town_painter(), joined("ann"))
+    seen = sightings("A7 B7 C7", :graffiti) + sightings("D7 E7", :peeling)
+    _ = ann.send(Server.reports.send("heron", seen, ""))
+    record_now(
+      painter,
+      plan_repair(painter, "heron", "A7 B7 C7 D7 E7"),
+      "E7 B7",
+      cleaned: "D7 C7 C7",
+    )
+    expect progress(ann) == "A7 waiting, B7 repaired, C7 cleaned, D7 waiting, E7 repaired: open"
+  })
+}
+
+test "a report that she wasn't shown stops a cleaning only if it would be answered" {
+  play(() => {
+    (painter, bo) = (town_painter(), joined("bo"))
+    plan = plan_repair(painter, "heron", "C7")
+    (opened, before_report) = (just_now(painter, plan), Clock.now())
+    wait(1m)
+    damage = each(Damage.peeling, :fading, :damp, :graffiti)
+    send_report(bo, "heron", "C7", damage)
+    expect painter.send(recording(plan, "C7", opened)) fails e
+      and e.message.contains("wasn't on your sheet")
+    if damage is :graffiti | :damp {
+      expect painter.send(recording(plan, "", opened, cleaned: "C7")) fails e
+        and e.message.contains("wasn't on your sheet")
+      painter.send(recording(plan, "", :earlier(before_report), cleaned: "C7"))
+    } else {
+      painter.send(recording(plan, "", opened, cleaned: "C7"))
+    }
+
+    expect progress(bo) == "C7 waiting: open" and planned(painter, "heron").is_empty()
+  })
+}
+
 test "a mistaken or out-of-date record is refused, with the reason" {
   play(() => {
     painter = with_train_reports()
     (plan, now) = (plan_repair(painter, "train", "D3"), Clock.now())
-    for (painted, earlier, message) in [
-      ("", now, "Tick at least one square that you painted."),
-      ("D3 E3", now, "E3 isn't part of this repair."),
-      ("D3", now + 1h, "That time hasn't come yet."),
-      ("D3", now - 24h * 61, "Give a time in the last 60 days."),
+    before = painter.send(Server.review.wall("train"))
+    for (painted, cleaned, earlier, message) in [
+      ("", "", now, "Record at least one square as repainted or cleaned."),
+      ("D3 E3", "", now, "E3 isn't part of this repair."),
+      ("D3", "E3", now, "E3 isn't part of this repair."),
+      ("D3", "D3", now, "D3 can't be both repainted and cleaned."),
+      ("D3", "", now + 1h, "That time hasn't come yet."),
+      ("D3", "", now - 24h * 61, "Give a time in the last 60 days."),
     ] {
-      expect painter.send(recording(plan, painted, :earlier(earlier))) fails e
+      expect painter.send(recording(plan, painted, :earlier(earlier), cleaned)) fails e
         and e.message == message
     }
+
+    expect painter.send(Server.review.wall("train")) == before
 
     painter.send(Server.plans.extend(plan.id, squares("E3")))
     expect record_now(painter, plan, "D3") fails e and e.code == "changed_elsewhere"

@@ -1,11 +1,13 @@
 // A report as it's saved. It has no status of its own: it's closed once no square is waiting.
 import ../share/damage { Damage, Note, Reason }
 import ../share/grid { Square }
+import ../share/treatment { mends }
 
 pub type Outcome =
   | waiting
-  | repaired(at: Moment, repair_id: Text)
+  | repaired(at: Moment, repair_id: Text)  // by repainting
   | declined(at: Moment, reason: Reason)
+  | cleaned(at: Moment, repair_id: Text)
 
 pub data Mark { square: Square, damage: Damage, outcome: Outcome = :waiting }
 
@@ -13,7 +15,7 @@ pub data Report { wall_id: Text, marks: List<Mark>, note: Note, sent_at: Moment 
   where not marks.is_empty()
 
 pub fn Report.is_closed(self) -> Bool {
-  claim result == every mark in @marks { mark.outcome is :repaired(_, _) | :declined(_, _) }
+  claim result == every mark in @marks { mark.outcome is :repaired(_, _) | :cleaned(_, _) | :declined(_, _) }
 
   not @marks.any(mark => mark.outcome is :waiting)
 }
@@ -26,7 +28,8 @@ pub fn Report.saw_peeling(self, square: Square) -> Bool {
   @marks.any(mark => mark.square == square and mark.damage is :peeling)
 }
 
-// Gives this outcome to those of `squares` that are still waiting.
+// Gives this outcome to those of `squares` that are still waiting, unless it's a cleaning that
+// doesn't mend their damage.
 pub fn Report.answered(self, squares: [Square], outcome: Outcome) -> Report {
   claim result.is_answer_to(self, squares, outcome)
 
@@ -36,7 +39,8 @@ pub fn Report.answered(self, squares: [Square], outcome: Outcome) -> Report {
   }
 
   marks = @marks.map(mark => {
-    if mark.outcome is :waiting and squares.has(mark.square) {
+    applies = outcome is not :cleaned(_, _) or mends(:clean, mark.damage)
+    if mark.outcome is :waiting and squares.has(mark.square) and applies {
       Mark { ..mark, outcome }
     } else {
       mark
@@ -53,7 +57,9 @@ pub spec fn Report.is_answer_to(
   outcome: Outcome,
 ) -> Bool {
   @follows(earlier) and every i, mark in earlier.marks {
-    is_due = mark.outcome is :waiting and squares.has(mark.square)
+    is_due = mark.outcome is :waiting
+      and squares.has(mark.square)
+      and not (outcome is :cleaned(_, _) and mark.damage is :peeling | :fading)
     @marks[i].outcome == if is_due { outcome } else { mark.outcome }
   }
 }

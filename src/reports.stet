@@ -15,7 +15,11 @@ const most_open_reports = 30
 pub data Sighting { square: Square, damage: Damage }
 
 // An outcome as people are shown it.
-pub type Answer = waiting | repaired(at: Moment) | declined(at: Moment, reason: Text)
+pub type Answer =
+  | waiting
+  | repaired(at: Moment)
+  | cleaned(at: Moment)
+  | declined(at: Moment, reason: Text)
 
 pub data AnsweredMark { key square: Square, damage: Damage, answer: Answer }
 
@@ -125,6 +129,7 @@ spec fn AnsweredMark.tells(self, mark: Mark) -> Bool {
   @square == mark.square and @damage == mark.damage and match @answer {
     :waiting => mark.outcome is :waiting
     :repaired(at) => mark.outcome is :repaired(finished_at, _) and finished_at == at
+    :cleaned(at) => mark.outcome is :cleaned(finished_at, _) and finished_at == at
     :declined(at, reason) =>
       mark.outcome is :declined(given_at, given) and given_at == at and given == reason
   }
@@ -156,6 +161,7 @@ fn answer(outcome: Outcome) -> Answer {
   match outcome {
     :waiting => :waiting
     :repaired(at, _) => :repaired(at)
+    :cleaned(at, _) => :cleaned(at)
     :declined(at, reason) => :declined(at, reason)
   }
 }

@@ -139,6 +139,14 @@ pub State is saved_state.Stored {
     )
     proved require kept_answers_are_true
 
+    paint_stays_open = reports.all_changes(before.reports, (_, earlier, later) => {
+      cleans_no_worn_paint(opened(earlier else return true), opened(later else return true))
+    })
+
+    kept_paint_stays_open =
+      tx.keeps_rule("cleaning never closes peeling or fading", paint_stays_open)
+    proved require kept_paint_stays_open
+
     // These aren't invariants, since a reason or a name that's already saved may break them.
     reasons_are_readable = reports.all_changes(before.reports, (_, earlier, later) => {
       adds_readable_reasons(opened(earlier else return true), opened(later else return true))
@@ -206,6 +214,14 @@ pub State is saved_state.Stored {
     kept_repairs_fit = tests.keeps_rule("a repair's squares are on its wall, once", repairs_fit)
     proved require kept_repairs_fit
 
+    cleaned_fit = repairs.all_changes(before.repairs, (_, _, later) => {
+      repair = later else return true
+      repair.cleaned.all(square => repair.squares.has(square))
+    })
+
+    kept_cleaned_fit = tests.keeps_rule("a repair's cleaned squares are its own", cleaned_fit)
+    proved require kept_cleaned_fit
+
     checks_fit = checks.all_changes(before.checks, (_, _, later) => {
       made = later else return true
       after.has_each_once(made.wall_id, made.squares)
@@ -228,14 +244,28 @@ fn State.bears_out_changes(self, earlier: Report, later: Report) -> Bool {
   }
 }
 
-// If the mark says that it was repaired, whether there's a record of that.
+// If the mark says that it was repainted or cleaned, whether there's a record of just that.
 fn State.bears_out(self, report: Report, mark: Mark) -> Bool {
-  :repaired(at, repair_id) = mark.outcome else return true
+  (at, repair_id, was_cleaned) = match mark.outcome {
+    :repaired(when, id) => (when, id, false)
+    :cleaned(when, id) => (when, id, true)
+    :waiting | :declined(_, _) => return true
+  }
+
   @repairs.get(repair_id) is some(repair)
     and repair.wall_id == report.wall_id
     and repair.squares.has(mark.square)
+    and repair.cleaned.has(mark.square) == was_cleaned
     and repair.finished_at == at
     and report.sent_at <= at
+}
+
+// Whether no peeling or fading is newly answered by a cleaning in `later`.
+fn cleans_no_worn_paint(earlier: Report, later: Report) -> Bool {
+  every i, mark in later.marks {
+    earlier.marks.get(i)?.outcome == mark.outcome
+      or not (mark.outcome is :cleaned(_, _) and mark.damage is :peeling | :fading)
+  }
 }
 
 // Whether each square that's newly declined in `later` has a reason that can be read.

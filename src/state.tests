@@ -1,6 +1,7 @@
 // These tests break each rule in `State.rules` on purpose. The mutations never do, so nothing else
 // would notice if a rule were weakened or removed.
 import time
+import ../share/damage { Damage }
 import ./helpers { square, squares }
 import ./murals/fox
 import ./murals/heron
@@ -141,6 +142,47 @@ test "a square is only repaired by a repair that came after its report" {
   expect not may_credit(repair_of("C1", 4), on_day: 4)
   expect not may_credit(repair_of("B1", 4, wall_id: "fox"), on_day: 4)
   expect not may_credit(repair_of("B1", 1), on_day: each(1, 4))
+}
+
+// Whether Ann's report of this damage on B1 may get this outcome, along with this repair.
+fn may_answer(damage: Damage, outcome: Outcome, repair: Repair) -> Bool {
+  var before = State {}, report = anns_report()
+  report.marks[1].damage = damage
+  before.murals.insert("heron", heron.mural())
+  before.reports.insert(("ann", 1), Private("ann", report))
+
+  var after = copy before, tx = saved_state.fake_tx("pia", day(10), painter)
+  report.marks[1].outcome = outcome
+  after.reports.put(("ann", 1), Private("ann", report))
+  after.repairs.insert("new", repair)
+  saved_state.run_rules(before, after, edit tx)
+  tx.broken_rule is none
+}
+
+fn cleaning_of(label: Str, finished_on: Int) -> Repair {
+  Repair { ..repair_of(label, finished_on), cleaned: [square(label)] }
+}
+
+test "a resident is only told of a cleaning or a repainting that was recorded as one" {
+  expect may_answer(:graffiti, :cleaned(day(4), "new"), cleaning_of("B1", 4))
+  expect may_answer(:graffiti, :repaired(day(4), "new"), repair_of("B1", 4))
+  expect not may_answer(:graffiti, :cleaned(day(4), "new"), repair_of("B1", 4))
+  expect not may_answer(:graffiti, :repaired(day(4), "new"), cleaning_of("B1", 4))
+  expect not may_answer(:graffiti, :cleaned(day(4), "new"), cleaning_of("C1", 4))
+  expect not may_answer(:graffiti, :cleaned(day(1), "new"), cleaning_of("B1", 1))
+}
+
+test "cleaning never closes peeling or fading" {
+  for damage in Damage.all {
+    expect may_answer(damage, :cleaned(day(4), "new"), cleaning_of("B1", 4))
+      == (damage is :graffiti | :damp)
+  }
+}
+
+test "a repair's cleaned squares are its own" {
+  (label, fits) = each(("A1", true), ("B1", false))
+  repair = Repair { ..repair_of("A1", 4), cleaned: [square(label)] }
+  expect is_allowed("pia", painter, current => current.repairs.put("new", repair)) == fits
 }
 
 test "no report, repair or check is dated in the future" {

@@ -2,6 +2,7 @@
 import time
 import ../share/damage { Finding, Note, Title }
 import ../share/grid { Square }
+import ../share/treatment { Treatment, mends }
 import ./report { Report }
 
 // A repair that's still to do. It can be changed or canceled, and residents know nothing of it.
@@ -15,11 +16,24 @@ pub data Repair {
   finished_at: Moment,
   painter_id: Text,
   note: Note,
+  cleaned: List<Square> = [],  // The rest of its squares were repainted.
+}
+
+// None if the square isn't one of its own.
+pub fn Repair.treatment_of(self, square: Square) -> Treatment? {
+  if not @squares.has(square) { return none }
+  if @cleaned.has(square) { :clean } else { :repaint }
+}
+
+pub fn Repair.squares_given(self, treatment: Treatment) -> List<Square> {
+  @squares.filter(square => @treatment_of(square) == treatment)
 }
 
 // A report that was sent after she finished is about new damage, so it stays open.
 pub fn Repair.answers(self, report: Report) -> Bool {
-  report.wall_id == @wall_id and report.sent_at <= @finished_at and report.is_waiting_on(@squares)
+  report.wall_id == @wall_id and report.sent_at <= @finished_at and report.marks.any(mark => {
+    mark.outcome is :waiting and @treatment_of(mark.square) is some(done) and mends(done, mark.damage)
+  })
 }
 
 pub data MoistureCheck {

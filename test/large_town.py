@@ -54,7 +54,7 @@ def report_and_repair_the_wall():
     assert len(call("review/wall", id="heron")["reports"]) == REPORTS_A_ROUND
     (job,) = stop["jobs"]
     finish = {"just_now": job["report_ids"]}
-    call("repairs/record", seen=job["repair"], painted=WHOLE_WALL, finish=finish, note="")
+    call("repairs/record", seen=job["repair"], painted=WHOLE_WALL, cleaned=[], finish=finish, note="")
 
 
 def check_the_wall(finding):

@@ -21,7 +21,7 @@ pub view RecordDialog(job: Job, seen: Seen<PlannedRepair>, on.close) {
     skip if running
 
     finish: Finish = if earlier is some(at) { :earlier(at) } else { :just_now(@shown_at_first) }
-    await Server.repairs.record(seen, ticked_among(job.repair.squares, ticked), finish, note)
+    await Server.repairs.record(seen, ticked_among(job.repair.squares, ticked), [], finish, note)
     toasts.show("“{@title}” is recorded.", kind: :success)
     await on.close()
   }
