@@ -2,12 +2,14 @@
 import server/backend { Staff }
 import ../share/damage { Damage, Finding }
 import ../share/grid { Square }
+import ../share/treatment { Treatment }
 import ./access
 import ./access { Filed }
 import ./account { name_of }
 import ./state { State }
+import ./work { Repair }
 
-pub type Event = reported(Damage) | declined | repaired | checked(Finding)
+pub type Event = reported(Damage) | declined | repaired(Treatment) | checked(Finding)
 
 // `who` is the painter for a repair or a check, and otherwise the report's sender.
 pub data Entry { at: Moment, event: Event, squares: List<Square>, who: Text, note: Text }
@@ -15,14 +17,7 @@ pub data Entry { at: Moment, event: Event, squares: List<Square>, who: Text, not
 // The newest comes first.
 export query of_wall(staff: Staff, db: State, id: Text) -> List<Entry> {
   book = access.logbook(db, staff, id)
-  repairs = book.repairs.map(((_, it)) => Entry {
-    at: it.finished_at,
-    event: :repaired,
-    squares: it.squares,
-    who: name_of(db, it.painter_id),
-    note: if it.note.is_blank() { it.title } else { "{it.title}: {it.note}" },
-  })
-
+  repairs = book.repairs.flat_map(((_, it)) => treatments(db, it))
   checks = book.checks.map(((_, it)) => Entry {
     at: it.at,
     event: :checked(it.finding),
@@ -33,6 +28,19 @@ export query of_wall(staff: Staff, db: State, id: Text) -> List<Entry> {
 
   reports = book.reports.flat_map(filed => sightings(db, filed) + declines(db, filed))
   (reports + repairs + checks).sorted_by(entry => entry.at).reversed()
+}
+
+// One for the squares that were repainted, and one for those that were cleaned.
+fn treatments(db: State, repair: Repair) -> List<Entry> {
+  entries = Treatment.all.map(done => Entry {
+    at: repair.finished_at,
+    event: :repaired(done),
+    squares: repair.squares_given(done),
+    who: name_of(db, repair.painter_id),
+    note: if repair.note.is_blank() { repair.title } else { "{repair.title}: {repair.note}" },
+  })
+
+  entries.filter(entry => not entry.squares.is_empty())
 }
 
 // One for each kind of damage in the report.

@@ -1,7 +1,10 @@
 import test_tabs { css }
 import server/scenarios { kill, start, wait }
 import ./account { joined }
-import ./helpers { checking, decline_all, fresh_form, repair_now, send_report, town_painter }
+import ./helpers {
+  checking, clean_now, decline_all, fresh_form, plan_repair, record_now, repair_now, send_report,
+  town_painter,
+}
 import ./main { play }
 
 with scenarios
@@ -26,14 +29,30 @@ test "later damage adds to a wall's history, and leaves its earlier repair as it
     tab = painter.open_tab("/review/train")
     tab.click("History")
     expect tab.texts(css(".history tbody tr")) == [
-      "Repaired by pia Mar 4, 2027 D3 Touch-up",
+      "Repainted by pia Mar 4, 2027 D3 Touch-up",
       "Found damp by pia Mar 3, 2027, 9:03 AM D3 A leak",
       "ann reported peeling Mar 3, 2027 D3 Again",
       "Declined for ann Mar 1, 2027 A1, B1 It's a cloud.",
-      "Repaired by pia Mar 1, 2027 C3, D3 Touch-up",
+      "Repainted by pia Mar 1, 2027 C3, D3 Touch-up",
       "ann reported peeling Mar 1, 2027 A1, B1, D3 Flakes",
     ]
     tab.click("C3")
-    expect tab.texts(css(".history tbody tr")) == ["Repaired by pia Mar 1, 2027 C3, D3 Touch-up"]
+    expect tab.texts(css(".history tbody tr")) == ["Repainted by pia Mar 1, 2027 C3, D3 Touch-up"]
+  })
+}
+
+test "the history says which squares were repainted, and which were cleaned" with test_tabs {
+  play(() => {
+    painter = town_painter()
+    record_now(painter, plan_repair(painter, "heron", "B7 C7 D7"), "C7", cleaned: "D7")
+    wait(24h)
+    clean_now(painter, "heron", "B7 C7")
+    tab = painter.open_tab("/review/heron")
+    tab.click("History")
+    expect tab.texts(css(".history tbody tr")) == [
+      "Cleaned by pia Mar 2, 2027 B7, C7 Touch-up",
+      "Cleaned by pia Mar 1, 2027 D7 Touch-up",
+      "Repainted by pia Mar 1, 2027 C7 Touch-up",
+    ]
   })
 }

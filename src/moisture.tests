@@ -269,7 +269,7 @@ test "damp from an hour ago takes back a mistaken dry, and the history has both"
     expect tab.texts(css(".history tbody tr")) == [
       "Found dry by pia Mar 1, 2027, 9:01 AM F2",
       "ann reported peeling Mar 1, 2027 F2",
-      "Repaired by pia Mar 1, 2027 F2 Touch-up",
+      "Repainted by pia Mar 1, 2027 F2 Touch-up",
       "Found damp by pia Mar 1, 2027, 8:01 AM F2",
     ]
   })

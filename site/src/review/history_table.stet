@@ -61,7 +61,7 @@ fn describe(entry: Entry) -> Text {
   match entry.event {
     :reported(damage) => "{entry.who} reported {damage.name}"
     :declined => "Declined for {entry.who}"
-    :repaired => "Repaired by {entry.who}"
+    :repaired(treatment) => "{treatment.done} by {entry.who}"
     :checked(finding) => "Found {finding.name} by {entry.who}"
   }
 }
