@@ -6,7 +6,7 @@ import ./account { joined, signed_in }
 import ./declines
 import ./helpers {
   checking, fresh_form, just_now, plan_repair, recording, march, repair_now, send_report, sightings,
-  squares, town_painter,
+  squares, town_painter, treating,
 }
 import ./history
 import ./main { play }
@@ -65,7 +65,7 @@ test "a resident can't tell that their square is in a planned repair" with scena
     (painter, ann) = (town_painter(), joined("ann"))
     send_report(ann, "train", "A1", :peeling)
     _ = worlds.secretly(owner: painter, outsiders: [ann], () => {
-      painter.post_call(Server.plans.add("train", squares("A1"), plans.Details {
+      painter.post_call(Server.plans.add("train", squares("A1"), [], plans.Details {
         title: "Sky",
         day: march(5),
       }))
@@ -188,9 +188,10 @@ test "a resident is refused all that the painter does, even about their own repo
       ann.post_call(Server.history.of_wall("train")),
       ann.post_call(Server.visits.list()),
       ann.post_call(Server.visits.sheet(plan.details.day)),
-      ann.post_call(Server.plans.add("train", squares("E3"), plan.details)),
-      ann.post_call(Server.plans.extend(plan.id, squares("E3"))),
+      ann.post_call(Server.plans.add("train", squares("E3"), [], plan.details)),
+      ann.post_call(Server.plans.extend(plan.id, squares("E3"), [])),
       ann.post_call(Server.plans.change(plan.id, Edit.of(plan.details, plan.details))),
+      ann.post_call(treating(plan, "D3")),
       ann.post_call(Server.plans.cancel(Seen.of(plan))),
       ann.post_call(recording(plan, "D3", just_now(painter, plan))),
       ann.post_call(Server.declines.decline("train", squares("E3"), [before.reports[0].id], "No.")),

@@ -55,9 +55,16 @@ pub fn plan_repair(
   labels: Str,
   title: Str = "Touch-up",
   day: Int = 20,
+  clean_only: Str = "",
 ) -> PlannedRepair {
-  painter.send(Server.plans.add(wall_id, squares(labels), Details { title, day: march(day) }))
+  details = Details { title, day: march(day) }
+  painter.send(Server.plans.add(wall_id, squares(labels), squares(clean_only), details))
   planned(painter, wall_id).max_by(plan => plan.id[..]) else panic("it was just added")
+}
+
+// Makes these the plan's "Clean only" squares.
+pub fn treating(plan: PlannedRepair, clean_only: Str) -> ExportCall<()> {
+  Server.plans.set_treatments(Seen.of(plan), squares(clean_only))
 }
 
 // Declines these squares for everyone who is waiting on them.
@@ -90,7 +97,7 @@ pub fn repair_now(painter: TestClient, wall_id: Str, labels: Str) {
 
 // The same, for a cleaning.
 pub fn clean_now(painter: TestClient, wall_id: Str, labels: Str) {
-  record_now(painter, plan_repair(painter, wall_id, labels), "", cleaned: labels)
+  record_now(painter, plan_repair(painter, wall_id, labels, clean_only: labels), "", cleaned: labels)
   wait(1m)
 }
 

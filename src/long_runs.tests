@@ -132,7 +132,7 @@ fn Model.take_step(edit self, painter: TestClient, ann: TestClient, now: Int, st
       @entries.push(wall)
     }
     :plan => {
-      planning = Server.plans.add(id, picked, Details { title: "{now}", day: march(20) })
+      planning = Server.plans.add(id, picked, [], Details { title: "{now}", day: march(20) })
       expect (painter.post_call(planning).status() == 200) == is_free
       if is_free {
         @plans.push(Plan { wall, squares: picked, step: now, made_at: Clock.now() })

@@ -11,13 +11,26 @@ import ./work { Plan }
 
 pub data Details { title: Title, day: time.Date }
 
-pub data PlannedRepair { key id: Text, details: Details, squares: List<Square> }
-
-pub fn shown(id: Str, plan: Plan) -> PlannedRepair {
-  PlannedRepair { id, details: Details { title: plan.title, day: plan.day }, squares: plan.squares }
+pub data PlannedRepair {
+  key id: Text,
+  details: Details,
+  squares: List<Square>,
+  clean_only: List<Square>,
+  revision: Int,
 }
 
-// The squares needn't have been reported, since she may know that the damage runs further.
+pub fn shown(id: Str, plan: Plan) -> PlannedRepair {
+  PlannedRepair {
+    id,
+    details: Details { title: plan.title, day: plan.day },
+    squares: plan.squares,
+    clean_only: plan.clean_only,
+    revision: plan.revision,
+  }
+}
+
+// The squares needn't have been reported, since she may know that the damage runs further. Those
+// that aren't in `clean_only` are to be repainted.
 export mutation add(
   staff: Staff,
   zone: ServerZone,
@@ -25,14 +38,17 @@ export mutation add(
   edit tx: Tx,
   wall_id: Text,
   chosen: List<Square>,
+  clean_only: List<Square>,
   details: Details,
 ) {
   claim succeeds
     == (choice.are_unplanned(old db, wall_id, chosen)
+      and (every square in clean_only { chosen.has(square) })
       and is_readable(details.title)
       and details.day >= zone.to_local((old tx).now).date)
 
-  // Just the chosen squares are saved for that day, and no other plan changes.
+  // Just the chosen squares are saved for that day, each with its treatment, and no other plan
+  // changes.
   claim if succeeds {
     any id: Text {
       (old db).plans.row(id) is none
@@ -41,32 +57,86 @@ export mutation add(
         and saved.wall_id == wall_id
         and saved.title == details.title
         and saved.day == details.day
-        and every square: Square { saved.squares.has(square) == chosen.has(square) }
+        and (every square: Square { saved.squares.has(square) == chosen.has(square) })
+        and every square: Square { saved.clean_only.has(square) == clean_only.has(square) }
     }
   }
 
   squares = choice.unplanned_squares(db, staff, wall_id, chosen)
+  choice.check_part_of(squares, clean_only)
   check_named(details)
   check_not_past(details.day, today: zone.to_local(tx.now).date)
-  db.plans.insert(tx.new_id(), Plan { wall_id, title: details.title, day: details.day, squares })
+  db.plans.insert(tx.new_id(), Plan {
+    wall_id,
+    title: details.title,
+    day: details.day,
+    squares,
+    clean_only: squares.filter(square => clean_only.has(square)),
+  })
 }
 
-export mutation extend(staff: Staff, edit db: State, id: Text, chosen: List<Square>) {
+export mutation extend(
+  staff: Staff,
+  edit db: State,
+  id: Text,
+  chosen: List<Square>,
+  clean_only: List<Square>,
+) {
+  // The squares that it already had keep their treatments.
   claim if succeeds {
     (old db).plans.row(id) is some(was)
       and choice.are_unplanned(old db, was.wall_id, chosen)
+      and (every square in clean_only { chosen.has(square) })
       and db.plans.differs_only_at(old db.plans, id)
       and db.plans.row(id) is some(saved)
-      and identical(saved, Plan { ..was, squares: saved.squares })
+      and identical(saved, Plan { ..was, squares: saved.squares, clean_only: saved.clean_only })
       and every it: Square {
         saved.squares.has(it) == (was.squares.has(it) or chosen.has(it))
+          and saved.clean_only.has(it)
+            == ((was.squares.has(it) and was.clean_only.has(it)) or clean_only.has(it))
       }
   }
 
   plan = access.plan(db, staff, id)
   added = choice.unplanned_squares(db, staff, plan.wall_id, chosen)
   squares = choice.squares_on(access.mural(db, staff, plan.wall_id).grid, plan.squares + added)
-  db.plans.put(id, Plan { ..plan, squares })
+  choice.check_part_of(added, clean_only)
+  to_clean =
+    squares.filter(it => if added.has(it) { clean_only.has(it) } else { plan.clean_only.has(it) })
+  db.plans.put(id, Plan { ..plan, squares, clean_only: to_clean })
+}
+
+// Those of the plan's squares that aren't in `clean_only` are to be repainted.
+export mutation set_treatments(
+  staff: Staff,
+  edit db: State,
+  seen: Seen<PlannedRepair>,
+  clean_only: List<Square>,
+) {
+  claim succeeds
+    == ((old db).plans.row(seen.value.id) is some(was)
+      and seen.value == shown(seen.value.id, was)
+      and every square in clean_only { was.squares.has(square) })
+
+  // Only that plan's treatments change, and if any does, each older screen is out of date.
+  claim if succeeds {
+    (old db).plans.row(seen.value.id) is some(was)
+      and db.plans.differs_only_at(old db.plans, seen.value.id)
+      and identical(db.reports, old db.reports)
+      and db.plans.row(seen.value.id) is some(saved)
+      and identical(saved, Plan { ..was, clean_only: saved.clean_only, revision: saved.revision })
+      and (every square: Square { saved.clean_only.has(square) == clean_only.has(square) })
+      and saved.revision == was.revision + Int(saved.clean_only != was.clean_only)
+  }
+
+  id = seen.value.id
+  plan = access.plan(db, staff, id)
+  seen.check_unchanged(shown(id, plan))
+  choice.check_part_of(plan.squares, clean_only)
+  to_clean = plan.squares.filter(square => clean_only.has(square))
+  if to_clean != plan.clean_only {
+    db.plans.put(id, Plan { ..plan, clean_only: to_clean, revision: plan.revision + 1 })
+  }
 }
 
 export mutation change(

@@ -3,7 +3,10 @@ import test_tabs { css }
 import server/scenarios { wait }
 import ../share/grid { labels }
 import ./account { signed_in }
-import ./helpers { march, plan_repair, planned, squares, town_painter }
+import ./helpers {
+  decline_all, just_now, march, plan_repair, planned, record_now, recording, squares, town_painter,
+  treating,
+}
 import ./main { play, play_in }
 import ./review { with_train_reports }
 
@@ -16,7 +19,7 @@ test "planned squares leave the review, and come back if the repair is canceled"
     expect labels(first.squares) == "D3, E3"
     expect painter.send(Server.review.wall("train")).patches.map(it => labels(it.squares)) == ["A1"]
 
-    painter.send(Server.plans.extend(first.id, squares("A1 B1")))
+    painter.send(Server.plans.extend(first.id, squares("A1 B1"), []))
     extended = planned(painter, "train")[0]
     expect labels(extended.squares) == "A1, B1, D3, E3"
     expect painter.send(Server.plans.cancel(Seen.of(first))) fails e
@@ -24,7 +27,7 @@ test "planned squares leave the review, and come back if the repair is canceled"
 
     painter.send(Server.plans.cancel(Seen.of(extended)))
     expect painter.send(Server.review.wall("train")).patches.size == 2
-    expect painter.send(Server.plans.extend(first.id, squares("C1"))) fails e
+    expect painter.send(Server.plans.extend(first.id, squares("C1"), [])) fails e
       and e.message == "That repair has already been recorded or canceled."
   })
 }
@@ -41,7 +44,7 @@ test "a square is in only one planned repair, and has to be on its wall" {
       ("", "Mark at least one square."),
     ] {
       expect plan_repair(painter, "train", chosen) fails e and e.message == message
-      expect painter.send(Server.plans.extend(other.id, squares(chosen))) fails e
+      expect painter.send(Server.plans.extend(other.id, squares(chosen), [])) fails e
         and e.message == message
     }
   })
@@ -50,10 +53,81 @@ test "a square is in only one planned repair, and has to be on its wall" {
 test "of two painters who plan the same square at once, just one succeeds" {
   play(() => {
     painters = [town_painter(), signed_in("admin")]
-    planning = Server.plans.add("train", squares("D3"), Details { title: "Mine", day: march(2) })
+    planning =
+      Server.plans.add("train", squares("D3"), [], Details { title: "Mine", day: march(2) })
     replies = simulate(only: [], () => tasks.map_index(2, i => painters[i].post_call(planning)))
     expect replies.count(reply => reply.status() == 200) == 1
     expect planned(painters[0], "train").size == 1
+  })
+}
+
+test "a square keeps its treatment while its repair is extended, renamed or moved" {
+  play(() => {
+    painter = town_painter()
+    first = plan_repair(painter, "heron", "B7 C7 D7", clean_only: "D7 C7 D7")
+    expect labels(first.clean_only) == "C7, D7"
+    painter.send(Server.plans.extend(first.id, squares("A1 B1"), squares("B1")))
+    moved = Edit.of(first.details, Details { title: "Tags", day: march(9) })
+    _ = painter.send(Server.plans.change(first.id, moved))
+    extended = planned(painter, "heron")[0]
+    expect labels(extended.clean_only) == "B1, C7, D7"
+
+    painter.send(treating(extended, "B7 C7"))
+    expect planned(painter, "heron").map(it => (labels(it.squares), labels(it.clean_only)))
+      == [("A1, B1, B7, C7, D7", "B7, C7")]
+  })
+}
+
+test "only a repair's own squares have a treatment, and one that's to be cleaned is taken" {
+  play(() => {
+    painter = with_train_reports()
+    plan = plan_repair(painter, "train", "C3 D3", title: "Tags", clean_only: "D3")
+    before = painter.send(Server.review.wall("train"))
+    stray = "E3 isn't part of this repair."
+    expect painter.send(treating(plan, "D3 E3")) fails e and e.message == stray
+    expect plan_repair(painter, "train", "A1", clean_only: "E3") fails e and e.message == stray
+    expect painter.send(Server.plans.extend(plan.id, squares("A1"), squares("E3"))) fails e
+      and e.message == stray
+
+    taken = "D3 is already in the planned repair “Tags”."
+    expect plan_repair(painter, "train", "D3") fails e and e.message == taken
+    expect decline_all(painter, "train", "D3", "No.") fails e and e.message == taken
+    expect painter.send(Server.review.wall("train")) == before
+  })
+}
+
+test "a screen that missed a change of treatment is refused, even if the change was undone" {
+  play(() => {
+    (painter, admin) = (with_train_reports(), signed_in("admin"))
+    stale = plan_repair(painter, "train", "D3 E3")
+    admin.send(treating(stale, "D3"))
+    if each(false, true) { admin.send(treating(planned(admin, "train")[0], "")) }
+    before = painter.send(Server.review.wall("train"))
+    expect painter.send(treating(stale, "E3")) fails e and e.code == "changed_elsewhere"
+    expect record_now(painter, stale, "D3 E3") fails e and e.code == "changed_elsewhere"
+    expect painter.send(Server.review.wall("train")) == before
+
+    // Saving the treatments as they stand is no change.
+    current = before.planned[0]
+    admin.send(Server.plans.set_treatments(Seen.of(current), current.clean_only))
+    record_now(painter, current, "D3 E3")
+  })
+}
+
+test "of two changes of treatment and a record at the same moment, just one is saved" {
+  play(() => {
+    (painter, admin) = (with_train_reports(), signed_in("admin"))
+    plan = plan_repair(painter, "train", "D3 E3")
+    finishing = recording(plan, "D3 E3", just_now(painter, plan))
+    replies = simulate(only: [], () => tasks.map_index(3, i => match i {
+      0 => painter.post_call(treating(plan, "D3"))
+      1 => admin.post_call(treating(plan, "E3"))
+      else => admin.post_call(finishing)
+    }))
+
+    saved = replies.map(reply => reply.status() == 200)
+    left = planned(painter, "train").map(it => labels(it.clean_only))
+    expect saved.count(it => it) == 1 and saved == [left == ["D3"], left == ["E3"], left.is_empty()]
   })
 }
 

@@ -141,7 +141,7 @@ test "one record can answer a report's squares in different ways" {
 test "a report that she wasn't shown stops a cleaning only if it would be answered" {
   play(() => {
     (painter, bo) = (town_painter(), joined("bo"))
-    plan = plan_repair(painter, "heron", "C7")
+    plan = plan_repair(painter, "heron", "C7", clean_only: "C7")
     (opened, before_report) = (just_now(painter, plan), Clock.now())
     wait(1m)
     damage = each(Damage.peeling, :fading, :damp, :graffiti)
@@ -179,7 +179,7 @@ test "a mistaken or out-of-date record is refused, with the reason" {
 
     expect painter.send(Server.review.wall("train")) == before
 
-    painter.send(Server.plans.extend(plan.id, squares("E3")))
+    painter.send(Server.plans.extend(plan.id, squares("E3"), []))
     expect record_now(painter, plan, "D3") fails e and e.code == "changed_elsewhere"
     extended = planned(painter, "train")[0]
     record_now(painter, extended, "D3")

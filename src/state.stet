@@ -206,6 +206,14 @@ pub State is saved_state.Stored {
     kept_plans_fit = tests.keeps_rule("a plan's squares are on its wall, once", plans_fit)
     proved require kept_plans_fit
 
+    clean_only_fit = plans.all_changes(before.plans, (_, _, later) => {
+      plan = later else return true
+      plan.clean_only.all(square => plan.squares.has(square))
+    })
+
+    kept_clean_only_fit = tests.keeps_rule("a plan's squares to clean are its own", clean_only_fit)
+    proved require kept_clean_only_fit
+
     repairs_fit = repairs.all_changes(before.repairs, (_, _, later) => {
       repair = later else return true
       after.has_each_once(repair.wall_id, repair.squares)

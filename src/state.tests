@@ -179,10 +179,13 @@ test "cleaning never closes peeling or fading" {
   }
 }
 
-test "a repair's cleaned squares are its own" {
+test "the squares that a plan or a repair only cleans are its own" {
   (label, fits) = each(("A1", true), ("B1", false))
   repair = Repair { ..repair_of("A1", 4), cleaned: [square(label)] }
   expect is_allowed("pia", painter, current => current.repairs.put("new", repair)) == fits
+
+  plan = Plan { ..plan_for("heron", "A1"), clean_only: [square(label)] }
+  expect is_allowed("pia", painter, current => current.plans.put("old", plan)) == fits
 }
 
 test "no report, repair or check is dated in the future" {

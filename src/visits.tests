@@ -143,7 +143,7 @@ test "a square that's added behind the painter's back isn't recorded unseen" wit
     plan = plan_repair(painter, "train", "D3", title: "Carriage", day: 1)
     tab = painter.open_tab("/visits/2027-03-01")
     tab.click("Record Carriage as done")
-    signed_in("admin").send(Server.plans.extend(plan.id, squares("A1")))
+    signed_in("admin").send(Server.plans.extend(plan.id, squares("A1"), []))
     wait(2s)
     tab.click("Record the repair")
     expect tab.has_text(css("dialog"), "has changed since") and planned(painter, "train").size == 1

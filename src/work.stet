@@ -6,7 +6,16 @@ import ../share/treatment { Treatment, mends }
 import ./report { Report }
 
 // A repair that's still to do. It can be changed or canceled, and residents know nothing of it.
-pub data Plan { wall_id: Text, title: Title, day: time.Date, squares: List<Square> }
+pub data Plan {
+  wall_id: Text,
+  title: Title,
+  day: time.Date,
+  squares: List<Square>,
+  clean_only: List<Square> = [],  // The rest of its squares are to be repainted.
+
+  // Counts the changes of treatment, so that one which was undone still shows a screen to be stale.
+  revision: Int = 0,
+}
 
 // A repair that has been done. It's never changed.
 pub data Repair {

@@ -46,7 +46,7 @@ def report_and_repair_the_wall():
     sightings = [{"square": square, "damage": "peeling"} for square in WHOLE_WALL]
     for _ in range(REPORTS_A_ROUND):
         call("reports/send", wall_id="heron", sightings=sightings, note="é" * 500)
-    call("plans/add", wall_id="heron", chosen=WHOLE_WALL, details={"title": "All", "day": DAY})
+    call("plans/add", wall_id="heron", chosen=WHOLE_WALL, clean_only=[], details={"title": "All", "day": DAY})
 
     # The wall is 7.2 m by 4.8 m, and has ten paints.
     (stop,) = call("visits/sheet", day=DAY)["stops"]

@@ -12,7 +12,7 @@ pub view PlanDialog(wall_id: Str, squares: List<Square>, on.saved, on.close) {
   action save(details: Details) {
     skip if running
 
-    await Server.plans.add(wall_id, squares, details)
+    await Server.plans.add(wall_id, squares, [], details)
     toasts.show(
       "“{details.title}” is on the visit sheet for {locale.date(details.day)}.",
       kind: :success,
@@ -43,7 +43,7 @@ pub view AddToPlan(planned: [PlannedRepair], squares: List<Square>, on.saved) {
   action add_to(plan: PlannedRepair) {
     skip if running
 
-    await Server.plans.extend(plan.id, squares)
+    await Server.plans.extend(plan.id, squares, [])
     toasts.show("Added to “{plan.details.title}”.", kind: :success)
     await on.saved()
   }
