@@ -29,6 +29,7 @@ pub fn Batch.ml(self) -> Int { @paint.parts() * @ml_per_part }
 pub data Estimate {
   squares: List<Square>,
   area_cm2: Int,
+  repainted: List<Square>,  // The batches are for these, and the rest are only cleaned.
   batches: List<Batch>,
   top_cm: Int,  // from the ground to the top of the highest square
   equipment: Equipment,

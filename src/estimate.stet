@@ -1,23 +1,28 @@
-// Working out the paint and the equipment that it takes to repaint some squares of a mural.
+// Working out the paint and the equipment that it takes to repair some squares of a mural.
 import ../share/grid { Square }
 import ../share/paint { Paint }
 import ../share/supplies { Batch, Equipment, Estimate }
 import ./cover { cells_in_square }
 import ./mural { Footing, Mural }
 
-pub fn for_squares(mural: Mural, reported: [Square]) -> Estimate {
+// A square in `clean_only` takes no paint, but she still has to reach it.
+pub fn for_squares(mural: Mural, reported: [Square], clean_only: [Square] = []) -> Estimate {
   claim every square: Square {
     result.squares.count(it => it == square) == Int(mural.grid.has(square) and reported.has(square))
+      and result.repainted.count(it => it == square)
+        == Int(mural.grid.has(square) and reported.has(square) and not clean_only.has(square))
   }
 
   claim has_right_paint(result, mural) and has_right_equipment(result, mural)
 
-  // The pots are for the squares' whole area, and over it only by rounding each up to a cm².
-  claim result.area_cm2
+  // The pots are for the repainted squares' whole area, and over it only by rounding each up to a
+  // cm².
+  claim 0
     <= result.batches.sum(it => it.area_cm2)
-    <= result.area_cm2 + result.batches.size
+      - result.repainted.size * mural.square_cm * mural.square_cm
+    <= result.batches.size
 
-  // She's never sent to paint above 2 m with nothing to stand on, or above 4.5 m without a lift.
+  // She's never sent to work above 2 m with nothing to stand on, or above 4.5 m without a lift.
   claim every square in reported {
     if mural.grid.has(square) {
       top = mural.base_cm + (mural.grid.rows - square.row) * mural.square_cm
@@ -27,13 +32,15 @@ pub fn for_squares(mural: Mural, reported: [Square]) -> Estimate {
 
   claim if result.equipment is :ladder { mural.footing is :level }
 
-  for_distinct(mural, mural.grid.each_once(reported))
+  to_paint = reported.filter(square => not clean_only.has(square))
+  for_distinct(mural, mural.grid.each_once(reported), mural.grid.each_once(to_paint))
 }
 
-// There's one pot for each paint that shows in its squares, sized for the area that shows.
+// There's one pot for each paint that shows in its repainted squares, sized for the area that
+// shows.
 pub spec fn has_right_paint(found: Estimate, mural: Mural) -> Bool {
   found.area_cm2 == found.squares.size * mural.square_cm * mural.square_cm
-    and are_pots_for(found.batches, mural, found.squares, mural.design.paints.size)
+    and are_pots_for(found.batches, mural, found.repainted, mural.design.paints.size)
 }
 
 // The same, for the design's first `count` paints.
@@ -85,21 +92,31 @@ pub spec fn has_right_equipment(found: Estimate, mural: Mural) -> Bool {
 }
 
 // Only which squares were reported matters, and not how often or in what order.
-pub proof fn a_square_counts_once(mural: Mural, few: [Square], many: [Square]) {
+pub proof fn a_square_counts_once(
+  mural: Mural,
+  few: [Square],
+  many: [Square],
+  clean_only: [Square],
+) {
   require every square: Square { few.has(square) == many.has(square) }
-  claim if for_squares(mural, few) returns once { for_squares(mural, many) == once }
+  claim if for_squares(mural, few, clean_only) returns once {
+    for_squares(mural, many, clean_only) == once
+  }
 
   prove mural.grid.each_once(few) == mural.grid.each_once(many)
+  prove mural.grid.each_once(few.filter(square => not clean_only.has(square)))
+    == mural.grid.each_once(many.filter(square => not clean_only.has(square)))
 }
 
-fn for_distinct(mural: Mural, squares: [Square]) -> Estimate {
+fn for_distinct(mural: Mural, squares: [Square], repainted: [Square]) -> Estimate {
   claim has_right_equipment(result, mural)
 
   top_cm = squares.map(square => top_of(mural, square)).max() else 0
   Estimate {
     squares,
     area_cm2: squares.size * mural.square_cm * mural.square_cm,
-    batches: batches(mural, squares),
+    repainted,
+    batches: batches(mural, repainted),
     top_cm,
     equipment: equipment(top_cm, mural.footing),
   }

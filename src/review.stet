@@ -81,7 +81,7 @@ export query wall(staff: Staff, db: State, id: Text) -> Review {
   review_of(db, book)
 }
 
-// What it would take to repair these squares.
+// What it would take to repaint these squares.
 export query supplies(staff: Staff, db: State, id: Text, squares: List<Square>) -> Estimate {
   claim if succeeds {
     db.murals.row(id) is some(mural)
@@ -90,6 +90,7 @@ export query supplies(staff: Staff, db: State, id: Text, squares: List<Square>) 
       and every square: Square {
         result.squares.count(it => it == square)
           == Int(mural.grid.has(square) and squares.has(square))
+          and result.repainted.count(it => it == square) == result.squares.count(it => it == square)
       }
   }
 

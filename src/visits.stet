@@ -97,6 +97,13 @@ spec fn Stop.is_right(self, db: State, staff: Staff, day: time.Date) -> Bool {
       @estimate.squares.count(it => it == square)
         == Int(mural.grid.has(square) and is_planned(db, @wall_id, day, square))
     })
+    and (every square: Square {
+      @estimate.repainted.count(it => it == square) == Int(
+        mural.grid.has(square)
+          and is_planned(db, @wall_id, day, square)
+          and not is_clean_only(db, @wall_id, day, square)
+      )
+    })
     and (every id: Text {
       (any it in @jobs { it.repair.id == id })
         == (db.plans.row(id) is some(plan) and plan.wall_id == @wall_id and plan.day == day)
@@ -117,6 +124,15 @@ spec fn is_planned(db: State, wall_id: Str, day: time.Date, square: Square) -> B
       and plan.wall_id == wall_id
       and plan.day == day
       and plan.squares.has(square)
+  }
+}
+
+spec fn is_clean_only(db: State, wall_id: Str, day: time.Date, square: Square) -> Bool {
+  any id: Text {
+    db.plans.row(id) is some(plan)
+      and plan.wall_id == wall_id
+      and plan.day == day
+      and plan.clean_only.has(square)
   }
 }
 
@@ -197,11 +213,12 @@ fn stop_at(db: State, staff: Staff, wall_id: Str, day: time.Date) -> Stop {
   }
 
   prove every square: Square { squares.has(square) == is_planned(db, wall_id, day, square) }
+  clean_only = due.flat_map(((_, plan)) => plan.clean_only)
   Stop {
     wall_id,
     wall_name: mural.name,
     square_cm: mural.square_cm,
-    estimate: estimate.for_squares(mural, squares),
+    estimate: estimate.for_squares(mural, squares, clean_only),
     flags: moisture.flagged(book).among(squares),
     signs: moisture.signs(book),
     jobs,

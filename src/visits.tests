@@ -1,7 +1,7 @@
 import test_tabs { css }
 import server/scenarios { wait }
 import ./account { joined, signed_in }
-import ./helpers { plan_repair, planned, send_report, squares, town_painter }
+import ./helpers { plan_repair, planned, send_report, squares, town_painter, treating }
 import ./main { play }
 import ./plans
 import ./reports
@@ -50,6 +50,28 @@ test "a day's packing list adds up its walls, and has what each needs to reach i
     ]
     expect tab.texts(css(".reach"))
       == ["Lift The top edge is 5.0 m up.", "Ladder The top edge is 2.5 m up."]
+  })
+}
+
+test "a square that's only cleaned takes no paint, but she still has to reach it" with test_tabs {
+  play(() => {
+    painter = town_painter()
+    plan = plan_repair(painter, "heron", "F1 A8", day: 5, clean_only: "F1")
+    tab = painter.open_tab("/visits/2027-03-05")
+    expect tab.texts(css(".stats dd")) == ["a lift", "2", "0.72 m²", "100 ml"]
+    expect tab.count(css(".mixes tbody tr")) > 0 and not tab.screen().contains("Dawn apricot")
+    expect not tab.is_visible("No paint is needed.")
+
+    painter.send(treating(plan, "F1 A8"))
+    wait(3s)
+    expect tab.texts(css(".stats dd")) == ["a lift", "2", "0.72 m²", "0 ml"]
+    expect tab.is_visible("No paint is needed.") and tab.count(css(".mixes, .tins")) == 0
+
+    // Another wall's repainting that day needs paint after all.
+    _ = plan_repair(painter, "train", "A1", day: 5)
+    wait(3s)
+    expect tab.texts(css(".mixes strong")) == ["70 ml"]
+      and not tab.is_visible("No paint is needed.")
   })
 }
 

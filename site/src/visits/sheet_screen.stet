@@ -4,7 +4,7 @@ import locale
 import time
 import ../../../share/drawing { Wall }
 import ../../../share/supplies { area, volume }
-import ../../../src/visits { Sheet, Stop }
+import ../../../src/visits { Sheet, Stop, Tin }
 import ../../../src/walls
 import ../layout { Shell }
 import ../mixes { MixTable, WorkBoard }
@@ -59,20 +59,26 @@ view PackingList(sheet: Sheet) {
       <div><dt>"Area"</dt><dd>{area(sheet.stops.sum(stop => stop.estimate.area_cm2))}</dd></div>
       <div><dt>"Paint"</dt><dd>{volume(sheet.tins.sum(tin => tin.ml))}</dd></div>
     </dl>
-    <h2>"Stock colors to pack"</h2>
-    <ul class="pots">
-      for tin in sheet.tins {
-        <li>
-          <span class="swatch" style.background-color={tin.stock.swatch}></span>
-          "{tin.stock.label} "
-          <strong>{volume(tin.ml)}</strong>
-        </li>
-      }
-    </ul>
-    <p class="muted">
-      "Each square counts once and is repainted whole, with {supplies.spare_percent}% to spare."
-    </p>
+    if sheet.stops.all(stop => stop.estimate.repainted.is_empty()) {
+      <h2>"No paint is needed."</h2>
+    } else {
+      <h2>"Stock colors to pack"</h2>
+      <Tins tins={sheet.tins}/>
+    }
+    <p class="muted">"Each square counts once and whole, with {supplies.spare_percent}% to spare."</p>
   </div>
+}
+
+view Tins(tins: [Tin]) {
+  <ul class="pots tins">
+    for tin in tins {
+      <li>
+        <span class="swatch" style.background-color={tin.stock.swatch}></span>
+        "{tin.stock.label} "
+        <strong>{volume(tin.ml)}</strong>
+      </li>
+    }
+  </ul>
 }
 
 view StopSection(wall: Wall, stop: Stop) {
@@ -89,6 +95,8 @@ view StopSection(wall: Wall, stop: Stop) {
         for job in stop.jobs key job.repair.id { <JobCard job={job}/> }
       </div>
     </div>
-    <MixTable label="Paints for {wall.name}" batches={stop.estimate.batches}/>
+    if not stop.estimate.repainted.is_empty() {
+      <MixTable label="Paints for {wall.name}" batches={stop.estimate.batches}/>
+    }
   </section>
 }
