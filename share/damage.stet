@@ -1,11 +1,11 @@
 // What people report, and the words that go with it.
 import unicode
 
-pub table Damage | label: Str | hint: Str                     | preparation: Str {
-  peeling        | "Peeling"  | "Paint is flaking or lifting" | "scrape back to sound paint, and prime."
-  fading         | "Fading"   | "Color is washed out"         | "wash, and sand lightly."
-  damp           | "Damp"     | "Wet patches, mold or salt"   | "brush off mold and salt, and let it dry."
-  graffiti       | "Graffiti" | "Tags, marker or stickers"    | "lift it with remover, and seal the stain."
+pub table Damage | label: Str | hint: Str {
+  peeling        | "Peeling"  | "Paint is flaking or lifting"
+  fading         | "Fading"   | "Color is washed out"
+  damp           | "Damp"     | "Wet patches, mold or salt"
+  graffiti       | "Graffiti" | "Tags, marker or stickers"
 }
 
 // A form shows the message that follows each `where`.

@@ -135,8 +135,15 @@ dialog .row > label { margin-inline-end: .5rem }
 .work-board { --board-height: 26rem; container-type: inline-size; padding-bottom: 3rem }
 .work-board .board { width: calc(100cqw - 2px) }
 .square.washed { background: #fff7 }
+.treatment { display: inline-grid; flex: none; place-items: center; width: 1.375rem; height: 1.375rem; border: 2px solid #14171f; background: #fff; color: #14171f; print-color-adjust: exact }
+.treatment-clean { border-style: dashed }
+.treatment > svg { width: 70%; height: 70%; color: inherit }
+.square > .treatment { position: absolute; inset: 0; width: auto; height: auto; background: #fffb }
+.beside .legend { justify-content: center; font-size: .8125rem }
 .job { --gap: .5rem; overflow-wrap: anywhere; break-inside: avoid }
 .preparation, .paint-name { display: flex; align-items: center; gap: .5rem }
+.preparation:has(> .symbol) { margin-inline-start: 1.875rem }
+.stays-open { padding: .375rem .5rem; border: 1px solid #d9a900; border-radius: var(--radius); background: #ffd21e22 }
 .paint-name { font-weight: 600 }
 .recipe { display: flex; flex-wrap: wrap; gap: 0 1rem; padding: 0; list-style: none }
 .recipe > li { margin: 0; white-space: nowrap }

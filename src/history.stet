@@ -35,7 +35,7 @@ fn treatments(db: State, repair: Repair) -> List<Entry> {
   entries = Treatment.all.map(done => Entry {
     at: repair.finished_at,
     event: :repaired(done),
-    squares: repair.squares_given(done),
+    squares: done.among(repair.squares, repair.cleaned),
     who: name_of(db, repair.painter_id),
     note: if repair.note.is_blank() { repair.title } else { "{repair.title}: {repair.note}" },
   })

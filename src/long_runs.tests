@@ -206,7 +206,7 @@ fn Model.compare(self, painter: TestClient, ann: TestClient, wall: Wall) {
   for job in jobs {
     sores = @waiting(wall, job.repair.squares)
     expect job.notes == steps_of(sores).map(it => "{it}") and job.report_ids.size == job.notes.size
-    expect job.damages == Damage.all.filter(kind => sores.any(it => it.damage == kind))
+    expect job.steps.map(it => it.damage) == Damage.all.filter(kind => sores.any(it => it.damage == kind))
   }
 
   marks = ann.send(Server.reports.mine()).reversed().flat_map(it => it.marks)

@@ -3,7 +3,6 @@ part proofs/visits
 
 import time
 import server/backend { Staff }
-import ../share/damage { Damage }
 import ../share/flags { Flags }
 import ../share/grid { Square }
 import ../share/paint { Ingredient, Stock }
@@ -13,15 +12,15 @@ import ./access { Logbook }
 import ./estimate
 import ./moisture { Signs }
 import ./plans { PlannedRepair }
+import ./preparation { Step, Waiting }
 import ./review { ReportId }
-import ./stacks
 import ./state { State }
 
 // A planned repair, with what the reports that are waiting on it say.
 pub data Job {
   repair: PlannedRepair,
   report_ids: List<ReportId>,
-  damages: List<Damage>,
+  steps: List<Step>,
   notes: List<Text>,
 }
 
@@ -200,7 +199,8 @@ fn stop_at(db: State, staff: Staff, wall_id: Str, day: time.Date) -> Stop {
 
   (mural, book) = (access.mural(db, staff, wall_id), access.logbook(db, staff, wall_id))
   due = book.plans.filter(((_, plan)) => plan.day == day)
-  jobs = due.map(((id, plan)) => job(book, plans.shown(id, plan)))
+  waiting = preparation.waiting_in(book.reports)
+  jobs = due.map(((id, plan)) => job(book, waiting, plans.shown(id, plan)))
   prove every i, it in due { jobs[i].repair.id == it.0 }
   prove every id: Text {
     (any it in jobs { it.repair.id == id }) == any it in due { it.0 == id }
@@ -225,16 +225,15 @@ fn stop_at(db: State, staff: Staff, wall_id: Str, day: time.Date) -> Stop {
   }
 }
 
-fn job(book: Logbook, repair: PlannedRepair) -> Job {
+fn job(book: Logbook, waiting: Waiting, repair: PlannedRepair) -> Job {
   claim identical(result.repair, repair)
 
   filed = book.reports.filter(it => it.report.is_waiting_on(repair.squares))
-  waiting = filed.map(it => it.report)
   Job {
     repair,
     report_ids: filed.map(it => review.id_of(it.key)),
-    damages: stacks.damages_on(stacks.of_reports(waiting), repair.squares),
-    notes: waiting.filter(it => not it.note.is_blank()).map(it => Text(it.note)),
+    steps: preparation.steps(repair.squares, repair.clean_only, waiting),
+    notes: filed.map(it => Text(it.report.note)).filter(note => not note.is_blank()),
   }
 }
 

@@ -22,8 +22,9 @@ test "a sheet has the mixes under its squares, however many reported them" with 
     ]
     expect tab.texts(css(".job p")) == [
       "D3 · 3 reports",
-      "Peeling: scrape back to sound paint, and prime.",
-      "Fading: wash, and sand lightly.",
+      "Repaint: D3",
+      "Peeling on D3: scrape back to sound paint, and prime.",
+      "Fading on D3: wash, and sand lightly.",
       "“Under the windows”",
     ]
     expect tab.count(css(".outlined")) == 1 and tab.count(css(".outlined:nth-child(28)")) == 1
@@ -72,6 +73,39 @@ test "a square that's only cleaned takes no paint, but she still has to reach it
     wait(3s)
     expect tab.texts(css(".mixes strong")) == ["70 ml"]
       and not tab.is_visible("No paint is needed.")
+  })
+}
+
+test "a sheet tells the treatments apart, and warns of what cleaning leaves open" with test_tabs {
+  play(() => {
+    (painter, ann) = (town_painter(), joined("ann"))
+    send_report(ann, "heron", "B7 C7 D7", :graffiti)
+    send_report(ann, "heron", "B7 C7", :fading)
+    send_report(ann, "heron", "A7 D7 L8", :peeling)
+    send_report(ann, "heron", "C7", :damp)
+    _ = plan_repair(painter, "heron", "A7 B7 C7 D7 E7", day: 5, clean_only: "C7 D7 E7")
+    tab = painter.open_tab("/visits/2027-03-05")
+    warnings: List<Text> = [
+      "Peeling on D7: it will stay open, since cleaning doesn't mend it.",
+      "Fading on C7: it will stay open, since cleaning doesn't mend it.",
+    ]
+    expect tab.texts(css(".preparation")) == [
+      "Repaint: A7, B7",
+      "Peeling on A7: scrape back to sound paint, and prime.",
+      "Fading on B7: wash, and sand lightly.",
+      "Graffiti on B7: lift it with remover, and seal the stain.",
+      "Clean only: C7, D7, E7",
+      warnings[0],
+      warnings[1],
+      "Damp on C7: brush off mold and salt, and let it dry.",
+      "Graffiti on C7, D7: lift it with remover.",
+    ]
+    expect tab.texts(css(".stays-open")) == warnings
+
+    // B7 is the 74th square, and C7 the 75th.
+    expect tab.count(css(".outlined")) == 2 and tab.count(css(".outlined:nth-child(74)")) == 1
+    expect tab.count(css(".square > .treatment-clean")) == 3
+      and tab.count(css(".square:nth-child(75) > .treatment-clean")) == 1
   })
 }
 
@@ -198,8 +232,13 @@ test "each repair on a sheet has only what was reported of its own squares" with
     painter = with_train_reports()
     for labels in ["A1", "B1"] { _ = plan_repair(painter, "train", labels, day: 5) }
     tab = painter.open_tab("/visits/2027-03-05")
-    expect tab.texts(css(".job p"))
-      == ["A1 · 1 report", "Fading: wash, and sand lightly.", "B1 · 0 reports"]
+    expect tab.texts(css(".job p")) == [
+      "A1 · 1 report",
+      "Repaint: A1",
+      "Fading on A1: wash, and sand lightly.",
+      "B1 · 0 reports",
+      "Repaint: B1",
+    ]
     expect tab.attribute(css(".paint-name rect"), "fill") == "rgb(181 217 232)"
   })
 }

@@ -34,10 +34,6 @@ pub fn Repair.treatment_of(self, square: Square) -> Treatment? {
   if @cleaned.has(square) { :clean } else { :repaint }
 }
 
-pub fn Repair.squares_given(self, treatment: Treatment) -> List<Square> {
-  @squares.filter(square => @treatment_of(square) == treatment)
-}
-
 // A report that was sent after she finished is about new damage, so it stays open.
 pub fn Repair.answers(self, report: Report) -> Bool {
   report.wall_id == @wall_id and report.sent_at <= @finished_at and report.marks.any(mark => {

@@ -3,10 +3,10 @@ import fields
 import extra/data_table
 import extra/zoomable { Zoomable }
 import ../../share/drawing { Wall }
-import ../../share/grid { Square }
-import ../../share/supplies { Batch, area, volume }
+import ../../share/supplies { Batch, Estimate, area, volume }
+import ../../share/treatment { Treatment }
 import ./board { Board }
-import ./symbols { Swatch }
+import ./symbols { Swatch, TreatmentSymbol }
 
 data MixRow { name: Text }
 
@@ -52,16 +52,25 @@ view Recipe(batch: Batch) {
 }
 
 // The rest of the wall is washed out. She can zoom in on a square to copy its shapes.
-pub view WorkBoard(wall: Wall, squares: [Square]) {
-  <Zoomable label="The squares to paint on {wall.name}" class="work-board">
-    <Board wall={wall}>
-      view tile(square) {
-        <div
-          class="square"
-          class.outlined={squares.has(square)}
-          class.washed={not squares.has(square)}
-        ></div>
+pub view WorkBoard(wall: Wall, estimate: Estimate) {
+  <div class="stack">
+    <Zoomable label="The squares to repair on {wall.name}" class="work-board">
+      <Board wall={wall}>
+        view tile(square) {
+          if not estimate.squares.has(square) {
+            <div class="square washed"></div>
+          } else if estimate.repainted.has(square) {
+            <div class="square outlined"></div>
+          } else {
+            <div class="square"><TreatmentSymbol treatment={:clean}/></div>
+          }
+        }
+      </Board>
+    </Zoomable>
+    <ul class="legend" aria-label="Key">
+      for treatment in Treatment.all {
+        <li><TreatmentSymbol treatment={treatment}/>{treatment.planned}</li>
       }
-    </Board>
-  </Zoomable>
+    </ul>
+  </div>
 }

@@ -3,6 +3,7 @@ import icons { Icon }
 import ../../share/damage { Damage }
 import ../../share/drawing { Color }
 import ../../share/supplies { Equipment, Estimate, height, ladder_reach_cm }
+import ../../share/treatment { Treatment }
 
 pub view DamageSymbol(damage: Damage, ...span) {
   <span class="symbol damage-{damage.name}" ...>
@@ -12,6 +13,14 @@ pub view DamageSymbol(damage: Damage, ...span) {
       :damp => <Icon name={icons.droplet}/>
       :graffiti => <Icon name={icons.spray_can}/>
     }
+  </span>
+}
+
+// They differ in shape, so that they can be told apart in black and white. A square to repaint has
+// only an outline, since she has to see its design.
+pub view TreatmentSymbol(treatment: Treatment) {
+  <span class="treatment treatment-{treatment.name}">
+    if treatment is :clean { <Icon name={icons.sparkles}/> }
   </span>
 }
 

@@ -3,8 +3,9 @@ import calls
 import widgets/dialog
 import ../../../src/plans
 import ../../../share/grid { labels }
+import ../../../share/treatment { Treatment, instruction, mends }
 import ../../../src/visits { Job }
-import ../symbols { DamageSymbol }
+import ../symbols { DamageSymbol, TreatmentSymbol }
 import ./job_forms { ChangeDialog, RecordDialog }
 
 pub view JobCard(job: Job) {
@@ -32,11 +33,7 @@ pub view JobCard(job: Job) {
       <h3>{@title}</h3>
       <p>"{labels(job.repair.squares)} · {job.report_ids.size.with_noun("report", "reports")}"</p>
     </hgroup>
-    for damage in job.damages {
-      <p class="preparation">
-        <DamageSymbol damage={damage}/>"{damage.label}: {damage.preparation}"
-      </p>
-    }
+    for treatment in Treatment.all { <Instructions job={job} treatment={treatment}/> }
     for i, note in job.notes key i { <p class="note muted">"“{note}”"</p> }
     <div class="row screen-only">
       <button
@@ -66,5 +63,22 @@ pub view JobCard(job: Job) {
   }
   if @is_changing {
     <ChangeDialog repair={job.repair} on.close={@is_changing = false}/>
+  }
+}
+
+// The repair's squares that have this treatment, and what to do about their damage.
+view Instructions(job: Job, treatment: Treatment) {
+  live squares = treatment.among(job.repair.squares, job.repair.clean_only)
+
+  if not @squares.is_empty() {
+    <p class="preparation">
+      <TreatmentSymbol treatment={treatment}/><strong>"{treatment.planned}: {labels(@squares)}"</strong>
+    </p>
+  }
+  for step in job.steps if step.treatment == treatment key step.damage {
+    <p class="preparation" class.stays-open={not mends(treatment, step.damage)}>
+      <DamageSymbol damage={step.damage}/>
+      "{step.damage.label} on {labels(step.squares)}: {instruction(treatment, step.damage)}"
+    </p>
   }
 }

@@ -88,7 +88,7 @@ view StopSection(wall: Wall, stop: Stop) {
       <p>"{wall.place} · {stop.square_cm} cm squares"</p>
     </hgroup>
     <div class="beside">
-      <WorkBoard wall={wall} squares={stop.estimate.squares}/>
+      <WorkBoard wall={wall} estimate={stop.estimate}/>
       <div class="stack" tabindex="-1">
         <Reach estimate={stop.estimate}/>
         <MoistureWarning wall_id={wall.id} flags={stop.flags} signs={stop.signs}/>
