@@ -19,6 +19,9 @@ fieldset[name=code] { display: contents }
 main dialog[aria-label] > h2 { margin-bottom: 1rem; overflow-wrap: anywhere }
 dialog .row > label { margin-inline-end: .5rem }
 
+.treatments { display: grid; grid-template-columns: repeat(auto-fill, minmax(10.5rem, 1fr)); gap: .375rem 1rem }
+.treatments > label { grid-template-columns: 2rem 1fr; align-items: center }
+
 .picture { display: block; width: 100% }
 
 .wall-cards { display: grid; grid-template-columns: repeat(auto-fill, minmax(min(24rem, 100%), 1fr)); gap: 1.25rem; padding: 0; list-style: none }

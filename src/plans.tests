@@ -205,11 +205,65 @@ test "the painter plans a patch, and then adds another square to it" with test_t
     expect tab.is_visible("Already in a planned repair: E3")
     tab.click("Add to…")
     tab.click("Carriage, Mar 5")
+    tab.click("Add to the repair")
+    expect planned(signed_in("admin"), "train")[0].clean_only.is_empty()
     expect tab.texts(css(".plan-link")) == ["Carriage Mar 5, 2027 · A1, D3, E3"]
     expect tab.count(css(".square .planned")) == 3
 
     tab.click("Review")
     expect tab.texts(css(".wall-card .row"))[0].starts_with("1 repair planned 3 open reports")
+  })
+}
+
+test "the painter chooses treatments as she plans and adds, and changes them on the sheet"
+    with test_tabs {
+  play(() => {
+    tab = with_train_reports().open_tab("/review/train")
+    tab.click(css(".patch", showing: "D3, E3"))
+    tab.click("Plan a repair")
+    expect tab.value("Treatment of D3") == "repaint" and tab.value("Treatment of E3") == "repaint"
+    tab.type("Name of the repair", "Carriage")
+    tab.type("Treatment of E3", "Clean only")
+    tab.click("Add to the visit sheet")
+
+    tab.click("A1, 1 fading")
+    tab.click("B1")
+    tab.click("Add to…")
+    tab.click("Carriage, Mar 1")
+    tab.click("All: Clean only")
+    tab.type("Treatment of B1", "Repaint")
+    tab.click("Add to the repair")
+
+    tab.visit("/visits/2027-03-01")
+    expect tab.texts(css(".preparation strong")) == ["Repaint: B1, D3", "Clean only: A1, E3"]
+    tab.click("Change treatments for Carriage")
+    tab.click("All: Repaint")
+    tab.click(css("dialog button", text: "Cancel"))
+    tab.click("Change treatments for Carriage")
+    tab.type("Treatment of A1", "Repaint")
+    tab.type("Treatment of D3", "Clean only")
+    tab.click("Save the treatments")
+    expect tab.texts(css(".preparation strong")) == ["Repaint: A1, B1", "Clean only: D3, E3"]
+  })
+}
+
+test "a change of treatment doesn't undo one that was saved while her dialog was open"
+    with test_tabs {
+  play(() => {
+    (painter, admin) = (town_painter(), signed_in("admin"))
+    plan = plan_repair(painter, "train", "D3 E3", title: "Carriage", day: 1)
+    tab = painter.open_tab("/visits/2027-03-01")
+    tab.click("Change treatments for Carriage")
+    tab.type("Treatment of D3", "Clean only")
+    admin.send(treating(plan, "E3"))
+    wait(each(0s, 3s))  // before and after her page hears of it
+    tab.click("Save the treatments")
+    expect tab.has_text(css("dialog"), "has changed since")
+    expect labels(planned(admin, "train")[0].clean_only) == "E3"
+
+    expect tab.value("Treatment of E3") == "clean"
+    tab.click("Save the treatments")
+    expect labels(planned(admin, "train")[0].clean_only) == "D3, E3"
   })
 }
 

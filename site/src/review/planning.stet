@@ -5,14 +5,16 @@ import widgets/toasts
 import ../../../share/grid { Square, labels }
 import ../../../src/plans { Details, PlannedRepair }
 import ../layout { Field, FormDialog }
+import ../treatment_fields { Choices, TreatmentFields }
 
 pub view PlanDialog(wall_id: Str, squares: List<Square>, on.saved, on.close) {
   var today = locale.local_date(Clock.now())
+  var choices = Choices()
 
   action save(details: Details) {
     skip if running
 
-    await Server.plans.add(wall_id, squares, [], details)
+    await Server.plans.add(wall_id, squares, @choices.given(:clean, squares), details)
     toasts.show(
       "“{details.title}” is on the visit sheet for {locale.date(details.day)}.",
       kind: :success,
@@ -22,7 +24,6 @@ pub view PlanDialog(wall_id: Str, squares: List<Square>, on.saved, on.close) {
 
   <FormDialog title="Plan a repair" on.close={on.close()}>
     <form on.submit={save(form)}>
-      <p>{labels(squares)}</p>
       <Field
         label="Name of the repair"
         name="title"
@@ -31,6 +32,7 @@ pub view PlanDialog(wall_id: Str, squares: List<Square>, on.saved, on.close) {
         autofocus
       />
       <Field label="Day of the visit" name="day" type="date" value={@today} required/>
+      <TreatmentFields question="What does each square need?" squares={squares} choices={edit @choices}/>
       <footer>
         <button type="button" on.click={on.close()}>"Cancel"</button>
         <button class="primary">"Add to the visit sheet"</button>
@@ -39,19 +41,31 @@ pub view PlanDialog(wall_id: Str, squares: List<Square>, on.saved, on.close) {
   </FormDialog>
 }
 
-pub view AddToPlan(planned: [PlannedRepair], squares: List<Square>, on.saved) {
-  action add_to(plan: PlannedRepair) {
-    skip if running
+pub view AddDialog(plan: PlannedRepair, squares: List<Square>, on.saved, on.close) {
+  var choices = Choices()
 
-    await Server.plans.extend(plan.id, squares, [])
+  fn save() {
+    await Server.plans.extend(plan.id, squares, @choices.given(:clean, squares))
     toasts.show("Added to “{plan.details.title}”.", kind: :success)
     await on.saved()
   }
 
+  <FormDialog title="Add to “{plan.details.title}”" on.close={on.close()}>
+    <form on.submit={await save()}>
+      <TreatmentFields question="What does each square need?" squares={squares} choices={edit @choices}/>
+      <footer>
+        <button type="button" on.click={on.close()}>"Cancel"</button>
+        <button class="primary">"Add to the repair"</button>
+      </footer>
+    </form>
+  </FormDialog>
+}
+
+pub view AddToPlan(planned: [PlannedRepair], on.choose: PlannedRepair) {
   <menus.Menu>
     view label() { "Add to…" }
     for plan in planned {
-      <menus.MenuItem on.click={add_to(plan)}>
+      <menus.MenuItem on.click={on.choose(plan)}>
         "{plan.details.title}, {locale.date(plan.details.day, :month_and_day)}"
       </menus.MenuItem>
     }

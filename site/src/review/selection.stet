@@ -3,12 +3,13 @@ import icons { Icon }
 import ../../../share/drawing { Wall }
 import ../../../share/grid { Square, labels }
 import ../../../share/supplies { volume }
+import ../../../src/plans { PlannedRepair }
 import ../../../src/review { OpenReport, Patch, Review }
 import ../moisture_check { CheckDialog }
 import ../symbols { DamageSymbol, Reach, Swatch }
 import ./declining { DeclineDialog }
 import ./open_reports { waiting_on }
-import ./planning { AddToPlan, PlanDialog }
+import ./planning { AddDialog, AddToPlan, PlanDialog }
 
 pub view Patches(patches: [Patch], on.choose: List<Square>) {
   <h2>"To review"</h2>
@@ -46,6 +47,7 @@ pub view Selection(wall: Wall, review: Review, edit selected: List<Square>) {
 // A dialog keeps what it was opened with, whatever changes behind it.
 type Deciding =
   | plan(List<Square>)
+  | add(plan: PlannedRepair, squares: List<Square>)
   | decline(squares: List<Square>, reports: List<OpenReport>)
   | check(List<Square>)
 
@@ -62,7 +64,7 @@ view Decisions(wall_id: Str, review: Review, selected: [Square], on.saved) {
     if not @free.is_empty() {
       <button class="primary" on.click={@deciding = :plan(@free)}>"Plan a repair"</button>
       if not review.planned.is_empty() {
-        <AddToPlan planned={review.planned} squares={@free} on.saved={on.saved()}/>
+        <AddToPlan planned={review.planned} on.choose={@deciding = :add(value, @free)}/>
       }
     }
     if not @waiting.is_empty() {
@@ -73,6 +75,12 @@ view Decisions(wall_id: Str, review: Review, selected: [Square], on.saved) {
   match @deciding {
     some(:plan(squares)) => <PlanDialog
       wall_id={wall_id}
+      squares={squares}
+      on.saved={on.saved()}
+      on.close={@deciding = none}
+    />
+    some(:add(plan, squares)) => <AddDialog
+      plan={plan}
       squares={squares}
       on.saved={on.saved()}
       on.close={@deciding = none}

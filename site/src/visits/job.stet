@@ -6,12 +6,13 @@ import ../../../share/grid { labels }
 import ../../../share/treatment { Treatment, instruction, mends }
 import ../../../src/visits { Job }
 import ../symbols { DamageSymbol, TreatmentSymbol }
-import ./job_forms { ChangeDialog, RecordDialog }
+import ./job_forms { ChangeDialog, RecordDialog, TreatmentDialog }
 
 pub view JobCard(job: Job) {
   live title = job.repair.details.title
   live decision = calls.deciding_on(job.repair)
   var is_recording = false
+  var is_treating = false
   var is_changing = false
 
   action cancel() {
@@ -45,6 +46,13 @@ pub view JobCard(job: Job) {
       </button>
       <button
         class="ghost small"
+        aria-label="Change treatments for {@title}"
+        on.click={@is_treating = true}
+      >
+        "Change treatments"
+      </button>
+      <button
+        class="ghost small"
         aria-label="Rename or move {@title}"
         on.click={@is_changing = true}
       >
@@ -60,6 +68,9 @@ pub view JobCard(job: Job) {
       seen={@decision.seen}
       on.close={@is_recording = false}
     />
+  }
+  if @is_treating {
+    <TreatmentDialog repair={job.repair} seen={@decision.seen} on.close={@is_treating = false}/>
   }
   if @is_changing {
     <ChangeDialog repair={job.repair} on.close={@is_changing = false}/>

@@ -1,4 +1,4 @@
-// Recording a repair as done, and renaming or moving one.
+// Recording a repair as done, changing its treatments, and renaming or moving it.
 import calls { Seen }
 import editing { Draft }
 import locale
@@ -9,6 +9,7 @@ import ../../../src/repairs { Finish }
 import ../../../src/visits { Job }
 import ../board { SquareTicks, ticked_among }
 import ../layout { Field, FormDialog, WhenField }
+import ../treatment_fields { Choices, TreatmentFields }
 
 pub view RecordDialog(job: Job, seen: Seen<PlannedRepair>, on.close) {
   live title = job.repair.details.title
@@ -46,6 +47,26 @@ pub view RecordDialog(job: Job, seen: Seen<PlannedRepair>, on.close) {
       <footer>
         <button type="button" on.click={on.close()}>"Not yet"</button>
         <button class="primary">"Record the repair"</button>
+      </footer>
+    </form>
+  </FormDialog>
+}
+
+pub view TreatmentDialog(repair: PlannedRepair, seen: Seen<PlannedRepair>, on.close) {
+  var choices = Choices()
+
+  fn save() {
+    await Server.plans.set_treatments(seen, @choices.given(:clean, repair.squares, repair.clean_only))
+    toasts.show("The treatments are saved.", kind: :success)
+    await on.close()
+  }
+
+  <FormDialog title="Treatments for “{repair.details.title}”" on.close={on.close()}>
+    <form on.submit={await save()}>
+      <TreatmentFields question="What does each square need?" squares={repair.squares} clean_only={repair.clean_only} choices={edit @choices}/>
+      <footer>
+        <button type="button" on.click={on.close()}>"Cancel"</button>
+        <button class="primary">"Save the treatments"</button>
       </footer>
     </form>
   </FormDialog>
