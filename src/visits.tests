@@ -137,7 +137,7 @@ test "the painter records part of a repair, and the resident sees just that part
     (tab, ann) = (painter.open_tab("/visits/2027-03-01"), signed_in("ann").open_tab("/reports/1"))
     expect ann.texts(css(".answers li")) == ["Peeling: D3, E3 Waiting"]
     tab.click("Record Carriage as done")
-    tab.click("E3")
+    tab.type("Treatment of E3", "Not done")
     tab.click("Record the repair")
     expect tab.is_visible("There's nothing left to do on this day.")
 
@@ -146,6 +146,65 @@ test "the painter records part of a repair, and the resident sees just that part
       == ["Peeling: D3 Repaired Mar 1, 2027", "Peeling: E3 Waiting"]
     expect ann.is_visible("Open: 1 of 2 waiting")
       and ann.count(css(".square:nth-child(28) .repaired")) == 1
+  })
+}
+
+test "the record starts from the plan, and she can change any square" with test_tabs {
+  play(() => {
+    (painter, ann) = (town_painter(), joined("ann"))
+    send_report(ann, "heron", "B7 C7 D7", :graffiti)
+    _ = plan_repair(painter, "heron", "B7 C7 D7", title: "Tags", day: 1, clean_only: "C7")
+    tab = painter.open_tab("/visits/2027-03-01")
+    tab.click("Record Tags as done")
+    expect ["B7", "C7", "D7"].map(it => tab.value("Treatment of {it}"))
+      == ["repaint", "clean", "repaint"]
+    tab.click("All: Not done")
+    tab.click("Record the repair")
+    expect tab.is_visible("Record at least one square as repainted or cleaned.")
+
+    tab.type("Treatment of C7", "Repainted")
+    tab.type("Treatment of D7", "Cleaned")
+    tab.click("Record the repair")
+    hers = ann.open_tab("/reports/1")
+    expect hers.texts(css(".answers li")) == [
+      "Graffiti: B7 Waiting",
+      "Graffiti: C7 Repaired Mar 1, 2027",
+      "Graffiti: D7 Repaired by cleaning Mar 1, 2027",
+    ]
+    expect hers.is_visible("Open: 1 of 3 waiting") and hers.count(css(".square .repaired")) == 2
+  })
+}
+
+test "a cleaning that goes as planned closes the graffiti, whatever peels meanwhile"
+    with test_tabs {
+  play(() => {
+    (painter, ann, bo) = (town_painter(), joined("ann"), joined("bo"))
+    send_report(ann, "heron", "C7", :graffiti)
+    _ = plan_repair(painter, "heron", "C7", title: "Tags", day: 1, clean_only: "C7")
+    tab = painter.open_tab("/visits/2027-03-01")
+    tab.click("Record Tags as done")
+    send_report(bo, "heron", "C7", :peeling)
+    wait(3s)
+    tab.click("Record the repair")
+    expect tab.is_visible("There's nothing left to do on this day.")
+
+    (hers, his) = (ann.open_tab("/reports/1"), bo.open_tab("/reports/1"))
+    expect hers.is_visible("Repaired by cleaning Mar 1, 2027") and hers.is_visible("Closed")
+    expect his.texts(css(".answers li")) == ["Peeling: C7 Waiting"]
+  })
+}
+
+test "a treatment that's changed behind the painter's back isn't recorded unseen" with test_tabs {
+  play(() => {
+    painter = with_train_reports()
+    plan = plan_repair(painter, "train", "D3", title: "Carriage", day: 1)
+    tab = painter.open_tab("/visits/2027-03-01")
+    tab.click("Record Carriage as done")
+    signed_in("admin").send(treating(plan, "D3"))
+    wait(each(0s, 3s))  // before and after her page hears of it
+    tab.click("Record the repair")
+    expect tab.has_text(css("dialog"), "has changed since") and planned(painter, "train").size == 1
+    expect tab.value("Treatment of D3") == "clean"
   })
 }
 

@@ -32,7 +32,7 @@ pub view PlanDialog(wall_id: Str, squares: List<Square>, on.saved, on.close) {
         autofocus
       />
       <Field label="Day of the visit" name="day" type="date" value={@today} required/>
-      <TreatmentFields question="What does each square need?" squares={squares} choices={edit @choices}/>
+      <TreatmentFields squares={squares} choices={edit @choices}/>
       <footer>
         <button type="button" on.click={on.close()}>"Cancel"</button>
         <button class="primary">"Add to the visit sheet"</button>
@@ -52,7 +52,7 @@ pub view AddDialog(plan: PlannedRepair, squares: List<Square>, on.saved, on.clos
 
   <FormDialog title="Add to “{plan.details.title}”" on.close={on.close()}>
     <form on.submit={await save()}>
-      <TreatmentFields question="What does each square need?" squares={squares} choices={edit @choices}/>
+      <TreatmentFields squares={squares} choices={edit @choices}/>
       <footer>
         <button type="button" on.click={on.close()}>"Cancel"</button>
         <button class="primary">"Add to the repair"</button>

@@ -7,33 +7,34 @@ import ../../../share/damage { Note }
 import ../../../src/plans { PlannedRepair }
 import ../../../src/repairs { Finish }
 import ../../../src/visits { Job }
-import ../board { SquareTicks, ticked_among }
 import ../layout { Field, FormDialog, WhenField }
 import ../treatment_fields { Choices, TreatmentFields }
 
 pub view RecordDialog(job: Job, seen: Seen<PlannedRepair>, on.close) {
   live title = job.repair.details.title
   var shown_at_first = job.report_ids
+  var choices = Choices()
 
   // An overdue repair was probably done on its day, and "just now" would close newer reports.
   var is_overdue = locale.local_date(Clock.now()) is some(today) and job.repair.details.day < today
 
-  action save(ticked: List<Text>, earlier: Moment?, note: Note) {
+  action save(earlier: Moment?, note: Note) {
     skip if running
 
     finish: Finish = if earlier is some(at) { :earlier(at) } else { :just_now(@shown_at_first) }
-    await Server.repairs.record(seen, ticked_among(job.repair.squares, ticked), [], finish, note)
+    painted = @choices.given(:repaint, job.repair.squares, job.repair.clean_only)
+    cleaned = @choices.given(:clean, job.repair.squares, job.repair.clean_only)
+    await Server.repairs.record(seen, painted, cleaned, finish, note)
     toasts.show("“{@title}” is recorded.", kind: :success)
     await on.close()
   }
 
   <FormDialog title="Record “{@title}”" on.close={on.close()}>
     <form on.submit={save(form)}>
-      <fieldset>
-        <legend>"Which squares did you paint?"</legend>
-        <SquareTicks squares={job.repair.squares}/>
-        <small class="muted">"Any that you untick go back to the review."</small>
-      </fieldset>
+      <TreatmentFields squares={job.repair.squares} clean_only={job.repair.clean_only} is_record={true} choices={edit @choices}/>
+      <small class="muted">
+        "Squares that aren't done go back to the review, and so do peeling and fading on a cleaned one."
+      </small>
       <WhenField
         question="When did you finish?"
         label="Finished at"
@@ -42,7 +43,7 @@ pub view RecordDialog(job: Job, seen: Seen<PlannedRepair>, on.close) {
       />
       <label>"Private note (optional)" <textarea name="note" rows="2"></textarea></label>
       <p class="muted">
-        "Residents will see these squares as repaired. The record can't be changed."
+        "Residents whose reports this answers will see how each square was repaired. The record can't be changed."
       </p>
       <footer>
         <button type="button" on.click={on.close()}>"Not yet"</button>
@@ -63,7 +64,7 @@ pub view TreatmentDialog(repair: PlannedRepair, seen: Seen<PlannedRepair>, on.cl
 
   <FormDialog title="Treatments for “{repair.details.title}”" on.close={on.close()}>
     <form on.submit={await save()}>
-      <TreatmentFields question="What does each square need?" squares={repair.squares} clean_only={repair.clean_only} choices={edit @choices}/>
+      <TreatmentFields squares={repair.squares} clean_only={repair.clean_only} choices={edit @choices}/>
       <footer>
         <button type="button" on.click={on.close()}>"Cancel"</button>
         <button class="primary">"Save the treatments"</button>
