@@ -6,7 +6,7 @@ import ./paint { Ingredient, Paint }
 pub const ground_reach_cm = 200
 pub const ladder_reach_cm = 450
 
-// What's mixed beyond the bare need, for the brush and the pot.
+// What's brought beyond the bare need, for the brush and the pot.
 pub const spare_percent = 10
 
 // Less than this of a stock color can't be measured well enough to match the original.
@@ -34,6 +34,18 @@ pub data Estimate {
   top_cm: Int,  // from the ground to the top of the highest square
   equipment: Equipment,
 }
+
+// What it takes to prepare a square, in the order that a sheet lists them.
+pub table Supply | label: Str {
+  wash           | "Wash"
+  mold_treatment | "Mold treatment"
+  remover        | "Remover"
+  sealer         | "Sealer"
+  primer         | "Primer"
+}
+
+// One wall's amount of a supply, and the squares that it's for.
+pub data Need { key supply: Supply, squares: List<Square>, ml: Int }
 
 pub fn volume(ml: Int) -> Text { "{ml.with_commas()} ml" }
 

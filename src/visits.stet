@@ -3,18 +3,19 @@ part proofs/visits
 
 import time
 import server/backend { Staff }
+import ../share/damage { Damage }
 import ../share/flags { Flags }
 import ../share/grid { Square }
 import ../share/paint { Ingredient, Stock }
-import ../share/supplies { Batch, Equipment, Estimate }
+import ../share/supplies { Batch, Equipment, Estimate, Need, Supply }
 import ./access
 import ./access { Logbook }
 import ./estimate
 import ./moisture { Signs }
 import ./plans { PlannedRepair }
-import ./preparation { Step, Waiting }
+import ./preparation { Step, Survey, Waiting }
 import ./review { ReportId }
-import ./state { State }
+import ./state { ReportKey, State }
 
 // A planned repair, with what the reports that are waiting on it say.
 pub data Job {
@@ -24,24 +25,27 @@ pub data Job {
   notes: List<Text>,
 }
 
-// The day's work on one wall. Its repairs share a pot of each paint.
+// The day's work on one wall. Its repairs share a pot of each paint, and their supplies.
 pub data Stop {
   key wall_id: Text,
   wall_name: Text,
   square_cm: Int,
   jobs: List<Job>,
   estimate: Estimate,
+  needs: List<Need>,
   flags: Flags,  // on its own squares only
   signs: List<Signs>,
 }
 
 pub data Tin { key stock: Stock, ml: Int }
+pub data Bottle { key supply: Supply, ml: Int }
 
 pub data Sheet {
   key day: time.Date,
   stops: List<Stop>,
   square_count: Int,
   tins: List<Tin>,
+  bottles: List<Bottle>,
   equipment: List<Equipment>,  // empty if she can reach it all from the ground
 }
 
@@ -69,6 +73,7 @@ spec fn Sheet.is_right(self, db: State, staff: Staff) -> Bool {
     and (every stop in @stops { stop.is_right(db, staff, @day) })
     and @square_count == @stops.sum(stop => stop.estimate.squares.size)
     and are_tins_for(@tins, @stops.flat_map(stop => stop.estimate.batches))
+    and are_bottles_for(@bottles, @stops.flat_map(stop => stop.needs))
     and every it: Equipment {
       @equipment.has(it)
         == (it is not :ground and any stop in @stops { stop.estimate.equipment == it })
@@ -109,6 +114,13 @@ spec fn Stop.is_right(self, db: State, staff: Staff, day: time.Date) -> Bool {
     })
     and estimate.has_right_paint(@estimate, mural)
     and estimate.has_right_equipment(@estimate, mural)
+    and preparation.are_well_measured(@needs, mural.square_cm)
+    and (every supply: Supply {
+      every square: Square {
+        preparation.times_listed(@needs, supply, square)
+          == Int(mural.grid.has(square) and is_planned(db, @wall_id, day, square) and is_needed(db, staff, @wall_id, day, supply, square))
+      }
+    })
     and every square: Square {
       is_due = is_planned(db, @wall_id, day, square)
       @flags.damp.has(square) == (is_due and moisture.is_damp(db, @wall_id, square))
@@ -133,6 +145,36 @@ spec fn is_clean_only(db: State, wall_id: Str, day: time.Date, square: Square) -
       and plan.day == day
       and plan.clean_only.has(square)
   }
+}
+
+// Whether a square that's planned for that day needs the supply.
+spec fn is_needed(db: State, staff: Staff, wall_id: Str, day: time.Date, supply: Supply, square: Square) -> Bool {
+  is_repainted = not is_clean_only(db, wall_id, day, square)
+  match supply {
+    :wash => true
+    :mold_treatment => is_waiting(db, staff, wall_id, square, :damp) or moisture.is_damp(db, wall_id, square)
+    :remover => is_waiting(db, staff, wall_id, square, :graffiti) or not is_repainted
+    :sealer => is_repainted and is_waiting(db, staff, wall_id, square, :graffiti)
+    :primer => is_repainted and is_waiting(db, staff, wall_id, square, :peeling)
+  }
+}
+
+spec fn is_waiting(db: State, staff: Staff, wall_id: Str, square: Square, damage: Damage) -> Bool {
+  any key: ReportKey {
+    db.reports.row(key) is some(stored)
+      and access.read_any(staff, stored).wall_id == wall_id
+      and preparation.waits_with(access.read_any(staff, stored), square, damage)
+  }
+}
+
+// Each supply that a wall needs is there once, with the sum of the walls' amounts, and no other is.
+spec fn are_bottles_for(bottles: [Bottle], needs: [Need]) -> Bool {
+  (every supply: Supply {
+    bottles.count(it => it.supply == supply) == Int(any need in needs { need.supply == supply })
+  })
+    and every bottle in bottles {
+      bottle.ml == needs.sum(need => if need.supply == bottle.supply { need.ml } else { 0 })
+    }
 }
 
 // Each stock color's tin has what the recipes take of it, and the tins hold as much as the pots.
@@ -161,6 +203,7 @@ fn sheet_for(db: State, staff: Staff, day: time.Date) -> Sheet {
     day,
     square_count: stops.sum(stop => stop.estimate.squares.size),
     tins: tins_for(stops.flat_map(stop => stop.estimate.batches)),
+    bottles: bottles_for(stops.flat_map(stop => stop.needs)),
     equipment: Equipment.all.filter(it => it is not :ground and needed.has(it)),
     stops,
   }
@@ -214,12 +257,16 @@ fn stop_at(db: State, staff: Staff, wall_id: Str, day: time.Date) -> Stop {
 
   prove every square: Square { squares.has(square) == is_planned(db, wall_id, day, square) }
   clean_only = due.flat_map(((_, plan)) => plan.clean_only)
+  work = estimate.for_squares(mural, squares, clean_only)
+  flags = moisture.flagged(book).among(squares)
+  survey = Survey { square_cm: mural.square_cm, squares: work.squares, clean_only, waiting, found_damp: flags.damp }
   Stop {
     wall_id,
     wall_name: mural.name,
     square_cm: mural.square_cm,
-    estimate: estimate.for_squares(mural, squares, clean_only),
-    flags: moisture.flagged(book).among(squares),
+    estimate: work,
+    needs: survey.needs(),
+    flags,
     signs: moisture.signs(book),
     jobs,
   }
@@ -235,6 +282,13 @@ fn job(book: Logbook, waiting: Waiting, repair: PlannedRepair) -> Job {
     steps: preparation.steps(repair.squares, repair.clean_only, waiting),
     notes: filed.map(it => Text(it.report.note)).filter(note => not note.is_blank()),
   }
+}
+
+fn bottles_for(needs: [Need]) -> List<Bottle> {
+  claim are_bottles_for(result, needs)
+
+  needed = Supply.all.filter(supply => needs.any(need => need.supply == supply))
+  needed.map(supply => Bottle { supply, ml: needs.filter(need => need.supply == supply).sum(need => need.ml) })
 }
 
 // How much of each stock color it takes to mix all of these.
