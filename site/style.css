@@ -20,7 +20,9 @@ main dialog[aria-label] > h2 { margin-bottom: 1rem; overflow-wrap: anywhere }
 dialog .row > label { margin-inline-end: .5rem }
 
 .treatments { display: grid; grid-template-columns: repeat(auto-fill, minmax(10.5rem, 1fr)); gap: .375rem 1rem }
-.treatments > label { grid-template-columns: 2rem 1fr; align-items: center }
+.treatments > label { display: flex; align-items: center }
+.treatments span { flex: 0 0 1.75rem }
+.treatments select { flex: 1; min-width: 0 }
 
 .picture { display: block; width: 100% }
 
@@ -79,6 +81,7 @@ dialog .row > label { margin-inline-end: .5rem }
 .answers { display: grid; gap: .5rem; padding: 0; list-style: none }
 .answers > li { display: grid; grid-template-columns: auto minmax(0, 1fr) auto; align-items: center; gap: .125rem .5rem; margin: 0 }
 .answers p { margin: 0 }
+.answers .badge { max-width: 42vw; height: auto; white-space: normal }
 .reason { grid-column: 2 / -1; padding-inline-start: .5rem; border-inline-start: 2px solid var(--border) }
 .reason, .note { white-space: pre-line; overflow-wrap: anywhere }
 

@@ -1,3 +1,4 @@
+import test_tabs { css }
 import server/scenarios { TestClient }
 import ../share/damage { Finding }
 import ../share/grid { labels }
@@ -90,5 +91,29 @@ test "nothing is packed for damage that's answered or elsewhere, or that cleanin
     _ = plan_repair(painter, "heron", "D8", day: 21)
     _ = plan_repair(painter, "heron", "A8 B8 C8", clean_only: "C8")
     expect listed(painter) == ["wash 60: A8, B8, C8", "remover 100: C8"]
+  })
+}
+
+// The train's A4 is 0.25 m².
+test "the sheet lists each wall's supplies in order, and packs them apart from the paint"
+    with test_tabs {
+  play(() => {
+    (painter, ann) = (town_painter(), joined("ann"))
+    for damage in Damage.all { send_report(ann, "heron", "B7 C7", damage) }
+    _ = plan_repair(painter, "heron", "B7 C7", clean_only: "C7")
+    _ = plan_repair(painter, "train", "A4", clean_only: "A4")
+    tab = painter.open_tab("/visits/2027-03-20")
+    expect tab.texts(css(".supplies tbody tr")) == [
+      "Wash B7, C7 40 ml",
+      "Mold treatment B7, C7 160 ml",
+      "Remover B7, C7 200 ml",
+      "Sealer B7 50 ml",
+      "Primer B7 70 ml",
+      "Wash A4 20 ml",
+      "Remover A4 70 ml",
+    ]
+    expect tab.texts(css(".bottles li"))
+      == ["Wash 60 ml", "Mold treatment 160 ml", "Remover 270 ml", "Sealer 50 ml", "Primer 70 ml"]
+    expect tab.texts(css(".stats dd")) == ["no ladder", "3", "0.97 m²", "100 ml"]
   })
 }

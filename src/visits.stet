@@ -117,8 +117,11 @@ spec fn Stop.is_right(self, db: State, staff: Staff, day: time.Date) -> Bool {
     and preparation.are_well_measured(@needs, mural.square_cm)
     and (every supply: Supply {
       every square: Square {
-        preparation.times_listed(@needs, supply, square)
-          == Int(mural.grid.has(square) and is_planned(db, @wall_id, day, square) and is_needed(db, staff, @wall_id, day, supply, square))
+        preparation.times_listed(@needs, supply, square) == Int(
+          mural.grid.has(square)
+            and is_planned(db, @wall_id, day, square)
+            and is_needed(db, staff, @wall_id, day, supply, square)
+        )
       }
     })
     and every square: Square {
@@ -148,11 +151,19 @@ spec fn is_clean_only(db: State, wall_id: Str, day: time.Date, square: Square) -
 }
 
 // Whether a square that's planned for that day needs the supply.
-spec fn is_needed(db: State, staff: Staff, wall_id: Str, day: time.Date, supply: Supply, square: Square) -> Bool {
+spec fn is_needed(
+  db: State,
+  staff: Staff,
+  wall_id: Str,
+  day: time.Date,
+  supply: Supply,
+  square: Square,
+) -> Bool {
   is_repainted = not is_clean_only(db, wall_id, day, square)
   match supply {
     :wash => true
-    :mold_treatment => is_waiting(db, staff, wall_id, square, :damp) or moisture.is_damp(db, wall_id, square)
+    :mold_treatment =>
+      is_waiting(db, staff, wall_id, square, :damp) or moisture.is_damp(db, wall_id, square)
     :remover => is_waiting(db, staff, wall_id, square, :graffiti) or not is_repainted
     :sealer => is_repainted and is_waiting(db, staff, wall_id, square, :graffiti)
     :primer => is_repainted and is_waiting(db, staff, wall_id, square, :peeling)
@@ -259,7 +270,14 @@ fn stop_at(db: State, staff: Staff, wall_id: Str, day: time.Date) -> Stop {
   clean_only = due.flat_map(((_, plan)) => plan.clean_only)
   work = estimate.for_squares(mural, squares, clean_only)
   flags = moisture.flagged(book).among(squares)
-  survey = Survey { square_cm: mural.square_cm, squares: work.squares, clean_only, waiting, found_damp: flags.damp }
+  survey = Survey {
+    square_cm: mural.square_cm,
+    squares: work.squares,
+    clean_only,
+    waiting,
+    found_damp: flags.damp,
+  }
+
   Stop {
     wall_id,
     wall_name: mural.name,
@@ -288,7 +306,10 @@ fn bottles_for(needs: [Need]) -> List<Bottle> {
   claim are_bottles_for(result, needs)
 
   needed = Supply.all.filter(supply => needs.any(need => need.supply == supply))
-  needed.map(supply => Bottle { supply, ml: needs.filter(need => need.supply == supply).sum(need => need.ml) })
+  needed.map(supply => Bottle {
+    supply,
+    ml: needs.filter(need => need.supply == supply).sum(need => need.ml),
+  })
 }
 
 // How much of each stock color it takes to mix all of these.

@@ -48,6 +48,7 @@ test "a day's packing list adds up its walls, and has what each needs to reach i
       "Yellow ochre 15 ml",
       "Pyrrole red 5 ml",
       "Ultramarine blue 14 ml",
+      "Wash 50 ml",
     ]
     expect tab.texts(css(".reach"))
       == ["Lift The top edge is 5.0 m up.", "Ladder The top edge is 2.5 m up."]

@@ -12,6 +12,7 @@ import ../moisture_check { MoistureWarning }
 import ../symbols { Reach }
 import ./job { JobCard }
 import ./list_screen { Overdue }
+import ./supply_table { SupplyTable }
 
 view VisitSheet(day: time.Date) at "/visits/{day}" in Shell {
   live sheet = await Server.visits.sheet(day)
@@ -65,6 +66,12 @@ view PackingList(sheet: Sheet) {
       <h2>"Stock colors to pack"</h2>
       <Tins tins={sheet.tins}/>
     }
+    <h2>"Supplies to pack"</h2>
+    <ul class="pots bottles">
+      for bottle in sheet.bottles {
+        <li>"{bottle.supply.label} " <strong>{volume(bottle.ml)}</strong></li>
+      }
+    </ul>
     <p class="muted">"Each square counts once and whole, with {supplies.spare_percent}% to spare."</p>
   </div>
 }
@@ -95,6 +102,7 @@ view StopSection(wall: Wall, stop: Stop) {
         for job in stop.jobs key job.repair.id { <JobCard job={job}/> }
       </div>
     </div>
+    <SupplyTable label="Supplies for {wall.name}" needs={stop.needs}/>
     if not stop.estimate.repainted.is_empty() {
       <MixTable label="Paints for {wall.name}" batches={stop.estimate.batches}/>
     }
