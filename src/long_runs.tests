@@ -9,7 +9,7 @@ import ./helpers { fresh_form, just_now, march, planned, squares, town_painter }
 import ./history
 import ./main { play }
 import ./moisture { Made }
-import ./plans { Details }
+import ./plans { Details, PlannedRepair }
 import ./repairs
 import ./reports { Sighting }
 import ./review
@@ -32,13 +32,19 @@ type Action =
   | report(Damage)
   | report_peeling
   | plan
+  | change_treatments
   | cancel
   | record(is_late: Bool)
   | decline
   | check(finding: Finding, steps_ago: StepsAgo)
   | check_earlier(finding: Finding, steps_ago: StepsAgo)
 
-data Step { wall: Wall, choice: Choice, action: Action }
+// Whether each of A1, B1 and D1 is only cleaned, if the step plans or records it.
+data Step { wall: Wall, choice: Choice, cleans: (Bool, Bool, Bool), action: Action }
+
+fn Step.to_clean(self, among: [Square]) -> List<Square> {
+  among.filter(it => [@cleans.0, @cleans.1, false, @cleans.2][it.column])
+}
 
 type Steps = List<Step> where 15 <= it.size <= 40
 
@@ -47,7 +53,14 @@ type Fate = waiting | repaired | cleaned | declined
 // One square of one report. Reports and repairs are timed by the step that they happened in.
 data Sore { wall: Wall, square: Square, damage: Damage, step: Int, fate: Fate = :waiting }
 data Event { wall: Wall, square: Square, step: Int }
-data Plan { wall: Wall, squares: List<Square>, step: Int, made_at: Moment }
+
+data Plan {
+  wall: Wall,
+  squares: List<Square>,
+  clean_only: List<Square>,
+  step: Int,
+  made_at: Moment,
+}
 
 // How things stood just before a step: the time, and "Just now" in a form for each wall.
 data Pause { at: Moment, forms: List<Made> }
@@ -72,6 +85,32 @@ fn Model.is_planned(self, wall: Wall, square: Square) -> Bool {
   @plans.any(it => it.wall == wall and it.squares.has(square))
 }
 
+fn Model.is_clean_only(self, wall: Wall, square: Square) -> Bool {
+  @plans.any(it => it.wall == wall and it.clean_only.has(square))
+}
+
+fn Model.has_waiting(self, wall: Wall, square: Square, damage: Damage) -> Bool {
+  @waiting(wall, [square]).any(it => it.damage == damage)
+}
+
+// Each supply's name, squares and milliliters. A square of either wall is a quarter of a m².
+fn Model.supplies(self, wall: Wall) -> List<(Text, List<Square>, Int)> {
+  due = chosen(7).filter(it => @is_planned(wall, it))
+  repainted = due.filter(it => not @is_clean_only(wall, it))
+  rows: List<(Text, Int, List<Square>)> = [
+    ("Wash", 20, due),
+    ("Mold treatment", 5, due.filter(it => @has_waiting(wall, it, :damp) or @is_damp(wall, it))),
+    ("Remover", 4, due.filter(it => @has_waiting(wall, it, :graffiti) or @is_clean_only(wall, it))),
+    ("Sealer", 8, repainted.filter(it => @has_waiting(wall, it, :graffiti))),
+    ("Primer", 6, repainted.filter(it => @has_waiting(wall, it, :peeling))),
+  ]
+  rows.filter(it => not it.2.is_empty()).map(((name, per_liter, covered)) => {
+    var ml = 0
+    while ml * per_liter < covered.size * 275 { ml += 10 }
+    (name, covered, ml)
+  })
+}
+
 fn Model.is_flagged(self, wall: Wall, square: Square) -> Bool {
   @is_damp(wall, square) or @has_peeled(wall, square)
 }
@@ -90,6 +129,7 @@ fn Model.has_peeled(self, wall: Wall, square: Square) -> Bool {
 
 fn Model.answer(edit self, wall: Wall, among: [Square], steps: [Int], fate: Fate) {
   for edit it in @sores {
+    if fate is :cleaned and it.damage is not :graffiti | :damp { continue }
     if it.wall == wall and it.fate is :waiting and among.has(it.square) and steps.has(it.step) {
       it.fate = fate
     }
@@ -118,6 +158,11 @@ fn Model.note_check(edit self, wall: Wall, among: [Square], finding: Finding, st
 
 fn steps_of(sores: [Sore]) -> List<Int> { Set.of(sores.map(it => it.step)).map(it => it) }
 
+fn on_screen(painter: TestClient, plan: Plan) -> PlannedRepair {
+  planned(painter, plan.wall.name).first_where(it => it.details.title == "{plan.step}")
+    else panic("the model's plan isn't in the review")
+}
+
 fn Model.take_step(edit self, painter: TestClient, ann: TestClient, now: Int, step: Step) {
   (wall, id, picked) = (step.wall, step.wall.name, chosen(step.choice))
   is_free = not picked.any(it => @is_planned(wall, it))
@@ -132,24 +177,34 @@ fn Model.take_step(edit self, painter: TestClient, ann: TestClient, now: Int, st
       @entries.push(wall)
     }
     :plan => {
-      planning = Server.plans.add(id, picked, [], Details { title: "{now}", day: march(20) })
+      clean_only = step.to_clean(picked)
+      planning =
+        Server.plans.add(id, picked, clean_only, Details { title: "{now}", day: march(20) })
       expect (painter.post_call(planning).status() == 200) == is_free
       if is_free {
-        @plans.push(Plan { wall, squares: picked, step: now, made_at: Clock.now() })
+        @plans.push(Plan { wall, squares: picked, clean_only, step: now, made_at: Clock.now() })
       }
+    }
+    :change_treatments => {
+      edit plan = @plans[@plans.find_where(it => it.wall == wall) else return]
+      plan.clean_only = step.to_clean(plan.squares)
+      painter.send(Server.plans.set_treatments(Seen.of(on_screen(painter, plan)), plan.clean_only))
     }
     :cancel | :record(_) => {
       plan = @plans.remove(@plans.find_where(it => it.wall == wall) else return)
-      shown = planned(painter, id).first_where(it => it.details.title == "{plan.step}")
-        else panic("the model's plan isn't in the review")
+      shown = on_screen(painter, plan)
       :record(is_late) = step.action else return painter.send(Server.plans.cancel(Seen.of(shown)))
       done = plan.squares.filter(it => it == plan.squares[0] or picked.has(it))
+      cleaned = step.to_clean(done)
+      painted = done.filter(it => not cleaned.has(it))
       finish = if is_late { repairs.Finish.earlier(plan.made_at) } else { just_now(painter, shown) }
-      painter.send(Server.repairs.record(Seen.of(shown), done, [], finish, ""))
+      painter.send(Server.repairs.record(Seen.of(shown), painted, cleaned, finish, ""))
       finished = if is_late { plan.step } else { now }
-      @answer(wall, done, List.filled_by(finished, i => i), :repaired)
-      @painted.extend(done.map(square => Event { wall, square, step: finished }))
-      @entries.push(wall)
+      @answer(wall, painted, List.filled_by(finished, i => i), :repaired)
+      @answer(wall, cleaned, List.filled_by(finished, i => i), :cleaned)
+      @painted.extend(painted.map(square => Event { wall, square, step: finished }))
+      if not painted.is_empty() { @entries.push(wall) }
+      if not cleaned.is_empty() { @entries.push(wall) }
     }
     :decline => {
       oldest = copy (@waiting(wall, picked).first() else return)
@@ -202,11 +257,20 @@ fn Model.compare(self, painter: TestClient, ann: TestClient, wall: Wall) {
 
   stops = painter.send(Server.visits.sheet(march(20))).stops.filter(it => it.wall_id == id)
   jobs = stops.flat_map(it => it.jobs)
-  expect jobs.map(it => it.repair.squares) == due.map(it => it.squares)
+  expect jobs.map(it => (it.repair.squares, it.repair.clean_only))
+    == due.map(it => (it.squares, it.clean_only))
+  expect stops.flat_map(it => it.estimate.repainted)
+    == all.filter(it => @is_planned(wall, it) and not @is_clean_only(wall, it))
+  expect stops.flat_map(it => it.needs).map(it => (Text(it.supply.label), it.squares, it.ml))
+    == @supplies(wall)
   for job in jobs {
     sores = @waiting(wall, job.repair.squares)
     expect job.notes == steps_of(sores).map(it => "{it}") and job.report_ids.size == job.notes.size
-    expect job.steps.map(it => it.damage) == Damage.all.filter(kind => sores.any(it => it.damage == kind))
+    told = job.steps.flat_map(
+      step => step.squares.map(it => (it, Int(step.damage), step.treatment is :clean))
+    )
+    waiting = Set.of(sores.map(it => (it.square, Int(it.damage), @is_clean_only(wall, it.square))))
+    expect told.sorted() == waiting.map(it => it).sorted()
   }
 
   marks = ann.send(Server.reports.mine()).reversed().flat_map(it => it.marks)
