@@ -11,7 +11,7 @@ import ./helpers {
 import ./history
 import ./main { play }
 import ./people { invited }
-import ./plans
+import ./plans { PlannedRepair }
 import ./repairs
 import ./reports
 import ./review { with_train_reports }
@@ -78,7 +78,7 @@ test "a resident can't tell that their square is in a planned repair" with scena
 test "a resident isn't sent the painter's note on the repair that closed their report"
     with scenarios {
   set_time_limit(15m)
-  two_worlds.run(play, worlds => {
+  two_worlds.run(play, except: left_for_the_other_run().map(it => it[..]), worlds => {
     (painter, ann) = (town_painter(), joined("ann"))
     send_report(ann, "train", "A1", :peeling)
     plan = plan_repair(painter, "train", "A1 B1")
@@ -103,6 +103,45 @@ test "a resident can't tell that a square which they didn't report was repaired"
     finishing = recording(plan, "B1", just_now(painter, plan))
     _ = worlds.secretly(owner: painter, outsiders: [ann], () => painter.post_call(finishing))
     pry([ann])
+  })
+}
+
+// In these two, the records that two_worlds would make up are more than it can hold. So the
+// resident sends real ones.
+test "a resident can't tell how their square is to be treated, or what's packed for it"
+    with scenarios {
+  set_time_limit(15m)
+  two_worlds.run(play, except: ["POST /_calls/repairs/record"], worlds => {
+    (painter, ann) = (town_painter(), joined("ann"))
+    send_report(ann, "train", "A1", :graffiti)
+    plan = plan_repair(painter, "train", "A1")
+    _ = worlds.secretly(
+      owner: painter,
+      outsiders: [ann],
+      () => painter.post_call(treating(plan, "A1")),
+    )
+    for seen in [copy plan, PlannedRepair { ..plan, clean_only: plan.squares, revision: 1 }] {
+      _ = ann.post_call(recording(seen, "", :just_now([]), cleaned: "A1"))
+    }
+
+    pry([ann], plan.id)
+  })
+}
+
+test "a resident can't tell that their square was cleaned, if that didn't answer them"
+    with scenarios {
+  set_time_limit(15m)
+  two_worlds.run(play, except: ["POST /_calls/repairs/record"], worlds => {
+    (painter, ann, bo) = (town_painter(), joined("ann"), joined("bo"))
+    send_report(ann, "train", "A1", :graffiti)
+    _ = bo.send(
+      Server.reports.send("train", sightings("A1", :fading) + sightings("B1", :peeling), "")
+    )
+    plan = plan_repair(painter, "train", "A1 B1", clean_only: "A1 B1")
+    finishing = recording(plan, "", just_now(painter, plan), cleaned: "A1 B1")
+    _ = worlds.secretly(owner: painter, outsiders: [bo], () => painter.post_call(finishing))
+    _ = bo.post_call(finishing)
+    pry([bo])
   })
 }
 
@@ -167,11 +206,23 @@ test "a resident can't tell how a wall's paint is mixed" with scenarios {
   })
 }
 
+// In a larger scene, the writes that two_worlds makes up for every route are more than it can hold
+// at once. So that scene is played twice, and each route is left out of at most one.
+fn left_for_the_other_run() -> List<Text> {
+  others = """
+    account/change_password account/join account/sign_in declines/decline moisture/record
+    people/invite people/set_disabled people/set_role people/withdraw plans/add plans/cancel
+    plans/change plans/extend plans/set_treatments reports/send reset/send_link reset/set_password
+    """
+  each("repairs/record", others).words().list().map(route => "POST /_calls/{route}")
+}
+
 // two_worlds can't work out telling arguments for these routes, so each scene supplies them.
-fn pry(outsiders: [TestClient]) {
+fn pry(outsiders: [TestClient], plan_id: Str = "") {
   for outsider in outsiders {
     _ = outsider.post_call(Server.review.supplies("train", squares("A1")))
     _ = outsider.post_call(Server.declines.decline("train", squares("A1"), [], "No."))
+    _ = outsider.post_call(Server.plans.extend(plan_id, squares("B1"), squares("B1")))
     _ = outsider.post_call(checking("train", "A1", :dry, :just_now([])))
   }
 }
