@@ -81,7 +81,12 @@ pub fn just_now(painter: TestClient, plan: PlannedRepair) -> Finish {
   :just_now(jobs.filter(job => job.repair.id == plan.id).flat_map(job => job.report_ids))
 }
 
-pub fn recording(plan: PlannedRepair, painted: Str, finish: Finish, cleaned: Str = "") -> ExportCall<()> {
+pub fn recording(
+  plan: PlannedRepair,
+  painted: Str,
+  finish: Finish,
+  cleaned: Str = "",
+) -> ExportCall<()> {
   Server.repairs.record(Seen.of(plan), squares(painted), squares(cleaned), finish, "")
 }
 
@@ -97,7 +102,12 @@ pub fn repair_now(painter: TestClient, wall_id: Str, labels: Str) {
 
 // The same, for a cleaning.
 pub fn clean_now(painter: TestClient, wall_id: Str, labels: Str) {
-  record_now(painter, plan_repair(painter, wall_id, labels, clean_only: labels), "", cleaned: labels)
+  record_now(
+    painter,
+    plan_repair(painter, wall_id, labels, clean_only: labels),
+    "",
+    cleaned: labels,
+  )
   wait(1m)
 }
 

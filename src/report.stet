@@ -15,7 +15,9 @@ pub data Report { wall_id: Text, marks: List<Mark>, note: Note, sent_at: Moment 
   where not marks.is_empty()
 
 pub fn Report.is_closed(self) -> Bool {
-  claim result == every mark in @marks { mark.outcome is :repaired(_, _) | :cleaned(_, _) | :declined(_, _) }
+  claim result == every mark in @marks {
+    mark.outcome is :repaired(_, _) | :cleaned(_, _) | :declined(_, _)
+  }
 
   not @marks.any(mark => mark.outcome is :waiting)
 }

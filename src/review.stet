@@ -89,7 +89,7 @@ export query supplies(staff: Staff, db: State, id: Text, squares: List<Square>) 
       and estimate.has_right_equipment(result, mural)
       and every square: Square {
         result.squares.count(it => it == square)
-          == Int(mural.grid.has(square) and squares.has(square))
+            == Int(mural.grid.has(square) and squares.has(square))
           and result.repainted.count(it => it == square) == result.squares.count(it => it == square)
       }
   }

@@ -37,7 +37,9 @@ pub fn Repair.treatment_of(self, square: Square) -> Treatment? {
 // A report that was sent after she finished is about new damage, so it stays open.
 pub fn Repair.answers(self, report: Report) -> Bool {
   report.wall_id == @wall_id and report.sent_at <= @finished_at and report.marks.any(mark => {
-    mark.outcome is :waiting and @treatment_of(mark.square) is some(done) and mends(done, mark.damage)
+    mark.outcome is :waiting
+      and @treatment_of(mark.square) is some(done)
+      and mends(done, mark.damage)
   })
 }
 

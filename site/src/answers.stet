@@ -30,7 +30,9 @@ pub view Answers(marks: [AnsweredMark]) {
         match group.answer {
           :waiting => <p class="badge">"Waiting"</p>
           :repaired(at) => <p class="badge success">"Repaired {locale.moment_date(at)}"</p>
-          :cleaned(at) => <p class="badge success">"Repaired by cleaning {locale.moment_date(at)}"</p>
+          :cleaned(at) => <p class="badge success">
+            "Repaired by cleaning {locale.moment_date(at)}"
+          </p>
           :declined(at, reason) => {
             <p class="badge warning">"Declined {locale.moment_date(at)}"</p>
             <p class="reason">{reason}</p>

@@ -92,7 +92,9 @@ view AnswerBoard(wall: Wall, marks: [AnsweredMark]) {
         <div class="square outlined">
           match mark.answer {
             :waiting => <DamageSymbol damage={mark.damage}/>
-            :repaired(_) | :cleaned(_) => <span class="symbol repaired"><Icon name={icons.check}/></span>
+            :repaired(_) | :cleaned(_) => <span class="symbol repaired">
+              <Icon name={icons.check}/>
+            </span>
             :declined(_, _) => <span class="symbol declined"><Icon name={icons.minus}/></span>
           }
         </div>

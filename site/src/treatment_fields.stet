@@ -14,8 +14,12 @@ fn Choices.of(self, square: Square, clean_only: [Square]) -> Treatment? {
 }
 
 // Those of the squares that now have this treatment. `clean_only` is what's saved.
-pub fn Choices.given(self, treatment: Treatment, squares: [Square], clean_only: [Square] = [])
-    -> List<Square> {
+pub fn Choices.given(
+  self,
+  treatment: Treatment,
+  squares: [Square],
+  clean_only: [Square] = [],
+) -> List<Square> {
   squares.filter(square => @of(square, clean_only) == treatment)
 }
 
@@ -32,7 +36,9 @@ pub view TreatmentFields(
   }
 
   <fieldset>
-    <legend>if is_record { "What did you do to each square?" } else { "What does each square need?" }</legend>
+    <legend>
+      if is_record { "What did you do to each square?" } else { "What does each square need?" }
+    </legend>
     if squares.size > 1 {
       <div class="row">
         for (option, label) in @options key label {
@@ -57,7 +63,9 @@ pub view TreatmentFields(
             value={@choices.of(square, clean_only)?.name else ""}
             on.change={@choices.made[square] = Treatment.from_name(value)}
           >
-            for (option, label) in @options key label { <option value={option?.name else ""}>{label}</option> }
+            for (option, label) in @options key label {
+              <option value={option?.name else ""}>{label}</option>
+            }
           </select>
         </label>
       }

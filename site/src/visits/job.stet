@@ -83,7 +83,8 @@ view Instructions(job: Job, treatment: Treatment) {
 
   if not @squares.is_empty() {
     <p class="preparation">
-      <TreatmentSymbol treatment={treatment}/><strong>"{treatment.planned}: {labels(@squares)}"</strong>
+      <TreatmentSymbol treatment={treatment}/>
+      <strong>"{treatment.planned}: {labels(@squares)}"</strong>
     </p>
   }
   for step in job.steps if step.treatment == treatment key step.damage {

@@ -31,7 +31,12 @@ pub view RecordDialog(job: Job, seen: Seen<PlannedRepair>, on.close) {
 
   <FormDialog title="Record “{@title}”" on.close={on.close()}>
     <form on.submit={save(form)}>
-      <TreatmentFields squares={job.repair.squares} clean_only={job.repair.clean_only} is_record={true} choices={edit @choices}/>
+      <TreatmentFields
+        squares={job.repair.squares}
+        clean_only={job.repair.clean_only}
+        is_record={true}
+        choices={edit @choices}
+      />
       <small class="muted">
         "Squares that aren't done go back to the review, and so do peeling and fading on a cleaned one."
       </small>
@@ -57,14 +62,21 @@ pub view TreatmentDialog(repair: PlannedRepair, seen: Seen<PlannedRepair>, on.cl
   var choices = Choices()
 
   fn save() {
-    await Server.plans.set_treatments(seen, @choices.given(:clean, repair.squares, repair.clean_only))
+    await Server.plans.set_treatments(
+      seen,
+      @choices.given(:clean, repair.squares, repair.clean_only),
+    )
     toasts.show("The treatments are saved.", kind: :success)
     await on.close()
   }
 
   <FormDialog title="Treatments for “{repair.details.title}”" on.close={on.close()}>
     <form on.submit={await save()}>
-      <TreatmentFields squares={repair.squares} clean_only={repair.clean_only} choices={edit @choices}/>
+      <TreatmentFields
+        squares={repair.squares}
+        clean_only={repair.clean_only}
+        choices={edit @choices}
+      />
       <footer>
         <button type="button" on.click={on.close()}>"Cancel"</button>
         <button class="primary">"Save the treatments"</button>

@@ -72,7 +72,9 @@ view PackingList(sheet: Sheet) {
         <li>"{bottle.supply.label} " <strong>{volume(bottle.ml)}</strong></li>
       }
     </ul>
-    <p class="muted">"Each square counts once and whole, with {supplies.spare_percent}% to spare."</p>
+    <p class="muted">
+      "Each square counts once and whole, with {supplies.spare_percent}% to spare."
+    </p>
   </div>
 }
 

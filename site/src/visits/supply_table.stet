@@ -19,6 +19,7 @@ pub view SupplyTable(label: Str, needs: [Need]) {
     squares: labels(need.squares),
     amount: volume(need.ml),
   })
+
   live table = data_table.table(@rows, row => row.name, @columns)
 
   <data_table.Table table={@table} label={label} class="supplies">
