@@ -1,11 +1,11 @@
 import test_tabs { css }
-import server/scenarios { TestClient }
+import server/scenarios { TestClient, kill, start }
 import ../share/damage { Finding }
 import ../share/grid { labels }
 import ./account { joined }
 import ./helpers {
-  checking, clean_now, decline_all, fresh_form, march, plan_repair, planned, send_report,
-  town_painter, treating,
+  checking, clean_now, decline_all, fresh_form, march, plan_repair, planned, repair_now,
+  send_report, town_painter, treating,
 }
 import ./main { play }
 import ./visits { Sheet }
@@ -115,5 +115,25 @@ test "the sheet lists each wall's supplies in order, and packs them apart from t
     expect tab.texts(css(".bottles li"))
       == ["Wash 60 ml", "Mold treatment 160 ml", "Remover 270 ml", "Sealer 50 ml", "Primer 70 ml"]
     expect tab.texts(css(".stats dd")) == ["no ladder", "3", "0.97 m²", "100 ml"]
+  })
+}
+
+// A plan or a repair that was saved before there were treatments reads as one with nothing to
+// clean.
+test "a repainting and a plan with nothing to clean read as before after a start" with test_tabs {
+  play(() => {
+    (painter, ann) = (town_painter(), joined("ann"))
+    send_report(ann, "heron", "F2", :graffiti)
+    repair_now(painter, "heron", "F2")
+    send_report(ann, "heron", "F2", :peeling)
+    _ = plan_repair(painter, "heron", "F2")
+    kill()
+    start([])
+
+    expect ann.open_tab("/reports/1").texts(css(".answers li"))
+      == ["Graffiti: F2 Repaired Mar 1, 2027"]
+    tab = painter.open_tab("/visits/2027-03-20")
+    expect tab.is_visible("Peeled after a repair: F2.") and tab.is_visible("Repaint: F2")
+    expect paint_ml(painter) == 200 and listed(painter) == ["wash 20: F2", "primer 70: F2"]
   })
 }
