@@ -113,7 +113,9 @@ export mutation record(
   db.plans.remove(id)
   db.repairs.insert(id, repair)
   answer_reports(edit db.reports, staff, answered, painted, :repaired(finished_at, id))
-  answer_reports(edit db.reports, staff, answered, cleaned, :cleaned(finished_at, id))
+  if not cleaned.is_empty() {
+    answer_reports(edit db.reports, staff, answered, cleaned, :cleaned(finished_at, id))
+  }
 }
 
 spec fn is_told(was: Report, now: Report, id: Str, repair: Repair) -> Bool {
