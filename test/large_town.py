@@ -1,5 +1,5 @@
 #!/usr/bin/env python3
-"""Gives the built server 600 of the largest reports there can be, and checks the painter's screens."""
+"""Gives the built server 630 of the largest reports there can be, and checks the painter's screens."""
 import json
 import os
 import subprocess
@@ -57,6 +57,28 @@ def report_and_repair_the_wall():
     call("repairs/record", seen=job["repair"], painted=WHOLE_WALL, cleaned=[], finish=finish, note="")
 
 
+def report_and_clean_the_fox():
+    squares = [square for square in WHOLE_WALL if square["row"] < 6]
+    kinds = ["peeling", "fading", "damp", "graffiti"]
+    for i in range(REPORTS_A_ROUND):
+        sightings = [{"square": square, "damage": kinds[i % 4]} for square in squares]
+        call("reports/send", wall_id="fox", sightings=sightings, note="é" * 500)
+    call("plans/add", wall_id="fox", chosen=squares, clean_only=[], details={"title": "All", "day": DAY})
+    (repair,) = call("review/wall", id="fox")["planned"]
+    call("plans/set_treatments", seen=repair, clean_only=squares)
+
+    # The wall is 6 m by 3 m.
+    sheet = call("visits/sheet", day=DAY)
+    packed = {bottle["supply"]: bottle["ml"] for bottle in sheet["bottles"]}
+    assert sheet["tins"] == [] and packed == {"wash": 990, "mold_treatment": 3960, "remover": 4950}
+    (job,) = sheet["stops"][0]["jobs"]
+    finish = {"just_now": job["report_ids"]}
+    call("repairs/record", seen=job["repair"], painted=[], cleaned=squares, finish=finish, note="")
+
+    # Eight reports of peeling and eight of fading are left.
+    assert len(call("review/wall", id="fox")["reports"]) == 16
+
+
 def check_the_wall(finding):
     made = {"just_now": call("review/wall", id="heron")["signs"]}
     call("moisture/record", wall_id="heron", chosen=WHOLE_WALL, finding=finding, made=made, note="é" * 500)
@@ -76,6 +98,7 @@ def main():
     assert all(wall["open_reports"] == wall["flagged"] == 0 for wall in call("review/overview"))
     assert len(call("history/of_wall", id="heron")) == ROUNDS * (REPORTS_A_ROUND + 3) - 2
     assert all(report["is_closed"] for report in call("reports/mine"))
+    report_and_clean_the_fox()
     for name, seconds in slowest.items():
         print(f"{name}: at most {seconds * 1000:.0f} ms")
 
