@@ -32,8 +32,8 @@ pub fn for_squares(mural: Mural, reported: [Square], clean_only: [Square] = []) 
 
   claim if result.equipment is :ladder { mural.footing is :level }
 
-  to_paint = reported.filter(square => not clean_only.has(square))
-  for_distinct(mural, mural.grid.each_once(reported), mural.grid.each_once(to_paint))
+  squares = mural.grid.each_once(reported)
+  for_distinct(mural, squares, squares.filter(square => not clean_only.has(square)))
 }
 
 // There's one pot for each paint that shows in its repainted squares, sized for the area that
@@ -104,8 +104,6 @@ pub proof fn a_square_counts_once(
   }
 
   prove mural.grid.each_once(few) == mural.grid.each_once(many)
-  prove mural.grid.each_once(few.filter(square => not clean_only.has(square)))
-    == mural.grid.each_once(many.filter(square => not clean_only.has(square)))
 }
 
 fn for_distinct(mural: Mural, squares: [Square], repainted: [Square]) -> Estimate {

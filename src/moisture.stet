@@ -75,7 +75,15 @@ pub proof fn flags_follow_the_rows(db: State, staff: Staff, wall_id: Str, book: 
       == is_damp(db, wall_id, square)
   }
 
-  // Taking the two causes apart keeps the search short.
+  // Taking the two causes apart, and then each report by itself, keeps the search short.
+  prove if peeled_squares(book) returns found {
+    every square: Square {
+      found.has(square)
+        == (book.grid.has(square)
+          and any filed in book.reports { peeled_again(db, filed.report, wall_id, square) })
+    }
+  }
+
   prove if peeled_squares(book) returns found {
     every square: Square { found.has(square) == has_peeled(db, staff, wall_id, square) }
   }

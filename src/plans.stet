@@ -20,6 +20,11 @@ pub data PlannedRepair {
 }
 
 pub fn shown(id: Str, plan: Plan) -> PlannedRepair {
+  // The claims about a screen that's out of date rely on this.
+  claim result.squares == plan.squares
+    and result.clean_only == plan.clean_only
+    and result.revision == plan.revision
+
   PlannedRepair {
     id,
     details: Details { title: plan.title, day: plan.day },

@@ -4,7 +4,7 @@ import ../share/grid { Square }
 import ../share/supplies { Need, Supply }
 import ../share/treatment { Treatment }
 import ./access { Filed }
-import ./report { Report }
+import ./report { Mark }
 
 // Each kind of damage that's waiting on each square, once, however many people reported it.
 pub type Waiting = Set<(Square, Damage)>
@@ -12,13 +12,30 @@ pub type Waiting = Set<(Square, Damage)>
 pub fn waiting_in(reports: [Filed]) -> Waiting {
   claim every square: Square {
     every damage: Damage {
-      result.has((square, damage)) == any it in reports { waits_with(it.report, square, damage) }
+      result.has((square, damage))
+        == any it in reports { waits_with(it.report.marks, square, damage) }
     }
   }
 
   var found = Waiting()
-  for filed in reports {
-    for mark in filed.report.marks {
+  for done, filed in reports {
+    invariant every square: Square {
+      every damage: Damage {
+        found.has((square, damage))
+          == any it in reports[..done] { waits_with(it.report.marks, square, damage) }
+      }
+    }
+
+    spec earlier = found
+    for at, mark in filed.report.marks {
+      invariant every square: Square {
+        every damage: Damage {
+          found.has((square, damage))
+            == (earlier.has((square, damage))
+              or waits_with(filed.report.marks[..at], square, damage))
+        }
+      }
+
       if mark.outcome is :waiting { found.add((mark.square, mark.damage)) }
     }
   }
@@ -26,8 +43,8 @@ pub fn waiting_in(reports: [Filed]) -> Waiting {
   found
 }
 
-pub spec fn waits_with(report: Report, square: Square, damage: Damage) -> Bool {
-  any mark in report.marks {
+pub spec fn waits_with(marks: [Mark], square: Square, damage: Damage) -> Bool {
+  any mark in marks {
     mark.square == square and mark.damage == damage and mark.outcome is :waiting
   }
 }

@@ -206,10 +206,11 @@ pub State is saved_state.Stored {
     kept_plans_fit = tests.keeps_rule("a plan's squares are on its wall, once", plans_fit)
     proved require kept_plans_fit
 
-    clean_only_fit = plans.all_changes(before.plans, (_, _, later) => {
-      plan = later else return true
-      plan.clean_only.all(square => plan.squares.has(square))
-    })
+    clean_only_fit = plans.all_new_values(
+      before.plans,
+      plan => (plan.squares, plan.clean_only),
+      ((squares, clean_only)) => clean_only.all(square => squares.has(square)),
+    )
 
     kept_clean_only_fit = tests.keeps_rule("a plan's squares to clean are its own", clean_only_fit)
     proved require kept_clean_only_fit

@@ -112,6 +112,7 @@ spec fn Stop.is_right(self, db: State, staff: Staff, day: time.Date) -> Bool {
       (any it in @jobs { it.repair.id == id })
         == (db.plans.row(id) is some(plan) and plan.wall_id == @wall_id and plan.day == day)
     })
+    and (every it in @jobs { it.is_right(db, staff, @wall_id) })
     and estimate.has_right_paint(@estimate, mural)
     and estimate.has_right_equipment(@estimate, mural)
     and preparation.are_well_measured(@needs, mural.square_cm)
@@ -129,6 +130,28 @@ spec fn Stop.is_right(self, db: State, staff: Staff, day: time.Date) -> Bool {
       @flags.damp.has(square) == (is_due and moisture.is_damp(db, @wall_id, square))
         and @flags.peeled.has(square)
           == (is_due and moisture.has_peeled(db, staff, @wall_id, square))
+    }
+}
+
+// It shows its plan as that's saved, and its steps have each damage that's waiting on its squares,
+// under that square's treatment, and nothing else.
+spec fn Job.is_right(self, db: State, staff: Staff, wall_id: Str) -> Bool {
+  db.plans.row(@repair.id) is some(plan)
+    and identical(@repair.squares, plan.squares)
+    and identical(@repair.clean_only, plan.clean_only)
+    and (every step in @steps {
+      every square in step.squares {
+        plan.squares.has(square)
+          and is_waiting(db, staff, wall_id, square, step.damage)
+          and (step.treatment is :clean) == plan.clean_only.has(square)
+      }
+    })
+    and every square in plan.squares {
+      every damage: Damage {
+        if is_waiting(db, staff, wall_id, square, damage) {
+          any step in @steps { step.damage == damage and step.squares.has(square) }
+        }
+      }
     }
 }
 
@@ -174,7 +197,7 @@ spec fn is_waiting(db: State, staff: Staff, wall_id: Str, square: Square, damage
   any key: ReportKey {
     db.reports.row(key) is some(stored)
       and access.read_any(staff, stored).wall_id == wall_id
-      and preparation.waits_with(access.read_any(staff, stored), square, damage)
+      and preparation.waits_with(access.read_any(staff, stored).marks, square, damage)
   }
 }
 
@@ -268,6 +291,21 @@ fn stop_at(db: State, staff: Staff, wall_id: Str, day: time.Date) -> Stop {
 
   prove every square: Square { squares.has(square) == is_planned(db, wall_id, day, square) }
   clean_only = due.flat_map(((_, plan)) => plan.clean_only)
+  prove every square: Square {
+    clean_only.has(square) == any (_, plan) in due { plan.clean_only.has(square) }
+  }
+
+  prove every square: Square {
+    clean_only.has(square) == is_clean_only(db, wall_id, day, square)
+  }
+
+  prove every square: Square {
+    every damage: Damage {
+      waiting.has((square, damage)) == is_waiting(db, staff, wall_id, square, damage)
+    }
+  }
+
+  prove every it in jobs { it.is_right(db, staff, wall_id) }
   work = estimate.for_squares(mural, squares, clean_only)
   flags = moisture.flagged(book).among(squares)
   survey = Survey {
@@ -278,12 +316,23 @@ fn stop_at(db: State, staff: Staff, wall_id: Str, day: time.Date) -> Stop {
     found_damp: flags.damp,
   }
 
+  needs = survey.needs()
+  prove every supply: Supply {
+    every square: Square {
+      preparation.times_listed(needs, supply, square) == Int(
+        mural.grid.has(square)
+          and is_planned(db, wall_id, day, square)
+          and is_needed(db, staff, wall_id, day, supply, square)
+      )
+    }
+  }
+
   Stop {
     wall_id,
     wall_name: mural.name,
     square_cm: mural.square_cm,
     estimate: work,
-    needs: survey.needs(),
+    needs,
     flags,
     signs: moisture.signs(book),
     jobs,
@@ -305,11 +354,13 @@ fn job(book: Logbook, waiting: Waiting, repair: PlannedRepair) -> Job {
 fn bottles_for(needs: [Need]) -> List<Bottle> {
   claim are_bottles_for(result, needs)
 
-  needed = Supply.all.filter(supply => needs.any(need => need.supply == supply))
-  needed.map(supply => Bottle {
+  all = Supply.all.map(supply => Bottle {
     supply,
-    ml: needs.filter(need => need.supply == supply).sum(need => need.ml),
+    ml: needs.sum(need => if need.supply == supply { need.ml } else { 0 }),
   })
+
+  prove every supply: Supply { all.count(it => it.supply == supply) == 1 }
+  all.filter(bottle => needs.any(need => need.supply == bottle.supply))
 }
 
 // How much of each stock color it takes to mix all of these.
