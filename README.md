@@ -1,6 +1,6 @@
 # Mural Damage Reports
 
-Residents mark damaged squares on a mural's grid. The town's painter sees their reports stacked on the drawing, groups squares into repairs, and gets a sheet for each day with the paint mixes, the quantities, and whether to bring a ladder or a lift. Residents then see what came of each square. NOTES.md has the rules.
+Residents mark damaged squares on a mural's grid. The town's painter sees their reports stacked on the drawing, groups squares into repairs, chooses which to repaint and which only to clean, and gets a sheet for each day with the paint mixes, the supplies, the quantities, and whether to bring a ladder or a lift. Residents then see what came of each square. NOTES.md has the rules.
 
 ## Starting it
 
@@ -24,48 +24,51 @@ Every proof is about calls that return, and takes Stet's store and sign-in on tr
 These are proved of every change, including a mutation that's added later:
 - Nobody sends a report in someone else's name. Only a painter or an admin answers a report, or saves a plan, a repair or a moisture check. Only an admin adds a mural.
 - What a resident reported, and any answer that they've been given, is never changed or removed. Nor is a recorded repair, a moisture check or a mural.
-- A square of a report is only marked repaired if a recorded repair covered it, on that wall, and didn't finish before the report was sent.
+- A square of a report is only marked repaired if a recorded repair covered it, on that wall, and didn't finish before the report was sent. It's marked as cleaned only if that repair cleaned it, and as repainted only if it repainted it.
+- Peeling and fading are never answered by a cleaning.
 - No report, repair or check is saved with a time in the future.
 - A square that's newly declined has a readable reason, and a plan's new or changed name is readable. Which characters count as readable is only tested, against Unicode's lists.
-- The squares of a report, a plan, a repair or a check are on its wall, each once. A new release also checks that of the plans, repairs and checks that are already saved, and won't start if it's false. It doesn't recheck older reports.
+- The squares of a report, a plan, a repair or a check are on its wall, each once, and those that a plan or a repair only cleans are its own. A new release also checks that of the plans, repairs and checks that are already saved, and won't start if it's false. It doesn't recheck older reports.
 
 These are checked at run time, on every change: a square is in at most one planned repair, and only a painter or an admin sets someone else's name.
 
 ### Reports and their answers
 - A report is accepted exactly when it has one or more squares of a real wall, none twice, and its sender has fewer than 30 open. It's saved just as it was sent. Its sender's list has all of their reports, each with its squares, damage, note and answers as they're saved.
-- Recording a repair answers every report that was waiting on a painted square of that wall, and was sent by the time that she finished. It changes no other answer. The record has only squares of its plan, and a time in the last 60 days.
-- If she says that she finished just now, only the reports that her page says she was shown are answered. That the page names the right ones is only tested.
+- Recording a repair answers every report that was waiting on a repainted square of that wall, and the graffiti and damp that were waiting on a cleaned one, if it was sent by the time that she finished. Each is told which was done, and no other answer changes. The record has one or more squares of its plan, each repainted or cleaned as she entered it and never both, and a time in the last 60 days.
+- If she says that she finished just now, only the reports that her page says she was shown are answered, and an unseen report stops her only if it would be answered. That the page names the right ones is only tested.
 - A decline gives its reason to the chosen squares that are waiting in each report that she ticked, and changes no other answer. It's accepted exactly when the reason is readable, those squares are on the wall and unplanned, and she ticked one or more of its reports, each waiting on one of them.
 - A report is closed exactly when each of its squares is repaired or declined.
-- Planning or extending a repair saves just the squares that were chosen, and never one that's already planned. A new plan of such squares is accepted exactly when it has a readable name and its day hasn't passed.
+- Planning or extending a repair saves just the squares that were chosen, each with its treatment, and never one that's already planned. A new plan of such squares is accepted exactly when it has a readable name, its day hasn't passed, and the squares to clean are among them.
+- A change of treatment is accepted exactly when it comes with the plan as it now stands, and names only that plan's squares. It changes just their treatments and the plan's count of such changes, which a record has to come with too.
 - Renaming or moving a plan changes only its name and its day, and never moves it to a day that has passed. Canceling one answers no report. None of the calls on a plan changes another plan.
 - Whatever a saved plan's name is, a screen that's up to date can cancel it, move it to a day that hasn't passed, or record its squares with a time in the last 60 days.
 
-That a valid extension, rename or record for "Just now" is accepted is only tested, and so is that a move saves what she typed.
+That a valid extension or rename is accepted is only tested, and so is that a move saves what she typed.
 
 ### The review and the visit sheet
 These are proved from the saved rows to the reply:
 - A square has a stack in the review exactly when someone is waiting on it. What's in each stack, the patches, the overview and the history are only tested.
-- A square is flagged as peeled exactly when it was reported peeling after a repair, and no check made at or after that report has found it dry. It's flagged as found damp exactly when a check found that, and no dry check was both saved after that one and made no earlier. Both go by all of that wall's rows and none of another's.
+- A square is flagged as peeled exactly when it was reported peeling after a repainting, and no check made at or after that report has found it dry. It's flagged as found damp exactly when a check found that, and no dry check was both saved after that one and made no earlier. Both go by all of that wall's rows and none of another's.
 - A check is saved as she entered it, with her time, and saving damp always flags its squares. The order of saving is that of the checks' ids, and that a new id comes last is checked on every call.
 - A check is accepted exactly when it's of one or more squares of a real wall, and is for a time in the last 60 days or for "Just now". The exception is "Dry" with "Just now", which is refused if a square's count of peeling reports and damp findings differs from the one that her page sends. The counting, and that the page sends the counts from when she opened the form, are only tested.
-- A day's sheet has every repair that's planned for that day and no other, each of their squares once, and the flags on those squares, by cause. Every day with a plan has a sheet. The counts, kinds of damage and notes beside each repair are only tested.
-- Each paint that shows in those squares gets a pot, with its original recipe. Its area is measured at 100 by 100 points in each square, so a sliver that falls between them is missed. Measuring the four murals 64 times as finely found just one, of about 0.25 cm², in the heron's B3. The areas add up to the squares' own, with at most 1 cm² a pot for rounding.
+- A day's sheet has every repair that's planned for that day and no other, each of their squares once, and the flags on those squares, by cause. Every day with a plan has a sheet. Each repair's steps have just the damage that's waiting on its squares, under each square's treatment. The words for each step, the warnings, and the counts and notes beside each repair are only tested.
+- Each paint that shows in the squares to repaint gets a pot, with its original recipe, and a "Clean only" square adds nothing to any pot. Its area is measured at 100 by 100 points in each square, so a sliver that falls between them is missed. Measuring the four murals 64 times as finely found just one, of about 0.25 cm², in the heron's B3. The areas add up to those squares' own, with at most 1 cm² a pot for rounding.
 - A pot holds enough for its area, its coats and 10% spare, and is the smallest measurable one that does. Each tin has just what the pots take of its color, and the tins add up to the pots.
-- The sheet lists the equipment that each wall needs, and no other. Nobody is sent above 2 m with nothing to stand on, above 4.5 m without a lift, or up a ladder on a slope.
-- An estimate depends on which squares are in it, and not on how often each was reported. The review's estimate for a selection has its pots and equipment by the same rules.
+- Each wall lists each supply for just the squares that need it by NOTES.md's rules, each once, going by the saved reports, checks and plans. Its amount is the smallest multiple of 10 ml that has one coat and 10% spare. The packing list has the sum of the walls' amounts, and no supply that no wall needs.
+- The sheet lists the equipment that each wall needs for its squares of either treatment, and no other. Nobody is sent above 2 m with nothing to stand on, above 4.5 m without a lift, or up a ladder on a slope.
+- An estimate depends on which squares are in it, and not on how often each was reported. The review's estimate for a selection has its pots and equipment by the same rules, with every square repainted.
 
 ### What a resident can learn
-src/privacy.stet proves that six calls give a resident the same reply or refusal, whatever other people have reported or been told, and whatever the plans, repairs, moisture checks and recipes are. The resident's own answers are taken as given. The calls are their name, the list of walls, one wall, their list of reports, one report, and sending a report. A new export needs a proof of its own there, and a test fails if a resident can call one that src/access.tests doesn't list. The compiler checks that a saved report can be opened only as its sender, as a painter, or by the rules.
+src/privacy.stet proves that six calls give a resident the same reply or refusal, whatever other people have reported or been told, and whatever the plans and their treatments, the repairs and cleanings, and the moisture checks and recipes are. The resident's own answers are taken as given. The calls are their name, the list of walls, one wall, their list of reports, one report, and sending a report. A new export needs a proof of its own there, and a test fails if a resident can call one that src/access.tests doesn't list. The compiler checks that a saved report can be opened only as its sender, as a painter, or by the rules.
 
-That the painter's routes refuse a resident is only tested. So is the whole server, by scenes that are played with and without a secret: an email address, someone else's report or its decline, a plan, a repair, a private note, a dry check, a finding of damp and a recipe. Nothing checks what the time that a reply takes could give away.
+That the painter's routes refuse a resident is only tested. So is the whole server, by scenes that are played with and without a secret: an email address, someone else's report or its decline, a plan, a treatment, a repair, a cleaning that didn't answer them, a private note, a dry check, a finding of damp and a recipe. Nothing checks what the time that a reply takes could give away.
 
 ### Other tests
-The scenes cover each screen, stale screens, interrupted forms, people acting at once, lost replies and crashes. src/long_runs.tests compares generated runs of calls with a plain model. test/large_town.py runs 600 whole-wall reports through the built server.
+The scenes cover each screen, stale screens, interrupted forms, people acting at once, lost replies and crashes. src/long_runs.tests compares generated runs of calls with a plain model. test/large_town.py runs 630 whole-wall reports through the built server. No test opens a data folder that an older build wrote, but the compiler checks that the types in saved/ can still be read.
 
 ## Reading the code
 
-Start at src/state.stet, which has the saved data and its rules, and src/access.stet, which says who may see what. src/cover.stet and src/estimate.stet work out the paint, and src/murals/ has the four designs with their recipes. Each claim stands beside its code, and the longer lemmas are in src/proofs/. The page starts in site/src/app.stet, and share/ has what both sides use.
+Start at src/state.stet, which has the saved data and its rules, and src/access.stet, which says who may see what. src/cover.stet and src/estimate.stet work out the paint, src/preparation.stet works out the steps and the supplies, and src/murals/ has the four designs with their recipes. Each claim stands beside its code, and the longer lemmas are in src/proofs/. The page starts in site/src/app.stet, and share/ has what both sides use.
 
 The page uses Stet's look, data tables, dialogs, tabs, menus, toasts and icons, and extra/zoomable on the visit sheet. It leaves out two parts that might fit:
 - extra/zoomable on the grids that people mark, since its drag and double click are the gestures that mark squares.
