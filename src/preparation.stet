@@ -18,14 +18,7 @@ pub fn waiting_in(reports: [Filed]) -> Waiting {
   }
 
   var found = Waiting()
-  for done, filed in reports {
-    invariant every square: Square {
-      every damage: Damage {
-        found.has((square, damage))
-          == any it in reports[..done] { waits_with(it.report.marks, square, damage) }
-      }
-    }
-
+  for filed in reports {
     spec earlier = found
     for at, mark in filed.report.marks {
       invariant every square: Square {
