@@ -1,7 +1,7 @@
 # Notes
 
 ## Open questions
-None.
+- The ticket on email asks for one to "everyone with a report waiting on a square that I repainted or cleaned". That would include peeling or fading on a cleaned square, and a report sent after she finished. Neither is answered by the record, and the rules below say that nobody learns of a cleaning that didn't answer them, or is told of a repair that came before their report. So those get no email until they're answered. Should they hear something sooner?
 
 ## Rules that always hold
 Who may see and do what:
@@ -24,6 +24,10 @@ What happens to a report:
 - What a resident reported is never changed or removed, and nor is an answer that they've been given.
 - Later damage never rewrites an earlier repair. A recorded repair, a moisture check and a mural's design and recipes are never changed or removed.
 - A square that was found damp, or that peeled after a repainting, stays flagged until a check made no earlier than that finds it dry.
+
+Email about answers:
+- An email goes out only for a record or a decline that was saved, and one that's due survives a restart.
+- Trouble with mail never holds up or undoes a record or a decline.
 
 ## Other rules
 - Anyone can join as a resident, and there's no town-wide limit on accounts or reports.
@@ -58,3 +62,11 @@ What happens to a report:
 - "Dry" with "Just now" is refused if peeling was reported or damp was recorded on one of its squares after she opened the form, or hadn't yet reached her screen when she did. She then gives the time. "Damp" is never refused for that.
 - The warning, in the review and on the sheet, says which squares were found damp and which peeled after a repair. A square can be both.
 - A resident's report of damp flags nothing by itself. A flag warns, and doesn't stop a repair. A repair doesn't clear one.
+- A record or a decline sends one email to each person whose reports it answers, unless their account is disabled when it's saved. Nothing else sends one, and answers from before there was email send none.
+- The email is plain text, to the account's address alone, with the subject "News of your report: " and the wall's name. It goes through the answered reports, lowest number first. Each has its number, the squares that were just answered, whether it's closed or still open, and a link.
+- Those squares are "Repaired", "Repaired by cleaning", or "Declined" with her reason, and have the date in the server's time zone. A repair's date is when she finished.
+- An email says how things stood when she saved, and bears that time, even if it's delayed. Delayed emails may arrive in any order.
+- An email that can't get through is tried for three days, even if the relay refuses it. A second copy is sent only when it's unknown whether the first went.
+- A site without SMTP has no mail set up. What's saved there is never emailed, even once it has.
+- The forms for recording and declining say that residents will be emailed.
+- An answer's date stays on one line.
