@@ -82,6 +82,7 @@ dialog .row > label { margin-inline-end: .5rem }
 .answers > li { display: grid; grid-template-columns: auto minmax(0, 1fr) auto; align-items: center; gap: .125rem .5rem; margin: 0 }
 .answers p { margin: 0 }
 .answers .badge { max-width: 42vw; height: auto; white-space: normal }
+.answers time { white-space: nowrap }
 .reason { grid-column: 2 / -1; padding-inline-start: .5rem; border-inline-start: 2px solid var(--border) }
 .reason, .note { white-space: pre-line; overflow-wrap: anywhere }
 

@@ -1,7 +1,9 @@
 import test_tabs { css, role }
 import server/scenarios { anonymous, kill, start, wait }
 import ./account { joined }
-import ./helpers { repair_now, send_report, sightings, town_painter }
+import ./helpers {
+  clean_now, decline_all, repair_now, repair_now, send_report, sightings, town_painter,
+}
 import ./main { play }
 
 with scenarios
@@ -172,5 +174,23 @@ test "a resident's screens show their own reports, and nobody else's" with test_
       and tab.count(css(".square:nth-child(15) .damage-fading")) == 1
     tab.visit("/reports/3")
     expect tab.is_visible("You have no report with that number.")
+  })
+}
+
+test "an answer's date stays on one line on a phone" with test_tabs {
+  play(() => {
+    (painter, ann) = (town_painter(), joined("ann"))
+    send_report(ann, "heron", "B7 C7 D7", :graffiti)
+    repair_now(painter, "heron", "B7")
+    clean_now(painter, "heron", "C7")
+    decline_all(painter, "heron", "D7", "It's part of the design.")
+    tab = ann.open_tab("/reports/1")
+    line_height = tab.bounding_boxes(css(".answers time"))[0].height
+    for width in 280..=440 by 20 {
+      tab.resize(width, 800)
+      dates = tab.bounding_boxes(css(".answers time"))
+      expect dates.size == 3 and dates.all(it => it.height.is_near(line_height, 1.0))
+      expect not tab.overflows_horizontally(css("html"))
+    }
   })
 }

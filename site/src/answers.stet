@@ -29,16 +29,19 @@ pub view Answers(marks: [AnsweredMark]) {
         <p>"{group.damage.label}: {labels(group.squares)}"</p>
         match group.answer {
           :waiting => <p class="badge">"Waiting"</p>
-          :repaired(at) => <p class="badge success">"Repaired {locale.moment_date(at)}"</p>
-          :cleaned(at) => <p class="badge success">
-            "Repaired by cleaning {locale.moment_date(at)}"
-          </p>
+          :repaired(at) => <p class="badge success"><Dated words="Repaired" at={at}/></p>
+          :cleaned(at) => <p class="badge success"><Dated words="Repaired by cleaning" at={at}/></p>
           :declined(at, reason) => {
-            <p class="badge warning">"Declined {locale.moment_date(at)}"</p>
+            <p class="badge warning"><Dated words="Declined" at={at}/></p>
             <p class="reason">{reason}</p>
           }
         }
       </li>
     }
   </ul>
+}
+
+// On a narrow screen, the line can break before the date but not inside it.
+view Dated(words: Str, at: Moment) {
+  <span>"{words} " <time>{locale.moment_date(at)}</time></span>
 }
