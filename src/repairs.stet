@@ -7,6 +7,7 @@ import ./access
 import ./access { read_any }
 import ./answering { answer_reports }
 import ./choice
+import ./news_mail
 import ./plans { PlannedRepair }
 import ./report { Report }
 import ./review { ReportId }
@@ -90,7 +91,8 @@ export mutation record(
   plan = access.plan(db, staff, id)
   seen.check_unchanged(plans.shown(id, plan))
   check_done(plan.squares, painted, cleaned)
-  squares = choice.squares_on(access.mural(db, staff, plan.wall_id).grid, painted + cleaned)
+  wall = access.mural(db, staff, plan.wall_id)
+  squares = choice.squares_on(wall.grid, painted + cleaned)
   finished_at = if finish is :earlier(at) { at } else { tx.now }
   choice.check_recent(finished_at, tx.now)
   repair = Repair {
@@ -110,12 +112,15 @@ export mutation record(
     )
   }
 
+  unanswered = copy db.reports
   db.plans.remove(id)
   db.repairs.insert(id, repair)
   answer_reports(edit db.reports, staff, answered, painted, :repaired(finished_at, id))
   if not cleaned.is_empty() {
     answer_reports(edit db.reports, staff, answered, cleaned, :cleaned(finished_at, id))
   }
+
+  news_mail.queue(edit tx, staff, unanswered, db.reports, answered, wall.name)
 }
 
 spec fn is_told(was: Report, now: Report, id: Str, repair: Repair) -> Bool {

@@ -6,6 +6,7 @@ import ./account_mail
 import ./declines
 import ./history
 import ./moisture
+import ./news_mail
 import ./people
 import ./plans
 import ./repairs
@@ -39,6 +40,7 @@ pub fn add(edit router: backend.Router) {
   backend.add_sign_out(edit router, database)
   router.background(() => account_mail.send_codes(database))
   router.background(() => account_mail.send_links(database))
+  router.background(() => news_mail.send_queued())
 }
 
 // Says who sent each request.

@@ -139,6 +139,7 @@ test "the painter records part of a repair, and the resident sees just that part
     expect ann.texts(css(".answers li")) == ["Peeling: D3, E3 Waiting"]
     tab.click("Record Carriage as done")
     tab.type("Treatment of E3", "Not done")
+    expect tab.has_text(css("dialog"), "Residents whose reports this answers will be emailed")
     tab.click("Record the repair")
     expect tab.is_visible("There's nothing left to do on this day.")
 

@@ -48,7 +48,7 @@ pub view RecordDialog(job: Job, seen: Seen<PlannedRepair>, on.close) {
       />
       <label>"Private note (optional)" <textarea name="note" rows="2"></textarea></label>
       <p class="muted">
-        "Residents whose reports this answers will see how each square was repaired. The record can't be changed."
+        "Residents whose reports this answers will be emailed, and will see how each square was repaired. The record can't be changed."
       </p>
       <footer>
         <button type="button" on.click={on.close()}>"Not yet"</button>
