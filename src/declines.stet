@@ -6,6 +6,7 @@ import ../share/grid { Square }
 import ./access
 import ./answering { answer_reports, are_answered }
 import ./choice
+import ./news_mail
 import ./review { ReportId }
 import ./state { State }
 
@@ -52,5 +53,8 @@ export mutation decline(
     }
   }
 
+  wall = access.mural(db, staff, wall_id)
+  unanswered = copy db.reports
   answer_reports(edit db.reports, staff, keys, squares, :declined(tx.now, reason))
+  news_mail.queue(edit tx, staff, unanswered, db.reports, keys, wall.name)
 }

@@ -35,6 +35,7 @@ test "a decline needs a reason, and spares a report that's unticked or has just 
     tab = with_train_reports().open_tab("/review/train")
     tab.click("D3, 2 peeling, 1 fading")
     tab.click("Decline")
+    expect tab.has_text(css("dialog"), "Each of them will be emailed with this reason")
     tab.click("Decline these squares")
     expect tab.is_visible("Give a reason, in up to 500 characters.")
 

@@ -1,10 +1,17 @@
+import calls { Edit, Seen }
 import test_tabs { open_tab }
 import server/scenarios { Checkpoint, checkpoint, wait }
 import ./account { joined, sign_in_by_form, signed_in }
-import ./helpers { plan_repair, record_now, recording, repair_now, send_report, town_painter }
+import ./declines
+import ./helpers {
+  checking, decline_all, march, planned, squares, treating, plan_repair, record_now, recording,
+  repair_now, send_report, town_painter,
+}
 import ./main { play, play_in }
 import ./people { invited }
+import ./plans { Details }
 import ./reports
+import ./review
 
 with scenarios
 
@@ -126,6 +133,65 @@ test "nobody is emailed about work that didn't answer them" {
     painter.send(recording(plan, "", :earlier(finished_at), cleaned: "C7"))
     expect emails_to("ann", since)
       == [thanks + part(2, "C7: Repaired by cleaning on March 1, 2027", "now closed")]
+    expect email_count(since) == 1
+  })
+}
+
+test "a decline emails her reason, as she typed it, to just the people whom she ticked" {
+  play_in("PST8", () => {
+    (painter, ann, bo) = (town_painter(), joined("ann"), joined("bo"))
+    send_report(ann, "heron", "A8 B8", :fading)
+    send_report(bo, "heron", "A8", :fading)
+    reason = each(
+      "That's the café's shadow.",
+      "<b>No</b> & 雨\n.\nBcc: bo@example.com",
+      "No\u{0}=41",
+      "é".repeat(500),
+    )
+
+    // It's then March 2 in UTC.
+    wait(20h)
+    (anns, since) = (painter.send(Server.review.wall("heron")).reports[0].id, checkpoint())
+    painter.send(Server.declines.decline("heron", squares("A8"), [anns], reason))
+    expect emails_to("ann", since)
+      == [thanks + part(1, "A8: Declined on March 1, 2027\nReason: {reason}", "still open")]
+    expect email_count(since) == 1
+    expect since.outgoing_calls("MAIL")[0].header("subject") == "News of your report: Heron at Dawn"
+  })
+}
+
+test "the reports come once each and lowest first, however she ticked them" {
+  play(() => {
+    (painter, ann) = (town_painter(), joined("ann"))
+    for _ in 1..=10 { send_report(ann, "heron", "A8", :fading) }
+    (ids, since) =
+      (painter.send(Server.review.wall("heron")).reports.map(it => it.id), checkpoint())
+    painter.send(
+      Server.declines.decline("heron", squares("A8 B8"), [ids[9], ids[1], ids[9]], "No.")
+    )
+    declined = "A8: Declined on March 1, 2027\nReason: No."
+    expect emails_to("ann", since)
+      == [thanks + part(2, declined, "now closed") + part(10, declined, "now closed")]
+  })
+}
+
+test "nothing else that she does sends an email, and nor does a refused record or decline" {
+  play(() => {
+    (painter, ann) = (town_painter(), joined("ann"))
+    since = checkpoint()
+    send_report(ann, "heron", "C7 D7", :graffiti)
+    painter.send(treating(plan_repair(painter, "heron", "C7"), "C7"))
+    plan = planned(painter, "heron")[0]
+    moving = Edit.of(plan.details, Details { ..plan.details, day: march(21) })
+    _ = painter.send(Server.plans.change(plan.id, moving))
+    painter.send(checking("heron", "C7", :damp, :just_now([])))
+    moved = planned(painter, "heron")[0]
+    expect record_now(painter, moved, "") fails e and e.message.contains("at least one square")
+    painter.send(Server.plans.cancel(Seen.of(moved)))
+    expect decline_all(painter, "heron", "D7", "...") fails e and e.message.contains("one letter")
+    expect email_count(since) == 0
+
+    decline_all(painter, "heron", "D7", "No.")
     expect email_count(since) == 1
   })
 }
