@@ -45,7 +45,10 @@ pub fn queue(
 }
 
 // Sends the queued emails until the server stops.
-pub fn send_queued() { Letters {}.run_calls(database, :one_peer, send) }
+pub fn send_queued() {
+  options = jobs.Options { give_up: :after(72h), try_timeout: mail.try_timeout }
+  Letters {}.run_calls(database, :one_peer, send, options: options)
+}
 
 // If this fails, it's called again later.
 fn send(job: jobs.Job<Letter>) {
@@ -62,9 +65,11 @@ fn send(job: jobs.Job<Letter>) {
   }
 
   // With the time of the answer, a mailbox can put emails that were delayed back in order.
-  jobs.require_sent(
-    mail.try_send_smtp(mailer.relay, job.idempotency_key, message, date: job.added_at)
-  )
+  verdict = mail.try_send_smtp(mailer.relay, job.idempotency_key, message, date: job.added_at)
+
+  // The queue would give up at once, but a full mailbox or a spent quota is refused this way too.
+  if verdict is :give_up(refusal, _) { fail error.other("{refusal}") }
+  jobs.require_sent(verdict)
 }
 
 fn Letter.text(self, site_url: Href, zone: ServerZone) -> Text {

@@ -1,0 +1,138 @@
+// The email about an answer, when the relay, the disk or the server lets it down.
+import tasks
+import server/scenarios {
+  PeerResponse, TestClient, checkpoint, kill, power_loss, set_disk_fault, set_peer, start, wait,
+}
+import ./account { joined, signed_in }
+import ./declines
+import ./helpers {
+  just_now, plan_repair, record_now, recording, send_report, squares, town_painter,
+}
+import ./main { play }
+import ./news_mail { emails_to }
+import ./reports
+import ./review
+
+with scenarios
+
+// Returns the painter, and Ann, who has reported peeling on F2.
+fn with_anns_report() -> (TestClient, TestClient) {
+  (painter, ann) = (town_painter(), joined("ann"))
+  send_report(ann, "heron", "F2", :peeling)
+  (painter, ann)
+}
+
+// It has to be saved at once, whatever the relay is doing.
+fn answer_at_once(painter: TestClient, ann: TestClient) {
+  began = Clock.now()
+  if each(true, false) {
+    record_now(painter, plan_repair(painter, "heron", "F2"), "F2")
+  } else {
+    helpers.decline_all(painter, "heron", "F2", "No.")
+  }
+
+  expect ann.send(Server.reports.one(1)).is_closed and Clock.now() - began < 1s
+}
+
+test "an email outlasts a restart while the relay is down, and then comes once" {
+  play(() => {
+    (painter, ann) = with_anns_report()
+    since = checkpoint()
+    set_peer("smtp", :down)
+    answer_at_once(painter, ann)
+    wait(1m)
+    if each(true, false) { power_loss() }
+    start([])
+    wait(1h)
+    expect emails_to("ann", since).is_empty()
+
+    set_peer("smtp", :ok)
+    wait(24h)
+    expect emails_to("ann", since).size == 1
+  })
+}
+
+test "an email is tried for three days, whatever is wrong with the relay" {
+  play(() => {
+    (painter, ann) = with_anns_report()
+    set_peer("smtp", each(PeerResponse.down, :stall, :status(451), :status(550), :status(552)))
+    answer_at_once(painter, ann)
+    (outage, expected) = each((71h + 45m, 1), (74h, 0))
+    wait(outage)
+    set_peer("smtp", :ok, optional: true)
+    since = checkpoint()
+    wait(24h)
+    expect emails_to("ann", since).size == expected
+  })
+}
+
+test "a relay that's slow to confirm an email gets no second copy" {
+  play(() => {
+    (painter, ann) = with_anns_report()
+    since = checkpoint()
+    set_peer("smtp", :slow(5m))
+    answer_at_once(painter, ann)
+    wait(2h)
+    expect emails_to("ann", since).size == 1
+  })
+}
+
+test "if it's unknown whether an email went, the second copy is just like the first" {
+  play(() => {
+    (painter, ann) = with_anns_report()
+    since = checkpoint()
+    set_peer("smtp", :drop)
+    answer_at_once(painter, ann)
+    wait(500ms)
+    set_peer("smtp", :ok)
+    wait(1h)
+    [first, second] = since.outgoing_calls("MAIL") else panic("there should be two")
+    expect first.text == second.text and first.header("message-id") != ""
+  })
+}
+
+test "a record that the disk refuses sends no email" {
+  play(() => {
+    (painter, ann) = with_anns_report()
+    plan = plan_repair(painter, "heron", "F2")
+    (finishing, since) = (recording(plan, "F2", just_now(painter, plan)), checkpoint())
+    set_disk_fault(:full)
+    expect painter.post_call(finishing).status() == 507
+    set_disk_fault(:ok)
+    expect emails_to("ann", since).is_empty() and not ann.send(Server.reports.one(1)).is_closed
+  })
+}
+
+test "whenever the server crashes, she's emailed exactly if her answer was saved" {
+  set_time_limit(5m)
+  play(() => {
+    (painter, ann) = with_anns_report()
+    plan = plan_repair(painter, "heron", "F2")
+    (finishing, since) = (recording(plan, "F2", just_now(painter, plan)), checkpoint())
+    simulate(() => {
+      _ = painter.post_call(finishing)
+      wait(1s)
+    })
+
+    kill()
+    start([])
+    wait(11m, jumps: 10)
+    expect (not emails_to("ann", since).is_empty()) == ann.send(Server.reports.one(1)).is_closed
+  })
+}
+
+test "two painters who answer the same square at once send one email" {
+  play(() => {
+    ((painter, _), admin) = (with_anns_report(), signed_in("admin"))
+    (ids, since) =
+      (painter.send(Server.review.wall("heron")).reports.map(it => it.id), checkpoint())
+    replies = simulate(only: [], () => tasks.map_index(2, i => {
+      declining = Server.declines.decline("heron", squares("F2"), ids, "Number {i}.")
+      if i == 0 { painter.post_call(declining) } else { admin.post_call(declining) }
+    }))
+
+    winner = replies.find_where(it => it.status() == 200) else panic("one should be saved")
+    emails = emails_to("ann", since)
+    expect emails.size == 1 and emails[0].contains("Reason: Number {winner}.")
+  })
+}
