@@ -8,10 +8,11 @@ import ./declines
 import ./helpers {
   just_now, plan_repair, record_now, recording, send_report, squares, town_painter,
 }
-import ./main { play }
-import ./news_mail { emails_to }
+import ./main { play, test_settings }
+import ./news_mail { emails_to, part, thanks }
 import ./reports
 import ./review
+import ./walls
 
 with scenarios
 
@@ -134,5 +135,41 @@ test "two painters who answer the same square at once send one email" {
     winner = replies.find_where(it => it.status() == 200) else panic("one should be saved")
     emails = emails_to("ann", since)
     expect emails.size == 1 and emails[0].contains("Reason: Number {winner}.")
+  })
+}
+
+test "an email waits for a wrong setting to be mended" {
+  play(() => {
+    (painter, ann) = with_anns_report()
+    since = checkpoint()
+    start([each("MAIL_FROM=nobody", "SITE_URL=nowhere", "SMTP=no relay")])
+    answer_at_once(painter, ann)
+    wait(1h)
+    expect emails_to("ann", since).is_empty()
+
+    start(test_settings())
+    wait(1h)
+    expect emails_to("ann", since).size == 1
+  })
+}
+
+// This is also how answers from before there was email stand: they're saved, and nothing is queued.
+test "a site with no mail set up saves its answers, and doesn't email them later" {
+  without_relay = test_settings().filter(it => not it.starts_with("SMTP="))
+  scenarios.run(main.main, settings: without_relay.map(it => it[..]), () => {
+    (admin, since) = (signed_in("admin"), checkpoint())
+    admin.send(Server.walls.load())
+    send_report(admin, "heron", "E2 F2 G2", :peeling)
+    helpers.repair_now(admin, "heron", "E2")
+    helpers.decline_all(admin, "heron", "F2", "No.")
+    expect admin.send(Server.reports.one(1)).marks.count(it => it.answer is :waiting) == 1
+    expect not since.was_logged("jobs: news")
+
+    start(test_settings())
+    wait(1h)
+    expect emails_to("admin", since).is_empty()
+    helpers.repair_now(admin, "heron", "G2")
+    expect emails_to("admin", since)
+      == [thanks + part(1, "G2: Repaired on March 1, 2027", "now closed")]
   })
 }

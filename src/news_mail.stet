@@ -2,6 +2,7 @@
 // them, so it's saved exactly when they are, and it's sent in the background.
 import error
 import json { Json }
+import settings { Given }
 import smtp
 import time
 import server/backend { ServerZone, Staff, Tx }
@@ -9,6 +10,7 @@ import server/jobs
 import server/mail
 import ../share/grid { labels }
 import ./mail_settings
+import ./mail_settings { Mailing }
 import ./news
 import ./news { Line, ReportNews }
 import ./state { ReportKey, Reports, database }
@@ -35,6 +37,7 @@ pub fn queue(
   answered: [ReportKey],
   wall_name: Str,
 ) {
+  if not Given<Mailing>.get().is_set_up { return }
   keys = Set.of(answered)
   for member_id in Set.of(answered.map(key => key.0)) {
     if tx.members.get(member_id) is some(member) and not member.disabled {

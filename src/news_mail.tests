@@ -26,9 +26,9 @@ fn email_count(since: Checkpoint) -> Int {
   since.outgoing_calls("MAIL").size
 }
 
-const thanks = "Thank you for reporting damage to Heron at Dawn.\n"
+pub const thanks = "Thank you for reporting damage to Heron at Dawn.\n"
 
-fn part(number: Int, answers: Str, status: Str) -> Text {
+pub fn part(number: Int, answers: Str, status: Str) -> Text {
   "\nReport {number}\n{answers}\nThis report is {status}.\nhttps://app.example/reports/{number}\n"
 }
 

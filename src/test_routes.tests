@@ -1,5 +1,6 @@
 // No real route can vary a recipe or load just one mural, so this serves them all beside some that
 // can.
+import settings
 import server/backend { Staff }
 import server/built_page
 import server/http
@@ -7,6 +8,7 @@ import server/saved_state
 import server/scenarios
 import server/verbs { Verbs }
 import ../share/paint { Paint }
+import ./mail_settings
 import ./main { test_settings }
 import ./mural { Mural }
 import ./murals/sketch { mix }
@@ -23,7 +25,7 @@ pub fn play_with_test_routes(scene: fn()) {
 // Under any other name, its runs would share one limit on how often an address is mailed.
 fn main() {
   page = built_page.load()
-  with saved_state.Store = database.open(state.store_options) {
+  with saved_state.Store = database.open(state.store_options), settings.Given = settings.give(mail_settings.mailing()) {
     people.add_first_admin()
     http.serve(
       "127.0.0.1",
