@@ -1,14 +1,15 @@
 // Plays generated runs of calls against the server and a plain model of the brief, and compares
-// every screen's data after each one.
+// every screen's data, and the emails, after each one.
 import calls { Seen }
-import server/scenarios { TestClient, wait }
+import server/scenarios { TestClient, checkpoint, wait }
 import ../share/damage { Damage, Finding }
-import ../share/grid { Square }
+import ../share/grid { Square, labels }
 import ./account { joined }
 import ./helpers { fresh_form, just_now, march, planned, squares, town_painter }
 import ./history
 import ./main { play }
 import ./moisture { Made }
+import ./news_mail { emails_to, part }
 import ./plans { Details, PlannedRepair }
 import ./repairs
 import ./reports { Sighting }
@@ -282,7 +283,35 @@ fn Model.compare(self, painter: TestClient, ann: TestClient, wall: Wall) {
   }) == @sores.map(it => it.fate)
 }
 
-test "after each of a run of calls, the screens agree with a plain model" (steps: Steps)
+// The email that's due for a step on this wall, if any, given how the sores stood before it.
+fn Model.emails_since(self, earlier: [Sore], wall: Wall) -> List<Text> {
+  answered = @sores.filter(it => it.fate is not :waiting and not earlier.has(it))
+  if answered.is_empty() { return [] }
+  name = if wall is :train { "The 7:15 to Town" } else { "Fox in the Orchard" }
+  var text = "Thank you for reporting damage to {name}.\n"
+  for position, step in steps_of(@sores) {
+    own = answered.filter(it => it.step == step)
+    if own.is_empty() { continue }
+    lines = Set.of(own.map(it => it.fate)).map(fate => {
+      words = match fate {
+        :repaired => "Repaired on March 1, 2027"
+        :cleaned => "Repaired by cleaning on March 1, 2027"
+        else => "Declined on March 1, 2027\nReason: No."
+      }
+
+      "{labels(own.filter(it => it.fate == fate).map(it => it.square))}: {words}"
+    })
+
+    is_open = @sores.any(it => it.step == step and it.fate is :waiting)
+    text.add(
+      part(position + 1, lines.join("\n"), if is_open { "still open" } else { "now closed" })
+    )
+  }
+
+  [text]
+}
+
+test "after each of a run of calls, the screens and emails agree with a plain model" (steps: Steps)
     with scenarios {
   set_time_limit(5m)
   play(() => {
@@ -291,9 +320,11 @@ test "after each of a run of calls, the screens agree with a plain model" (steps
     for now, step in steps {
       forms = Wall.all.map(wall => fresh_form(painter, wall.name))
       model.pauses.push(Pause { at: Clock.now() - 30s, forms })
+      (earlier, since) = (copy model.sores, checkpoint())
       model.take_step(painter, ann, now, step)
       model.compare(painter, ann, step.wall)
-      wait(1m)
+      wait(30s)
+      expect emails_to("ann", since) == model.emails_since(earlier, step.wall)
     }
 
     for wall in Wall.all { model.compare(painter, ann, wall) }
