@@ -1,8 +1,13 @@
 #!/usr/bin/env python3
-"""Gives the built server 630 of the largest reports there can be, and checks the painter's screens."""
+"""Gives the built server 630 of the largest reports there can be, and checks the painter's screens
+and the emails."""
+import email
+import email.policy
 import json
 import os
+import socketserver
 import subprocess
+import threading
 import time
 import urllib.request
 import uuid
@@ -15,6 +20,22 @@ ROUNDS, REPORTS_A_ROUND = 20, 30
 
 cookies = []
 slowest = {}
+emails = []
+
+
+class Relay(socketserver.StreamRequestHandler):
+    """Accepts every email."""
+
+    def handle(self):
+        self.wfile.write(b"220 ready\r\n")
+        for command in self.rfile:
+            if command.startswith(b"QUIT"):
+                return
+            if command.startswith(b"DATA"):
+                self.wfile.write(b"354 go on\r\n")
+                message = b"".join(iter(self.rfile.readline, b".\r\n"))
+                emails.append(email.message_from_bytes(message, policy=email.policy.default))
+            self.wfile.write(b"250 ok\r\n")
 
 
 def call(name, **arguments):
@@ -79,6 +100,22 @@ def report_and_clean_the_fox():
     assert len(call("review/wall", id="fox")["reports"]) == 16
 
 
+def decline_the_rest_of_the_fox():
+    report_ids = [report["id"] for report in call("review/wall", id="fox")["reports"]]
+    chosen = [square for square in WHOLE_WALL if square["row"] < 6]
+    call("declines/decline", wall_id="fox", chosen=chosen, report_ids=report_ids, reason="雨" * 500)
+
+
+def check_the_emails():
+    for _ in range(200):
+        if len(emails) < ROUNDS + 2:
+            time.sleep(0.1)
+    texts = [message.get_content() for message in emails]
+    closed = sorted(text.count("This report is now closed.") for text in texts)
+    assert closed == [14, 16] + [REPORTS_A_ROUND] * ROUNDS
+    assert sum(text.count("雨" * 500) for text in texts) == 16
+
+
 def check_the_wall(finding):
     made = {"just_now": call("review/wall", id="heron")["signs"]}
     call("moisture/record", wall_id="heron", chosen=WHOLE_WALL, finding=finding, made=made, note="é" * 500)
@@ -99,11 +136,22 @@ def main():
     assert len(call("history/of_wall", id="heron")) == ROUNDS * (REPORTS_A_ROUND + 3) - 2
     assert all(report["is_closed"] for report in call("reports/mine"))
     report_and_clean_the_fox()
+    decline_the_rest_of_the_fox()
+    check_the_emails()
     for name, seconds in slowest.items():
         print(f"{name}: at most {seconds * 1000:.0f} ms")
 
 
-settings = {**os.environ, "ADMIN_EMAIL": EMAIL, "ADMIN_PASSWORD": PASSWORD}
+relay = socketserver.TCPServer(("127.0.0.1", 0), Relay)
+threading.Thread(target=relay.serve_forever, daemon=True).start()
+settings = {
+    **os.environ,
+    "ADMIN_EMAIL": EMAIL,
+    "ADMIN_PASSWORD": PASSWORD,
+    "SMTP": f"127.0.0.1:{relay.server_address[1]}",
+    "MAIL_FROM": "murals@example.com",
+    "SITE_URL": URL,
+}
 with subprocess.Popen([os.environ["PROGRAM"]], env=settings) as server:
     try:
         main()
