@@ -39,6 +39,16 @@ export mutation decline(
           }
       })
 
+  // The emails are queued once, for all that this changes in the reports, under the wall's name.
+  claim news_mail.queue.calls.size <= 1
+  claim if succeeds {
+    any news_mail.queue(_, _, earlier, later, _, name) returned _ {
+      identical(earlier, old db.reports)
+        and identical(later, db.reports)
+        and db.murals.row(wall_id)?.name == name
+    }
+  }
+
   if not is_readable(reason) {
     fail calls.invalid("Give a reason with at least one letter or digit.", field: "reason")
   }

@@ -13,14 +13,21 @@ import server/http
 import server/private_rows
 import server/saved_state
 import ./access
+import ./declines
 import ./mail_settings
+import ./news_mail
 import ./people
 import ./privacy  // for its proofs
+import ./repairs
 import ./routes
 import ./state { database }
 
 // Only these can look inside a saved report. This doesn't cover a copy of what they've read.
 claim never uses private_rows.read_as except [access.read_own, access.read_any, state.State.rules]
+
+// Nothing but a record or a decline queues an email about a report.
+claim never uses news_mail.post except [news_mail.queue]
+claim never uses news_mail.queue except [repairs.record, declines.decline]
 
 fn main() {
   system.private_file_modes()  // so that this machine's other users can't read what it saves
@@ -28,7 +35,8 @@ fn main() {
   port = settings.port("PORT") else 8080
   routes.config().validate(host)  // so that a bad setting stops it before it upgrades the data
   var page = built_page.load()
-  with saved_state.Store = database.open(state.store_options), settings.Given = settings.give(mail_settings.mailing()) {
+  with saved_state.Store = database.open(state.store_options),
+      settings.Given = settings.give(mail_settings.mailing()) {
     // After a deploy, a returning visitor then downloads only what has changed in the scripts.
     earlier_pages.remember(edit page, database.upload_folder().path)
     people.add_first_admin()

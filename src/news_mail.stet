@@ -37,15 +37,42 @@ pub fn queue(
   answered: [ReportKey],
   wall_name: Str,
 ) {
+  proved require every key: ReportKey {
+    answered.has(key) == news.is_newly_answered(earlier, later, staff, key)
+  }
+
+  // Each email has just its own reader's news, and none is empty or for a disabled account.
+  claim before post(_, letter) {
+    news.is_news_for(earlier, later, staff, letter.member_id, letter.reports)
+      and not letter.reports.is_empty()
+      and letter.wall_name == wall_name
+      and (old tx).members.get(letter.member_id)?.disabled == false
+  }
+
+  // Nobody gets two.
+  claim before post(_, letter) {
+    every post(_, other) returned _ { other.member_id != letter.member_id }
+  }
+
+  // Everyone who was answered and isn't disabled gets one, unless there's no mail set up.
+  claim every key in answered {
+    if (old tx).members.get(key.0)?.disabled == false {
+      any post(_, letter) returned _ { letter.member_id == key.0 }
+        or any Given<Mailing>.get returned mailing { not mailing.is_set_up }
+    }
+  }
+
   if not Given<Mailing>.get().is_set_up { return }
   keys = Set.of(answered)
   for member_id in Set.of(answered.map(key => key.0)) {
     if tx.members.get(member_id) is some(member) and not member.disabled {
       reports = news.for_sender(earlier, later, staff, keys, member_id)
-      Letters {}.add(edit tx, member_id, Letter { member_id, wall_name, reports })
+      post(edit tx, Letter { member_id, wall_name, reports })
     }
   }
 }
+
+fn post(edit tx: Tx, letter: Letter) { Letters {}.add(edit tx, letter.member_id, letter) }
 
 // Sends the queued emails until the server stops.
 pub fn send_queued() {

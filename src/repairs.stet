@@ -38,6 +38,9 @@ export mutation record(
       and saved.wall_id == planned.wall_id
       and (every square in saved.squares { planned.squares.has(square) })
       and not saved.squares.is_empty()
+      and db.murals.row(saved.wall_id) is some(mural)
+      and mural.grid.has_each_once(saved.squares)
+      and (every square in saved.cleaned { saved.squares.has(square) })
       and saved.finished_at == (if finish is :earlier(at) { at } else { tx.now })
       and tx.now - 24h * 60 <= saved.finished_at <= tx.now
       and every square: Square {
@@ -85,6 +88,26 @@ export mutation record(
         :just_now(shown) => has_seen_all(old db, staff, shown, was.wall_id, painted, cleaned)
       } {
     succeeds
+  }
+
+  // No report is added or changes hands, and no earlier record changes.
+  claim if succeeds {
+    db.repairs.differs_only_at(old db.repairs, seen.value.id)
+      and (old db).repairs.row(seen.value.id) is none
+      and every key: ReportKey {
+        db.reports.row(key)?.owner == (old db).reports.row(key)?.owner
+      }
+  }
+
+  // The emails are queued once, for all that this changes in the reports, under the wall's name.
+  claim news_mail.queue.calls.size <= 1
+  claim if succeeds {
+    db.repairs.row(seen.value.id) is some(saved)
+      and any news_mail.queue(_, _, earlier, later, _, name) returned _ {
+        identical(earlier, old db.reports)
+          and identical(later, db.reports)
+          and db.murals.row(saved.wall_id)?.name == name
+      }
   }
 
   id = seen.value.id

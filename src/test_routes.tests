@@ -25,7 +25,8 @@ pub fn play_with_test_routes(scene: fn()) {
 // Under any other name, its runs would share one limit on how often an address is mailed.
 fn main() {
   page = built_page.load()
-  with saved_state.Store = database.open(state.store_options), settings.Given = settings.give(mail_settings.mailing()) {
+  with saved_state.Store = database.open(state.store_options),
+      settings.Given = settings.give(mail_settings.mailing()) {
     people.add_first_admin()
     http.serve(
       "127.0.0.1",

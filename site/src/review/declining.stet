@@ -43,7 +43,9 @@ pub view DeclineDialog(
       <label>
         "Reason"
         <textarea name="reason" rows="3" aria-label="Reason" autofocus></textarea>
-        <small>"Each of them will be emailed with this reason, and it can't be changed afterward."</small>
+        <small>
+          "Each of them will be emailed with this reason, and it can't be changed afterward."
+        </small>
       </label>
       <footer>
         <button type="button" on.click={on.close()}>"Cancel"</button>
