@@ -173,3 +173,24 @@ test "a site with no mail set up saves its answers, and doesn't email them later
       == [thanks + part(1, "G2: Repaired on March 1, 2027", "now closed")]
   })
 }
+
+test "a delayed email says how things stood when she saved, and bears that time" {
+  play(() => {
+    (painter, ann) = (town_painter(), joined("ann"))
+    send_report(ann, "heron", "F2 F3", :peeling)
+    since = checkpoint()
+    set_peer("smtp", :down)
+    helpers.repair_now(painter, "heron", "F2")
+    wait(24h)
+    helpers.repair_now(painter, "heron", "F3")
+    wait(24h)
+    set_peer("smtp", :ok)
+    wait(1h)
+    expect emails_to("ann", since).sorted() == [
+      thanks + part(1, "F2: Repaired on March 1, 2027", "still open"),
+      thanks + part(1, "F3: Repaired on March 2, 2027", "now closed"),
+    ]
+    expect since.outgoing_calls("MAIL").map(it => Text(it.header("date").first_bytes(16))).sorted()
+      == ["Mon, 01 Mar 2027", "Tue, 02 Mar 2027"]
+  })
+}
