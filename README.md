@@ -1,6 +1,6 @@
 # Mural Damage Reports
 
-Residents mark damaged squares on a mural's grid. The town's painter sees their reports stacked on the drawing, groups squares into repairs, chooses which to repaint and which only to clean, and gets a sheet for each day with the paint mixes, the supplies, the quantities, and whether to bring a ladder or a lift. Residents then see what came of each square. NOTES.md has the rules.
+Residents mark damaged squares on a mural's grid. The town's painter sees their reports stacked on the drawing, groups squares into repairs, chooses which to repaint and which only to clean, and gets a sheet for each day with the paint mixes, the supplies, the quantities, and whether to bring a ladder or a lift. Residents are then emailed, and see what came of each square. NOTES.md has the rules.
 
 ## Starting it
 
@@ -12,13 +12,13 @@ Open http://127.0.0.1:8081, sign in as that admin, and press "Load the town's mu
 
 A decline's reason, and a repair's new or changed name, need at least one letter or digit, in any script. Those are Unicode's categories L and Nd, apart from the characters that it calls default ignorable, such as U+3164. Anything else is refused. A reason or a name that was saved before this rule stays as it is, and such a plan can still be moved, recorded or canceled.
 
-A very large decline may have to be made in parts. The store refuses one change of over 64 MiB, as when thousands of whole-wall reports are given a long reason at once. Nothing is saved then, so tick fewer reports or select fewer squares.
+A very large decline may have to be made in parts. The store refuses one change of over 64 MiB, counting its emails, as when thousands of whole-wall reports are given a long reason at once. Nothing is saved then, so tick fewer reports or select fewer squares.
 
 ## What's proved, and what's tested
 
     stet prove --thorough && stet test --thorough --scripts
 
-Every proof is about calls that return, and takes Stet's store and sign-in on trust. Each stops at the server's reply, so nothing about the page is proved.
+Every proof is about calls that return, and takes Stet's store and sign-in on trust. Each stops at the server's reply or its queue of emails, so nothing about the page is proved.
 
 ### Saved data
 These are proved of every change, including a mutation that's added later:
@@ -45,6 +45,13 @@ These are checked at run time, on every change: a square is in at most one plann
 
 That a valid extension or rename is accepted is only tested, and so is that a move saves what she typed.
 
+### Emails
+These are proved from the saved reports to what's put in the queue:
+- A record or a decline queues one email for each person whose reports it answers, unless their account is disabled or the site has no mail set up. It queues none for anyone else, and the compiler checks that no other code calls the functions that queue one.
+- An email has the wall's name, and each of that person's reports that was just answered, once and lowest first. Each has just its newly answered squares, under their answers, and is given as closed exactly when none is waiting.
+
+All that follows the queue is only tested: the address, the wording, the dates, the links, the three days of tries, and the lack of second copies. So is telling whether mail is set up, and that an email is saved together with its answer and survives a crash.
+
 ### The review and the visit sheet
 These are proved from the saved rows to the reply:
 - A square has a stack in the review exactly when someone is waiting on it. What's in each stack, the patches, the overview and the history are only tested.
@@ -64,11 +71,11 @@ src/privacy.stet proves that six calls give a resident the same reply or refusal
 That the painter's routes refuse a resident is only tested. So is the whole server, by scenes that are played with and without a secret: an email address, someone else's report or its decline, a plan, a treatment, a repair, a cleaning that didn't answer them, a private note, a dry check, a finding of damp and a recipe. Nothing checks what the time that a reply takes could give away.
 
 ### Other tests
-The scenes cover each screen, stale screens, interrupted forms, people acting at once, lost replies and crashes. src/long_runs.tests compares generated runs of calls with a plain model. test/large_town.py runs 630 whole-wall reports through the built server. No test opens a data folder that an older build wrote, but the compiler checks that the types in saved/ can still be read.
+The scenes cover each screen, stale screens, interrupted forms, people acting at once, lost replies, crashes and trouble with mail. src/long_runs.tests compares generated runs of calls, and their emails, with a plain model. test/large_town.py runs 630 whole-wall reports through the built server and a mail relay. No test opens a data folder that an older build wrote, but the compiler checks that the types in saved/ can still be read.
 
 ## Reading the code
 
-Start at src/state.stet, which has the saved data and its rules, and src/access.stet, which says who may see what. src/cover.stet and src/estimate.stet work out the paint, src/preparation.stet works out the steps and the supplies, and src/murals/ has the four designs with their recipes. Each claim stands beside its code, and the longer lemmas are in src/proofs/. The page starts in site/src/app.stet, and share/ has what both sides use.
+Start at src/state.stet, which has the saved data and its rules, and src/access.stet, which says who may see what. src/cover.stet and src/estimate.stet work out the paint, src/preparation.stet works out the steps and the supplies, src/news.stet works out what an email says, src/news_mail.stet queues and sends it, and src/murals/ has the four designs with their recipes. Each claim stands beside its code, and the longer lemmas are in src/proofs/. The page starts in site/src/app.stet, and share/ has what both sides use.
 
 The page uses Stet's look, data tables, dialogs, tabs, menus, toasts and icons, and extra/zoomable on the visit sheet. It leaves out two parts that might fit:
 - extra/zoomable on the grids that people mark, since its drag and double click are the gestures that mark squares.
@@ -82,5 +89,5 @@ For a hosting service, run `stet release --verify --target x86_64-linux-gnu` and
 - STET_BEHIND_PROXY=https says that a proxy in front of it handles TLS. With no proxy, as on a local network, set it to `none`. Passwords and cookies then travel unencrypted.
 - DATA is the folder that it saves in, which has to be on a disk that lasts. After the first start, set DATA_THERE=1, so that it won't start empty if that disk is missing. Back it up with `out/backup --from FOLDER --to NEW_FOLDER`, and never with cp.
 - ADMIN_EMAIL and ADMIN_PASSWORD add an admin. Use an address that's yours, since its mail can reset the password. If no admin can sign in, a new address adds another.
-- TZ is the town's time zone, such as Europe/Berlin, which decides when a day has passed. Without it, the machine's own is used.
-- SMTP is the mail relay's HOST:PORT, and SMTP_LOGIN is user:password@HOST if it needs a login. MAIL_FROM is the sender's address, and SITE_URL is where a mail's links lead.
+- TZ is the town's time zone, such as Europe/Berlin, which decides when a day has passed, and the dates in emails. Without it, the machine's own is used.
+- SMTP is the mail relay's HOST:PORT, and SMTP_LOGIN is user:password@HOST if it needs a login. MAIL_FROM is the sender's address, and SITE_URL is where a mail's links lead. Without SMTP, records and declines are saved and nobody is emailed. With it, an email that can't be sent, even because of a wrong setting, is tried for three days, and the log then says that it was given up.
