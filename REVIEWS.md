@@ -12,7 +12,7 @@ One was found, and it's small. None was found in the saved data, the sheet's fig
 - It also happens if she closes the tab on day 29 and comes back on day 31, or if she changes her password on another device and then reloads (seen in Chromium). The report is kept from day 20 to day 22, and if she signs in again without reloading.
 
 ### For the owner to decide
-- **Should there be a limit on accounts or reports?** NOTES.md says that there's none town-wide, and `ann+1@`, `ann+2@` and so on can each join. With 600 accounts that had each sent 30 whole-wall reports of the heron, both its review and the painter's first screen were refused with a 507, "this needs more than a request's memory limit". She declines from that review, so she can't decline them. With 400 accounts it still answered, in 5 s. It takes deliberate abuse.
+- **Should there be a limit on accounts or reports?** NOTES.md says that there's none town-wide, and one person joined 600 times in 20 s, as `ann+1@`, `ann+2@` and so on. With 600 accounts that had each sent 30 whole-wall reports of the heron, both its review and the painter's first screen were refused with a 507, "this needs more than a request's memory limit". She declines from that review, so she can't decline them. With 400 accounts it still answered, in 5 s. It takes deliberate abuse.
 - **Should time when the server is off count toward an email's three days?** The relay was down at a record, and the server was then off for four days. If the relay is up when it starts, the email goes. If the relay comes up a minute later, the email is never sent, after about two minutes of tries in all.
 - **Should a very large decline say what to do?** README.md warns of this limit. Declining 1,800 whole-wall reports with a reason of 500 Chinese characters was refused with "this needs more than a request's memory limit of 268435456 bytes: nothing was saved, so ask for less at once". With 300 ASCII letters it was saved.
 
