@@ -18,7 +18,7 @@ A very large decline may have to be made in parts. The store refuses one change 
 
     stet prove --thorough && stet test --thorough --scripts
 
-Every proof is about calls that return, and takes Stet's store and sign-in on trust. Each stops at the server's reply or its queue of emails, so nothing about the page is proved.
+Every proof is about calls that return, and takes Stet's store and sign-in on trust. Each stops at the server's reply or at a request to queue an email, so nothing about the page is proved. Where a call is "accepted exactly when", it also has to come from someone who may make it, and keep within the limits on a text's length and a change's size.
 
 ### Saved data
 These are proved of every change, including a mutation that's added later:
@@ -33,31 +33,36 @@ These are proved of every change, including a mutation that's added later:
 These are checked at run time, on every change: a square is in at most one planned repair, and only a painter or an admin sets someone else's name.
 
 ### Reports and their answers
-- A report is accepted exactly when it has one or more squares of a real wall, none twice, and its sender has fewer than 30 open. It's saved just as it was sent. Its sender's list has all of their reports, each with its squares, damage, note and answers as they're saved.
-- Recording a repair answers every report that was waiting on a repainted square of that wall, and the graffiti and damp that were waiting on a cleaned one, if it was sent by the time that she finished. Each is told which was done, and no other answer changes. The record has one or more squares of its plan, each repainted or cleaned as she entered it and never both, and a time in the last 60 days.
-- If she says that she finished just now, only the reports that her page says she was shown are answered, and an unseen report stops her only if it would be answered. That the page names the right ones is only tested.
+- A report is accepted exactly when it has one or more squares of a real wall, none twice, and its sender has fewer than 30 open. It's saved just as it was sent. Counting their open reports is only tested.
+- A resident's list has all of their reports, each with its squares, damage, note and answers as they're saved.
+- Recording a repair answers every report that was waiting on a repainted square of that wall, and the graffiti and damp that were waiting on a cleaned one, if it was sent by the time that she finished. Each answer says which was done, and no other answer changes. The record has one or more squares of its plan, each repainted or cleaned as she entered it and never both, and a time in the last 60 days.
+- With "Just now", a record answers only reports that she was shown. One that she wasn't shown stops the record only if it would be answered. Her page says which she was shown, and that part is only tested.
 - A decline gives its reason to the chosen squares that are waiting in each report that she ticked, and changes no other answer. It's accepted exactly when the reason is readable, those squares are on the wall and unplanned, and she ticked one or more of its reports, each waiting on one of them.
 - A report is closed exactly when each of its squares is repaired or declined.
 - Planning or extending a repair saves just the squares that were chosen, each with its treatment, and never one that's already planned. A new plan of such squares is accepted exactly when it has a readable name, its day hasn't passed, and the squares to clean are among them.
-- A change of treatment is accepted exactly when it comes with the plan as it now stands, and names only that plan's squares. It changes just their treatments and the plan's count of such changes, which a record has to come with too.
+- A change of treatment is accepted exactly when her screen has the plan as it now stands, and she names only that plan's squares. It changes just their treatments. A screen that missed it can't then change the treatments or record the repair, even if it's been undone.
 - Renaming or moving a plan changes only its name and its day, and never moves it to a day that has passed. Canceling one answers no report. None of the calls on a plan changes another plan.
 - Whatever a saved plan's name is, a screen that's up to date can cancel it, move it to a day that hasn't passed, or record its squares with a time in the last 60 days.
 
-That a valid extension or rename is accepted is only tested, and so is that a move saves what she typed.
+These are only tested: that a resident's list is never refused, that a valid extension or rename is accepted, and that a move saves what she typed.
 
 ### Emails
-These are proved from the saved reports to what's put in the queue:
-- A record or a decline queues one email for each person whose reports it answers, unless their account is disabled or the site has no mail set up. It queues none for anyone else, and the compiler checks that no other code calls the functions that queue one.
-- An email has the wall's name, and each of that person's reports that was just answered, once and lowest first. Each has just its newly answered squares, under their answers, and is given as closed exactly when none is waiting.
+It's proved who is due an email, and what news they're due:
+- A record or a decline asks to queue one email for each person whose reports it answers, unless their account is disabled or the site has no mail set up. It asks for none for anyone else, and the compiler checks that no other code makes that request.
+- A person's news has the wall's name, and each of their reports that was just answered, once and lowest first. Each report has just its newly answered squares, under their answers, and is given as closed exactly when none is waiting.
 
-All that follows the queue is only tested: the address, the wording, the dates, the links, the three days of tries, and the lack of second copies. So is telling whether mail is set up, and that an email is saved together with its answer and survives a crash.
+The rest is only tested:
+- Telling whether mail is set up.
+- Putting the email in the queue, saving it together with its answer, and keeping it through a crash.
+- Writing the news out as text, with its dates and links.
+- Sending it to the right address, trying for three days, and avoiding second copies.
 
 ### The review and the visit sheet
 These are proved from the saved rows to the reply:
 - A square has a stack in the review exactly when someone is waiting on it. What's in each stack, the patches, the overview and the history are only tested.
 - A square is flagged as peeled exactly when it was reported peeling after a repainting, and no check made at or after that report has found it dry. It's flagged as found damp exactly when a check found that, and no dry check was both saved after that one and made no earlier. Both go by all of that wall's rows and none of another's.
 - A check is saved as she entered it, with her time, and saving damp always flags its squares. The order of saving is that of the checks' ids, and that a new id comes last is checked on every call.
-- A check is accepted exactly when it's of one or more squares of a real wall, and is for a time in the last 60 days or for "Just now". The exception is "Dry" with "Just now", which is refused if a square's count of peeling reports and damp findings differs from the one that her page sends. The counting, and that the page sends the counts from when she opened the form, are only tested.
+- A check is accepted exactly when it's of one or more squares of a real wall, and is for a time in the last 60 days or for "Just now". The exception is "Dry" with "Just now", which is refused if one of its squares has been reported peeling or found damp since she opened the form. Finding out whether one has is only tested.
 - A day's sheet has every repair that's planned for that day and no other, each of their squares once, and the flags on those squares, by cause. Every day with a plan has a sheet. Each repair's steps have just the damage that's waiting on its squares, under each square's treatment. The words for each step, the warnings, and the counts and notes beside each repair are only tested.
 - Each paint that shows in the squares to repaint gets a pot, with its original recipe, and a "Clean only" square adds nothing to any pot. Its area is measured at 100 by 100 points in each square, so a sliver that falls between them is missed. Measuring the four murals 64 times as finely found just one, of about 0.25 cm², in the heron's B3. The areas add up to those squares' own, with at most 1 cm² a pot for rounding.
 - A pot holds enough for its area, its coats and 10% spare, and is the smallest measurable one that does. Each tin has just what the pots take of its color, and the tins add up to the pots.
