@@ -1,5 +1,37 @@
 # Reviews
 
+## 2027-01-08, of 7076c97
+
+This is a second review of the same code, which looked where the one below didn't. That one's bug and questions are still open.
+
+### Bugs
+Two were found, both in the page, and both seen in Chromium on the built server. Both start from these reports on the heron: Ann's of peeling on E2, F2, G2 and F3 ("Near the bird"), Ann's of graffiti on B7 and C7 ("Tags by the reeds"), and Bo's of fading on A5, B5, H5 and I4 (no note).
+
+**1. A printed sheet can split a recipe between pages, so that a paint reads as whole with a color missing.**
+- Input: plan those three reports' squares as three repairs for one day, named "Head", "Tags" and "Fading". Bo also reports graffiti on B7 ("Blue spray"). Print the day's sheet on A4, with the default margins.
+- Right answer: Dawn apricot's three colors are together under its name. SPEC.md promises a sheet with the original mixes, so that she doesn't arrive with the wrong colors.
+- What it did: page 2 ends with Dawn apricot as "304 ml Titanium white" and "57 ml Yellow ochre", and nothing says that it goes on. Its "19 ml Pyrrole red" is at the top of page 3, with no paint's name, just above Sun gold. The only hint on page 2 is that the two amounts don't make the 380 ml beside them.
+- It depends on where the page ends. Without Bo's second report, no recipe was split. A plan of the whole fox, with A1 and B1 "Clean only", parts Apple leaf from its red oxide in the same way.
+
+**2. In the review, a sweep of the mouse selects squares in another row if the page is scrolled down.**
+- Input: open the heron's review in a window of 1280 by 900, and scroll down 300 px, which shows the reports and keeps row 7 in view. Press on B7, move straight right to C7, and let go.
+- Right answer: B7 and C7 are selected, since those are what she swept.
+- What it did: the drawing jumped down about 200 px in the middle of the sweep, and C4, B7 and C7 were selected. "Plan a repair" then saved all three. A sweep from A7 to D7 gave B4, C4, D4, A7 and B7, which also leaves out two that she meant. The panel and the form do list the wrong squares, so she can catch it.
+- It also happens 150 px down, and 350 px down in a window that's 720 high. It didn't at the top of the page, or on the resident's form.
+
+### For the owner to decide
+- **Should a sheet print the whole drawing even when it's zoomed?** After two presses of "Zoom in", the fox printed as a few squares from its middle, with no letters or numbers. That may be wanted for copying a square, but the sheet then has no map of the repair.
+- **Should a name be able to garble the words beside it?** A resident joined as "Di" followed by U+202E, which reverses text. The decline form then showed their "fading on A1, C3" as "3C ,1A no gnidaf". Only their own line was affected, and an Arabic name was fine. It takes deliberate abuse.
+- **Is it meant that a site without SMTP can't get any residents?** README.md says only that nobody is emailed there. Nobody can join, be invited or reset a password either, as the log warns at the start.
+
+### What was tried
+- Accounts: joining with a taken address, a wrong code and a reload before the code, an invitation that's opened while someone else is signed in, a painter inviting or deleting higher ranks and existing members, and ADMIN_EMAIL set to a member's address. Back and a second tab showed nothing private after a sign-out.
+- Forms: a session that ends with a record half entered, which was kept and saved as entered, drafts in two tabs and on two walls, a note of 501 characters, and odd addresses. A check's time was saved rightly from browsers set to Berlin, Bangkok and Tehran, and a repair's on the day after the clocks go forward.
+- Screens: the history's search and pages, names of 100 characters, a whole wall recorded on a phone, and real PDFs on A4 and US Letter.
+- A long history on one wall: 5,300 reports, 1,000 repairs, 500 checks and 60 planned days. The list of visits took 1.3 s, and the review, the history and a sheet each took under 0.1 s.
+- Running it: SITE_URL with a path or a final slash, a misspelled TZ, DATA_THERE with no data, and two servers on one folder. With a data file cut short, altered or removed, it refused to start, lost nothing, or logged what it had dropped.
+- Not tried: the Docker image and out/backup, since this toolchain lacks the tool that makes them.
+
 ## 2027-01-08, of 26bbc3f
 
 ### Bugs
