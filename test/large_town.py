@@ -1,66 +1,10 @@
 #!/usr/bin/env python3
 """Gives the built server 630 of the largest reports there can be, and checks the painter's screens
 and the emails."""
-import email
-import email.policy
-import json
-import os
-import socketserver
-import subprocess
-import threading
-import time
-import urllib.request
-import uuid
+from built_server import DAY, emails, print_times, serving, wait_for, whole_wall
 
-URL = os.environ["URL"]
-EMAIL, PASSWORD = "painter@example.com", "a long test password"
-WHOLE_WALL = [{"row": row, "column": column} for row in range(8) for column in range(12)]
-DAY = "2999-01-01"
+WHOLE_WALL = whole_wall(rows=8)
 ROUNDS, REPORTS_A_ROUND = 20, 30
-
-cookies = []
-slowest = {}
-emails = []
-
-
-class Relay(socketserver.StreamRequestHandler):
-    """Accepts every email."""
-
-    def handle(self):
-        self.wfile.write(b"220 ready\r\n")
-        for command in self.rfile:
-            if command.startswith(b"QUIT"):
-                return
-            if command.startswith(b"DATA"):
-                self.wfile.write(b"354 go on\r\n")
-                message = b"".join(iter(self.rfile.readline, b".\r\n"))
-                emails.append(email.message_from_bytes(message, policy=email.policy.default))
-            self.wfile.write(b"250 ok\r\n")
-
-
-def call(name, **arguments):
-    headers = {
-        "Content-Type": "application/json",
-        "Origin": URL,
-        "Idempotency-Key": str(uuid.uuid4()),
-        "Cookie": "; ".join(cookies),
-    }
-    request = urllib.request.Request(f"{URL}/_calls/{name}", json.dumps(arguments).encode(), headers)
-    started = time.monotonic()
-    with urllib.request.urlopen(request, timeout=20) as reply:
-        cookies.extend(line.split(";")[0] for line in reply.headers.get_all("Set-Cookie", []))
-        body = reply.read()
-    slowest[name] = max(slowest.get(name, 0), time.monotonic() - started)
-    return json.loads(body or "null")
-
-
-def wait_until_up():
-    for _ in range(200):
-        try:
-            return urllib.request.urlopen(f"{URL}/healthz").close()
-        except OSError:
-            time.sleep(0.1)
-    raise SystemExit("The server didn't start.")
 
 
 def report_and_repair_the_wall():
@@ -107,9 +51,7 @@ def decline_the_rest_of_the_fox():
 
 
 def check_the_emails():
-    for _ in range(200):
-        if len(emails) < ROUNDS + 2:
-            time.sleep(0.1)
+    wait_for("the emails", lambda: len(emails) >= ROUNDS + 2)
     texts = [message.get_content() for message in emails]
     closed = sorted(text.count("This report is now closed.") for text in texts)
     assert closed == [14, 16] + [REPORTS_A_ROUND] * ROUNDS
@@ -123,9 +65,6 @@ def check_the_wall(finding):
 
 
 def main():
-    wait_until_up()
-    call("account/sign_in", email=EMAIL, password=PASSWORD)
-    call("walls/load")
     report_and_repair_the_wall()
     for _ in range(1, ROUNDS):
         report_and_repair_the_wall()
@@ -138,22 +77,9 @@ def main():
     report_and_clean_the_fox()
     decline_the_rest_of_the_fox()
     check_the_emails()
-    for name, seconds in slowest.items():
-        print(f"{name}: at most {seconds * 1000:.0f} ms")
+    print_times()
 
 
-relay = socketserver.TCPServer(("127.0.0.1", 0), Relay)
-threading.Thread(target=relay.serve_forever, daemon=True).start()
-settings = {
-    **os.environ,
-    "ADMIN_EMAIL": EMAIL,
-    "ADMIN_PASSWORD": PASSWORD,
-    "SMTP": f"127.0.0.1:{relay.server_address[1]}",
-    "MAIL_FROM": "murals@example.com",
-    "SITE_URL": URL,
-}
-with subprocess.Popen([os.environ["PROGRAM"]], env=settings) as server:
-    try:
-        main()
-    finally:
-        server.terminate()
+with serving() as painter:
+    call = painter.call
+    main()
