@@ -23,6 +23,10 @@ def whole_wall(rows, columns=12):
     return [{"row": row, "column": column} for row in range(rows) for column in range(columns)]
 
 
+def squares(labels):
+    return [{"row": int(label[1:]) - 1, "column": ord(label[0]) - ord("A")} for label in labels.split()]
+
+
 class Relay(socketserver.StreamRequestHandler):
     """Accepts every email."""
 
@@ -56,6 +60,23 @@ class Person:
             body = reply.read()
         slowest[export] = max(slowest.get(export, 0), time.monotonic() - started)
         return json.loads(body or "null")
+
+    def report(self, wall_id, damaged, damage, note=""):
+        sightings = [{"square": square, "damage": damage} for square in damaged]
+        self.call("reports/send", wall_id=wall_id, sightings=sightings, note=note)
+
+    def plan(self, wall_id, chosen, title, day=DAY, clean_only=()):
+        details = {"title": title, "day": day}
+        self.call("plans/add", wall_id=wall_id, chosen=chosen, clean_only=clean_only, details=details)
+
+
+def joined(name):
+    person, address = Person(), f"{name}@example.com"
+    form = {"name": name, "email": address, "password": PASSWORD}
+    person.call("account/join", **form)
+    message = wait_for("a code", lambda: next((it for it in emails[::-1] if it["To"] == address), None))
+    person.call("account/join", **form, code=message.get_content().split()[0])
+    return person
 
 
 def wait_for(what, find, seconds=20):
