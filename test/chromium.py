@@ -42,6 +42,11 @@ class Tab:
     def texts(self, selector):
         return self.run(f"[...document.querySelectorAll({json.dumps(selector)})].map(it => it.innerText)")
 
+    def click(self, selector, showing=""):
+        """Clicks the first match that shows those words."""
+        matches = f"[...document.querySelectorAll({json.dumps(selector)})]"
+        self.run(f"{matches}.find(it => it.innerText.includes({json.dumps(showing)})).click()")
+
     def visit(self, person, path, selector):
         """Opens the address as that person, and waits until it has drawn a match for `selector`."""
         for cookie in person.cookies:

@@ -8,8 +8,8 @@ def pages_of(pdf):
     objects = dict(re.findall(rb"(\d+) 0 obj\n(.*?)\nendobj", pdf, re.S))
 
     def stream(owner, name):
-        body = objects[re.search(rb"/%s (\d+) 0 R" % name, owner)[1]]
-        return zlib.decompress(body.split(b" stream\n", 1)[1]).decode("latin-1")
+        head, data = objects[re.search(rb"/%s (\d+) 0 R" % name, owner)[1]].split(b" stream\n", 1)
+        return (zlib.decompress(data) if b"/FlateDecode" in head else data).decode("latin-1")
 
     def letters_of(font):
         table, letters = stream(font, b"ToUnicode").split("endcodespacerange")[1], {}
