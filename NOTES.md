@@ -1,7 +1,7 @@
 # Notes
 
 ## Open questions
-- The ticket on email asks for one to "everyone with a report waiting on a square that I repainted or cleaned". That would include peeling or fading on a cleaned square, and a report sent after she finished. Neither is answered by the record, and the rules below say that nobody learns of a cleaning that didn't answer them, or is told of a repair that came before their report. So those get no email until they're answered. Should they hear something sooner?
+None.
 
 ## Rules that always hold
 Who may see and do what:
@@ -14,6 +14,7 @@ Who may see and do what:
 What happens to a report:
 - A square counts once toward paint, however many people report it. It's in at most one planned repair.
 - A sheet has enough of every paint and supply for the squares that need it, and none that no square needs, however many people report them.
+- No printed sheet shows a paint with only part of its recipe. Its name, colors and amounts are on one page, wherever the page ends.
 - The squares of a report, a plan, a repair or a moisture check are on its wall, each once.
 - No report, repair or moisture check is dated in the future.
 - A recorded repair answers every report that was waiting on a repainted square when the painter finished, and the graffiti and damp that were waiting on a cleaned one.
@@ -31,6 +32,7 @@ Email about answers:
 
 ## Other rules
 - Anyone can join as a resident, and there's no town-wide limit on accounts or reports.
+- A person's name is shown as it was typed.
 - There's no mural editor. A new mural is added in the code, and an admin's review then offers to load it.
 - Residents aren't told of plans. A square is "waiting" until it's repaired or declined.
 - A report gives one kind of damage for each square. It can't be withdrawn, so the painter declines one that was sent by mistake.
@@ -62,11 +64,11 @@ Email about answers:
 - "Dry" with "Just now" is refused if peeling was reported or damp was recorded on one of its squares after she opened the form, or hadn't yet reached her screen when she did. She then gives the time. "Damp" is never refused for that.
 - The warning, in the review and on the sheet, says which squares were found damp and which peeled after a repair. A square can be both.
 - A resident's report of damp flags nothing by itself. A flag warns, and doesn't stop a repair. A repair doesn't clear one.
-- A record or a decline sends one email to each person whose reports it answers, unless their account is disabled when it's saved. Nothing else sends one, and answers from before there was email send none.
+- A record or a decline sends one email to each person whose reports it answers, unless their account is disabled when it's saved. Nothing else sends one, so someone whom a record doesn't answer hears nothing until they're answered. Answers from before there was email send none.
 - The email is plain text, to the account's address alone, with the subject "News of your report: " and the wall's name. It goes through the answered reports, lowest number first. Each has its number, the squares that were just answered, whether it's closed or still open, and a link.
 - Those squares are "Repaired", "Repaired by cleaning", or "Declined" with her reason, and have the date in the server's time zone. A repair's date is when she finished.
 - An email says how things stood when she saved, and bears that time, even if it's delayed. Delayed emails may arrive in any order.
-- An email that can't get through is tried for three days, even if the relay refuses it. A second copy is sent only when it's unknown whether the first went.
-- A site without SMTP has no mail set up. What's saved there is never emailed, even once it has.
+- An email that can't get through is tried for three days, even if the relay refuses it. They go by the clock, even while the server is off. A second copy is sent only when it's unknown whether the first went.
+- A site without SMTP has no mail set up. It takes no new residents, and what's saved there is never emailed, even once it has.
 - The forms for recording and declining say that residents will be emailed.
 - An answer's date stays on one line.

@@ -95,4 +95,4 @@ For a hosting service, run `stet release --verify --target x86_64-linux-gnu` and
 - DATA is the folder that it saves in, which has to be on a disk that lasts. After the first start, set DATA_THERE=1, so that it won't start empty if that disk is missing. Back it up with `out/backup --from FOLDER --to NEW_FOLDER`, and never with cp.
 - ADMIN_EMAIL and ADMIN_PASSWORD add an admin. Use an address that's yours, since its mail can reset the password. If no admin can sign in, a new address adds another.
 - TZ is the town's time zone, such as Europe/Berlin, which decides when a day has passed, and the dates in emails. Without it, the machine's own is used.
-- SMTP is the mail relay's HOST:PORT, and SMTP_LOGIN is user:password@HOST if it needs a login. MAIL_FROM is the sender's address, and SITE_URL is where a mail's links lead. Without SMTP, records and declines are saved and nobody is emailed. With it, an email that can't be sent, even because of a wrong setting, is tried for three days, and the log then says that it was given up.
+- SMTP is the mail relay's HOST:PORT, and SMTP_LOGIN is user:password@HOST if it needs a login. MAIL_FROM is the sender's address, and SITE_URL is where a mail's links lead. Without SMTP, records and declines are saved and nobody is emailed, so nobody can join, be invited or reset a password. With it, an email that can't be sent, even because of a wrong setting, is tried for three days, and the log then says that it was given up.

@@ -162,4 +162,7 @@ dialog .row > label { margin-inline-end: .5rem }
   .mixes td { white-space: nowrap }
   .work-board { --board-height: 18rem; padding-bottom: 0 }
   .stop { break-inside: avoid }
+
+  /* A row that went on over the page would look complete, as a recipe without its last color. */
+  .data-table tr { break-inside: avoid }
 }
