@@ -1,5 +1,6 @@
-import test_tabs { css }
+import test_tabs { BrowserTab, css }
 import server/scenarios { wait }
+import ../share/grid { Grid, labels }
 import ./account { joined, signed_in }
 import ./helpers { plan_repair, planned, send_report, squares, town_painter, treating }
 import ./main { play }
@@ -301,5 +302,31 @@ test "each repair on a sheet has only what was reported of its own squares" with
       "Repaint: B1",
     ]
     expect tab.attribute(css(".paint-name rect"), "fill") == "rgb(181 217 232)"
+  })
+}
+
+test "a sheet that's zoomed in prints its whole drawing" with test_tabs {
+  play(() => {
+    painter = town_painter()
+    fox = labels(Grid { columns: 12, rows: 6 }.squares()).replace(",", "")
+    _ = plan_repair(painter, "fox", fox, day: 5, clean_only: "A1 B1")
+    tab = painter.open_tab("/visits/2027-03-05")
+    for _ in 0..2 { tab.click("Zoom in") }
+    wait(1s)
+    tab.set_printing(true)
+    expect count_in_frame(tab, ".square") == 72 and count_in_frame(tab, ".treatment-clean") == 2
+    expect count_in_frame(tab, ".board-letters span") == 12
+    expect count_in_frame(tab, ".board-numbers span") == 6
+  })
+}
+
+// How many of these parts of the drawing aren't cut off by its frame.
+fn count_in_frame(tab: BrowserTab, selector: Str) -> Int {
+  frame = tab.bounding_box(css(".work-board"))
+  tab.bounding_boxes(css(".work-board {selector}")).count(it => {
+    frame.x - 1.0 <= it.x
+      and it.x + it.width <= frame.x + frame.width + 1.0
+      and frame.y - 1.0 <= it.y
+      and it.y + it.height <= frame.y + frame.height + 1.0
   })
 }
