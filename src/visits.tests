@@ -330,3 +330,38 @@ fn count_in_frame(tab: BrowserTab, selector: Str) -> Int {
       and it.y + it.height <= frame.y + frame.height + 1.0
   })
 }
+
+test "a drawing prints the same however it's zoomed and moved, and stays so on the screen"
+    with test_tabs {
+  set_time_limit(3m)
+  play(() => {
+    painter = town_painter()
+    wall_id = each("heron", "fox", "train", "lighthouse")
+    _ = plan_repair(painter, wall_id, "A1 C2 F4", day: 5, clean_only: "C2")
+    tab = painter.open_tab("/visits/2027-03-05")
+    tab.set_printing(true)
+    whole = layout_of_drawing(tab)
+    expect count_in_frame(tab, ".board :is(.square, span)") == whole.size
+    tab.set_printing(false)
+
+    for key in ["+", "left", "up", "+", "+", "right", "down", "-"] {
+      before = layout_of_drawing(tab)
+      tab.press_in(css(".zoomable-frame"), key)
+      wait(1s)
+      zoomed = layout_of_drawing(tab)
+      tab.set_printing(true)
+      expect layout_of_drawing(tab) == whole
+      tab.set_printing(false)
+      wait(1s)
+      expect layout_of_drawing(tab) == zoomed and (key != "+" or zoomed != before)
+    }
+  })
+}
+
+// Where its squares, marks, letters and numbers are in its frame.
+fn layout_of_drawing(tab: BrowserTab) -> List<Text> {
+  frame = tab.bounding_box(css(".work-board"))
+  tab.bounding_boxes(css(".work-board .board :is(.square, span)")).map(it => {
+    "{(it.x - frame.x).to_fixed(1)} {(it.y - frame.y).to_fixed(1)} {it.width.to_fixed(1)}"
+  })
+}

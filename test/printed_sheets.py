@@ -54,6 +54,10 @@ def check_the_whole_fox(painter, tab):
     assert is_on_one_page(f"Apple leaf {recipe} 2.43 m² 2 coats, 7 m²/L 770 ml", pages), pages
     check_each_row_prints_whole(tab, 8, ODD_MARGINS)
 
+    for _ in range(2):
+        tab.click("[aria-label='Zoom in']")
+    assert is_on_one_page("ABCDEFGHIJKL 123456", pages) and pages_of(tab.print(*A4)) == pages
+
 
 def check_the_whole_town(painter, tab):
     for wall in painter.call("walls/list"):
