@@ -47,6 +47,7 @@ Email about answers:
 - A decline answers only the reports that the painter ticks. A square that's in a planned repair can't be declined.
 - A painter can invite residents, and disable their accounts. A disabled resident's reports stay open until she answers them.
 - A visit is all the repairs that are still planned for one day. Repairs on the same wall share their pots of paint and their supplies. A day with no repainting says that no paint is needed.
+- A sheet prints each wall's whole drawing, with its letters, numbers and marked squares, whatever the zoom on the screen.
 - The sheet tells the two treatments apart, in words and on the drawing, also in print. Its instructions name their squares, and never say to scrape, sand, prime or seal one that's "Clean only". It warns of each such square that has peeling or fading waiting, but doesn't stop her.
 - A planned square counts whole and once toward each supply that it needs, by the reports, checks and treatments as they now stand. Each wall lists the ones that it needs, in this order:
   - Wash, at 20 m² a liter, for every square.

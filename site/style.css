@@ -163,6 +163,9 @@ dialog .row > label { margin-inline-end: .5rem }
   .work-board { --board-height: 18rem; padding-bottom: 0 }
   .stop { break-inside: avoid }
 
+  /* The zoom is an inline style, which only !important overrides. */
+  .work-board .zoomable-picture { scale: none !important; translate: none !important; transition: none !important }
+
   /* A row that went on over the page would look complete, as a recipe without its last color. */
   .data-table tr { break-inside: avoid }
 }
