@@ -1,9 +1,10 @@
-import test_tabs { css }
+import test_tabs { BrowserTab, css }
 import server/scenarios { TestClient, becomes_true, wait }
 import ../share/grid { labels }
 import ./account { joined }
-import ./helpers { send_report, squares, town_painter }
+import ./helpers { planned, send_report, squares, town_painter }
 import ./main { play }
+import ./pointing { click_at, move_to, place_of }
 
 with scenarios
 
@@ -108,5 +109,62 @@ test "a stack that's too tall to draw still counts every report" with test_tabs 
     tab = painter.open_tab("/review/train")
     expect tab.texts(css(".square .count")) == ["6"]
     expect tab.count(css(".square:has(.count) .symbol")) == 4
+  })
+}
+
+// The heron has three reports. Returns the painter.
+fn with_heron_reports() -> TestClient {
+  (painter, ann) = (town_painter(), joined("ann"))
+  send_report(ann, "heron", "E2 F2 G2 F3", :peeling, note: "Near the bird")
+  send_report(ann, "heron", "B7 C7", :graffiti, note: "Tags by the reeds")
+  send_report(joined("bo"), "heron", "A5 B5 H5 I4", :fading)
+  painter
+}
+
+fn scrolled_review(painter: TestClient, height: Int, down: F64) -> BrowserTab {
+  tab = painter.open_tab("/review/heron")
+  tab.resize(1280, height)
+  top = tab.bounding_box(css(".board")).y
+  tab.scroll_by(css("h1"), 0.0, down)
+  wait(1s)
+  expect tab.bounding_box(css(".board")).y.is_near(top - down, 1.0)
+  tab
+}
+
+test "a sweep selects just its own squares when the review is scrolled down" with test_tabs {
+  set_time_limit(2m)
+  play(() => {
+    painter = with_heron_reports()
+    (height, down) = each((900, 300.0), (900, 150.0), (720, 350.0))
+    swept = each("B7 C7", "A7 B7 C7 D7")
+    tab = scrolled_review(painter, height, down)
+    places = squares(swept).map(it => place_of(tab, it))
+    move_to(tab, places[0])
+    tab.pointer_down()
+    for place in places[1..] {
+      move_to(tab, (place.0 - 5.0, place.1))
+      move_to(tab, place)
+    }
+
+    tab.pointer_up()
+    expect tab.texts(css(".selected")) == [labels(squares(swept))]
+    tab.click("Plan a repair")
+    tab.type("Name of the repair", "Tags")
+    tab.click("Add to the visit sheet")
+    expect planned(painter, "heron").map(it => it.squares) == [squares(swept)]
+  })
+}
+
+test "two clicks select their squares when the review is scrolled down, and two more clear them"
+    with test_tabs {
+  play(() => {
+    tab = scrolled_review(with_heron_reports(), 900, 300.0)
+    drawing = tab.bounding_box(css(".board"))
+    places = squares("B7 C7").map(it => place_of(tab, it))
+    for i, selected in ["B7", "B7, C7", "C7", ""] {
+      click_at(tab, places[i % 2])
+      expect tab.texts(css(".selected")).join("") == selected
+      expect tab.bounding_box(css(".board")) == drawing
+    }
   })
 }
