@@ -113,7 +113,7 @@ test "a stack that's too tall to draw still counts every report" with test_tabs 
 }
 
 // The heron has three reports. Returns the painter.
-fn with_heron_reports() -> TestClient {
+pub fn with_heron_reports() -> TestClient {
   (painter, ann) = (town_painter(), joined("ann"))
   send_report(ann, "heron", "E2 F2 G2 F3", :peeling, note: "Near the bird")
   send_report(ann, "heron", "B7 C7", :graffiti, note: "Tags by the reeds")
