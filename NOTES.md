@@ -14,7 +14,6 @@ Who may see and do what:
 What happens to a report:
 - A square counts once toward paint, however many people report it. It's in at most one planned repair.
 - A sheet has enough of every paint and supply for the squares that need it, and none that no square needs, however many people report them.
-- No printed sheet shows a paint with only part of its recipe. Its name, colors and amounts are on one page, wherever the page ends.
 - The squares of a report, a plan, a repair or a moisture check are on its wall, each once.
 - No report, repair or moisture check is dated in the future.
 - A recorded repair answers every report that was waiting on a repainted square when the painter finished, and the graffiti and damp that were waiting on a cleaned one.
@@ -25,6 +24,10 @@ What happens to a report:
 - What a resident reported is never changed or removed, and nor is an answer that they've been given.
 - Later damage never rewrites an earlier repair. A recorded repair, a moisture check and a mural's design and recipes are never changed or removed.
 - A square that was found damp, or that peeled after a repainting, stays flagged until a check made no earlier than that finds it dry.
+
+On the page:
+- No printed sheet shows a paint with only part of its recipe. Its name, colors and amounts are on one page, wherever the page ends.
+- The squares that someone selects on a drawing are just those that they clicked or swept. The drawing stays where it is meanwhile, however the page is scrolled.
 
 Email about answers:
 - An email goes out only for a record or a decline that was saved, and one that's due survives a restart.

@@ -47,6 +47,13 @@ dialog .row > label { margin-inline-end: .5rem }
 .square[aria-pressed=true], .square:has(> .symbol), .square.outlined { box-shadow: inset 0 0 0 2px #14171f, inset 0 0 0 4px #fff }
 .square:focus-visible { z-index: 2; outline: 3px solid #ffd21e; outline-offset: 0 }
 
+/* Picking a square changes what's below the drawing. If that made the page shorter, the browser would
+   scroll back, and another square would come under the pointer. So a window's height is kept below it. */
+@media screen {
+  .board[role=group] { position: relative }
+  .board[role=group]::after { content: ""; position: absolute; top: 100%; width: 1px; height: 100lvh; visibility: hidden }
+}
+
 .symbol { display: inline-grid; flex: none; place-items: center; width: 1.375rem; height: 1.375rem; border-radius: 50%; background: var(--ink); color: #fff; print-color-adjust: exact }
 .symbol > svg { width: 62%; height: 62%; color: inherit; stroke-width: 2.5 }
 .square > .symbol { width: max(50cqw, 18px); height: max(50cqw, 18px); box-shadow: 0 0 0 2px #fff }

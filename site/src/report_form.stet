@@ -69,7 +69,6 @@ view ReportForm(id: Text) at "/walls/{id}" in Shell {
         form.reset()
       }
     >
-      <drafts.Autosave name="report"/>
       <fieldset class="stack">
         <legend class="step">"Which squares?"</legend>
         <p class="muted">
@@ -92,6 +91,9 @@ view ReportForm(id: Text) at "/walls/{id}" in Shell {
         <textarea value={edit @draft.note} rows="2" aria-label="Anything else?"></textarea>
         <small>"Other residents never see your name, your note or your squares."</small>
       </label>
+
+      // Its notice comes and goes, so above the drawing it would move the squares.
+      <drafts.Autosave name="report"/>
       <footer><button class="primary">"Send report"</button></footer>
     </form>
   </main>
