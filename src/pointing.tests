@@ -3,6 +3,7 @@ import test_tabs { BoundingBox, BrowserTab, css }
 import server/scenarios { wait }
 import ../share/grid { Line, Square }
 import ./account { joined }
+import ./helpers { squares }
 import ./main { play }
 import ./review { with_heron_reports }
 
@@ -99,5 +100,21 @@ test "the drawing stays where it is when clearing a square ends an unsent report
     expect tab.is_visible("Discard")
     click_at(tab, picked(tab)[0])
     expect not tab.is_visible("Discard") and tab.bounding_box(css(".board")) == drawing
+  })
+}
+
+test "a quick sweep along a row or a column picks the squares that the mouse skipped over" {
+  play(() => {
+    tab = opened(each(Screen.open_reports, :report_form))
+    tab.resize(1280, 1400)
+    line = squares(each("A7 B7 C7 D7", "L1 K1 J1", "C2 C3 C4", "E8 E7 E6 E5"))
+    places = line.map(it => place_of(tab, it))
+    for expected in [line.sorted().map(it => place_of(tab, it)), []] {
+      move_to(tab, places[0])
+      tab.pointer_down()
+      move_to(tab, places[places.size - 1])
+      tab.pointer_up()
+      expect picked(tab) == expected
+    }
   })
 }
