@@ -38,6 +38,7 @@ Email about answers:
 - A person's name is shown as it was typed.
 - There's no mural editor. A new mural is added in the code, and an admin's review then offers to load it.
 - Residents aren't told of plans. A square is "waiting" until it's repaired or declined.
+- A quick sweep along a row or a column takes the squares that it skips over. On a slant, it takes only those where the browser saw the mouse.
 - A report gives one kind of damage for each square. It can't be withdrawn, so the painter declines one that was sent by mistake.
 - An unsent report stays on its device, for each wall, until it's sent or discarded, or its sender signs out.
 - One person can have at most 30 open reports. Each person's reports are numbered from 1.

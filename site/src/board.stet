@@ -42,10 +42,15 @@ pub view PickBoard(
   var has_swept = false
 
   fn sweep_to(square: Square) {
-    start = @pressed else return
-    if not @has_swept { on.pick(start) }
+    last = @pressed else return
+    if not @has_swept { on.pick(last) }
     @has_swept = true
-    on.pick(Pick { square, is_picked: start.is_picked })
+    @pressed = Pick { ..last, square }
+    for passed in wall.drawing.grid.squares() {
+      if passed == square or is_between(passed, last.square, square) {
+        on.pick(Pick { ..last, square: passed })
+      }
+    }
   }
 
   fn move_cursor(move: cells.Move) {
@@ -88,6 +93,12 @@ pub view PickBoard(
       </button>
     }
   </Board>
+}
+
+// Along a row or a column, where a quick mouse has crossed it without being reported there.
+fn is_between(square: Square, from: Square, to: Square) -> Bool {
+  is_in_line = from.row == square.row == to.row or from.column == square.column == to.column
+  is_in_line and (from < square < to or to < square < from)
 }
 
 // A ticked box for each square, which a form reads as the list `ticked`.
