@@ -1,7 +1,7 @@
 // What someone has entered but not yet sent has to outlast the page. Add each new form here.
 import test_tabs { BrowserTab, css }
 import server/scenarios { TestClient, wait }
-import ./account { joined, sign_in_by_form }
+import ./account { joined, sign_in_by_form, signed_in }
 import ./helpers { plan_repair, repair_now, send_report, town_painter }
 import ./main { play }
 import ./reports
@@ -69,6 +69,43 @@ test "an unsent report is gone from the device after a sign-out" {
     sign_in_by_form(tab, each("ann", "bo"), "a-password")
     tab.visit("/walls/fox")
     expect tab.texts(css(".legend li")) == ["No squares are marked yet."]
+  })
+}
+
+fn begin_report(tab: BrowserTab) {
+  for label in ["A1", "B2"] { tab.click(label) }
+  tab.type("Anything else?", "Near the fox")
+  wait(2s)
+}
+
+fn shows_report(tab: BrowserTab) -> Bool {
+  tab.texts(css(".legend li")) == ["Peeling: A1, B2"]
+    and tab.value("Anything else?") == "Near the fox"
+}
+
+test "an unsent report is still there after her sign-in has ended, and is sent once" {
+  play(() => {
+    (_, ann) = (town_painter(), joined("ann"))
+    wait(24h * 29)
+    var tab = ann.open_tab("/walls/fox")
+    begin_report(tab)
+    password = each("a-password", "another-password")
+    if password == "a-password" {
+      tab.close()
+      wait(48h)
+      tab = ann.open_tab("/")
+    } else {
+      signed_in("ann").send(Server.account.change_password("a-password", password))
+      tab.reload()
+    }
+
+    sign_in_by_form(tab, "ann", password)
+    tab.visit("/walls/fox")
+    expect shows_report(tab)
+    tab.click("Send report")
+    expect tab.texts(css(".answers li")) == ["Peeling: A1, B2 Waiting"]
+    tab.visit("/reports")
+    expect tab.count(css(".link-rows li")) == 1
   })
 }
 
