@@ -1,10 +1,12 @@
 // What someone has entered but not yet sent has to outlast the page. Add each new form here.
-import test_tabs { BrowserTab, css }
-import server/scenarios { TestClient, wait }
-import ./account { joined, sign_in_by_form, signed_in }
+import test_tabs { BrowserTab, TabStorageArea, css }
+import server/scenarios { TestClient, anonymous, checkpoint, wait }
+import ./account { joined, mailed_code, sign_in_by_form, signed_in }
 import ./helpers { plan_repair, repair_now, send_report, town_painter }
 import ./main { play }
+import ./people
 import ./reports
+import ./reset
 
 with scenarios, test_tabs
 
@@ -106,6 +108,92 @@ test "an unsent report is still there after her sign-in has ended, and is sent o
     expect tab.texts(css(".answers li")) == ["Peeling: A1, B2 Waiting"]
     tab.visit("/reports")
     expect tab.count(css(".link-rows li")) == 1
+  })
+}
+
+// Add each new way for a sign-in to end.
+type Ending =
+  | runs_out
+  | password_changed_elsewhere
+  | password_reset_here
+  | disabled_for_a_while
+  | signs_out_on_the_form
+  | signs_out_on_another_screen
+  | signs_out_in_another_tab
+  | signs_out_offline
+  | signs_out_while_sending
+
+// Ends Ann's sign-in in that tab's browser, and leaves her password as it was.
+fn end_sign_in(ending: Ending, ann: TestClient, tab: BrowserTab) {
+  match ending {
+    :runs_out => wait(15m)
+    :password_changed_elsewhere =>
+      signed_in("ann").send(Server.account.change_password("a-password", "a-password"))
+    :password_reset_here => {
+      since = checkpoint()
+      anonymous().send(Server.reset.send_link("ann@example.com"))
+      tab.visit("/reset#{mailed_code("ann", since)}")
+      tab.type("Password", "a-password")
+      tab.click("Set password")
+      tab.click("Sign in with it")
+    }
+    :disabled_for_a_while => {
+      admin = signed_in("admin")
+      for person in admin.send(Server.people.list()).filter(it => it.name == "ann") {
+        for is_off in [true, false] { admin.send(Server.people.set_disabled(person.id, is_off)) }
+      }
+    }
+    :signs_out_on_the_form => tab.click("Sign out")
+    :signs_out_on_another_screen => {
+      tab.click("My reports")
+      tab.click("Sign out")
+    }
+    :signs_out_in_another_tab => ann.open_tab("/reports").click("Sign out")
+    :signs_out_offline | :signs_out_while_sending => {
+      tab.set_network(:offline)
+      if ending is :signs_out_while_sending { tab.click("Send report") }
+      tab.click("Sign out")
+      wait(1m)
+      tab.set_network(:ok)
+      wait(1m)
+    }
+  }
+}
+
+fn has_trace_of_report(tab: BrowserTab) -> Bool {
+  areas: List<TabStorageArea> = [:local, :session, :device, :tab, :unsent]
+  stored = areas.flat_map(area => tab.stored_keys(area).filter_map(key => tab.stored(area, key)))
+  (stored + [tab.screen()]).any(it => it.contains("Near the fox") or it.contains("A1, B2"))
+}
+
+test "an unsent report lasts until its sender signs out, and nobody else is ever shown it" {
+  set_time_limit(3m)
+  play(() => {
+    (_, _, ann) = (town_painter(), joined("bo"), joined("ann"))
+    wait(24h * 30 - 10m)
+    var tab = ann.open_tab("/walls/fox")
+    begin_report(tab)
+    expect has_trace_of_report(tab)
+    ending = Ending.all[each(0..Ending.all.size)]
+    end_sign_in(ending, ann, tab)
+    if each(false, true) {
+      tab.close()
+      tab = ann.open_tab("/")
+    } else {
+      tab.reload()
+    }
+
+    expect not has_trace_of_report(tab)
+    next = each("ann", "bo")
+    sign_in_by_form(tab, next, "a-password")
+    is_kept = next == "ann" and not ending.name.starts_with("signs_out")
+    for address in ["/reports", "/account", "/walls", "/walls/heron", "/walls/fox"] {
+      tab.visit(address)
+      wait(15s)
+      expect has_trace_of_report(tab) == is_kept
+    }
+
+    expect shows_report(tab) == is_kept and tab.is_visible("No squares are marked yet.") != is_kept
   })
 }
 
