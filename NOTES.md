@@ -28,6 +28,7 @@ What happens to a report:
 On the page:
 - No printed sheet shows a paint with only part of its recipe. Its name, colors and amounts are on one page, wherever the page ends.
 - The squares that someone selects on a drawing are just those that they clicked or swept. The drawing stays where it is meanwhile, however the page is scrolled.
+- An unsent report is shown only to the person who began it.
 
 Email about answers:
 - An email goes out only for a record or a decline that was saved, and one that's due survives a restart.
@@ -40,7 +41,7 @@ Email about answers:
 - Residents aren't told of plans. A square is "waiting" until it's repaired or declined.
 - A quick sweep along a row or a column takes the squares that it skips over. On a slant, it takes only those where the browser saw the mouse.
 - A report gives one kind of damage for each square. It can't be withdrawn, so the painter declines one that was sent by mistake.
-- An unsent report stays on its device, for each wall, until it's sent or discarded, or its sender signs out.
+- An unsent report stays on its device, for each wall, until it's sent or discarded, or its sender presses "Sign out" there. It outlasts a sign-in that ends in any other way, as by running out or a new password.
 - One person can have at most 30 open reports. Each person's reports are numbered from 1.
 - Each planned square is "Repaint" or "Clean only". She chooses when she plans or adds it, with "Repaint" as the default, and can change it from the sheet. A plan or a repair from before there was a choice counts as repainting.
 - A change of treatment, a record or a cancel is refused from a screen that hasn't seen the last change of treatment, even if that put things back as they were.

@@ -122,6 +122,8 @@ type Ending =
   | signs_out_in_another_tab
   | signs_out_offline
   | signs_out_while_sending
+  | signs_out_while_another_tab_sends
+  | signs_out_before_a_refusal
 
 // Ends Ann's sign-in in that tab's browser, and leaves her password as it was.
 fn end_sign_in(ending: Ending, ann: TestClient, tab: BrowserTab) {
@@ -143,7 +145,10 @@ fn end_sign_in(ending: Ending, ann: TestClient, tab: BrowserTab) {
         for is_off in [true, false] { admin.send(Server.people.set_disabled(person.id, is_off)) }
       }
     }
-    :signs_out_on_the_form => tab.click("Sign out")
+    :signs_out_on_the_form => {
+      tab.click("C3")
+      tab.click("Sign out")
+    }
     :signs_out_on_another_screen => {
       tab.click("My reports")
       tab.click("Sign out")
@@ -155,6 +160,20 @@ fn end_sign_in(ending: Ending, ann: TestClient, tab: BrowserTab) {
       tab.click("Sign out")
       wait(1m)
       tab.set_network(:ok)
+      wait(1m)
+    }
+    :signs_out_while_another_tab_sends => {
+      other = ann.open_tab("/reports")
+      tab.set_network(:late_request(5s))
+      tab.click("Send report")
+      other.click("Sign out")
+      wait(1m)
+    }
+    :signs_out_before_a_refusal => {
+      for _ in 0..30 { send_report(ann, "train", "C3", :damp) }
+      tab.set_network(:late_request(5s))
+      tab.click("Send report")
+      tab.click("Sign out")
       wait(1m)
     }
   }
@@ -178,7 +197,7 @@ test "an unsent report lasts until its sender signs out, and nobody else is ever
     end_sign_in(ending, ann, tab)
     if each(false, true) {
       tab.close()
-      tab = ann.open_tab("/")
+      tab = ann.open_tab("/walls/fox")
     } else {
       tab.reload()
     }
@@ -187,13 +206,33 @@ test "an unsent report lasts until its sender signs out, and nobody else is ever
     next = each("ann", "bo")
     sign_in_by_form(tab, next, "a-password")
     is_kept = next == "ann" and not ending.name.starts_with("signs_out")
+    wait(15s)
+    expect has_trace_of_report(tab) == is_kept
     for address in ["/reports", "/account", "/walls", "/walls/heron", "/walls/fox"] {
       tab.visit(address)
-      wait(15s)
       expect has_trace_of_report(tab) == is_kept
     }
 
     expect shows_report(tab) == is_kept and tab.is_visible("No squares are marked yet.") != is_kept
+
+    // The last sign-out doesn't erase the next report.
+    if not is_kept { begin_report(tab) }
+    tab.reload()
+    expect shows_report(tab)
+  })
+}
+
+test "someone else who signs in over her open form sees none of it" {
+  play(() => {
+    (_, _, ann) = (town_painter(), joined("bo"), joined("ann"))
+    tab = ann.open_tab("/walls/fox")
+    begin_report(tab)
+    end_sign_in(:password_changed_elsewhere, ann, tab)
+    wait(1m)
+    expect tab.is_visible("Your session has ended.") and not tab.screen().contains("Near the fox")
+    sign_in_by_form(tab, "bo", "a-password")
+    wait(15s)
+    expect tab.is_visible("No squares are marked yet.") and not has_trace_of_report(tab)
   })
 }
 

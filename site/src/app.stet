@@ -1,7 +1,6 @@
 // The page. Each screen is a view with an address. To add one, write it in a file of its own and
 // import that file here.
 import calls { CallError }
-import site
 import ./layout { Layout }
 import ./account_screen
 import ./my_reports
@@ -14,9 +13,6 @@ import ./sign_in { Welcome }
 import ./visits/list_screen
 import ./visits/sheet_screen
 import ./walls_screen
-
-// An unsent report is kept on the device, which may be a shared one.
-const config = site.Config { erase_unsent_at_sign_out: true }
 
 // This takes a screen's place if there's no such address, or if a query that the screen awaits is
 // refused.

@@ -6,6 +6,7 @@ import widgets/dialog
 import widgets/toasts
 import ../../src/account
 import ./sign_in { SignInAgain }
+import ./sign_out { sign_out }
 
 // Goes around every screen.
 pub view Layout(children: view()) {
@@ -44,7 +45,7 @@ pub view Shell(children: view()) in Layout {
         <a class="account" href="/account" aria-label="Your account">
           <Avatar name={@name}/><span class="wide-only">{@name}</span>
         </a>
-        <button class="ghost small" on.click={Server.sign_out("/")}>"Sign out"</button>
+        <button class="ghost small" on.click={sign_out()}>"Sign out"</button>
       </div>
     </header>
     children()
