@@ -17,6 +17,7 @@ DAY = "2999-01-01"
 
 slowest = {}
 emails = []
+newest_email_to = {}
 
 
 def whole_wall(rows, columns=12):
@@ -37,8 +38,10 @@ class Relay(socketserver.StreamRequestHandler):
                 return
             if command.startswith(b"DATA"):
                 self.wfile.write(b"354 go on\r\n")
-                message = b"".join(iter(self.rfile.readline, b".\r\n"))
-                emails.append(email.message_from_bytes(message, policy=email.policy.default))
+                lines = b"".join(iter(self.rfile.readline, b".\r\n"))
+                message = email.message_from_bytes(lines, policy=email.policy.default)
+                emails.append(message)
+                newest_email_to[message["To"]] = message
             self.wfile.write(b"250 ok\r\n")
 
 
@@ -74,7 +77,7 @@ def joined(name):
     person, address = Person(), f"{name}@example.com"
     form = {"name": name, "email": address, "password": PASSWORD}
     person.call("account/join", **form)
-    message = wait_for("a code", lambda: next((it for it in emails[::-1] if it["To"] == address), None))
+    message = wait_for("a code", lambda: newest_email_to.get(address))
     person.call("account/join", **form, code=message.get_content().split()[0])
     return person
 
