@@ -5,7 +5,7 @@ const today = Moment.epoch() + 24h
 
 fn graffiti_on(labels: Str) -> Report {
   marks = squares(labels).map(square => Mark { square, damage: :graffiti })
-  Report { wall_id: "heron", marks, note: "", sent_at: yesterday }
+  Report { wall_id: "heron", marks: Frozen.of(marks), note: Frozen.of(""), sent_at: yesterday }
 }
 
 test "squares with the same answer share a line, and earlier answers are left out" {

@@ -11,7 +11,8 @@ pub type Outcome =
 
 pub data Mark { square: Square, damage: Damage, outcome: Outcome = :waiting }
 
-pub data Report { wall_id: Text, marks: List<Mark>, note: Note, sent_at: Moment }
+// Its copies share the large fields, or a wall's reports wouldn't fit in a request after a flood.
+pub data Report { wall_id: Text, marks: Frozen<List<Mark>>, note: Frozen<Note>, sent_at: Moment }
   where not marks.is_empty()
 
 pub fn Report.is_closed(self) -> Bool {
@@ -49,7 +50,7 @@ pub fn Report.answered(self, squares: [Square], outcome: Outcome) -> Report {
     }
   })
 
-  Report { ..self, marks }
+  Report { ..self, marks: Frozen.of(marks) }
 }
 
 pub spec fn Report.is_answer_to(

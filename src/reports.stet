@@ -69,7 +69,7 @@ export mutation send(
     )
   }
 
-  report = Report { wall_id, marks, note, sent_at: tx.now }
+  report = Report { wall_id, marks: Frozen.of(marks), note: Frozen.of(note), sent_at: tx.now }
   number = db.reports.count_under(tx.user_id) + 1
   db.reports.insert((tx.user_id, number), Private(tx.user_id, report))
   number

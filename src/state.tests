@@ -17,7 +17,7 @@ fn anns_report(outcome: Outcome = :waiting) -> Report {
     Mark { square: square("A1"), damage: :damp, outcome: :declined(day(3), "It was rain.") },
     Mark { square: square("B1"), damage: :peeling, outcome },
   ]
-  Report { wall_id: "heron", marks, note: "", sent_at: day(2) }
+  Report { wall_id: "heron", marks: Frozen.of(marks), note: Frozen.of(""), sent_at: day(2) }
 }
 
 fn repair_of(label: Str, finished_on: Int, wall_id: Str = "heron") -> Repair {
@@ -86,7 +86,11 @@ fn may_replace_report(report: Report, role: Int = painter) -> Bool {
 }
 
 test "nobody sends a report in someone else's name" {
-  report = Report { ..anns_report(), marks: [Mark { square: square("A1"), damage: :damp }] }
+  report = Report {
+    ..anns_report(),
+    marks: Frozen.of([Mark { square: square("A1"), damage: :damp }]),
+  }
+
   expect is_allowed("bo", current => current.reports.put(("bo", 1), Private("bo", report)))
   expect not is_allowed("bo", current => current.reports.put(("bo", 1), Private("ann", report)))
   expect not is_allowed("bo", current => current.reports.put(("ann", 2), Private("bo", report)))
@@ -96,18 +100,18 @@ test "a report and its answers are never changed or removed" {
   expect may_replace_report(anns_report(:declined(day(4), "It's a shadow.")))
   expect not is_allowed("pia", painter, current => current.reports.remove(("ann", 1)))
 
-  var changed = anns_report()
+  var changed = anns_report(), marks = copy changed.marks.value
   match each(0..7) {
-    0 => changed.marks[0].outcome = :waiting
-    1 => changed.marks[0].outcome = :declined(day(3), "Another reason.")
-    2 => changed.marks[1].damage = :fading
-    3 => changed.marks[1].square = square("C1")
-    4 => changed.marks.truncate(1)
+    0 => marks[0].outcome = :waiting
+    1 => marks[0].outcome = :declined(day(3), "Another reason.")
+    2 => marks[1].damage = :fading
+    3 => marks[1].square = square("C1")
+    4 => marks.truncate(1)
     5 => changed.sent_at = day(1)
-    else => changed.note = "Another note."
+    else => changed.note = Frozen.of("Another note.")
   }
 
-  expect not may_replace_report(changed)
+  expect not may_replace_report(Report { ..changed, marks: Frozen.of(marks) })
 }
 
 test "only a painter does more than send a report" {
@@ -147,12 +151,12 @@ test "a square is only repaired by a repair that came after its report" {
 // Whether Ann's report of this damage on B1 may get this outcome, along with this repair.
 fn may_answer(damage: Damage, outcome: Outcome, repair: Repair) -> Bool {
   var before = State {}, report = anns_report()
-  report.marks[1].damage = damage
+  report.marks.edit_value(it => { it[1].damage = damage })
   before.murals.insert("heron", heron.mural())
   before.reports.insert(("ann", 1), Private("ann", report))
 
   var after = copy before, tx = saved_state.fake_tx("pia", day(10), painter)
-  report.marks[1].outcome = outcome
+  report.marks.edit_value(it => { it[1].outcome = outcome })
   after.reports.put(("ann", 1), Private("ann", report))
   after.repairs.insert("new", repair)
   saved_state.run_rules(before, after, edit tx)
@@ -191,7 +195,7 @@ test "the squares that a plan or a repair only cleans are its own" {
 test "no report, repair or check is dated in the future" {
   (at, is_past) = each((day(10), true), (day(10) + 1ms, false))
   marks: List<Mark> = [Mark { square: square("A1"), damage: :damp }]
-  report = Private("bo", Report { ..anns_report(), marks, sent_at: at })
+  report = Private("bo", Report { ..anns_report(), marks: Frozen.of(marks), sent_at: at })
   expect is_allowed("bo", current => current.reports.put(("bo", 1), report)) == is_past
 
   repair = Repair { ..repair_of("A1", 4), finished_at: at }
@@ -214,7 +218,7 @@ test "a new reason or name can be read" {
 
 test "an older reason or name that can't be read doesn't stop a change to its row" {
   var before = State {}, report = anns_report()
-  report.marks[0].outcome = :declined(day(3), "\u{0}")
+  report.marks.edit_value(it => { it[0].outcome = :declined(day(3), "\u{0}") })
   plan = Plan { ..plan_for("heron", "C1"), title: "\u{ad}" }
   before.murals.insert("heron", heron.mural())
   before.reports.insert(("ann", 1), Private("ann", report))
@@ -262,7 +266,8 @@ test "saved squares are on their wall, each once" {
   )
 
   marks = squares(labels).map(it => Mark { square: it, damage: :damp })
-  report = Private("bo", Report { wall_id, marks, note: "", sent_at: day(2) })
+  report =
+    Private("bo", Report { wall_id, marks: Frozen.of(marks), note: Frozen.of(""), sent_at: day(2) })
   expect is_allowed("bo", current => current.reports.put(("bo", 1), report)) == fits
 
   plan = plan_for(wall_id, labels)
