@@ -242,8 +242,16 @@ fn Model.compare(self, painter: TestClient, ann: TestClient, wall: Wall) {
   expect shown.reports.map(it => it.note) == open.map(it => "{it}")
   expect shown.flags.damp == all.filter(it => @is_damp(wall, it))
   expect shown.flags.peeled == all.filter(it => @has_peeled(wall, it))
-  expect shown.stacks.map(it => (it.square, it.damages))
-    == reported.map(it => (it, @waiting(wall, [it]).map(sore => sore.damage)))
+  expect shown.stacks.map(it => it.square) == reported
+  for stack in shown.stacks {
+    said = @waiting(wall, [stack.square]).map(sore => sore.damage)
+    expect stack.layers == said[max(said.size - 4, 0)..]
+    expect stack.tallies.map(it => (it.damage, it.count))
+      == Damage.all
+        .filter(kind => said.has(kind))
+        .map(kind => (kind, Int(said.count(it => it == kind))))
+  }
+
   expect shown.patches.flat_map(it => it.squares) == undecided
   for patch in shown.patches {
     sores = @waiting(wall, patch.squares)

@@ -8,9 +8,9 @@ import ../share/damage { Finding, Note }
 import ../share/flags { Flags }
 import ../share/grid { Square }
 import ./access
-import ./access { Logbook }
+import ./access { Filed, Logbook }
 import ./choice
-import ./report { Report }
+import ./report { Mark, Report }
 import ./state { ReportKey, State }
 import ./work { MoistureCheck }
 
@@ -137,11 +137,30 @@ fn peeled_squares(book: Logbook) -> List<Square> {
       })
   }
 
-  book.grid.squares().filter(square => book.reports.any(filed => {
-    filed.report.saw_peeling(square)
-      and was_repainted_before(book, square, filed.report.sent_at)
-      and not was_dry_since(book, square, filed.report.sent_at)
-  }))
+  // If any report flags a square, its last one does.
+  seen = last_peeling(book.reports)
+  book.grid.squares().filter(square => {
+    seen.get(square) is some(at)
+      and was_repainted_before(book, square, at)
+      and not was_dry_since(book, square, at)
+  })
+}
+
+// When each square was last reported peeling.
+fn last_peeling(reports: [Filed]) -> Map<Square, Moment> {
+  claim every square: Square { is_last_peeling(result.get(square), reports, square) }
+
+  var latest = Map<Square, Moment>()
+  for filed in reports {
+    sent_at = filed.report.sent_at
+    for mark in filed.report.marks {
+      if mark.damage is :peeling {
+        latest[mark.square] = max(latest.get(mark.square) else sent_at, sent_at)
+      }
+    }
+  }
+
+  latest
 }
 
 fn was_repainted_before(book: Logbook, square: Square, moment: Moment) -> Bool {
@@ -162,21 +181,31 @@ pub data Signs { square: Square, count: Int }
 
 // For each square that has any.
 pub fn signs(book: Logbook) -> List<Signs> {
-  all = book.grid.squares().map(square => Signs { square, count: signs_on(book, square) })
-  all.filter(it => it.count > 0)
-}
+  var counts = Map<Square, Int>()
+  for filed in book.reports {
+    for mark in filed.report.marks {
+      if mark.damage is :peeling { counts.get_or_insert(mark.square, 0) += 1 }
+    }
+  }
 
-fn signs_on(book: Logbook, square: Square) -> Int {
-  book.reports.count(filed => filed.report.saw_peeling(square))
-    + book.checks.count(((_, it)) => it.found(:damp, square))
+  for (_, it) in book.checks {
+    if it.finding is not :damp { continue }
+    for square in it.squares { counts.get_or_insert(square, 0) += 1 }
+  }
+
+  counts.map((square, count) => Signs { square, count }).sorted_by(it => it.square)
 }
 
 // When she checked. Her form may be saved long after she opened it, so `just_now` comes with the
 // signs that there had been by then.
 pub type Made = just_now(List<Signs>) | earlier(Moment)
 
-fn has_news(book: Logbook, shown: [Signs], square: Square) -> Bool {
-  signs_on(book, square) != (shown.first_where(it => it.square == square)?.count else 0)
+fn has_news(current: [Signs], shown: [Signs], square: Square) -> Bool {
+  count_on(current, square) != count_on(shown, square)
+}
+
+fn count_on(all: [Signs], square: Square) -> Int {
+  all.first_where(it => it.square == square)?.count else 0
 }
 
 export mutation record(
@@ -197,7 +226,7 @@ export mutation record(
         :earlier(at) => (old tx).now - 24h * 60 <= at <= (old tx).now
         :just_now(shown) => finding is :damp
           or (access.logbook(old db, staff, wall_id) returns opened
-            and not any square in chosen { has_news(opened, shown, square) })
+            and not any square in chosen { has_news(signs(opened), shown, square) })
       })
 
   // She's warned of every square that she finds damp, whatever was saved before.
@@ -222,8 +251,8 @@ export mutation record(
   at = if made is :earlier(given) { given } else { tx.now }
   choice.check_recent(at, tx.now)
   if finding is :dry and made is :just_now(shown) {
-    book = access.logbook(db, staff, wall_id)
-    if squares.first_where(square => has_news(book, shown, square)) is some(doubtful) {
+    current = signs(access.logbook(db, staff, wall_id))
+    if squares.first_where(square => has_news(current, shown, square)) is some(doubtful) {
       fail calls.invalid(
         "{doubtful.label()} has been reported peeling or found damp since you opened this form. Choose “Earlier”, and say when you checked."
       )

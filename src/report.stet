@@ -27,10 +27,6 @@ pub fn Report.is_waiting_on(self, squares: [Square]) -> Bool {
   @marks.any(mark => mark.outcome is :waiting and squares.has(mark.square))
 }
 
-pub fn Report.saw_peeling(self, square: Square) -> Bool {
-  @marks.any(mark => mark.square == square and mark.damage is :peeling)
-}
-
 // Gives this outcome to those of `squares` that are still waiting, unless it's a cleaning that
 // doesn't mend their damage.
 pub fn Report.answered(self, squares: [Square], outcome: Outcome) -> Report {

@@ -25,7 +25,7 @@ test "overlapping reports are stacked, on their own wall only" {
     painter = with_train_reports()
     send_report(joined("di"), "fox", "D3", :graffiti)
     review = painter.send(Server.review.wall("train"))
-    expect review.stacks.map(it => "{it.square.label()} {it.damages.size}")
+    expect review.stacks.map(it => "{it.square.label()} {it.tallies.sum(tally => tally.count)}")
       == ["A1 1", "D3 3", "E3 1"]
     expect review.patches.map(it => "{labels(it.squares)}: {it.report_count}")
       == ["A1: 1", "D3, E3: 3"]

@@ -3,8 +3,14 @@ import ../share/damage { Damage }
 import ../share/grid { Square }
 import ./report { Mark, Report }
 
-// `damages` has what each report that's waiting on the square says of it.
-pub data Stack { key square: Square, damages: List<Damage> }
+// A taller stack wouldn't fit in its square.
+const most_layers = 4
+
+pub data Tally { damage: Damage, count: Int }
+
+// What the reports that are waiting on a square say of it. `tallies` counts them all, by kind, and
+// `layers` has the last few.
+pub data Stack { key square: Square, tallies: List<Tally>, layers: List<Damage> }
 
 // One for each square that a report is waiting on, in reading order.
 pub fn of_reports(reports: [Report]) -> List<Stack> {
@@ -29,7 +35,16 @@ pub fn of_reports(reports: [Report]) -> List<Stack> {
     }
   }
 
-  by_square.map((square, damages) => Stack { square, damages }).sorted_by(stack => stack.square)
+  by_square.map((square, damages) => stack_of(square, damages)).sorted_by(stack => stack.square)
+}
+
+fn stack_of(square: Square, damages: [Damage]) -> Stack {
+  all = Damage.all.map(damage => Tally { damage, count: damages.count(it => it == damage) })
+  Stack {
+    square,
+    tallies: all.filter(it => it.count > 0),
+    layers: damages[max(damages.size - most_layers, 0)..],
+  }
 }
 
 pub spec fn waits_on(marks: [Mark], square: Square) -> Bool {
@@ -38,7 +53,8 @@ pub spec fn waits_on(marks: [Mark], square: Square) -> Bool {
 
 // The kinds of damage that are waiting on any of these squares.
 pub fn damages_on(stacks: [Stack], squares: [Square]) -> List<Damage> {
-  Damage.all.filter(damage => stacks.any(it => squares.has(it.square) and it.damages.has(damage)))
+  tallies = stacks.filter(it => squares.has(it.square)).flat_map(it => it.tallies)
+  Damage.all.filter(damage => tallies.any(it => it.damage == damage))
 }
 
 // Splits squares into groups that touch, even at a corner. Each is a likely repair.

@@ -1,4 +1,4 @@
-// Terms for the proof that moisture.stet finds each square that's still damp.
+// Terms for the proof that moisture.stet finds each square that's still damp, or has peeled again.
 part of moisture
 
 spec fn are_in_order(checks: [(Text, MoistureCheck)]) -> Bool {
@@ -26,4 +26,19 @@ spec fn stands(
   damp.found(:damp, square) and not any (later_id, it) in checks {
     it.found(:dry, square) and later_id > id and it.at >= damp.at
   }
+}
+
+spec fn is_last_peeling(latest: Moment?, reports: [Filed], square: Square) -> Bool {
+  (every it in reports {
+    if has_peeling(it.report.marks, square) { latest is some(at) and it.report.sent_at <= at }
+  })
+    and if latest is some(at) {
+      any it in reports {
+        has_peeling(it.report.marks, square) and it.report.sent_at == at
+      }
+    }
+}
+
+spec fn has_peeling(marks: [Mark], square: Square) -> Bool {
+  any mark in marks { mark.square == square and mark.damage is :peeling }
 }

@@ -6,9 +6,6 @@ import ../../../src/review { Review, Stack }
 import ../board { PickBoard }
 import ../symbols { DamageSymbol, MoistureFlag }
 
-// A taller stack wouldn't fit in its square. The number on top still counts every report.
-const most_layers = 4
-
 pub view StackBoard(wall: Wall, review: Review, edit selected: List<Square>) {
   <PickBoard
     wall={wall}
@@ -37,12 +34,12 @@ pub view StackBoard(wall: Wall, review: Review, edit selected: List<Square>) {
 }
 
 view Layers(stack: Stack) {
-  live newest: List<Damage> = stack.damages[max(stack.damages.size - most_layers, 0)..]
+  live count = stack.tallies.sum(it => it.count)
 
-  <span class="layers" style.--layers={@newest.size}>
-    for i, damage in @newest key i { <DamageSymbol damage={damage} style.--layer={i}/> }
+  <span class="layers" style.--layers={stack.layers.size}>
+    for i, damage in stack.layers key i { <DamageSymbol damage={damage} style.--layer={i}/> }
   </span>
-  if stack.damages.size > 1 { <span class="count">"{stack.damages.size}"</span> }
+  if @count > 1 { <span class="count">"{@count.with_commas()}"</span> }
 }
 
 fn is_planned(review: Review, square: Square) -> Bool {
@@ -52,10 +49,7 @@ fn is_planned(review: Review, square: Square) -> Bool {
 fn describe(review: Review, square: Square) -> Text {
   var parts: List<Text> = [square.label()]
   if review.stacks.first_where(it => it.square == square) is some(stack) {
-    for damage in Damage.all {
-      count = stack.damages.count(it => it == damage)
-      if count > 0 { parts.push("{count} {damage.name}") }
-    }
+    for it in stack.tallies { parts.push("{it.count.with_commas()} {it.damage.name}") }
   }
 
   if is_planned(review, square) { parts.push("planned") }
