@@ -19,6 +19,7 @@ What happens to a report:
 - A recorded repair answers every report that was waiting on a repainted square when the painter finished, and the graffiti and damp that were waiting on a cleaned one.
 - Cleaning never closes peeling or fading. A resident is told "Repaired by cleaning" exactly when a recorded cleaning answered their square.
 - A report closes only when each of its squares is repaired, by repainting or by cleaning, or declined with a reason.
+- A decline answers only reports that its form showed the painter, and that she left ticked.
 - A resident whose square is declined has a reason that they can read, by README.md's rule. Only a decline from before that rule may lack one.
 - Nobody is told that a square was repaired unless a recorded repair covered it, and was finished after they reported it.
 - What a resident reported is never changed or removed, and nor is an answer that they've been given.
@@ -49,7 +50,8 @@ Email about answers:
 - A square is repainted whole. Each paint gets its own coats and coverage rate, plus 10% spare, and is rounded up to a whole number of milliliters for each part of its recipe, and at least 2.
 - The top edge of the highest square decides the equipment: none up to 2 m, a ladder up to 4.5 m, and a lift above that. On sloping ground, a lift takes the ladder's place.
 - A planned repair is on one wall, and may include squares that nobody reported. It can't be planned for a day that has passed, in the server's time zone. Squares can still be added to one that's overdue, so that she can record all that she did. Canceling it puts its reported squares back in the review.
-- A decline answers only the reports that the painter ticks. A square that's in a planned repair can't be declined.
+- Above 500 open reports on a wall, the review's list and the decline form come in numbered parts of 500, oldest first, and say how many there are. One decline is of one part. The counts and the stacks include them all.
+- A square that's in a planned repair can't be declined.
 - A painter can invite residents, and disable their accounts. A disabled resident's reports stay open until she answers them.
 - A visit is all the repairs that are still planned for one day. Repairs on the same wall share their pots of paint and their supplies. A day with no repainting says that no paint is needed.
 - A sheet prints each wall's whole drawing, with its letters, numbers and marked squares, whatever the zoom on the screen.

@@ -220,6 +220,7 @@ fn left_for_the_other_run() -> List<Text> {
 // two_worlds can't work out telling arguments for these routes, so each scene supplies them.
 fn pry(outsiders: [TestClient], plan_id: Str = "") {
   for outsider in outsiders {
+    _ = outsider.post_call(Server.review.part("train", squares("A1"), 1))
     _ = outsider.post_call(Server.review.supplies("train", squares("A1")))
     _ = outsider.post_call(Server.declines.decline("train", squares("A1"), [], "No."))
     _ = outsider.post_call(Server.plans.extend(plan_id, squares("B1"), squares("B1")))
@@ -235,6 +236,7 @@ test "a resident is refused all that the painter does, even about their own repo
     replies = [
       ann.post_call(Server.review.overview()),
       ann.post_call(Server.review.wall("train")),
+      ann.post_call(Server.review.part("train", plan.squares, 1)),
       ann.post_call(Server.review.supplies("train", plan.squares)),
       ann.post_call(Server.history.of_wall("train")),
       ann.post_call(Server.visits.list()),

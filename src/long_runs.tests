@@ -240,6 +240,9 @@ fn Model.compare(self, painter: TestClient, ann: TestClient, wall: Wall) {
 
   shown = painter.send(Server.review.wall(id))
   expect shown.reports.map(it => it.note) == open.map(it => "{it}")
+  expect shown.report_count == open.size
+  expect painter.send(Server.review.part(id, chosen(3), 1)).reports.map(it => it.note)
+    == steps_of(@waiting(wall, chosen(3))).map(it => "{it}")
   expect shown.flags.damp == all.filter(it => @is_damp(wall, it))
   expect shown.flags.peeled == all.filter(it => @has_peeled(wall, it))
   expect shown.stacks.map(it => it.square) == reported

@@ -14,6 +14,9 @@ import ./reports { AnsweredMark }
 import ./stacks
 import ./state { ReportKey, State }
 
+// The most reports that a list has at once. Anyone can send any number of them.
+pub const part_size = 500
+
 pub type Stack = stacks.Stack
 
 pub data ReportId { sender_id: Text, number: Int }
@@ -31,8 +34,12 @@ pub data OpenReport {
 // Reported squares that touch, and that she hasn't yet decided about.
 pub data Patch { squares: List<Square>, damages: List<Damage>, report_count: Int }
 
+// Some of a list's `total` reports. It's part `number` of `count`, from 1.
+pub data Part { reports: List<OpenReport>, total: Size, number: Size, count: Size }
+
 pub data Review {
-  reports: List<OpenReport>,
+  report_count: Int,
+  reports: List<OpenReport>,  // Empty if they're too many for one part. Call `part` then.
   stacks: List<Stack>,
   patches: List<Patch>,
   planned: List<PlannedRepair>,
@@ -51,8 +58,7 @@ pub data Summary {
 
 // The wall that has kept someone waiting longest comes first.
 export query overview(staff: Staff, db: State) -> List<Summary> {
-  summaries =
-    db.murals.all().keys().map(id => summary(id, review_of(db, access.logbook(db, staff, id))))
+  summaries = db.murals.all().keys().map(id => summary(db, id, access.logbook(db, staff, id)))
   summaries.sorted_by(it => (it.oldest is none, it.oldest else Moment.epoch()))
 }
 
@@ -81,6 +87,16 @@ export query wall(staff: Staff, db: State, id: Text) -> Review {
   review_of(db, book)
 }
 
+// The reports that are waiting on any of these squares, oldest first. If there's no such part, as
+// after a decline, this gives the nearest.
+export query part(staff: Staff, db: State, id: Text, squares: List<Square>, number: Int) -> Part {
+  waiting = access.logbook(db, staff, id).reports.filter(it => it.report.is_waiting_on(squares))
+  count = max(waiting.size.ceil_div(part_size), 1)
+  nearest = number.clamp(1, count)
+  within = waiting[(nearest - 1) * part_size..min(nearest * part_size, waiting.size)]
+  Part { reports: within.map(it => shown(db, it)), total: waiting.size, number: nearest, count }
+}
+
 // What it would take to repaint these squares.
 export query supplies(staff: Staff, db: State, id: Text, squares: List<Square>) -> Estimate {
   claim if succeeds {
@@ -97,14 +113,15 @@ export query supplies(staff: Staff, db: State, id: Text, squares: List<Square>) 
   estimate.for_squares(access.mural(db, staff, id), squares)
 }
 
-fn summary(wall_id: Str, review: Review) -> Summary {
+fn summary(db: State, wall_id: Str, book: Logbook) -> Summary {
+  review = review_of(db, book)
   Summary {
     wall_id,
-    open_reports: review.reports.size,
+    open_reports: review.report_count,
     to_review: review.patches.sum(patch => patch.squares.size),
     planned: review.planned.size,
     flagged: review.flags.squares().size,
-    oldest: review.reports.first()?.sent_at,
+    oldest: book.reports.first_where(filed => not filed.report.is_closed())?.report.sent_at,
   }
 }
 
@@ -121,7 +138,8 @@ fn review_of(db: State, book: Logbook) -> Review {
     .map(stack => stack.square)
     .filter(square => not planned.any(plan => plan.squares.has(square)))
   Review {
-    reports: open.map(filed => shown(db, filed)),
+    report_count: open.size,
+    reports: if open.size <= part_size { open.map(filed => shown(db, filed)) } else { [] },
     patches: stacks.patches(undecided).map(squares => Patch {
       squares,
       damages: stacks.damages_on(stacked, squares),

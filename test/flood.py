@@ -26,6 +26,7 @@ def check_each_query_answers(painter):
     for export, arguments in [
         ("review/overview", {}),
         ("review/wall", {"id": "heron"}),
+        ("review/part", {"id": "heron", "squares": WHOLE_WALL, "number": 1}),
         ("review/supplies", {"id": "heron", "squares": WHOLE_WALL}),
         ("history/of_wall", {"id": "heron"}),
         ("visits/list", {}),

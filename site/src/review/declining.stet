@@ -4,32 +4,50 @@ import widgets/toasts
 import ../../../share/damage { Damage, Reason }
 import ../../../share/grid { Square, labels }
 import ../../../src/declines
-import ../../../src/review { OpenReport }
+import ../../../src/review { OpenReport, Part, ReportId }
 import ../layout { FormDialog }
+import ./open_reports { PartChooser }
 
-pub view DeclineDialog(
-  wall_id: Str,
-  squares: List<Square>,
-  reports: [OpenReport],
-  on.saved,
-  on.close,
-) {
-  action save(ticked: List<Size>, reason: Reason) {
+// It declines only reports of the part that it's showing, and that changes only when she asks.
+pub view DeclineDialog(wall_id: Str, squares: List<Square>, first: Part, on.saved, on.close) {
+  var part = first
+  var spared: List<ReportId> = []
+
+  action turn_to(number: Int) {
+    restart if running
+
+    @part = await Server.review.part(wall_id, squares, number)
+  }
+
+  action save(reason: Reason) {
     skip if running
 
-    await Server.declines.decline(wall_id, squares, ticked.map(i => reports[i].id), reason)
+    ticked = @part.reports.map(it => it.id).filter(id => not @spared.has(id))
+    await Server.declines.decline(wall_id, squares, ticked, reason)
     toasts.show("Declined. Your reason is now on {ticked.size.with_noun("report", "reports")}.")
     await on.saved()
   }
 
   <FormDialog title="Decline to repair" on.close={on.close()}>
+    <PartChooser part={@part} label="Parts to decline" on.change={turn_to(value)}/>
     <form on.submit={save(form)}>
       <fieldset class="report-ticks">
         <legend>"Whose reports?"</legend>
-        // A tick is a position in this list, so it mustn't be put back into a later dialog.
-        for i, report in reports {
+        // A tick mustn't be put back into a later dialog, which may list other reports.
+        for report in @part.reports {
           <label>
-            <input type="checkbox" name="ticked" value={i} checked data-never-store=""/>
+            <input
+              type="checkbox"
+              checked={not @spared.has(report.id)}
+              on.change={
+                if checked {
+                  @spared.retain(id => id != report.id)
+                } else {
+                  @spared.push(report.id)
+                }
+              }
+              data-never-store=""
+            />
             <span>
               "{report.sender}: {what_is_waiting(report, squares)} "
               <small>
@@ -40,6 +58,11 @@ pub view DeclineDialog(
           </label>
         }
       </fieldset>
+      if @part.count > 1 {
+        <p>
+          "This declines only the ticked reports of part {@part.number}. The other parts stay open."
+        </p>
+      }
       <label>
         "Reason"
         <textarea name="reason" rows="3" aria-label="Reason" autofocus></textarea>
@@ -49,7 +72,7 @@ pub view DeclineDialog(
       </label>
       <footer>
         <button type="button" on.click={on.close()}>"Cancel"</button>
-        <button class="danger">"Decline these squares"</button>
+        <button class="danger" disabled={turn_to.running}>"Decline these squares"</button>
       </footer>
     </form>
   </FormDialog>

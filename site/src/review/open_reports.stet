@@ -1,18 +1,60 @@
 // A wall's open reports, as the painter reads them.
+import calls
 import locale
+import extra/data_table/pagination { Pagination }
+import ../../../share/drawing { Wall }
 import ../../../share/grid { Square }
-import ../../../src/review { OpenReport }
+import ../../../src/review { OpenReport, Part, Review }
 import ../answers { Answers }
 
 // While squares are selected, this lists only the reports that are waiting on them.
-pub view OpenReports(reports: [OpenReport], edit selected: List<Square>) {
-  live shown: List<OpenReport> = if @selected.is_empty() {
-    reports
+pub view OpenReports(wall: Wall, review: Review, edit selected: List<Square>) {
+  live squares = if @selected.is_empty() { wall.drawing.grid.squares() } else { @selected }
+
+  if is_in_parts(review) {
+    <ReportsInParts wall_id={wall.id} squares={@squares} selected={edit @selected}/>
   } else {
-    waiting_on(reports, @selected)
+    <ReportCards reports={waiting_on(review.reports, @squares)} selected={edit @selected}/>
+  }
+}
+
+pub fn is_in_parts(review: Review) -> Bool { review.reports.size < review.report_count }
+
+view ReportsInParts(wall_id: Str, squares: List<Square>, edit selected: List<Square>) {
+  var number = 1
+  live latest = Server.review.part(wall_id, squares, @number)
+  live shown = calls.keep_previous(@latest)
+
+  task start_over {
+    restart on squares
+
+    @number = 1
   }
 
-  if @shown.is_empty() {
+  if @shown.value is some(part) {
+    <PartChooser part={part} label="Parts of the list" on.change={@number = value}/>
+    <ReportCards reports={part.reports} selected={edit @selected}/>
+  }
+}
+
+pub view PartChooser(part: Part, label: Str, on.change: Int) {
+  if part.count > 1 {
+    <div class="row parts">
+      <p role="status">
+        "Part {part.number} of {part.count} has {part.reports.size} of the {part.total.with_commas()} reports."
+      </p>
+      <Pagination
+        page={part.number}
+        page_count={part.count}
+        label={label}
+        on.change={on.change(value)}
+      />
+    </div>
+  }
+}
+
+view ReportCards(reports: [OpenReport], edit selected: List<Square>) {
+  if reports.is_empty() {
     <p class="empty">
       if @selected.is_empty() {
         "This wall has no open reports."
@@ -22,7 +64,7 @@ pub view OpenReports(reports: [OpenReport], edit selected: List<Square>) {
     </p>
   }
   <ul class="open-reports">
-    for report in @shown {
+    for report in reports {
       <li class="card stack">
         <div class="row">
           <h3>{report.sender}</h3>

@@ -4,11 +4,11 @@ import ../../../share/drawing { Wall }
 import ../../../share/grid { Square, labels }
 import ../../../share/supplies { volume }
 import ../../../src/plans { PlannedRepair }
-import ../../../src/review { OpenReport, Patch, Review }
+import ../../../src/review { Part, Patch, Review }
 import ../moisture_check { CheckDialog }
 import ../symbols { DamageSymbol, Reach, Swatch }
 import ./declining { DeclineDialog }
-import ./open_reports { waiting_on }
+import ./open_reports { is_in_parts, waiting_on }
 import ./planning { AddDialog, AddToPlan, PlanDialog }
 
 pub view Patches(patches: [Patch], on.choose: List<Square>) {
@@ -48,14 +48,24 @@ pub view Selection(wall: Wall, review: Review, edit selected: List<Square>) {
 type Deciding =
   | plan(List<Square>)
   | add(plan: PlannedRepair, squares: List<Square>)
-  | decline(squares: List<Square>, reports: List<OpenReport>)
+  | decline(squares: List<Square>, first: Part)
   | check(List<Square>)
 
 view Decisions(wall_id: Str, review: Review, selected: [Square], on.saved) {
   live taken = selected.filter(square => review.planned.any(plan => plan.squares.has(square)))
   live free = selected.filter(square => not @taken.has(square))
-  live waiting = waiting_on(review.reports, @free)
   var deciding: Deciding? = none
+
+  fn open_decline(squares: List<Square>) {
+    first = if is_in_parts(review) {
+      await Server.review.part(wall_id, squares, 1)
+    } else {
+      reports = waiting_on(review.reports, squares)
+      Part { reports, total: reports.size, number: 1, count: 1 }
+    }
+
+    @deciding = :decline(squares, first)
+  }
 
   if not @taken.is_empty() {
     <p class="muted">"Already in a planned repair: {labels(@taken)}"</p>
@@ -67,8 +77,8 @@ view Decisions(wall_id: Str, review: Review, selected: [Square], on.saved) {
         <AddToPlan planned={review.planned} on.choose={@deciding = :add(value, @free)}/>
       }
     }
-    if not @waiting.is_empty() {
-      <button on.click={@deciding = :decline(@free, @waiting)}>"Decline"</button>
+    if review.stacks.any(stack => @free.has(stack.square)) {
+      <button on.click={await open_decline(@free)}>"Decline"</button>
     }
     <button on.click={@deciding = :check(selected)}>"Record a moisture check"</button>
   </div>
@@ -85,10 +95,10 @@ view Decisions(wall_id: Str, review: Review, selected: [Square], on.saved) {
       on.saved={on.saved()}
       on.close={@deciding = none}
     />
-    some(:decline(squares, reports)) => <DeclineDialog
+    some(:decline(squares, first)) => <DeclineDialog
       wall_id={wall_id}
       squares={squares}
-      reports={reports}
+      first={first}
       on.saved={on.saved()}
       on.close={@deciding = none}
     />

@@ -30,7 +30,7 @@ view WallReview(id: Text) at "/review/{id}" in Shell {
   <main class="flow">
     <hgroup>
       <h1>{@wall.name}</h1>
-      <p>"{@wall.place} · {@current.reports.size.with_noun("open report", "open reports")}"</p>
+      <p>"{@wall.place} · {@current.report_count.with_noun("open report", "open reports")}"</p>
     </hgroup>
     <div class="review">
       <div id="drawing" class="stack">
@@ -64,7 +64,7 @@ view WallReview(id: Text) at "/review/{id}" in Shell {
             }
           </p>
           match @shown {
-            :reports => <OpenReports reports={@current.reports} selected={edit @selected}/>
+            :reports => <OpenReports wall={@wall} review={@current} selected={edit @selected}/>
             :history => <HistoryTable wall_id={id} selected={@selected}/>
             :mixes => <Mixes wall={@wall} selected={@selected}/>
           }
