@@ -64,6 +64,7 @@ Email about answers:
   - Primer, at 6, if it's "Repaint" with peeling waiting.
 - A wall's amount of a supply is one coat of its squares plus 10%, rounded up to a multiple of 10 ml. The packing list adds up the walls' amounts, apart from the paint.
 - The painter records each square as repainted, cleaned or not done, whatever was planned, and at least one has to be done. She also records when she finished, which is at most 60 days ago. Squares that aren't done go back to the review, and so do peeling and fading on a cleaned one. Reports sent after she finished stay open.
+- The history's search and order cover all of its pages. It finds a day as "Mar 4, 2027", in the server's time zone.
 - The history has one line for a repair's repainted squares, and one for its cleaned squares.
 - "Just now" is refused if it would answer a report that wasn't on her sheet when she opened the form. She then gives the time.
 - Peeling after any repainting flags a square, whatever that was for. Cleaning neither sets nor clears a flag.

@@ -1,11 +1,13 @@
 // What the scenes share.
 import calls { ExportCall, Seen }
 import time
+import extra/data_table { Query }
 import server/scenarios { TestClient, wait }
 import ../share/damage { Damage, Finding }
 import ../share/grid { Square }
 import ./account { signed_in }
 import ./declines
+import ./history { Entry }
 import ./moisture { Made }
 import ./people { invited }
 import ./plans { Details, PlannedRepair }
@@ -47,6 +49,11 @@ pub fn march(day: Int) -> time.Date { time.Date { year: 2027, month: 3, day } }
 
 pub fn planned(painter: TestClient, wall_id: Str) -> List<PlannedRepair> {
   painter.send(Server.review.wall(wall_id)).planned
+}
+
+// The newest comes first.
+pub fn history_of(painter: TestClient, wall_id: Str) -> List<Entry> {
+  painter.send(Server.history.of_wall(wall_id, [], Query { page_size: 1000 })).rows
 }
 
 pub fn plan_repair(

@@ -1,33 +1,83 @@
 // All that has been reported and done on a wall, for the painter.
-import server/backend { Staff }
+import text_search
+import time
+import extra/data_table { Query, ServerPage }
+import extra/text_order
+import server/backend { ServerZone, Staff }
 import ../share/damage { Damage, Finding }
-import ../share/grid { Square }
+import ../share/grid { Square, labels }
 import ../share/treatment { Treatment }
 import ./access
-import ./access { Filed }
+import ./access { Filed, Logbook }
 import ./account { name_of }
 import ./state { State }
 import ./work { Repair }
 
 pub type Event = reported(Damage) | declined | repaired(Treatment) | checked(Finding)
 
-// `who` is the painter for a repair or a check, and otherwise the report's sender.
-pub data Entry { at: Moment, event: Event, squares: List<Square>, who: Text, note: Text }
+// `what` says the event in words, with who did it or whose report it was.
+pub data Entry { at: Moment, event: Event, what: Text, squares: List<Square>, note: Text }
 
-// The newest comes first.
-export query of_wall(staff: Staff, db: State, id: Text) -> List<Entry> {
-  book = access.logbook(db, staff, id)
-  repairs = book.repairs.flat_map(((_, it)) => treatments(db, it))
-  checks = book.checks.map(((_, it)) => Entry {
-    at: it.at,
-    event: :checked(it.finding),
-    squares: it.squares,
-    who: name_of(db, it.painter_id),
-    note: it.note,
-  })
+// Enough of an entry to sort it, and to find it again. Whole ones may not all fit in memory.
+data Found { at: Moment, what: Text, row: Size, position: Size }
 
-  reports = book.reports.flat_map(filed => sightings(db, filed) + declines(db, filed))
-  (reports + repairs + checks).sorted_by(entry => entry.at).reversed()
+// A page of the entries that match the query, and are about any of `selected` if there are some.
+export query of_wall(
+  staff: Staff,
+  zone: ServerZone,
+  db: State,
+  id: Text,
+  selected: List<Square>,
+  query: Query,
+) -> ServerPage<Entry> {
+  (book, words) = (access.logbook(db, staff, id), query.search_words())
+  var found = List<Found>()
+  for row in 0..book.reports.size + book.repairs.size + book.checks.size {
+    for position, entry in entries_for(db, book, row) {
+      is_about = selected.is_empty() or entry.squares.any(square => selected.has(square))
+      if is_about and entry.has_words(words, zone) {
+        found.push(Found { at: entry.at, what: entry.what, row, position })
+      }
+    }
+  }
+
+  found.sort_by(it => it.at)
+  order = query.order("-at")
+  if order.field == "what" {
+    if not order.is_descending { found.reverse() }  // Either way, the newest of a tie comes first.
+    text_order.sort_by(edit found, it => it.what)
+  }
+
+  if order.is_descending { found.reverse() }
+  page = query.page_of(found)
+  rows = page.rows.map(it => entries_for(db, book, it.row)[it.position])
+  ServerPage { rows, total: page.total, query: page.query }
+}
+
+fn Entry.has_words(self, words: [Text], zone: ServerZone) -> Bool {
+  if words.is_empty() { return true }
+  date = zone.to_local(@at).date
+  day = "{time.month_names[date.month - 1].first_bytes(3)} {date.day}, {date.year}"
+  text = text_search.fold("{@what} {day} {labels(@squares)} {@note}")
+  words.all(word => text.contains(word))
+}
+
+// The rows are the logbook's reports, then its repairs, and then its checks.
+fn entries_for(db: State, book: Logbook, row: Size) -> List<Entry> {
+  if book.reports.get(row) is some(filed) { return sightings(db, filed) + declines(db, filed) }
+  later_row = row - book.reports.size
+  if book.repairs.get(later_row) is some((_, repair)) { return treatments(db, repair) }
+  made = book.checks[later_row - book.repairs.size].1
+  what = "Found {made.finding.name} by {name_of(db, made.painter_id)}"
+  [
+    Entry {
+      at: made.at,
+      event: :checked(made.finding),
+      what,
+      squares: made.squares,
+      note: made.note,
+    },
+  ]
 }
 
 // One for the squares that were repainted, and one for those that were cleaned.
@@ -35,8 +85,8 @@ fn treatments(db: State, repair: Repair) -> List<Entry> {
   entries = Treatment.all.map(done => Entry {
     at: repair.finished_at,
     event: :repaired(done),
+    what: "{done.done} by {name_of(db, repair.painter_id)}",
     squares: done.among(repair.squares, repair.cleaned),
-    who: name_of(db, repair.painter_id),
     note: if repair.note.is_blank() { repair.title } else { "{repair.title}: {repair.note}" },
   })
 
@@ -48,8 +98,8 @@ fn sightings(db: State, filed: Filed) -> List<Entry> {
   entries = Damage.all.map(damage => Entry {
     at: filed.report.sent_at,
     event: :reported(damage),
+    what: "{name_of(db, filed.key.0)} reported {damage.name}",
     squares: filed.report.marks.filter(it => it.damage == damage).map(it => it.square),
-    who: name_of(db, filed.key.0),
     note: filed.report.note,
   })
 
@@ -65,6 +115,6 @@ fn declines(db: State, filed: Filed) -> List<Entry> {
     }
   }
 
-  who = name_of(db, filed.key.0)
-  by_answer.map(((at, note), squares) => Entry { at, event: :declined, squares, who, note })
+  what = "Declined for {name_of(db, filed.key.0)}"
+  by_answer.map(((at, note), squares) => Entry { at, event: :declined, what, squares, note })
 }

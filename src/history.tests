@@ -56,3 +56,44 @@ test "the history says which squares were repainted, and which were cleaned" wit
     ]
   })
 }
+
+test "the history's pages, search and order cover all of its entries" with test_tabs {
+  play(() => {
+    (painter, ann, bo) = (town_painter(), joined("ann"), joined("Bo"))
+    send_report(bo, "train", "C4", :damp, note: "By the café")
+    wait(48h)
+    for i in 1..=30 {
+      send_report(ann, "train", "A1", :peeling, note: "Flake {i}")
+      wait(1m)
+    }
+
+    tab = painter.open_tab("/review/train")
+    tab.click("History")
+    (notes, first) = (css(".history td:last-child"), css(".history tbody tr:first-child"))
+    expect tab.texts(notes) == List.filled_by(25, i => "Flake {30 - i}")
+    tab.click(css("nav button", text: "2"))
+    expect tab.texts(notes) == List.filled_by(5, i => "Flake {5 - i}") + ["By the café"]
+
+    // A selection with fewer pages than that shows its last.
+    tab.click("C4, 1 damp")
+    expect tab.texts(notes) == ["By the café"]
+    tab.click("Clear")
+    for words in ["CAFE", "bo damp", "c4", "mar 1, 2027 by"] {
+      tab.type("Search the history", words)
+      wait(1s)
+      expect tab.texts(notes) == ["By the café"]
+    }
+
+    tab.type("Search the history", "")
+    wait(1s)
+    for (heading, top) in [
+      ("What", "ann reported peeling Mar 3, 2027 A1 Flake 30"),
+      ("What", "Bo reported damp Mar 1, 2027 C4 By the café"),
+      ("When", "Bo reported damp Mar 1, 2027 C4 By the café"),
+      ("When", "ann reported peeling Mar 3, 2027 A1 Flake 30"),
+    ] {
+      tab.click(css(".history th button", showing: heading))
+      expect tab.texts(first) == [top]
+    }
+  })
+}

@@ -5,8 +5,7 @@ import server/scenarios { TestClient, checkpoint, wait }
 import ../share/damage { Damage, Finding }
 import ../share/grid { Square, labels }
 import ./account { joined }
-import ./helpers { fresh_form, just_now, march, planned, squares, town_painter }
-import ./history
+import ./helpers { fresh_form, history_of, just_now, march, planned, squares, town_painter }
 import ./main { play }
 import ./moisture { Made }
 import ./news_mail { emails_to, part }
@@ -265,7 +264,7 @@ fn Model.compare(self, painter: TestClient, ann: TestClient, wall: Wall) {
   summaries = painter.send(Server.review.overview()).filter(it => it.wall_id == id)
   expect summaries.map(it => (it.open_reports, it.to_review, it.planned, it.flagged))
     == [(open.size, undecided.size, due.size, flagged.size)]
-  expect painter.send(Server.history.of_wall(id)).size == @entries.count(it => it == wall)
+  expect history_of(painter, id).size == @entries.count(it => it == wall)
 
   stops = painter.send(Server.visits.sheet(march(20))).stops.filter(it => it.wall_id == id)
   jobs = stops.flat_map(it => it.jobs)

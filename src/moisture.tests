@@ -8,7 +8,6 @@ import ./helpers {
   checking, clean_now, decline_all, fresh_form, plan_repair, record_now, recording, repair_now,
   send_report, sightings, town_painter,
 }
-import ./history
 import ./main { play }
 import ./reports
 import ./review { with_train_reports }
@@ -210,7 +209,7 @@ fn open_form(painter: TestClient) -> BrowserTab {
 }
 
 fn saved_checks(painter: TestClient) -> Int {
-  painter.send(Server.history.of_wall("heron")).count(it => it.event is :checked(_))
+  helpers.history_of(painter, "heron").count(it => it.event is :checked(_))
 }
 
 fn save_for(tab: BrowserTab, finding: Str, checked_at: Str) {
@@ -396,7 +395,7 @@ test "a dry check doesn't clear the damp or the later peeling that it races with
 
     // Peeling that's reported in the check's own millisecond counts as at its time.
     sent_at = bo.send(Server.reports.one(1)).sent_at
-    is_tie = painter.send(Server.history.of_wall("heron"))
+    is_tie = helpers.history_of(painter, "heron")
       .any(it => it.event == :checked(:dry) and it.at == sent_at)
     expect labels(found.peeled) == if is_tie { "" } else { "F2" }
   })
