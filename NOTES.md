@@ -50,7 +50,7 @@ Email about answers:
 - A square is repainted whole. Each paint gets its own coats and coverage rate, plus 10% spare, and is rounded up to a whole number of milliliters for each part of its recipe, and at least 2.
 - The top edge of the highest square decides the equipment: none up to 2 m, a ladder up to 4.5 m, and a lift above that. On sloping ground, a lift takes the ladder's place.
 - A planned repair is on one wall, and may include squares that nobody reported. It can't be planned for a day that has passed, in the server's time zone. Squares can still be added to one that's overdue, so that she can record all that she did. Canceling it puts its reported squares back in the review.
-- Above 500 open reports on a wall, the review's list and the decline form come in numbered parts of 500, oldest first, and say how many there are. One decline is of one part. The counts and the stacks include them all.
+- Above 500 open reports on a wall, the review's list and the decline form come in numbered parts of 500, oldest first, and say how many there are. One decline is of one part. The counts and the stacks include them all. A repair on a sheet has its first 500 notes, and says how many the review has.
 - A square that's in a planned repair can't be declined.
 - A painter can invite residents, and disable their accounts. A disabled resident's reports stay open until she answers them.
 - A visit is all the repairs that are still planned for one day. Repairs on the same wall share their pots of paint and their supplies. A day with no repainting says that no paint is needed.

@@ -2,7 +2,7 @@
 import test_tabs { BrowserTab, css }
 import server/scenarios { TestClient, wait }
 import ./account { joined }
-import ./helpers { send_report, squares, town_painter }
+import ./helpers { plan_repair, send_report, squares, town_painter }
 import ./main { play }
 import ./review
 
@@ -90,5 +90,21 @@ test "she reads a flood in parts, and declines just the ticked reports of the pa
     tab.type("Reason", "Not real damage.")
     tab.click("Decline these squares")
     expect tab.texts(css(".note")) == ["“7”", "“Bo's”", "“Unseen”"]
+  })
+}
+
+test "a sheet lists 500 notes, says how many there are, and its record answers them all"
+    with test_tabs {
+  set_time_limit(3m)
+  play(() => {
+    painter = with_flood(502)
+    _ = plan_repair(painter, "train", "A1", title: "Sky", day: 5)
+    tab = painter.open_tab("/visits/2027-03-05")
+    expect tab.texts(css(".note")) == numbers(1, 500).map(it => "“{it}”")
+    expect tab.has_text(css(".job"), "These are the first 500 of 502 notes.")
+    expect tab.attribute("The wall's review has them all.", "href") == "/review/train"
+    tab.click("Record Sky as done")
+    tab.click("Record the repair")
+    expect painter.send(Server.review.wall("train")).report_count == 0
   })
 }

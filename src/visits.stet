@@ -22,7 +22,8 @@ pub data Job {
   repair: PlannedRepair,
   report_ids: List<ReportId>,
   steps: List<Step>,
-  notes: List<Text>,
+  notes: List<Text>,  // the oldest, if they're too many to list
+  note_count: Int,
 }
 
 // The day's work on one wall. Its repairs share a pot of each paint, and their supplies.
@@ -343,11 +344,13 @@ fn job(book: Logbook, waiting: Waiting, repair: PlannedRepair) -> Job {
   claim identical(result.repair, repair)
 
   filed = book.reports.filter(it => it.report.is_waiting_on(repair.squares))
+  noted = filed.filter(it => not it.report.note.is_blank())
   Job {
     repair,
     report_ids: filed.map(it => review.id_of(it.key)),
     steps: preparation.steps(repair.squares, repair.clean_only, waiting),
-    notes: filed.map(it => Text(it.report.note)).filter(note => not note.is_blank()),
+    notes: noted[..min(noted.size, review.part_size)].map(it => Text(it.report.note.value)),
+    note_count: noted.size,
   }
 }
 

@@ -47,6 +47,10 @@ class Tab:
         matches = f"[...document.querySelectorAll({json.dumps(selector)})]"
         self.run(f"{matches}.find(it => it.innerText.includes({json.dumps(showing)})).click()")
 
+    def type(self, selector, text):
+        self.run(f"document.querySelector({json.dumps(selector)}).select()")
+        self.send("Input.insertText", text=text)
+
     def visit(self, person, path, selector):
         """Opens the address as that person, and waits until it has drawn a match for `selector`."""
         for cookie in person.cookies:

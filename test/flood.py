@@ -4,7 +4,7 @@ import json
 import urllib.error
 from concurrent.futures import ThreadPoolExecutor
 
-from built_server import DAY, joined, print_times, serving, squares, whole_wall
+from built_server import DAY, joined, print_times, serving, squares, wait_for, whole_wall
 from chromium import browsing
 
 ACCOUNTS, REPORTS_EACH = 600, 30
@@ -49,6 +49,51 @@ def check_the_screens_open(painter, tab):
     assert (counts[0], counts[12 + 5]) == ("18,000", "18,001")
 
 
+def wait_for_text(tab, selector, text):
+    wait_for(text, lambda: any(text in it for it in tab.texts(selector)))
+
+
+def find_bos_report(tab):
+    wait_for_text(tab, ".parts", "Part 1 of 37 has 500 of the 18,001 reports.")
+    tab.click(".parts button", "37")
+    wait_for("Bo's report", lambda: tab.texts(".open-reports h3") == ["bo"])
+
+
+def decline_a_part(painter, tab, left, spared):
+    """Declines the first part of the whole wall's reports, apart from the first few."""
+    def first_part():
+        return [it["id"] for it in painter.call("review/part", id="heron", squares=WHOLE_WALL, number=1)["reports"]]
+
+    listed = first_part()
+    tab.click(".patch")
+    wait_for_text(tab, ".decisions", "Decline")
+    tab.click(".decisions button", "Decline")
+    wait_for_text(tab, "dialog .parts", f"has 500 of the {left:,} reports.")
+    for _ in range(spared):
+        tab.click("dialog input:checked")
+    tab.type("dialog textarea", "Not real damage.")
+    tab.click("dialog button", "Decline these squares")
+    wait_for_text(tab, "hgroup", f"{left - 500 + spared:,} open reports")
+    wait_for("the patch", lambda: tab.texts(".patch"))
+    assert [id for id in first_part() if id in listed] == listed[:spared]
+
+
+def repaint_f2(tab):
+    tab.click(".square[aria-label^='F2,']")
+    wait_for_text(tab, ".decisions", "Plan a repair")
+    tab.click(".decisions button", "Plan a repair")
+    wait_for_text(tab, "dialog", "Name of the repair")
+    tab.type("dialog [name=title]", "Head")
+    tab.click("dialog button", "Add to the visit sheet")
+    wait_for_text(tab, ".plan-link", "Head")
+    tab.click(".plan-link")
+    wait_for_text(tab, ".job", "F2 · 17,003 reports")
+    tab.click(".job button", "Record as done")
+    wait_for_text(tab, "dialog", "Record the repair")
+    tab.click("dialog button", "Record the repair")
+    wait_for_text(tab, "main", "There's nothing left to do on this day.")
+
+
 with browsing() as tab, serving() as painter:
     with ThreadPoolExecutor(8) as senders:
         list(senders.map(send_flood, range(ACCOUNTS)))
@@ -56,4 +101,10 @@ with browsing() as tab, serving() as painter:
     bo.report("heron", squares("F2"), "fading")
     check_each_query_answers(painter)
     check_the_screens_open(painter, tab)
+    find_bos_report(tab)
+    decline_a_part(painter, tab, left=18_001, spared=2)
+    decline_a_part(painter, tab, left=17_503, spared=0)
+    assert not bo.call("reports/one", number=1)["is_closed"]
+    repaint_f2(tab)
+    assert bo.call("reports/one", number=1)["is_closed"]
     print_times()

@@ -8,7 +8,7 @@ import ../../../src/visits { Job }
 import ../symbols { DamageSymbol, TreatmentSymbol }
 import ./job_forms { ChangeDialog, RecordDialog, TreatmentDialog }
 
-pub view JobCard(job: Job) {
+pub view JobCard(wall_id: Str, job: Job) {
   live title = job.repair.details.title
   live decision = calls.deciding_on(job.repair)
   var is_recording = false
@@ -35,6 +35,12 @@ pub view JobCard(job: Job) {
       <p>"{labels(job.repair.squares)} · {job.report_ids.size.with_noun("report", "reports")}"</p>
     </hgroup>
     for treatment in Treatment.all { <Instructions job={job} treatment={treatment}/> }
+    if job.notes.size < job.note_count {
+      <p>
+        "These are the first {job.notes.size} of {job.note_count.with_commas()} notes. "
+        <a href="/review/{wall_id}">"The wall's review has them all."</a>
+      </p>
+    }
     for i, note in job.notes key i { <p class="note muted">"“{note}”"</p> }
     <div class="row screen-only">
       <button

@@ -101,7 +101,7 @@ view StopSection(wall: Wall, stop: Stop) {
       <div class="stack" tabindex="-1">
         <Reach estimate={stop.estimate}/>
         <MoistureWarning wall_id={wall.id} flags={stop.flags} signs={stop.signs}/>
-        for job in stop.jobs key job.repair.id { <JobCard job={job}/> }
+        for job in stop.jobs key job.repair.id { <JobCard wall_id={wall.id} job={job}/> }
       </div>
     </div>
     <SupplyTable label="Supplies for {wall.name}" needs={stop.needs}/>
