@@ -119,7 +119,6 @@ dialog .row > label { margin-inline-end: .5rem }
 .plan-link:hover strong { text-decoration: underline }
 .report-ticks small { display: block; color: var(--muted-foreground); overflow-wrap: anywhere }
 .parts { justify-content: space-between }
-dialog .parts { margin-bottom: 1rem }
 .decisions { --gap: .5rem }
 .planned { width: 1.375rem; height: 1.375rem; border: 2px solid #1d4477; background: repeating-linear-gradient(135deg, #1d447799 0 3px, #fffb 3px 7px) }
 .square > .planned { position: absolute; inset: 6cqw; width: auto; height: auto }

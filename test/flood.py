@@ -46,7 +46,7 @@ def check_the_screens_open(painter, tab):
     assert "18,001 open reports" in tab.texts(".wall-card")[0]
     tab.visit(painter, "/review/heron", ".square")
     counts = tab.texts(".square .count")
-    assert (counts[0], counts[12 + 5]) == ("18,000", "18,001")
+    assert (counts[0], counts[12 + 5]) == ("18000", "18001")
 
 
 def wait_for_text(tab, selector, text):

@@ -29,7 +29,6 @@ pub view DeclineDialog(wall_id: Str, squares: List<Square>, first: Part, on.save
   }
 
   <FormDialog title="Decline to repair" on.close={on.close()}>
-    <PartChooser part={@part} label="Parts to decline" on.change={turn_to(value)}/>
     <form on.submit={save(form)}>
       <fieldset class="report-ticks">
         <legend>"Whose reports?"</legend>
@@ -58,6 +57,7 @@ pub view DeclineDialog(wall_id: Str, squares: List<Square>, first: Part, on.save
           </label>
         }
       </fieldset>
+      <PartChooser part={@part} label="Parts to decline" on.change={turn_to(value)}/>
       if @part.count > 1 {
         <p>
           "This declines only the ticked reports of part {@part.number}. The other parts stay open."

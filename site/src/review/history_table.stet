@@ -21,7 +21,16 @@ pub view HistoryTable(wall_id: Str, selected: List<Square>) {
     data_table.column("note", "Note", sortable: false, cell_class: "wrap"),
   ]
   live rows = @found.value.map(page => rows_of(page.rows))
-  live table = data_table.table(@rows, row => "{row.number}", @columns, @query, default_sort: "-at", server_total: @found.value?.total else 0, is_loading: @found.is_stale, on.query: @query = value)
+  live table = data_table.table(
+    @rows,
+    row => "{row.number}",
+    @columns,
+    @query,
+    default_sort: "-at",
+    server_total: @found.value?.total else 0,
+    is_loading: @found.is_stale,
+    on.query: @query = value,
+  )
 
   <data_table.Search table={@table} label="Search the history"/>
   <data_table.Table

@@ -39,7 +39,7 @@ view Layers(stack: Stack) {
   <span class="layers" style.--layers={stack.layers.size}>
     for i, damage in stack.layers key i { <DamageSymbol damage={damage} style.--layer={i}/> }
   </span>
-  if @count > 1 { <span class="count">"{@count.with_commas()}"</span> }
+  if @count > 1 { <span class="count">"{@count}"</span> }
 }
 
 fn is_planned(review: Review, square: Square) -> Bool {
@@ -49,7 +49,7 @@ fn is_planned(review: Review, square: Square) -> Bool {
 fn describe(review: Review, square: Square) -> Text {
   var parts: List<Text> = [square.label()]
   if review.stacks.first_where(it => it.square == square) is some(stack) {
-    for it in stack.tallies { parts.push("{it.count.with_commas()} {it.damage.name}") }
+    for it in stack.tallies { parts.push("{it.count} {it.damage.name}") }
   }
 
   if is_planned(review, square) { parts.push("planned") }
