@@ -90,6 +90,31 @@ export query wall(staff: Staff, db: State, id: Text) -> Review {
 // The reports that are waiting on any of these squares, oldest first. If there's no such part, as
 // after a decline, this gives the nearest.
 export query part(staff: Staff, db: State, id: Text, squares: List<Square>, number: Int) -> Part {
+  claim succeeds == (db.murals.row(id) is not none)
+
+  // She can reach every one: each has a place of its own, in a part that she's told of.
+  claim if succeeds and access.logbook(db, staff, id) returns book {
+    due = book.reports.filter(it => any square in squares {
+      stacks.waits_on(it.report.marks, square)
+    })
+
+    result.total == due.size and every i, filed in due {
+      i / 500 < result.count
+        and if number == i / 500 + 1 { result.reports.get(i % 500)?.id == id_of(filed.key) }
+    }
+  }
+
+  // It lists nothing else, and never more than 500.
+  claim if succeeds {
+    result.reports.size <= 500 and every it in result.reports {
+      db.reports.row((it.id.sender_id, it.id.number)) is some(stored)
+        and access.read_any(staff, stored).wall_id == id
+        and any square in squares {
+          stacks.waits_on(access.read_any(staff, stored).marks, square)
+        }
+    }
+  }
+
   waiting = access.logbook(db, staff, id).reports.filter(it => it.report.is_waiting_on(squares))
   count = max(waiting.size.ceil_div(part_size), 1)
   nearest = number.clamp(1, count)
