@@ -1,5 +1,4 @@
 import calls { Edit, Seen }
-import extra/data_table { Query }
 import server/access_test { Customer }
 import server/scenarios { TestClient, anonymous }
 import server/two_worlds
@@ -239,7 +238,7 @@ test "a resident is refused all that the painter does, even about their own repo
       ann.post_call(Server.review.wall("train")),
       ann.post_call(Server.review.part("train", plan.squares, 1)),
       ann.post_call(Server.review.supplies("train", plan.squares)),
-      ann.post_call(Server.history.of_wall("train", [], Query {})),
+      ann.post_call(Server.history.of_wall("train", [], history.Wanted { page_size: 25 })),
       ann.post_call(Server.visits.list()),
       ann.post_call(Server.visits.sheet(plan.details.day)),
       ann.post_call(Server.plans.add("train", squares("E3"), [], plan.details)),

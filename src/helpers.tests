@@ -1,13 +1,12 @@
 // What the scenes share.
 import calls { ExportCall, Seen }
 import time
-import extra/data_table { Query }
 import server/scenarios { TestClient, wait }
 import ../share/damage { Damage, Finding }
 import ../share/grid { Square }
 import ./account { signed_in }
 import ./declines
-import ./history { Entry }
+import ./history { Entry, Wanted }
 import ./moisture { Made }
 import ./people { invited }
 import ./plans { Details, PlannedRepair }
@@ -53,7 +52,7 @@ pub fn planned(painter: TestClient, wall_id: Str) -> List<PlannedRepair> {
 
 // The newest comes first.
 pub fn history_of(painter: TestClient, wall_id: Str) -> List<Entry> {
-  painter.send(Server.history.of_wall(wall_id, [], Query { page_size: 1000 })).rows
+  painter.send(Server.history.of_wall(wall_id, [], Wanted { page_size: 1000 })).entries
 }
 
 pub fn plan_repair(

@@ -1,7 +1,6 @@
 // All that has been reported and done on a wall, for the painter.
 import text_search
 import time
-import extra/data_table { Query, ServerPage }
 import extra/text_order
 import server/backend { ServerZone, Staff }
 import ../share/damage { Damage, Finding }
@@ -18,40 +17,53 @@ pub type Event = reported(Damage) | declined | repaired(Treatment) | checked(Fin
 // `what` says the event in words, with who did it or whose report it was.
 pub data Entry { at: Moment, event: Event, what: Text, squares: List<Square>, note: Text }
 
+// Which entries her table wants. The newest come first, unless it says otherwise.
+pub data Wanted {
+  words: List<Text> = [],  // as `text_search.fold` gives them
+  is_by_what: Bool = false,
+  is_descending: Bool = true,
+  page: Int = 1,
+  page_size: Int,
+} where page_size >= 1
+
+pub data Page { entries: List<Entry>, total: Int }
+
 // Enough of an entry to sort it, and to find it again. Whole ones may not all fit in memory.
 data Found { at: Moment, what: Text, row: Size, position: Size }
 
-// A page of the entries that match the query, and are about any of `selected` if there are some.
+// A page of the entries that have the words, and are about any of `selected` if there are some.
+// If there's no such page, this gives the nearest.
 export query of_wall(
   staff: Staff,
   zone: ServerZone,
   db: State,
   id: Text,
   selected: List<Square>,
-  query: Query,
-) -> ServerPage<Entry> {
-  (book, words) = (access.logbook(db, staff, id), query.search_words())
+  wanted: Wanted,
+) -> Page {
+  book = access.logbook(db, staff, id)
   var found = List<Found>()
   for row in 0..book.reports.size + book.repairs.size + book.checks.size {
     for position, entry in entries_for(db, book, row) {
       is_about = selected.is_empty() or entry.squares.any(square => selected.has(square))
-      if is_about and entry.has_words(words, zone) {
+      if is_about and entry.has_words(wanted.words, zone) {
         found.push(Found { at: entry.at, what: entry.what, row, position })
       }
     }
   }
 
   found.sort_by(it => it.at)
-  order = query.order("-at")
-  if order.field == "what" {
-    if not order.is_descending { found.reverse() }  // Either way, the newest of a tie comes first.
+  if wanted.is_by_what {
+    if not wanted.is_descending { found.reverse() }  // Either way, the newest of a tie comes first.
     text_order.sort_by(edit found, it => it.what)
   }
 
-  if order.is_descending { found.reverse() }
-  page = query.page_of(found)
-  rows = page.rows.map(it => entries_for(db, book, it.row)[it.position])
-  ServerPage { rows, total: page.total, query: page.query }
+  if wanted.is_descending { found.reverse() }
+  count = max(found.size.ceil_div(wanted.page_size), 1)
+  rest = found[(wanted.page.clamp(1, count) - 1) * wanted.page_size..]
+  entries =
+    rest[..min(rest.size, wanted.page_size)].map(it => entries_for(db, book, it.row)[it.position])
+  Page { entries, total: found.size }
 }
 
 fn Entry.has_words(self, words: [Text], zone: ServerZone) -> Bool {

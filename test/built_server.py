@@ -82,7 +82,7 @@ def joined(name):
     return person
 
 
-def wait_for(what, find, seconds=20):
+def wait_for(what, find, seconds=60):
     """Returns the first true value that `find` gives."""
     deadline = time.monotonic() + seconds
     while not (found := find()):

@@ -28,7 +28,7 @@ def check_each_query_answers(painter):
         ("review/wall", {"id": "heron"}),
         ("review/part", {"id": "heron", "squares": WHOLE_WALL, "number": 1}),
         ("review/supplies", {"id": "heron", "squares": WHOLE_WALL}),
-        ("history/of_wall", {"id": "heron", "selected": WHOLE_WALL, "query": {"search": "flood"}}),
+        ("history/of_wall", {"id": "heron", "selected": [], "wanted": {"words": ["flood"], "page_size": 100}}),
         ("visits/list", {}),
         ("visits/sheet", {"day": DAY}),
     ]:

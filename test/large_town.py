@@ -72,7 +72,7 @@ def main():
         assert check_the_wall("dry") == {"damp": [], "peeled": []}
 
     assert all(wall["open_reports"] == wall["flagged"] == 0 for wall in call("review/overview"))
-    assert call("history/of_wall", id="heron", selected=[], query={})["total"] == ROUNDS * (REPORTS_A_ROUND + 3) - 2
+    assert call("history/of_wall", id="heron", selected=[], wanted={"page_size": 25})["total"] == ROUNDS * (REPORTS_A_ROUND + 3) - 2
     assert all(report["is_closed"] for report in call("reports/mine"))
     report_and_clean_the_fox()
     decline_the_rest_of_the_fox()

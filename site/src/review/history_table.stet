@@ -4,7 +4,7 @@ import fields
 import locale
 import extra/data_table { Query }
 import ../../../share/grid { Square, labels }
-import ../../../src/history { Entry }
+import ../../../src/history { Entry, Wanted }
 
 data HistoryRow { number: Int, at: Moment, when: Text, what: Text, squares: Text, note: Text }
 
@@ -12,7 +12,7 @@ HistoryRow is fields.Fields
 
 pub view HistoryTable(wall_id: Str, selected: List<Square>) {
   var query = Query {}
-  live latest = Server.history.of_wall(wall_id, selected, @query)
+  live latest = Server.history.of_wall(wall_id, selected, wanted_by(@query))
   live found = calls.keep_previous(@latest)
   live columns = [
     data_table.column("what", "What", cell_class: "wrap"),
@@ -20,7 +20,7 @@ pub view HistoryTable(wall_id: Str, selected: List<Square>) {
     data_table.column("squares", "Squares", sortable: false, cell_class: "wrap"),
     data_table.column("note", "Note", sortable: false, cell_class: "wrap"),
   ]
-  live rows = @found.value.map(page => rows_of(page.rows))
+  live rows = @found.value.map(page => rows_of(page.entries))
   live table = data_table.table(
     @rows,
     row => "{row.number}",
@@ -44,6 +44,17 @@ pub view HistoryTable(wall_id: Str, selected: List<Square>) {
     }
   </data_table.Table>
   <data_table.Footer table={@table}/>
+}
+
+fn wanted_by(query: Query) -> Wanted {
+  order = query.order("-at")
+  Wanted {
+    words: query.search_words(),
+    is_by_what: order.field == "what",
+    is_descending: order.is_descending,
+    page: query.page,
+    page_size: query.limit(),
+  }
 }
 
 fn rows_of(entries: [Entry]) -> List<HistoryRow> {
