@@ -42,7 +42,7 @@ Email about answers:
 - Residents aren't told of plans. A square is "waiting" until it's repaired or declined.
 - A quick sweep along a row or a column takes the squares that it skips over. On a slant, it takes only those where the browser saw the mouse.
 - A report gives one kind of damage for each square. It can't be withdrawn, so the painter declines one that was sent by mistake.
-- An unsent report stays on its device, for each wall, until it's sent or discarded, or its sender presses "Sign out" there. It outlasts a sign-in that ends in any other way, as by running out or a new password.
+- An unsent report stays on its device, for each wall, until it's sent or discarded, or its sender presses "Sign out" there. It outlasts a sign-in that ends in any other way, as by running out or a new password, and stays stored for its sender if someone else signs in.
 - One person can have at most 30 open reports. Each person's reports are numbered from 1.
 - Each planned square is "Repaint" or "Clean only". She chooses when she plans or adds it, with "Repaint" as the default, and can change it from the sheet. A plan or a repair from before there was a choice counts as repainting.
 - A change of treatment, a record or a cancel is refused from a screen that hasn't seen the last change of treatment, even if that put things back as they were.

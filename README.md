@@ -6,13 +6,23 @@ Residents mark damaged squares on a mural's grid. The town's painter sees their 
 
     ADMIN_EMAIL=painter@example.com ADMIN_PASSWORD=… stet run --watch
 
-Open http://127.0.0.1:8081, sign in as that admin, and press "Load the town's murals". An admin can do all that a painter can, and invites painters under their account, at People. Admins can demote or disable each other. Anyone can join as a resident, with a code that's mailed to them, which `stet run` prints. Running and testing need Node 22.15 or later, and one test script needs Python 3.
+Open http://127.0.0.1:8081, sign in as that admin, and press "Load the town's murals". An admin can do all that a painter can, and invites painters under their account, at People. Admins can demote or disable each other. Anyone can join as a resident, with a code that's mailed to them, which `stet run` prints. Running and testing need Node 22.15 or later, and the test scripts need Python 3 and Chromium.
 
 ## Reasons and names
 
 A decline's reason, and a repair's new or changed name, need at least one letter or digit, in any script. Those are Unicode's categories L and Nd, apart from the characters that it calls default ignorable, such as U+3164. Anything else is refused. A reason or a name that was saved before this rule stays as it is, and such a plan can still be moved, recorded or canceled.
 
 A very large decline may have to be made in parts. The store refuses one change of over 64 MiB, counting its emails, as when thousands of whole-wall reports are given a long reason at once. Nothing is saved then, so tick fewer reports or select fewer squares.
+
+## Floods of reports
+
+Nothing limits how many people join or report. Above 500 open reports on a wall, the review lists and declines them in parts of 500.
+
+The largest flood that's been tried is 180,000 reports of all 96 of the heron's squares, from 6,000 accounts. The first screen, the review, the history and a sheet each took the server under 2 seconds, and squares could be planned and reports declined. Every test run tries 18,000 with the longest notes, and records a repair too.
+
+These were refused, with nothing saved. Decline the flood first, and they work again:
+- Recording a repair that answers too many reports at once. One square of 18,000 was recorded, but not all 96, nor one square of 36,000.
+- Opening a sheet, or the list of visits, with dozens of repairs planned on flooded squares. With 18,000 of the longest reports, a day of 20 repairs opened, but not a day of 96 or a list of 60 days. The review links to each day's sheet.
 
 ## What's proved, and what's tested
 
@@ -59,7 +69,8 @@ The rest is only tested:
 
 ### The review and the visit sheet
 These are proved from the saved rows to the reply:
-- A square has a stack in the review exactly when someone is waiting on it. What's in each stack, the patches, the overview and the history are only tested.
+- A square has a stack in the review exactly when someone is waiting on it. What's in each stack, the counts, the patches, the overview and the history are only tested.
+- When reports come in parts, each one that's waiting on the chosen squares has a place in one of the parts, and their number is given rightly. A part has no other report, and at most 500. What it says of each, their order, and that a decline sends just the ticked reports of the part on the form, are only tested.
 - A square is flagged as peeled exactly when it was reported peeling after a repainting, and no check made at or after that report has found it dry. It's flagged as found damp exactly when a check found that, and no dry check was both saved after that one and made no earlier. Both go by all of that wall's rows and none of another's.
 - A check is saved as she entered it, with her time, and saving damp always flags its squares. The order of saving is that of the checks' ids, and that a new id comes last is checked on every call.
 - A check is accepted exactly when it's of one or more squares of a real wall, and is for a time in the last 60 days or for "Just now". The exception is "Dry" with "Just now", which is refused if one of its squares has been reported peeling or found damp since she opened the form. Finding out whether one has is only tested.
@@ -76,13 +87,13 @@ src/privacy.stet proves that six calls give a resident the same reply or refusal
 That the painter's routes refuse a resident is only tested. So is the whole server, by scenes that are played with and without a secret: an email address, someone else's report or its decline, a plan, a treatment, a repair, a cleaning that didn't answer them, a private note, a dry check, a finding of damp and a recipe. Nothing checks what the time that a reply takes could give away.
 
 ### Other tests
-The scenes cover each screen, stale screens, interrupted forms, people acting at once, lost replies, crashes and trouble with mail. src/long_runs.tests compares generated runs of calls, and their emails, with a plain model. test/large_town.py runs 630 whole-wall reports through the built server and a mail relay. No test opens a data folder that an older build wrote, but the compiler checks that the types in saved/ can still be read.
+The scenes cover each screen, stale screens, interrupted forms, people acting at once, lost replies, crashes and trouble with mail. src/long_runs.tests compares generated runs of calls, and their emails, with a plain model. src/pointing.tests sweeps the drawings in Chromium at several depths of scrolling, and src/unsent.tests ends a sign-in in eleven ways with a report unsent. test/large_town.py runs 630 whole-wall reports through the built server and a mail relay, test/flood.py has the painter deal with 18,000, and test/printed_sheets.py reads back PDFs on A4 and US Letter. No browser but Chromium has been tried. No test opens a data folder that an older build wrote, but the compiler checks that the types in saved/ can still be read.
 
 ## Reading the code
 
 Start at src/state.stet, which has the saved data and its rules, and src/access.stet, which says who may see what. src/cover.stet and src/estimate.stet work out the paint, src/preparation.stet works out the steps and the supplies, src/news.stet works out what an email says, src/news_mail.stet queues and sends it, and src/murals/ has the four designs with their recipes. Each claim stands beside its code, and the longer lemmas are in src/proofs/. The page starts in site/src/app.stet, and share/ has what both sides use.
 
-The page uses Stet's look, data tables, dialogs, tabs, menus, toasts and icons, and extra/zoomable on the visit sheet. It leaves out two parts that might fit:
+The page uses Stet's look, data tables and their pagination, dialogs, tabs, menus, toasts and icons, and extra/zoomable on the visit sheet. It leaves out two parts that might fit:
 - extra/zoomable on the grids that people mark, since its drag and double click are the gestures that mark squares.
 - extra/panes on the review screen, since the drawing has a fixed shape, and the side panel has to move below it on a phone.
 
