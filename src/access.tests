@@ -10,6 +10,7 @@ import ./helpers {
 }
 import ./history
 import ./main { play }
+import ./moisture
 import ./people { invited }
 import ./plans { PlannedRepair }
 import ./repairs
@@ -282,6 +283,8 @@ fn set_up_users(name: Str) -> Customer {
     send_report(sender, "train", "A1", :peeling, note: "from {name}")
   }
 
+  signs = squares("A1 B1").map(square => moisture.Signs { square, count: 1 })
+  painter.send(checking("train", "A1 B1", :damp, :just_now(signs)))
   Customer {
     people: [copy user],
     staff: [copy admin, copy painter],  // They may see every user's data.
