@@ -1,7 +1,8 @@
 // A wall with more reports than a list has at once. test/flood.py tries a real flood.
 import test_tabs { BrowserTab, css }
 import server/scenarios { TestClient, wait }
-import ./account { joined }
+import ./account { joined, signed_in }
+import ./declines
 import ./helpers { plan_repair, send_report, squares, town_painter }
 import ./main { play }
 import ./review
@@ -90,6 +91,41 @@ test "she reads a flood in parts, and declines just the ticked reports of the pa
     tab.type("Reason", "Not real damage.")
     tab.click("Decline these squares")
     expect tab.texts(css(".note")) == ["“7”", "“Bo's”", "“Unseen”"]
+  })
+}
+
+// Bo's report, which has no note, is the 501st.
+fn with_one_too_many() -> TestClient {
+  painter = with_flood(500)
+  send_report(joined("bo"), "train", "A1 B1", :fading)
+  painter
+}
+
+test "the parts give way to one list when another painter's decline leaves 500" with test_tabs {
+  set_time_limit(3m)
+  play(() => {
+    (tab, admin) = (with_one_too_many().open_tab("/review/train"), signed_in("admin"))
+    turn(tab, "Parts of the list", 2)
+    expect tab.is_visible("Part 2 of 2 has 1 of the 501 reports.")
+    expect tab.texts(css(".open-reports h3")) == ["bo"]
+
+    oldest = admin.send(Server.review.part("train", squares("A1"), 1)).reports[0]
+    admin.send(Server.declines.decline("train", squares("A1"), [oldest.id], "No."))
+    wait(3s)
+    expect tab.has_text(css("hgroup"), "500 open reports") and tab.count(css(".parts")) == 0
+    expect tab.texts(css(".note")) == numbers(2, 500).map(it => "“{it}”")
+    expect tab.texts(css(".open-reports h3"))[499..] == ["bo"]
+  })
+}
+
+test "a sheet with just 500 notes has them all, however many reports have none" with test_tabs {
+  set_time_limit(3m)
+  play(() => {
+    painter = with_one_too_many()
+    _ = plan_repair(painter, "train", "A1", day: 5)
+    tab = painter.open_tab("/visits/2027-03-05")
+    expect tab.is_visible("A1 · 501 reports") and not tab.screen().contains("These are the first")
+    expect tab.texts(css(".note")) == numbers(1, 500).map(it => "“{it}”")
   })
 }
 

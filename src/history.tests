@@ -2,10 +2,11 @@ import test_tabs { css }
 import server/scenarios { kill, start, wait }
 import ./account { joined }
 import ./helpers {
-  checking, clean_now, decline_all, fresh_form, plan_repair, record_now, repair_now, send_report,
-  town_painter,
+  checking, clean_now, decline_all, fresh_form, plan_repair, record_now, recording, repair_now,
+  send_report, town_painter,
 }
-import ./main { play }
+import ./main { play, play_in }
+import ./reports
 
 with scenarios
 
@@ -54,6 +55,68 @@ test "the history says which squares were repainted, and which were cleaned" wit
       "Cleaned by pia Mar 1, 2027 D7 Touch-up",
       "Repainted by pia Mar 1, 2027 C7 Touch-up",
     ]
+  })
+}
+
+test "a report has a line for each kind of damage, and for each time that it was declined"
+    with test_tabs {
+  play(() => {
+    painter = town_painter()
+    seen = helpers.sightings("E2 F2", :peeling) + helpers.sightings("B7", :graffiti)
+    _ = joined("ann").send(Server.reports.send("heron", seen, "Near the bird"))
+    wait(24h)
+    decline_all(painter, "heron", "B7", "It washed off.")
+    wait(24h)
+    decline_all(painter, "heron", "E2", "It's a shadow.")
+    tab = painter.open_tab("/review/heron")
+    tab.click("History")
+    lines: List<Text> = [
+      "Declined for ann Mar 3, 2027 E2 It's a shadow.",
+      "Declined for ann Mar 2, 2027 B7 It washed off.",
+      "ann reported graffiti Mar 1, 2027 B7 Near the bird",
+      "ann reported peeling Mar 1, 2027 E2, F2 Near the bird",
+    ]
+    expect tab.texts(css(".history tbody tr")) == lines
+    tab.click("B7")
+    expect tab.texts(css(".history tbody tr")) == lines[1..3]
+  })
+}
+
+test "a search finds a day in the server's time zone" with test_tabs {
+  play_in("PST8", () => {
+    (painter, ann) = (town_painter(), joined("ann"))
+    wait(24h * 3 + 20h)  // It's then 05:00 on March 5 in UTC.
+    send_report(ann, "train", "A1", :peeling)
+    tab = painter.open_tab("/review/train")
+    tab.click("History")
+    for (day, is_found) in [("Mar 4, 2027", true), ("Mar 5, 2027", false)] {
+      tab.type("Search the history", day)
+      wait(1s)
+      expect tab.is_visible("ann reported peeling") == is_found
+    }
+  })
+}
+
+test "of entries that tie, the later one counts as newer, and the newest of a name comes first" {
+  play(() => {
+    (painter, ann) = (town_painter(), joined("ann"))
+    send_report(ann, "train", "A1", :peeling, note: "report")
+    at = ann.send(Server.reports.one(1)).sent_at
+    for (note, made_at) in [("check 1", at), ("check 2", at), ("old check", at - 1h)] {
+      painter.send(checking("train", "A1", :dry, :earlier(made_at), note))
+    }
+
+    painter.send(recording(plan_repair(painter, "train", "B1", "repair"), "B1", :earlier(at)))
+    for (is_by_what, is_descending, expected) in [
+      (false, true, "check 2, check 1, repair, report, old check"),
+      (false, false, "old check, report, repair, check 1, check 2"),
+      (true, false, "report, check 2, check 1, old check, repair"),
+      (true, true, "repair, check 2, check 1, old check, report"),
+    ] {
+      wanted = Wanted { is_by_what, is_descending, page_size: 25 }
+      found = painter.send(Server.history.of_wall("train", [], wanted))
+      expect found.entries.map(it => it.note).join(", ") == expected
+    }
   })
 }
 

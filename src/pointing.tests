@@ -118,3 +118,15 @@ test "a quick sweep along a row or a column picks the squares that the mouse ski
     }
   })
 }
+
+test "a quick sweep on a slant picks only the squares where the mouse was seen" {
+  play(() => {
+    tab = opened(:open_reports)
+    places = squares("A1 C3").map(it => place_of(tab, it))
+    move_to(tab, places[0])
+    tab.pointer_down()
+    move_to(tab, places[1])
+    tab.pointer_up()
+    expect tab.texts(css(".selected")) == ["A1, C3"]
+  })
+}

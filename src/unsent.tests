@@ -111,6 +111,47 @@ test "an unsent report is still there after her sign-in has ended, and is sent o
   })
 }
 
+fn marked_on(tab: BrowserTab, wall_id: Str) -> List<Text> {
+  tab.visit("/walls/{wall_id}")
+  tab.texts(css(".legend li"))
+}
+
+// Ann has left a report of the fox unsent, and is on the heron's form with another.
+fn with_two_unsent() -> BrowserTab {
+  (_, tab) = (town_painter(), joined("ann").open_tab("/walls/fox"))
+  tab.click("A1")
+  tab.type("Anything else?", "Near the fox")
+  tab.visit("/walls/heron")
+  for label in ["Graffiti", "B7"] { tab.click(label) }
+  wait(2s)
+  tab
+}
+
+test "each wall has its own unsent report, and discarding one leaves the other" {
+  play(() => {
+    tab = with_two_unsent()
+    tab.reload()
+    expect tab.texts(css(".legend li")) == ["Graffiti: B7"] and tab.value("Anything else?") == ""
+    tab.click("Discard")
+    tab.reload()
+    expect tab.texts(css(".legend li")) == ["No squares are marked yet."]
+    expect marked_on(tab, "fox") == ["Peeling: A1"]
+    expect tab.value("Anything else?") == "Near the fox"
+  })
+}
+
+test "a sign-out erases the unsent reports of every wall" {
+  play(() => {
+    tab = with_two_unsent()
+    tab.click("Sign out")
+    sign_in_by_form(tab, "ann", "a-password")
+    for wall_id in ["heron", "fox"] {
+      expect marked_on(tab, wall_id) == ["No squares are marked yet."]
+      expect tab.value("Anything else?") == ""
+    }
+  })
+}
+
 // Add each new way for a sign-in to end.
 type Ending =
   | runs_out

@@ -132,6 +132,21 @@ test "visits are listed soonest first, and one that was missed is overdue" with 
   })
 }
 
+test "a square can be added to an overdue repair, and its sheet then has both" with test_tabs {
+  play(() => {
+    painter = town_painter()
+    plan = plan_repair(painter, "train", "A1", title: "Sky", day: 2)
+    wait(72h)
+    painter.send(Server.plans.extend(plan.id, squares("B1"), []))
+    tab = painter.open_tab("/visits/2027-03-02")
+    expect tab.is_visible("Overdue") and tab.texts(css(".bottles li")) == ["Wash 30 ml"]
+    expect tab.texts(css(".stats dd")) == ["a ladder", "2", "0.50 m²", "140 ml"]
+    expect tab.texts(css(".mixes tbody tr")) == [
+      "Morning blue 126 ml Titanium white (9 parts) 14 ml Ultramarine blue (1 part) 0.50 m² 2 coats, 8 m²/L 140 ml",
+    ]
+  })
+}
+
 test "the painter records part of a repair, and the resident sees just that part" with test_tabs {
   play(() => {
     painter = with_train_reports()
