@@ -5,8 +5,8 @@ import server/two_worlds
 import ./account { joined, signed_in }
 import ./declines
 import ./helpers {
-  checking, fresh_form, just_now, plan_repair, recording, march, repair_now, send_report, sightings,
-  squares, town_painter, treating,
+  checking, fresh_form, just_now, march, open_reports, plan_repair, recording, repair_now,
+  send_report, sightings, squares, town_painter, treating,
 }
 import ./history
 import ./main { play }
@@ -152,7 +152,7 @@ test "a resident can't tell that someone else's report of their square was decli
   two_worlds.run(play, worlds => {
     (painter, ann, bo) = (town_painter(), joined("ann"), joined("bo"))
     send_report(ann, "train", "A1", :peeling)
-    anns = painter.send(Server.review.wall("train")).reports[0].id
+    anns = open_reports(painter, "train")[0].id
     send_report(bo, "train", "A1", :peeling)
     _ = worlds.secretly(owner: ann, outsiders: [bo], () => {
       painter.post_call(Server.declines.decline("train", squares("A1"), [anns], "shadow"))
@@ -233,7 +233,7 @@ test "a resident is refused all that the painter does, even about their own repo
   play(() => {
     (painter, ann) = (with_train_reports(), signed_in("ann"))
     plan = plan_repair(painter, "train", "D3")
-    before = painter.send(Server.review.wall("train"))
+    (before, hers) = (painter.send(Server.review.wall("train")), open_reports(painter, "train")[0])
     replies = [
       ann.post_call(Server.review.overview()),
       ann.post_call(Server.review.wall("train")),
@@ -248,7 +248,7 @@ test "a resident is refused all that the painter does, even about their own repo
       ann.post_call(treating(plan, "D3")),
       ann.post_call(Server.plans.cancel(Seen.of(plan))),
       ann.post_call(recording(plan, "D3", just_now(painter, plan))),
-      ann.post_call(Server.declines.decline("train", squares("E3"), [before.reports[0].id], "No.")),
+      ann.post_call(Server.declines.decline("train", squares("E3"), [hers.id], "No.")),
       ann.post_call(checking("train", "D3", :dry, :just_now(before.signs))),
     ]
     expect replies.all(reply => reply.status() == 403)

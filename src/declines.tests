@@ -2,7 +2,7 @@ import test_tabs { css }
 import server/scenarios { wait }
 import ../share/damage { Damage }
 import ./account { joined, signed_in }
-import ./helpers { decline_all, plan_repair, send_report, squares, town_painter }
+import ./helpers { decline_all, open_reports, plan_repair, send_report, squares, town_painter }
 import ./main { play }
 import ./reports
 import ./review { with_train_reports }
@@ -24,8 +24,8 @@ test "a report closes once its last square is declined, and shows each reason" w
       "Peeling: D3 Declined Mar 1, 2027 It's a shadow.",
       "Peeling: E3 Declined Mar 2, 2027 It washed off.",
     ]
-    review = painter.send(Server.review.wall("train"))
-    expect review.reports.map(it => it.sender) == ["bo"] and review.stacks.size == 1
+    expect open_reports(painter, "train").map(it => it.sender) == ["bo"]
+    expect painter.send(Server.review.wall("train")).stacks.size == 1
   })
 }
 
@@ -81,7 +81,7 @@ test "a report can be spared by whatever sets it apart, wherever it is in the li
     for _ in 0..reports_before { send_report(ann, "train", "D3", :damp) }
     wait(5m)
     send_report(sender, "train", labels, damage, note)
-    spared = painter.send(Server.review.wall("train")).reports[reports_before]
+    spared = open_reports(painter, "train")[reports_before]
     wait(5m)
     for _ in reports_before..2 { send_report(ann, "train", "D3", :damp) }
 
@@ -91,14 +91,14 @@ test "a report can be spared by whatever sets it apart, wherever it is in the li
     tab.click(css("dialog label", showing: telltale))
     tab.type("Reason", "It's a shadow.")
     tab.click("Decline these squares")
-    expect painter.send(Server.review.wall("train")).reports == [spared]
+    expect open_reports(painter, "train") == [spared]
   })
 }
 
 test "a decline from a screen that's behind changes nothing" {
   play(() => {
     painter = with_train_reports()
-    everyone = painter.send(Server.review.wall("train")).reports.map(it => it.id)
+    everyone = open_reports(painter, "train").map(it => it.id)
     painter.send(Server.declines.decline("train", squares("D3"), [everyone[2]], "No."))
     _ = plan_repair(painter, "train", "A1", title: "Sky")
     before = painter.send(Server.review.wall("train"))

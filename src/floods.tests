@@ -3,7 +3,7 @@ import test_tabs { BrowserTab, css }
 import server/scenarios { TestClient, wait }
 import ./account { joined, signed_in }
 import ./declines
-import ./helpers { plan_repair, send_report, squares, town_painter }
+import ./helpers { decline_all, open_reports, plan_repair, send_report, squares, town_painter }
 import ./main { play }
 import ./review
 
@@ -35,11 +35,12 @@ test "up to 500 reports come whole, and more come in parts that have each of the
   set_time_limit(3m)
   play(() => {
     painter = with_flood(500)
-    expect painter.send(Server.review.wall("train")).reports.map(it => it.note) == numbers(1, 500)
+    expect open_reports(painter, "train").map(it => it.note) == numbers(1, 500)
     expect painter.send(Server.review.part("train", squares("A1"), 2)).count == 1
 
     send_report(joined("bo"), "train", "A1 B1", :fading, note: "501")
     shown = painter.send(Server.review.wall("train"))
+    expect shown.reports is none
     expect shown.report_count == 501 and shown.patches.map(it => it.report_count) == [501]
     expect shown.stacks.map(it => it.tallies.map(tally => tally.count)) == [[500, 1], [1]]
     for number in [Int.min_value(), 0, 1] {
@@ -48,6 +49,9 @@ test "up to 500 reports come whole, and more come in parts that have each of the
 
     for number in [2, 3, Int.max_value()] { expect notes_in_part(painter, "A1", number) == ["501"] }
     expect notes_in_part(painter, "B1 C1", 1) == ["501"] and notes_in_part(painter, "C1", 1) == []
+
+    decline_all(painter, "train", "A1", "No.")
+    expect open_reports(painter, "train").map(it => it.note) == ["501"]
   })
 }
 

@@ -12,7 +12,7 @@ import ./people { invited }
 import ./plans { Details, PlannedRepair }
 import ./repairs { Finish }
 import ./reports { Sighting }
-import ./review
+import ./review { OpenReport }
 import ./visits
 import ./walls
 
@@ -50,6 +50,11 @@ pub fn planned(painter: TestClient, wall_id: Str) -> List<PlannedRepair> {
   painter.send(Server.review.wall(wall_id)).planned
 }
 
+// The oldest comes first.
+pub fn open_reports(painter: TestClient, wall_id: Str) -> List<OpenReport> {
+  painter.send(Server.review.wall(wall_id)).reports else panic("there are too many for one part")
+}
+
 // The newest comes first.
 pub fn history_of(painter: TestClient, wall_id: Str) -> List<Entry> {
   painter.send(Server.history.of_wall(wall_id, [], Wanted { page_size: 1000 })).entries
@@ -76,9 +81,10 @@ pub fn treating(plan: PlannedRepair, clean_only: Str) -> ExportCall<()> {
 // Declines these squares for everyone who is waiting on them.
 pub fn decline_all(painter: TestClient, wall_id: Str, labels: Str, reason: Str) {
   chosen = squares(labels)
-  var open = painter.send(Server.review.wall(wall_id)).reports
-  open.retain(report => report.marks.any(it => it.answer is :waiting and chosen.has(it.square)))
-  painter.send(Server.declines.decline(wall_id, chosen, open.map(it => it.id), reason))
+  count = painter.send(Server.review.part(wall_id, chosen, 1)).count
+  all = List.filled_by(count, i => painter.send(Server.review.part(wall_id, chosen, i + 1)))
+  ids = all.flat_map(part => part.reports).map(it => it.id)
+  painter.send(Server.declines.decline(wall_id, chosen, ids, reason))
 }
 
 // She has been shown all of the repair's reports so far.

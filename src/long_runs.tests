@@ -5,7 +5,9 @@ import server/scenarios { TestClient, checkpoint, wait }
 import ../share/damage { Damage, Finding }
 import ../share/grid { Square, labels }
 import ./account { joined }
-import ./helpers { fresh_form, history_of, just_now, march, planned, squares, town_painter }
+import ./helpers {
+  fresh_form, history_of, just_now, march, open_reports, planned, squares, town_painter,
+}
 import ./main { play }
 import ./moisture { Made }
 import ./news_mail { emails_to, part }
@@ -208,7 +210,7 @@ fn Model.take_step(edit self, painter: TestClient, ann: TestClient, now: Int, st
     }
     :decline => {
       oldest = copy (@waiting(wall, picked).first() else return)
-      report = painter.send(Server.review.wall(id)).reports.filter(it => it.note == "{oldest.step}")
+      report = open_reports(painter, id).filter(it => it.note == "{oldest.step}")
       declining = Server.declines.decline(id, picked, report.map(it => it.id), "No.")
       expect (painter.post_call(declining).status() == 200) == is_free
       if not is_free { return }
@@ -238,7 +240,7 @@ fn Model.compare(self, painter: TestClient, ann: TestClient, wall: Wall) {
   (open, due) = (steps_of(@waiting(wall, all)), @plans.filter(it => it.wall == wall))
 
   shown = painter.send(Server.review.wall(id))
-  expect shown.reports.map(it => it.note) == open.map(it => "{it}")
+  expect open_reports(painter, id).map(it => it.note) == open.map(it => "{it}")
   expect shown.report_count == open.size
   expect painter.send(Server.review.part(id, chosen(3), 1)).reports.map(it => it.note)
     == steps_of(@waiting(wall, chosen(3))).map(it => "{it}")

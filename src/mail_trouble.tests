@@ -6,12 +6,11 @@ import server/scenarios {
 import ./account { joined, signed_in }
 import ./declines
 import ./helpers {
-  just_now, plan_repair, record_now, recording, send_report, squares, town_painter,
+  just_now, open_reports, plan_repair, record_now, recording, send_report, squares, town_painter,
 }
 import ./main { play, test_settings }
 import ./news_mail { emails_to, part, thanks }
 import ./reports
-import ./review
 import ./walls
 
 with scenarios
@@ -125,8 +124,7 @@ test "whenever the server crashes, she's emailed exactly if her answer was saved
 test "two painters who answer the same square at once send one email" {
   play(() => {
     ((painter, _), admin) = (with_anns_report(), signed_in("admin"))
-    (ids, since) =
-      (painter.send(Server.review.wall("heron")).reports.map(it => it.id), checkpoint())
+    (ids, since) = (open_reports(painter, "heron").map(it => it.id), checkpoint())
     replies = simulate(only: [], () => tasks.map_index(2, i => {
       declining = Server.declines.decline("heron", squares("F2"), ids, "Number {i}.")
       if i == 0 { painter.post_call(declining) } else { admin.post_call(declining) }

@@ -4,14 +4,13 @@ import server/scenarios { Checkpoint, checkpoint, wait }
 import ./account { joined, sign_in_by_form, signed_in }
 import ./declines
 import ./helpers {
-  checking, decline_all, march, planned, squares, treating, plan_repair, record_now, recording,
-  repair_now, send_report, town_painter,
+  checking, decline_all, march, open_reports, plan_repair, planned, record_now, recording,
+  repair_now, send_report, squares, town_painter, treating,
 }
 import ./main { play, play_in }
 import ./people { invited }
 import ./plans { Details }
 import ./reports
-import ./review
 
 with scenarios
 
@@ -151,7 +150,7 @@ test "a decline emails her reason, as she typed it, to just the people whom she 
 
     // It's then March 2 in UTC.
     wait(20h)
-    (anns, since) = (painter.send(Server.review.wall("heron")).reports[0].id, checkpoint())
+    (anns, since) = (open_reports(painter, "heron")[0].id, checkpoint())
     painter.send(Server.declines.decline("heron", squares("A8"), [anns], reason))
     expect emails_to("ann", since)
       == [thanks + part(1, "A8: Declined on March 1, 2027\nReason: {reason}", "still open")]
@@ -164,8 +163,7 @@ test "the reports come once each and lowest first, however she ticked them" {
   play(() => {
     (painter, ann) = (town_painter(), joined("ann"))
     for _ in 1..=10 { send_report(ann, "heron", "A8", :fading) }
-    (ids, since) =
-      (painter.send(Server.review.wall("heron")).reports.map(it => it.id), checkpoint())
+    (ids, since) = (open_reports(painter, "heron").map(it => it.id), checkpoint())
     painter.send(
       Server.declines.decline("heron", squares("A8 B8"), [ids[9], ids[1], ids[9]], "No.")
     )

@@ -3,6 +3,7 @@ import server/backend { Staff }
 import ../share/damage { Damage }
 import ../share/flags { Flags }
 import ../share/grid { Square }
+import ../share/parts { part_of, part_size }
 import ../share/supplies { Estimate }
 import ./access
 import ./access { Logbook }
@@ -13,9 +14,6 @@ import ./plans { PlannedRepair }
 import ./reports { AnsweredMark }
 import ./stacks
 import ./state { ReportKey, State }
-
-// The most reports that a list has at once. Anyone can send any number of them.
-pub const part_size = 500
 
 pub type Stack = stacks.Stack
 
@@ -34,12 +32,11 @@ pub data OpenReport {
 // Reported squares that touch, and that she hasn't yet decided about.
 pub data Patch { squares: List<Square>, damages: List<Damage>, report_count: Int }
 
-// Some of a list's `total` reports. It's part `number` of `count`, from 1.
-pub data Part { reports: List<OpenReport>, total: Size, number: Size, count: Size }
+pub type Part = parts.Part<OpenReport>
 
 pub data Review {
   report_count: Int,
-  reports: List<OpenReport>,  // Empty if they're too many for one part. Call `part` then.
+  reports: List<OpenReport>?,  // all of them, or none if they don't fit in one part
   stacks: List<Stack>,
   patches: List<Patch>,
   planned: List<PlannedRepair>,
@@ -87,8 +84,7 @@ export query wall(staff: Staff, db: State, id: Text) -> Review {
   review_of(db, book)
 }
 
-// The reports that are waiting on any of these squares, oldest first. If there's no such part, as
-// after a decline, this gives the nearest.
+// The reports that are waiting on any of these squares, oldest first.
 export query part(staff: Staff, db: State, id: Text, squares: List<Square>, number: Int) -> Part {
   claim succeeds == (db.murals.row(id) is not none)
 
@@ -116,10 +112,7 @@ export query part(staff: Staff, db: State, id: Text, squares: List<Square>, numb
   }
 
   waiting = access.logbook(db, staff, id).reports.filter(it => it.report.is_waiting_on(squares))
-  count = max(waiting.size.ceil_div(part_size), 1)
-  nearest = number.clamp(1, count)
-  within = waiting[(nearest - 1) * part_size..min(nearest * part_size, waiting.size)]
-  Part { reports: within.map(it => shown(db, it)), total: waiting.size, number: nearest, count }
+  part_of(waiting, number, it => shown(db, it))
 }
 
 // What it would take to repaint these squares.
@@ -164,7 +157,7 @@ fn review_of(db: State, book: Logbook) -> Review {
     .filter(square => not planned.any(plan => plan.squares.has(square)))
   Review {
     report_count: open.size,
-    reports: if open.size <= part_size { open.map(filed => shown(db, filed)) } else { [] },
+    reports: if open.size <= part_size { open.map(filed => shown(db, filed)) } else { none },
     patches: stacks.patches(undecided).map(squares => Patch {
       squares,
       damages: stacks.damages_on(stacked, squares),

@@ -2,7 +2,7 @@ import test_tabs { BrowserTab, css }
 import server/scenarios { TestClient, becomes_true, wait }
 import ../share/grid { labels }
 import ./account { joined }
-import ./helpers { planned, send_report, squares, town_painter }
+import ./helpers { open_reports, planned, send_report, squares, town_painter }
 import ./main { play }
 import ./pointing { click_at, move_to, place_of }
 
@@ -29,7 +29,7 @@ test "overlapping reports are stacked, on their own wall only" {
       == ["A1 1", "D3 3", "E3 1"]
     expect review.patches.map(it => "{labels(it.squares)}: {it.report_count}")
       == ["A1: 1", "D3, E3: 3"]
-    expect review.reports.map(it => it.sender) == ["ann", "bo", "cy"]
+    expect open_reports(painter, "train").map(it => it.sender) == ["ann", "bo", "cy"]
   })
 }
 
@@ -78,6 +78,26 @@ test "a selection shows its reports, and the paint for each square just once" wi
     tab.click("A1, 1 fading")
     expect tab.texts(css(".open-reports h3")) == ["bo"]
     expect tab.texts(css(".reach")) == ["Ladder The top edge is 2.5 m up."]
+  })
+}
+
+test "the list and the decline form have the server's part for a selection, with no wait for it"
+    with test_tabs {
+  play(() => {
+    painter = with_train_reports()
+    send_report(joined("di"), "train", "E3 A1", :damp)
+    helpers.repair_now(painter, "train", "D3")
+    send_report(joined("ed"), "train", "D3", :damp)
+    (selected, senders) = each(("D3", "ed"), ("A1", "bo di"), ("D3 E3 L4", "ann di ed"))
+    served = painter.send(Server.review.part("train", squares(selected), 1)).reports
+    expect served.map(it => it.sender).join(" ") == senders
+
+    tab = painter.open_tab("/review/train")
+    tab.set_network(:offline)
+    for it in squares(selected) { tab.click(css(".square[id$='-{it.row}-{it.column}']")) }
+    expect tab.texts(css(".open-reports h3")).join(" ") == senders
+    tab.click("Decline")
+    expect tab.texts(css(".report-ticks span")).map(it => Text(it.cut(':').0)).join(" ") == senders
   })
 }
 

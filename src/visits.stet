@@ -17,6 +17,9 @@ import ./preparation { Step, Survey, Waiting }
 import ./review { ReportId }
 import ./state { ReportKey, State }
 
+// A flood's notes would make a sheet too large to send.
+const most_notes = 500
+
 // A planned repair, with what the reports that are waiting on it say.
 pub data Job {
   repair: PlannedRepair,
@@ -349,7 +352,7 @@ fn job(book: Logbook, waiting: Waiting, repair: PlannedRepair) -> Job {
     repair,
     report_ids: filed.map(it => review.id_of(it.key)),
     steps: preparation.steps(repair.squares, repair.clean_only, waiting),
-    notes: noted[..min(noted.size, review.part_size)].map(it => Text(it.report.note.value)),
+    notes: noted[..min(noted.size, most_notes)].map(it => Text(it.report.note.value)),
     note_count: noted.size,
   }
 }

@@ -2,7 +2,9 @@ import test_tabs { BrowserTab, css }
 import server/scenarios { wait }
 import ../share/grid { Grid, labels }
 import ./account { joined, signed_in }
-import ./helpers { plan_repair, planned, send_report, squares, town_painter, treating }
+import ./helpers {
+  open_reports, plan_repair, planned, send_report, squares, town_painter, treating,
+}
 import ./main { play }
 import ./plans
 import ./reports
@@ -242,7 +244,7 @@ test "recording an overdue repair asks when it was finished" with test_tabs {
     expect tab.is_visible("That time hasn't come yet.")
     tab.type("Finished at", "2027-03-02T15:00")
     tab.click("Record the repair")
-    expect painter.send(Server.review.wall("train")).reports.map(it => it.sender) == ["di"]
+    expect open_reports(painter, "train").map(it => it.sender) == ["di"]
     expect signed_in("cy").open_tab("/reports/1").is_visible("Repaired Mar 2, 2027")
   })
 }
@@ -263,9 +265,8 @@ test "a report that comes while she's recording a repair isn't closed unread" wi
     tab.click("Earlier")
     tab.type("Finished at", "2027-03-01T09:03")
     tab.click("Record the repair")
-    review = painter.send(Server.review.wall("train"))
-    expect review.reports.map(it => it.sender) == ["ann", "bo", "di"]
-    expect review.flags.squares() == squares("D3")
+    expect open_reports(painter, "train").map(it => it.sender) == ["ann", "bo", "di"]
+    expect painter.send(Server.review.wall("train")).flags.squares() == squares("D3")
       and signed_in("cy").send(Server.reports.one(1)).is_closed
   })
 }

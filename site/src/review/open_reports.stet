@@ -4,6 +4,7 @@ import locale
 import extra/data_table/pagination { Pagination }
 import ../../../share/drawing { Wall }
 import ../../../share/grid { Square }
+import ../../../share/parts { part_of }
 import ../../../src/review { OpenReport, Part, Review }
 import ../answers { Answers }
 
@@ -11,14 +12,20 @@ import ../answers { Answers }
 pub view OpenReports(wall: Wall, review: Review, edit selected: List<Square>) {
   live squares = if @selected.is_empty() { wall.drawing.grid.squares() } else { @selected }
 
-  if is_in_parts(review) {
-    <ReportsInParts wall_id={wall.id} squares={@squares} selected={edit @selected}/>
+  if part_at_hand(review, @squares) is some(part) {
+    <ReportCards reports={part.reports} selected={edit @selected}/>
   } else {
-    <ReportCards reports={waiting_on(review.reports, @squares)} selected={edit @selected}/>
+    <ReportsInParts wall_id={wall.id} squares={@squares} selected={edit @selected}/>
   }
 }
 
-pub fn is_in_parts(review: Review) -> Bool { review.reports.size < review.report_count }
+// What `Server.review.part` would give, if the review came with all of its reports. That spares her
+// a wait for the server at each square that she selects.
+pub fn part_at_hand(review: Review, squares: [Square]) -> Part? {
+  waiting =
+    (try review.reports).filter(it => waiting_squares(it).any(square => squares.has(square)))
+  part_of(waiting, 1, it => it)
+}
 
 view ReportsInParts(wall_id: Str, squares: List<Square>, edit selected: List<Square>) {
   var number = 1
@@ -87,10 +94,6 @@ view ReportCards(reports: [OpenReport], edit selected: List<Square>) {
   </ul>
 }
 
-pub fn waiting_squares(report: OpenReport) -> List<Square> {
+fn waiting_squares(report: OpenReport) -> List<Square> {
   report.marks.filter(mark => mark.answer is :waiting).map(mark => mark.square)
-}
-
-pub fn waiting_on(reports: [OpenReport], squares: [Square]) -> List<OpenReport> {
-  reports.filter(report => waiting_squares(report).any(square => squares.has(square)))
 }

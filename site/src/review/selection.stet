@@ -8,7 +8,7 @@ import ../../../src/review { Part, Patch, Review }
 import ../moisture_check { CheckDialog }
 import ../symbols { DamageSymbol, Reach, Swatch }
 import ./declining { DeclineDialog }
-import ./open_reports { is_in_parts, waiting_on }
+import ./open_reports { part_at_hand }
 import ./planning { AddDialog, AddToPlan, PlanDialog }
 
 pub view Patches(patches: [Patch], on.choose: List<Square>) {
@@ -57,13 +57,7 @@ view Decisions(wall_id: Str, review: Review, selected: [Square], on.saved) {
   var deciding: Deciding? = none
 
   fn open_decline(squares: List<Square>) {
-    first = if is_in_parts(review) {
-      await Server.review.part(wall_id, squares, 1)
-    } else {
-      reports = waiting_on(review.reports, squares)
-      Part { reports, total: reports.size, number: 1, count: 1 }
-    }
-
+    first = part_at_hand(review, squares) else await Server.review.part(wall_id, squares, 1)
     @deciding = :decline(squares, first)
   }
 
