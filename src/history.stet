@@ -5,12 +5,13 @@ import extra/text_order
 import server/backend { ServerZone, Staff }
 import ../share/damage { Damage, Finding }
 import ../share/grid { Square, labels }
+import ../share/paging
 import ../share/treatment { Treatment }
 import ./access
 import ./access { Filed, Logbook }
 import ./account { name_of }
 import ./state { State }
-import ./work { Repair }
+import ./work { MoistureCheck, Repair }
 
 pub type Event = reported(Damage) | declined | repaired(Treatment) | checked(Finding)
 
@@ -28,8 +29,17 @@ pub data Wanted {
 
 pub data Page { entries: List<Entry>, total: Int }
 
+// Where a row is in one of the logbook's lists. Each row makes one or more entries.
+type Row = report(Size) | repair(Size) | check(Size)
+
 // Enough of an entry to sort it, and to find it again. Whole ones may not all fit in memory.
-data Found { at: Moment, what: Text, row: Size, position: Size }
+data Found {
+  at: Moment,
+  serial: Size,    // how many were found before it
+  what_key: Text,  // empty, unless she sorts by `what`
+  row: Row,
+  position: Size,  // among that row's entries
+}
 
 // A page of the entries that have the words, and are about any of `selected` if there are some.
 // If there's no such page, this gives the nearest.
@@ -42,28 +52,37 @@ export query of_wall(
   wanted: Wanted,
 ) -> Page {
   book = access.logbook(db, staff, id)
+  var found = search(db, book, selected, wanted, zone)
+  found.sort_with((first, second) => wanted.puts_before(first, second))
+  span = paging.nearest(wanted.page, found.size, wanted.page_size)
+  entries = found[span.start..span.end].map(it => entries_for(db, book, it.row)[it.position])
+  Page { entries, total: found.size }
+}
+
+// ## Searching
+
+fn search(
+  db: State,
+  book: Logbook,
+  selected: [Square],
+  wanted: Wanted,
+  zone: ServerZone,
+) -> List<Found> {
   var found = List<Found>()
-  for row in 0..book.reports.size + book.repairs.size + book.checks.size {
+  for row in rows_of(book) {
     for position, entry in entries_for(db, book, row) {
-      is_about = selected.is_empty() or entry.squares.any(square => selected.has(square))
-      if is_about and entry.has_words(wanted.words, zone) {
-        found.push(Found { at: entry.at, what: entry.what, row, position })
+      if entry.is_about(selected) and entry.has_words(wanted.words, zone) {
+        what_key = if wanted.is_by_what { text_order.sort_key(entry.what) } else { "" }
+        found.push(Found { at: entry.at, serial: found.size, what_key, row, position })
       }
     }
   }
 
-  found.sort_by(it => it.at)
-  if wanted.is_by_what {
-    if not wanted.is_descending { found.reverse() }  // Either way, the newest of a tie comes first.
-    text_order.sort_by(edit found, it => it.what)
-  }
+  found
+}
 
-  if wanted.is_descending { found.reverse() }
-  count = max(found.size.ceil_div(wanted.page_size), 1)
-  rest = found[(wanted.page.clamp(1, count) - 1) * wanted.page_size..]
-  entries =
-    rest[..min(rest.size, wanted.page_size)].map(it => entries_for(db, book, it.row)[it.position])
-  Page { entries, total: found.size }
+fn Entry.is_about(self, selected: [Square]) -> Bool {
+  selected.is_empty() or @squares.any(square => selected.has(square))
 }
 
 fn Entry.has_words(self, words: [Text], zone: ServerZone) -> Bool {
@@ -74,22 +93,44 @@ fn Entry.has_words(self, words: [Text], zone: ServerZone) -> Bool {
   words.all(word => text.contains(word))
 }
 
-// The rows are the logbook's reports, then its repairs, and then its checks.
-fn entries_for(db: State, book: Logbook, row: Size) -> List<Entry> {
-  if book.reports.get(row) is some(filed) { return sightings(db, filed) + declines(db, filed) }
-  later_row = row - book.reports.size
-  if book.repairs.get(later_row) is some((_, repair)) { return treatments(db, repair) }
-  made = book.checks[later_row - book.repairs.size].1
-  what = "Found {made.finding.name} by {name_of(db, made.painter_id)}"
-  [
-    Entry {
-      at: made.at,
-      event: :checked(made.finding),
-      what,
-      squares: made.squares,
-      note: made.note,
-    },
-  ]
+// ## Sorting
+
+fn Wanted.puts_before(self, first: Found, second: Found) -> Bool {
+  if not @is_by_what {
+    return if @is_descending { first.is_newer_than(second) } else { second.is_newer_than(first) }
+  }
+
+  if first.what_key == second.what_key { return first.is_newer_than(second) }
+  if @is_descending { first.what_key > second.what_key } else { first.what_key < second.what_key }
+}
+
+// Within one moment, that goes by the order of `rows_of`.
+fn Found.is_newer_than(self, other: Found) -> Bool { (@at, @serial) > (other.at, other.serial) }
+
+// ## The entries for each row
+
+fn rows_of(book: Logbook) -> List<Row> {
+  List.filled_by(book.reports.size, i => Row.report(i))
+    + List.filled_by(book.repairs.size, i => Row.repair(i))
+    + List.filled_by(book.checks.size, i => Row.check(i))
+}
+
+fn entries_for(db: State, book: Logbook, row: Row) -> List<Entry> {
+  match row {
+    :report(i) => sightings(db, book.reports[i]) + declines(db, book.reports[i])
+    :repair(i) => treatments(db, book.repairs[i].1)
+    :check(i) => [finding(db, book.checks[i].1)]
+  }
+}
+
+fn finding(db: State, made: MoistureCheck) -> Entry {
+  Entry {
+    at: made.at,
+    event: :checked(made.finding),
+    what: "Found {made.finding.name} by {name_of(db, made.painter_id)}",
+    squares: made.squares,
+    note: made.note,
+  }
 }
 
 // One for the squares that were repainted, and one for those that were cleaned.
@@ -107,10 +148,11 @@ fn treatments(db: State, repair: Repair) -> List<Entry> {
 
 // One for each kind of damage in the report.
 fn sightings(db: State, filed: Filed) -> List<Entry> {
+  sender = name_of(db, filed.key.0)
   entries = Damage.all.map(damage => Entry {
     at: filed.report.sent_at,
     event: :reported(damage),
-    what: "{name_of(db, filed.key.0)} reported {damage.name}",
+    what: "{sender} reported {damage.name}",
     squares: filed.report.marks.filter(it => it.damage == damage).map(it => it.square),
     note: filed.report.note,
   })
