@@ -97,7 +97,7 @@ test "a resident isn't sent the painter's note on the repair that closed their r
 
 test "a resident can't tell that a square which they didn't report was repaired" with scenarios {
   set_time_limit(15m)
-  two_worlds.run(play, worlds => {
+  two_worlds.run(play, except: left_for_the_other_run().map(it => it[..]), worlds => {
     (painter, ann) = (town_painter(), joined("ann"))
     send_report(ann, "train", "A1", :peeling)
     plan = plan_repair(painter, "train", "B1")
@@ -179,7 +179,7 @@ test "a resident can't tell that their square was checked for moisture" with sce
 
 test "a resident can't tell that their square is flagged as found damp" with scenarios {
   set_time_limit(15m)
-  two_worlds.run(play, worlds => {
+  two_worlds.run(play, except: left_for_the_other_run().map(it => it[..]), worlds => {
     (painter, ann) = (town_painter(), joined("ann"))
     send_report(ann, "train", "A1", :damp)
     _ = worlds.secretly(owner: painter, outsiders: [ann], () => {

@@ -7,8 +7,7 @@ import ./access
 import ./answering { answer_reports, are_answered }
 import ./choice
 import ./news_mail
-import ./review { ReportId }
-import ./state { State }
+import ./state { ReportKey, State }
 
 // The painter names the reports, so that one which arrives meanwhile isn't declined unread, and a
 // mistaken one can be declined without the true ones that it overlaps.
@@ -18,13 +17,12 @@ export mutation decline(
   edit tx: Tx,
   wall_id: Text,
   chosen: List<Square>,
-  report_ids: List<ReportId>,
+  report_ids: List<ReportKey>,
   reason: Reason,
 ) {
   // The reports that she named get her reason on those of the chosen squares that were waiting.
   claim if succeeds {
-    named = report_ids.map(id => (id.sender_id, id.number))
-    are_answered(old db.reports, db.reports, staff, named, chosen, :declined(tx.now, reason))
+    are_answered(old db.reports, db.reports, staff, report_ids, chosen, :declined(tx.now, reason))
   }
 
   claim succeeds
@@ -32,7 +30,7 @@ export mutation decline(
       and is_readable(reason)
       and not report_ids.is_empty()
       and every id in report_ids {
-        (old db).reports.row((id.sender_id, id.number)) is some(stored)
+        (old db).reports.row(id) is some(stored)
           and access.read_any(staff, stored).wall_id == wall_id
           and any mark in access.read_any(staff, stored).marks {
             mark.outcome is :waiting and chosen.has(mark.square)
@@ -55,9 +53,8 @@ export mutation decline(
 
   if report_ids.is_empty() { fail calls.invalid("Choose at least one report to decline.") }
   squares = choice.unplanned_squares(db, staff, wall_id, chosen)
-  keys = report_ids.map(id => (id.sender_id, id.number))
-  for key in keys {
-    report = access.report(db, staff, key)
+  for id in report_ids {
+    report = access.report(db, staff, id)
     if report.wall_id != wall_id or not report.is_waiting_on(squares) {
       fail calls.invalid("One of those reports is no longer waiting on these squares.")
     }
@@ -65,6 +62,6 @@ export mutation decline(
 
   wall = access.mural(db, staff, wall_id)
   unanswered = copy db.reports
-  answer_reports(edit db.reports, staff, keys, squares, :declined(tx.now, reason))
-  news_mail.queue(edit tx, staff, unanswered, db.reports, keys, wall.name)
+  answer_reports(edit db.reports, staff, report_ids, squares, :declined(tx.now, reason))
+  news_mail.queue(edit tx, staff, unanswered, db.reports, report_ids, wall.name)
 }

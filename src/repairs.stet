@@ -10,13 +10,12 @@ import ./choice
 import ./news_mail
 import ./plans { PlannedRepair }
 import ./report { Report }
-import ./review { ReportId }
 import ./state { ReportKey, State }
 import ./work { Repair }
 
 // When she finished. Her form may be saved long after she opened it, so `just_now` comes with the
 // reports that she had been shown by then.
-pub type Finish = just_now(List<ReportId>) | earlier(Moment)
+pub type Finish = just_now(List<ReportKey>) | earlier(Moment)
 
 // Any of the plan's squares that she neither painted nor cleaned go back to being undecided.
 export mutation record(
@@ -68,8 +67,7 @@ export mutation record(
   // Unless she gives the time herself, no report that she wasn't shown is answered.
   claim if succeeds and finish is :just_now(shown) {
     every key: ReportKey {
-      shown.has(ReportId { sender_id: key.0, number: key.1 })
-        or identical(db.reports.row(key), (old db).reports.row(key))
+      shown.has(key) or identical(db.reports.row(key), (old db).reports.row(key))
     }
   }
 
@@ -129,7 +127,7 @@ export mutation record(
   }
 
   answered = answered_by(db, staff, repair)
-  if finish is :just_now(shown) and not answered.all(key => shown.has(review.id_of(key))) {
+  if finish is :just_now(shown) and not answered.all(key => shown.has(key)) {
     fail calls.invalid(
       "There's a report of these squares that wasn't on your sheet. Choose “Earlier”, and say when you finished."
     )
@@ -167,7 +165,7 @@ spec fn is_told(was: Report, now: Report, id: Str, repair: Repair) -> Bool {
 spec fn has_seen_all(
   db: State,
   staff: Staff,
-  shown: [ReportId],
+  shown: [ReportKey],
   wall_id: Str,
   painted: [Square],
   cleaned: [Square],
@@ -175,7 +173,7 @@ spec fn has_seen_all(
   every key: ReportKey {
     if db.reports.row(key) is some(stored)
         and read_any(staff, stored).wall_id == wall_id
-        and not shown.has(ReportId { sender_id: key.0, number: key.1 }) {
+        and not shown.has(key) {
       not any mark in read_any(staff, stored).marks {
         mark.outcome is :waiting
           and (painted.has(mark.square)

@@ -17,12 +17,8 @@ import ./state { ReportKey, State }
 
 pub type Stack = stacks.Stack
 
-pub data ReportId { sender_id: Text, number: Int }
-
-pub fn id_of(key: ReportKey) -> ReportId { ReportId { sender_id: key.0, number: key.1 } }
-
 pub data OpenReport {
-  key id: ReportId,
+  key id: ReportKey,
   sender: Text,
   marks: List<AnsweredMark>,
   note: Text,
@@ -96,14 +92,14 @@ export query part(staff: Staff, db: State, id: Text, squares: List<Square>, numb
 
     result.total == due.size and every i, filed in due {
       i / 500 < result.count
-        and if number == i / 500 + 1 { result.reports.get(i % 500)?.id == id_of(filed.key) }
+        and if number == i / 500 + 1 { result.reports.get(i % 500)?.id == filed.key }
     }
   }
 
   // It lists nothing else, and never more than 500.
   claim if succeeds {
     result.reports.size <= 500 and every it in result.reports {
-      db.reports.row((it.id.sender_id, it.id.number)) is some(stored)
+      db.reports.row(it.id) is some(stored)
         and access.read_any(staff, stored).wall_id == id
         and any square in squares {
           stacks.waits_on(access.read_any(staff, stored).marks, square)
@@ -172,7 +168,7 @@ fn review_of(db: State, book: Logbook) -> Review {
 
 fn shown(db: State, filed: access.Filed) -> OpenReport {
   OpenReport {
-    id: id_of(filed.key),
+    id: filed.key,
     sender: account.name_of(db, filed.key.0),
     marks: reports.answered_marks(filed.report),
     note: filed.report.note,

@@ -14,7 +14,6 @@ import ./estimate
 import ./moisture { Signs }
 import ./plans { PlannedRepair }
 import ./preparation { Step, Survey, Waiting }
-import ./review { ReportId }
 import ./state { ReportKey, State }
 
 // A flood's notes would make a sheet too large to send.
@@ -23,7 +22,7 @@ const most_notes = 500
 // A planned repair, with what the reports that are waiting on it say.
 pub data Job {
   repair: PlannedRepair,
-  report_ids: List<ReportId>,
+  report_ids: List<ReportKey>,
   steps: List<Step>,
   notes: List<Text>,  // the oldest, if they're too many to list
   note_count: Int,
@@ -350,7 +349,7 @@ fn job(book: Logbook, waiting: Waiting, repair: PlannedRepair) -> Job {
   noted = filed.filter(it => not it.report.note.is_blank())
   Job {
     repair,
-    report_ids: filed.map(it => review.id_of(it.key)),
+    report_ids: filed.map(it => it.key),
     steps: preparation.steps(repair.squares, repair.clean_only, waiting),
     notes: noted[..min(noted.size, most_notes)].map(it => Text(it.report.note.value)),
     note_count: noted.size,

@@ -4,14 +4,15 @@ import widgets/toasts
 import ../../../share/damage { Damage, Reason }
 import ../../../share/grid { Square, labels }
 import ../../../src/declines
-import ../../../src/review { OpenReport, Part, ReportId }
+import ../../../src/review { OpenReport, Part }
+import ../../../src/state { ReportKey }
 import ../layout { FormDialog }
 import ./open_reports { PartChooser }
 
 // It declines only reports of the part that it's showing, and that changes only when she asks.
 pub view DeclineDialog(wall_id: Str, squares: List<Square>, first: Part, on.saved, on.close) {
   var part = first
-  var spared: List<ReportId> = []
+  var spared: List<ReportKey> = []
 
   action turn_to(number: Int) {
     restart if running

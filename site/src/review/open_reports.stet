@@ -72,13 +72,14 @@ view ReportCards(reports: [OpenReport], edit selected: List<Square>) {
   }
   <ul class="open-reports">
     for report in reports {
+      (_, number) = report.id
       <li class="card stack">
         <div class="row">
           <h3>{report.sender}</h3>
           <p class="muted">{locale.date_time(report.sent_at)}</p>
           <button
             class="ghost small end"
-            aria-label="Select the squares of {report.sender}'s report {report.id.number}"
+            aria-label="Select the squares of {report.sender}'s report {number}"
             on.click={
               @selected = waiting_squares(report)
               Window.scroll_into_view("drawing")
