@@ -10,12 +10,12 @@ import ./helpers {
 }
 import ./history
 import ./main { play }
-import ./moisture
 import ./people { invited }
 import ./plans { PlannedRepair }
 import ./repairs
 import ./reports
 import ./review { with_train_reports }
+import ./signs { Signs }
 import ./test_routes { play_with_test_routes }
 import ./visits
 import ./walls
@@ -283,8 +283,9 @@ fn set_up_users(name: Str) -> Customer {
     send_report(sender, "train", "A1", :peeling, note: "from {name}")
   }
 
-  signs = squares("A1 B1").map(square => moisture.Signs { square, count: 1 })
-  painter.send(checking("train", "A1 B1", :damp, :just_now(signs)))
+  // The test wants a check with two signs that works, to vary it, and can't make one up by itself.
+  shown = squares("A1 B1").map(square => Signs { square, count: 1 })
+  painter.send(checking("train", "A1 B1", :damp, :just_now(shown)))
   Customer {
     people: [copy user],
     staff: [copy admin, copy painter],  // They may see every user's data.

@@ -139,7 +139,7 @@ fn Model.answer(edit self, wall: Wall, among: [Square], steps: [Int], fate: Fate
 }
 
 // Whether peeling was reported or damp was recorded on one of these squares, in that step or later.
-fn Model.has_news(self, wall: Wall, among: [Square], step: Int) -> Bool {
+fn Model.has_new_signs(self, wall: Wall, among: [Square], step: Int) -> Bool {
   @sores.any(
     it => it.wall == wall and among.has(it.square) and it.damage is :peeling and it.step >= step
   ) or @saved_damp.any(it => it.wall == wall and among.has(it.square) and it.step >= step)
@@ -220,7 +220,7 @@ fn Model.take_step(edit self, painter: TestClient, ann: TestClient, now: Int, st
     :check(finding, steps_ago) => {
       opened = max(now - steps_ago, 0)
       saving = Server.moisture.record(id, picked, finding, @pauses[opened].forms[Int(wall)], "")
-      is_accepted = finding is :damp or not @has_news(wall, picked, opened)
+      is_accepted = finding is :damp or not @has_new_signs(wall, picked, opened)
       expect (painter.post_call(saving).status() == 200) == is_accepted
       if is_accepted { @note_check(wall, picked, finding, now + 1, now) }
     }

@@ -9,9 +9,10 @@ import ./access
 import ./access { Logbook }
 import ./account
 import ./estimate
-import ./moisture { Signs }
+import ./flagging
 import ./plans { PlannedRepair }
 import ./reports { AnsweredMark }
+import ./signs { Signs }
 import ./stacks
 import ./state { ReportKey, State }
 
@@ -59,8 +60,8 @@ export query wall(staff: Staff, db: State, id: Text) -> Review {
   claim succeeds == (db.murals.row(id) is not none)
   claim if succeeds {
     every square: Square {
-      result.flags.damp.has(square) == moisture.is_damp(db, id, square)
-        and result.flags.peeled.has(square) == moisture.has_peeled(db, staff, id, square)
+      result.flags.damp.has(square) == flagging.is_damp(db, id, square)
+        and result.flags.peeled.has(square) == flagging.has_peeled(db, staff, id, square)
     }
   }
 
@@ -76,7 +77,7 @@ export query wall(staff: Staff, db: State, id: Text) -> Review {
   }
 
   book = access.logbook(db, staff, id)
-  proof moisture.flags_follow_the_rows(db, staff, id, book)
+  proof flagging.flags_follow_the_rows(db, staff, id, book)
   review_of(db, book)
 }
 
@@ -161,8 +162,8 @@ fn review_of(db: State, book: Logbook) -> Review {
     }),
     stacks: stacked,
     planned,
-    flags: moisture.flagged(book),
-    signs: moisture.signs(book),
+    flags: flagging.flagged(book),
+    signs: signs.counted(book),
   }
 }
 

@@ -11,9 +11,10 @@ import ../share/supplies { Batch, Equipment, Estimate, Need, Supply }
 import ./access
 import ./access { Logbook }
 import ./estimate
-import ./moisture { Signs }
+import ./flagging
 import ./plans { PlannedRepair }
 import ./preparation { Step, Survey, Waiting }
+import ./signs { Signs }
 import ./state { ReportKey, State }
 
 // A flood's notes would make a sheet too large to send.
@@ -130,9 +131,9 @@ spec fn Stop.is_right(self, db: State, staff: Staff, day: time.Date) -> Bool {
     })
     and every square: Square {
       is_due = is_planned(db, @wall_id, day, square)
-      @flags.damp.has(square) == (is_due and moisture.is_damp(db, @wall_id, square))
+      @flags.damp.has(square) == (is_due and flagging.is_damp(db, @wall_id, square))
         and @flags.peeled.has(square)
-          == (is_due and moisture.has_peeled(db, staff, @wall_id, square))
+          == (is_due and flagging.has_peeled(db, staff, @wall_id, square))
     }
 }
 
@@ -189,7 +190,7 @@ spec fn is_needed(
   match supply {
     :wash => true
     :mold_treatment =>
-      is_waiting(db, staff, wall_id, square, :damp) or moisture.is_damp(db, wall_id, square)
+      is_waiting(db, staff, wall_id, square, :damp) or flagging.is_damp(db, wall_id, square)
     :remover => is_waiting(db, staff, wall_id, square, :graffiti) or not is_repainted
     :sealer => is_repainted and is_waiting(db, staff, wall_id, square, :graffiti)
     :primer => is_repainted and is_waiting(db, staff, wall_id, square, :peeling)
@@ -287,7 +288,7 @@ fn stop_at(db: State, staff: Staff, wall_id: Str, day: time.Date) -> Stop {
   }
 
   squares = jobs.flat_map(it => it.repair.squares)
-  proof moisture.flags_follow_the_rows(db, staff, wall_id, book)
+  proof flagging.flags_follow_the_rows(db, staff, wall_id, book)
   prove every square: Square {
     squares.has(square) == any (_, plan) in due { plan.squares.has(square) }
   }
@@ -310,7 +311,7 @@ fn stop_at(db: State, staff: Staff, wall_id: Str, day: time.Date) -> Stop {
 
   prove every it in jobs { it.is_right(db, staff, wall_id) }
   work = estimate.for_squares(mural, squares, clean_only)
-  flags = moisture.flagged(book).among(squares)
+  flags = flagging.flagged(book).among(squares)
   survey = Survey {
     square_cm: mural.square_cm,
     squares: work.squares,
@@ -337,7 +338,7 @@ fn stop_at(db: State, staff: Staff, wall_id: Str, day: time.Date) -> Stop {
     estimate: work,
     needs,
     flags,
-    signs: moisture.signs(book),
+    signs: signs.counted(book),
     jobs,
   }
 }

@@ -3,7 +3,8 @@ import widgets/toasts
 import ../../share/damage { Finding, Note }
 import ../../share/flags { Flags }
 import ../../share/grid { Square, labels }
-import ../../src/moisture { Made, Signs }
+import ../../src/moisture { Made }
+import ../../src/signs { Signs }
 import ./board { SquareTicks, ticked_among }
 import ./layout { FormDialog, WhenField }
 import ./symbols { MoistureFlag }

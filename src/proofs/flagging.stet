@@ -1,5 +1,34 @@
-// Terms for the proof that moisture.stet finds each square that's still damp, or has peeled again.
-part of moisture
+// The proof that flagging.stet finds each square that's still damp, or has peeled again.
+part of flagging
+
+pub proof fn flags_follow_the_rows(db: State, staff: Staff, wall_id: Str, book: Logbook) {
+  require book.is_of(db, staff, wall_id)
+  claim if flagged(book) returns found {
+    every square: Square {
+      found.damp.has(square) == is_damp(db, wall_id, square)
+        and found.peeled.has(square) == has_peeled(db, staff, wall_id, square)
+    }
+  }
+
+  prove are_in_order(book.checks)
+  prove every square: Square {
+    (book.grid.has(square) and any (id, it) in book.checks { stands(book.checks, id, it, square) })
+      == is_damp(db, wall_id, square)
+  }
+
+  // Taking the two causes apart, and then each report by itself, keeps the search short.
+  prove if peeled_squares(book) returns found {
+    every square: Square {
+      found.has(square)
+        == (book.grid.has(square)
+          and any filed in book.reports { peeled_again(db, filed.report, wall_id, square) })
+    }
+  }
+
+  prove if peeled_squares(book) returns found {
+    every square: Square { found.has(square) == has_peeled(db, staff, wall_id, square) }
+  }
+}
 
 spec fn are_in_order(checks: [(Text, MoistureCheck)]) -> Bool {
   every i in 0..checks.size {
