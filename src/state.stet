@@ -77,111 +77,14 @@ pub State is saved_state.Stored {
   // This runs after every change, whichever mutation, job or sign-up made it. If a rule is broken,
   // nothing is saved. Each `proved require` is also proved of every mutation.
   fn rules(before: State, after: State, edit tx: saved_state.Tx) {
-    // A new table won't compile until it's listed here. Give it a rule, or write `name: _`.
-    State { names, murals, reports, plans, repairs, checks } = after
+    // A new table won't compile until it's listed here, so that it isn't left without a rule.
+    State { names: _, murals: _, reports: _, plans: _, repairs: _, checks: _ } = after
 
-    only_own_name = names.all_changes(before.names, (member_id, _, _) => member_id == tx.user_id)
-    tx.guard_rule(
-      "only a painter can set someone else's name",
-      only_own_name or tx.role >= Role.painter.rank(),
-    )
-
-    murals_are_fixed = murals.all_old_rows(before.murals, _ => false)
-    kept_murals_are_fixed =
-      tx.keeps_rule("a mural's design and recipes never change", murals_are_fixed)
-    proved require kept_murals_are_fixed
-
-    admin_loads = murals.all_changes(before.murals, (_, _, _) => tx.role >= Role.admin.rank())
-    kept_admin_loads = tx.keeps_rule("only an admin adds a mural", admin_loads)
-    proved require kept_admin_loads
-
-    own_name = reports.all_changes(before.reports, (key, earlier, later) => {
-      added = later else return true
-      earlier is not none or (added.owner == tx.user_id and key.0 == tx.user_id)
-    })
-
-    kept_own_name = tx.keeps_rule("nobody sends a report in someone else's name", own_name)
-    proved require kept_own_name
-
-    // This would be an invariant, but those may not look inside a report.
-    reports_fit = reports.all_changes(before.reports, (_, earlier, later) => {
-      report = opened(later else return true)
-      earlier is not none or after.has_each_once(report.wall_id, report.marks.map(it => it.square))
-    })
-
-    kept_reports_fit = tx.keeps_rule("a report's squares are on its wall, once", reports_fit)
-    proved require kept_reports_fit
-
-    only_answered = reports.all_changes(before.reports, (_, earlier, later) => {
-      was = earlier else return true
-      later is some(now) and now.owner == was.owner and opened(now).follows(opened(was))
-    })
-
-    kept_only_answered =
-      tx.keeps_rule("a report and its answers are never changed or removed", only_answered)
-    proved require kept_only_answered
-
-    records_are_fixed = repairs.all_old_rows(before.repairs, _ => false)
-      and checks.all_old_rows(before.checks, _ => false)
-    kept_records_are_fixed =
-      tx.keeps_rule("a recorded repair or check is never changed or removed", records_are_fixed)
-    proved require kept_records_are_fixed
-
-    answers_are_true = reports.all_changes(before.reports, (_, earlier, later) => {
-      report = opened(later else return true)
-      was = earlier else return report.marks.all(mark => mark.outcome is :waiting)
-      after.bears_out_changes(opened(was), report)
-    })
-
-    kept_answers_are_true = tx.keeps_rule(
-      "a square is only repaired by a repair that came after its report",
-      answers_are_true,
-    )
-    proved require kept_answers_are_true
-
-    paint_stays_open = reports.all_changes(before.reports, (_, earlier, later) => {
-      cleans_no_worn_paint(opened(earlier else return true), opened(later else return true))
-    })
-
-    kept_paint_stays_open =
-      tx.keeps_rule("cleaning never closes peeling or fading", paint_stays_open)
-    proved require kept_paint_stays_open
-
-    // These aren't invariants, since a reason or a name that's already saved may break them.
-    reasons_are_readable = reports.all_changes(before.reports, (_, earlier, later) => {
-      adds_readable_reasons(opened(earlier else return true), opened(later else return true))
-    })
-
-    kept_reasons_are_readable = tx.keeps_rule("a new reason can be read", reasons_are_readable)
-    proved require kept_reasons_are_readable
-
-    titles_are_readable =
-      plans.all_new_values(before.plans, plan => plan.title, it => is_readable(it))
-    kept_titles_are_readable = tx.keeps_rule("a plan's new name can be read", titles_are_readable)
-    proved require kept_titles_are_readable
-
-    // Otherwise a repair could answer reports that are yet to come, and a check could hide them.
-    nothing_is_ahead = reports.all_changes(before.reports, (_, earlier, later) => {
-      earlier is not none or opened(later else return true).sent_at <= tx.now
-    })
-      and repairs.all_changes(before.repairs, (_, _, later) => {
-        (later else return true).finished_at <= tx.now
-      })
-      and checks.all_changes(before.checks, (_, _, later) => (later else return true).at <= tx.now)
-    kept_nothing_is_ahead =
-      tx.keeps_rule("no report, repair or check is dated in the future", nothing_is_ahead)
-    proved require kept_nothing_is_ahead
-
-    only_sends_reports = reports.all_old_rows(before.reports, _ => false)
-      and murals.all_changes(before.murals, (_, _, _) => false)
-      and repairs.all_changes(before.repairs, (_, _, _) => false)
-      and checks.all_changes(before.checks, (_, _, _) => false)
-      and plans.all_changes(before.plans, (_, _, _) => false)
-    kept_roles = tx.keeps_rule(
-      "only a painter does more than send a report",
-      only_sends_reports or tx.role >= Role.painter.rank(),
-    )
-    proved require kept_roles
+    role_rules(before, after, edit tx)
+    report_rules(before, after, edit tx)
+    answer_rules(before, after, edit tx)
+    work_rules(before, after, edit tx)
+    date_rule(before, after, edit tx)
   }
 
   // These are proved in the same way. A new release also tests them on all the rows that it finds,
@@ -240,6 +143,127 @@ pub State is saved_state.Stored {
     proved require kept_checks_fit
   }
 }
+
+// ## The rules, by subject
+
+// Who may change what.
+fn role_rules(before: State, after: State, edit tx: saved_state.Tx) {
+  is_painter = tx.role >= Role.painter.rank()
+  renames_nobody_else = after.names.all_changes(before.names, (id, _, _) => id == tx.user_id)
+  tx.guard_rule("only a painter can set someone else's name", renames_nobody_else or is_painter)
+
+  admin_loads = after.murals.all_changes(before.murals, (_, _, _) => tx.role >= Role.admin.rank())
+  kept_admin_loads = tx.keeps_rule("only an admin adds a mural", admin_loads)
+  proved require kept_admin_loads
+
+  only_sends_reports = after.reports.all_old_rows(before.reports, _ => false)
+    and after.murals.all_changes(before.murals, (_, _, _) => false)
+    and after.repairs.all_changes(before.repairs, (_, _, _) => false)
+    and after.checks.all_changes(before.checks, (_, _, _) => false)
+    and after.plans.all_changes(before.plans, (_, _, _) => false)
+  kept_roles =
+    tx.keeps_rule("only a painter does more than send a report", only_sends_reports or is_painter)
+  proved require kept_roles
+}
+
+// How a report begins, and that it then stays as it was sent.
+fn report_rules(before: State, after: State, edit tx: saved_state.Tx) {
+  sender_owns_it = after.reports.all_changes(before.reports, (key, earlier, later) => {
+    added = later else return true
+    earlier is not none or (added.owner == tx.user_id and key.0 == tx.user_id)
+  })
+
+  kept_sender_owns_it =
+    tx.keeps_rule("nobody sends a report in someone else's name", sender_owns_it)
+  proved require kept_sender_owns_it
+
+  // This would be an invariant, but those may not look inside a report.
+  reports_fit = after.reports.all_changes(before.reports, (_, earlier, later) => {
+    report = opened(later else return true)
+    earlier is not none or after.has_each_once(report.wall_id, report.marks.map(it => it.square))
+  })
+
+  kept_reports_fit = tx.keeps_rule("a report's squares are on its wall, once", reports_fit)
+  proved require kept_reports_fit
+
+  only_answered = after.reports.all_changes(before.reports, (_, earlier, later) => {
+    was = earlier else return true
+    later is some(now) and now.owner == was.owner and opened(now).follows(opened(was))
+  })
+
+  kept_only_answered =
+    tx.keeps_rule("a report and its answers are never changed or removed", only_answered)
+  proved require kept_only_answered
+}
+
+// Which answers a report may be given.
+fn answer_rules(before: State, after: State, edit tx: saved_state.Tx) {
+  answers_are_true = after.reports.all_changes(before.reports, (_, earlier, later) => {
+    report = opened(later else return true)
+    was = earlier else return report.marks.all(mark => mark.outcome is :waiting)
+    after.bears_out_changes(opened(was), report)
+  })
+
+  kept_answers_are_true = tx.keeps_rule(
+    "a square is only repaired by a repair that came after its report",
+    answers_are_true,
+  )
+  proved require kept_answers_are_true
+
+  paint_stays_open = after.reports.all_changes(before.reports, (_, earlier, later) => {
+    cleans_no_worn_paint(opened(earlier else return true), opened(later else return true))
+  })
+
+  kept_paint_stays_open = tx.keeps_rule("cleaning never closes peeling or fading", paint_stays_open)
+  proved require kept_paint_stays_open
+
+  // This isn't an invariant, since a reason that's already saved may break it.
+  reasons_are_readable = after.reports.all_changes(before.reports, (_, earlier, later) => {
+    adds_readable_reasons(opened(earlier else return true), opened(later else return true))
+  })
+
+  kept_reasons_are_readable = tx.keeps_rule("a new reason can be read", reasons_are_readable)
+  proved require kept_reasons_are_readable
+}
+
+// The murals, and the painter's plans, repairs and checks.
+fn work_rules(before: State, after: State, edit tx: saved_state.Tx) {
+  murals_are_fixed = after.murals.all_old_rows(before.murals, _ => false)
+  kept_murals_are_fixed =
+    tx.keeps_rule("a mural's design and recipes never change", murals_are_fixed)
+  proved require kept_murals_are_fixed
+
+  // This isn't an invariant, since a name that's already saved may break it.
+  titles_are_readable =
+    after.plans.all_new_values(before.plans, plan => plan.title, it => is_readable(it))
+  kept_titles_are_readable = tx.keeps_rule("a plan's new name can be read", titles_are_readable)
+  proved require kept_titles_are_readable
+
+  records_are_fixed = after.repairs.all_old_rows(before.repairs, _ => false)
+    and after.checks.all_old_rows(before.checks, _ => false)
+  kept_records_are_fixed =
+    tx.keeps_rule("a recorded repair or check is never changed or removed", records_are_fixed)
+  proved require kept_records_are_fixed
+}
+
+// Otherwise a repair could answer reports that are yet to come, and a check could hide them.
+fn date_rule(before: State, after: State, edit tx: saved_state.Tx) {
+  nothing_is_ahead = after.reports.all_changes(before.reports, (_, earlier, later) => {
+    earlier is not none or opened(later else return true).sent_at <= tx.now
+  })
+    and after.repairs.all_changes(before.repairs, (_, _, later) => {
+      (later else return true).finished_at <= tx.now
+    })
+    and after.checks.all_changes(before.checks, (_, _, later) => {
+      (later else return true).at <= tx.now
+    })
+
+  kept_nothing_is_ahead =
+    tx.keeps_rule("no report, repair or check is dated in the future", nothing_is_ahead)
+  proved require kept_nothing_is_ahead
+}
+
+// ## What the rules ask of a row
 
 // Whether there's such a wall, and these are one or more of its squares, with none repeated.
 fn State.has_each_once(self, wall_id: Str, squares: [Square]) -> Bool {
