@@ -5,7 +5,7 @@ import time
 import server/backend { Staff }
 import ../share/damage { Damage }
 import ../share/flags { Flags }
-import ../share/grid { Square }
+import ../share/grid { Grid, Square }
 import ../share/paint { Ingredient, Stock }
 import ../share/supplies { Batch, Equipment, Estimate, Need, Supply }
 import ./access
@@ -16,6 +16,7 @@ import ./plans { PlannedRepair }
 import ./preparation { Step, Survey, Waiting }
 import ./signs { Signs }
 import ./state { ReportKey, State }
+import ./work { Plan }
 
 // A flood's notes would make a sheet too large to send.
 const most_notes = 500
@@ -282,34 +283,8 @@ fn stop_at(db: State, staff: Staff, wall_id: Str, day: time.Date) -> Stop {
   due = book.plans.filter(((_, plan)) => plan.day == day)
   waiting = preparation.waiting_in(book.reports)
   jobs = due.map(((id, plan)) => job(book, waiting, plans.shown(id, plan)))
-  prove every i, it in due { jobs[i].repair.id == it.0 }
-  prove every id: Text {
-    (any it in jobs { it.repair.id == id }) == any it in due { it.0 == id }
-  }
-
-  squares = jobs.flat_map(it => it.repair.squares)
-  proof flagging.flags_follow_the_rows(db, staff, wall_id, book)
-  prove every square: Square {
-    squares.has(square) == any (_, plan) in due { plan.squares.has(square) }
-  }
-
-  prove every square: Square { squares.has(square) == is_planned(db, wall_id, day, square) }
+  squares = due.flat_map(((_, plan)) => plan.squares)
   clean_only = due.flat_map(((_, plan)) => plan.clean_only)
-  prove every square: Square {
-    clean_only.has(square) == any (_, plan) in due { plan.clean_only.has(square) }
-  }
-
-  prove every square: Square {
-    clean_only.has(square) == is_clean_only(db, wall_id, day, square)
-  }
-
-  prove every square: Square {
-    every damage: Damage {
-      waiting.has((square, damage)) == is_waiting(db, staff, wall_id, square, damage)
-    }
-  }
-
-  prove every it in jobs { it.is_right(db, staff, wall_id) }
   work = estimate.for_squares(mural, squares, clean_only)
   flags = flagging.flagged(book).among(squares)
   survey = Survey {
@@ -320,23 +295,16 @@ fn stop_at(db: State, staff: Staff, wall_id: Str, day: time.Date) -> Stop {
     found_damp: flags.damp,
   }
 
-  needs = survey.needs()
-  prove every supply: Supply {
-    every square: Square {
-      preparation.times_listed(needs, supply, square) == Int(
-        mural.grid.has(square)
-          and is_planned(db, wall_id, day, square)
-          and is_needed(db, staff, wall_id, day, supply, square)
-      )
-    }
-  }
-
+  proof flagging.flags_follow_the_rows(db, staff, wall_id, book)
+  proof squares_follow_the_plans(db, wall_id, day, book.plans)
+  proof jobs_follow_the_rows(db, staff, wall_id, day, book, survey.waiting, jobs)
+  proof needs_follow_the_rows(db, staff, wall_id, day, mural.grid, survey)
   Stop {
     wall_id,
     wall_name: mural.name,
     square_cm: mural.square_cm,
     estimate: work,
-    needs,
+    needs: survey.needs(),
     flags,
     signs: signs.counted(book),
     jobs,
