@@ -61,7 +61,7 @@ export mutation decline(
   }
 
   wall = access.mural(db, staff, wall_id)
-  unanswered = copy db.reports
+  reports_before = copy db.reports
   answer_reports(edit db.reports, staff, report_ids, squares, :declined(tx.now, reason))
-  news_mail.queue(edit tx, staff, unanswered, db.reports, report_ids, wall.name)
+  news_mail.queue(edit tx, staff, reports_before, db.reports, report_ids, wall.name)
 }

@@ -6,11 +6,11 @@ import ./cover { cells_in_square }
 import ./mural { Footing, Mural }
 
 // A square in `clean_only` takes no paint, but she still has to reach it.
-pub fn for_squares(mural: Mural, reported: [Square], clean_only: [Square] = []) -> Estimate {
+pub fn for_squares(mural: Mural, chosen: [Square], clean_only: [Square] = []) -> Estimate {
   claim every square: Square {
-    result.squares.count(it => it == square) == Int(mural.grid.has(square) and reported.has(square))
+    result.squares.count(it => it == square) == Int(mural.grid.has(square) and chosen.has(square))
       and result.repainted.count(it => it == square)
-        == Int(mural.grid.has(square) and reported.has(square) and not clean_only.has(square))
+        == Int(mural.grid.has(square) and chosen.has(square) and not clean_only.has(square))
   }
 
   claim has_right_paint(result, mural) and has_right_equipment(result, mural)
@@ -23,7 +23,7 @@ pub fn for_squares(mural: Mural, reported: [Square], clean_only: [Square] = []) 
     <= result.batches.size
 
   // She's never sent to work above 2 m with nothing to stand on, or above 4.5 m without a lift.
-  claim every square in reported {
+  claim every square in chosen {
     if mural.grid.has(square) {
       top = mural.base_cm + (mural.grid.rows - square.row) * mural.square_cm
       (top <= 200 or result.equipment is not :ground) and (top <= 450 or result.equipment is :lift)
@@ -32,7 +32,7 @@ pub fn for_squares(mural: Mural, reported: [Square], clean_only: [Square] = []) 
 
   claim if result.equipment is :ladder { mural.footing is :level }
 
-  squares = mural.grid.each_once(reported)
+  squares = mural.grid.each_once(chosen)
   for_distinct(mural, squares, squares.filter(square => not clean_only.has(square)))
 }
 
@@ -91,7 +91,7 @@ pub spec fn has_right_equipment(found: Estimate, mural: Mural) -> Bool {
     and (found.equipment is :ladder) == (200 < found.top_cm <= 450 and mural.footing is :level)
 }
 
-// Only which squares were reported matters, and not how often or in what order.
+// Only which squares are chosen matters, and not how often or in what order.
 pub proof fn a_square_counts_once(
   mural: Mural,
   few: [Square],

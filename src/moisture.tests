@@ -31,7 +31,7 @@ fn with_f2_peeled() -> TestClient {
   painter
 }
 
-test "only peeling, on a square that was repaired, is flagged" {
+test "a report flags a square only if it's of peeling, and comes after a repainting" {
   play(() => {
     (painter, di) = (with_train_reports(), joined("di"))
     repair_now(painter, "train", "A1 D3")
@@ -343,8 +343,7 @@ test "each form asks for the time if another painter has just recorded damp, eve
   })
 }
 
-// Before checks had times of their own, each was saved as one for "Just now" is.
-test "checks that were dated when they were saved give the same flags after a start" {
+test "the flags outlast a restart of the server" {
   play(() => {
     painter = town_painter()
     repair_now(painter, "heron", "F2 G2")

@@ -118,9 +118,7 @@ test "the sheet lists each wall's supplies in order, and packs them apart from t
   })
 }
 
-// A plan or a repair that was saved before there were treatments reads as one with nothing to
-// clean.
-test "a repainting and a plan with nothing to clean read as before after a start" with test_tabs {
+test "a repainting, a plan and its supplies outlast a restart of the server" with test_tabs {
   play(() => {
     (painter, ann) = (town_painter(), joined("ann"))
     send_report(ann, "heron", "F2", :graffiti)

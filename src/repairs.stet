@@ -133,7 +133,7 @@ export mutation record(
     )
   }
 
-  unanswered = copy db.reports
+  reports_before = copy db.reports
   db.plans.remove(id)
   db.repairs.insert(id, repair)
   answer_reports(edit db.reports, staff, answered, painted, :repaired(finished_at, id))
@@ -141,7 +141,7 @@ export mutation record(
     answer_reports(edit db.reports, staff, answered, cleaned, :cleaned(finished_at, id))
   }
 
-  news_mail.queue(edit tx, staff, unanswered, db.reports, answered, wall.name)
+  news_mail.queue(edit tx, staff, reports_before, db.reports, answered, wall.name)
 }
 
 spec fn is_told(was: Report, now: Report, id: Str, repair: Repair) -> Bool {

@@ -1,9 +1,7 @@
 import test_tabs { css, role }
 import server/scenarios { anonymous, kill, start, wait }
 import ./account { joined }
-import ./helpers {
-  clean_now, decline_all, repair_now, repair_now, send_report, sightings, town_painter,
-}
+import ./helpers { clean_now, decline_all, repair_now, send_report, sightings, town_painter }
 import ./main { play }
 
 with scenarios
