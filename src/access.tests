@@ -6,7 +6,7 @@ import ./account { joined, signed_in }
 import ./declines
 import ./helpers {
   checking, fresh_form, just_now, march, open_reports, plan_repair, recording, repair_now,
-  send_report, sightings, squares, town_painter, treating,
+  send_report, sightings, squares, town_painter, treating, with_train_reports,
 }
 import ./history
 import ./main { play }
@@ -14,7 +14,7 @@ import ./people { invited }
 import ./plans { PlannedRepair }
 import ./repairs
 import ./reports
-import ./review { with_train_reports }
+import ./review
 import ./signs { Signs }
 import ./test_routes { play_with_test_routes }
 import ./visits

@@ -2,10 +2,12 @@ import test_tabs { css }
 import server/scenarios { wait }
 import ../share/damage { Damage }
 import ./account { joined, signed_in }
-import ./helpers { decline_all, open_reports, plan_repair, send_report, squares, town_painter }
+import ./helpers {
+  decline_all, open_reports, plan_repair, send_report, squares, town_painter, with_train_reports,
+}
 import ./main { play }
 import ./reports
-import ./review { with_train_reports }
+import ./review
 
 with scenarios
 

@@ -1,10 +1,11 @@
 // What the scenes share.
 import calls { ExportCall, Seen }
+import test_tabs { BrowserTab }
 import time
-import server/scenarios { TestClient, wait }
+import server/scenarios { Checkpoint, TestClient, wait }
 import ../share/damage { Damage, Finding }
 import ../share/grid { Square }
-import ./account { signed_in }
+import ./account { joined, signed_in }
 import ./declines
 import ./history { Entry, Wanted }
 import ./moisture { Made }
@@ -41,6 +42,27 @@ pub fn send_report(
   note: Str = "",
 ) {
   _ = resident.send(Server.reports.send(wall_id, sightings(labels, damage), note))
+}
+
+// Three people have reported D3 of the train, and some squares of their own. Returns the painter.
+pub fn with_train_reports() -> TestClient {
+  painter = town_painter()
+  send_report(joined("ann"), "train", "D3 E3", :peeling, note: "Under the windows")
+  wait(1m)
+  send_report(joined("bo"), "train", "D3 A1", :fading)
+  wait(1m)
+  send_report(joined("cy"), "train", "D3", :peeling)
+  wait(1m)
+  painter
+}
+
+// The heron has three reports. Returns the painter.
+pub fn with_heron_reports() -> TestClient {
+  (painter, ann) = (town_painter(), joined("ann"))
+  send_report(ann, "heron", "E2 F2 G2 F3", :peeling, note: "Near the bird")
+  send_report(ann, "heron", "B7 C7", :graffiti, note: "Tags by the reeds")
+  send_report(joined("bo"), "heron", "A5 B5 H5 I4", :fading)
+  painter
 }
 
 // A scene starts at 09:00 on March 1.
@@ -136,6 +158,24 @@ pub fn checking(
   note: Str = "",
 ) -> ExportCall<()> {
   Server.moisture.record(wall_id, squares(labels), finding, made, note)
+}
+
+// The text of each email that they've been sent, once any that's due has had time to come.
+pub fn emails_to(name: Str, since: Checkpoint) -> List<Text> {
+  wait(30s)
+  since.outgoing_calls("MAIL {name}@example.com").map(it => it.body.replace("\r\n", "\n"))
+}
+
+// An email about the heron begins with this, and then has a paragraph for each report.
+pub const thanks = "Thank you for reporting damage to Heron at Dawn.\n"
+
+pub fn paragraph(number: Int, answers: Str, status: Str) -> Text {
+  "\nReport {number}\n{answers}\nThis report is {status}.\nhttps://app.example/reports/{number}\n"
+}
+
+// The labels have a semicolon between them.
+pub fn click_each(tab: BrowserTab, labels: Str) {
+  for label in labels.split(';') { tab.click(label) }
 }
 
 // Each passes for a Reason or a Title, and has no letter or digit that shows.

@@ -6,11 +6,11 @@ import ../share/damage { Damage, Finding }
 import ../share/grid { Square, labels }
 import ./account { joined }
 import ./helpers {
-  fresh_form, history_of, just_now, march, open_reports, planned, squares, town_painter,
+  emails_to, fresh_form, history_of, just_now, march, open_reports, paragraph, planned, squares,
+  town_painter,
 }
 import ./main { play }
 import ./moisture { Made }
-import ./news_mail { emails_to, part }
 import ./plans { Details, PlannedRepair }
 import ./repairs
 import ./reports { Sighting }
@@ -316,7 +316,7 @@ fn Model.emails_since(self, earlier: [Sore], wall: Wall) -> List<Text> {
 
     is_open = @sores.any(it => it.step == step and it.fate is :waiting)
     text.add(
-      part(position + 1, lines.join("\n"), if is_open { "still open" } else { "now closed" })
+      paragraph(position + 1, lines.join("\n"), if is_open { "still open" } else { "now closed" })
     )
   }
 

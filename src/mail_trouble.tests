@@ -6,10 +6,10 @@ import server/scenarios {
 import ./account { joined, signed_in }
 import ./declines
 import ./helpers {
-  just_now, open_reports, plan_repair, record_now, recording, send_report, squares, town_painter,
+  decline_all, emails_to, just_now, open_reports, paragraph, plan_repair, record_now, recording,
+  repair_now, send_report, squares, thanks, town_painter,
 }
 import ./main { play, test_settings }
-import ./news_mail { emails_to, part, thanks }
 import ./reports
 import ./walls
 
@@ -28,7 +28,7 @@ fn answer_at_once(painter: TestClient, ann: TestClient) {
   if each(true, false) {
     record_now(painter, plan_repair(painter, "heron", "F2"), "F2")
   } else {
-    helpers.decline_all(painter, "heron", "F2", "No.")
+    decline_all(painter, "heron", "F2", "No.")
   }
 
   expect ann.send(Server.reports.one(1)).is_closed and Clock.now() - began < 1s
@@ -158,17 +158,17 @@ test "a site with no mail set up saves its answers, and doesn't email them later
     (admin, since) = (signed_in("admin"), checkpoint())
     admin.send(Server.walls.load())
     send_report(admin, "heron", "E2 F2 G2", :peeling)
-    helpers.repair_now(admin, "heron", "E2")
-    helpers.decline_all(admin, "heron", "F2", "No.")
+    repair_now(admin, "heron", "E2")
+    decline_all(admin, "heron", "F2", "No.")
     expect admin.send(Server.reports.one(1)).marks.count(it => it.answer is :waiting) == 1
     expect not since.was_logged("jobs: news")
 
     start(test_settings())
     wait(1h)
     expect emails_to("admin", since).is_empty()
-    helpers.repair_now(admin, "heron", "G2")
+    repair_now(admin, "heron", "G2")
     expect emails_to("admin", since)
-      == [thanks + part(1, "G2: Repaired on March 1, 2027", "now closed")]
+      == [thanks + paragraph(1, "G2: Repaired on March 1, 2027", "now closed")]
   })
 }
 
@@ -178,15 +178,15 @@ test "a delayed email says how things stood when she saved, and bears that time"
     send_report(ann, "heron", "F2 F3", :peeling)
     since = checkpoint()
     set_peer("smtp", :down)
-    helpers.repair_now(painter, "heron", "F2")
+    repair_now(painter, "heron", "F2")
     wait(24h)
-    helpers.repair_now(painter, "heron", "F3")
+    repair_now(painter, "heron", "F3")
     wait(24h)
     set_peer("smtp", :ok)
     wait(1h)
     expect emails_to("ann", since).sorted() == [
-      thanks + part(1, "F2: Repaired on March 1, 2027", "still open"),
-      thanks + part(1, "F3: Repaired on March 2, 2027", "now closed"),
+      thanks + paragraph(1, "F2: Repaired on March 1, 2027", "still open"),
+      thanks + paragraph(1, "F3: Repaired on March 2, 2027", "now closed"),
     ]
     expect since.outgoing_calls("MAIL").map(it => Text(it.header("date").first_bytes(16))).sorted()
       == ["Mon, 01 Mar 2027", "Tue, 02 Mar 2027"]

@@ -5,12 +5,12 @@ import ../share/damage { Damage }
 import ../share/grid { labels }
 import ./account { joined, signed_in }
 import ./helpers {
-  checking, clean_now, decline_all, fresh_form, plan_repair, record_now, recording, repair_now,
-  send_report, sightings, town_painter,
+  checking, clean_now, click_each, decline_all, fresh_form, plan_repair, record_now, recording,
+  repair_now, send_report, sightings, town_painter, with_train_reports,
 }
 import ./main { play }
 import ./reports
-import ./review { with_train_reports }
+import ./review
 
 with scenarios
 
@@ -154,10 +154,6 @@ test "the warning says which squares were found damp, and which peeled" with tes
     expect warning(tab)
       == ["Check for moisture: D3.", "Found damp: D3.", "Peeled after a repair: D3."]
   })
-}
-
-fn click_each(tab: BrowserTab, labels: Str) {
-  for label in labels.split(';') { tab.click(label) }
 }
 
 test "damp that's found before anything peels is flagged, and outlasts a repair" with test_tabs {

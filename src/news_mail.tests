@@ -4,8 +4,8 @@ import server/scenarios { Checkpoint, checkpoint, wait }
 import ./account { joined, sign_in_by_form, signed_in }
 import ./declines
 import ./helpers {
-  checking, decline_all, march, open_reports, plan_repair, planned, record_now, recording,
-  repair_now, send_report, squares, town_painter, treating,
+  checking, decline_all, emails_to, march, open_reports, paragraph, plan_repair, planned,
+  record_now, recording, repair_now, send_report, squares, thanks, town_painter, treating,
 }
 import ./main { play, play_in }
 import ./people { invited }
@@ -14,21 +14,9 @@ import ./reports
 
 with scenarios
 
-// The text of each email that they've been sent, once any that's due has had time to come.
-pub fn emails_to(name: Str, since: Checkpoint) -> List<Text> {
-  wait(30s)
-  since.outgoing_calls("MAIL {name}@example.com").map(it => it.body.replace("\r\n", "\n"))
-}
-
 fn email_count(since: Checkpoint) -> Int {
   wait(30s)
   since.outgoing_calls("MAIL").size
-}
-
-pub const thanks = "Thank you for reporting damage to Heron at Dawn.\n"
-
-pub fn part(number: Int, answers: Str, status: Str) -> Text {
-  "\nReport {number}\n{answers}\nThis report is {status}.\nhttps://app.example/reports/{number}\n"
 }
 
 test "a record emails each person whom it answers, about just what it did" {
@@ -45,10 +33,10 @@ test "a record emails each person whom it answers, about just what it did" {
     expect email_count(since) == 2
     repair_now(painter, "heron", "F3")
     expect emails_to("ann", since)
-      == [thanks + part(1, "E2, F2: Repaired on March 1, 2027", "now closed")]
+      == [thanks + paragraph(1, "E2, F2: Repaired on March 1, 2027", "now closed")]
     expect emails_to("bo", since) == [
-      thanks + part(1, "F2: Repaired on March 1, 2027", "still open"),
-      thanks + part(1, "F3: Repaired on March 1, 2027", "now closed"),
+      thanks + paragraph(1, "F2: Repaired on March 1, 2027", "still open"),
+      thanks + paragraph(1, "F3: Repaired on March 1, 2027", "now closed"),
     ]
     expect email_count(since) == 3
   })
@@ -84,8 +72,8 @@ test "one email goes through each of a person's reports that a record answers" {
     cleaned = "C7: Repaired by cleaning on March 1, 2027"
     expect emails_to("ann", since) == [
       thanks
-        + part(1, "B7: Repaired on March 1, 2027\n{cleaned}", "now closed")
-        + part(2, cleaned, "now closed"),
+        + paragraph(1, "B7: Repaired on March 1, 2027\n{cleaned}", "now closed")
+        + paragraph(2, cleaned, "now closed"),
     ]
     expect since.outgoing_calls("MAIL")[0].header("subject") == "News of your report: Heron at Dawn"
   })
@@ -100,7 +88,7 @@ test "a repair has the day when she finished, in the town's time zone" {
     half_past_midnight = time.parse("2027-03-03T00:30:00+01:00") else never
     painter.send(recording(plan, "F2", :earlier(half_past_midnight)))
     expect emails_to("ann", since)
-      == [thanks + part(1, "F2: Repaired on March 3, 2027", "now closed")]
+      == [thanks + paragraph(1, "F2: Repaired on March 3, 2027", "now closed")]
   })
 }
 
@@ -131,7 +119,7 @@ test "nobody is emailed about work that didn't answer them" {
     since = checkpoint()
     painter.send(recording(plan, "", :earlier(finished_at), cleaned: "C7"))
     expect emails_to("ann", since)
-      == [thanks + part(2, "C7: Repaired by cleaning on March 1, 2027", "now closed")]
+      == [thanks + paragraph(2, "C7: Repaired by cleaning on March 1, 2027", "now closed")]
     expect email_count(since) == 1
   })
 }
@@ -153,7 +141,7 @@ test "a decline emails her reason, as she typed it, to just the people whom she 
     (anns, since) = (open_reports(painter, "heron")[0].id, checkpoint())
     painter.send(Server.declines.decline("heron", squares("A8"), [anns], reason))
     expect emails_to("ann", since)
-      == [thanks + part(1, "A8: Declined on March 1, 2027\nReason: {reason}", "still open")]
+      == [thanks + paragraph(1, "A8: Declined on March 1, 2027\nReason: {reason}", "still open")]
     expect email_count(since) == 1
     expect since.outgoing_calls("MAIL")[0].header("subject") == "News of your report: Heron at Dawn"
   })
@@ -169,7 +157,7 @@ test "the reports come once each and lowest first, however she ticked them" {
     )
     declined = "A8: Declined on March 1, 2027\nReason: No."
     expect emails_to("ann", since)
-      == [thanks + part(2, declined, "now closed") + part(10, declined, "now closed")]
+      == [thanks + paragraph(2, declined, "now closed") + paragraph(10, declined, "now closed")]
   })
 }
 

@@ -5,10 +5,10 @@ import ../share/grid { labels }
 import ./account { signed_in }
 import ./helpers {
   decline_all, just_now, march, plan_repair, planned, record_now, recording, squares, town_painter,
-  treating,
+  treating, with_train_reports,
 }
 import ./main { play, play_in }
-import ./review { with_train_reports }
+import ./review
 
 with scenarios
 

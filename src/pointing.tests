@@ -3,9 +3,8 @@ import test_tabs { BoundingBox, BrowserTab, css }
 import server/scenarios { wait }
 import ../share/grid { Line, Square }
 import ./account { joined }
-import ./helpers { squares }
+import ./helpers { squares, with_heron_reports }
 import ./main { play }
-import ./review { with_heron_reports }
 
 with scenarios, test_tabs
 

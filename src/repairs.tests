@@ -5,11 +5,11 @@ import ../share/grid { labels }
 import ./account { joined, signed_in }
 import ./helpers {
   clean_now, decline_all, just_now, plan_repair, planned, record_now, recording, repair_now,
-  send_report, sightings, squares, town_painter,
+  send_report, sightings, squares, town_painter, with_train_reports,
 }
 import ./main { play }
 import ./reports
-import ./review { with_train_reports }
+import ./review
 
 with scenarios
 

@@ -1,7 +1,9 @@
 import test_tabs { css, role }
 import server/scenarios { anonymous, kill, start, wait }
 import ./account { joined }
-import ./helpers { clean_now, decline_all, repair_now, send_report, sightings, town_painter }
+import ./helpers {
+  clean_now, click_each, decline_all, repair_now, send_report, sightings, town_painter,
+}
 import ./main { play }
 
 with scenarios
@@ -73,10 +75,7 @@ test "a resident marks two kinds of damage, and corrects their slips" with test_
     (_, ann) = (town_painter(), joined("ann"))
     tab = ann.open_tab("/")
     tab.click(css(".wall-card", showing: "Heron at Dawn"))
-    for label in ["F3", "F2", "A1", "A1, peeling", "B8", "Graffiti", "C8", "B8, peeling"] {
-      tab.click(label)
-    }
-
+    click_each(tab, "F3;F2;A1;A1, peeling;B8;Graffiti;C8;B8, peeling")
     expect tab.texts(css(".legend li")) == ["Peeling: F2, F3", "Graffiti: B8, C8"]
     tab.type("Anything else?", "Near the bird")
     tab.click("Send report")
@@ -101,7 +100,7 @@ test "the marked squares outlast a reload, and are then sent" with test_tabs {
   play(() => {
     (_, ann) = (town_painter(), joined("ann"))
     tab = ann.open_tab("/walls/fox")
-    for label in ["A1", "Graffiti", "B2"] { tab.click(label) }
+    click_each(tab, "A1;Graffiti;B2")
     tab.reload()
     expect tab.texts(css(".legend li")) == ["Peeling: A1", "Graffiti: B2"]
     tab.click("Send report")

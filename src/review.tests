@@ -2,23 +2,14 @@ import test_tabs { BrowserTab, css }
 import server/scenarios { TestClient, becomes_true, wait }
 import ../share/grid { labels }
 import ./account { joined }
-import ./helpers { open_reports, planned, send_report, squares, town_painter }
+import ./helpers {
+  open_reports, planned, repair_now, send_report, squares, town_painter, with_heron_reports,
+  with_train_reports,
+}
 import ./main { play }
 import ./pointing { click_at, move_to, place_of }
 
 with scenarios
-
-// Three people have reported D3 of the train, and some squares of their own. Returns the painter.
-pub fn with_train_reports() -> TestClient {
-  painter = town_painter()
-  send_report(joined("ann"), "train", "D3 E3", :peeling, note: "Under the windows")
-  wait(1m)
-  send_report(joined("bo"), "train", "D3 A1", :fading)
-  wait(1m)
-  send_report(joined("cy"), "train", "D3", :peeling)
-  wait(1m)
-  painter
-}
 
 test "overlapping reports are stacked, on their own wall only" {
   play(() => {
@@ -86,7 +77,7 @@ test "the list and the decline form have the server's part for a selection, with
   play(() => {
     painter = with_train_reports()
     send_report(joined("di"), "train", "E3 A1", :damp)
-    helpers.repair_now(painter, "train", "D3")
+    repair_now(painter, "train", "D3")
     send_report(joined("ed"), "train", "D3", :damp)
     (selected, senders) = each(("D3", "ed"), ("A1", "bo di"), ("D3 E3 L4", "ann di ed"))
     served = painter.send(Server.review.part("train", squares(selected), 1)).reports
@@ -130,15 +121,6 @@ test "a stack that's too tall to draw still counts every report" with test_tabs 
     expect tab.texts(css(".square .count")) == ["6"]
     expect tab.count(css(".square:has(.count) .symbol")) == 4
   })
-}
-
-// The heron has three reports. Returns the painter.
-pub fn with_heron_reports() -> TestClient {
-  (painter, ann) = (town_painter(), joined("ann"))
-  send_report(ann, "heron", "E2 F2 G2 F3", :peeling, note: "Near the bird")
-  send_report(ann, "heron", "B7 C7", :graffiti, note: "Tags by the reeds")
-  send_report(joined("bo"), "heron", "A5 B5 H5 I4", :fading)
-  painter
 }
 
 fn scrolled_review(painter: TestClient, height: Int, down: F64) -> BrowserTab {

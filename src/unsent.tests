@@ -2,7 +2,7 @@
 import test_tabs { BrowserTab, TabStorageArea, css }
 import server/scenarios { TestClient, anonymous, checkpoint, wait }
 import ./account { joined, mailed_code, sign_in_by_form, signed_in }
-import ./helpers { plan_repair, repair_now, send_report, town_painter }
+import ./helpers { click_each, plan_repair, repair_now, send_report, town_painter }
 import ./main { play }
 import ./people
 import ./reports
@@ -37,7 +37,7 @@ test "a report that's interrupted comes back whole" {
   play(() => {
     _ = town_painter()
     tab = interrupted(joined("ann"), "/walls/fox", form => {
-      for label in ["A1", "Graffiti", "B2"] { form.click(label) }
+      click_each(form, "A1;Graffiti;B2")
       form.type("Anything else?", "Near the fox")
     })
 
@@ -75,7 +75,7 @@ test "an unsent report is gone from the device after a sign-out" {
 }
 
 fn begin_report(tab: BrowserTab) {
-  for label in ["A1", "B2"] { tab.click(label) }
+  click_each(tab, "A1;B2")
   tab.type("Anything else?", "Near the fox")
   wait(2s)
 }
@@ -122,7 +122,7 @@ fn with_two_unsent() -> BrowserTab {
   tab.click("A1")
   tab.type("Anything else?", "Near the fox")
   tab.visit("/walls/heron")
-  for label in ["Graffiti", "B7"] { tab.click(label) }
+  click_each(tab, "Graffiti;B7")
   wait(2s)
   tab
 }
@@ -294,7 +294,7 @@ test "what the painter has typed in a dialog is shown to her again" {
     )
 
     tab = interrupted(painter, address, form => {
-      for label in presses.split(';') { form.click(label) }
+      click_each(form, presses)
       form.type(field, "Under the gutter")
     })
 

@@ -4,11 +4,12 @@ import ../share/grid { Grid, labels }
 import ./account { joined, signed_in }
 import ./helpers {
   open_reports, plan_repair, planned, send_report, squares, town_painter, treating,
+  with_train_reports,
 }
 import ./main { play }
 import ./plans
 import ./reports
-import ./review { with_train_reports }
+import ./review
 
 with scenarios
 
