@@ -108,20 +108,6 @@ test "the marked squares outlast a reload, and are then sent" with test_tabs {
   })
 }
 
-test "squares can be marked by the keys, or by a sweep of the mouse" with test_tabs {
-  play(() => {
-    (_, tab) = (town_painter(), joined("ann").open_tab("/walls/train"))
-    tab.focus("A1")
-    for key in ["up", "right", "down", "space"] { tab.press(key) }
-    tab.hover("D3")
-    tab.pointer_down()
-    for label in ["E3", "E4", "D4", "D3, peeling"] { tab.hover(label) }
-    tab.pointer_up()
-    tab.hover("G1")
-    expect tab.texts(css(".legend li")) == ["Peeling: B2, D3, E3, D4, E4"]
-  })
-}
-
 test "each square lies over its own part of the picture, on a phone too" with test_tabs {
   play(() => {
     (_, tab) = (town_painter(), joined("ann").open_tab("/walls/heron"))

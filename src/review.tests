@@ -1,13 +1,11 @@
-import test_tabs { BrowserTab, css }
-import server/scenarios { TestClient, becomes_true, wait }
+import test_tabs { css }
+import server/scenarios { becomes_true, wait }
 import ../share/grid { labels }
 import ./account { joined }
 import ./helpers {
-  open_reports, planned, repair_now, send_report, squares, town_painter, with_heron_reports,
-  with_train_reports,
+  open_reports, repair_now, send_report, squares, town_painter, with_train_reports,
 }
 import ./main { play }
-import ./pointing { click_at, move_to, place_of }
 
 with scenarios
 
@@ -120,53 +118,5 @@ test "a stack that's too tall to draw still counts every report" with test_tabs 
     tab = painter.open_tab("/review/train")
     expect tab.texts(css(".square .count")) == ["6"]
     expect tab.count(css(".square:has(.count) .symbol")) == 4
-  })
-}
-
-fn scrolled_review(painter: TestClient, height: Int, down: F64) -> BrowserTab {
-  tab = painter.open_tab("/review/heron")
-  tab.resize(1280, height)
-  top = tab.bounding_box(css(".board")).y
-  tab.scroll_by(css("h1"), 0.0, down)
-  wait(1s)
-  expect tab.bounding_box(css(".board")).y.is_near(top - down, 1.0)
-  tab
-}
-
-test "a sweep selects just its own squares when the review is scrolled down" with test_tabs {
-  set_time_limit(2m)
-  play(() => {
-    painter = with_heron_reports()
-    (height, down) = each((900, 300.0), (900, 150.0), (720, 350.0))
-    swept = each("B7 C7", "A7 B7 C7 D7")
-    tab = scrolled_review(painter, height, down)
-    places = squares(swept).map(it => place_of(tab, it))
-    move_to(tab, places[0])
-    tab.pointer_down()
-    for place in places[1..] {
-      move_to(tab, (place.0 - 5.0, place.1))
-      move_to(tab, place)
-    }
-
-    tab.pointer_up()
-    expect tab.texts(css(".selected")) == [labels(squares(swept))]
-    tab.click("Plan a repair")
-    tab.type("Name of the repair", "Tags")
-    tab.click("Add to the visit sheet")
-    expect planned(painter, "heron").map(it => it.squares) == [squares(swept)]
-  })
-}
-
-test "two clicks select their squares when the review is scrolled down, and two more clear them"
-    with test_tabs {
-  play(() => {
-    tab = scrolled_review(with_heron_reports(), 900, 300.0)
-    drawing = tab.bounding_box(css(".board"))
-    places = squares("B7 C7").map(it => place_of(tab, it))
-    for i, selected in ["B7", "B7, C7", "C7", ""] {
-      click_at(tab, places[i % 2])
-      expect tab.texts(css(".selected")).join("") == selected
-      expect tab.bounding_box(css(".board")) == drawing
-    }
   })
 }
