@@ -62,18 +62,6 @@ test "a report that was sent doesn't come back, even if its reply was lost in a 
   })
 }
 
-test "an unsent report is gone from the device after a sign-out" {
-  play(() => {
-    (_, _, tab) = (town_painter(), joined("bo"), joined("ann").open_tab("/walls/fox"))
-    tab.click("A1")
-    wait(2s)
-    tab.click("Sign out")
-    sign_in_by_form(tab, each("ann", "bo"), "a-password")
-    tab.visit("/walls/fox")
-    expect tab.texts(css(".legend li")) == ["No squares are marked yet."]
-  })
-}
-
 fn begin_report(tab: BrowserTab) {
   click_each(tab, "A1;B2")
   tab.type("Anything else?", "Near the fox")
@@ -142,9 +130,9 @@ test "each wall has its own unsent report, and discarding one leaves the other" 
 
 test "a sign-out erases the unsent reports of every wall" {
   play(() => {
-    tab = with_two_unsent()
+    (tab, _) = (with_two_unsent(), joined("bo"))
     tab.click("Sign out")
-    sign_in_by_form(tab, "ann", "a-password")
+    sign_in_by_form(tab, each("ann", "bo"), "a-password")
     for wall_id in ["heron", "fox"] {
       expect marked_on(tab, wall_id) == ["No squares are marked yet."]
       expect tab.value("Anything else?") == ""

@@ -1,6 +1,5 @@
 import test_tabs { BrowserTab, css }
 import server/scenarios { wait }
-import ../share/grid { Grid, labels }
 import ./account { joined, signed_in }
 import ./helpers {
   open_reports, plan_repair, planned, send_report, squares, town_painter, treating,
@@ -322,21 +321,6 @@ test "each repair on a sheet has only what was reported of its own squares" with
   })
 }
 
-test "a sheet that's zoomed in prints its whole drawing" with test_tabs {
-  play(() => {
-    painter = town_painter()
-    fox = labels(Grid { columns: 12, rows: 6 }.squares()).replace(",", "")
-    _ = plan_repair(painter, "fox", fox, day: 5, clean_only: "A1 B1")
-    tab = painter.open_tab("/visits/2027-03-05")
-    for _ in 0..2 { tab.click("Zoom in") }
-    wait(1s)
-    tab.set_printing(true)
-    expect count_in_frame(tab, ".square") == 72 and count_in_frame(tab, ".treatment-clean") == 2
-    expect count_in_frame(tab, ".board-letters span") == 12
-    expect count_in_frame(tab, ".board-numbers span") == 6
-  })
-}
-
 // How many of these parts of the drawing aren't cut off by its frame.
 fn count_in_frame(tab: BrowserTab, selector: Str) -> Int {
   frame = tab.bounding_box(css(".work-board"))
@@ -348,29 +332,33 @@ fn count_in_frame(tab: BrowserTab, selector: Str) -> Int {
   })
 }
 
-test "a drawing prints the same however it's zoomed and moved, and stays so on the screen"
+test "a drawing prints whole however it's zoomed and moved, and stays so on the screen"
     with test_tabs {
   set_time_limit(3m)
   play(() => {
     painter = town_painter()
-    wall_id = each("heron", "fox", "train", "lighthouse")
-    _ = plan_repair(painter, wall_id, "A1 C2 F4", day: 5, clean_only: "C2")
+    (wall_id, columns, rows) =
+      each(("heron", 12, 8), ("fox", 12, 6), ("train", 12, 4), ("lighthouse", 9, 9))
+    _ = plan_repair(painter, wall_id, "A1 B1 C2 F4", day: 5, clean_only: "A1 C2")
     tab = painter.open_tab("/visits/2027-03-05")
     tab.set_printing(true)
     whole = layout_of_drawing(tab)
     expect count_in_frame(tab, ".board :is(.square, span)") == whole.size
     tab.set_printing(false)
 
-    for key in ["+", "left", "up", "+", "+", "right", "down", "-"] {
+    for move in ["Zoom in", "left", "up", "+", "+", "right", "down", "-"] {
       before = layout_of_drawing(tab)
-      tab.press_in(css(".zoomable-frame"), key)
+      if move == "Zoom in" { tab.click(move) } else { tab.press_in(css(".zoomable-frame"), move) }
       wait(1s)
       zoomed = layout_of_drawing(tab)
       tab.set_printing(true)
       expect layout_of_drawing(tab) == whole
+      expect [".square", ".board-letters span", ".board-numbers span", ".treatment-clean"].map(
+        it => count_in_frame(tab, it)
+      ) == [columns * rows, columns, rows, 2]
       tab.set_printing(false)
       wait(1s)
-      expect layout_of_drawing(tab) == zoomed and (key != "+" or zoomed != before)
+      expect layout_of_drawing(tab) == zoomed and (move is not "Zoom in" | "+" or zoomed != before)
     }
   })
 }
