@@ -3,51 +3,64 @@
 and the emails."""
 from built_server import DAY, emails, print_times, serving, wait_for, whole_wall
 
-WHOLE_WALL = whole_wall(rows=8)
+WHOLE_HERON, WHOLE_FOX = whole_wall(rows=8), whole_wall(rows=6)
 ROUNDS, REPORTS_A_ROUND = 20, 30
+LONG_NOTE = "é" * 500
 
 
-def report_and_repair_the_wall():
-    sightings = [{"square": square, "damage": "peeling"} for square in WHOLE_WALL]
+def record(painter, job, painted=(), cleaned=()):
+    finish = {"just_now": job["report_ids"]}
+    painter.call("repairs/record", seen=job["repair"], painted=painted, cleaned=cleaned, finish=finish, note="")
+
+
+def report_and_repair_the_heron(painter):
     for _ in range(REPORTS_A_ROUND):
-        call("reports/send", wall_id="heron", sightings=sightings, note="é" * 500)
-    call("plans/add", wall_id="heron", chosen=WHOLE_WALL, clean_only=[], details={"title": "All", "day": DAY})
+        painter.report("heron", WHOLE_HERON, "peeling", LONG_NOTE)
+    painter.plan("heron", WHOLE_HERON, "All")
 
     # The wall is 7.2 m by 4.8 m, and has ten paints.
-    (stop,) = call("visits/sheet", day=DAY)["stops"]
+    (stop,) = painter.call("visits/sheet", day=DAY)["stops"]
     assert stop["estimate"]["area_cm2"] == 720 * 480 and len(stop["estimate"]["batches"]) == 10
-    assert len(call("review/wall", id="heron")["reports"]) == REPORTS_A_ROUND
+    assert len(painter.call("review/wall", id="heron")["reports"]) == REPORTS_A_ROUND
     (job,) = stop["jobs"]
-    finish = {"just_now": job["report_ids"]}
-    call("repairs/record", seen=job["repair"], painted=WHOLE_WALL, cleaned=[], finish=finish, note="")
+    record(painter, job, painted=WHOLE_HERON)
 
 
-def report_and_clean_the_fox():
-    squares = [square for square in WHOLE_WALL if square["row"] < 6]
+def check_the_heron(painter, finding):
+    made = {"just_now": painter.call("review/wall", id="heron")["signs"]}
+    painter.call("moisture/record", wall_id="heron", chosen=WHOLE_HERON, finding=finding, made=made, note=LONG_NOTE)
+    return painter.call("review/wall", id="heron")["flags"]
+
+
+def check_nothing_is_left(painter):
+    assert all(wall["open_reports"] == wall["flagged"] == 0 for wall in painter.call("review/overview"))
+    history = painter.call("history/of_wall", id="heron", selected=[], wanted={"page_size": 25})
+    assert history["total"] == ROUNDS * (REPORTS_A_ROUND + 3) - 2
+    assert all(report["is_closed"] for report in painter.call("reports/mine"))
+
+
+def report_and_clean_the_fox(painter):
     kinds = ["peeling", "fading", "damp", "graffiti"]
     for i in range(REPORTS_A_ROUND):
-        sightings = [{"square": square, "damage": kinds[i % 4]} for square in squares]
-        call("reports/send", wall_id="fox", sightings=sightings, note="é" * 500)
-    call("plans/add", wall_id="fox", chosen=squares, clean_only=[], details={"title": "All", "day": DAY})
-    (repair,) = call("review/wall", id="fox")["planned"]
-    call("plans/set_treatments", seen=repair, clean_only=squares)
+        painter.report("fox", WHOLE_FOX, kinds[i % 4], LONG_NOTE)
+    painter.plan("fox", WHOLE_FOX, "All")
+    (repair,) = painter.call("review/wall", id="fox")["planned"]
+    painter.call("plans/set_treatments", seen=repair, clean_only=WHOLE_FOX)
 
     # The wall is 6 m by 3 m.
-    sheet = call("visits/sheet", day=DAY)
+    sheet = painter.call("visits/sheet", day=DAY)
     packed = {bottle["supply"]: bottle["ml"] for bottle in sheet["bottles"]}
     assert sheet["tins"] == [] and packed == {"wash": 990, "mold_treatment": 3960, "remover": 4950}
     (job,) = sheet["stops"][0]["jobs"]
-    finish = {"just_now": job["report_ids"]}
-    call("repairs/record", seen=job["repair"], painted=[], cleaned=squares, finish=finish, note="")
+    record(painter, job, cleaned=WHOLE_FOX)
 
     # Eight reports of peeling and eight of fading are left.
-    assert len(call("review/wall", id="fox")["reports"]) == 16
+    assert len(painter.call("review/wall", id="fox")["reports"]) == 16
 
 
-def decline_the_rest_of_the_fox():
-    report_ids = [report["id"] for report in call("review/wall", id="fox")["reports"]]
-    chosen = [square for square in WHOLE_WALL if square["row"] < 6]
-    call("declines/decline", wall_id="fox", chosen=chosen, report_ids=report_ids, reason="雨" * 500)
+def decline_the_rest_of_the_fox(painter):
+    report_ids = [report["id"] for report in painter.call("review/wall", id="fox")["reports"]]
+    painter.call("declines/decline", wall_id="fox", chosen=WHOLE_FOX, report_ids=report_ids, reason="雨" * 500)
 
 
 def check_the_emails():
@@ -58,28 +71,14 @@ def check_the_emails():
     assert sum(text.count("雨" * 500) for text in texts) == 16
 
 
-def check_the_wall(finding):
-    made = {"just_now": call("review/wall", id="heron")["signs"]}
-    call("moisture/record", wall_id="heron", chosen=WHOLE_WALL, finding=finding, made=made, note="é" * 500)
-    return call("review/wall", id="heron")["flags"]
-
-
-def main():
-    report_and_repair_the_wall()
+with serving() as painter:
+    report_and_repair_the_heron(painter)
     for _ in range(1, ROUNDS):
-        report_and_repair_the_wall()
-        assert check_the_wall("damp") == {"damp": WHOLE_WALL, "peeled": WHOLE_WALL}
-        assert check_the_wall("dry") == {"damp": [], "peeled": []}
-
-    assert all(wall["open_reports"] == wall["flagged"] == 0 for wall in call("review/overview"))
-    assert call("history/of_wall", id="heron", selected=[], wanted={"page_size": 25})["total"] == ROUNDS * (REPORTS_A_ROUND + 3) - 2
-    assert all(report["is_closed"] for report in call("reports/mine"))
-    report_and_clean_the_fox()
-    decline_the_rest_of_the_fox()
+        report_and_repair_the_heron(painter)
+        assert check_the_heron(painter, "damp") == {"damp": WHOLE_HERON, "peeled": WHOLE_HERON}
+        assert check_the_heron(painter, "dry") == {"damp": [], "peeled": []}
+    check_nothing_is_left(painter)
+    report_and_clean_the_fox(painter)
+    decline_the_rest_of_the_fox(painter)
     check_the_emails()
     print_times()
-
-
-with serving() as painter:
-    call = painter.call
-    main()
