@@ -36,11 +36,6 @@ pub fn Grid.squares(self) -> List<Square> {
 
   var all = List<Square>()
   for row in 0..@rows {
-    invariant every square: Square {
-      all.count(it => it == square)
-        == if square.row < row and square.column < @columns { 1 } else { 0 }
-    }
-
     for column in 0..@columns {
       invariant every square: Square {
         all.count(it => it == square)

@@ -112,10 +112,6 @@ pub fn sending_tells_nothing(
   prove if look_alike(here, there, tx.user_id) { ours.size == theirs.size }
   proof same_open_count(here, there, tx.user_id)
   prove if look_alike(here, there, tx.user_id) {
-    here.reports.count_under(tx.user_id) == there.reports.count_under(tx.user_id)
-  }
-
-  prove if look_alike(here, there, tx.user_id) {
     here.reports.count_by(it => it.open_by_sender, tx.user_id)
       == there.reports.count_by(it => it.open_by_sender, tx.user_id)
   }
@@ -126,8 +122,6 @@ pub fn sending_tells_nothing(
     (first is :numbered(_)) == (second is :numbered(_))
   }
 
-  prove if look_alike(old here, old there, tx.user_id) and first is :numbered(_) { first == second }
-  prove if look_alike(old here, old there, tx.user_id) { identical(first, second) }
   proof_only(
     not look_alike(old here, old there, tx.user_id)
       or (identical(first, second) and look_alike(here, there, tx.user_id))

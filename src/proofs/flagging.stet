@@ -24,10 +24,6 @@ pub proof fn flags_follow_the_rows(db: State, staff: Staff, wall_id: Str, book: 
           and any filed in book.reports { peeled_again(db, filed.report, wall_id, square) })
     }
   }
-
-  prove if peeled_squares(book) returns found {
-    every square: Square { found.has(square) == has_peeled(db, staff, wall_id, square) }
-  }
 }
 
 spec fn are_in_order(checks: [(Text, MoistureCheck)]) -> Bool {

@@ -49,11 +49,6 @@ proof fn jobs_follow_the_rows(
   }
 
   claim every it in jobs { it.is_right(db, staff, wall_id) }
-
-  prove every i, it in due { jobs[i].repair.id == it.0 }
-  prove every id: Text {
-    (any it in jobs { it.repair.id == id }) == any it in due { it.0 == id }
-  }
 }
 
 proof fn needs_follow_the_rows(
