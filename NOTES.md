@@ -35,6 +35,7 @@ Reports:
 - A report gives one kind of damage for each square. It can't be withdrawn, so the painter declines one that was sent by mistake. Each person's reports are numbered from 1.
 - A quick sweep along a row or a column takes the squares that it skips over. On a slant, it takes only those where the browser saw the mouse.
 - An unsent report stays on its device, for each wall, until it's sent or discarded, or its sender presses "Sign out" there. It outlasts a sign-in that ends in any other way, and someone else's sign-in.
+- The letter or digit that a reason or a repair's name needs is any in Unicode's categories L and Nd, apart from the default ignorable ones, such as U+3164.
 - An answer's date stays on one line.
 - A painter can invite residents, and disable their accounts. A disabled resident's reports stay open until she answers them.
 
